@@ -1,0 +1,31 @@
+// Helpers for tests that run the real server, on a simulated network, disk and clock.
+import server/scenarios { Reply, TestClient, anonymous, as_user }
+import ./main
+
+pub fn with_server(scene: fn()) {
+  scenarios.run(main.main, settings: ["OWNER_NAME=owner", "OWNER_PASSWORD=owner password"], scene)
+}
+
+pub fn log_in(name: Str) -> TestClient {
+  as_user(name)
+    .with_login(anonymous().post("/login", "name={name}&password={name}+password", :form))
+}
+
+// Writes a change as JSON, from fields that have ' in place of ". It was made at `minute` past
+// eight, in the hour before the simulated server starts.
+pub fn change(id: Str, kind: Str, fields: Str, minute: Int = 0) -> Text {
+  at = "2027-03-01T08:{minute.zero_pad(2)}:00Z"
+  "\{'id':'{id}','at':'{at}','type':'{kind}',{fields}}".replace("'", "\"")
+}
+
+pub fn open_tab(id: Str) -> Text { change(id, "open_tab", "'table':'table {id}'") }
+
+pub fn send(waiter: TestClient, changes: [Text]) -> Reply {
+  waiter.post("/sync", "\{\"changes\":[{changes.join(",")}]}")
+}
+
+// Sends the changes, and returns the outcome of each.
+pub fn outcomes(waiter: TestClient, changes: [Text]) -> List<Text> {
+  reply = send(waiter, changes)
+  List.filled_by(changes.size, i => reply.text_at("results.{i}.outcome"))
+}
