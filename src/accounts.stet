@@ -1,14 +1,27 @@
-// Logging in and out.
-import server/http { Anyone, NoLimit, Request, Response, SignedIn }
+// The café's staff: their roles, their accounts, and logging in and out.
+import json { Json }
+import server/account
+import server/http { Anyone, Created, NoLimit, Reply, Request, Response, SignedIn }
 import server/members
-import server/verbs { Verbs }
-import ./state { database }
+import server/verbs { HasRole, Verbs }
+import ./state { database, owner_role, waiter_role }
+
+// Each role may also do all that the ones below it may.
+pub type Cook = SignedIn<Text>
+pub type Waiter = HasRole<Text, waiter_role>
+pub type Owner = http.Staff<Text>
 
 pub fn add_routes(edit router: http.Router<Text>) {
   router.write("POST /logout", log_out)
+  router.read("GET /staff", list_staff)
+  router.write("DELETE /staff/:id", dismiss)
 
   // These hash a password, so they get a longer time limit.
-  router.with(members.slow, group => { group.write("POST /login", log_in) })
+  router.with(members.slow, group => {
+    group.write("POST /login", log_in)
+    group.write("POST /password", change_password)
+    group.write("POST /staff", hire)
+  })
 }
 
 // server/members limits wrong guesses itself.
@@ -18,4 +31,46 @@ fn log_in(_: Anyone<NoLimit>, request: Request) -> Response {
 
 fn log_out(caller: SignedIn<Text>, request: Request) -> Response {
   members.log_out(request, caller, database)
+}
+
+data NewPassword is Json { old_password: account.Password, password: account.Password }
+
+fn change_password(caller: SignedIn<Text>, request: Request, form: NewPassword) -> Response {
+  members.new_password(request, caller, form.old_password, form.password, database, (_, member) => {
+    member.to_response()
+  })
+}
+
+type Job = cook | waiter
+data Hire is Json { name: Text, password: Text, job: Job }
+data Employee is Json { id: Text, name: Text, job: Job }
+data Employees is Json { staff: List<Employee> }
+
+fn hire(owner: Owner, request: Request, new: Hire) -> Response {
+  password = members.hash_password(new.password, database)
+  database.write(request, owner, (_, tx) => {
+    member = members.add_account(edit tx, new.name, password, database)
+    if new.job is :waiter {
+      members.set_role(edit tx, member.id, waiter_role, members.as_staff(owner), database)
+    }
+
+    Created(Employee { id: member.id, name: member.name, job: new.job }).respond()
+  })
+}
+
+fn list_staff(_: Owner) -> Employees {
+  staff = database.members().list().items.filter_map(member => {
+    if member.role >= owner_role { return none }
+    job: Job = if member.role == waiter_role { :waiter } else { :cook }
+    some(Employee { id: member.id, name: member.name, job })
+  })
+
+  Employees { staff }
+}
+
+fn dismiss(owner: Owner, request: Request, id: Str) -> Response {
+  database.write(request, owner, (_, tx) => {
+    members.remove_account(edit tx, id, members.as_staff(owner), database)
+    http.empty(204)
+  })
 }

@@ -11,11 +11,19 @@ pub fn log_in(name: Str) -> TestClient {
     .with_login(anonymous().post("/login", "name={name}&password={name}+password", :form))
 }
 
-// Writes a change as JSON, from fields that have ' in place of ". It was made at `minute` past
-// eight, in the hour before the simulated server starts.
+pub fn hire(owner: TestClient, name: Str, job: Str) -> TestClient {
+  form = "\{'name':'{name}','password':'{name} password','job':'{job}'}"
+  expect owner.post("/staff", quoted(form)).status() == 201
+  log_in(name)
+}
+
+// Tests write JSON with ' in place of ".
+pub fn quoted(text: Str) -> Text { text.replace("'", "\"") }
+
+// Writes a change that was made at `minute` past eight, in the hour before the server starts.
 pub fn change(id: Str, kind: Str, fields: Str, minute: Int = 0) -> Text {
   at = "2027-03-01T08:{minute.zero_pad(2)}:00Z"
-  "\{'id':'{id}','at':'{at}','type':'{kind}',{fields}}".replace("'", "\"")
+  quoted("\{'id':'{id}','at':'{at}','type':'{kind}',{fields}}")
 }
 
 pub fn open_tab(id: Str) -> Text { change(id, "open_tab", "'table':'table {id}'") }

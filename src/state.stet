@@ -3,6 +3,10 @@ import server/saved_state { Tx }
 import server/store
 import ./changes { Name }
 
+// The library's role for each job. A cook has 0.
+pub const waiter_role = 1
+pub const owner_role = 2
+
 pub data Tab { table: Name }
 
 pub type State { pub tabs: store.Table<Text, Tab> = store.Table() }

@@ -1,7 +1,8 @@
 // Merges the changes that a waiter's device has queued.
 import json { Json }
-import server/http { Request, Response, SignedIn }
+import server/http { Request, Response }
 import server/verbs { Verbs }
+import ./accounts { Waiter }
 import ./changes { Change, Outcome }
 import ./state { database, State, Tab }
 
@@ -15,8 +16,8 @@ data Batch is Json { changes: Changes }
 data Result { id: Text, outcome: Outcome }
 data Results is Json { results: List<Result> }
 
-fn sync(caller: SignedIn<Text>, request: Request, batch: Batch) -> Response {
-  database.write(request, caller, (state, _) => {
+fn sync(waiter: Waiter, request: Request, batch: Batch) -> Response {
+  database.write(request, waiter.caller, (state, _) => {
     results =
       batch.changes.map(change => Result { id: change.id, outcome: apply(edit state, change) })
     http.json_of(200, Results { results })
