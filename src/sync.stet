@@ -1,10 +1,11 @@
 // Merges the changes that a waiter's device has queued.
+import error
 import json { Json }
 import server/http { Request, Response }
 import server/verbs { Verbs }
 import ./accounts { Waiter }
 import ./changes { Change, Outcome }
-import ./state { database, State, Tab }
+import ./state { database, Merged, State, Tab }
 
 pub fn add_routes(edit router: http.Router<Text>) { router.write("POST /sync", sync) }
 
@@ -13,19 +14,39 @@ const max_changes = 200
 type Changes = List<Change> where it.size <= max_changes
 data Batch is Json { changes: Changes }
 
-data Result { id: Text, outcome: Outcome }
+data Result { id: Text, outcome: Outcome, is_repeat: Bool = false }
 data Results is Json { results: List<Result> }
 
 fn sync(waiter: Waiter, request: Request, batch: Batch) -> Response {
-  database.write(request, waiter.caller, (state, _) => {
-    results =
-      batch.changes.map(change => Result { id: change.id, outcome: apply(edit state, change) })
-    http.json_of(200, Results { results })
+  database.write(request, waiter.caller, (state, tx) => {
+    sender = tx.members.get(tx.user_id) else panic("whoever is signed in has an account")
+    http.json_of(200, Results { results: merge(edit state, batch.changes, sender.name) })
   })
 }
 
+// Merges a batch in the order that it was sent.
+fn merge(edit state: State, batch: [Change], sent_by: Str) -> List<Result> {
+  var results = List<Result>()
+  for position, change in batch {
+    if state.merged.get(change.id) is some(earlier) {
+      // The whole batch fails, since its later changes would follow this id to someone else's tab.
+      if earlier.change != change {
+        fail error.conflict("changes[{position}] has the id of another change", code: "id_reused")
+      }
+
+      results.push(Result { id: change.id, outcome: earlier.outcome, is_repeat: true })
+      continue
+    }
+
+    outcome = apply(edit state, change)
+    state.merged.insert(change.id, Merged { change, sent_by, outcome })
+    results.push(Result { id: change.id, outcome })
+  }
+
+  results
+}
+
 fn apply(edit state: State, change: Change) -> Outcome {
-  if state.tabs.has(change.id) { return :unchanged }
   match change.action.value {
     :open_tab(open) => state.tabs.insert(change.id, Tab { table: open.table })
   }
