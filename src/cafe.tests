@@ -28,6 +28,16 @@ pub fn change(id: Str, kind: Str, fields: Str, minute: Int = 0) -> Text {
 
 pub fn open_tab(id: Str) -> Text { change(id, "open_tab", "'table':'table {id}'") }
 
+pub fn seat(id: Str, tab: Str) -> Text { change(id, "seat", "'tab':'{tab}','name':'{id}'") }
+
+pub fn move(id: Str, diner: Str, tab: Str, minute: Int = 0) -> Text {
+  change(id, "move", "'diner':'{diner}','tab':'{tab}'", minute)
+}
+
+pub fn join(id: Str, tab: Str, into: Str) -> Text {
+  change(id, "join", "'tab':'{tab}','into':'{into}'")
+}
+
 pub fn send(waiter: TestClient, changes: [Text]) -> Reply {
   waiter.post("/sync", "\{\"changes\":[{changes.join(",")}]}")
 }
@@ -36,4 +46,23 @@ pub fn send(waiter: TestClient, changes: [Text]) -> Reply {
 pub fn outcomes(waiter: TestClient, changes: [Text]) -> List<Text> {
   reply = send(waiter, changes)
   List.filled_by(changes.size, i => reply.text_at("results.{i}.outcome"))
+}
+
+pub fn apply_all(waiter: TestClient, changes: [Text]) {
+  expect outcomes(waiter, changes).all(outcome => outcome == "applied")
+}
+
+// Sends a change that should be refused, and returns the reason.
+pub fn refusal(waiter: TestClient, sent: Text) -> Text {
+  send(waiter, [sent]).text_at("results.0.reason")
+}
+
+// Runs a scene in which Ann and Bo sit at t1, and Cy at t2. It's given the owner.
+pub fn with_guests(scene: fn(TestClient)) {
+  with_server(() => {
+    owner = log_in("owner")
+    apply_all(owner, [open_tab("t1"), open_tab("t2")])
+    apply_all(owner, [seat("ann", "t1"), seat("bo", "t1"), seat("cy", "t2")])
+    scene(owner)
+  })
 }

@@ -14,9 +14,35 @@ pub type Name = Text where 1 <= it.char_count() <= 100
 
 pub data Change is Json { id: Id, at: Moment, action: format.Flat<Action> }
 
-pub type Action = open_tab(OpenTab)
+pub type Action = open_tab(OpenTab) | seat(Seat) | move(Move) | join(Join)
 pub Action is Json { tag = :member("type") }
 
 pub data OpenTab { table: Name }
 
-pub type Outcome = applied | unchanged
+pub data Seat { tab: Id, name: Name }
+pub data Move { diner: Id, tab: Id }
+pub data Join { tab: Id, into: Id }
+
+pub type Outcome =
+  | applied
+  | unchanged   // Someone had already done it.
+  | superseded  // Someone had made a later edit of the same thing.
+  | refused
+
+// A change that's refused edits nothing and isn't remembered, so it may be sent again.
+pub type Refusal = unknown_tab | unknown_diner | tab_full
+
+// A change's place in time. `number` is the order of arrival, which settles a tie.
+pub data Stamp { at: Moment, number: Int }
+pub Stamp is Ordered
+
+// A device's clock may be fast, but no change was made after it arrived. Without this, one that's
+// dated next year would overrule every edit until then.
+pub fn Stamp.new(made: Moment, arrived: Moment, number: Int) -> Stamp {
+  Stamp { at: min(made, arrived), number }
+}
+
+// Of two edits of the same thing, the one that was made last wins, whichever arrives first.
+pub fn Stamp.overrules(self, earlier_edit: Stamp?) -> Bool {
+  if earlier_edit is some(other) { self > other } else { true }
+}

@@ -10,12 +10,14 @@ import server/http
 import server/members
 import server/saved_state
 import ./accounts
+import ./bills
 import ./state { database, owner_role }
 import ./sync
 
 fn add_routes(edit router: http.Router<Text>) {
   accounts.add_routes(edit router)
   sync.add_routes(edit router)
+  bills.add_routes(edit router)
   router.health("/healthz", () => true)
 }
 

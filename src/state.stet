@@ -1,23 +1,46 @@
 // The stored data, and the rules that every change to it follows.
 import server/saved_state { Tx }
 import server/store
-import ./changes { Change, Name, Outcome }
+import ./changes { Change, Name, Outcome, Stamp }
 
 // The library's role for each job. A cook has 0.
 pub const waiter_role = 1
 pub const owner_role = 2
 
-pub data Tab { table: Name }
+// A tab that's joined to another keeps its id and its diners, but is billed on its `main` tab. That
+// one is never joined itself, so there's no chain to follow.
+pub data Tab { table: Name, main: Text }
+pub data TabIndexes { main: store.Index<Text> }
+
+pub TabIndexes is store.Indexes<Text, Tab> {
+  fn add_keys(edit self, _id: Text, tab: Tab) { @main.add(tab.main) }
+}
+
+// `tab` is where the diner sits, which may have been joined to another.
+pub data Diner { name: Name, tab: Text, number: Int, moved: Stamp? = none }
+pub data DinerIndexes { tab: store.Index<Text> }
+
+pub DinerIndexes is store.Indexes<Text, Diner> {
+  fn add_keys(edit self, _id: Text, diner: Diner) { @tab.add(diner.tab) }
+}
 
 // A change that has been merged. It's kept for good, since a device may send it again at any time.
 pub data Merged { change: Change, sent_by: Text, outcome: Outcome }
 
 pub type State {
   pub merged: store.Table<Text, Merged> = store.Table(),
-  pub tabs: store.Table<Text, Tab> = store.Table(),
+  pub tabs: store.Table<Text, Tab, store.InMemory, TabIndexes> = store.Table(),
+  pub diners: store.Table<Text, Diner, store.InMemory, DinerIndexes> = store.Table(),
 }
 
 pub State is store.Tables
+
+// These look up an id that's known to be good, as one from another row is.
+pub fn State.tab(self, id: Str) -> Tab { @tabs.get(id) else panic("tabs are never removed") }
+
+pub fn State.diner(self, id: Str) -> Diner {
+  @diners.get(id) else panic("diners are never removed")
+}
 
 pub const database = saved_state.Database<State>.new()
 
@@ -26,11 +49,19 @@ pub State is saved_state.Stored {
 
   fn rules(before: State, after: State, edit tx: Tx) {
     // A new table won't compile until it's listed here.
-    State { merged, tabs } = after
+    State { merged, tabs, diners } = after
 
     tx.guard_rule("a change is merged only once", merged.all_old_rows(before.merged, _ => false))
 
-    tabs_stay = tabs.all_changes(before.tabs, (_, _, tab) => tab is not none)
-    tx.guard_rule("a tab is never removed, since a late change may name it", tabs_stay)
+    rows_stay = tabs.all_changes(before.tabs, (_, _, tab) => tab is not none)
+      and diners.all_changes(before.diners, (_, _, diner) => diner is not none)
+    tx.guard_rule("nothing that a late change may name is removed", rows_stay)
+
+    no_chains = tabs.all_changes(before.tabs, (id, _, _) => {
+      main = tabs.get(id)?.main else return false
+      tabs.get(main)?.main == main and (main == id or tabs.count_by(it => it.main, id) == 0)
+    })
+
+    tx.guard_rule("a joined tab points straight to its main tab", no_chains)
   }
 }

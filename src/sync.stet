@@ -4,8 +4,9 @@ import json { Json }
 import server/http { Request, Response }
 import server/verbs { Verbs }
 import ./accounts { Waiter }
-import ./changes { Change, Outcome }
-import ./state { database, Merged, State, Tab }
+import ./changes { Change, Outcome, Refusal, Stamp }
+import ./state { database, Merged, State }
+import ./tabs
 
 pub fn add_routes(edit router: http.Router<Text>) { router.write("POST /sync", sync) }
 
@@ -14,18 +15,18 @@ const max_changes = 200
 type Changes = List<Change> where it.size <= max_changes
 data Batch is Json { changes: Changes }
 
-data Result { id: Text, outcome: Outcome, is_repeat: Bool = false }
+data Result { id: Text, outcome: Outcome, reason: Refusal? = none, is_repeat: Bool = false }
 data Results is Json { results: List<Result> }
 
 fn sync(waiter: Waiter, request: Request, batch: Batch) -> Response {
   database.write(request, waiter.caller, (state, tx) => {
     sender = tx.members.get(tx.user_id) else panic("whoever is signed in has an account")
-    http.json_of(200, Results { results: merge(edit state, batch.changes, sender.name) })
+    http.json_of(200, Results { results: merge(edit state, batch.changes, sender.name, tx.now) })
   })
 }
 
 // Merges a batch in the order that it was sent.
-fn merge(edit state: State, batch: [Change], sent_by: Str) -> List<Result> {
+fn merge(edit state: State, batch: [Change], sent_by: Str, now: Moment) -> List<Result> {
   var results = List<Result>()
   for position, change in batch {
     if state.merged.get(change.id) is some(earlier) {
@@ -38,7 +39,12 @@ fn merge(edit state: State, batch: [Change], sent_by: Str) -> List<Result> {
       continue
     }
 
-    outcome = apply(edit state, change)
+    stamp = Stamp(change.at, now, state.merged.size())
+    outcome = apply(edit state, change, stamp) catch reason {
+      results.push(Result { id: change.id, outcome: :refused, reason })
+      continue
+    }
+
     state.merged.insert(change.id, Merged { change, sent_by, outcome })
     results.push(Result { id: change.id, outcome })
   }
@@ -46,10 +52,14 @@ fn merge(edit state: State, batch: [Change], sent_by: Str) -> List<Result> {
   results
 }
 
-fn apply(edit state: State, change: Change) -> Outcome {
-  match change.action.value {
-    :open_tab(open) => state.tabs.insert(change.id, Tab { table: open.table })
-  }
+fn apply(edit state: State, change: Change, stamp: Stamp) -> Outcome fails Refusal {
+  // The rest of the batch is saved, so a change that's refused mustn't be half done.
+  claim if fails { identical(state, old state) }
 
-  :applied
+  match change.action.value {
+    :open_tab(open) => tabs.open(edit state, change.id, open)
+    :seat(seat) => tabs.seat(edit state, change.id, seat, stamp)
+    :move(move) => tabs.move(edit state, move, stamp)
+    :join(join) => tabs.join(edit state, join)
+  }
 }

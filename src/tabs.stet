@@ -1,0 +1,64 @@
+// Who sits where: opening tabs, seating and moving diners, and joining tabs.
+import ./changes { Join, Move, OpenTab, Outcome, Refusal, Seat, Stamp }
+import ./state { Diner, State, Tab }
+
+// These quotas count all the tabs that are joined together, and keep their bill quick to work out.
+const max_diners = 100
+const max_tables = 100
+
+// The tab that `id` is billed on today, which is itself unless it has been joined to another.
+pub fn main_tab(state: State, id: Str) -> Text {
+  state.tabs.get(id)?.main else fail Refusal.unknown_tab
+}
+
+pub fn main_tab_of(state: State, diner: Str) -> Text { state.tab(state.diner(diner).tab).main }
+
+// A main tab, and all that are joined to it.
+pub fn joined(state: State, main: Str) -> List<Text> {
+  state.tabs.all_with_key(it => it.main, main).keys()
+}
+
+// Everyone who's billed on a main tab, in the order that they were seated.
+pub fn diners_on(state: State, main: Str) -> List<Text> {
+  joined(state, main)
+    .flat_map(tab => state.diners.all_with_key(it => it.tab, tab).keys())
+    .sorted_by(id => state.diner(id).number)
+}
+
+fn head_count(state: State, main: Str) -> Int {
+  joined(state, main).sum(tab => state.diners.count_by(it => it.tab, tab))
+}
+
+pub fn open(edit state: State, id: Str, new: OpenTab) -> Outcome {
+  state.tabs.insert(id, Tab { table: new.table, main: id })
+  :applied
+}
+
+pub fn seat(edit state: State, id: Str, new: Seat, stamp: Stamp) -> Outcome {
+  if head_count(state, main_tab(state, new.tab)) >= max_diners { fail Refusal.tab_full }
+  state.diners.insert(id, Diner { name: new.name, tab: new.tab, number: stamp.number })
+  :applied
+}
+
+pub fn move(edit state: State, wanted: Move, stamp: Stamp) -> Outcome {
+  diner = state.diners.get(wanted.diner) else fail Refusal.unknown_diner
+  main = main_tab(state, wanted.tab)
+  if not stamp.overrules(diner.moved) { return :superseded }
+
+  is_newcomer = main != main_tab_of(state, wanted.diner)
+  if is_newcomer and head_count(state, main) >= max_diners { fail Refusal.tab_full }
+  state.diners.put(wanted.diner, Diner { ..diner, tab: wanted.tab, moved: stamp })
+  :applied
+}
+
+pub fn join(edit state: State, wanted: Join) -> Outcome {
+  (source, main) = (main_tab(state, wanted.tab), main_tab(state, wanted.into))
+  if source == main { return :unchanged }
+
+  joining = joined(state, source)
+  if joining.size + joined(state, main).size > max_tables { fail Refusal.tab_full }
+  if head_count(state, source) + head_count(state, main) > max_diners { fail Refusal.tab_full }
+
+  for id in joining { state.tabs.put(id, Tab { ..state.tab(id), main }) }
+  :applied
+}

@@ -1,0 +1,71 @@
+import server/scenarios { TestClient, wait }
+import ./cafe { apply_all, open_tab, outcomes, refusal, with_guests }
+
+with scenarios
+
+fn guests_at(waiter: TestClient, tab: Str) -> List<Text> {
+  reply = waiter.get("/tabs/{tab}")
+  List.filled_by(reply.int_at("bills.size"), i => reply.text_at("bills.{i}.diner"))
+}
+
+test "a late change follows its tab through joins" {
+  with_guests(owner => {
+    apply_all(owner, [open_tab("t3"), cafe.join("j1", "t1", "t2"), cafe.join("j2", "t2", "t3")])
+    apply_all(owner, [cafe.seat("di", "t1")])
+    expect owner.get("/tabs/t1").text_at("id") == "t3"
+    expect guests_at(owner, "t3") == ["ann", "bo", "cy", "di"]
+  })
+}
+
+test "two waiters who join the same tabs in opposite directions make one tab" {
+  with_guests(owner => {
+    joins = [cafe.join("j1", "t1", "t2"), cafe.join("j2", "t2", "t1"), cafe.join("j3", "t1", "t1")]
+    expect outcomes(owner, joins) == ["applied", "unchanged", "unchanged"]
+    expect guests_at(owner, "t1") == ["ann", "bo", "cy"]
+  })
+}
+
+test "the move that was made last wins, and a tie goes to the one that arrives last" {
+  with_guests(owner => {
+    apply_all(owner, [open_tab("t3"), cafe.move("m1", "ann", "t2", minute: 20)])
+    expect outcomes(owner, [cafe.move("m2", "ann", "t3", minute: 10)]) == ["superseded"]
+    expect guests_at(owner, "t2") == ["ann", "cy"]
+
+    apply_all(owner, [cafe.move("m3", "ann", "t3", minute: 20)])
+    expect guests_at(owner, "t3") == ["ann"] and guests_at(owner, "t2") == ["cy"]
+  })
+}
+
+test "a move that's dated far in the future doesn't overrule later ones" {
+  with_guests(owner => {
+    apply_all(owner, [cafe.move("m1", "ann", "t2").replace("2027", "2570")])
+    wait(2h)
+    apply_all(owner, [cafe.move("m2", "ann", "t1").replace("T08", "T10")])
+    expect guests_at(owner, "t1") == ["ann", "bo"]
+  })
+}
+
+test "a change that names something unknown is refused alone, and may be sent again" {
+  with_guests(owner => {
+    early = cafe.seat("di", "t3")
+    expect outcomes(owner, [early, open_tab("t3"), early]) == ["refused", "applied", "applied"]
+    expect refusal(owner, cafe.move("m1", "nobody", "t1")) == "unknown_diner"
+    expect refusal(owner, cafe.move("m1", "ann", "nowhere")) == "unknown_tab"
+    expect refusal(owner, cafe.join("j1", "t1", "nowhere")) == "unknown_tab"
+    expect owner.get("/tabs/nowhere").status() == 404
+  })
+}
+
+test "a tab has at most 100 diners and 100 tables" {
+  with_guests(owner => {
+    apply_all(owner, List.filled_by(98, i => cafe.seat("guest{i}", "t1")))
+    expect refusal(owner, cafe.seat("di", "t1")) == "tab_full"
+    expect refusal(owner, cafe.move("m1", "cy", "t1")) == "tab_full"
+    expect refusal(owner, cafe.join("j1", "t2", "t1")) == "tab_full"
+
+    apply_all(owner, List.filled_by(100, i => open_tab("extra{i}")))
+    apply_all(owner, List.filled_by(99, i => cafe.join("join{i}", "extra{i}", "t1")))
+    apply_all(owner, [cafe.move("m2", "ann", "extra0")])
+    expect refusal(owner, cafe.join("j2", "extra99", "t1")) == "tab_full"
+  })
+}
