@@ -4,14 +4,26 @@ import json { Json }
 import server/http { Request }
 import server/verbs { Verbs }
 import ./accounts { Waiter }
+import ./money { Charge }
 import ./state { database, State }
 import ./tabs
 
 pub fn add_routes(edit router: http.Router<Text>) { router.read("GET /tabs/:id", show_tab) }
 
-pub data Bill { diner: Text, name: Text, table: Text }
+// The amounts for one line, for one diner's bill or for a whole tab.
+pub data Sums is Json { food: Int, discount: Int, service: Int, total: Int }
+
+pub data Line { dish: Text, name: Text, sums: Sums }
+pub data Bill { diner: Text, name: Text, table: Text, lines: List<Line>, sums: Sums }
 pub data JoinedTab { id: Text, table: Text }
-pub data TabView is Json { id: Text, table: Text, joined: List<JoinedTab>, bills: List<Bill> }
+
+pub data TabView is Json {
+  id: Text,
+  table: Text,
+  joined: List<JoinedTab>,
+  bills: List<Bill>,
+  sums: Sums,
+}
 
 // The id of a tab that has been joined to another shows that one.
 fn show_tab(_: Waiter, request: Request, id: Str) -> TabView {
@@ -19,16 +31,57 @@ fn show_tab(_: Waiter, request: Request, id: Str) -> TabView {
 }
 
 pub fn view(state: State, main: Str) -> TabView {
+  // Split bills add up exactly to the whole tab.
+  claim is_sum_of(result.sums, result.bills.map(bill => bill.sums))
+
   others = tabs.joined(state, main).filter(id => id != main)
+  bills = tabs.diners_on(state, main).map(diner => bill_of(state, diner))
   TabView {
     id: main,
     table: state.tab(main).table,
     joined: others.map(id => JoinedTab { id, table: state.tab(id).table }),
-    bills: tabs.diners_on(state, main).map(diner => bill(state, diner)),
+    sums: add_up(bills.map(bill => bill.sums)),
+    bills,
   }
 }
 
-fn bill(state: State, id: Str) -> Bill {
+fn bill_of(state: State, id: Str) -> Bill {
+  claim is_sum_of(result.sums, result.lines.map(line => line.sums))
+
   diner = state.diner(id)
-  Bill { diner: id, name: diner.name, table: state.tab(diner.tab).table }
+  lines = lines_of(state, id)
+  sums = add_up(lines.map(line => line.sums))
+  Bill { diner: id, name: diner.name, table: state.tab(diner.tab).table, lines, sums }
+}
+
+// A diner's shares, in the order that their dishes arrived.
+fn lines_of(state: State, diner: Str) -> List<Line> {
+  var lines = List<(Int, Line)>()
+  for row in state.dishes.all_with_key(it => it.diner, diner) {
+    dish = row.value()
+    share = dish.shares[dish.position_of(diner) else panic("the index lists a dish's diners")]
+    charge = dish.charge(share, 0)
+    Charge { food, discount, service } = charge
+    sums = Sums { food, discount, service, total: charge.total() }
+    lines.push((dish.number, Line { dish: row.key(), name: dish.name, sums }))
+  }
+
+  lines.sort_by_int(((number, _)) => number)
+  lines.map(((_, line)) => line)
+}
+
+spec fn is_sum_of(whole: Sums, parts: [Sums]) -> Bool {
+  whole.food == parts.sum(part => part.food)
+    and whole.discount == parts.sum(part => part.discount)
+    and whole.service == parts.sum(part => part.service)
+    and whole.total == parts.sum(part => part.total)
+}
+
+fn add_up(parts: [Sums]) -> Sums {
+  Sums {
+    food: parts.sum(part => part.food),
+    discount: parts.sum(part => part.discount),
+    service: parts.sum(part => part.service),
+    total: parts.sum(part => part.total),
+  }
 }

@@ -38,6 +38,15 @@ pub fn join(id: Str, tab: Str, into: Str) -> Text {
   change(id, "join", "'tab':'{tab}','into':'{into}'")
 }
 
+// `shares` is written as in "'ann':2,'bo':1".
+pub fn order(id: Str, price: Int, shares: Str) -> Text {
+  change(id, "order", "'name':'{id}','price':{price},'shares':\{{shares}}")
+}
+
+pub fn divide(id: Str, dish: Str, shares: Str, minute: Int = 0) -> Text {
+  change(id, "divide", "'dish':'{dish}','shares':\{{shares}}", minute)
+}
+
 pub fn send(waiter: TestClient, changes: [Text]) -> Reply {
   waiter.post("/sync", "\{\"changes\":[{changes.join(",")}]}")
 }
@@ -55,6 +64,14 @@ pub fn apply_all(waiter: TestClient, changes: [Text]) {
 // Sends a change that should be refused, and returns the reason.
 pub fn refusal(waiter: TestClient, sent: Text) -> Text {
   send(waiter, [sent]).text_at("results.0.reason")
+}
+
+// One of the sums of each bill on a tab. They have to add up to the tab's own.
+pub fn each_bill(waiter: TestClient, tab: Str, sum: Str) -> List<Int> {
+  reply = waiter.get("/tabs/{tab}")
+  amounts = List.filled_by(reply.int_at("bills.size"), i => reply.int_at("bills.{i}.sums.{sum}"))
+  expect amounts.sum() == reply.int_at("sums.{sum}")
+  amounts
 }
 
 // Runs a scene in which Ann and Bo sit at t1, and Cy at t2. It's given the owner.

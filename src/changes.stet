@@ -1,6 +1,7 @@
 // What a waiter's device sends, and what it's told in reply.
 import format
 import json { Json }
+import ./money { Parts, Satang }
 
 const id_characters = ascii_set_where(c => c is 'a'..='z' | 'A'..='Z' | '0'..='9' | '-' | '_')
 
@@ -11,10 +12,21 @@ pub type Id = Text
     "must be 1 to 64 letters, digits, dashes or underscores"
 
 pub type Name = Text where 1 <= it.char_count() <= 100
+pub type Note = Text where it.char_count() <= 500
+
+// Each diner's parts of a plate. With {"ann": 2, "bo": 1}, Ann has two thirds.
+pub type Shares = Map<Id, Parts> where 1 <= it.size <= 100
 
 pub data Change is Json { id: Id, at: Moment, action: format.Flat<Action> }
 
-pub type Action = open_tab(OpenTab) | seat(Seat) | move(Move) | join(Join)
+pub type Action =
+  | open_tab(OpenTab)
+  | seat(Seat)
+  | move(Move)
+  | join(Join)
+  | order(Order)
+  | divide(Divide)
+
 pub Action is Json { tag = :member("type") }
 
 pub data OpenTab { table: Name }
@@ -22,6 +34,8 @@ pub data OpenTab { table: Name }
 pub data Seat { tab: Id, name: Name }
 pub data Move { diner: Id, tab: Id }
 pub data Join { tab: Id, into: Id }
+pub data Order { name: Name, price: Satang, shares: Shares, note: Note? = none }
+pub data Divide { dish: Id, shares: Shares }
 
 pub type Outcome =
   | applied
@@ -30,7 +44,7 @@ pub type Outcome =
   | refused
 
 // A change that's refused edits nothing and isn't remembered, so it may be sent again.
-pub type Refusal = unknown_tab | unknown_diner | tab_full
+pub type Refusal = unknown_tab | unknown_diner | unknown_dish | tab_full | bill_full
 
 // A change's place in time. `number` is the order of arrival, which settles a tie.
 pub data Stamp { at: Moment, number: Int }

@@ -2,6 +2,7 @@
 import server/saved_state { Tx }
 import server/store
 import ./changes { Change, Name, Outcome, Stamp }
+import ./dish { Dish }
 
 // The library's role for each job. A cook has 0.
 pub const waiter_role = 1
@@ -24,6 +25,14 @@ pub DinerIndexes is store.Indexes<Text, Diner> {
   fn add_keys(edit self, _id: Text, diner: Diner) { @tab.add(diner.tab) }
 }
 
+pub data DishIndexes { diner: store.Index<Text> }
+
+pub DishIndexes is store.Indexes<Text, Dish> {
+  fn add_keys(edit self, _id: Text, dish: Dish) {
+    for share in dish.shares { @diner.add(share.diner) }
+  }
+}
+
 // A change that has been merged. It's kept for good, since a device may send it again at any time.
 pub data Merged { change: Change, sent_by: Text, outcome: Outcome }
 
@@ -31,6 +40,7 @@ pub type State {
   pub merged: store.Table<Text, Merged> = store.Table(),
   pub tabs: store.Table<Text, Tab, store.InMemory, TabIndexes> = store.Table(),
   pub diners: store.Table<Text, Diner, store.InMemory, DinerIndexes> = store.Table(),
+  pub dishes: store.Table<Text, Dish, store.InMemory, DishIndexes> = store.Table(),
 }
 
 pub State is store.Tables
@@ -49,12 +59,13 @@ pub State is saved_state.Stored {
 
   fn rules(before: State, after: State, edit tx: Tx) {
     // A new table won't compile until it's listed here.
-    State { merged, tabs, diners } = after
+    State { merged, tabs, diners, dishes } = after
 
     tx.guard_rule("a change is merged only once", merged.all_old_rows(before.merged, _ => false))
 
     rows_stay = tabs.all_changes(before.tabs, (_, _, tab) => tab is not none)
       and diners.all_changes(before.diners, (_, _, diner) => diner is not none)
+      and dishes.all_changes(before.dishes, (_, _, dish) => dish is not none)
     tx.guard_rule("nothing that a late change may name is removed", rows_stay)
 
     no_chains = tabs.all_changes(before.tabs, (id, _, _) => {

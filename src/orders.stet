@@ -1,0 +1,35 @@
+// Ordering dishes, and dividing them among diners. A share belongs to a diner and not to a tab, so
+// it goes wherever they do.
+import ./changes { Divide, Order, Outcome, Refusal, Shares, Stamp }
+import ./dish { Dish }
+import ./money { Percent }
+import ./state { State }
+
+const max_dishes_per_diner = 500
+
+pub fn order(edit state: State, id: Str, new: Order, service: Percent, stamp: Stamp) -> Outcome {
+  check_diners(state, new.shares, none)
+  state.dishes.insert(id, Dish(new, service, stamp.number))
+  :applied
+}
+
+pub fn divide(edit state: State, wanted: Divide, stamp: Stamp) -> Outcome {
+  var dish = state.dishes.get(wanted.dish) else fail Refusal.unknown_dish
+  if not stamp.overrules(dish.divided) { return :superseded }
+
+  check_diners(state, wanted.shares, dish)
+  dish.divide(wanted.shares, stamp)
+  state.dishes.put(wanted.dish, dish)
+  :applied
+}
+
+// Fails unless each diner exists, and has room for the dish or already shares it.
+fn check_diners(state: State, shares: Shares, existing: Dish?) {
+  for diner, _ in shares {
+    if not state.diners.has(diner) { fail Refusal.unknown_diner }
+    if existing?.position_of(diner) is not none { continue }
+    if state.dishes.count_by(it => it.diner, diner) >= max_dishes_per_diner {
+      fail Refusal.bill_full
+    }
+  }
+}
