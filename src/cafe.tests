@@ -74,6 +74,18 @@ pub fn each_bill(waiter: TestClient, tab: Str, sum: Str) -> List<Int> {
   amounts
 }
 
+// The kitchen's tickets, each as in "new fish".
+pub fn tickets(cook: TestClient, after: Int = 0) -> List<Text> {
+  reply = cook.get("/kitchen?after={after}")
+  List.filled_by(reply.int_at("tickets.size"), i => {
+    "{reply.text_at("tickets.{i}.news")} {reply.text_at("tickets.{i}.dish")}"
+  })
+}
+
+pub fn cook(client: TestClient, dish: Str) {
+  expect client.post("/dishes/{dish}/cooked", "").status() == 204
+}
+
 // Runs a scene in which Ann and Bo sit at t1, and Cy at t2. It's given the owner.
 pub fn with_guests(scene: fn(TestClient)) {
   with_server(() => {

@@ -14,6 +14,7 @@ pub type Dish {
   pub readonly number: Int,       // The order of arrival.
   pub readonly shares: List<Share>,
   pub readonly divided: Stamp? = none,
+  pub readonly is_cooked: Bool = false,
 }
   // Every satang of the price is in exactly one share.
   claim @shares.size > 0 and @shares[0].slice.start == 0
@@ -43,6 +44,8 @@ pub fn Dish.divide(edit self, wanted: Shares, stamp: Stamp) {
   @shares = share_out(@price, wanted)
   @divided = stamp
 }
+
+pub fn Dish.cook(edit self) { @is_cooked = true }
 
 // Where a diner's share is in `shares`.
 pub fn Dish.position_of(self, diner: Str) -> Int? {

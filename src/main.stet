@@ -11,6 +11,7 @@ import server/members
 import server/saved_state
 import ./accounts
 import ./bills
+import ./kitchen
 import ./state { database, owner_role }
 import ./sync
 
@@ -18,6 +19,7 @@ fn add_routes(edit router: http.Router<Text>) {
   accounts.add_routes(edit router)
   sync.add_routes(edit router)
   bills.add_routes(edit router)
+  kitchen.add_routes(edit router)
   router.health("/healthz", () => true)
 }
 

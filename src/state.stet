@@ -33,6 +33,17 @@ pub DishIndexes is store.Indexes<Text, Dish> {
   }
 }
 
+pub type News = new | canceled
+pub data Ticket { dish: Text, news: News }
+pub data TicketIndexes { about: store.Index<(Text, Text)> }
+
+pub TicketIndexes is store.Indexes<Int, Ticket> {
+  // The key is unique, so the kitchen can't be told the same thing twice.
+  fn add_keys(edit self, _number: Int, ticket: Ticket) {
+    @about.add_unique((ticket.dish, ticket.news.name))
+  }
+}
+
 // A change that has been merged. It's kept for good, since a device may send it again at any time.
 pub data Merged { change: Change, sent_by: Text, outcome: Outcome }
 
@@ -41,6 +52,7 @@ pub type State {
   pub tabs: store.Table<Text, Tab, store.InMemory, TabIndexes> = store.Table(),
   pub diners: store.Table<Text, Diner, store.InMemory, DinerIndexes> = store.Table(),
   pub dishes: store.Table<Text, Dish, store.InMemory, DishIndexes> = store.Table(),
+  pub tickets: store.Table<Int, Ticket, store.InMemory, TicketIndexes> = store.Table(),
 }
 
 pub State is store.Tables
@@ -52,6 +64,12 @@ pub fn State.diner(self, id: Str) -> Diner {
   @diners.get(id) else panic("diners are never removed")
 }
 
+pub fn State.dish(self, id: Str) -> Dish { @dishes.get(id) else panic("dishes are never removed") }
+
+pub fn State.has_ticket(self, dish: Str, news: News) -> Bool {
+  @tickets.count_by(it => it.about, (dish, news.name)) > 0
+}
+
 pub const database = saved_state.Database<State>.new()
 
 pub State is saved_state.Stored {
@@ -59,7 +77,7 @@ pub State is saved_state.Stored {
 
   fn rules(before: State, after: State, edit tx: Tx) {
     // A new table won't compile until it's listed here.
-    State { merged, tabs, diners, dishes } = after
+    State { merged, tabs, diners, dishes, tickets } = after
 
     tx.guard_rule("a change is merged only once", merged.all_old_rows(before.merged, _ => false))
 
@@ -74,5 +92,10 @@ pub State is saved_state.Stored {
     })
 
     tx.guard_rule("a joined tab points straight to its main tab", no_chains)
+
+    tx.guard_rule("a ticket never changes", tickets.all_old_rows(before.tickets, _ => false))
+
+    kitchen_knows = dishes.all_changes(before.dishes, (id, _, _) => after.has_ticket(id, :new))
+    tx.guard_rule("the kitchen has heard of each dish", kitchen_knows)
   }
 }

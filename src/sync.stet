@@ -6,6 +6,7 @@ import server/http { Request, Response }
 import server/verbs { Verbs }
 import ./accounts { Waiter }
 import ./changes { Change, Outcome, Refusal, Stamp }
+import ./kitchen
 import ./money { Percent }
 import ./orders
 import ./state { database, Merged, State }
@@ -57,6 +58,10 @@ fn merge(edit state: State, batch: [Change], delivery: Delivery) -> List<Result>
 
     state.merged.insert(change.id, Merged { change, sent_by: delivery.sent_by, outcome })
     results.push(Result { id: change.id, outcome })
+  }
+
+  for change in batch {
+    if state.dishes.has(change.id) { kitchen.announce(edit state, change.id) }
   }
 
   results

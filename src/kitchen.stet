@@ -1,0 +1,78 @@
+// The kitchen's feed of numbered tickets, and its word that a dish is cooked.
+import error
+import json { Json }
+import server/http { Request, Response }
+import server/verbs { Verbs }
+import ./accounts { Cook }
+import ./state { database, News, State, Ticket }
+
+pub fn add_routes(edit router: http.Router<Text>) {
+  router.read("GET /kitchen", list_tickets)
+  router.write("POST /dishes/:id/cooked", report_cooked)
+}
+
+// Adds a ticket if there's something about this dish that the kitchen hasn't heard.
+pub fn announce(edit state: State, id: Str) {
+  if not state.has_ticket(id, :new) {
+    state.tickets.insert(state.tickets.size() + 1, Ticket { dish: id, news: :new })
+  }
+}
+
+const page_size = 200
+
+data Position is http.Query { after: Size = 0 }
+
+data TicketView {
+  number: Int,
+  news: News,
+  dish: Text,
+  name: Text,
+  note: Text?,
+  tables: List<Text>,
+  is_cooked: Bool,
+}
+
+// `next` is what to send as `after` the next time.
+data Feed is Json { tickets: List<TicketView>, next: Int }
+
+// Reading takes nothing away, so a reply that's lost loses no ticket.
+fn list_tickets(_: Cook, request: Request, position: Position) -> Feed {
+  database.read(request, state => {
+    // After a restore from a backup, a screen that's ahead would silently miss the next tickets.
+    if position.after > state.tickets.size() {
+      fail error.conflict("There's no such ticket yet.", code: "ahead_of_feed")
+    }
+
+    rows = state.tickets.all().after(position.after).limit(page_size).to_list()
+    tickets = rows.map(((number, ticket)) => view(state, number, ticket))
+    Feed { next: position.after + tickets.size, tickets }
+  })
+}
+
+// The tables are where the dish's diners sit now, and not where they ordered it.
+fn view(state: State, number: Int, ticket: Ticket) -> TicketView {
+  dish = state.dish(ticket.dish)
+  tables = dish.shares.map(share => state.tab(state.diner(share.diner).tab).table)
+  TicketView {
+    number,
+    news: ticket.news,
+    dish: ticket.dish,
+    name: dish.name,
+    note: dish.note,
+    tables: Set.of(tables.map(table => Text(table))).keys(),
+    is_cooked: dish.is_cooked,
+  }
+}
+
+fn report_cooked(cook: Cook, request: Request, id: Str) -> Response {
+  database.write(request, cook, (state, _) => {
+    mark_cooked(edit state, id)
+    http.empty(204)
+  })
+}
+
+pub fn mark_cooked(edit state: State, id: Str) {
+  var dish = error.found(state.dishes.get(id))
+  dish.cook()
+  state.dishes.put(id, dish)
+}
