@@ -3,13 +3,19 @@ import json { Json }
 import server/account
 import server/http { Anyone, Created, NoLimit, Reply, Request, Response, SignedIn }
 import server/members
+import server/saved_state { Tx }
 import server/verbs { HasRole, Verbs }
-import ./state { database, owner_role, waiter_role }
+import ./state { database, Signature, owner_role, waiter_role }
 
 // Each role may also do all that the ones below it may.
 pub type Cook = SignedIn<Text>
 pub type Waiter = HasRole<Text, waiter_role>
 pub type Owner = http.Staff<Text>
+
+pub fn signature(tx: Tx) -> Signature {
+  member = tx.members.get(tx.user_id) else panic("whoever is signed in has an account")
+  Signature { by: member.name, at: tx.now }
+}
 
 pub fn add_routes(edit router: http.Router<Text>) {
   router.write("POST /logout", log_out)

@@ -4,6 +4,7 @@ import json { Json }
 import server/http { Request }
 import server/verbs { Verbs }
 import ./accounts { Waiter }
+import ./dish { Dish, Standing }
 import ./money { Charge }
 import ./state { database, State }
 import ./tabs
@@ -13,7 +14,7 @@ pub fn add_routes(edit router: http.Router<Text>) { router.read("GET /tabs/:id",
 // The amounts for one line, for one diner's bill or for a whole tab.
 pub data Sums is Json { food: Int, discount: Int, service: Int, total: Int }
 
-pub data Line { dish: Text, name: Text, sums: Sums }
+pub data Line { dish: Text, name: Text, standing: Standing, is_cooked: Bool, sums: Sums }
 pub data Bill { diner: Text, name: Text, table: Text, lines: List<Line>, sums: Sums }
 pub data JoinedTab { id: Text, table: Text }
 
@@ -63,7 +64,8 @@ fn lines_of(state: State, diner: Str) -> List<Line> {
     charge = dish.charge(share, 0)
     Charge { food, discount, service } = charge
     sums = Sums { food, discount, service, total: charge.total() }
-    lines.push((dish.number, Line { dish: row.key(), name: dish.name, sums }))
+    Dish { name, standing, is_cooked, .. } = dish
+    lines.push((dish.number, Line { dish: row.key(), name, standing, is_cooked, sums }))
   }
 
   lines.sort_by_int(((number, _)) => number)

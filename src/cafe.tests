@@ -47,6 +47,8 @@ pub fn divide(id: Str, dish: Str, shares: Str, minute: Int = 0) -> Text {
   change(id, "divide", "'dish':'{dish}','shares':\{{shares}}", minute)
 }
 
+pub fn cancel(id: Str, dish: Str) -> Text { change(id, "cancel", "'dish':'{dish}'") }
+
 pub fn send(waiter: TestClient, changes: [Text]) -> Reply {
   waiter.post("/sync", "\{\"changes\":[{changes.join(",")}]}")
 }
@@ -84,6 +86,14 @@ pub fn tickets(cook: TestClient, after: Int = 0) -> List<Text> {
 
 pub fn cook(client: TestClient, dish: Str) {
   expect client.post("/dishes/{dish}/cooked", "").status() == 204
+}
+
+// What the owner has to decide, each as in "cooked_then_canceled fish".
+pub fn open_reviews(owner: TestClient) -> List<Text> {
+  reply = owner.get("/reviews")
+  List.filled_by(reply.int_at("reviews.size"), i => {
+    "{reply.text_at("reviews.{i}.matter")} {reply.text_at("reviews.{i}.subject")}"
+  })
 }
 
 // Runs a scene in which Ann and Bo sit at t1, and Cy at t2. It's given the owner.

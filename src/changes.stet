@@ -26,6 +26,7 @@ pub type Action =
   | join(Join)
   | order(Order)
   | divide(Divide)
+  | cancel(Cancel)
 
 pub Action is Json { tag = :member("type") }
 
@@ -36,15 +37,17 @@ pub data Move { diner: Id, tab: Id }
 pub data Join { tab: Id, into: Id }
 pub data Order { name: Name, price: Satang, shares: Shares, note: Note? = none }
 pub data Divide { dish: Id, shares: Shares }
+pub data Cancel { dish: Id }
 
 pub type Outcome =
   | applied
   | unchanged   // Someone had already done it.
   | superseded  // Someone had made a later edit of the same thing.
+  | sent_to_owner
   | refused
 
 // A change that's refused edits nothing and isn't remembered, so it may be sent again.
-pub type Refusal = unknown_tab | unknown_diner | unknown_dish | tab_full | bill_full
+pub type Refusal = unknown_tab | unknown_diner | unknown_dish | dish_canceled | tab_full | bill_full
 
 // A change's place in time. `number` is the order of arrival, which settles a tie.
 pub data Stamp { at: Moment, number: Int }

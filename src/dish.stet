@@ -6,6 +6,12 @@ import ./money { Charge, Percent, Rates, Satang, Slice }
 
 pub data Share { diner: Text, slice: Slice }
 
+pub type Standing =
+  | billed
+  | disputed  // It was canceled once it was cooked, and stays on the bill until the owner decides.
+  | upheld    // The owner has decided that it stays.
+  | canceled
+
 pub type Dish {
   pub readonly name: Name,
   pub readonly note: Note?,
@@ -15,6 +21,7 @@ pub type Dish {
   pub readonly shares: List<Share>,
   pub readonly divided: Stamp? = none,
   pub readonly is_cooked: Bool = false,
+  pub readonly standing: Standing = :billed,
 }
   // Every satang of the price is in exactly one share.
   claim @shares.size > 0 and @shares[0].slice.start == 0
@@ -46,6 +53,27 @@ pub fn Dish.divide(edit self, wanted: Shares, stamp: Stamp) {
 }
 
 pub fn Dish.cook(edit self) { @is_cooked = true }
+
+pub type Cancellation = removed | disputed | repeated
+
+// A waiter cancels the dish.
+pub fn Dish.cancel(edit self) -> Cancellation {
+  claim identical(self, Dish { ..old self, standing: @standing })
+  claim (result is :removed) == (old @standing is :billed and not @is_cooked)
+  claim (result is :disputed) == (old @standing is :billed and @is_cooked)
+  claim (@standing is :canceled) == (old @standing is :canceled or result is :removed)
+
+  // A second cancellation does nothing.
+  claim @standing is not :billed
+  claim if old @standing is not :billed { result is :repeated and identical(self, old self) }
+
+  // A waiter can't take cooked food off a bill.
+  claim if @is_cooked and @standing is :canceled { old @standing is :canceled }
+
+  if @standing is not :billed { return :repeated }
+  @standing = if @is_cooked { :disputed } else { :canceled }
+  if @is_cooked { :disputed } else { :removed }
+}
 
 // Where a diner's share is in `shares`.
 pub fn Dish.position_of(self, diner: Str) -> Int? {

@@ -4,7 +4,9 @@ import json { Json }
 import server/http { Request, Response }
 import server/verbs { Verbs }
 import ./accounts { Cook }
-import ./state { database, News, State, Ticket }
+import ./dish { Dish }
+import ./reviews
+import ./state { database, News, Signature, State, Ticket }
 
 pub fn add_routes(edit router: http.Router<Text>) {
   router.read("GET /kitchen", list_tickets)
@@ -13,9 +15,16 @@ pub fn add_routes(edit router: http.Router<Text>) {
 
 // Adds a ticket if there's something about this dish that the kitchen hasn't heard.
 pub fn announce(edit state: State, id: Str) {
-  if not state.has_ticket(id, :new) {
-    state.tickets.insert(state.tickets.size() + 1, Ticket { dish: id, news: :new })
+  dish = state.dishes.get(id) else return  // Its order was refused.
+  news = news_of(dish, is_known: state.has_ticket(id, :new)) else return
+  if not state.has_ticket(id, news) {
+    state.tickets.insert(state.tickets.size() + 1, Ticket { dish: id, news })
   }
+}
+
+fn news_of(dish: Dish, is_known: Bool) -> News? {
+  if dish.standing is not :canceled { return :new }
+  if is_known and not dish.is_cooked { :canceled } else { none }
 }
 
 const page_size = 200
@@ -65,14 +74,22 @@ fn view(state: State, number: Int, ticket: Ticket) -> TicketView {
 }
 
 fn report_cooked(cook: Cook, request: Request, id: Str) -> Response {
-  database.write(request, cook, (state, _) => {
-    mark_cooked(edit state, id)
+  database.write(request, cook, (state, tx) => {
+    mark_cooked(edit state, id, accounts.signature(tx))
     http.empty(204)
   })
 }
 
-pub fn mark_cooked(edit state: State, id: Str) {
-  var dish = error.found(state.dishes.get(id))
+pub fn mark_cooked(edit state: State, id: Str, signature: Signature) {
+  if not state.has_ticket(id, :new) { fail error.not_found() }
+  var dish = state.dish(id)
+  if dish.is_cooked { return }
+
+  // The cook hadn't seen the cancellation yet. The guest isn't charged, but food was wasted.
+  if dish.standing is :canceled {
+    reviews.raise(edit state, :canceled_then_cooked, id, signature)
+  }
+
   dish.cook()
   state.dishes.put(id, dish)
 }

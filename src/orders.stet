@@ -1,9 +1,10 @@
-// Ordering dishes, and dividing them among diners. A share belongs to a diner and not to a tab, so
-// it goes wherever they do.
+// Ordering, dividing and canceling dishes. A share belongs to a diner and not to a tab, so it
+// goes wherever they do.
 import ./changes { Divide, Order, Outcome, Refusal, Shares, Stamp }
 import ./dish { Dish }
 import ./money { Percent }
-import ./state { State }
+import ./reviews
+import ./state { Signature, State }
 
 const max_dishes_per_diner = 500
 
@@ -15,12 +16,27 @@ pub fn order(edit state: State, id: Str, new: Order, service: Percent, stamp: St
 
 pub fn divide(edit state: State, wanted: Divide, stamp: Stamp) -> Outcome {
   var dish = state.dishes.get(wanted.dish) else fail Refusal.unknown_dish
+  if dish.standing is :canceled { fail Refusal.dish_canceled }
   if not stamp.overrules(dish.divided) { return :superseded }
 
   check_diners(state, wanted.shares, dish)
   dish.divide(wanted.shares, stamp)
   state.dishes.put(wanted.dish, dish)
   :applied
+}
+
+pub fn cancel(edit state: State, id: Str, signature: Signature) -> Outcome {
+  var dish = state.dishes.get(id) else fail Refusal.unknown_dish
+  cancellation = dish.cancel()
+  state.dishes.put(id, dish)
+  match cancellation {
+    :removed => :applied
+    :repeated => :unchanged
+    :disputed => {
+      reviews.raise(edit state, :cooked_then_canceled, id, signature)
+      :sent_to_owner
+    }
+  }
 }
 
 // Fails unless each diner exists, and has room for the dish or already shares it.

@@ -1,5 +1,8 @@
+import tasks
 import server/scenarios { kill, start }
-import ./cafe { apply_all, each_bill, outcomes, refusal, send, with_guests }
+import ./cafe {
+  apply_all, cook, each_bill, hire, open_reviews, outcomes, refusal, send, tickets, with_guests,
+}
 
 with scenarios
 
@@ -66,5 +69,53 @@ test "a diner has at most 500 dishes" {
     ])
     expect refusal(owner, cafe.order("crab", 1, "'ann':1")) == "bill_full"
     expect refusal(owner, cafe.divide("d2", "fish", "'ann':1")) == "bill_full"
+  })
+}
+
+test "two waiters who cancel the same dish at once remove it once" {
+  with_guests(owner => {
+    waiters = [hire(owner, "nok", "waiter"), hire(owner, "dao", "waiter")]
+    apply_all(owner, [cafe.order("beer1", 9_000, "'ann':1"), cafe.order("beer2", 9_000, "'ann':1")])
+    results = simulate(only: [], () => tasks.map_index(2, i => {
+      outcomes(waiters[i], [cafe.cancel("c{i}", "beer1")])[0]
+    }))
+
+    expect results.sorted() == ["applied", "unchanged"]
+    expect each_bill(owner, "t1", "total") == [9_900, 0]
+    expect tickets(owner) == ["new beer1", "new beer2", "canceled beer1"]
+    expect refusal(owner, cafe.divide("d1", "beer1", "'bo':1")) == "dish_canceled"
+    expect refusal(owner, cafe.cancel("c2", "soup")) == "unknown_dish"
+  })
+}
+
+test "the kitchen never hears of a dish that was ordered and canceled offline" {
+  with_guests(owner => {
+    apply_all(owner, [cafe.order("fish", 10_000, "'ann':1"), cafe.cancel("c1", "fish")])
+    expect outcomes(owner, [cafe.cancel("c2", "fish")]) == ["unchanged"]
+    expect tickets(owner).is_empty()
+    expect owner.post("/dishes/fish/cooked", "").status() == 404
+  })
+}
+
+test "cooked food stays on the bill, and its cancellation goes to the owner once" {
+  with_guests(owner => {
+    apply_all(owner, [cafe.order("fish", 10_000, "'ann':1")])
+    cook(owner, "fish")
+    cancels = [cafe.cancel("c1", "fish"), cafe.cancel("c2", "fish")]
+    expect outcomes(owner, cancels) == ["sent_to_owner", "unchanged"]
+    expect each_bill(owner, "t1", "total") == [11_000, 0]
+    expect owner.get("/tabs/t1").text_at("bills.0.lines.0.standing") == "disputed"
+    expect tickets(owner) == ["new fish"]
+    expect open_reviews(owner) == ["cooked_then_canceled fish"]
+  })
+}
+
+test "food that's cooked after its cancellation isn't charged, and the owner is told once" {
+  with_guests(owner => {
+    apply_all(owner, [cafe.order("fish", 10_000, "'ann':1")])
+    apply_all(owner, [cafe.cancel("c1", "fish")])
+    for _ in 0..2 { cook(owner, "fish") }
+    expect each_bill(owner, "t1", "total") == [0, 0]
+    expect open_reviews(owner) == ["canceled_then_cooked fish"]
   })
 }

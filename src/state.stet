@@ -29,6 +29,7 @@ pub data DishIndexes { diner: store.Index<Text> }
 
 pub DishIndexes is store.Indexes<Text, Dish> {
   fn add_keys(edit self, _id: Text, dish: Dish) {
+    if dish.standing is :canceled { return }  // It's on nobody's bill.
     for share in dish.shares { @diner.add(share.diner) }
   }
 }
@@ -44,8 +45,16 @@ pub TicketIndexes is store.Indexes<Int, Ticket> {
   }
 }
 
+// Who did something, by their name at the time, and when the server heard of it.
+pub data Signature { by: Text, at: Moment }
+
+pub type Matter = cooked_then_canceled | canceled_then_cooked
+
+// Something for the owner to decide. `subject` is the id of its dish.
+pub data Review { matter: Matter, subject: Text, raised: Signature }
+
 // A change that has been merged. It's kept for good, since a device may send it again at any time.
-pub data Merged { change: Change, sent_by: Text, outcome: Outcome }
+pub data Merged { change: Change, sent: Signature, outcome: Outcome }
 
 pub type State {
   pub merged: store.Table<Text, Merged> = store.Table(),
@@ -53,6 +62,7 @@ pub type State {
   pub diners: store.Table<Text, Diner, store.InMemory, DinerIndexes> = store.Table(),
   pub dishes: store.Table<Text, Dish, store.InMemory, DishIndexes> = store.Table(),
   pub tickets: store.Table<Int, Ticket, store.InMemory, TicketIndexes> = store.Table(),
+  pub reviews: store.Table<Int, Review> = store.Table(),
 }
 
 pub State is store.Tables
@@ -77,14 +87,15 @@ pub State is saved_state.Stored {
 
   fn rules(before: State, after: State, edit tx: Tx) {
     // A new table won't compile until it's listed here.
-    State { merged, tabs, diners, dishes, tickets } = after
+    State { merged, tabs, diners, dishes, tickets, reviews } = after
 
     tx.guard_rule("a change is merged only once", merged.all_old_rows(before.merged, _ => false))
 
     rows_stay = tabs.all_changes(before.tabs, (_, _, tab) => tab is not none)
       and diners.all_changes(before.diners, (_, _, diner) => diner is not none)
       and dishes.all_changes(before.dishes, (_, _, dish) => dish is not none)
-    tx.guard_rule("nothing that a late change may name is removed", rows_stay)
+      and reviews.all_changes(before.reviews, (_, _, review) => review is not none)
+    tx.guard_rule("nothing that a late request may name is removed", rows_stay)
 
     no_chains = tabs.all_changes(before.tabs, (id, _, _) => {
       main = tabs.get(id)?.main else return false
@@ -95,7 +106,18 @@ pub State is saved_state.Stored {
 
     tx.guard_rule("a ticket never changes", tickets.all_old_rows(before.tickets, _ => false))
 
-    kitchen_knows = dishes.all_changes(before.dishes, (id, _, _) => after.has_ticket(id, :new))
-    tx.guard_rule("the kitchen has heard of each dish", kitchen_knows)
+    kitchen_knows = dishes.all_changes(before.dishes, (id, _, dish) => {
+      (heard_new, heard_canceled) = (after.has_ticket(id, :new), after.has_ticket(id, :canceled))
+      if dish?.standing != :canceled { return heard_new and not heard_canceled }
+      if dish?.is_cooked == true { heard_new } else { heard_new == heard_canceled }
+    })
+
+    tx.guard_rule("the kitchen is making just the dishes that are wanted", kitchen_knows)
+
+    stays_canceled = dishes.all_changes(before.dishes, (_, old_dish, new_dish) => {
+      old_dish?.standing != :canceled or new_dish?.standing == :canceled
+    })
+
+    tx.guard_rule("a canceled dish stays canceled", stays_canceled)
   }
 }

@@ -9,7 +9,7 @@ import ./changes { Change, Outcome, Refusal, Stamp }
 import ./kitchen
 import ./money { Percent }
 import ./orders
-import ./state { database, Merged, State }
+import ./state { database, Merged, Signature, State }
 import ./tabs
 
 pub fn add_routes(edit router: http.Router<Text>) { router.write("POST /sync", sync) }
@@ -25,13 +25,12 @@ data Results is Json { results: List<Result> }
 pub data ServiceCharge { percent: Percent }
 
 // The circumstances in which a batch arrives.
-data Delivery { sent_by: Text, now: Moment, service: Percent }
+data Delivery { sent: Signature, service: Percent }
 
 fn sync(waiter: Waiter, request: Request, batch: Batch) -> Response {
   service = settings.Given<ServiceCharge>.get().percent
   database.write(request, waiter.caller, (state, tx) => {
-    sender = tx.members.get(tx.user_id) else panic("whoever is signed in has an account")
-    delivery = Delivery { sent_by: sender.name, now: tx.now, service }
+    delivery = Delivery { sent: accounts.signature(tx), service }
     http.json_of(200, Results { results: merge(edit state, batch.changes, delivery) })
   })
 }
@@ -50,24 +49,27 @@ fn merge(edit state: State, batch: [Change], delivery: Delivery) -> List<Result>
       continue
     }
 
-    stamp = Stamp(change.at, delivery.now, state.merged.size())
-    outcome = apply(edit state, change, delivery.service, stamp) catch reason {
+    stamp = Stamp(change.at, delivery.sent.at, state.merged.size())
+    outcome = apply(edit state, change, delivery, stamp) catch reason {
       results.push(Result { id: change.id, outcome: :refused, reason })
       continue
     }
 
-    state.merged.insert(change.id, Merged { change, sent_by: delivery.sent_by, outcome })
+    state.merged.insert(change.id, Merged { change, sent: delivery.sent, outcome })
     results.push(Result { id: change.id, outcome })
   }
 
+  // This waits for the end, so the kitchen never hears of a dish that was ordered and canceled
+  // while the waiter was offline.
   for change in batch {
-    if state.dishes.has(change.id) { kitchen.announce(edit state, change.id) }
+    if change.action.value is :order(_) { kitchen.announce(edit state, change.id) }
+    if change.action.value is :cancel(cancel) { kitchen.announce(edit state, cancel.dish) }
   }
 
   results
 }
 
-fn apply(edit state: State, change: Change, service: Percent, stamp: Stamp) -> Outcome
+fn apply(edit state: State, change: Change, delivery: Delivery, stamp: Stamp) -> Outcome
     fails Refusal {
   // The rest of the batch is saved, so a change that's refused mustn't be half done.
   claim if fails { identical(state, old state) }
@@ -77,7 +79,8 @@ fn apply(edit state: State, change: Change, service: Percent, stamp: Stamp) -> O
     :seat(seat) => tabs.seat(edit state, change.id, seat, stamp)
     :move(move) => tabs.move(edit state, move, stamp)
     :join(join) => tabs.join(edit state, join)
-    :order(order) => orders.order(edit state, change.id, order, service, stamp)
+    :order(order) => orders.order(edit state, change.id, order, delivery.service, stamp)
     :divide(divide) => orders.divide(edit state, divide, stamp)
+    :cancel(cancel) => orders.cancel(edit state, cancel.dish, delivery.sent)
   }
 }
