@@ -96,6 +96,10 @@ pub fn open_reviews(owner: TestClient) -> List<Text> {
   })
 }
 
+pub fn decide(owner: TestClient, review: Int, decision: Str) -> Reply {
+  owner.post("/reviews/{review}", quoted("\{'decision':'{decision}'}"))
+}
+
 // Runs a scene in which Ann and Bo sit at t1, and Cy at t2. It's given the owner.
 pub fn with_guests(scene: fn(TestClient)) {
   with_server(() => {

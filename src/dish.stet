@@ -75,6 +75,13 @@ pub fn Dish.cancel(edit self) -> Cancellation {
   if @is_cooked { :disputed } else { :removed }
 }
 
+// The owner decides a dispute.
+pub fn Dish.settle(edit self, stays_on_bill: Bool) {
+  require @standing is :disputed
+
+  @standing = if stays_on_bill { :upheld } else { :canceled }
+}
+
 // Where a diner's share is in `shares`.
 pub fn Dish.position_of(self, diner: Str) -> Int? {
   @shares.find_where(share => share.diner == diner)

@@ -39,6 +39,13 @@ pub fn cancel(edit state: State, id: Str, signature: Signature) -> Outcome {
   }
 }
 
+// Carries out the owner's decision about a cooked dish that a waiter canceled.
+pub fn settle(edit state: State, id: Str, stays_on_bill: Bool) {
+  var dish = state.dish(id)
+  dish.settle(stays_on_bill)
+  state.dishes.put(id, dish)
+}
+
 // Fails unless each diner exists, and has room for the dish or already shares it.
 fn check_diners(state: State, shares: Shares, existing: Dish?) {
   for diner, _ in shares {

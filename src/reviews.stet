@@ -1,20 +1,63 @@
 // What waiters can't settle between them, and so goes to the owner.
+import error
 import json { Json }
-import server/http { Request }
+import server/http { Request, Response }
 import server/verbs { Verbs }
 import ./accounts { Owner }
-import ./state { database, Matter, Review, Signature, State }
+import ./orders
+import ./state { database, Decision, Matter, Review, ReviewStatus, Ruling, Signature, State }
 import ./tabs
 
-pub fn add_routes(edit router: http.Router<Text>) { router.read("GET /reviews", list) }
+pub fn add_routes(edit router: http.Router<Text>) {
+  router.read("GET /reviews", list)
+  router.write("POST /reviews/:id", post_decision)
+}
 
 pub fn raise(edit state: State, matter: Matter, subject: Str, raised: Signature) {
   state.reviews.insert(state.reviews.size() + 1, Review { matter, subject, raised })
 }
 
+pub data Answer is Json { decision: Decision }
+
+table suits(matter: Matter, decision: Decision) -> Bool {
+  :cooked_then_canceled | :remove or :charge => true
+  :canceled_then_cooked | :acknowledge       => true
+  _                     | _                  => false
+}
+
+// A decision is final. The same one may be sent again, as after a lost reply, and does nothing.
+pub fn decide(edit state: State, id: Int, answer: Answer, signed: Signature) -> Review {
+  Answer { decision } = answer
+  var review = error.found(state.reviews.get(id))
+  if review.ruling is some(earlier) {
+    if earlier.decision == decision { return review }
+    fail error.conflict("That has already been decided.", code: "already_decided")
+  }
+
+  if not suits(review.matter, decision) {
+    fail error.conflict("That's no answer to {review.matter}.", code: "wrong_decision")
+  }
+
+  match decision {
+    :remove | :charge => orders.settle(edit state, review.subject, decision is :charge)
+    :acknowledge => {}
+  }
+
+  review.ruling = Ruling { decision, signed }
+  state.reviews.put(id, review)
+  review
+}
+
+fn post_decision(owner: Owner, request: Request, id: Int, answer: Answer) -> Response {
+  database.write(request, owner, (state, tx) => {
+    review = decide(edit state, id, answer, accounts.signature(tx))
+    http.json_of(200, view(state, id, review))
+  })
+}
+
 const page_size = 100
 
-data Wanted is http.Query { from: Text = "" }
+data Wanted is http.Query { status: ReviewStatus = :open, from: Text = "" }
 
 data ReviewView is Json {
   id: Int,
@@ -23,21 +66,22 @@ data ReviewView is Json {
   dish_name: Text?,
   tabs: List<Text>,
   raised: Signature,
+  ruling: Ruling?,
 }
 
 data Reviews is Json { reviews: List<ReviewView>, next: Text? }
 
 fn list(_: Owner, request: Request, wanted: Wanted) -> Reviews {
   database.read(request, state => {
-    rows = state.reviews.all()
+    rows = state.reviews.all_with_key(it => it.status, wanted.status.name)
     page = rows.page(wanted.from, page_size, (id, review) => view(state, id, review))
     Reviews { reviews: page.items, next: page.next }
   })
 }
 
 fn view(state: State, id: Int, review: Review) -> ReviewView {
-  Review { matter, subject, raised } = review
+  Review { matter, subject, raised, ruling } = review
   dish = state.dish(subject)
   on_tabs = Set.of(dish.shares.map(share => tabs.main_tab_of(state, share.diner))).keys()
-  ReviewView { id, matter, subject, dish_name: dish.name, tabs: on_tabs, raised }
+  ReviewView { id, matter, subject, dish_name: dish.name, tabs: on_tabs, raised, ruling }
 }

@@ -51,7 +51,20 @@ pub data Signature { by: Text, at: Moment }
 pub type Matter = cooked_then_canceled | canceled_then_cooked
 
 // Something for the owner to decide. `subject` is the id of its dish.
-pub data Review { matter: Matter, subject: Text, raised: Signature }
+pub data Review { matter: Matter, subject: Text, raised: Signature, ruling: Ruling? = none }
+pub data Ruling { decision: Decision, signed: Signature }
+pub data ReviewIndexes { status: store.Index<Text> }
+
+pub type Decision = remove | charge | acknowledge
+
+pub type ReviewStatus = open | decided
+
+pub ReviewIndexes is store.Indexes<Int, Review> {
+  fn add_keys(edit self, _id: Int, review: Review) {
+    status: ReviewStatus = if review.ruling is none { :open } else { :decided }
+    @status.add(status.name)
+  }
+}
 
 // A change that has been merged. It's kept for good, since a device may send it again at any time.
 pub data Merged { change: Change, sent: Signature, outcome: Outcome }
@@ -62,7 +75,7 @@ pub type State {
   pub diners: store.Table<Text, Diner, store.InMemory, DinerIndexes> = store.Table(),
   pub dishes: store.Table<Text, Dish, store.InMemory, DishIndexes> = store.Table(),
   pub tickets: store.Table<Int, Ticket, store.InMemory, TicketIndexes> = store.Table(),
-  pub reviews: store.Table<Int, Review> = store.Table(),
+  pub reviews: store.Table<Int, Review, store.InMemory, ReviewIndexes> = store.Table(),
 }
 
 pub State is store.Tables
@@ -119,5 +132,19 @@ pub State is saved_state.Stored {
     })
 
     tx.guard_rule("a canceled dish stays canceled", stays_canceled)
+
+    is_owner = tx.role >= owner_role
+    cooked_stays = dishes.all_changes(before.dishes, (_, old_dish, new_dish) => {
+      was_cooked_and_billed = old_dish?.is_cooked == true and old_dish?.standing != :canceled
+      is_owner or not was_cooked_and_billed or new_dish?.standing != :canceled
+    })
+
+    tx.guard_rule("only the owner takes cooked food off a bill", cooked_stays)
+
+    owner_decides = reviews.all_old_rows(
+      before.reviews,
+      review => is_owner and review.ruling is none,
+    ) and reviews.all_changes(before.reviews, (_, _, review) => is_owner or review?.ruling is none)
+    tx.guard_rule("only the owner decides a review, and only once", owner_decides)
   }
 }
