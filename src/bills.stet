@@ -22,6 +22,7 @@ pub data TabView is Json {
   id: Text,
   table: Text,
   joined: List<JoinedTab>,
+  discount_percent: Int,
   bills: List<Bill>,
   sums: Sums,
 }
@@ -41,6 +42,7 @@ pub fn view(state: State, main: Str) -> TabView {
     id: main,
     table: state.tab(main).table,
     joined: others.map(id => JoinedTab { id, table: state.tab(id).table }),
+    discount_percent: tabs.discount_on(state, main),
     sums: add_up(bills.map(bill => bill.sums)),
     bills,
   }
@@ -57,11 +59,12 @@ fn bill_of(state: State, id: Str) -> Bill {
 
 // A diner's shares, in the order that their dishes arrived.
 fn lines_of(state: State, diner: Str) -> List<Line> {
+  tab_discount = tabs.discount_on(state, tabs.main_tab_of(state, diner))
   var lines = List<(Int, Line)>()
   for row in state.dishes.all_with_key(it => it.diner, diner) {
     dish = row.value()
     share = dish.shares[dish.position_of(diner) else panic("the index lists a dish's diners")]
-    charge = dish.charge(share, 0)
+    charge = dish.charge(share, tab_discount)
     Charge { food, discount, service } = charge
     sums = Sums { food, discount, service, total: charge.total() }
     Dish { name, standing, is_cooked, .. } = dish

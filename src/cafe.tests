@@ -38,6 +38,10 @@ pub fn join(id: Str, tab: Str, into: Str) -> Text {
   change(id, "join", "'tab':'{tab}','into':'{into}'")
 }
 
+pub fn discount(id: Str, tab: Str, percent: Int, minute: Int = 0) -> Text {
+  change(id, "discount", "'tab':'{tab}','percent':{percent}", minute)
+}
+
 // `shares` is written as in "'ann':2,'bo':1".
 pub fn order(id: Str, price: Int, shares: Str) -> Text {
   change(id, "order", "'name':'{id}','price':{price},'shares':\{{shares}}")

@@ -1,7 +1,7 @@
 // What a waiter's device sends, and what it's told in reply.
 import format
 import json { Json }
-import ./money { Parts, Satang }
+import ./money { Parts, Percent, Satang }
 
 const id_characters = ascii_set_where(c => c is 'a'..='z' | 'A'..='Z' | '0'..='9' | '-' | '_')
 
@@ -24,6 +24,7 @@ pub type Action =
   | seat(Seat)
   | move(Move)
   | join(Join)
+  | discount(SetDiscount)
   | order(Order)
   | divide(Divide)
   | cancel(Cancel)
@@ -35,6 +36,7 @@ pub data OpenTab { table: Name }
 pub data Seat { tab: Id, name: Name }
 pub data Move { diner: Id, tab: Id }
 pub data Join { tab: Id, into: Id }
+pub data SetDiscount { tab: Id, percent: Percent }
 pub data Order { name: Name, price: Satang, shares: Shares, note: Note? = none }
 pub data Divide { dish: Id, shares: Shares }
 pub data Cancel { dish: Id }

@@ -3,14 +3,16 @@ import server/saved_state { Tx }
 import server/store
 import ./changes { Change, Name, Outcome, Stamp }
 import ./dish { Dish }
+import ./money { Percent }
 
 // The library's role for each job. A cook has 0.
 pub const waiter_role = 1
 pub const owner_role = 2
 
 // A tab that's joined to another keeps its id and its diners, but is billed on its `main` tab. That
-// one is never joined itself, so there's no chain to follow.
-pub data Tab { table: Name, main: Text }
+// one is never joined itself, so there's no chain to follow. Only a main tab has a discount.
+pub data Tab { table: Name, main: Text, discount: Discount? = none }
+pub data Discount { percent: Percent, set: Stamp }
 pub data TabIndexes { main: store.Index<Text> }
 
 pub TabIndexes is store.Indexes<Text, Tab> {

@@ -79,6 +79,7 @@ fn apply(edit state: State, change: Change, delivery: Delivery, stamp: Stamp) ->
     :seat(seat) => tabs.seat(edit state, change.id, seat, stamp)
     :move(move) => tabs.move(edit state, move, stamp)
     :join(join) => tabs.join(edit state, join)
+    :discount(discount) => tabs.set_discount(edit state, discount, stamp)
     :order(order) => orders.order(edit state, change.id, order, delivery.service, stamp)
     :divide(divide) => orders.divide(edit state, divide, stamp)
     :cancel(cancel) => orders.cancel(edit state, cancel.dish, delivery.sent)

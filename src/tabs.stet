@@ -1,6 +1,7 @@
-// Who sits where: opening tabs, seating and moving diners, and joining tabs.
-import ./changes { Join, Move, OpenTab, Outcome, Refusal, Seat, Stamp }
-import ./state { Diner, State, Tab }
+// Who sits where: opening tabs, seating and moving diners, joining tabs and giving them discounts.
+import ./changes { Join, Move, OpenTab, Outcome, Refusal, Seat, SetDiscount, Stamp }
+import ./money { Percent }
+import ./state { Diner, Discount, State, Tab }
 
 // These quotas count all the tabs that are joined together, and keep their bill quick to work out.
 const max_diners = 100
@@ -24,6 +25,8 @@ pub fn diners_on(state: State, main: Str) -> List<Text> {
     .flat_map(tab => state.diners.all_with_key(it => it.tab, tab).keys())
     .sorted_by(id => state.diner(id).number)
 }
+
+pub fn discount_on(state: State, main: Str) -> Percent { state.tab(main).discount?.percent else 0 }
 
 fn head_count(state: State, main: Str) -> Int {
   joined(state, main).sum(tab => state.diners.count_by(it => it.tab, tab))
@@ -59,6 +62,23 @@ pub fn join(edit state: State, wanted: Join) -> Outcome {
   if joining.size + joined(state, main).size > max_tables { fail Refusal.tab_full }
   if head_count(state, source) + head_count(state, main) > max_diners { fail Refusal.tab_full }
 
-  for id in joining { state.tabs.put(id, Tab { ..state.tab(id), main }) }
+  // The later discount wins, just as if it had arrived after the join.
+  if state.tab(source).discount is some(discount) { _ = offer_discount(edit state, main, discount) }
+  for id in joining {
+    state.tabs.put(id, Tab { ..state.tab(id), main, discount: none })
+  }
+
+  :applied
+}
+
+pub fn set_discount(edit state: State, wanted: SetDiscount, stamp: Stamp) -> Outcome {
+  main = main_tab(state, wanted.tab)
+  offer_discount(edit state, main, Discount { percent: wanted.percent, set: stamp })
+}
+
+fn offer_discount(edit state: State, main: Str, discount: Discount) -> Outcome {
+  tab = state.tab(main)
+  if not discount.set.overrules(tab.discount?.set) { return :superseded }
+  state.tabs.put(main, Tab { ..tab, discount })
   :applied
 }

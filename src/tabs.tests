@@ -1,5 +1,5 @@
 import server/scenarios { TestClient, wait }
-import ./cafe { apply_all, open_tab, outcomes, refusal, with_guests }
+import ./cafe { apply_all, discount, each_bill, open_tab, order, outcomes, refusal, with_guests }
 
 with scenarios
 
@@ -67,5 +67,40 @@ test "a tab has at most 100 diners and 100 tables" {
     apply_all(owner, List.filled_by(99, i => cafe.join("join{i}", "extra{i}", "t1")))
     apply_all(owner, [cafe.move("m2", "ann", "extra0")])
     expect refusal(owner, cafe.join("j2", "extra99", "t1")) == "tab_full"
+  })
+}
+
+test "a discount comes off before the service charge, and the last one made wins" {
+  with_guests(owner => {
+    apply_all(owner, [order("fish", 20_000, "'ann':1"), discount("d1", "t1", 15, minute: 20)])
+    expect outcomes(owner, [discount("d2", "t1", 50, minute: 10)]) == ["superseded"]
+    expect each_bill(owner, "t1", "discount") == [3_000, 0]
+    expect each_bill(owner, "t1", "total") == [18_700, 0]
+
+    apply_all(owner, [discount("d3", "t1", 0, minute: 30)])
+    expect each_bill(owner, "t1", "total") == [22_000, 0]
+  })
+}
+
+test "a joined tab has the later discount, in whatever order the changes arrive" {
+  var sent: List<Text> = [
+    discount("d1", "t1", 50, minute: 20),
+    discount("d2", "t2", 10, minute: 10),
+  ]
+  if each(false, true) { sent.reverse() }
+  sent.insert(each(0..3), each(cafe.join("j1", "t1", "t2"), cafe.join("j1", "t2", "t1")))
+  with_guests(owner => {
+    _ = outcomes(owner, sent)
+    apply_all(owner, [order("fish", 10_000, "'cy':1")])
+    expect each_bill(owner, "t2", "total") == [0, 0, 5_500]
+  })
+}
+
+test "a guest who moves takes their share to the new tab's discount" {
+  with_guests(owner => {
+    apply_all(owner, [order("fish", 20_000, "'ann':1,'bo':1"), discount("d1", "t2", 50)])
+    apply_all(owner, [cafe.move("m1", "bo", "t2")])
+    expect each_bill(owner, "t1", "total") == [11_000]
+    expect each_bill(owner, "t2", "total") == [5_500, 0]
   })
 }
