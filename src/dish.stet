@@ -4,7 +4,14 @@ import server/store
 import ./changes { Name, Note, Order, Shares, Stamp }
 import ./money { Charge, Percent, Rates, Satang, Slice }
 
-pub data Share { diner: Text, slice: Slice }
+// The first payment on a share fixes its discount, so nothing reprices what a receipt shows.
+pub data Paid { amount: Int, discount: Percent } where amount > 0
+pub data Share { diner: Text, slice: Slice, paid: Paid? = none }
+
+pub fn Share.amount_paid(self) -> Int { @paid?.amount else 0 }
+
+// The discount that a share gets on a tab that has `tab_discount`.
+pub fn Share.discount(self, tab_discount: Percent) -> Percent { @paid?.discount else tab_discount }
 
 pub type Standing =
   | billed
@@ -28,6 +35,14 @@ pub type Dish {
   claim @shares[@shares.size - 1].slice.end == @price
   claim every i in 1..@shares.size { @shares[i].slice.start == @shares[i - 1].slice.end }
 
+  // Nobody pays for a share twice.
+  claim every share in @shares {
+    if share.paid is some(paid) {
+      paid.amount
+        <= share.slice.charge(Rates { discount: paid.discount, service: @service }).total()
+    }
+  }
+
 pub Dish is store.Row
 
 pub fn Dish.new(order: Order, service: Percent, number: Int) -> Dish {
@@ -48,6 +63,8 @@ fn share_out(price: Satang, wanted: Shares) -> List<Share> {
 }
 
 pub fn Dish.divide(edit self, wanted: Shares, stamp: Stamp) {
+  require not @has_payment()
+
   @shares = share_out(@price, wanted)
   @divided = stamp
 }
@@ -89,11 +106,46 @@ pub fn Dish.position_of(self, diner: Str) -> Int? {
 
 // What a share costs, on a tab that has this discount.
 pub fn Dish.charge(self, share: Share, tab_discount: Percent) -> Charge {
-  share.slice.charge(Rates { discount: tab_discount, service: @service })
+  share.slice.charge(Rates { discount: share.discount(tab_discount), service: @service })
 }
 
-// The shares of a plate add up to what it would cost one diner alone.
+pub fn Dish.owed(self, share: Share, tab_discount: Percent) -> Int {
+  @charge(share, tab_discount).total() - share.amount_paid()
+}
+
+pub fn Dish.has_payment(self) -> Bool { @shares.any(share => share.paid is not none) }
+
+pub fn Dish.amount_paid(self) -> Int { @shares.sum(share => share.amount_paid()) }
+
+// Puts as much of `offered` on one share as it still owes, and returns how much that was.
+pub fn Dish.pay(edit self, position: Size, offered: Size, tab_discount: Percent) -> Size {
+  require position < @shares.size, @standing is not :canceled
+  claim result == min(offered, (old self).owed((old @shares)[position], tab_discount))
+  claim @amount_paid() == (old self).amount_paid() + result
+  claim @shares.size == (old @shares).size and identical(self, Dish { ..old self, shares: @shares })
+  claim every i, share in @shares { i == position or share == (old @shares)[i] }
+
+  // From now on, the share costs what it did when it was paid, whatever its tab's discount.
+  claim every later: Percent {
+    if result > 0 {
+      @charge(@shares[position], later) == (old self).charge((old @shares)[position], tab_discount)
+    }
+  }
+
+  share = @shares[position]
+  taken = min(offered, @owed(share, tab_discount))
+  if taken > 0 {
+    paid = Paid { amount: share.amount_paid() + taken, discount: share.discount(tab_discount) }
+    @shares[position].paid = paid
+  }
+
+  taken
+}
+
+// If a plate's shares get the same discount, they add up to what it would cost one diner alone.
 pub proof fn shares_add_up(dish: Dish, discount: Percent) {
+  require every share in dish.shares { share.discount(discount) == discount }
+
   spec rates = Rates { discount, service: dish.service }
   spec whole = money.charge_for(dish.price, rates)
   claim dish.shares.sum(share => dish.charge(share, discount).food) == whole.food
