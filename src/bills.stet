@@ -12,10 +12,26 @@ import ./tabs
 pub fn add_routes(edit router: http.Router<Text>) { router.read("GET /tabs/:id", show_tab) }
 
 // The amounts for one line, for one diner's bill or for a whole tab.
-pub data Sums is Json { food: Int, discount: Int, service: Int, total: Int }
+pub data Sums is Json {
+  food: Int,
+  discount: Int,
+  service: Int,
+  total: Int,
+  paid: Int,
+  balance: Int,
+}
 
 pub data Line { dish: Text, name: Text, standing: Standing, is_cooked: Bool, sums: Sums }
-pub data Bill { diner: Text, name: Text, table: Text, lines: List<Line>, sums: Sums }
+
+pub data Bill {
+  diner: Text,
+  name: Text,
+  table: Text,
+  lines: List<Line>,
+  receipts: List<Text>,
+  sums: Sums,
+}
+
 pub data JoinedTab { id: Text, table: Text }
 
 pub data TabView is Json {
@@ -53,8 +69,9 @@ fn bill_of(state: State, id: Str) -> Bill {
 
   diner = state.diner(id)
   lines = lines_of(state, id)
+  receipts = state.receipts.all_with_key(it => it.diner, id).keys()
   sums = add_up(lines.map(line => line.sums))
-  Bill { diner: id, name: diner.name, table: state.tab(diner.tab).table, lines, sums }
+  Bill { diner: id, name: diner.name, table: state.tab(diner.tab).table, lines, receipts, sums }
 }
 
 // A diner's shares, in the order that their dishes arrived.
@@ -66,7 +83,8 @@ fn lines_of(state: State, diner: Str) -> List<Line> {
     share = dish.shares[dish.position_of(diner) else panic("the index lists a dish's diners")]
     charge = dish.charge(share, tab_discount)
     Charge { food, discount, service } = charge
-    sums = Sums { food, discount, service, total: charge.total() }
+    (total, paid) = (charge.total(), share.amount_paid())
+    sums = Sums { food, discount, service, total, paid, balance: total - paid }
     Dish { name, standing, is_cooked, .. } = dish
     lines.push((dish.number, Line { dish: row.key(), name, standing, is_cooked, sums }))
   }
@@ -80,6 +98,8 @@ spec fn is_sum_of(whole: Sums, parts: [Sums]) -> Bool {
     and whole.discount == parts.sum(part => part.discount)
     and whole.service == parts.sum(part => part.service)
     and whole.total == parts.sum(part => part.total)
+    and whole.paid == parts.sum(part => part.paid)
+    and whole.balance == parts.sum(part => part.balance)
 }
 
 fn add_up(parts: [Sums]) -> Sums {
@@ -88,5 +108,7 @@ fn add_up(parts: [Sums]) -> Sums {
     discount: parts.sum(part => part.discount),
     service: parts.sum(part => part.service),
     total: parts.sum(part => part.total),
+    paid: parts.sum(part => part.paid),
+    balance: parts.sum(part => part.balance),
   }
 }

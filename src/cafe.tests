@@ -53,6 +53,12 @@ pub fn divide(id: Str, dish: Str, shares: Str, minute: Int = 0) -> Text {
 
 pub fn cancel(id: Str, dish: Str) -> Text { change(id, "cancel", "'dish':'{dish}'") }
 
+// `diners` and `dishes` are written as in "'ann','bo'".
+pub fn pay(id: Str, amount: Int, diners: Str, dishes: Str = "") -> Text {
+  only = if dishes == "" { "" } else { ",'dishes':[{dishes}]" }
+  change(id, "pay", "'amount':{amount},'method':'cash','diners':[{diners}]{only}")
+}
+
 pub fn send(waiter: TestClient, changes: [Text]) -> Reply {
   waiter.post("/sync", "\{\"changes\":[{changes.join(",")}]}")
 }

@@ -28,6 +28,7 @@ pub type Action =
   | order(Order)
   | divide(Divide)
   | cancel(Cancel)
+  | pay(Pay)
 
 pub Action is Json { tag = :member("type") }
 
@@ -41,6 +42,14 @@ pub data Order { name: Name, price: Satang, shares: Shares, note: Note? = none }
 pub data Divide { dish: Id, shares: Shares }
 pub data Cancel { dish: Id }
 
+pub type Method = cash | card | transfer
+pub type Diners = Set<Id> where 1 <= it.size <= 100
+pub type Dishes = Set<Id> where it.size >= 1
+pub type Amount = Satang where it > 0
+
+// With `dishes`, the money is for those alone. Without, it's for whatever the diners owe.
+pub data Pay { diners: Diners, amount: Amount, method: Method, dishes: Dishes? = none }
+
 pub type Outcome =
   | applied
   | unchanged   // Someone had already done it.
@@ -49,7 +58,14 @@ pub type Outcome =
   | refused
 
 // A change that's refused edits nothing and isn't remembered, so it may be sent again.
-pub type Refusal = unknown_tab | unknown_diner | unknown_dish | dish_canceled | tab_full | bill_full
+pub type Refusal =
+  | unknown_tab
+  | unknown_diner
+  | unknown_dish
+  | dish_canceled
+  | already_paid
+  | tab_full
+  | bill_full
 
 // A change's place in time. `number` is the order of arrival, which settles a tie.
 pub data Stamp { at: Moment, number: Int }

@@ -12,6 +12,7 @@ import server/saved_state
 import ./accounts
 import ./bills
 import ./kitchen
+import ./payments
 import ./reviews
 import ./state { database, owner_role }
 import ./sync
@@ -21,6 +22,7 @@ fn add_routes(edit router: http.Router<Text>) {
   sync.add_routes(edit router)
   bills.add_routes(edit router)
   kitchen.add_routes(edit router)
+  payments.add_routes(edit router)
   reviews.add_routes(edit router)
   router.health("/healthz", () => true)
 }

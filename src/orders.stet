@@ -18,6 +18,7 @@ pub fn divide(edit state: State, wanted: Divide, stamp: Stamp) -> Outcome {
   var dish = state.dishes.get(wanted.dish) else fail Refusal.unknown_dish
   if dish.standing is :canceled { fail Refusal.dish_canceled }
   if not stamp.overrules(dish.divided) { return :superseded }
+  if dish.has_payment() { fail Refusal.already_paid }
 
   check_diners(state, wanted.shares, dish)
   dish.divide(wanted.shares, stamp)
@@ -30,7 +31,7 @@ pub fn cancel(edit state: State, id: Str, signature: Signature) -> Outcome {
   cancellation = dish.cancel()
   state.dishes.put(id, dish)
   match cancellation {
-    :removed => :applied
+    :removed => hand_over_money(edit state, id, signature)
     :repeated => :unchanged
     :disputed => {
       reviews.raise(edit state, :cooked_then_canceled, id, signature)
@@ -40,10 +41,19 @@ pub fn cancel(edit state: State, id: Str, signature: Signature) -> Outcome {
 }
 
 // Carries out the owner's decision about a cooked dish that a waiter canceled.
-pub fn settle(edit state: State, id: Str, stays_on_bill: Bool) {
+pub fn settle(edit state: State, id: Str, stays_on_bill: Bool, signature: Signature) {
   var dish = state.dish(id)
   dish.settle(stays_on_bill)
   state.dishes.put(id, dish)
+  if not stays_on_bill { _ = hand_over_money(edit state, id, signature) }
+}
+
+// Sends the owner whatever was paid for a dish that has just left the bill. Its receipts stand.
+fn hand_over_money(edit state: State, id: Str, signature: Signature) -> Outcome {
+  held = state.dish(id).amount_paid()
+  if held == 0 { return :applied }
+  reviews.raise(edit state, :paid_then_canceled, id, signature, held)
+  :sent_to_owner
 }
 
 // Fails unless each diner exists, and has room for the dish or already shares it.

@@ -13,8 +13,8 @@ pub fn add_routes(edit router: http.Router<Text>) {
   router.write("POST /reviews/:id", post_decision)
 }
 
-pub fn raise(edit state: State, matter: Matter, subject: Str, raised: Signature) {
-  state.reviews.insert(state.reviews.size() + 1, Review { matter, subject, raised })
+pub fn raise(edit state: State, matter: Matter, subject: Str, raised: Signature, held: Size = 0) {
+  state.reviews.insert(state.reviews.size() + 1, Review { matter, subject, held, raised })
 }
 
 pub data Answer is Json { decision: Decision }
@@ -39,7 +39,7 @@ pub fn decide(edit state: State, id: Int, answer: Answer, signed: Signature) -> 
   }
 
   match decision {
-    :remove | :charge => orders.settle(edit state, review.subject, decision is :charge)
+    :remove | :charge => orders.settle(edit state, review.subject, decision is :charge, signed)
     :acknowledge => {}
   }
 
@@ -64,6 +64,8 @@ data ReviewView is Json {
   matter: Matter,
   subject: Text,
   dish_name: Text?,
+  held: Int,
+  diners: List<Text>,
   tabs: List<Text>,
   raised: Signature,
   ruling: Ruling?,
@@ -80,8 +82,22 @@ fn list(_: Owner, request: Request, wanted: Wanted) -> Reviews {
 }
 
 fn view(state: State, id: Int, review: Review) -> ReviewView {
-  Review { matter, subject, raised, ruling } = review
-  dish = state.dish(subject)
-  on_tabs = Set.of(dish.shares.map(share => tabs.main_tab_of(state, share.diner))).keys()
-  ReviewView { id, matter, subject, dish_name: dish.name, tabs: on_tabs, raised, ruling }
+  Review { matter, subject, held, raised, ruling } = review
+  dish = if matter is :double_payment { none } else { some(state.dish(subject)) }
+  diners = dish?.shares.map(share => share.diner)
+    else state.receipts.get(subject)?.diners
+    else panic("receipts are never removed")
+
+  on_tabs = Set.of(diners.map(diner => tabs.main_tab_of(state, diner))).keys()
+  ReviewView {
+    id,
+    matter,
+    subject,
+    dish_name: dish?.name,
+    held,
+    diners,
+    tabs: on_tabs,
+    raised,
+    ruling,
+  }
 }

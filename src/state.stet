@@ -1,9 +1,10 @@
 // The stored data, and the rules that every change to it follows.
+import json { Json }
 import server/saved_state { Tx }
 import server/store
-import ./changes { Change, Name, Outcome, Stamp }
+import ./changes { Change, Method, Name, Outcome, Stamp }
 import ./dish { Dish }
-import ./money { Percent }
+import ./money { Charge, Percent }
 
 // The library's role for each job. A cook has 0.
 pub const waiter_role = 1
@@ -50,10 +51,45 @@ pub TicketIndexes is store.Indexes<Int, Ticket> {
 // Who did something, by their name at the time, and when the server heard of it.
 pub data Signature { by: Text, at: Moment }
 
-pub type Matter = cooked_then_canceled | canceled_then_cooked
+// `excess` is the part of `amount` that nobody owed.
+pub data Receipt is Json {
+  diners: List<Text>,
+  amount: Size,
+  method: Method,
+  received: Signature,
+  lines: List<ReceiptLine>,
+  excess: Size,
+}
 
-// Something for the owner to decide. `subject` is the id of its dish.
-pub data Review { matter: Matter, subject: Text, raised: Signature, ruling: Ruling? = none }
+pub data ReceiptLine {
+  diner: Text,
+  dish: Text,
+  name: Text,
+  charge: Charge,
+  paid: Size,
+  still_owed: Int,
+}
+
+pub data ReceiptIndexes { diner: store.Index<Text> }
+
+pub ReceiptIndexes is store.Indexes<Text, Receipt> {
+  fn add_keys(edit self, _id: Text, receipt: Receipt) {
+    for diner in receipt.diners { @diner.add(diner) }
+  }
+}
+
+pub type Matter = cooked_then_canceled | canceled_then_cooked | paid_then_canceled | double_payment
+
+// Something for the owner to decide. `subject` is the id of a double payment's receipt, or else of
+// a dish. `held` is money that was taken, and is on no bill.
+pub data Review {
+  matter: Matter,
+  subject: Text,
+  held: Size,
+  raised: Signature,
+  ruling: Ruling? = none,
+}
+
 pub data Ruling { decision: Decision, signed: Signature }
 pub data ReviewIndexes { status: store.Index<Text> }
 
@@ -76,6 +112,7 @@ pub type State {
   pub tabs: store.Table<Text, Tab, store.InMemory, TabIndexes> = store.Table(),
   pub diners: store.Table<Text, Diner, store.InMemory, DinerIndexes> = store.Table(),
   pub dishes: store.Table<Text, Dish, store.InMemory, DishIndexes> = store.Table(),
+  pub receipts: store.Table<Text, Receipt, store.InMemory, ReceiptIndexes> = store.Table(),
   pub tickets: store.Table<Int, Ticket, store.InMemory, TicketIndexes> = store.Table(),
   pub reviews: store.Table<Int, Review, store.InMemory, ReviewIndexes> = store.Table(),
 }
@@ -102,7 +139,7 @@ pub State is saved_state.Stored {
 
   fn rules(before: State, after: State, edit tx: Tx) {
     // A new table won't compile until it's listed here.
-    State { merged, tabs, diners, dishes, tickets, reviews } = after
+    State { merged, tabs, diners, dishes, receipts, tickets, reviews } = after
 
     tx.guard_rule("a change is merged only once", merged.all_old_rows(before.merged, _ => false))
 
@@ -135,6 +172,27 @@ pub State is saved_state.Stored {
 
     tx.guard_rule("a canceled dish stays canceled", stays_canceled)
 
+    receipts_stay = receipts.all_old_rows(before.receipts, _ => false)
+    kept_receipts = tx.keeps_rule("a receipt never changes", receipts_stay)
+    proved require kept_receipts
+
+    prices_stay = dishes.all_changes(before.dishes, (_, old_dish, new_dish) => {
+      keeps_paid_shares(old_dish else return true, new_dish else return false)
+    })
+
+    tx.guard_rule("what's been paid for keeps its diner and its price", prices_stay)
+
+    taken = receipts.total_change(before.receipts, receipt => receipt.amount)
+    on_bills = dishes.total_change(before.dishes, dish => {
+      if dish.standing is :canceled { 0 } else { dish.amount_paid() }
+    })
+
+    with_owner = reviews.total_change(before.reviews, review => review.held)
+    tx.guard_rule(
+      "each satang taken is on a bill or with the owner",
+      taken == on_bills + with_owner,
+    )
+
     is_owner = tx.role >= owner_role
     cooked_stays = dishes.all_changes(before.dishes, (_, old_dish, new_dish) => {
       was_cooked_and_billed = old_dish?.is_cooked == true and old_dish?.standing != :canceled
@@ -149,4 +207,15 @@ pub State is saved_state.Stored {
     ) and reviews.all_changes(before.reviews, (_, _, review) => is_owner or review?.ruling is none)
     tx.guard_rule("only the owner decides a review, and only once", owner_decides)
   }
+}
+
+fn keeps_paid_shares(was: Dish, now: Dish) -> Bool {
+  for position, share in was.shares {
+    paid = share.paid else continue
+    same = now.shares.get(position) else return false
+    if same.diner != share.diner or same.slice != share.slice { return false }
+    if same.paid?.discount != paid.discount or same.amount_paid() < paid.amount { return false }
+  }
+
+  now.service == was.service
 }

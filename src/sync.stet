@@ -9,6 +9,7 @@ import ./changes { Change, Outcome, Refusal, Stamp }
 import ./kitchen
 import ./money { Percent }
 import ./orders
+import ./payments
 import ./state { database, Merged, Signature, State }
 import ./tabs
 
@@ -83,5 +84,6 @@ fn apply(edit state: State, change: Change, delivery: Delivery, stamp: Stamp) ->
     :order(order) => orders.order(edit state, change.id, order, delivery.service, stamp)
     :divide(divide) => orders.divide(edit state, divide, stamp)
     :cancel(cancel) => orders.cancel(edit state, cancel.dish, delivery.sent)
+    :pay(payment) => payments.pay(edit state, change.id, payment, delivery.sent)
   }
 }

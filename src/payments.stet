@@ -1,0 +1,85 @@
+// Takes payments and writes their receipts. A payment names diners and not a tab, so one that
+// arrives late can't pay for strangers whose table has since been joined to theirs.
+import error
+import server/http { Request }
+import server/verbs { Verbs }
+import ./accounts { Waiter }
+import ./changes { Outcome, Pay, Refusal }
+import ./reviews
+import ./state { database, Receipt, ReceiptLine, Signature, State }
+import ./tabs
+
+pub fn add_routes(edit router: http.Router<Text>) { router.read("GET /receipts/:id", show_receipt) }
+
+fn show_receipt(_: Waiter, request: Request, id: Str) -> Receipt {
+  database.read(request, state => error.found(state.receipts.get(id)))
+}
+
+// The waiter already has the money, so a payment isn't refused for being too much. What's left over
+// goes to the owner.
+pub fn pay(edit state: State, id: Str, payment: Pay, received: Signature) -> Outcome {
+  if not payment.diners.all(diner => state.diners.has(diner)) { fail Refusal.unknown_diner }
+  if payment.dishes is some(named) and not named.all(dish => state.dishes.has(dish)) {
+    fail Refusal.unknown_dish
+  }
+
+  diners = payment.diners.map(diner => Text(diner))
+  dishes = payment.dishes?.map(dish => Text(dish)) else dishes_of(state, diners)
+  (lines, excess) = spend(edit state, payment.amount, diners, dishes)
+  Pay { amount, method, .. } = payment
+  state.receipts.insert(id, Receipt { diners, amount, method, received, lines, excess })
+  if excess == 0 { return :applied }
+
+  reviews.raise(edit state, :double_payment, id, received, held: excess)
+  :sent_to_owner
+}
+
+fn dishes_of(state: State, diners: [Text]) -> List<Text> {
+  Set.of(diners.flat_map(diner => state.dishes.all_with_key(it => it.diner, diner).keys())).keys()
+}
+
+// Spends `amount` on the diners' shares of these dishes, and returns the receipt's lines and what's
+// left. The oldest dishes go first, and last of all any that the owner may yet remove.
+fn spend(
+  edit state: State,
+  amount: Size,
+  diners: [Text],
+  dishes: [Text],
+) -> (List<ReceiptLine>, Size) {
+  claim result.0.sum(line => line.paid) + result.1 == amount
+
+  discounts = Map.of(diners, id => (id, tabs.discount_on(state, tabs.main_tab_of(state, id))))
+  queue = dishes.map(id => {
+    dish = state.dish(id)
+    (dish.standing is :disputed, dish.number, id)
+  })
+
+  var lines = List<ReceiptLine>(), left: Size = amount
+  for (_, _, id) in queue.sorted() {
+    if left == 0 { break }
+    var dish = state.dish(id)
+    if dish.standing is :canceled { continue }
+
+    left_before = left
+    for position in 0..dish.shares.size {
+      discount = discounts.get(dish.shares[position].diner) else continue
+      paid = dish.pay(position, left, discount)
+      if paid == 0 { continue }
+
+      left -= paid
+      share = dish.shares[position]
+      lines.push(ReceiptLine {
+        diner: share.diner,
+        dish: id,
+        name: dish.name,
+        charge: dish.charge(share, discount),
+        paid,
+        still_owed: dish.owed(share, discount),
+      })
+    }
+
+    if left < left_before { state.dishes.put(id, dish) }
+  }
+
+  (lines, left)
+}

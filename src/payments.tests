@@ -1,0 +1,96 @@
+import tasks
+import server/scenarios { TestClient }
+import ./cafe { apply_all, cancel, discount, divide, each_bill, open_reviews, order, outcomes }
+
+with scenarios
+
+// Runs a scene in which Ann and Bo share a fish, and Bo has rice. They owe 11,000 and 13,200.
+fn with_dinner(scene: fn(TestClient)) {
+  cafe.with_guests(owner => {
+    apply_all(owner, [order("fish", 20_000, "'ann':1,'bo':1"), order("rice", 2_000, "'bo':1")])
+    scene(owner)
+  })
+}
+
+test "partial payments go to the oldest dishes first" {
+  with_dinner(owner => {
+    apply_all(owner, [cafe.pay("p1", 15_000, "'ann','bo'")])
+    expect each_bill(owner, "t1", "balance") == [0, 9_200]
+    expect owner.get("/receipts/p1").json_at("lines.1") == cafe.quoted(
+      "\{'diner':'bo','dish':'fish','name':'fish','charge':\{'food':10000,'discount':0,"
+        + "'service':1000},'paid':4000,'still_owed':7000}"
+    )
+
+    apply_all(owner, [cafe.pay("p2", 9_200, "'bo'")])
+    expect each_bill(owner, "t1", "paid") == [11_000, 13_200]
+    expect owner.get("/tabs/t1").json_at("bills.1.receipts") == `["p1","p2"]`
+  })
+}
+
+test "late edits change neither a receipt nor what it paid for" {
+  with_dinner(owner => {
+    apply_all(owner, [cafe.pay("p1", 11_000, "'ann'")])
+    receipt = owner.get("/receipts/p1").body
+    apply_all(owner, [cafe.move("m1", "ann", "t2"), discount("d1", "t2", 50)])
+    expect each_bill(owner, "t2", "balance") == [0, 0]
+    expect cafe.refusal(owner, divide("v1", "fish", "'ann':1")) == "already_paid"
+
+    apply_all(owner, [order("beer", 10_000, "'ann':1")])
+    expect each_bill(owner, "t2", "balance") == [5_500, 0]
+    expect owner.get("/receipts/p1").body == receipt
+  })
+}
+
+test "when two waiters take the same bill at once, the second payment goes to the owner" {
+  with_dinner(owner => {
+    waiters = [cafe.hire(owner, "nok", "waiter"), cafe.hire(owner, "dao", "waiter")]
+    results = simulate(only: [], () => tasks.map_index(2, i => {
+      outcomes(waiters[i], [cafe.pay("p{i}", 11_000, "'ann'")])[0]
+    }))
+
+    expect results.sorted() == ["applied", "sent_to_owner"]
+    expect each_bill(owner, "t1", "balance") == [0, 13_200]
+    expect open_reviews(owner).size == 1
+      and owner.get("/reviews").int_at("reviews.0.held") == 11_000
+  })
+}
+
+test "a late order doesn't hide a double payment that names its dishes" {
+  with_dinner(owner => {
+    apply_all(owner, [cafe.pay("p1", 11_000, "'ann'", "'fish'"), order("crab", 50_000, "'ann':1")])
+    expect outcomes(owner, [cafe.pay("p2", 11_000, "'ann'", "'fish'")]) == ["sent_to_owner"]
+    expect each_bill(owner, "t1", "balance") == [55_000, 13_200]
+    expect open_reviews(owner) == ["double_payment p2"]
+  })
+}
+
+test "money for a canceled dish goes to the owner, whichever arrives first" {
+  with_dinner(owner => {
+    var sent: List<Text> = [cafe.pay("p1", 2_200, "'bo'", "'rice'"), cancel("c1", "rice")]
+    if each(false, true) { sent.reverse() }
+    expect outcomes(owner, sent) == ["applied", "sent_to_owner"]
+    expect each_bill(owner, "t1", "balance") == [11_000, 11_000]
+    expect owner.get("/reviews").int_at("reviews.0.held") == 2_200
+  })
+}
+
+test "a disputed dish is paid for last" {
+  with_dinner(owner => {
+    cafe.cook(owner, "fish")
+    _ = outcomes(owner, [cancel("c1", "fish"), cafe.pay("p1", 3_000, "'bo'")])
+    expect cafe.decide(owner, 1, "remove").status() == 200
+    expect each_bill(owner, "t1", "balance") == [0, 0]
+    expect open_reviews(owner) == ["paid_then_canceled fish"]
+    expect owner.get("/reviews").int_at("reviews.0.held") == 800
+  })
+}
+
+test "a payment needs an amount, and diners and dishes that exist" {
+  with_dinner(owner => {
+    expect cafe.refusal(owner, cafe.pay("p1", 1, "'ann','nobody'")) == "unknown_diner"
+    expect cafe.refusal(owner, cafe.pay("p1", 1, "'ann'", "'soup'")) == "unknown_dish"
+    expect cafe.send(owner, [cafe.pay("p1", 0, "'ann'")]).status() == 400
+    expect cafe.send(owner, [cafe.pay("p1", 1, "")]).status() == 400
+    expect owner.get("/receipts/p1").status() == 404
+  })
+}
