@@ -4,7 +4,7 @@ import error
 import server/http { Request }
 import server/verbs { Verbs }
 import ./accounts { Waiter }
-import ./changes { Outcome, Pay, Refusal }
+import ./changes { Diners, Outcome, Pay, Refusal }
 import ./reviews
 import ./state { database, Receipt, ReceiptLine, Signature, State }
 import ./tabs
@@ -27,11 +27,33 @@ pub fn pay(edit state: State, id: Str, payment: Pay, received: Signature) -> Out
   dishes = payment.dishes?.map(dish => Text(dish)) else dishes_of(state, diners)
   (lines, excess) = spend(edit state, payment.amount, diners, dishes)
   Pay { amount, method, .. } = payment
-  state.receipts.insert(id, Receipt { diners, amount, method, received, lines, excess })
-  if excess == 0 { return :applied }
+  issue(edit state, id, Receipt { diners, amount, method, received, lines, excess })
+  if excess == 0 { :applied } else { :sent_to_owner }
+}
 
-  reviews.raise(edit state, :double_payment, id, received, held: excess)
-  :sent_to_owner
+// Puts the money that a review holds toward what these diners owe.
+pub fn credit(edit state: State, review: Int, amount: Size, wanted: Diners, received: Signature) {
+  diners = wanted.map(diner => Text(diner))
+  if not diners.all(diner => state.diners.has(diner)) {
+    fail error.conflict("There's no such diner.", code: "unknown_diner")
+  }
+
+  dishes = dishes_of(state, diners)
+  (lines, excess) = spend(edit state, amount, diners, dishes)
+  if lines.is_empty() {
+    fail error.conflict("They owe nothing.", code: "nothing_owed")
+  }
+
+  // No device's id can have a dot.
+  receipt = Receipt { diners, amount, from_review: review, received, lines, excess }
+  issue(edit state, "credit.{review}", receipt)
+}
+
+fn issue(edit state: State, id: Str, receipt: Receipt) {
+  state.receipts.insert(id, receipt)
+  if receipt.excess > 0 {
+    reviews.raise(edit state, :double_payment, id, receipt.received, held: receipt.excess)
+  }
 }
 
 fn dishes_of(state: State, diners: [Text]) -> List<Text> {

@@ -4,7 +4,9 @@ import json { Json }
 import server/http { Request, Response }
 import server/verbs { Verbs }
 import ./accounts { Owner }
+import ./changes { Diners }
 import ./orders
+import ./payments
 import ./state { database, Decision, Matter, Review, ReviewStatus, Ruling, Signature, State }
 import ./tabs
 
@@ -17,20 +19,27 @@ pub fn raise(edit state: State, matter: Matter, subject: Str, raised: Signature,
   state.reviews.insert(state.reviews.size() + 1, Review { matter, subject, held, raised })
 }
 
-pub data Answer is Json { decision: Decision }
+// `diners` says who gets a credit.
+pub data Answer is Json { decision: Decision, diners: Diners? = none }
 
 table suits(matter: Matter, decision: Decision) -> Bool {
-  :cooked_then_canceled | :remove or :charge => true
-  :canceled_then_cooked | :acknowledge       => true
-  _                     | _                  => false
+  :cooked_then_canceled                  | :remove or :charge          => true
+  :canceled_then_cooked                  | :acknowledge                => true
+  :paid_then_canceled or :double_payment | :refund or :credit or :keep => true
+  _                                      | _                           => false
 }
 
 // A decision is final. The same one may be sent again, as after a lost reply, and does nothing.
 pub fn decide(edit state: State, id: Int, answer: Answer, signed: Signature) -> Review {
-  Answer { decision } = answer
+  Answer { decision, diners } = answer
+  error.check(
+    (decision is :credit) == (diners is not none),
+    "Send diners with a credit, and only then.",
+  )
+
   var review = error.found(state.reviews.get(id))
   if review.ruling is some(earlier) {
-    if earlier.decision == decision { return review }
+    if earlier.decision == decision and earlier.diners == diners { return review }
     fail error.conflict("That has already been decided.", code: "already_decided")
   }
 
@@ -40,10 +49,14 @@ pub fn decide(edit state: State, id: Int, answer: Answer, signed: Signature) -> 
 
   match decision {
     :remove | :charge => orders.settle(edit state, review.subject, decision is :charge, signed)
-    :acknowledge => {}
+    :credit => {
+      to = diners else panic("that was checked above")
+      payments.credit(edit state, id, review.held, to, signed)
+    }
+    :acknowledge | :refund | :keep => {}  // These happen outside the service, which notes them.
   }
 
-  review.ruling = Ruling { decision, signed }
+  review.ruling = Ruling { decision, diners, signed }
   state.reviews.put(id, review)
   review
 }

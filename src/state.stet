@@ -2,7 +2,7 @@
 import json { Json }
 import server/saved_state { Tx }
 import server/store
-import ./changes { Change, Method, Name, Outcome, Stamp }
+import ./changes { Change, Diners, Method, Name, Outcome, Stamp }
 import ./dish { Dish }
 import ./money { Charge, Percent }
 
@@ -51,15 +51,17 @@ pub TicketIndexes is store.Indexes<Int, Ticket> {
 // Who did something, by their name at the time, and when the server heard of it.
 pub data Signature { by: Text, at: Moment }
 
-// `excess` is the part of `amount` that nobody owed.
+// `excess` is the part of `amount` that nobody owed. If the owner credited money that a review
+// held, there's that review's id in place of a `method`.
 pub data Receipt is Json {
   diners: List<Text>,
   amount: Size,
-  method: Method,
+  method: Method? = none,
+  from_review: Int? = none,
   received: Signature,
   lines: List<ReceiptLine>,
   excess: Size,
-}
+} where (method is none) != (from_review is none)
 
 pub data ReceiptLine {
   diner: Text,
@@ -90,10 +92,10 @@ pub data Review {
   ruling: Ruling? = none,
 }
 
-pub data Ruling { decision: Decision, signed: Signature }
+pub data Ruling { decision: Decision, diners: Diners?, signed: Signature }
 pub data ReviewIndexes { status: store.Index<Text> }
 
-pub type Decision = remove | charge | acknowledge
+pub type Decision = remove | charge | acknowledge | refund | credit | keep
 
 pub type ReviewStatus = open | decided
 
@@ -182,12 +184,18 @@ pub State is saved_state.Stored {
 
     tx.guard_rule("what's been paid for keeps its diner and its price", prices_stay)
 
-    taken = receipts.total_change(before.receipts, receipt => receipt.amount)
+    taken = receipts.total_change(before.receipts, receipt => {
+      if receipt.from_review is none { receipt.amount } else { 0 }
+    })
+
     on_bills = dishes.total_change(before.dishes, dish => {
       if dish.standing is :canceled { 0 } else { dish.amount_paid() }
     })
 
-    with_owner = reviews.total_change(before.reviews, review => review.held)
+    with_owner = reviews.total_change(before.reviews, review => {
+      if review.ruling?.decision == :credit { 0 } else { review.held }
+    })
+
     tx.guard_rule(
       "each satang taken is on a bill or with the owner",
       taken == on_bills + with_owner,
