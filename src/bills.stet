@@ -1,4 +1,4 @@
-// Shows a tab, with each diner's bill.
+// Lists the open tabs, and shows a tab with each diner's bill.
 import error
 import json { Json }
 import server/http { Request }
@@ -9,7 +9,11 @@ import ./money { Charge }
 import ./state { database, State }
 import ./tabs
 
-pub fn add_routes(edit router: http.Router<Text>) { router.read("GET /tabs/:id", show_tab) }
+pub fn add_routes(edit router: http.Router<Text>) {
+  router.read("GET /tabs", list_open_tabs)
+  router.read("GET /tabs/:id", show_tab)
+  router.read("GET /diners/:id/tab", show_tab_of_diner)
+}
 
 // The amounts for one line, for one diner's bill or for a whole tab.
 pub data Sums is Json {
@@ -32,20 +36,41 @@ pub data Bill {
   sums: Sums,
 }
 
-pub data JoinedTab { id: Text, table: Text }
+pub data TabName { id: Text, table: Text }
 
 pub data TabView is Json {
   id: Text,
   table: Text,
-  joined: List<JoinedTab>,
+  is_open: Bool,
+  joined: List<TabName>,
   discount_percent: Int,
   bills: List<Bill>,
   sums: Sums,
 }
 
+const page_size = 200
+
+data Wanted is http.Query { from: Text = "" }
+data OpenTabs is Json { tabs: List<TabName>, next: Text? }
+
+fn list_open_tabs(_: Waiter, request: Request, wanted: Wanted) -> OpenTabs {
+  database.read(request, state => {
+    rows = state.tabs.all_by(it => it.open)
+    page = rows.page(wanted.from, page_size, (id, tab) => TabName { id, table: tab.table })
+    OpenTabs { tabs: page.items, next: page.next }
+  })
+}
+
 // The id of a tab that has been joined to another shows that one.
 fn show_tab(_: Waiter, request: Request, id: Str) -> TabView {
   database.read(request, state => view(state, error.found(state.tabs.get(id)).main))
+}
+
+fn show_tab_of_diner(_: Waiter, request: Request, id: Str) -> TabView {
+  database.read(request, state => {
+    if not state.diners.has(id) { fail error.not_found() }
+    view(state, tabs.main_tab_of(state, id))
+  })
 }
 
 pub fn view(state: State, main: Str) -> TabView {
@@ -57,7 +82,8 @@ pub fn view(state: State, main: Str) -> TabView {
   TabView {
     id: main,
     table: state.tab(main).table,
-    joined: others.map(id => JoinedTab { id, table: state.tab(id).table }),
+    is_open: state.tab(main).is_open,
+    joined: others.map(id => TabName { id, table: state.tab(id).table }),
     discount_percent: tabs.discount_on(state, main),
     sums: add_up(bills.map(bill => bill.sums)),
     bills,

@@ -59,6 +59,8 @@ pub fn pay(id: Str, amount: Int, diners: Str, dishes: Str = "") -> Text {
   change(id, "pay", "'amount':{amount},'method':'cash','diners':[{diners}]{only}")
 }
 
+pub fn close(id: Str, tab: Str) -> Text { change(id, "close", "'tab':'{tab}'") }
+
 pub fn send(waiter: TestClient, changes: [Text]) -> Reply {
   waiter.post("/sync", "\{\"changes\":[{changes.join(",")}]}")
 }

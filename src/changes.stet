@@ -29,6 +29,7 @@ pub type Action =
   | divide(Divide)
   | cancel(Cancel)
   | pay(Pay)
+  | close(Close)
 
 pub Action is Json { tag = :member("type") }
 
@@ -38,6 +39,7 @@ pub data Seat { tab: Id, name: Name }
 pub data Move { diner: Id, tab: Id }
 pub data Join { tab: Id, into: Id }
 pub data SetDiscount { tab: Id, percent: Percent }
+pub data Close { tab: Id }
 pub data Order { name: Name, price: Satang, shares: Shares, note: Note? = none }
 pub data Divide { dish: Id, shares: Shares }
 pub data Cancel { dish: Id }
@@ -64,6 +66,7 @@ pub type Refusal =
   | unknown_dish
   | dish_canceled
   | already_paid
+  | unpaid
   | tab_full
   | bill_full
 

@@ -5,12 +5,14 @@ import ./dish { Dish }
 import ./money { Percent }
 import ./reviews
 import ./state { Signature, State }
+import ./tabs
 
 const max_dishes_per_diner = 500
 
 pub fn order(edit state: State, id: Str, new: Order, service: Percent, stamp: Stamp) -> Outcome {
   check_diners(state, new.shares, none)
   state.dishes.insert(id, Dish(new, service, stamp.number))
+  reopen_tabs(edit state, new.shares)
   :applied
 }
 
@@ -23,6 +25,7 @@ pub fn divide(edit state: State, wanted: Divide, stamp: Stamp) -> Outcome {
   check_diners(state, wanted.shares, dish)
   dish.divide(wanted.shares, stamp)
   state.dishes.put(wanted.dish, dish)
+  reopen_tabs(edit state, wanted.shares)
   :applied
 }
 
@@ -65,4 +68,8 @@ fn check_diners(state: State, shares: Shares, existing: Dish?) {
       fail Refusal.bill_full
     }
   }
+}
+
+fn reopen_tabs(edit state: State, shares: Shares) {
+  for diner, _ in shares { tabs.reopen(edit state, tabs.main_tab_of(state, diner)) }
 }

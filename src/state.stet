@@ -11,13 +11,17 @@ pub const waiter_role = 1
 pub const owner_role = 2
 
 // A tab that's joined to another keeps its id and its diners, but is billed on its `main` tab. That
-// one is never joined itself, so there's no chain to follow. Only a main tab has a discount.
-pub data Tab { table: Name, main: Text, discount: Discount? = none }
+// one is never joined itself, so there's no chain to follow. Only a main tab has a discount, or
+// can be open.
+pub data Tab { table: Name, main: Text, discount: Discount? = none, is_open: Bool = true }
 pub data Discount { percent: Percent, set: Stamp }
-pub data TabIndexes { main: store.Index<Text> }
+pub data TabIndexes { main: store.Index<Text>, open: store.Index<Text> }
 
 pub TabIndexes is store.Indexes<Text, Tab> {
-  fn add_keys(edit self, _id: Text, tab: Tab) { @main.add(tab.main) }
+  fn add_keys(edit self, id: Text, tab: Tab) {
+    @main.add(tab.main)
+    if tab.is_open { @open.add(id) }
+  }
 }
 
 // `tab` is where the diner sits, which may have been joined to another.

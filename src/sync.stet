@@ -85,5 +85,6 @@ fn apply(edit state: State, change: Change, delivery: Delivery, stamp: Stamp) ->
     :divide(divide) => orders.divide(edit state, divide, stamp)
     :cancel(cancel) => orders.cancel(edit state, cancel.dish, delivery.sent)
     :pay(payment) => payments.pay(edit state, change.id, payment, delivery.sent)
+    :close(close) => tabs.close(edit state, close.tab)
   }
 }

@@ -1,4 +1,5 @@
-// Who sits where: opening tabs, seating and moving diners, joining tabs and giving them discounts.
+// Opens, joins and closes tabs, gives them discounts, and seats and moves their diners.
+import ./bills
 import ./changes { Join, Move, OpenTab, Outcome, Refusal, Seat, SetDiscount, Stamp }
 import ./money { Percent }
 import ./state { Diner, Discount, State, Tab }
@@ -38,8 +39,10 @@ pub fn open(edit state: State, id: Str, new: OpenTab) -> Outcome {
 }
 
 pub fn seat(edit state: State, id: Str, new: Seat, stamp: Stamp) -> Outcome {
-  if head_count(state, main_tab(state, new.tab)) >= max_diners { fail Refusal.tab_full }
+  main = main_tab(state, new.tab)
+  if head_count(state, main) >= max_diners { fail Refusal.tab_full }
   state.diners.insert(id, Diner { name: new.name, tab: new.tab, number: stamp.number })
+  reopen(edit state, main)
   :applied
 }
 
@@ -51,6 +54,7 @@ pub fn move(edit state: State, wanted: Move, stamp: Stamp) -> Outcome {
   is_newcomer = main != main_tab_of(state, wanted.diner)
   if is_newcomer and head_count(state, main) >= max_diners { fail Refusal.tab_full }
   state.diners.put(wanted.diner, Diner { ..diner, tab: wanted.tab, moved: stamp })
+  reopen(edit state, main)
   :applied
 }
 
@@ -65,8 +69,10 @@ pub fn join(edit state: State, wanted: Join) -> Outcome {
   // The later discount wins, just as if it had arrived after the join.
   if state.tab(source).discount is some(discount) { _ = offer_discount(edit state, main, discount) }
   for id in joining {
-    state.tabs.put(id, Tab { ..state.tab(id), main, discount: none })
+    state.tabs.put(id, Tab { ..state.tab(id), main, discount: none, is_open: false })
   }
+
+  reopen(edit state, main)
 
   :applied
 }
@@ -79,6 +85,22 @@ pub fn set_discount(edit state: State, wanted: SetDiscount, stamp: Stamp) -> Out
 fn offer_discount(edit state: State, main: Str, discount: Discount) -> Outcome {
   tab = state.tab(main)
   if not discount.set.overrules(tab.discount?.set) { return :superseded }
-  state.tabs.put(main, Tab { ..tab, discount })
+  state.tabs.put(main, Tab { ..tab, discount, is_open: true })
   :applied
+}
+
+// Closing only takes a tab off the waiters' list. Late changes still reach it.
+pub fn close(edit state: State, id: Str) -> Outcome {
+  main = main_tab(state, id)
+  tab = state.tab(main)
+  if not tab.is_open { return :unchanged }
+  if bills.view(state, main).sums.balance > 0 { fail Refusal.unpaid }
+  state.tabs.put(main, Tab { ..tab, is_open: false })
+  :applied
+}
+
+// Every change that could add to a tab's balance has to open it, or the debt would be out of sight.
+pub fn reopen(edit state: State, main: Str) {
+  tab = state.tab(main)
+  if not tab.is_open { state.tabs.put(main, Tab { ..tab, is_open: true }) }
 }

@@ -104,3 +104,31 @@ test "a guest who moves takes their share to the new tab's discount" {
     expect each_bill(owner, "t2", "total") == [5_500, 0]
   })
 }
+
+fn open_tabs(waiter: TestClient) -> List<Text> {
+  reply = waiter.get("/tabs")
+  List.filled_by(reply.int_at("tabs.size"), i => reply.text_at("tabs.{i}.id"))
+}
+
+test "a tab closes only when it's paid, and a late order opens it again" {
+  with_guests(owner => {
+    apply_all(owner, [order("fish", 10_000, "'ann':1"), cafe.pay("p1", 10_999, "'ann'")])
+    expect refusal(owner, cafe.close("c1", "t1")) == "unpaid"
+
+    apply_all(owner, [cafe.pay("p2", 1, "'ann'"), cafe.close("c1", "t1")])
+    expect outcomes(owner, [cafe.close("c2", "t1")]) == ["unchanged"]
+    expect open_tabs(owner) == ["t2"]
+
+    apply_all(owner, [order("beer", 9_000, "'ann':1")])
+    expect open_tabs(owner) == ["t1", "t2"]
+  })
+}
+
+test "joined tabs are listed once, and a diner leads to their tab" {
+  with_guests(owner => {
+    apply_all(owner, [cafe.close("c1", "t2"), cafe.join("j1", "t1", "t2")])
+    expect open_tabs(owner) == ["t2"]
+    expect owner.get("/diners/ann/tab").text_at("id") == "t2"
+    expect owner.get("/diners/nobody/tab").status() == 404
+  })
+}
