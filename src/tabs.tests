@@ -132,3 +132,18 @@ test "joined tabs are listed once, and a diner leads to their tab" {
     expect owner.get("/diners/nobody/tab").status() == 404
   })
 }
+
+test "no late change leaves a debt on a closed tab" {
+  late = each(
+    cafe.move("late", "cy", "t1"),
+    cafe.join("late", "t2", "t1"),
+    cafe.divide("late", "crab", "'ann':1"),
+    discount("late", "t1", 0, minute: 1),
+  )
+
+  with_guests(owner => {
+    apply_all(owner, [order("fish", 10_000, "'ann':1"), order("crab", 10_000, "'cy':1")])
+    apply_all(owner, [discount("d1", "t1", 100), cafe.close("c1", "t1"), late])
+    expect open_tabs(owner).has("t1")
+  })
+}

@@ -1,0 +1,88 @@
+// Tests of the server as a whole: faults, who may use each route, and generated requests.
+import tasks
+import server/access_test { Customer }
+import server/request_search
+import server/scenarios { Reply, TestClient }
+import ./cafe { apply_all, each_bill, hire, log_in, order, pay, send, with_server }
+
+with scenarios
+
+// Each waiter's device has an order of its own, and both have canceled the rice and taken Ann's
+// bill.
+fn upload(waiter: TestClient, i: Int) -> Reply {
+  send(waiter, [
+    order("beer{i}", 9_000, "'bo':1"),
+    cafe.cancel("c{i}", "rice"),
+    pay("p{i}", 11_000, "'ann'"),
+  ])
+}
+
+// This runs many times, with a crash, a power loss or a disk fault at each write in turn.
+test "whatever fails, an acknowledged batch is kept, and a retry doesn't merge it twice" {
+  set_time_limit(5m)
+  cafe.with_guests(owner => {
+    waiters = [hire(owner, "nok", "waiter"), hire(owner, "dao", "waiter")]
+    apply_all(owner, [order("fish", 10_000, "'ann':1"), order("rice", 2_000, "'bo':1")])
+    replies = simulate(() => tasks.map_index(2, i => upload(waiters[i], i)))
+
+    for i, reply in replies {
+      retry = upload(waiters[i], i)
+      repeats = List.filled_by(3, at => retry.json_at("results.{at}.is_repeat") == "true")
+      expect repeats == [true, true, true] or repeats == [false, false, false]
+      if reply.end is :status(200) { expect repeats[0] }
+    }
+
+    expect each_bill(owner, "t1", "balance") == [0, 19_800]
+    expect cafe.tickets(owner).sorted()
+      == ["canceled rice", "new beer0", "new beer1", "new fish", "new rice"]
+    expect cafe.open_reviews(owner).size == 1
+    expect owner.get("/reviews").int_at("reviews.0.held") == 11_000
+  })
+}
+
+// All the staff share one café, so a "customer" here is just a shift with its own guests.
+fn set_up_shift(name: Str) -> Customer {
+  owner = log_in("owner")
+  (waiter, cook) = (hire(owner, "{name}-waiter", "waiter"), hire(owner, "{name}-cook", "cook"))
+  (tab, other, guest, dish) = ("{name}-tab", "{name}-other", "{name}-guest", "{name}-dish")
+  apply_all(waiter, [cafe.open_tab(tab), cafe.open_tab(other), cafe.seat(guest, tab)])
+  apply_all(waiter, [order(dish, 2, "'{guest}':1"), cafe.divide("{name}-1", dish, "'{guest}':2")])
+  apply_all(waiter, [cafe.move("{name}-2", guest, other), cafe.join("{name}-3", other, tab)])
+  cafe.cook(cook, dish)
+  _ = send(waiter, [cafe.cancel("{name}-4", dish), pay("{name}-5", 3, "'{guest}'")])
+  for path in ["/tabs/{tab}", "/diners/{guest}/tab", "/receipts/{name}-5"] {
+    expect waiter.get(path).status() == 200
+  }
+
+  // The shift's dispute comes just before its double payment.
+  open = owner.get("/reviews")
+  dispute = open.int_at("reviews.{open.int_at("reviews.size") - 2}.id")
+  expect cafe.decide(owner, dispute, "remove").status() == 200
+  apply_all(waiter, [order("{name}-6", 5, "'{guest}':1")])
+  credit = cafe.quoted("\{'decision':'credit','diners':['{guest}']}")
+  expect owner.post("/reviews/{dispute + 1}", credit).status() == 200
+
+  spare = hire(owner, "{name}-spare", "cook")
+  form = "\{'old_password':'{name}-spare password','password':'a new secret'}"
+  expect spare.post("/password", cafe.quoted(form)).status() == 200
+
+  Customer {
+    people: [owner, waiter, cook],
+    refused: [
+      (waiter, "/staff/*"),
+      (waiter, "/reviews/*"),
+      (cook, "/* except /kitchen /dishes/:id/cooked /login /logout /password /healthz"),
+    ],
+  }
+}
+
+test "each route refuses the roles that it isn't for" {
+  set_time_limit(5m)
+  access_test.run(with_server, set_up_shift, [:shared("/*")])
+}
+
+// This fails if a request breaks a rule in state.stet, causes a panic or gets a 500.
+test "no sequence of requests breaks a rule" (seed: request_search.Seed) {
+  set_time_limit(5m)
+  request_search.run(with_server, seed, set_up_shift)
+}
