@@ -12,7 +12,7 @@ pub type Id = Text
     "must be 1 to 64 letters, digits, dashes or underscores"
 
 pub type Name = Text where 1 <= it.char_count() <= 100
-pub type Note = Text where it.char_count() <= 500
+pub type Note = Text where it.char_count() <= 200
 
 // Each diner's parts of a plate. With {"ann": 2, "bo": 1}, Ann has two thirds.
 pub type Shares = Map<Id, Parts> where 1 <= it.size <= 100

@@ -34,7 +34,7 @@ test "a ticket has the note, and the tables where its diners sit now" {
 test "a long feed comes in pages" {
   with_guests(owner => {
     apply_all(owner, List.filled_by(200, i => order("tea{i}", 3_000, "'ann':1")))
-    apply_all(owner, [order("fish", 10_000, "'ann':1")])
+    apply_all(owner, [order("fish", 10_000, "'bo':1")])
     expect owner.get("/kitchen").int_at("next") == 200
     expect tickets(owner, after: 200) == ["new fish"]
   })

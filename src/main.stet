@@ -37,6 +37,7 @@ pub fn main() {
   port = settings.port("PORT") else 8080
   service = sync.ServiceCharge { percent: settings.int("SERVICE_PERCENT", 0, 100) else 10 }
   http_config = http.Config {
+    max_body: 65_536,
     staff_role: owner_role,
     logged_params: ["id"],  // The log shows each write's :id, so it mustn't be a secret.
   }

@@ -7,7 +7,8 @@ import ./reviews
 import ./state { Signature, State }
 import ./tabs
 
-const max_dishes_per_diner = 500
+// With a tab's 100 diners, this keeps a payment for the whole tab within one change to the store.
+const max_dishes_per_diner = 200
 
 pub fn order(edit state: State, id: Str, new: Order, service: Percent, stamp: Stamp) -> Outcome {
   check_diners(state, new.shares, none)

@@ -57,9 +57,9 @@ test "an order needs a price and diners who exist" {
   })
 }
 
-test "a diner has at most 500 dishes" {
+test "a diner has at most 200 dishes" {
   with_guests(owner => {
-    for round in 0..5 {
+    for round in 0..2 {
       apply_all(owner, List.filled_by(100, i => cafe.order("tea{round}-{i}", 1, "'ann':1")))
     }
 

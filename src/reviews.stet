@@ -12,7 +12,9 @@ import ./tabs
 
 pub fn add_routes(edit router: http.Router<Text>) {
   router.read("GET /reviews", list)
-  router.write("POST /reviews/:id", post_decision)
+
+  // A credit may take as long as a payment.
+  router.with(http.Options { cpu: 2s }, group => group.write("POST /reviews/:id", post_decision))
 }
 
 pub fn raise(edit state: State, matter: Matter, subject: Str, raised: Signature, held: Size = 0) {

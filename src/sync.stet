@@ -13,7 +13,10 @@ import ./payments
 import ./state { database, Merged, Signature, State }
 import ./tabs
 
-pub fn add_routes(edit router: http.Router<Text>) { router.write("POST /sync", sync) }
+pub fn add_routes(edit router: http.Router<Text>) {
+  // This has room for a full batch of the largest orders, and time to pay the largest tab.
+  router.with(http.Options { max_body: 4 << 20, cpu: 2s }, group => group.write("POST /sync", sync))
+}
 
 const max_changes = 200
 
