@@ -1,10 +1,11 @@
-// The stored data, and the rules that every change to it follows.
+// The stored data, and the rules that every route is proved to keep. rules.stet has the others.
 import json { Json }
 import server/saved_state { Tx }
 import server/store
 import ./changes { Change, Diners, Method, Name, Outcome, Stamp }
 import ./dish { Dish }
 import ./money { Charge, Percent }
+import ./rules
 
 // The library's role for each job. A cook has 0.
 pub const waiter_role = 1
@@ -143,91 +144,26 @@ pub const database = saved_state.Database<State>.new()
 pub State is saved_state.Stored {
   keeps_members = true
 
+  // This runs after every change, whichever route made it. If a rule is broken, nothing is saved.
   fn rules(before: State, after: State, edit tx: Tx) {
     // A new table won't compile until it's listed here.
-    State { merged, tabs, diners, dishes, receipts, tickets, reviews } = after
+    State { merged, tabs: _, diners: _, dishes: _, receipts, tickets, reviews: _ } = after
 
-    tx.guard_rule("a change is merged only once", merged.all_old_rows(before.merged, _ => false))
-
-    rows_stay = tabs.all_changes(before.tabs, (_, _, tab) => tab is not none)
-      and diners.all_changes(before.diners, (_, _, diner) => diner is not none)
-      and dishes.all_changes(before.dishes, (_, _, dish) => dish is not none)
-      and reviews.all_changes(before.reviews, (_, _, review) => review is not none)
-    tx.guard_rule("nothing that a late request may name is removed", rows_stay)
-
-    no_chains = tabs.all_changes(before.tabs, (id, _, _) => {
-      main = tabs.get(id)?.main else return false
-      tabs.get(main)?.main == main and (main == id or tabs.count_by(it => it.main, id) == 0)
-    })
-
-    tx.guard_rule("a joined tab points straight to its main tab", no_chains)
-
-    tx.guard_rule("a ticket never changes", tickets.all_old_rows(before.tickets, _ => false))
-
-    kitchen_knows = dishes.all_changes(before.dishes, (id, _, dish) => {
-      (heard_new, heard_canceled) = (after.has_ticket(id, :new), after.has_ticket(id, :canceled))
-      if dish?.standing != :canceled { return heard_new and not heard_canceled }
-      if dish?.is_cooked == true { heard_new } else { heard_new == heard_canceled }
-    })
-
-    tx.guard_rule("the kitchen is making just the dishes that are wanted", kitchen_knows)
-
-    stays_canceled = dishes.all_changes(before.dishes, (_, old_dish, new_dish) => {
-      old_dish?.standing != :canceled or new_dish?.standing == :canceled
-    })
-
-    tx.guard_rule("a canceled dish stays canceled", stays_canceled)
+    merged_stay = merged.all_old_rows(before.merged, _ => false)
+    kept_merged = tx.keeps_rule("a merged change is never forgotten", merged_stay)
+    proved require kept_merged
 
     receipts_stay = receipts.all_old_rows(before.receipts, _ => false)
     kept_receipts = tx.keeps_rule("a receipt never changes", receipts_stay)
     proved require kept_receipts
 
-    prices_stay = dishes.all_changes(before.dishes, (_, old_dish, new_dish) => {
-      keeps_paid_shares(old_dish else return true, new_dish else return false)
-    })
+    tickets_stay = tickets.all_old_rows(before.tickets, _ => false)
+    kept_tickets = tx.keeps_rule("a ticket never changes", tickets_stay)
+    proved require kept_tickets
 
-    tx.guard_rule("what's been paid for keeps its diner and its price", prices_stay)
-
-    taken = receipts.total_change(before.receipts, receipt => {
-      if receipt.from_review is none { receipt.amount } else { 0 }
-    })
-
-    on_bills = dishes.total_change(before.dishes, dish => {
-      if dish.standing is :canceled { 0 } else { dish.amount_paid() }
-    })
-
-    with_owner = reviews.total_change(before.reviews, review => {
-      if review.ruling?.decision == :credit { 0 } else { review.held }
-    })
-
-    tx.guard_rule(
-      "each satang taken is on a bill or with the owner",
-      taken == on_bills + with_owner,
-    )
-
-    is_owner = tx.role >= owner_role
-    cooked_stays = dishes.all_changes(before.dishes, (_, old_dish, new_dish) => {
-      was_cooked_and_billed = old_dish?.is_cooked == true and old_dish?.standing != :canceled
-      is_owner or not was_cooked_and_billed or new_dish?.standing != :canceled
-    })
-
-    tx.guard_rule("only the owner takes cooked food off a bill", cooked_stays)
-
-    owner_decides = reviews.all_old_rows(
-      before.reviews,
-      review => is_owner and review.ruling is none,
-    ) and reviews.all_changes(before.reviews, (_, _, review) => is_owner or review?.ruling is none)
-    tx.guard_rule("only the owner decides a review, and only once", owner_decides)
+    rules.check_history(before, after, edit tx)
+    rules.check_kitchen(before, after, edit tx)
+    rules.check_money(before, after, edit tx)
+    rules.check_owner(before, after, edit tx)
   }
-}
-
-fn keeps_paid_shares(was: Dish, now: Dish) -> Bool {
-  for position, share in was.shares {
-    paid = share.paid else continue
-    same = now.shares.get(position) else return false
-    if same.diner != share.diner or same.slice != share.slice { return false }
-    if same.paid?.discount != paid.discount or same.amount_paid() < paid.amount { return false }
-  }
-
-  now.service == was.service
 }

@@ -1,0 +1,94 @@
+// Rules that are checked on every change to the stored data, before it's saved. Those that are also
+// proved are in state.stet.
+import server/saved_state { Tx }
+import ./dish { Dish }
+import ./state { owner_role, State }
+
+pub fn check_history(before: State, after: State, edit tx: Tx) {
+  State { tabs, diners, dishes, reviews, .. } = after
+
+  rows_stay = tabs.all_changes(before.tabs, (_, _, tab) => tab is not none)
+    and diners.all_changes(before.diners, (_, _, diner) => diner is not none)
+    and dishes.all_changes(before.dishes, (_, _, dish) => dish is not none)
+    and reviews.all_changes(before.reviews, (_, _, review) => review is not none)
+  tx.guard_rule("nothing that a late request may name is removed", rows_stay)
+
+  no_chains = tabs.all_changes(before.tabs, (id, _, _) => {
+    main = tabs.get(id)?.main else return false
+    tabs.get(main)?.main == main and (main == id or tabs.count_by(it => it.main, id) == 0)
+  })
+
+  tx.guard_rule("a joined tab points straight to its main tab", no_chains)
+}
+
+pub fn check_kitchen(before: State, after: State, edit tx: Tx) {
+  State { dishes, .. } = after
+
+  kitchen_knows = dishes.all_changes(before.dishes, (id, _, dish) => {
+    (heard_new, heard_canceled) = (after.has_ticket(id, :new), after.has_ticket(id, :canceled))
+    if dish?.standing != :canceled { return heard_new and not heard_canceled }
+    if dish?.is_cooked == true { heard_new } else { heard_new == heard_canceled }
+  })
+
+  tx.guard_rule("the kitchen is making just the dishes that are wanted", kitchen_knows)
+
+  stays_canceled = dishes.all_changes(before.dishes, (_, old_dish, new_dish) => {
+    old_dish?.standing != :canceled or new_dish?.standing == :canceled
+  })
+
+  tx.guard_rule("a canceled dish stays canceled", stays_canceled)
+}
+
+pub fn check_money(before: State, after: State, edit tx: Tx) {
+  State { dishes, receipts, reviews, .. } = after
+
+  prices_stay = dishes.all_changes(before.dishes, (_, old_dish, new_dish) => {
+    keeps_paid_shares(old_dish else return true, new_dish else return false)
+  })
+
+  tx.guard_rule("what's been paid for keeps its diner and its price", prices_stay)
+
+  // A credit only moves money that had already been taken, from its review to a bill.
+  taken = receipts.total_change(before.receipts, receipt => {
+    if receipt.from_review is none { receipt.amount } else { 0 }
+  })
+
+  with_owner = reviews.total_change(before.reviews, review => {
+    if review.ruling?.decision == :credit { 0 } else { review.held }
+  })
+
+  on_bills = dishes.total_change(before.dishes, dish => {
+    if dish.standing is :canceled { 0 } else { dish.amount_paid() }
+  })
+
+  tx.guard_rule("each satang taken is on a bill or with the owner", taken == on_bills + with_owner)
+}
+
+fn keeps_paid_shares(was: Dish, now: Dish) -> Bool {
+  for position, share in was.shares {
+    paid = share.paid else continue
+    same = now.shares.get(position) else return false
+    if same.diner != share.diner or same.slice != share.slice { return false }
+    if same.paid?.discount != paid.discount or same.amount_paid() < paid.amount { return false }
+  }
+
+  now.service == was.service
+}
+
+pub fn check_owner(before: State, after: State, edit tx: Tx) {
+  State { dishes, reviews, .. } = after
+  is_owner = tx.role >= owner_role
+
+  cooked_stays = dishes.all_changes(before.dishes, (_, old_dish, new_dish) => {
+    was_cooked_and_billed = old_dish?.is_cooked == true and old_dish?.standing != :canceled
+    is_owner or not was_cooked_and_billed or new_dish?.standing != :canceled
+  })
+
+  tx.guard_rule("only the owner takes cooked food off a bill", cooked_stays)
+
+  owner_decides = reviews.all_changes(before.reviews, (_, old_review, new_review) => {
+    old_review?.ruling is none and (is_owner or (old_review is none and new_review?.ruling is none))
+  })
+
+  tx.guard_rule("only the owner decides a review, and only once", owner_decides)
+}

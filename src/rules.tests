@@ -1,0 +1,120 @@
+// These tests break each rule on purpose. The routes never do, so nothing else would notice if a
+// rule were weakened.
+import format
+import ./changes { Change, Id, OpenTab, Order, Stamp }
+import ./money { Parts }
+import ./state { Merged, Receipt, Review, Ruling, Signature, Tab, Ticket }
+
+fn signed() -> Signature { Signature { by: "nok", at: Moment.epoch() } }
+
+fn fish(diner: Id = "ann") -> Dish {
+  shares = Map<Id, Parts>.of_pairs([(diner, 1)])
+  Dish(Order { name: "fish", price: 100, shares }, service: 0, number: 0)
+}
+
+fn paid(take dish: Dish, discount: money.Percent = 0) -> Dish {
+  var changed = dish
+  _ = changed.pay(0, 10, discount)
+  changed
+}
+
+fn canceled(take dish: Dish) -> Dish {
+  var changed = dish
+  _ = changed.cancel()
+  changed
+}
+
+fn receipt(amount: Size) -> Receipt {
+  Receipt { diners: ["ann"], amount, method: :cash, received: signed(), lines: [], excess: 0 }
+}
+
+fn review(is_decided: Bool) -> Review {
+  ruling = if is_decided {
+    some(Ruling { decision: :keep, diners: none, signed: signed() })
+  } else {
+    none
+  }
+
+  Review { matter: :double_payment, subject: "p1", held: 5, raised: signed(), ruling }
+}
+
+fn evening() -> State {
+  var state = State {}, cooked = fish()
+  cooked.cook()
+  action = format.Flat<changes.Action>(:open_tab(OpenTab { table: "1" }))
+  change = Change { id: "t1", at: Moment.epoch(), action }
+  state.merged.put("t1", Merged { change, sent: signed(), outcome: :applied })
+  for (id, main) in [("t1", "t1"), ("t2", "t1"), ("t3", "t3")] {
+    state.tabs.put(id, Tab { table: id, main })
+  }
+
+  state.dishes.put("waiting", fish())
+  state.dishes.put("cooked", cooked)
+  state.dishes.put("paid", paid(fish()))
+  state.dishes.put("gone", canceled(fish()))
+  for i, dish in ["waiting", "cooked", "paid"] {
+    state.tickets.put(i + 1, Ticket { dish, news: :new })
+  }
+
+  state.receipts.put("p1", receipt(20))
+  state.reviews.put(1, review(is_decided: false))
+  state.reviews.put(2, review(is_decided: true))
+  state
+}
+
+// Returns the first rule that this edit breaks, or "".
+fn broken_by(make_edit: fn(edit State), role: Int = state.waiter_role) -> Text {
+  before = evening()
+  var after = copy before, tx = saved_state.fake_tx("someone", Moment.epoch(), role)
+  make_edit(edit after)
+  saved_state.run_rules(before, after, edit tx)
+  if tx.broken_rule is some(rule) { "{rule.text()}" } else { "" }
+}
+
+test "history is kept" {
+  expect broken_by(it => it.merged.remove("t1")).contains("never forgotten")
+  expect broken_by(it => it.dishes.remove("waiting")).contains("may name is removed")
+  expect broken_by(it => it.tabs.put("t3", Tab { table: "3", main: "t1" })) == ""
+  expect broken_by(it => it.tabs.put("t3", Tab { table: "3", main: "t2" })).contains("straight")
+  expect broken_by(it => it.tabs.put("t1", Tab { table: "1", main: "t3" })).contains("straight")
+}
+
+test "the kitchen hears of each order and cancellation" {
+  expect broken_by(it => it.tickets.remove(1)).contains("ticket never changes")
+  expect broken_by(it => it.dishes.put("new", fish())).contains("kitchen")
+  expect broken_by(it => it.dishes.put("waiting", canceled(fish()))).contains("kitchen")
+  expect broken_by(it => {
+    it.dishes.put("gone", fish())
+    it.tickets.put(4, Ticket { dish: "gone", news: :new })
+  }).contains("stays canceled")
+}
+
+test "money stays where it was paid" {
+  expect broken_by(it => it.receipts.put("p1", receipt(21))).contains("receipt never changes")
+  for repriced in [fish(), paid(fish("bo")), paid(fish(), discount: 50)] {
+    expect broken_by(it => it.dishes.put("paid", repriced)).contains("keeps its diner")
+  }
+
+  expect broken_by(it => it.receipts.put("p2", receipt(10))).contains("each satang")
+  expect broken_by(it => it.dishes.put("waiting", paid(fish()))).contains("each satang")
+  expect broken_by(it => {
+    it.receipts.put("p2", receipt(15))
+    it.dishes.put("waiting", paid(fish()))
+    it.reviews.put(3, review(is_decided: false))
+  }) == ""
+}
+
+fn remove_cooked(edit state: State) {
+  var dish = canceled(state.dish("cooked"))
+  dish.settle(stays_on_bill: false)
+  state.dishes.put("cooked", dish)
+}
+
+test "only the owner decides" {
+  expect broken_by(remove_cooked).contains("cooked food")
+  expect broken_by(remove_cooked, owner_role) == ""
+  expect broken_by(it => it.reviews.put(1, review(is_decided: true))).contains("decides")
+  expect broken_by(it => it.reviews.put(1, review(is_decided: true)), owner_role) == ""
+  expect broken_by(it => it.reviews.put(2, review(is_decided: false)), owner_role)
+    .contains("decides")
+}
