@@ -14,3 +14,20 @@
 5. The kitchen hears of a dish once when it's new, once if it's canceled, and never otherwise.
 6. Nobody is charged twice, and no money goes missing: each satang taken is on a dish or with the owner.
 7. Only the owner takes cooked food off a bill, or decides about money that was paid twice.
+
+## Other rules
+- Of two moves of a diner, two divisions of a dish or two discounts on a tab, the one made last wins, and a tie goes to the one that arrives last. A time in the future counts as the time of arrival.
+- The discount comes off before the service charge. Each is rounded once for each plate, with a half rounded up.
+- A dish keeps the service rate that was in force when it reached the server.
+- A share follows its diner, and gets the discount of the tab they're on until money is paid on it.
+- A payment goes to its dishes in the order that they reached the server, and last to any whose cancellation is with the owner. It's never refused for being too much.
+- A dish can't be divided again once any of it is paid for.
+- A cooked dish stays on the bill until the owner decides. The kitchen gets no ticket if it's then removed.
+- The kitchen never hears of a dish that's ordered and canceled in one batch. A ticket shows the tables where its diners sit now.
+- When a dish that was paid for is removed, its receipt stands and its money goes to the owner.
+- A decision is final. A credit gets a receipt of its own, and whatever is left of it becomes a new review.
+- Joined tabs keep their own tables and ids, and can't be parted. To undo a join, move the diners to a new tab.
+- A tab closes only when nothing is owed. A later seating, move, join, discount, order or division opens it again.
+- A joined tab has at most 100 tables and 100 diners, and a diner at most 200 dishes. A name has up to 100 characters, a note 200, and a price or a payment is at most 10 million baht.
+- Any waiter may send any change, so a colleague can log in on a device and send its queue. Whoever sends a change is the one recorded.
+- Nothing is ever removed from the history.
