@@ -35,6 +35,15 @@ pub type Dish {
   claim @shares[@shares.size - 1].slice.end == @price
   claim every i in 1..@shares.size { @shares[i].slice.start == @shares[i - 1].slice.end }
 
+  // A diner has just one share, so a bill that shows one line for the dish leaves nothing out.
+  // allow(slow-guard): a dish has at most 100 shares.
+  claim every j in 0..@shares.size {
+    every i in 0..j { @shares[i].diner != @shares[j].diner }
+  }
+
+  // Only cooked food is ever disputed.
+  claim @is_cooked or @standing is :billed | :canceled
+
   // Nobody pays for a share twice.
   claim every share in @shares {
     if share.paid is some(paid) {
@@ -46,6 +55,11 @@ pub type Dish {
 pub Dish is store.Row
 
 pub fn Dish.new(order: Order, service: Percent, number: Int) -> Dish {
+  claim result.name == order.name and result.note == order.note and result.price == order.price
+  claim result.service == service and result.number == number
+  claim result.standing is :billed and not result.is_cooked and result.divided is none
+  claim is_shared_as(result.shares, order.price, order.shares)
+
   Dish {
     name: order.name,
     note: order.note,
@@ -56,7 +70,21 @@ pub fn Dish.new(order: Order, service: Percent, number: Int) -> Dish {
   }
 }
 
+// Whether these are unpaid shares for just the diners who were named, each of which is less than a
+// satang from that diner's exact part of the price.
+pub spec fn is_shared_as(shares: [Share], price: Int, wanted: Shares) -> Bool {
+  asked = wanted.entry_list()
+  whole = asked.sum(entry => entry.value)
+  shares.size == asked.size and every i, share in shares {
+    share.diner == asked[i].key
+      and share.paid is none
+      and -whole < (share.slice.end - share.slice.start) * whole - price * asked[i].value < whole
+  }
+}
+
 fn share_out(price: Satang, wanted: Shares) -> List<Share> {
+  claim is_shared_as(result, price, wanted)
+
   diners = wanted.keys()
   slices = money.cut(price, wanted.values())
   List.filled_by(slices.size, i => Share { diner: diners[i], slice: slices[i] })
@@ -64,12 +92,18 @@ fn share_out(price: Satang, wanted: Shares) -> List<Share> {
 
 pub fn Dish.divide(edit self, wanted: Shares, stamp: Stamp) {
   require not @has_payment()
+  claim is_shared_as(@shares, @price, wanted) and @divided == stamp
+  claim identical(self, Dish { ..old self, shares: @shares, divided: @divided })
 
   @shares = share_out(@price, wanted)
   @divided = stamp
 }
 
-pub fn Dish.cook(edit self) { @is_cooked = true }
+pub fn Dish.cook(edit self) {
+  claim identical(self, Dish { ..old self, is_cooked: true })
+
+  @is_cooked = true
+}
 
 pub type Cancellation = removed | disputed | repeated
 
@@ -95,12 +129,16 @@ pub fn Dish.cancel(edit self) -> Cancellation {
 // The owner decides a dispute.
 pub fn Dish.settle(edit self, stays_on_bill: Bool) {
   require @standing is :disputed
+  claim if stays_on_bill { @standing is :upheld } else { @standing is :canceled }
+  claim identical(self, Dish { ..old self, standing: @standing })
 
   @standing = if stays_on_bill { :upheld } else { :canceled }
 }
 
 // Where a diner's share is in `shares`.
 pub fn Dish.position_of(self, diner: Str) -> Int? {
+  claim every i, share in @shares { (result == i) == (share.diner == diner) }
+
   @shares.find_where(share => share.diner == diner)
 }
 
