@@ -2,7 +2,7 @@
 // proved are in state.stet.
 import server/saved_state { Tx }
 import ./dish { Dish }
-import ./state { owner_role, State }
+import ./state { owner_role, Review, State }
 
 pub fn check_history(before: State, after: State, edit tx: Tx) {
   State { tabs, diners, dishes, reviews, .. } = after
@@ -31,12 +31,40 @@ pub fn check_kitchen(before: State, after: State, edit tx: Tx) {
   })
 
   tx.guard_rule("the kitchen is making just the dishes that are wanted", kitchen_knows)
+}
+
+pub fn check_dishes(before: State, after: State, edit tx: Tx) {
+  State { dishes, .. } = after
 
   stays_canceled = dishes.all_changes(before.dishes, (_, old_dish, new_dish) => {
     old_dish?.standing != :canceled or new_dish?.standing == :canceled
   })
 
   tx.guard_rule("a canceled dish stays canceled", stays_canceled)
+
+  stays_cooked = dishes.all_changes(before.dishes, (_, old_dish, new_dish) => {
+    old_dish?.is_cooked != true or new_dish?.is_cooked == true
+  })
+
+  tx.guard_rule("a cooked dish stays cooked", stays_cooked)
+
+  stays_upheld = dishes.all_changes(before.dishes, (_, old_dish, new_dish) => {
+    old_dish?.standing != :upheld or new_dish?.standing == :upheld
+  })
+
+  tx.guard_rule("a dish that the owner upheld stays on the bill", stays_upheld)
+
+  order_stays = dishes.all_changes(before.dishes, (_, old_dish, new_dish) => {
+    was = old_dish else return true
+    now = new_dish else return false
+    now.name == was.name
+      and now.note == was.note
+      and now.number == was.number
+      and now.price == was.price
+      and now.service == was.service
+  })
+
+  tx.guard_rule("a dish keeps the name and price that it was ordered with", order_stays)
 }
 
 pub fn check_money(before: State, after: State, edit tx: Tx) {
@@ -91,4 +119,12 @@ pub fn check_owner(before: State, after: State, edit tx: Tx) {
   })
 
   tx.guard_rule("only the owner decides a review, and only once", owner_decides)
+
+  rest_stays = reviews.all_changes(before.reviews, (_, old_review, new_review) => {
+    was = old_review else return true
+    now = new_review else return false
+    now == Review { ..was, ruling: now.ruling }
+  })
+
+  tx.guard_rule("a ruling leaves the rest of its review alone", rest_stays)
 }

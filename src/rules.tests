@@ -7,9 +7,9 @@ import ./state { Merged, Receipt, Review, Ruling, Signature, Tab, Ticket }
 
 fn signed() -> Signature { Signature { by: "nok", at: Moment.epoch() } }
 
-fn fish(diner: Id = "ann") -> Dish {
+fn fish(diner: Id = "ann", price: money.Satang = 100, service: money.Percent = 0) -> Dish {
   shares = Map<Id, Parts>.of_pairs([(diner, 1)])
-  Dish(Order { name: "fish", price: 100, shares }, service: 0, number: 0)
+  Dish(Order { name: "fish", price, shares }, service, number: 0)
 }
 
 fn paid(take dish: Dish, discount: money.Percent = 0) -> Dish {
@@ -22,6 +22,18 @@ fn canceled(take dish: Dish) -> Dish {
   var changed = dish
   _ = changed.cancel()
   changed
+}
+
+fn cooked(take dish: Dish) -> Dish {
+  var changed = dish
+  changed.cook()
+  changed
+}
+
+fn settled(stays_on_bill: Bool) -> Dish {
+  var dish = canceled(cooked(fish()))
+  dish.settle(stays_on_bill)
+  dish
 }
 
 fn receipt(amount: Size) -> Receipt {
@@ -39,8 +51,7 @@ fn review(is_decided: Bool) -> Review {
 }
 
 fn evening() -> State {
-  var state = State {}, cooked = fish()
-  cooked.cook()
+  var state = State {}
   action = format.Flat<changes.Action>(:open_tab(OpenTab { table: "1" }))
   change = Change { id: "t1", at: Moment.epoch(), action }
   state.merged.put("t1", Merged { change, sent: signed(), outcome: :applied })
@@ -49,10 +60,11 @@ fn evening() -> State {
   }
 
   state.dishes.put("waiting", fish())
-  state.dishes.put("cooked", cooked)
+  state.dishes.put("cooked", cooked(fish()))
+  state.dishes.put("upheld", settled(stays_on_bill: true))
   state.dishes.put("paid", paid(fish()))
   state.dishes.put("gone", canceled(fish()))
-  for i, dish in ["waiting", "cooked", "paid"] {
+  for i, dish in ["waiting", "cooked", "upheld", "paid"] {
     state.tickets.put(i + 1, Ticket { dish, news: :new })
   }
 
@@ -85,8 +97,20 @@ test "the kitchen hears of each order and cancellation" {
   expect broken_by(it => it.dishes.put("waiting", canceled(fish()))).contains("kitchen")
   expect broken_by(it => {
     it.dishes.put("gone", fish())
-    it.tickets.put(4, Ticket { dish: "gone", news: :new })
+    it.tickets.put(5, Ticket { dish: "gone", news: :new })
   }).contains("stays canceled")
+}
+
+test "what has happened to a dish isn't undone, even by the owner" {
+  expect broken_by(it => it.dishes.put("waiting", cooked(fish()))) == ""
+  expect broken_by(it => it.dishes.put("cooked", fish()), owner_role).contains("stays cooked")
+  for reopened in [cooked(fish()), canceled(cooked(fish())), settled(stays_on_bill: false)] {
+    expect broken_by(it => it.dishes.put("upheld", reopened), owner_role).contains("upheld stays")
+  }
+
+  for repriced in [fish(price: 101), fish(service: 1)] {
+    expect broken_by(it => it.dishes.put("waiting", repriced), owner_role).contains("ordered with")
+  }
 }
 
 test "money stays where it was paid" {
@@ -104,11 +128,7 @@ test "money stays where it was paid" {
   }) == ""
 }
 
-fn remove_cooked(edit state: State) {
-  var dish = canceled(state.dish("cooked"))
-  dish.settle(stays_on_bill: false)
-  state.dishes.put("cooked", dish)
-}
+fn remove_cooked(edit state: State) { state.dishes.put("cooked", settled(stays_on_bill: false)) }
 
 test "only the owner decides" {
   expect broken_by(remove_cooked).contains("cooked food")
@@ -117,4 +137,15 @@ test "only the owner decides" {
   expect broken_by(it => it.reviews.put(1, review(is_decided: true)), owner_role) == ""
   expect broken_by(it => it.reviews.put(2, review(is_decided: false)), owner_role)
     .contains("decides")
+}
+
+test "a ruling leaves the rest of its review alone" {
+  ruled = review(is_decided: true)
+  altered = each(
+    Review { ..ruled, matter: :paid_then_canceled },
+    Review { ..ruled, subject: "p2" },
+    Review { ..ruled, raised: Signature { ..signed(), by: "dao" } },
+  )
+
+  expect broken_by(it => it.reviews.put(1, altered), owner_role).contains("rest of its review")
 }

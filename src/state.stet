@@ -162,6 +162,7 @@ pub State is saved_state.Stored {
     proved require kept_tickets
 
     rules.check_history(before, after, edit tx)
+    rules.check_dishes(before, after, edit tx)
     rules.check_kitchen(before, after, edit tx)
     rules.check_money(before, after, edit tx)
     rules.check_owner(before, after, edit tx)
