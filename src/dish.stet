@@ -31,7 +31,7 @@ pub type Dish {
   pub readonly standing: Standing = :billed,
 }
   // Every satang of the price is in exactly one share.
-  claim @shares.size > 0 and @shares[0].slice.start == 0
+  claim 1 <= @shares.size <= 100 and @shares[0].slice.start == 0
   claim @shares[@shares.size - 1].slice.end == @price
   claim every i in 1..@shares.size { @shares[i].slice.start == @shares[i - 1].slice.end }
 
@@ -44,15 +44,39 @@ pub type Dish {
   // Only cooked food is ever disputed.
   claim @is_cooked or @standing is :billed | :canceled
 
-  // Nobody pays for a share twice.
+  // Nobody pays for a share twice. This doesn't call `total`, since proofs can't follow a stored
+  // row whose claims call code that might overflow.
   claim every share in @shares {
     if share.paid is some(paid) {
-      paid.amount
-        <= share.slice.charge(Rates { discount: paid.discount, service: @service }).total()
+      cost = share.slice.charge(Rates { discount: paid.discount, service: @service })
+      paid.amount <= cost.food - cost.discount + cost.service
     }
   }
 
+  claim every method { @follows(old self) }
+
 pub Dish is store.Row
+
+// Whether this could be `was` at a later time. What was ordered, cooked, decided or paid stays so.
+pub spec fn Dish.follows(self, was: Dish) -> Bool {
+  @name == was.name
+    and @note == was.note
+    and @number == was.number
+    and @price == was.price
+    and @service == was.service
+    and (@is_cooked or not was.is_cooked)
+    and (@standing == was.standing or was.standing is :billed | :disputed)
+    and every i, share in was.shares {
+      if share.paid is some(paid) {
+        i < @shares.size
+          and @shares[i].diner == share.diner
+          and @shares[i].slice == share.slice
+          and @shares[i].paid is some(now)
+          and now.discount == paid.discount
+          and now.amount >= paid.amount
+      }
+    }
+}
 
 pub fn Dish.new(order: Order, service: Percent, number: Int) -> Dish {
   claim result.name == order.name and result.note == order.note and result.price == order.price

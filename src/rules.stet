@@ -1,5 +1,5 @@
-// Rules that are checked on every change to the stored data, before it's saved. Those that are also
-// proved are in state.stet.
+// Rules that are checked on every change to the stored data, before it's saved. One that has a
+// `proved require` is also proved for every route.
 import server/saved_state { Tx }
 import ./dish { Dish }
 import ./state { owner_role, Review, State }
@@ -11,7 +11,8 @@ pub fn check_history(before: State, after: State, edit tx: Tx) {
     and diners.all_changes(before.diners, (_, _, diner) => diner is not none)
     and dishes.all_changes(before.dishes, (_, _, dish) => dish is not none)
     and reviews.all_changes(before.reviews, (_, _, review) => review is not none)
-  tx.guard_rule("nothing that a late request may name is removed", rows_stay)
+  kept_rows_stay = tx.keeps_rule("nothing that a late request may name is removed", rows_stay)
+  proved require kept_rows_stay
 
   no_chains = tabs.all_changes(before.tabs, (id, _, _) => {
     main = tabs.get(id)?.main else return false
@@ -40,19 +41,22 @@ pub fn check_dishes(before: State, after: State, edit tx: Tx) {
     old_dish?.standing != :canceled or new_dish?.standing == :canceled
   })
 
-  tx.guard_rule("a canceled dish stays canceled", stays_canceled)
+  kept_stays_canceled = tx.keeps_rule("a canceled dish stays canceled", stays_canceled)
+  proved require kept_stays_canceled
 
   stays_cooked = dishes.all_changes(before.dishes, (_, old_dish, new_dish) => {
     old_dish?.is_cooked != true or new_dish?.is_cooked == true
   })
 
-  tx.guard_rule("a cooked dish stays cooked", stays_cooked)
+  kept_stays_cooked = tx.keeps_rule("a cooked dish stays cooked", stays_cooked)
+  proved require kept_stays_cooked
 
   stays_upheld = dishes.all_changes(before.dishes, (_, old_dish, new_dish) => {
     old_dish?.standing != :upheld or new_dish?.standing == :upheld
   })
 
-  tx.guard_rule("a dish that the owner upheld stays on the bill", stays_upheld)
+  kept_stays_upheld = tx.keeps_rule("a dish that the owner upheld stays on the bill", stays_upheld)
+  proved require kept_stays_upheld
 
   order_stays = dishes.all_changes(before.dishes, (_, old_dish, new_dish) => {
     was = old_dish else return true
@@ -64,7 +68,9 @@ pub fn check_dishes(before: State, after: State, edit tx: Tx) {
       and now.service == was.service
   })
 
-  tx.guard_rule("a dish keeps the name and price that it was ordered with", order_stays)
+  kept_order_stays =
+    tx.keeps_rule("a dish keeps the name and price that it was ordered with", order_stays)
+  proved require kept_order_stays
 }
 
 pub fn check_money(before: State, after: State, edit tx: Tx) {
@@ -74,7 +80,9 @@ pub fn check_money(before: State, after: State, edit tx: Tx) {
     keeps_paid_shares(old_dish else return true, new_dish else return false)
   })
 
-  tx.guard_rule("what's been paid for keeps its diner and its price", prices_stay)
+  kept_prices_stay =
+    tx.keeps_rule("what's been paid for keeps its diner and its price", prices_stay)
+  proved require kept_prices_stay
 
   // A credit only moves money that had already been taken, from its review to a bill.
   taken = receipts.total_change(before.receipts, receipt => {
@@ -93,14 +101,14 @@ pub fn check_money(before: State, after: State, edit tx: Tx) {
 }
 
 fn keeps_paid_shares(was: Dish, now: Dish) -> Bool {
-  for position, share in was.shares {
-    paid = share.paid else continue
-    same = now.shares.get(position) else return false
-    if same.diner != share.diner or same.slice != share.slice { return false }
-    if same.paid?.discount != paid.discount or same.amount_paid() < paid.amount { return false }
+  now.service == was.service and every position, share in was.shares {
+    share.paid is none
+      or (now.shares.get(position) is some(same)
+        and same.diner == share.diner
+        and same.slice == share.slice
+        and same.paid?.discount == share.paid?.discount
+        and same.amount_paid() >= share.amount_paid())
   }
-
-  now.service == was.service
 }
 
 pub fn check_owner(before: State, after: State, edit tx: Tx) {
@@ -126,5 +134,6 @@ pub fn check_owner(before: State, after: State, edit tx: Tx) {
     now == Review { ..was, ruling: now.ruling }
   })
 
-  tx.guard_rule("a ruling leaves the rest of its review alone", rest_stays)
+  kept_rest_stays = tx.keeps_rule("a ruling leaves the rest of its review alone", rest_stays)
+  proved require kept_rest_stays
 }

@@ -1,4 +1,4 @@
-// The stored data, and the rules that every route is proved to keep. rules.stet has the others.
+// The stored data, and the rules that its history never changes. rules.stet has the others.
 import json { Json }
 import server/saved_state { Tx }
 import server/store
