@@ -7,7 +7,9 @@ import ./accounts { Owner }
 import ./changes { Diners }
 import ./orders
 import ./payments
-import ./state { database, Decision, Matter, Review, ReviewStatus, Ruling, Signature, State }
+import ./state {
+  database, owner_role, Decision, Matter, Review, ReviewStatus, Ruling, Signature, State,
+}
 import ./tabs
 
 pub fn add_routes(edit router: http.Router<Text>) {
@@ -65,6 +67,8 @@ pub fn decide(edit state: State, id: Int, answer: Answer, signed: Signature) -> 
 
 fn post_decision(owner: Owner, request: Request, id: Int, answer: Answer) -> Response {
   database.write(request, owner, (state, tx) => {
+    // The route has checked this already, but the rules' proofs only see what's inside the change.
+    if tx.role < owner_role { fail error.forbidden() }
     review = decide(edit state, id, answer, accounts.signature(tx))
     http.json_of(200, view(state, id, review))
   })

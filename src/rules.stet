@@ -120,13 +120,24 @@ pub fn check_owner(before: State, after: State, edit tx: Tx) {
     is_owner or not was_cooked_and_billed or new_dish?.standing != :canceled
   })
 
-  tx.guard_rule("only the owner takes cooked food off a bill", cooked_stays)
+  kept_cooked_stays = tx.keeps_rule("only the owner takes cooked food off a bill", cooked_stays)
+  proved require kept_cooked_stays
+
+  owner_settles = dishes.all_changes(before.dishes, (_, old_dish, new_dish) => {
+    (was, now) = (old_dish?.standing, new_dish?.standing)
+    is_owner or now == was or (was != :disputed and now != :upheld)
+  })
+
+  kept_owner_settles = tx.keeps_rule("only the owner settles a dispute", owner_settles)
+  proved require kept_owner_settles
 
   owner_decides = reviews.all_changes(before.reviews, (_, old_review, new_review) => {
     old_review?.ruling is none and (is_owner or (old_review is none and new_review?.ruling is none))
   })
 
-  tx.guard_rule("only the owner decides a review, and only once", owner_decides)
+  kept_owner_decides =
+    tx.keeps_rule("only the owner decides a review, and only once", owner_decides)
+  proved require kept_owner_decides
 
   rest_stays = reviews.all_changes(before.reviews, (_, old_review, new_review) => {
     was = old_review else return true

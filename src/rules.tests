@@ -61,10 +61,11 @@ fn evening() -> State {
 
   state.dishes.put("waiting", fish())
   state.dishes.put("cooked", cooked(fish()))
+  state.dishes.put("disputed", canceled(cooked(fish())))
   state.dishes.put("upheld", settled(stays_on_bill: true))
   state.dishes.put("paid", paid(fish()))
   state.dishes.put("gone", canceled(fish()))
-  for i, dish in ["waiting", "cooked", "upheld", "paid"] {
+  for i, dish in ["waiting", "cooked", "disputed", "upheld", "paid"] {
     state.tickets.put(i + 1, Ticket { dish, news: :new })
   }
 
@@ -97,7 +98,7 @@ test "the kitchen hears of each order and cancellation" {
   expect broken_by(it => it.dishes.put("waiting", canceled(fish()))).contains("kitchen")
   expect broken_by(it => {
     it.dishes.put("gone", fish())
-    it.tickets.put(5, Ticket { dish: "gone", news: :new })
+    it.tickets.put(6, Ticket { dish: "gone", news: :new })
   }).contains("stays canceled")
 }
 
@@ -137,6 +138,12 @@ test "only the owner decides" {
   expect broken_by(it => it.reviews.put(1, review(is_decided: true)), owner_role) == ""
   expect broken_by(it => it.reviews.put(2, review(is_decided: false)), owner_role)
     .contains("decides")
+}
+
+test "only the owner settles a dispute" {
+  (id, dish) =
+    each(("disputed", settled(true)), ("cooked", settled(true)), ("disputed", cooked(fish())))
+  expect broken_by(it => it.dishes.put(id, dish)).contains("settles")
 }
 
 test "a ruling leaves the rest of its review alone" {
