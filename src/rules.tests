@@ -3,7 +3,7 @@
 import format
 import ./changes { Change, Id, OpenTab, Order, Stamp }
 import ./money { Parts }
-import ./state { Merged, Receipt, Review, Ruling, Signature, Tab, Ticket }
+import ./state { Merged, Receipt, ReceiptLine, Review, Ruling, Signature, Tab, Ticket }
 
 fn signed() -> Signature { Signature { by: "nok", at: Moment.epoch() } }
 
@@ -36,8 +36,14 @@ fn settled(stays_on_bill: Bool) -> Dish {
   dish
 }
 
-fn receipt(amount: Size) -> Receipt {
-  Receipt { diners: ["ann"], amount, method: :cash, received: signed(), lines: [], excess: 0 }
+fn receipt(amount: Size, take lines: List<ReceiptLine> = [], excess: Size = 0) -> Receipt {
+  Receipt { diners: ["ann"], amount, method: :cash, received: signed(), lines, excess }
+}
+
+// What a receipt should say of `paid(fish())`.
+fn line(dish: Str = "waiting") -> ReceiptLine {
+  charge = money.Charge { food: 100 }
+  ReceiptLine { diner: "ann", dish, name: "fish", charge, paid: 10, still_owed: 90 }
 }
 
 fn review(is_decided: Bool) -> Review {
@@ -123,10 +129,37 @@ test "money stays where it was paid" {
   expect broken_by(it => it.receipts.put("p2", receipt(10))).contains("each satang")
   expect broken_by(it => it.dishes.put("waiting", paid(fish()))).contains("each satang")
   expect broken_by(it => {
-    it.receipts.put("p2", receipt(15))
+    it.receipts.put("p2", receipt(15, [line()], excess: 5))
     it.dishes.put("waiting", paid(fish()))
     it.reviews.put(3, review(is_decided: false))
   }) == ""
+}
+
+// Puts 10 on the waiting fish, under this receipt. The grand totals agree if that's for 10.
+fn broken_by_receipt(issued: Receipt) -> Text {
+  broken_by(it => {
+    it.receipts.put("p2", issued)
+    it.dishes.put("waiting", paid(fish()))
+  })
+}
+
+test "a receipt's lines are what was put on its diners' shares" {
+  expect broken_by_receipt(receipt(10, [line()])) == ""
+  expect broken_by_receipt(receipt(10)).contains("adds up")
+  expect broken_by_receipt(receipt(10, [line(), ReceiptLine { ..line(), paid: 0 }]))
+    .contains("adds up")
+
+  for_bo = Receipt { ..receipt(10, [line()]), diners: ["bo"] }
+  expect broken_by_receipt(for_bo).contains("own diners")
+
+  for wrong in [
+    receipt(10, [line("cooked")]),
+    receipt(10, [ReceiptLine { ..line(), charge: money.Charge { food: 100, discount: 1 } }]),
+    receipt(10, [ReceiptLine { ..line(), paid: 9 }], excess: 1),
+    Receipt { ..for_bo, lines: [ReceiptLine { ..line(), diner: "bo" }] },
+  ] {
+    expect broken_by_receipt(wrong).contains("put on each share")
+  }
 }
 
 fn remove_cooked(edit state: State) { state.dishes.put("cooked", settled(stays_on_bill: false)) }

@@ -1,7 +1,9 @@
-// The stored data, and the rules that its history never changes. rules.stet has the others.
+// The stored data, and the rules that its history never changes. rules.stet and audit.stet have the
+// others.
 import json { Json }
 import server/saved_state { Tx }
 import server/store
+import ./audit
 import ./changes { Change, Diners, Method, Name, Outcome, Stamp }
 import ./dish { Dish }
 import ./money { Charge, Percent }
@@ -166,5 +168,6 @@ pub State is saved_state.Stored {
     rules.check_kitchen(before, after, edit tx)
     rules.check_money(before, after, edit tx)
     rules.check_owner(before, after, edit tx)
+    audit.check_receipts(before, after, edit tx)
   }
 }
