@@ -3,7 +3,7 @@
 import format
 import ./changes { Change, Id, OpenTab, Order, Stamp }
 import ./money { Parts }
-import ./state { Merged, Receipt, ReceiptLine, Review, Ruling, Signature, Tab, Ticket }
+import ./state { Decision, Merged, Receipt, ReceiptLine, Review, Ruling, Signature, Tab, Ticket }
 
 fn signed() -> Signature { Signature { by: "nok", at: Moment.epoch() } }
 
@@ -56,6 +56,11 @@ fn review(is_decided: Bool) -> Review {
   Review { matter: :double_payment, subject: "p1", held: 5, raised: signed(), ruling }
 }
 
+fn dispute(dish: Str, decision: Decision? = none) -> Review {
+  ruling = decision.map(it => Ruling { decision: it, diners: none, signed: signed() })
+  Review { matter: :cooked_then_canceled, subject: dish, held: 0, raised: signed(), ruling }
+}
+
 fn evening() -> State {
   var state = State {}
   action = format.Flat<changes.Action>(:open_tab(OpenTab { table: "1" }))
@@ -78,6 +83,7 @@ fn evening() -> State {
   state.receipts.put("p1", receipt(20))
   state.reviews.put(1, review(is_decided: false))
   state.reviews.put(2, review(is_decided: true))
+  state.reviews.put(3, dispute("disputed"))
   state
 }
 
@@ -131,7 +137,7 @@ test "money stays where it was paid" {
   expect broken_by(it => {
     it.receipts.put("p2", receipt(15, [line()], excess: 5))
     it.dishes.put("waiting", paid(fish()))
-    it.reviews.put(3, review(is_decided: false))
+    it.reviews.put(4, Review { ..review(is_decided: false), subject: "p2" })
   }) == ""
 }
 
@@ -160,6 +166,60 @@ test "a receipt's lines are what was put on its diners' shares" {
   ] {
     expect broken_by_receipt(wrong).contains("put on each share")
   }
+}
+
+test "the owner is asked about the right receipt or dish" {
+  (matter, subject) = (each(state.Matter.double_payment, :paid_then_canceled), each("p2", "paid"))
+  asked = Review { ..review(is_decided: false), matter, subject, held: 10 }
+  overpaid = broken_by(it => {
+    it.receipts.put("p2", receipt(10, excess: 10))
+    it.reviews.put(4, asked)
+  })
+
+  removed = broken_by(it => {
+    it.dishes.put("paid", canceled(paid(fish())))
+    it.tickets.put(6, Ticket { dish: "paid", news: :canceled })
+    it.reviews.put(4, asked)
+  })
+
+  misplaced = "money that's on no bill is held by its own review"
+  expect overpaid == if matter is :double_payment and subject == "p2" { "" } else { misplaced }
+  expect removed == if matter is :paid_then_canceled and subject == "paid" { "" } else { misplaced }
+}
+
+test "a credit's receipt names the review that it spends" {
+  from_review = each(1, 2)
+  broken = broken_by(role: owner_role, it => {
+    ruling = Ruling { decision: :credit, diners: none, signed: signed() }
+    it.reviews.put(1, Review { ..review(is_decided: false), ruling })
+    it.receipts.put("credit", Receipt { ..receipt(5, excess: 5), method: none, from_review })
+    it.reviews.put(4, Review { ..review(is_decided: false), subject: "credit" })
+  })
+
+  expect if from_review == 1 { broken == "" } else { broken.contains("its own review") }
+}
+
+fn broken_by_ruling(decision: Decision, dish: Dish) -> Text {
+  broken_by(role: owner_role, it => {
+    it.reviews.put(3, dispute("disputed", decision))
+    it.dishes.put("disputed", dish)
+  })
+}
+
+test "a dispute reaches the owner, and ends as they rule" {
+  disputed = canceled(cooked(fish()))
+  expect broken_by(it => it.dishes.put("cooked", disputed)).contains("one open review")
+  expect broken_by(it => it.reviews.put(4, dispute("disputed"))).contains("one open review")
+  expect broken_by(it => {
+    it.dishes.put("cooked", disputed)
+    it.reviews.put(4, dispute("cooked"))
+  }) == ""
+
+  expect broken_by_ruling(:charge, settled(stays_on_bill: true)) == ""
+  expect broken_by_ruling(:remove, settled(stays_on_bill: false)) == ""
+  expect broken_by_ruling(:remove, disputed).contains("one open review")
+  expect broken_by_ruling(:remove, settled(stays_on_bill: true)).contains("as the owner ruled")
+  expect broken_by_ruling(:charge, settled(stays_on_bill: false)).contains("as the owner ruled")
 }
 
 fn remove_cooked(edit state: State) { state.dishes.put("cooked", settled(stays_on_bill: false)) }

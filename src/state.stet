@@ -169,5 +169,6 @@ pub State is saved_state.Stored {
     rules.check_money(before, after, edit tx)
     rules.check_owner(before, after, edit tx)
     audit.check_receipts(before, after, edit tx)
+    audit.check_reviews(before, after, edit tx)
   }
 }
