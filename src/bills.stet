@@ -4,8 +4,8 @@ import json { Json }
 import server/http { Request }
 import server/verbs { Verbs }
 import ./accounts { Waiter }
-import ./dish { Dish, Standing }
-import ./money { Charge }
+import ./dish { Dish, Share, Standing }
+import ./money { Charge, Percent, Rates }
 import ./state { database, State }
 import ./tabs
 
@@ -77,6 +77,13 @@ pub fn view(state: State, main: Str) -> TabView {
   // Split bills add up exactly to the whole tab.
   claim is_sum_of(result.sums, result.bills.map(bill => bill.sums))
 
+  // There's one right bill for each diner who's on the tab now, and for nobody else.
+  claim every diner: Text {
+    result.bills.count(bill => bill.diner == diner) == Int(tabs.tab_of(state, diner) == main)
+  }
+
+  claim every bill in result.bills { is_right(state, bill) }
+
   others = tabs.joined(state, main).filter(id => id != main)
   bills = tabs.diners_on(state, main).map(diner => bill_of(state, diner))
   TabView {
@@ -91,7 +98,7 @@ pub fn view(state: State, main: Str) -> TabView {
 }
 
 fn bill_of(state: State, id: Str) -> Bill {
-  claim is_sum_of(result.sums, result.lines.map(line => line.sums))
+  claim result.diner == id and is_right(state, result)
 
   diner = state.diner(id)
   lines = lines_of(state, id)
@@ -102,21 +109,87 @@ fn bill_of(state: State, id: Str) -> Bill {
 
 // A diner's shares, in the order that their dishes arrived.
 fn lines_of(state: State, diner: Str) -> List<Line> {
+  claim every line in result { is_line_of(state, diner, line) }
+  claim has_each_dish_once(state, diner, result)
+
   tab_discount = tabs.discount_on(state, tabs.main_tab_of(state, diner))
-  var lines = List<(Int, Line)>()
-  for row in state.dishes.all_with_key(it => it.diner, diner) {
-    dish = row.value()
-    share = dish.shares[dish.position_of(diner) else panic("the index lists a dish's diners")]
-    charge = dish.charge(share, tab_discount)
-    Charge { food, discount, service } = charge
-    (total, paid) = (charge.total(), share.amount_paid())
-    sums = Sums { food, discount, service, total, paid, balance: total - paid }
-    Dish { name, standing, is_cooked, .. } = dish
-    lines.push((dish.number, Line { dish: row.key(), name, standing, is_cooked, sums }))
+  ids = state.dishes.all_with_key(it => it.diner, diner).keys()
+  prove every id: Text {
+    if state.dishes.row(id) is some(dish) and dish.is_billed_to(diner) { ids.has(id) }
+  }
+
+  prove every j in 0..ids.size {
+    every i in 0..j { ids[i] != ids[j] }
+  }
+
+  prove every id: Text { ids.count(other => other == id) <= 1 }
+  var lines = ids.map(id => {
+    dish = state.dish(id)
+    (dish.number, line_for(id, dish, diner, tab_discount))
+  })
+
+  prove every id: Text {
+    lines.count(line => line.1.dish == id) == ids.count(other => other == id)
   }
 
   lines.sort_by_int(((number, _)) => number)
+  prove every id: Text {
+    lines.count(line => line.1.dish == id) == ids.count(other => other == id)
+  }
+
   lines.map(((_, line)) => line)
+}
+
+fn line_for(id: Str, dish: Dish, diner: Str, tab_discount: Percent) -> Line {
+  claim result.dish == id and shows_share(result, dish, diner, tab_discount)
+
+  share = dish.shares[dish.position_of(diner) else panic("the index lists a dish's diners")]
+  charge = dish.charge(share, tab_discount)
+  Charge { food, discount, service } = charge
+  (total, paid) = (charge.total(), share.amount_paid())
+  sums = Sums { food, discount, service, total, paid, balance: total - paid }
+  Dish { name, standing, is_cooked, .. } = dish
+  Line { dish: id, name, standing, is_cooked, sums }
+}
+
+// Whether a bill is the sum of its diner's shares, with a line for each and for nothing else.
+spec fn is_right(state: State, bill: Bill) -> Bool {
+  is_sum_of(bill.sums, bill.lines.map(line => line.sums))
+    and has_each_dish_once(state, bill.diner, bill.lines)
+    and every line in bill.lines { is_line_of(state, bill.diner, line) }
+}
+
+spec fn has_each_dish_once(state: State, diner: Str, lines: [Line]) -> Bool {
+  every id: Text {
+    if state.dishes.row(id) is some(dish) and dish.is_billed_to(diner) {
+      lines.count(line => line.dish == id) == 1
+    }
+  }
+}
+
+spec fn is_line_of(state: State, diner: Str, line: Line) -> Bool {
+  state.dishes.row(line.dish) is some(dish)
+    and dish.is_billed_to(diner)
+    and shows_share(line, dish, diner, tabs.discount_for(state, diner))
+}
+
+spec fn shows_share(line: Line, dish: Dish, diner: Str, tab_discount: Percent) -> Bool {
+  line.name == dish.name
+    and line.standing == dish.standing
+    and line.is_cooked == dish.is_cooked
+    and every share in dish.shares {
+      share.diner != diner or are_sums_of(line.sums, share, dish.service, tab_discount)
+    }
+}
+
+spec fn are_sums_of(sums: Sums, share: Share, service: Percent, tab_discount: Percent) -> Bool {
+  charge = share.slice.charge(Rates { discount: share.paid?.discount else tab_discount, service })
+  sums.food == charge.food
+    and sums.discount == charge.discount
+    and sums.service == charge.service
+    and sums.total == sums.food - sums.discount + sums.service
+    and sums.paid == (share.paid?.amount else 0)
+    and sums.balance == sums.total - sums.paid
 }
 
 spec fn is_sum_of(whole: Sums, parts: [Sums]) -> Bool {

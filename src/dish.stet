@@ -159,6 +159,11 @@ pub fn Dish.settle(edit self, stays_on_bill: Bool) {
   @standing = if stays_on_bill { :upheld } else { :canceled }
 }
 
+// Whether a share of the dish belongs on this diner's bill.
+pub spec fn Dish.is_billed_to(self, diner: Str) -> Bool {
+  @standing is not :canceled and any share in @shares { share.diner == diner }
+}
+
 // Where a diner's share is in `shares`.
 pub fn Dish.position_of(self, diner: Str) -> Int? {
   claim every i, share in @shares { (result == i) == (share.diner == diner) }

@@ -39,6 +39,10 @@ pub data DishIndexes { diner: store.Index<Text> }
 
 pub DishIndexes is store.Indexes<Text, Dish> {
   fn add_keys(edit self, _id: Text, dish: Dish) {
+    claim every diner: Text {
+      @diner.has(diner) == ((old @diner).has(diner) or dish.is_billed_to(diner))
+    }
+
     if dish.standing is :canceled { return }  // It's on nobody's bill.
     for share in dish.shares { @diner.add(share.diner) }
   }

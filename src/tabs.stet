@@ -15,16 +15,57 @@ pub fn main_tab(state: State, id: Str) -> Text {
 
 pub fn main_tab_of(state: State, diner: Str) -> Text { state.tab(state.diner(diner).tab).main }
 
+// The main tab that a diner is billed on now, or none if there's no such diner.
+pub spec fn tab_of(state: State, diner: Str) -> Text? {
+  seated = state.diners.row(diner) else return none
+  state.tabs.row(seated.tab)?.main
+}
+
+// The discount on the tab that a diner is billed on now.
+pub spec fn discount_for(state: State, diner: Str) -> Percent {
+  main = tab_of(state, diner) else return 0
+  state.tabs.row(main)?.discount?.percent else 0
+}
+
 // A main tab, and all that are joined to it.
 pub fn joined(state: State, main: Str) -> List<Text> {
+  claim every id: Text { result.has(id) == (state.tabs.row(id)?.main == main) }
+  claim every j in 0..result.size {
+    every i in 0..j { result[i] != result[j] }
+  }
+
   state.tabs.all_with_key(it => it.main, main).keys()
 }
 
 // Everyone who's billed on a main tab, in the order that they were seated.
 pub fn diners_on(state: State, main: Str) -> List<Text> {
-  joined(state, main)
-    .flat_map(tab => state.diners.all_with_key(it => it.tab, tab).keys())
-    .sorted_by(id => state.diner(id).number)
+  claim every diner: Text { result.has(diner) == (tab_of(state, diner) == main) }
+  claim every diner: Text { result.count_of(diner) <= 1 }
+
+  tables = joined(state, main)
+  var diners = List<Text>()
+  for done, tab in tables {
+    invariant every diner: Text {
+      diners.count_of(diner)
+        == if state.diners.row(diner) is some(seated) and tables[..done].has(seated.tab) {
+          1
+        } else {
+          0
+        }
+    }
+
+    diners.append(seated_at(state, tab))
+  }
+
+  diners.sorted_by(id => state.diner(id).number)
+}
+
+fn seated_at(state: State, tab: Str) -> List<Text> {
+  claim every diner: Text {
+    result.count_of(diner) == Int(state.diners.row(diner)?.tab == tab)
+  }
+
+  state.diners.all_with_key(it => it.tab, tab).keys()
 }
 
 pub fn discount_on(state: State, main: Str) -> Percent { state.tab(main).discount?.percent else 0 }
