@@ -1,4 +1,6 @@
 // Lists the open tabs, and shows a tab with each diner's bill.
+part whole_tab
+
 import error
 import json { Json }
 import server/http { Request }
@@ -76,6 +78,7 @@ fn show_tab_of_diner(_: Waiter, request: Request, id: Str) -> TabView {
 pub fn view(state: State, main: Str) -> TabView {
   // Split bills add up exactly to the whole tab.
   claim is_sum_of(result.sums, result.bills.map(bill => bill.sums))
+  claim every column: Column { result.sums.amount(column) == whole_tab(state, main, column) }
 
   // There's one right bill for each diner who's on the tab now, and for nobody else.
   claim every diner: Text {
@@ -86,6 +89,12 @@ pub fn view(state: State, main: Str) -> TabView {
 
   others = tabs.joined(state, main).filter(id => id != main)
   bills = tabs.diners_on(state, main).map(diner => bill_of(state, diner))
+  prove every column: Column {
+    bills.sum(bill => bill.sums.amount(column)) == whole_tab(state, main, column)
+  } by {
+    bills_add_up(state, main, bills, column)
+  }
+
   TabView {
     id: main,
     table: state.tab(main).table,

@@ -1,0 +1,218 @@
+// What a whole tab comes to, worked out from its dishes with no bills at all, and the proof that
+// its split bills add up to that. None of this runs.
+part of bills
+
+type Column = food | discount | service | total | paid | balance
+
+spec fn Sums.amount(self, column: Column) -> Int {
+  match column {
+    :food => @food
+    :discount => @discount
+    :service => @service
+    :total => @total
+    :paid => @paid
+    :balance => @balance
+  }
+}
+
+// Goes through every dish in the café, and adds up the shares of whoever is on this tab now.
+spec fn whole_tab(state: State, main: Str, column: Column) -> Int {
+  state.dishes.entries().sum(entry => on_tab(state, entry.1, main, column))
+}
+
+spec fn on_tab(state: State, dish: Dish, main: Str, column: Column) -> Int {
+  dish.shares.sum(share => {
+    if tabs.tab_of(state, share.diner) == main {
+      share_amount(state, dish, share, column)
+    } else {
+      0
+    }
+  })
+}
+
+spec fn share_amount(state: State, dish: Dish, share: Share, column: Column) -> Int {
+  if dish.standing is :canceled { return 0 }
+  percent = share.paid?.discount else tabs.discount_for(state, share.diner)
+  Charge { food, discount, service } =
+    share.slice.charge(Rates { discount: percent, service: dish.service })
+  paid = share.paid?.amount else 0
+  match column {
+    :food => food
+    :discount => discount
+    :service => service
+    :total => food - discount + service
+    :paid => paid
+    :balance => food - discount + service - paid
+  }
+}
+
+spec fn on_bill(state: State, dish: Dish, diner: Str, column: Column) -> Int {
+  dish.shares.sum(share => if share.diner == diner {
+    share_amount(state, dish, share, column)
+  } else {
+    0
+  })
+}
+
+// Adding up by bill and then by dish is the same as by dish and then by bill.
+proof fn bills_add_up(state: State, main: Str, bills: [Bill], column: Column) {
+  require every bill in bills { is_right(state, bill) }
+  require every diner: Text {
+    bills.count(bill => bill.diner == diner) == Int(tabs.tab_of(state, diner) == main)
+  }
+
+  claim bills.sum(bill => bill.sums.amount(column)) == whole_tab(state, main, column)
+
+  spec dishes = state.dishes.entries()
+  prove every bill in bills {
+    bill.sums.amount(column) == dishes.sum(entry => on_bill(state, entry.1, bill.diner, column))
+  } by {
+    bill_by_dish(state, bill, column)
+  }
+
+  prove every entry in dishes {
+    on_tab(state, entry.1, main, column)
+      == bills.sum(bill => on_bill(state, entry.1, bill.diner, column))
+  } by {
+    dish_by_bill(state, entry.1, main, bills, column)
+  }
+
+  sum_by_rows_or_columns(
+    bills,
+    dishes,
+    (bill, entry) => on_bill(state, entry.1, bill.diner, column),
+    bill => bill.sums.amount(column),
+    entry => on_tab(state, entry.1, main, column),
+  )
+}
+
+proof fn dish_by_bill(state: State, dish: Dish, main: Str, bills: [Bill], column: Column) {
+  require every diner: Text {
+    bills.count(bill => bill.diner == diner) == Int(tabs.tab_of(state, diner) == main)
+  }
+
+  claim on_tab(state, dish, main, column)
+    == bills.sum(bill => on_bill(state, dish, bill.diner, column))
+
+  prove every share in dish.shares {
+    bills.sum(bill => if share.diner == bill.diner {
+      share_amount(state, dish, share, column)
+    } else {
+      0
+    })
+      == if tabs.tab_of(state, share.diner) == main {
+        share_amount(state, dish, share, column)
+      } else {
+        0
+      }
+  } by {
+    sum_of_repeats(
+      bills,
+      bill => bill.diner == share.diner,
+      share_amount(state, dish, share, column),
+    )
+  }
+
+  sum_by_rows_or_columns(
+    bills,
+    dish.shares,
+    (bill, share) => if share.diner == bill.diner {
+      share_amount(state, dish, share, column)
+    } else {
+      0
+    },
+    bill => on_bill(state, dish, bill.diner, column),
+    share => if tabs.tab_of(state, share.diner) == main {
+      share_amount(state, dish, share, column)
+    } else {
+      0
+    },
+  )
+}
+
+proof fn bill_by_dish(state: State, bill: Bill, column: Column) {
+  require is_right(state, bill)
+  claim bill.sums.amount(column)
+    == state.dishes.entries().sum(entry => on_bill(state, entry.1, bill.diner, column))
+
+  spec dishes = state.dishes.entries()
+  prove bill.sums.amount(column) == bill.lines.sum(line => line.sums.amount(column)) by {
+    cases column
+  }
+
+  prove every line in bill.lines {
+    line.sums.amount(column) == dishes.sum(entry => if line.dish == entry.0 {
+      on_bill(state, entry.1, bill.diner, column)
+    } else {
+      0
+    })
+  } by {
+    line_by_dish(state, bill.diner, line, column)
+  }
+
+  prove every entry in dishes {
+    on_bill(state, entry.1, bill.diner, column) == bill.lines.sum(line => if line.dish == entry.0 {
+      on_bill(state, entry.1, bill.diner, column)
+    } else {
+      0
+    })
+  } by {
+    sum_of_repeats(
+      bill.lines,
+      line => line.dish == entry.0,
+      on_bill(state, entry.1, bill.diner, column),
+    )
+    prove entry.1.is_billed_to(bill.diner) or on_bill(state, entry.1, bill.diner, column) == 0
+  }
+
+  sum_by_rows_or_columns(
+    bill.lines,
+    dishes,
+    (line, entry) => if line.dish == entry.0 {
+      on_bill(state, entry.1, bill.diner, column)
+    } else {
+      0
+    },
+    line => line.sums.amount(column),
+    entry => on_bill(state, entry.1, bill.diner, column),
+  )
+}
+
+proof fn line_by_dish(state: State, diner: Str, line: Line, column: Column) {
+  require is_line_of(state, diner, line)
+  claim line.sums.amount(column) == state.dishes.entries()
+    .sum(entry => if line.dish == entry.0 { on_bill(state, entry.1, diner, column) } else { 0 })
+
+  spec dishes = state.dishes.entries()
+  if dishes.find_where(entry => entry.0 == line.dish) is some(at) {
+    spec dish = dishes[at].1
+    sum_of_one(dishes, at, entry => if line.dish == entry.0 {
+      on_bill(state, entry.1, diner, column)
+    } else {
+      0
+    })
+
+    if dish.shares.find_where(share => share.diner == diner) is some(position) {
+      sum_of_one(dish.shares, position, share => if share.diner == diner {
+        share_amount(state, dish, share, column)
+      } else {
+        0
+      })
+
+      prove line.sums.amount(column)
+          == share_amount(state, dish, dish.shares[position], column) by {
+        cases column
+      }
+    }
+  }
+}
+
+proof fn sum_of_repeats<T: Exact>(items: [T], is_counted: fn(T) -> Bool, amount: Int) {
+  claim items.sum(item => if is_counted(item) { amount } else { 0 })
+    == items.count(is_counted) * amount
+}
+
+proof fn sum_of_one<T: Exact>(items: [T], at: Int, amount: fn(T) -> Int) {
+  require 0 <= at < items.size, every i, item in items { i == at or amount(item) == 0 }
+  claim items.sum(amount) == amount(items[at])
+}
