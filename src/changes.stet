@@ -77,10 +77,18 @@ pub Stamp is Ordered
 // A device's clock may be fast, but no change was made after it arrived. Without this, one that's
 // dated next year would overrule every edit until then.
 pub fn Stamp.new(made: Moment, arrived: Moment, number: Int) -> Stamp {
+  claim result.at <= arrived and (made > arrived or result.at == made) and result.number == number
+
   Stamp { at: min(made, arrived), number }
 }
 
 // Of two edits of the same thing, the one that was made last wins, whichever arrives first.
 pub fn Stamp.overrules(self, earlier_edit: Stamp?) -> Bool {
+  claim if earlier_edit is some(other) {
+    result == (@at > other.at or (@at == other.at and @number > other.number))
+  } else {
+    result
+  }
+
   if earlier_edit is some(other) { self > other } else { true }
 }

@@ -1,7 +1,8 @@
 // Ordering, dividing and canceling dishes. A share belongs to a diner and not to a tab, so it
 // goes wherever they do.
-import ./changes { Divide, Order, Outcome, Refusal, Shares, Stamp }
-import ./dish { Dish }
+import ./bills
+import ./changes { Divide, Id, Order, Outcome, Refusal, Shares, Stamp }
+import ./dish { Dish, is_shared_as }
 import ./money { Percent }
 import ./reviews
 import ./state { Signature, State }
@@ -11,13 +12,64 @@ import ./tabs
 const max_dishes_per_diner = 200
 
 pub fn order(edit state: State, id: Str, new: Order, service: Percent, stamp: Stamp) -> Outcome {
+  // However late it is, and whatever has become of their tabs, it's taken if its diners have room.
+  claim succeeds == every diner, _ in new.shares {
+    (old state).diners.has(diner)
+      and (old state).dishes.count_by(it => it.diner, diner) < max_dishes_per_diner
+  }
+
+  claim if succeeds { is_placed(state, id, new) }
+
+  // It moves nobody, and changes no other dish and no receipt.
+  claim every diner: Text { tabs.tab_of(state, diner) == tabs.tab_of(old state, diner) }
+  claim every other: Text {
+    other == id or identical(state.dishes.row(other), (old state).dishes.row(other))
+  }
+
+  claim identical(state, State { ..old state, dishes: state.dishes, tabs: state.tabs })
+
   check_diners(state, new.shares, none)
   state.dishes.insert(id, Dish(new, service, stamp.number))
   reopen_tabs(edit state, new.shares)
   :applied
 }
 
+// Whether the order is stored as a dish that's shared as it asked.
+pub spec fn is_placed(state: State, id: Str, new: Order) -> Bool {
+  state.dishes.row(id) is some(placed)
+    and placed.standing is :billed
+    and placed.name == new.name
+    and placed.price == new.price
+    and is_shared_as(placed.shares, new.price, new.shares)
+    and every diner: Id { placed.is_billed_to(diner) == new.shares.has(diner) }
+}
+
+// An order names no tab. It's on the bill of each of its diners, on whichever tab they're on now,
+// and on no other bill.
+pub proof fn order_follows_its_diners(state: State, id: Str, new: Order, diner: Id, main: Str) {
+  require is_placed(state, id, new)
+
+  claim if bills.view(state, main) returns tab {
+    tab.bills.count(bill => bill.diner == diner) == Int(tabs.tab_of(state, diner) == main)
+      and every bill in tab.bills {
+        bill.diner != diner
+          or bill.lines.count(line => line.dish == id) == Int(new.shares.has(diner))
+      }
+  }
+}
+
 pub fn divide(edit state: State, wanted: Divide, stamp: Stamp) -> Outcome {
+  claim if succeeds and (old state).dishes.row(wanted.dish) is some(was) {
+    if stamp.overrules(was.divided) {
+      result is :applied
+        and state.dishes.row(wanted.dish) is some(now)
+        and now.divided == stamp
+        and is_shared_as(now.shares, was.price, wanted.shares)
+    } else {
+      result is :superseded and identical(state, old state)
+    }
+  }
+
   var dish = state.dishes.get(wanted.dish) else fail Refusal.unknown_dish
   if dish.standing is :canceled { fail Refusal.dish_canceled }
   if not stamp.overrules(dish.divided) { return :superseded }

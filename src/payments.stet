@@ -5,6 +5,7 @@ import server/http { Request }
 import server/verbs { Verbs }
 import ./accounts { Waiter }
 import ./changes { Diners, Outcome, Pay, Refusal }
+import ./dish { Dish }
 import ./reviews
 import ./state { database, Receipt, ReceiptLine, Signature, State }
 import ./tabs
@@ -60,6 +61,21 @@ fn dishes_of(state: State, diners: [Text]) -> List<Text> {
   Set.of(diners.flat_map(diner => state.dishes.all_with_key(it => it.diner, diner).keys())).keys()
 }
 
+// Whether no dish has come or gone, and none has been cooked, canceled or repriced.
+spec fn has_only_payments(state: State, was: State) -> Bool {
+  every id: Text {
+    if was.dishes.row(id) is some(earlier) {
+      state.dishes.row(id) is some(dish) and is_payment(dish, earlier)
+    } else {
+      state.dishes.row(id) is none
+    }
+  }
+}
+
+spec fn is_payment(dish: Dish, was: Dish) -> Bool {
+  dish.follows(was) and dish.standing == was.standing and dish.is_cooked == was.is_cooked
+}
+
 // Spends `amount` on the diners' shares of these dishes, and returns the receipt's lines and what's
 // left. The oldest dishes go first, and last of all any that the owner may yet remove.
 fn spend(
@@ -69,6 +85,8 @@ fn spend(
   dishes: [Text],
 ) -> (List<ReceiptLine>, Size) {
   claim result.0.sum(line => line.paid) + result.1 == amount
+  claim identical(state, State { ..old state, dishes: state.dishes })
+  claim has_only_payments(state, old state)
 
   discounts = Map.of(diners, id => (id, tabs.discount_on(state, tabs.main_tab_of(state, id))))
   queue = dishes.map(id => {
@@ -78,12 +96,16 @@ fn spend(
 
   var lines = List<ReceiptLine>(), left: Size = amount
   for (_, _, id) in queue.sorted() {
+    invariant has_only_payments(state, old state)
+
     if left == 0 { break }
     var dish = state.dish(id)
     if dish.standing is :canceled { continue }
 
     left_before = left
     for position in 0..dish.shares.size {
+      invariant is_payment(dish, state.dish(id))
+
       discount = discounts.get(dish.shares[position].diner) else continue
       paid = dish.pay(position, left, discount)
       if paid == 0 { continue }

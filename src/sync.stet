@@ -6,6 +6,7 @@ import server/http { Request, Response }
 import server/verbs { Verbs }
 import ./accounts { Waiter }
 import ./changes { Change, Outcome, Refusal, Stamp }
+import ./dish { Dish, Standing }
 import ./kitchen
 import ./money { Percent }
 import ./orders
@@ -41,6 +42,8 @@ fn sync(waiter: Waiter, request: Request, batch: Batch) -> Response {
 
 // Merges a batch in the order that it was sent.
 fn merge(edit state: State, batch: [Change], delivery: Delivery) -> List<Result> {
+  claim has_only_waiters_edits(state, old state)
+
   var results = List<Result>()
   for position, change in batch {
     if state.merged.get(change.id) is some(earlier) {
@@ -73,10 +76,34 @@ fn merge(edit state: State, batch: [Change], delivery: Delivery) -> List<Result>
   results
 }
 
+// Whether all that has happened to the dishes is what a waiter may do. The rules about dishes are
+// proved from this, which is much quicker than from the code.
+spec fn has_only_waiters_edits(state: State, was: State) -> Bool {
+  every id: Text {
+    if was.dishes.row(id) is some(earlier) {
+      state.dishes.row(id) is some(dish) and is_waiters_edit(dish, earlier)
+    } else {
+      state.dishes.row(id)?.is_cooked != true
+    }
+  }
+}
+
+spec fn is_waiters_edit(dish: Dish, was: Dish) -> Bool {
+  once_canceled: Standing = if was.is_cooked { :disputed } else { :canceled }
+  dish.follows(was)
+    and dish.is_cooked == was.is_cooked
+    and (dish.standing == was.standing
+      or (was.standing is :billed and dish.standing == once_canceled))
+}
+
 fn apply(edit state: State, change: Change, delivery: Delivery, stamp: Stamp) -> Outcome
     fails Refusal {
   // The rest of the batch is saved, so a change that's refused mustn't be half done.
   claim if fails { identical(state, old state) }
+  claim has_only_waiters_edits(state, old state)
+  claim if succeeds and change.action.value is :order(order) {
+    orders.is_placed(state, change.id, order)
+  }
 
   match change.action.value {
     :open_tab(open) => tabs.open(edit state, change.id, open)

@@ -21,6 +21,12 @@ pub spec fn tab_of(state: State, diner: Str) -> Text? {
   state.tabs.row(seated.tab)?.main
 }
 
+// Whether everyone else is on the tab that they were on, and no dish has changed.
+spec fn moves_only(state: State, was: State, diner: Str) -> Bool {
+  identical(state.dishes, was.dishes)
+    and every other: Text { other == diner or tab_of(state, other) == tab_of(was, other) }
+}
+
 // The discount on the tab that a diner is billed on now.
 pub spec fn discount_for(state: State, diner: Str) -> Percent {
   main = tab_of(state, diner) else return 0
@@ -80,6 +86,9 @@ pub fn open(edit state: State, id: Str, new: OpenTab) -> Outcome {
 }
 
 pub fn seat(edit state: State, id: Str, new: Seat, stamp: Stamp) -> Outcome {
+  claim if succeeds { tab_of(state, id) == (old state).tabs.row(new.tab)?.main }
+  claim moves_only(state, old state, id)
+
   main = main_tab(state, new.tab)
   if head_count(state, main) >= max_diners { fail Refusal.tab_full }
   state.diners.insert(id, Diner { name: new.name, tab: new.tab, number: stamp.number })
@@ -88,6 +97,17 @@ pub fn seat(edit state: State, id: Str, new: Seat, stamp: Stamp) -> Outcome {
 }
 
 pub fn move(edit state: State, wanted: Move, stamp: Stamp) -> Outcome {
+  claim moves_only(state, old state, wanted.diner)
+  claim if succeeds {
+    if stamp.overrules((old state).diners.row(wanted.diner)?.moved) {
+      result is :applied
+        and tab_of(state, wanted.diner) == (old state).tabs.row(wanted.tab)?.main
+        and state.diners.row(wanted.diner)?.moved == stamp
+    } else {
+      result is :superseded and identical(state, old state)
+    }
+  }
+
   diner = state.diners.get(wanted.diner) else fail Refusal.unknown_diner
   main = main_tab(state, wanted.tab)
   if not stamp.overrules(diner.moved) { return :superseded }
@@ -100,6 +120,17 @@ pub fn move(edit state: State, wanted: Move, stamp: Stamp) -> Outcome {
 }
 
 pub fn join(edit state: State, wanted: Join) -> Outcome {
+  // Everyone on the one tab is now on the other, and nobody else has moved.
+  claim if succeeds {
+    every diner: Text {
+      was = tab_of(old state, diner)
+      is_joining = was == (old state).tabs.row(wanted.tab)?.main
+      tab_of(state, diner) == if is_joining { (old state).tabs.row(wanted.into)?.main } else { was }
+    }
+  }
+
+  claim identical(state, State { ..old state, tabs: state.tabs })
+
   (source, main) = (main_tab(state, wanted.tab), main_tab(state, wanted.into))
   if source == main { return :unchanged }
 
@@ -109,7 +140,12 @@ pub fn join(edit state: State, wanted: Join) -> Outcome {
 
   // The later discount wins, just as if it had arrived after the join.
   if state.tab(source).discount is some(discount) { _ = offer_discount(edit state, main, discount) }
-  for id in joining {
+  for done, id in joining {
+    invariant every tab: Text {
+      state.tabs.row(tab)?.main
+        == if joining[..done].has(tab) { some(main) } else { (old state).tabs.row(tab)?.main }
+    }
+
     state.tabs.put(id, Tab { ..state.tab(id), main, discount: none, is_open: false })
   }
 
