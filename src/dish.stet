@@ -182,7 +182,20 @@ pub fn Dish.owed(self, share: Share, tab_discount: Percent) -> Int {
 
 pub fn Dish.has_payment(self) -> Bool { @shares.any(share => share.paid is not none) }
 
-pub fn Dish.amount_paid(self) -> Int { @shares.sum(share => share.amount_paid()) }
+pub fn Dish.amount_paid(self) -> Int {
+  claim never panics
+  claim result == @shares.sum(share => share.amount_paid()) and result >= 0
+
+  var total = 0
+  for counted, share in @shares {
+    invariant total == @shares[..counted].sum(it => it.amount_paid())
+    invariant 0 <= total <= counted * 2_000_000_000
+
+    total += share.amount_paid()
+  }
+
+  total
+}
 
 // Puts as much of `offered` on one share as it still owes, and returns how much that was.
 pub fn Dish.pay(edit self, position: Size, offered: Size, tab_discount: Percent) -> Size {

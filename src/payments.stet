@@ -7,6 +7,7 @@ import ./accounts { Waiter }
 import ./changes { Diners, Outcome, Pay, Refusal }
 import ./dish { Dish }
 import ./reviews
+import ./rules
 import ./state { database, Receipt, ReceiptLine, Signature, State }
 import ./tabs
 
@@ -87,6 +88,7 @@ fn spend(
   claim result.0.sum(line => line.paid) + result.1 == amount
   claim identical(state, State { ..old state, dishes: state.dishes })
   claim has_only_payments(state, old state)
+  claim state.dishes.sum_change((old state).dishes, rules.money_on_bills) == amount - result.1
 
   discounts = Map.of(diners, id => (id, tabs.discount_on(state, tabs.main_tab_of(state, id))))
   queue = dishes.map(id => {
@@ -97,6 +99,7 @@ fn spend(
   var lines = List<ReceiptLine>(), left: Size = amount
   for (_, _, id) in queue.sorted() {
     invariant has_only_payments(state, old state)
+    invariant state.dishes.sum_change((old state).dishes, rules.money_on_bills) == amount - left
 
     if left == 0 { break }
     var dish = state.dish(id)
@@ -105,6 +108,7 @@ fn spend(
     left_before = left
     for position in 0..dish.shares.size {
       invariant is_payment(dish, state.dish(id))
+      invariant dish.amount_paid() == state.dish(id).amount_paid() + left_before - left
 
       discount = discounts.get(dish.shares[position].diner) else continue
       paid = dish.pay(position, left, discount)

@@ -7,6 +7,7 @@ import ./accounts { Owner }
 import ./changes { Diners }
 import ./orders
 import ./payments
+import ./rules
 import ./state {
   database, owner_role, Decision, Matter, Review, ReviewStatus, Ruling, Signature, State,
 }
@@ -35,6 +36,8 @@ table suits(matter: Matter, decision: Decision) -> Bool {
 
 // A decision is final. The same one may be sent again, as after a lost reply, and does nothing.
 pub fn decide(edit state: State, id: Int, answer: Answer, signed: Signature) -> Review {
+  claim if succeeds { rules.keeps_money(state, old state) }
+
   Answer { decision, diners } = answer
   error.check(
     (decision is :credit) == (diners is not none),

@@ -2,7 +2,7 @@
 // `proved require` is also proved for every route.
 import server/saved_state { Tx }
 import ./dish { Dish }
-import ./state { owner_role, Review, State }
+import ./state { owner_role, Receipt, Review, State }
 
 pub fn check_history(before: State, after: State, edit tx: Tx) {
   State { tabs, diners, dishes, reviews, .. } = after
@@ -84,20 +84,33 @@ pub fn check_money(before: State, after: State, edit tx: Tx) {
     tx.keeps_rule("what's been paid for keeps its diner and its price", prices_stay)
   proved require kept_prices_stay
 
-  // A credit only moves money that had already been taken, from its review to a bill.
-  taken = receipts.total_change(before.receipts, receipt => {
-    if receipt.from_review is none { receipt.amount } else { 0 }
-  })
+  taken = receipts.total_change(before.receipts, money_taken)
+  with_owner = reviews.total_change(before.reviews, money_with_owner)
+  on_bills = dishes.total_change(before.dishes, money_on_bills)
+  adds_up = taken == on_bills + with_owner
+  kept_adds_up = tx.keeps_rule("each satang taken is on a bill or with the owner", adds_up)
+  proved require kept_adds_up
+}
 
-  with_owner = reviews.total_change(before.reviews, review => {
-    if review.ruling?.decision == :credit { 0 } else { review.held }
-  })
+// A credit only moves money that had already been taken, from its review to a bill.
+pub fn money_taken(receipt: Receipt) -> Int {
+  if receipt.from_review is none { receipt.amount } else { 0 }
+}
 
-  on_bills = dishes.total_change(before.dishes, dish => {
-    if dish.standing is :canceled { 0 } else { dish.amount_paid() }
-  })
+pub fn money_with_owner(review: Review) -> Int {
+  if review.ruling?.decision == :credit { 0 } else { review.held }
+}
 
-  tx.guard_rule("each satang taken is on a bill or with the owner", taken == on_bills + with_owner)
+pub fn money_on_bills(dish: Dish) -> Int {
+  if dish.standing is :canceled { 0 } else { dish.amount_paid() }
+}
+
+// That rule, for the functions that move money to claim.
+pub spec fn keeps_money(after: State, before: State) -> Bool {
+  after.receipts.sum_change(before.receipts, money_taken) is some(taken)
+    and after.dishes.sum_change(before.dishes, money_on_bills) is some(on_bills)
+    and after.reviews.sum_change(before.reviews, money_with_owner) is some(with_owner)
+    and taken == on_bills + with_owner
 }
 
 fn keeps_paid_shares(was: Dish, now: Dish) -> Bool {

@@ -11,6 +11,7 @@ import ./kitchen
 import ./money { Percent }
 import ./orders
 import ./payments
+import ./rules
 import ./state { database, Merged, Signature, State }
 import ./tabs
 
@@ -43,6 +44,7 @@ fn sync(waiter: Waiter, request: Request, batch: Batch) -> Response {
 // Merges a batch in the order that it was sent.
 fn merge(edit state: State, batch: [Change], delivery: Delivery) -> List<Result> {
   claim has_only_waiters_edits(state, old state)
+  claim rules.keeps_money(state, old state)
 
   var results = List<Result>()
   for position, change in batch {
@@ -101,6 +103,7 @@ fn apply(edit state: State, change: Change, delivery: Delivery, stamp: Stamp) ->
   // The rest of the batch is saved, so a change that's refused mustn't be half done.
   claim if fails { identical(state, old state) }
   claim has_only_waiters_edits(state, old state)
+  claim rules.keeps_money(state, old state)
   claim if succeeds and change.action.value is :order(order) {
     orders.is_placed(state, change.id, order)
   }
