@@ -20,6 +20,23 @@ fn show_receipt(_: Waiter, request: Request, id: Str) -> Receipt {
 // The waiter already has the money, so a payment isn't refused for being too much. What's left over
 // goes to the owner.
 pub fn pay(edit state: State, id: Str, payment: Pay, received: Signature) -> Outcome {
+  // A payment is taken if what it names exists, however large or late it is.
+  claim succeeds
+    == ((every diner in payment.diners { (old state).diners.has(diner) })
+      and (payment.dishes is none
+        or (payment.dishes is some(named)
+          and every dish in named { (old state).dishes.has(dish) })))
+
+  claim if succeeds {
+    state.receipts.row(id) is some(receipt)
+      and receipt.amount == payment.amount
+      and receipt.method == payment.method
+      and is_recorded(state, old state, receipt.lines)
+      and receipt.lines.sum(line => line.paid) + receipt.excess == payment.amount
+      and (result is :sent_to_owner) == (receipt.excess > 0)
+      and every line in receipt.lines { is_meant_for(payment, line) }
+  }
+
   if not payment.diners.all(diner => state.diners.has(diner)) { fail Refusal.unknown_diner }
   if payment.dishes is some(named) and not named.all(dish => state.dishes.has(dish)) {
     fail Refusal.unknown_dish
@@ -31,6 +48,11 @@ pub fn pay(edit state: State, id: Str, payment: Pay, received: Signature) -> Out
   Pay { amount, method, .. } = payment
   issue(edit state, id, Receipt { diners, amount, method, received, lines, excess })
   if excess == 0 { :applied } else { :sent_to_owner }
+}
+
+spec fn is_meant_for(payment: Pay, line: ReceiptLine) -> Bool {
+  if payment.dishes is some(named) and not any dish in named { dish == line.dish } { return false }
+  any diner in payment.diners { diner == line.diner }
 }
 
 // Puts the money that a review holds toward what these diners owe.
@@ -77,6 +99,25 @@ spec fn is_payment(dish: Dish, was: Dish) -> Bool {
   dish.follows(was) and dish.standing == was.standing and dish.is_cooked == was.is_cooked
 }
 
+// Whether each diner's share of each dish has gone up by just what these lines say.
+spec fn is_recorded(state: State, was: State, lines: [ReceiptLine]) -> Bool {
+  every id: Text {
+    every diner: Text {
+      paid_by(state.dishes.row(id), diner)
+        == paid_by(was.dishes.row(id), diner) + shown_for(lines, id, diner)
+    }
+  }
+}
+
+spec fn paid_by(dish: Dish?, diner: Str) -> Int {
+  shared = dish else return 0
+  shared.shares.sum(share => if share.diner == diner { share.paid?.amount else 0 } else { 0 })
+}
+
+spec fn shown_for(lines: [ReceiptLine], dish: Str, diner: Str) -> Int {
+  lines.sum(line => if line.dish == dish and line.diner == diner { line.paid } else { 0 })
+}
+
 // Spends `amount` on the diners' shares of these dishes, and returns the receipt's lines and what's
 // left. The oldest dishes go first, and last of all any that the owner may yet remove.
 fn spend(
@@ -90,6 +131,10 @@ fn spend(
   claim has_only_payments(state, old state)
   claim state.dishes.sum_change((old state).dishes, rules.money_on_bills) == amount - result.1
 
+  // The lines say just what was put on each share, and only these diners' dishes get any.
+  claim is_recorded(state, old state, result.0)
+  claim every line in result.0 { diners.has(line.diner) and dishes.has(line.dish) }
+
   discounts = Map.of(diners, id => (id, tabs.discount_on(state, tabs.main_tab_of(state, id))))
   queue = dishes.map(id => {
     dish = state.dish(id)
@@ -100,6 +145,8 @@ fn spend(
   for (_, _, id) in queue.sorted() {
     invariant has_only_payments(state, old state)
     invariant state.dishes.sum_change((old state).dishes, rules.money_on_bills) == amount - left
+    invariant is_recorded(state, old state, lines)
+    invariant every line in lines { diners.has(line.diner) and dishes.has(line.dish) }
 
     if left == 0 { break }
     var dish = state.dish(id)
@@ -109,6 +156,14 @@ fn spend(
     for position in 0..dish.shares.size {
       invariant is_payment(dish, state.dish(id))
       invariant dish.amount_paid() == state.dish(id).amount_paid() + left_before - left
+      invariant every line in lines { diners.has(line.diner) and dishes.has(line.dish) }
+      invariant left <= left_before and (left < left_before or identical(dish, state.dish(id)))
+      invariant every other: Text {
+        every diner: Text {
+          paid_by(if other == id { some(dish) } else { state.dishes.row(other) }, diner)
+            == paid_by((old state).dishes.row(other), diner) + shown_for(lines, other, diner)
+        }
+      }
 
       discount = discounts.get(dish.shares[position].diner) else continue
       paid = dish.pay(position, left, discount)
