@@ -4,7 +4,7 @@ import ./bills
 import ./changes { Divide, Id, Order, Outcome, Refusal, Shares, Stamp }
 import ./dish { Dish, is_shared_as }
 import ./money { Percent }
-import ./reviews
+import ./reviews { has_raised }
 import ./state { Signature, State }
 import ./tabs
 
@@ -83,6 +83,30 @@ pub fn divide(edit state: State, wanted: Divide, stamp: Stamp) -> Outcome {
 }
 
 pub fn cancel(edit state: State, id: Str, signature: Signature) -> Outcome {
+  claim succeeds == (old state).dishes.has(id)
+  claim state.dishes.differs_only_at((old state).dishes, id)
+  claim if succeeds and (old state).dishes.row(id) is some(was) {
+    now = state.dishes.row(id)
+    if was.standing is not :billed {
+      // Whoever is second to cancel it changes nothing, and the owner isn't asked again.
+      result is :unchanged
+        and identical(now, some(was))
+        and identical(state.reviews, (old state).reviews)
+    } else if was.is_cooked {
+      now?.standing == :disputed
+        and result is :sent_to_owner
+        and has_raised(state, old state, :cooked_then_canceled, id, 0)
+    } else if was.amount_paid() > 0 {
+      now?.standing == :canceled
+        and result is :sent_to_owner
+        and has_raised(state, old state, :paid_then_canceled, id, was.amount_paid())
+    } else {
+      now?.standing == :canceled
+        and result is :applied
+        and identical(state.reviews, (old state).reviews)
+    }
+  }
+
   var dish = state.dishes.get(id) else fail Refusal.unknown_dish
   cancellation = dish.cancel()
   state.dishes.put(id, dish)

@@ -24,6 +24,18 @@ pub fn raise(edit state: State, matter: Matter, subject: Str, raised: Signature,
   state.reviews.insert(state.reviews.size() + 1, Review { matter, subject, held, raised })
 }
 
+// Whether the owner has one more review than in `was`, which is open and says this.
+pub spec fn has_raised(state: State, was: State, matter: Matter, subject: Str, held: Int) -> Bool {
+  id = was.reviews.size() + 1
+  was.reviews.row(id) is none
+    and state.reviews.differs_only_at(was.reviews, id)
+    and state.reviews.row(id) is some(review)
+    and review.matter == matter
+    and review.subject == subject
+    and review.held == held
+    and review.ruling is none
+}
+
 // `diners` says who gets a credit.
 pub data Answer is Json { decision: Decision, diners: Diners? = none }
 
@@ -37,6 +49,20 @@ table suits(matter: Matter, decision: Decision) -> Bool {
 // A decision is final. The same one may be sent again, as after a lost reply, and does nothing.
 pub fn decide(edit state: State, id: Int, answer: Answer, signed: Signature) -> Review {
   claim if succeeds { rules.keeps_money(state, old state) }
+  claim if (old state).reviews.row(id) is some(was) and was.ruling is none {
+    // Any answer that suits the matter is taken, except for a credit to diners who owe nothing.
+    (succeeds
+        or not suits(was.matter, answer.decision)
+        or answer.decision is :credit
+        or answer.diners is not none)
+      and if succeeds {
+        suits(was.matter, answer.decision)
+          and state.reviews.row(id)?.ruling?.decision == answer.decision
+          and is_carried_out(state, old state, was.subject, answer.decision)
+      }
+  } else {
+    identical(state, old state)
+  }
 
   Answer { decision, diners } = answer
   error.check(
@@ -66,6 +92,16 @@ pub fn decide(edit state: State, id: Int, answer: Answer, signed: Signature) -> 
   review.ruling = Ruling { decision, diners, signed }
   state.reviews.put(id, review)
   review
+}
+
+spec fn is_carried_out(state: State, was: State, subject: Str, decision: Decision) -> Bool {
+  standing = state.dishes.row(subject)?.standing
+  match decision {
+    :remove => standing == :canceled and state.dishes.differs_only_at(was.dishes, subject)
+    :charge => standing == :upheld and state.dishes.differs_only_at(was.dishes, subject)
+    :acknowledge | :refund | :keep => identical(state.dishes, was.dishes)
+    :credit => true  // The rules about money cover this.
+  }
 }
 
 fn post_decision(owner: Owner, request: Request, id: Int, answer: Answer) -> Response {

@@ -168,6 +168,10 @@ fn offer_discount(edit state: State, main: Str, discount: Discount) -> Outcome {
 
 // Closing only takes a tab off the waiters' list. Late changes still reach it.
 pub fn close(edit state: State, id: Str) -> Outcome {
+  claim if succeeds and result is :applied {
+    (old state).tabs.row(id) is some(tab) and bills.whole_tab(old state, tab.main, :balance) <= 0
+  }
+
   main = main_tab(state, id)
   tab = state.tab(main)
   if not tab.is_open { return :unchanged }

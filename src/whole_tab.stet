@@ -2,7 +2,7 @@
 // its split bills add up to that. None of this runs.
 part of bills
 
-type Column = food | discount | service | total | paid | balance
+pub type Column = food | discount | service | total | paid | balance
 
 spec fn Sums.amount(self, column: Column) -> Int {
   match column {
@@ -16,7 +16,7 @@ spec fn Sums.amount(self, column: Column) -> Int {
 }
 
 // Goes through every dish in the café, and adds up the shares of whoever is on this tab now.
-spec fn whole_tab(state: State, main: Str, column: Column) -> Int {
+pub spec fn whole_tab(state: State, main: Str, column: Column) -> Int {
   state.dishes.entries().sum(entry => on_tab(state, entry.1, main, column))
 }
 
