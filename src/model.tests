@@ -1,7 +1,8 @@
 // Compares the server with a slow, plain model of an evening, after each of some generated steps.
 // The model keeps every edit in a list and works out the bills afresh. It calls none of the code.
+import json { Json }
 import server/scenarios { TestClient, kill, start }
-import ./cafe { apply_all, outcomes }
+import ./cafe { apply_all }
 
 // Few tabs, guests and times, so that the steps often clash. Guest g starts at tab g % 3.
 type Tab = Int where 0 <= it < 3
@@ -13,6 +14,8 @@ type Part = Int where 0 <= it <= 3
 type Parts = [Part; 4] where it.any(part => part > 0)
 
 // A u8 picks one of the plates or questions that there are by then.
+type Picks = List<u8> where it.size <= 3
+
 type Step =
   | move(Guest, Tab, Minute)
   | join(Tab, Tab)
@@ -21,7 +24,7 @@ type Step =
   | divide(u8, Parts, Minute)
   | cancel(u8)
   | cook(u8)
-  | pay(Parts, Price)
+  | pay(Parts, Price, Picks)
   | decide(u8, Guest?)
   | close(Tab)
   | resend_all
@@ -40,15 +43,26 @@ data Plate {
   paid_at_discount: [Int; 4] = [0; 4],
 }
 
-type Question = dispute(Int) | waste | money(Int) | answered
+// These are the parts of the server's replies that are compared.
+data Charge { food: Int, discount: Int, service: Int }
+data Sums { food: Int, discount: Int, service: Int, total: Int, paid: Int, balance: Int }
+data Line { dish: Text, standing: Text, is_cooked: Bool, sums: Sums }
+data Bill { diner: Text, lines: List<Line>, receipts: List<Text>, sums: Sums }
+data View is Json { id: Text, is_open: Bool, bills: List<Bill>, sums: Sums }
+data ReceiptLine { diner: Text, dish: Text, charge: Charge, paid: Int, still_owed: Int }
+data Receipt is Json { diners: List<Text>, amount: Int, lines: List<ReceiptLine>, excess: Int }
+data Question { matter: Text, subject: Text, held: Int = 0 }
+data Questions is Json { reviews: List<Question> }
 
 data Evening {
   groups: [Int; 3] = [0, 1, 2],
+  is_open: [Bool; 3] = [true; 3],
   moves: List<(Guest, Tab, Minute)> = [],
   discounts: List<(Tab, Percent, Minute)> = [],
   plates: List<Plate> = [],
   tickets: List<Text> = [],
-  questions: List<Question> = [],
+  receipts: Map<Text, Receipt> = Map(),
+  questions: List<Question?> = [],  // One that has been answered is none.
 }
 
 fn Evening.group_of(self, guest: Int) -> Int {
@@ -60,128 +74,234 @@ fn Evening.discount_for(self, guest: Int) -> Int {
   given.sorted_by(discount => discount.2).last()?.1 else 0
 }
 
-fn Evening.cost(self, plate: Plate, guest: Int) -> Int {
-  if plate.is_gone { return 0 }
+fn Evening.charge(self, plate: Plate, guest: Int) -> Charge {
   off = if plate.paid[guest] > 0 { plate.paid_at_discount[guest] } else { @discount_for(guest) }
-  cost_of_first(plate, guest + 1, off) - cost_of_first(plate, guest, off)
+  (others, all) = (charge_of_first(plate, guest, off), charge_of_first(plate, guest + 1, off))
+  Charge {
+    food: all.food - others.food,
+    discount: all.discount - others.discount,
+    service: all.service - others.service,
+  }
 }
 
-// What the first so many guests owe for a plate between them.
-fn cost_of_first(plate: Plate, guests: Int, off: Int) -> Int {
+// What the first so many guests are charged for a plate between them.
+fn charge_of_first(plate: Plate, guests: Int, off: Int) -> Charge {
   food = plate.price * plate.parts[..guests].sum() / plate.parts.sum()
-  net = food - (2 * food * off + 100) / 200
-  net + (net + 5) / 10
+  discount = (2 * food * off + 100) / 200
+  Charge { food, discount, service: (food - discount + 5) / 10 }
 }
 
-fn Evening.pay(edit self, who: Parts, amount: Int) {
-  var left = amount
+fn Evening.sums(self, plate: Plate, guest: Int) -> Sums {
+  Charge { food, discount, service } = @charge(plate, guest)
+  (total, paid) = (food - discount + service, plate.paid[guest])
+  Sums { food, discount, service, total, paid, balance: total - paid }
+}
+
+fn add_up(all: [Sums]) -> Sums {
+  Sums {
+    food: all.sum(it => it.food),
+    discount: all.sum(it => it.discount),
+    service: all.sum(it => it.service),
+    total: all.sum(it => it.total),
+    paid: all.sum(it => it.paid),
+    balance: all.sum(it => it.balance),
+  }
+}
+
+fn Evening.bill(self, guest: Int) -> Bill {
+  lines = @plates.filter(plate => plate.parts[guest] > 0 and not plate.is_gone).map(plate => {
+    standing = if plate.is_disputed {
+      "disputed"
+    } else if plate.is_questioned {
+      "upheld"
+    } else {
+      "billed"
+    }
+
+    Line { dish: plate.id, standing, is_cooked: plate.is_cooked, sums: @sums(plate, guest) }
+  })
+
+  diner = "g{guest}"
+  receipts = @receipts.filter((_, receipt) => receipt.diners.has(diner)).keys().sorted()
+  Bill { diner, receipts, sums: add_up(lines.map(line => line.sums)), lines }
+}
+
+fn Evening.view(self, tab: Int) -> View {
+  group = @groups[tab]
+  guests = List.filled_by(4, guest => guest).filter(guest => @group_of(guest) == group)
+  bills = guests.map(guest => @bill(guest))
+  View {
+    id: "t{group}",
+    is_open: @is_open[group],
+    sums: add_up(bills.map(bill => bill.sums)),
+    bills,
+  }
+}
+
+// With no `named` plates, the money is for any. This and the edits below return their outcome.
+fn Evening.pay(edit self, id: Str, guests: [Int], amount: Int, named: [Text]) -> Text {
+  var left = amount, lines = List<ReceiptLine>()
   for is_disputed in [false, true] {
     for p in 0..@plates.size {
-      for guest in 0..4 {
-        if who[guest] == 0 or @plates[p].is_disputed != is_disputed or @plates[p].is_gone {
-          continue
-        }
+      for guest in guests {
+        plate = copy @plates[p]
+        if plate.is_disputed != is_disputed or plate.is_gone { continue }
+        if not named.is_empty() and not named.has(plate.id) { continue }
+        owed = @sums(plate, guest).balance
+        paid = min(left, owed)
+        if paid == 0 { continue }
 
-        taken = min(left, @cost(@plates[p], guest) - @plates[p].paid[guest])
-        if @plates[p].paid[guest] == 0 { @plates[p].paid_at_discount[guest] = @discount_for(guest) }
-        @plates[p].paid[guest] += taken
-        left -= taken
+        if plate.paid[guest] == 0 { @plates[p].paid_at_discount[guest] = @discount_for(guest) }
+        @plates[p].paid[guest] += paid
+        left -= paid
+        charge = @charge(plate, guest)
+        lines.push(ReceiptLine {
+          diner: "g{guest}",
+          dish: plate.id,
+          charge,
+          paid,
+          still_owed: owed - paid,
+        })
       }
     }
   }
 
-  if left > 0 { @questions.push(:money(left)) }
+  @receipts[id] = Receipt { diners: guests.map(guest => "g{guest}"), amount, lines, excess: left }
+  if left == 0 { "applied" } else { @ask("double_payment", id, left) }
 }
 
-fn Evening.remove(edit self, p: Int) {
+fn Evening.ask(edit self, matter: Str, subject: Str, held: Int = 0) -> Text {
+  @questions.push(Question { matter, subject, held })
+  "sent_to_owner"
+}
+
+fn Evening.remove(edit self, p: Int) -> Text {
   @plates[p].is_gone = true
-  if @plates[p].paid.sum() > 0 { @questions.push(:money(@plates[p].paid.sum())) }
+  held = @plates[p].paid.sum()
+  if held == 0 { "applied" } else { @ask("paid_then_canceled", @plates[p].id, held) }
 }
 
-fn Evening.balance(self, guest: Int) -> Int {
-  @plates.sum(plate => if plate.is_gone { 0 } else { @cost(plate, guest) - plate.paid[guest] })
+fn Evening.reopen(edit self, groups: [Int]) -> Text {
+  for group in groups { @is_open[group] = true }
+  "applied"
 }
 
-fn listed(parts: Parts, entry: fn(Int) -> Text) -> Text {
-  List.filled_by(4, guest => guest).filter(guest => parts[guest] > 0).map(entry).join(",")
+fn Evening.move(edit self, guest: Guest, tab: Tab, minute: Minute) -> Text {
+  is_stale = @moves.any(move => move.0 == guest and move.2 > minute)
+  @moves.push((guest, tab, minute))
+  if is_stale { "superseded" } else { @reopen([@groups[tab]]) }
 }
 
-fn shares(parts: Parts) -> Text { listed(parts, guest => "'g{guest}':{parts[guest]}") }
-
-// Takes a waiter's step in the model, and returns the change for the server.
-fn Evening.edit_tabs(edit self, step: Step, id: Str) -> Text? {
-  match step {
-    :move(guest, tab, minute) => {
-      @moves.push((guest, tab, minute))
-      cafe.move(id, "g{guest}", "t{tab}", minute)
-    }
-    :join(tab, into) => {
-      (from, to) = (@groups[tab], @groups[into])
-      for edit group in @groups {
-        if group == from { group = to }
-      }
-
-      cafe.join(id, "t{tab}", "t{into}")
-    }
-    :discount(tab, percent, minute) => {
-      @discounts.push((tab, percent, minute))
-      cafe.discount(id, "t{tab}", percent, minute)
-    }
-    :order(price, parts) => {
-      @plates.push(Plate { id, price, parts })
-      @tickets.push("new {id}")
-      cafe.order(id, price, shares(parts))
-    }
-    :divide(pick, parts, minute) => {
-      edit plate = @plates[Int(pick) % @plates.size]
-      if minute >= plate.divided and plate.paid.sum() == 0 and not plate.is_gone {
-        plate.parts = parts
-        plate.divided = minute
-      }
-
-      cafe.divide(id, plate.id, shares(parts), minute)
-    }
-    :cancel(pick) => {
-      p = Int(pick) % @plates.size
-      if not @plates[p].is_gone and not @plates[p].is_cooked {
-        @tickets.push("canceled {@plates[p].id}")
-        @remove(p)
-      } else if not @plates[p].is_gone and not @plates[p].is_questioned {
-        @plates[p].is_questioned = true
-        @plates[p].is_disputed = true
-        @questions.push(:dispute(p))
-      }
-
-      cafe.cancel(id, @plates[p].id)
-    }
-    :pay(who, amount) => {
-      @pay(who, amount + 1)
-      cafe.pay(id, amount + 1, listed(who, guest => "'g{guest}'"))
-    }
-    :close(tab) => cafe.close(id, "t{tab}")
-    :cook(_) | :decide(_, _) | :resend_all | :crash => none
+fn Evening.join(edit self, tab: Tab, into: Tab) -> Text {
+  (from, to) = (@groups[tab], @groups[into])
+  for edit group in @groups {
+    if group == from { group = to }
   }
+
+  if from == to { "unchanged" } else { @reopen([to]) }
+}
+
+fn Evening.discount(edit self, tab: Tab, percent: Percent, minute: Minute) -> Text {
+  is_stale = @discounts.any(other => @groups[other.0] == @groups[tab] and other.2 > minute)
+  @discounts.push((tab, percent, minute))
+  if is_stale { "superseded" } else { @reopen([@groups[tab]]) }
+}
+
+fn Evening.order(edit self, id: Str, price: Price, parts: Parts) -> Text {
+  @plates.push(Plate { id, price, parts })
+  @tickets.push("new {id}")
+  @reopen(guests_in(parts).map(guest => @group_of(guest)))
+}
+
+fn Evening.divide(edit self, p: Int, parts: Parts, minute: Minute) -> Text {
+  edit plate = @plates[p]
+  if plate.is_gone { return "refused dish_canceled" }
+  if minute < plate.divided { return "superseded" }
+  if plate.paid.sum() > 0 { return "refused already_paid" }
+  plate.parts = parts
+  plate.divided = minute
+  @reopen(guests_in(parts).map(guest => @group_of(guest)))
+}
+
+fn Evening.cancel(edit self, p: Int) -> Text {
+  if @plates[p].is_gone or @plates[p].is_questioned { return "unchanged" }
+  if not @plates[p].is_cooked {
+    @tickets.push("canceled {@plates[p].id}")
+    return @remove(p)
+  }
+
+  @plates[p].is_questioned = true
+  @plates[p].is_disputed = true
+  @ask("cooked_then_canceled", @plates[p].id)
+}
+
+fn Evening.close(edit self, tab: Tab) -> Text {
+  if @view(tab).sums.balance > 0 { return "refused unpaid" }
+  if replace(edit @is_open[@groups[tab]], false) { "applied" } else { "unchanged" }
+}
+
+fn guests_in(parts: Parts) -> List<Int> {
+  List.filled_by(4, guest => guest).filter(guest => parts[guest] > 0)
+}
+
+fn shares(parts: Parts) -> Text {
+  guests_in(parts).map(guest => "'g{guest}':{parts[guest]}").join(",")
+}
+
+fn Evening.picked(self, pick: u8) -> Int { Int(pick) % @plates.size }
+
+// A change for the server, and what it should reply.
+data Sent { change: Text, outcome: Text }
+
+// Takes a waiter's step in the model.
+fn Evening.edit_tabs(edit self, step: Step, id: Str) -> Sent? {
+  (change, outcome) = match step {
+    :move(guest, tab, minute) =>
+      (cafe.move(id, "g{guest}", "t{tab}", minute), @move(guest, tab, minute))
+    :join(tab, into) => (cafe.join(id, "t{tab}", "t{into}"), @join(tab, into))
+    :discount(tab, percent, minute) =>
+      (cafe.discount(id, "t{tab}", percent, minute), @discount(tab, percent, minute))
+    :order(price, parts) => (cafe.order(id, price, shares(parts)), @order(id, price, parts))
+    :divide(pick, parts, minute) => {
+      p = @picked(pick)
+      (cafe.divide(id, @plates[p].id, shares(parts), minute), @divide(p, parts, minute))
+    }
+    :cancel(pick) => (cafe.cancel(id, @plates[@picked(pick)].id), @cancel(@picked(pick)))
+    :pay(who, amount, picks) => {
+      guests = guests_in(who)
+      named = Set.of(picks.map(pick => @plates[@picked(pick)].id)).keys()
+      diners = guests.map(guest => "'g{guest}'").join(",")
+      dishes = named.map(dish => "'{dish}'").join(",")
+      (cafe.pay(id, amount + 1, diners, dishes), @pay(id, guests, amount + 1, named))
+    }
+    :close(tab) => (cafe.close(id, "t{tab}"), @close(tab))
+    :cook(_) | :decide(_, _) | :resend_all | :crash => return none
+  }
+
+  Sent { change, outcome }
+}
+
+fn Evening.cook(edit self, owner: TestClient, p: Int) {
+  if @plates[p].is_gone and not @plates[p].is_cooked {
+    _ = @ask("canceled_then_cooked", @plates[p].id)
+  }
+
+  @plates[p].is_cooked = true
+  cafe.cook(owner, @plates[p].id)
 }
 
 // With a guest, the owner removes a disputed plate, or credits money to them if they owe any.
 fn Evening.decide(edit self, owner: TestClient, q: Int, guest: Guest?) {
-  var answer = "'acknowledge'"
-  match replace(edit @questions[q], :answered) {
-    :answered => return
-    :waste => {}
-    :dispute(p) => {
-      @plates[p].is_disputed = false
-      if guest is not none { @remove(p) }
-      answer = if guest is none { "'charge'" } else { "'remove'" }
-    }
-    :money(held) => if guest is some(to) and @balance(to) > 0 {
-      var who: [Part; 4] = [0; 4]
-      who[to] = 1
-      @pay(who, held)
-      answer = "'credit','diners':['g{to}']"
-    } else {
-      answer = "'refund'"
-    }
+  question = @questions[q].take() else return
+  var answer = if question.held > 0 { "'refund'" } else { "'acknowledge'" }
+  if question.matter == "cooked_then_canceled" {
+    p = @plates.find_where(plate => plate.id == question.subject) else panic("plates stay")
+    @plates[p].is_disputed = false
+    if guest is not none { _ = @remove(p) }
+    answer = if guest is none { "'charge'" } else { "'remove'" }
+  } else if question.held > 0 and guest is some(to) and @bill(to).sums.balance > 0 {
+    _ = @pay("credit.{q + 1}", [to], question.held, [])
+    answer = "'credit','diners':['g{to}']"
   }
 
   expect owner.post("/reviews/{q + 1}", cafe.quoted("\{'decision':{answer}}")).status() == 200
@@ -189,52 +309,53 @@ fn Evening.decide(edit self, owner: TestClient, q: Int, guest: Guest?) {
 
 fn Evening.compare(self, owner: TestClient) {
   for tab in 0..3 {
-    guests = List.filled_by(4, guest => guest).filter(guest => @group_of(guest) == @groups[tab])
-    view = owner.get("/tabs/t{tab}")
-    expect view.int_at("bills.size") == guests.size
-    for i, guest in guests {
-      expect view.text_at("bills.{i}.diner") == "g{guest}"
-      expect view.int_at("bills.{i}.sums.total") == @plates.sum(plate => @cost(plate, guest))
-      expect view.int_at("bills.{i}.sums.balance") == @balance(guest)
-    }
+    view = json.decode<View>(owner.get("/tabs/t{tab}").body)
+    expect view == @view(tab)
+    expect view.sums.balance == 0 or view.is_open  // No debt is out of sight.
+  }
 
-    balance = view.int_at("sums.balance")
-    expect balance == guests.sum(guest => @balance(guest))
-    expect balance == 0 or view.json_at("is_open") == "true"  // No debt is out of sight.
+  for id, receipt in @receipts {
+    expect json.decode<Receipt>(owner.get("/receipts/{id}").body) == receipt
   }
 
   expect cafe.tickets(owner) == @tickets
-  reviews = owner.get("/reviews")
-  held = List.filled_by(reviews.int_at("reviews.size"), i => reviews.int_at("reviews.{i}.held"))
-  open = @questions.filter(question => question is not :answered)
-  expect held == open.map(question => if question is :money(amount) { amount } else { 0 })
+  expect json.decode<Questions>(owner.get("/reviews").body).reviews
+    == @questions.filter_map(it => it)
+}
+
+data Result { outcome: Text, reason: Text? = none, is_repeat: Bool }
+data Results is Json { results: List<Result> }
+
+fn sync(owner: TestClient, batch: [Sent], is_repeat: Bool = false) {
+  results = json.decode<Results>(cafe.send(owner, batch.map(sent => sent.change)).body).results
+  outcomes = results.map(result => if result.reason is some(why) {
+    "{result.outcome} {why}"
+  } else {
+    result.outcome
+  })
+
+  expect outcomes == batch.map(sent => sent.outcome)
+  expect results.all(result => result.is_repeat == is_repeat)
 }
 
 fn run_evening(owner: TestClient, steps: [Step]) {
   apply_all(owner, List.filled_by(3, tab => cafe.open_tab("t{tab}")))
   apply_all(owner, List.filled_by(4, guest => cafe.seat("g{guest}", "t{guest % 3}")))
-  var evening = Evening {}, merged = List<Text>()
-  apply_all(owner, [
-    evening.edit_tabs(:order(1_000, [1, 1, 0, 1]), "first") else panic("it's a change"),
-  ])
+  var evening = Evening {}, merged = List<Sent>()
+  sync(owner, [evening.edit_tabs(:order(1_000, [1, 1, 0, 1]), "first") else panic("it's a change")])
 
   for number, step in steps {
-    if evening.edit_tabs(step, "c{number}") is some(change) {
-      if outcomes(owner, [change]) != ["refused"] { merged.push(change) }
+    if evening.edit_tabs(step, "c{number}") is some(sent) {
+      sync(owner, [sent])
+      if not sent.outcome.starts_with("refused") { merged.push(sent) }
     }
 
     match step {
-      :cook(pick) => {
-        edit plate = evening.plates[Int(pick) % evening.plates.size]
-        is_waste = plate.is_gone and not plate.is_cooked
-        plate.is_cooked = true
-        cafe.cook(owner, plate.id)
-        if is_waste { evening.questions.push(:waste) }
-      }
+      :cook(pick) => evening.cook(owner, evening.picked(pick))
       :decide(pick, guest) => if not evening.questions.is_empty() {
         evening.decide(owner, Int(pick) % evening.questions.size, guest)
       }
-      :resend_all => expect cafe.send(owner, merged.reversed()).status() == 200
+      :resend_all => sync(owner, merged.reversed(), is_repeat: true)
       :crash => {
         kill()
         start([])
