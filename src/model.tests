@@ -1,22 +1,25 @@
-// Compares the server with a slow, plain model of an evening, after each of some generated steps.
+// Compares the server with a slow, plain model of an evening, after each batch or other step.
 // The model keeps every edit in a list and works out the bills afresh. It calls none of the code.
 import json { Json }
 import server/scenarios { TestClient, kill, start }
 import ./cafe { apply_all }
 
-// Few tabs, guests and times, so that the steps often clash. Guest g starts at tab g % 3.
+// Few tabs, guests and times, so that the steps often clash. Four guests are there at the start,
+// and two more may come.
 type Tab = Int where 0 <= it < 3
-type Guest = Int where 0 <= it < 4
+type Guest = Int where 0 <= it < 6
 type Minute = Int where 0 <= it < 4
+type Wait = Int where 2 <= it <= 8  // How many changes are queued before the signal is back.
 type Percent = Int where 0 <= it <= 100
 type Price = Int where 0 <= it <= 5_000
 type Part = Int where 0 <= it <= 3
-type Parts = [Part; 4] where it.any(part => part > 0)
+type Parts = [Part; 6] where it.any(part => part > 0)
 
 // A u8 picks one of the plates or questions that there are by then.
 type Picks = List<u8> where it.size <= 3
 
 type Step =
+  | seat(Tab)
   | move(Guest, Tab, Minute)
   | join(Tab, Tab)
   | discount(Tab, Percent, Minute)
@@ -27,6 +30,7 @@ type Step =
   | pay(Parts, Price, Picks)
   | decide(u8, Guest?)
   | close(Tab)
+  | lose_signal(Wait)
   | resend_all
   | crash
 
@@ -39,8 +43,9 @@ data Plate {
   is_questioned: Bool = false,
   is_disputed: Bool = false,
   is_gone: Bool = false,
-  paid: [Int; 4] = [0; 4],
-  paid_at_discount: [Int; 4] = [0; 4],
+  is_announced: Bool = false,
+  paid: [Int; 6] = [0; 6],
+  paid_at_discount: [Int; 6] = [0; 6],
 }
 
 // These are the parts of the server's replies that are compared.
@@ -56,17 +61,24 @@ data Questions is Json { reviews: List<Question> }
 
 data Evening {
   groups: [Int; 3] = [0, 1, 2],
+  first_tabs: List<Tab> = [0, 1, 2, 0],  // One for each guest who has been seated.
   is_open: [Bool; 3] = [true; 3],
   moves: List<(Guest, Tab, Minute)> = [],
   discounts: List<(Tab, Percent, Minute)> = [],
   plates: List<Plate> = [],
   tickets: List<Text> = [],
+  news: List<(Text, Int)> = [],  // What the batch that's being queued has for the kitchen.
+  queued: List<Sent> = [],
+  merged: List<Sent> = [],
   receipts: Map<Text, Receipt> = Map(),
   questions: List<Question?> = [],  // One that has been answered is none.
 }
 
 fn Evening.group_of(self, guest: Int) -> Int {
-  @groups[@moves.filter(move => move.0 == guest).sorted_by(move => move.2).last()?.1 else guest % 3]
+  @groups[
+    @moves.filter(move => move.0 == guest).sorted_by(move => move.2).last()?.1
+      else @first_tabs[guest]
+  ]
 }
 
 fn Evening.discount_for(self, guest: Int) -> Int {
@@ -128,7 +140,8 @@ fn Evening.bill(self, guest: Int) -> Bill {
 
 fn Evening.view(self, tab: Int) -> View {
   group = @groups[tab]
-  guests = List.filled_by(4, guest => guest).filter(guest => @group_of(guest) == group)
+  guests =
+    List.filled_by(@first_tabs.size, guest => guest).filter(guest => @group_of(guest) == group)
   bills = guests.map(guest => @bill(guest))
   View {
     id: "t{group}",
@@ -140,6 +153,7 @@ fn Evening.view(self, tab: Int) -> View {
 
 // With no `named` plates, the money is for any. This and the edits below return their outcome.
 fn Evening.pay(edit self, id: Str, guests: [Int], amount: Int, named: [Text]) -> Text {
+  if not @are_seated(guests) { return "refused unknown_diner" }
   var left = amount, lines = List<ReceiptLine>()
   for is_disputed in [false, true] {
     for p in 0..@plates.size {
@@ -186,7 +200,15 @@ fn Evening.reopen(edit self, groups: [Int]) -> Text {
   "applied"
 }
 
+fn Evening.are_seated(self, guests: [Int]) -> Bool { guests.all(guest => guest < @first_tabs.size) }
+
+fn Evening.seat(edit self, tab: Tab) -> Text {
+  @first_tabs.push(tab)
+  @reopen([@groups[tab]])
+}
+
 fn Evening.move(edit self, guest: Guest, tab: Tab, minute: Minute) -> Text {
+  if not @are_seated([guest]) { return "refused unknown_diner" }
   is_stale = @moves.any(move => move.0 == guest and move.2 > minute)
   @moves.push((guest, tab, minute))
   if is_stale { "superseded" } else { @reopen([@groups[tab]]) }
@@ -208,25 +230,27 @@ fn Evening.discount(edit self, tab: Tab, percent: Percent, minute: Minute) -> Te
 }
 
 fn Evening.order(edit self, id: Str, price: Price, parts: Parts) -> Text {
+  if not @are_seated(guests_in(parts)) { return "refused unknown_diner" }
+  @news.push(("new", @plates.size))
   @plates.push(Plate { id, price, parts })
-  @tickets.push("new {id}")
   @reopen(guests_in(parts).map(guest => @group_of(guest)))
 }
 
 fn Evening.divide(edit self, p: Int, parts: Parts, minute: Minute) -> Text {
-  edit plate = @plates[p]
+  plate = @plates[p]
   if plate.is_gone { return "refused dish_canceled" }
   if minute < plate.divided { return "superseded" }
   if plate.paid.sum() > 0 { return "refused already_paid" }
-  plate.parts = parts
-  plate.divided = minute
+  if not @are_seated(guests_in(parts)) { return "refused unknown_diner" }
+  @plates[p].parts = parts
+  @plates[p].divided = minute
   @reopen(guests_in(parts).map(guest => @group_of(guest)))
 }
 
 fn Evening.cancel(edit self, p: Int) -> Text {
   if @plates[p].is_gone or @plates[p].is_questioned { return "unchanged" }
   if not @plates[p].is_cooked {
-    @tickets.push("canceled {@plates[p].id}")
+    @news.push(("canceled", p))
     return @remove(p)
   }
 
@@ -241,7 +265,7 @@ fn Evening.close(edit self, tab: Tab) -> Text {
 }
 
 fn guests_in(parts: Parts) -> List<Int> {
-  List.filled_by(4, guest => guest).filter(guest => parts[guest] > 0)
+  List.filled_by(6, guest => guest).filter(guest => parts[guest] > 0)
 }
 
 fn shares(parts: Parts) -> Text {
@@ -250,38 +274,57 @@ fn shares(parts: Parts) -> Text {
 
 fn Evening.picked(self, pick: u8) -> Int { Int(pick) % @plates.size }
 
+// Leaves out the guests who haven't come yet, unless that's all of them, and the step is refused.
+fn Evening.present(self, parts: Parts) -> Parts {
+  var kept: [Part; 6] = parts
+  for guest in @first_tabs.size..6 { kept[guest] = 0 }
+  Parts.of(kept) else parts
+}
+
 // A change for the server, and what it should reply.
 data Sent { change: Text, outcome: Text }
 
 // Takes a waiter's step in the model.
 fn Evening.edit_tabs(edit self, step: Step, id: Str) -> Sent? {
   (change, outcome) = match step {
+    :seat(tab) => {
+      if @first_tabs.size == 6 { return none }
+      (cafe.seat("g{@first_tabs.size}", "t{tab}"), @seat(tab))
+    }
     :move(guest, tab, minute) =>
       (cafe.move(id, "g{guest}", "t{tab}", minute), @move(guest, tab, minute))
     :join(tab, into) => (cafe.join(id, "t{tab}", "t{into}"), @join(tab, into))
     :discount(tab, percent, minute) =>
       (cafe.discount(id, "t{tab}", percent, minute), @discount(tab, percent, minute))
-    :order(price, parts) => (cafe.order(id, price, shares(parts)), @order(id, price, parts))
-    :divide(pick, parts, minute) => {
-      p = @picked(pick)
+    :order(price, wanted) => {
+      parts = @present(wanted)
+      (cafe.order(id, price, shares(parts)), @order(id, price, parts))
+    }
+    :divide(pick, wanted, minute) => {
+      (p, parts) = (@picked(pick), @present(wanted))
       (cafe.divide(id, @plates[p].id, shares(parts), minute), @divide(p, parts, minute))
     }
     :cancel(pick) => (cafe.cancel(id, @plates[@picked(pick)].id), @cancel(@picked(pick)))
     :pay(who, amount, picks) => {
-      guests = guests_in(who)
+      guests = guests_in(@present(who))
       named = Set.of(picks.map(pick => @plates[@picked(pick)].id)).keys()
       diners = guests.map(guest => "'g{guest}'").join(",")
       dishes = named.map(dish => "'{dish}'").join(",")
       (cafe.pay(id, amount + 1, diners, dishes), @pay(id, guests, amount + 1, named))
     }
     :close(tab) => (cafe.close(id, "t{tab}"), @close(tab))
-    :cook(_) | :decide(_, _) | :resend_all | :crash => return none
+    :cook(_) | :decide(_, _) | :lose_signal(_) | :resend_all | :crash => return none
   }
 
   Sent { change, outcome }
 }
 
 fn Evening.cook(edit self, owner: TestClient, p: Int) {
+  if not @plates[p].is_announced {
+    expect owner.post("/dishes/{@plates[p].id}/cooked", "").status() == 404
+    return
+  }
+
   if @plates[p].is_gone and not @plates[p].is_cooked {
     _ = @ask("canceled_then_cooked", @plates[p].id)
   }
@@ -299,7 +342,10 @@ fn Evening.decide(edit self, owner: TestClient, q: Int, guest: Guest?) {
     @plates[p].is_disputed = false
     if guest is not none { _ = @remove(p) }
     answer = if guest is none { "'charge'" } else { "'remove'" }
-  } else if question.held > 0 and guest is some(to) and @bill(to).sums.balance > 0 {
+  } else if question.held > 0
+      and guest is some(to)
+      and @are_seated([to])
+      and @bill(to).sums.balance > 0 {
     _ = @pay("credit.{q + 1}", [to], question.held, [])
     answer = "'credit','diners':['g{to}']"
   }
@@ -338,37 +384,83 @@ fn sync(owner: TestClient, batch: [Sent], is_repeat: Bool = false) {
   expect results.all(result => result.is_repeat == is_repeat)
 }
 
+// Sends what's queued as one batch. The kitchen isn't told of a plate that came and went in it.
+fn Evening.upload(edit self, owner: TestClient) {
+  if @queued.is_empty() { return }
+  batch = replace(edit @queued, [])
+  sync(owner, batch)
+  @merged.append(batch.filter(sent => not sent.outcome.starts_with("refused")))
+  for (news, p) in replace(edit @news, []) {
+    if not @plates[p].is_gone { @plates[p].is_announced = true }
+    if @plates[p].is_announced { @tickets.push("{news} {@plates[p].id}") }
+  }
+
+  @compare(owner)
+}
+
 fn run_evening(owner: TestClient, steps: [Step]) {
   apply_all(owner, List.filled_by(3, tab => cafe.open_tab("t{tab}")))
   apply_all(owner, List.filled_by(4, guest => cafe.seat("g{guest}", "t{guest % 3}")))
-  var evening = Evening {}, merged = List<Sent>()
-  sync(owner, [evening.edit_tabs(:order(1_000, [1, 1, 0, 1]), "first") else panic("it's a change")])
-
-  for number, step in steps {
-    if evening.edit_tabs(step, "c{number}") is some(sent) {
-      sync(owner, [sent])
-      if not sent.outcome.starts_with("refused") { merged.push(sent) }
+  var evening = Evening {}, offline_for = 0
+  for number, step in [Step.order(1_000, [1, 1, 0, 1, 0, 0])] + steps {
+    if step is :lose_signal(changes) {
+      offline_for = changes
+    } else if evening.edit_tabs(step, "c{number}") is some(sent) {
+      evening.queued.push(sent)
+      offline_for -= 1
+      if offline_for <= 0 { evening.upload(owner) }
+    } else {
+      evening.upload(owner)  // The model has applied what's queued, so the server has to catch up.
+      evening.interrupt(owner, step)
+      evening.compare(owner)
     }
+  }
 
-    match step {
-      :cook(pick) => evening.cook(owner, evening.picked(pick))
-      :decide(pick, guest) => if not evening.questions.is_empty() {
-        evening.decide(owner, Int(pick) % evening.questions.size, guest)
-      }
-      :resend_all => sync(owner, merged.reversed(), is_repeat: true)
-      :crash => {
-        kill()
-        start([])
-      }
-      else => {}
+  evening.upload(owner)
+}
+
+// Takes a step that isn't a waiter's new change.
+fn Evening.interrupt(edit self, owner: TestClient, step: Step) {
+  match step {
+    :cook(pick) => @cook(owner, @picked(pick))
+    :decide(pick, guest) => if not @questions.is_empty() {
+      @decide(owner, Int(pick) % @questions.size, guest)
     }
-
-    evening.compare(owner)
+    :resend_all => sync(owner, @merged.reversed(), is_repeat: true)
+    :crash => {
+      kill()
+      start([])
+    }
+    else => {}
   }
 }
 
 // An array makes every evening long enough for one step to build on another.
 test "the server agrees with a plain model" (steps: [Step; 40]) with scenarios {
   set_time_limit(5m)
+  cafe.with_server(() => run_evening(cafe.log_in("owner"), steps))
+}
+
+// Generated evenings don't always have a late guest whose whole meal arrives in one batch.
+test "the server agrees with the model about a late guest who's served offline" with scenarios {
+  late: Parts = [0, 0, 0, 0, 1, 0]
+  shared: Parts = [1, 0, 0, 0, 2, 0]
+  steps: List<Step> = [
+    :order(500, late),
+    :discount(1, 15, 0),
+    :lose_signal(8),
+    :seat(1),
+    :order(3_333, shared),
+    :order(700, late),
+    :cancel(2),
+    :pay(late, 999, [1]),
+    :move(4, 2, 1),
+    :order(900, late),
+    :pay(late, 4_000, [1, 2]),
+    :cook(2),
+    :decide(0, 4),
+    :resend_all,
+  ]
+
   cafe.with_server(() => run_evening(cafe.log_in("owner"), steps))
 }
