@@ -23,7 +23,7 @@ pub fn check_history(before: State, after: State, edit tx: Tx) {
 }
 
 pub fn check_kitchen(before: State, after: State, edit tx: Tx) {
-  State { dishes, .. } = after
+  State { dishes, tickets, .. } = after
 
   kitchen_knows = dishes.all_changes(before.dishes, (id, _, dish) => {
     (heard_new, heard_canceled) = (after.has_ticket(id, :new), after.has_ticket(id, :canceled))
@@ -32,6 +32,16 @@ pub fn check_kitchen(before: State, after: State, edit tx: Tx) {
   })
 
   tx.guard_rule("the kitchen is making just the dishes that are wanted", kitchen_knows)
+
+  // That rule only looks at the dishes that changed, so it would miss a stray ticket.
+  is_true = tickets.all_changes(before.tickets, (_, _, new_ticket) => {
+    ticket = new_ticket else return false
+    dish = dishes.get(ticket.dish) else return false
+    if dish.standing is not :canceled { return ticket.news is :new }
+    ticket.news is :canceled and after.has_ticket(ticket.dish, :new) and not dish.is_cooked
+  })
+
+  tx.guard_rule("a ticket is true when it's written", is_true)
 }
 
 pub fn check_dishes(before: State, after: State, edit tx: Tx) {

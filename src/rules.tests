@@ -114,6 +114,14 @@ test "the kitchen hears of each order and cancellation" {
   }).contains("stays canceled")
 }
 
+test "the kitchen hears nothing twice, and nothing that's false" {
+  expect evening().tickets.has_conflict(6, Ticket { dish: "waiting", news: :new })
+
+  (dish, news): (Text, state.News) =
+    each(("waiting", :canceled), ("gone", :new), ("gone", :canceled), ("soup", :new))
+  expect broken_by(it => it.tickets.put(6, Ticket { dish, news })).contains("ticket is true")
+}
+
 test "what has happened to a dish isn't undone, even by the owner" {
   expect broken_by(it => it.dishes.put("waiting", cooked(fish()))) == ""
   expect broken_by(it => it.dishes.put("cooked", fish()), owner_role).contains("stays cooked")
