@@ -40,6 +40,31 @@ test "whatever fails, an acknowledged batch is kept, and a retry doesn't merge i
   })
 }
 
+fn decide_latest(owner: TestClient, answer: Str) {
+  open = owner.get("/reviews")
+  latest = open.int_at("reviews.{open.int_at("reviews.size") - 1}.id")
+  expect owner.post("/reviews/{latest}", cafe.quoted("\{'decision':{answer}}")).status() == 200
+}
+
+// With these, the access test has seen each kind of decision work, and tries it as every role.
+fn make_other_decisions(owner: TestClient, name: Str, tab: Str, guest: Str) {
+  (kept, wasted, friend) = ("{name}-kept", "{name}-wasted", "{name}-friend")
+  apply_all(owner, [
+    cafe.seat(friend, tab),
+    order(kept, 5, "'{guest}':1"),
+    order(wasted, 5, "'{guest}':1"),
+  ])
+  cafe.cook(owner, kept)
+  _ = send(owner, [cafe.cancel("{name}-7", kept), cafe.cancel("{name}-8", wasted)])
+  decide_latest(owner, "'charge'")
+  cafe.cook(owner, wasted)
+  decide_latest(owner, "'acknowledge'")
+  for i, answer in ["'refund'", "'keep'", "'credit','diners':['{guest}','{friend}']"] {
+    _ = send(owner, [pay("{name}-extra{i}", 1, "'{friend}'")])
+    decide_latest(owner, answer)
+  }
+}
+
 // All the staff share one café, so a "customer" here is just a shift with its own guests.
 fn set_up_shift(name: Str) -> Customer {
   owner = log_in("owner")
@@ -61,6 +86,8 @@ fn set_up_shift(name: Str) -> Customer {
   apply_all(waiter, [order("{name}-6", 5, "'{guest}':1")])
   credit = cafe.quoted("\{'decision':'credit','diners':['{guest}']}")
   expect owner.post("/reviews/{dispute + 1}", credit).status() == 200
+
+  make_other_decisions(owner, name, tab, guest)
 
   spare = hire(owner, "{name}-spare", "cook")
   form = "\{'old_password':'{name}-spare password','password':'a new secret'}"

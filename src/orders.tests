@@ -88,6 +88,48 @@ test "two waiters who cancel the same dish at once remove it once" {
   })
 }
 
+test "an order that races its diner's move and a join lands where they end up" {
+  with_guests(owner => {
+    waiters = [owner, hire(owner, "nok", "waiter"), hire(owner, "dao", "waiter")]
+    apply_all(owner, [cafe.open_tab("t3"), cafe.discount("d1", "t3", 50)])
+    sent = [
+      cafe.order("crab", 10_000, "'ann':1"),
+      cafe.move("m1", "ann", "t2"),
+      cafe.join("j1", "t2", "t3"),
+    ]
+    results = simulate(only: [], () => tasks.map_index(3, i => outcomes(waiters[i], [sent[i]])[0]))
+
+    expect results == ["applied", "applied", "applied"]
+    expect each_bill(owner, "t1", "total") == [0]
+    expect each_bill(owner, "t3", "total") == [5_500, 0]
+  })
+}
+
+test "when a cook and a waiter race for a dish, just one of them is first" {
+  with_guests(owner => {
+    (nok, lek) = (hire(owner, "nok", "waiter"), hire(owner, "lek", "cook"))
+    apply_all(owner, [cafe.order("fish", 10_000, "'ann':1")])
+    replies = simulate(only: [], () => tasks.map_index(2, i => {
+      if i == 0 {
+        send(nok, [cafe.cancel("c1", "fish")])
+      } else {
+        lek.post("/dishes/fish/cooked", "")
+      }
+    }))
+
+    expect replies[1].status() == 204
+    if replies[0].text_at("results.0.outcome") == "applied" {
+      expect each_bill(owner, "t1", "total") == [0, 0]
+      expect tickets(owner) == ["new fish", "canceled fish"]
+      expect open_reviews(owner) == ["canceled_then_cooked fish"]
+    } else {
+      expect each_bill(owner, "t1", "total") == [11_000, 0]
+      expect tickets(owner) == ["new fish"]
+      expect open_reviews(owner) == ["cooked_then_canceled fish"]
+    }
+  })
+}
+
 test "the kitchen never hears of a dish that was ordered and canceled offline" {
   with_guests(owner => {
     apply_all(owner, [cafe.order("fish", 10_000, "'ann':1"), cafe.cancel("c1", "fish")])
