@@ -188,7 +188,6 @@ pub fn Dish.amount_paid(self) -> Int {
 
   var total = 0
   for counted, share in @shares {
-    invariant total == @shares[..counted].sum(it => it.amount_paid())
     invariant 0 <= total <= counted * 2_000_000_000
 
     total += share.amount_paid()

@@ -136,9 +136,7 @@ proof fn bill_by_dish(state: State, bill: Bill, column: Column) {
     == state.dishes.entries().sum(entry => on_bill(state, entry.1, bill.diner, column))
 
   spec dishes = state.dishes.entries()
-  prove bill.sums.amount(column) == bill.lines.sum(line => line.sums.amount(column)) by {
-    cases column
-  }
+  prove bill.sums.amount(column) == bill.lines.sum(line => line.sums.amount(column))
 
   prove every line in bill.lines {
     line.sums.amount(column) == dishes.sum(entry => if line.dish == entry.0 {
@@ -157,11 +155,6 @@ proof fn bill_by_dish(state: State, bill: Bill, column: Column) {
       0
     })
   } by {
-    sum_of_repeats(
-      bill.lines,
-      line => line.dish == entry.0,
-      on_bill(state, entry.1, bill.diner, column),
-    )
     prove entry.1.is_billed_to(bill.diner) or on_bill(state, entry.1, bill.diner, column) == 0
   }
 
@@ -198,11 +191,6 @@ proof fn line_by_dish(state: State, diner: Str, line: Line, column: Column) {
       } else {
         0
       })
-
-      prove line.sums.amount(column)
-          == share_amount(state, dish, dish.shares[position], column) by {
-        cases column
-      }
     }
   }
 }
