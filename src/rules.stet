@@ -45,42 +45,28 @@ pub fn check_kitchen(before: State, after: State, edit tx: Tx) {
 }
 
 pub fn check_dishes(before: State, after: State, edit tx: Tx) {
-  State { dishes, .. } = after
-
-  stays_canceled = dishes.all_changes(before.dishes, (_, old_dish, new_dish) => {
-    old_dish?.standing != :canceled or new_dish?.standing == :canceled
-  })
-
-  kept_stays_canceled = tx.keeps_rule("a canceled dish stays canceled", stays_canceled)
-  proved require kept_stays_canceled
-
-  stays_cooked = dishes.all_changes(before.dishes, (_, old_dish, new_dish) => {
-    old_dish?.is_cooked != true or new_dish?.is_cooked == true
-  })
-
-  kept_stays_cooked = tx.keeps_rule("a cooked dish stays cooked", stays_cooked)
-  proved require kept_stays_cooked
-
-  stays_upheld = dishes.all_changes(before.dishes, (_, old_dish, new_dish) => {
-    old_dish?.standing != :upheld or new_dish?.standing == :upheld
-  })
-
-  kept_stays_upheld = tx.keeps_rule("a dish that the owner upheld stays on the bill", stays_upheld)
-  proved require kept_stays_upheld
-
-  order_stays = dishes.all_changes(before.dishes, (_, old_dish, new_dish) => {
+  // These share one pass, since each pass reads every dish that changed, and that may be 20,000.
+  nothing_undone = after.dishes.all_changes(before.dishes, (_, old_dish, new_dish) => {
     was = old_dish else return true
     now = new_dish else return false
-    now.name == was.name
-      and now.note == was.note
-      and now.number == was.number
-      and now.price == was.price
-      and now.service == was.service
+    stays_cooked = now.is_cooked or not was.is_cooked
+    stays_decided = now.standing == was.standing or was.standing is not (:canceled | :upheld)
+    stays_cooked and stays_decided and is_same_order(was, now)
   })
 
-  kept_order_stays =
-    tx.keeps_rule("a dish keeps the name and price that it was ordered with", order_stays)
-  proved require kept_order_stays
+  kept_nothing_undone = tx.keeps_rule(
+    "a dish stays as it was ordered, and stays cooked, canceled or upheld",
+    nothing_undone,
+  )
+  proved require kept_nothing_undone
+}
+
+fn is_same_order(was: Dish, now: Dish) -> Bool {
+  now.name == was.name
+    and now.note == was.note
+    and now.number == was.number
+    and now.price == was.price
+    and now.service == was.service
 }
 
 pub fn check_money(before: State, after: State, edit tx: Tx) {
@@ -138,21 +124,15 @@ pub fn check_owner(before: State, after: State, edit tx: Tx) {
   State { dishes, reviews, .. } = after
   is_owner = tx.role >= owner_role
 
-  cooked_stays = dishes.all_changes(before.dishes, (_, old_dish, new_dish) => {
-    was_cooked_and_billed = old_dish?.is_cooked == true and old_dish?.standing != :canceled
-    is_owner or not was_cooked_and_billed or new_dish?.standing != :canceled
-  })
-
-  kept_cooked_stays = tx.keeps_rule("only the owner takes cooked food off a bill", cooked_stays)
-  proved require kept_cooked_stays
-
-  owner_settles = dishes.all_changes(before.dishes, (_, old_dish, new_dish) => {
+  cooked_stays = is_owner or dishes.all_changes(before.dishes, (_, old_dish, new_dish) => {
     (was, now) = (old_dish?.standing, new_dish?.standing)
-    is_owner or now == was or (was != :disputed and now != :upheld)
+    removes_cooked = old_dish?.is_cooked == true and now == :canceled
+    now == was or not (removes_cooked or was == :disputed or now == :upheld)
   })
 
-  kept_owner_settles = tx.keeps_rule("only the owner settles a dispute", owner_settles)
-  proved require kept_owner_settles
+  kept_cooked_stays =
+    tx.keeps_rule("only the owner takes cooked food off a bill, or settles a dispute", cooked_stays)
+  proved require kept_cooked_stays
 
   owner_decides = reviews.all_changes(before.reviews, (_, old_review, new_review) => {
     old_review?.ruling is none and (is_owner or (old_review is none and new_review?.ruling is none))

@@ -111,7 +111,7 @@ test "the kitchen hears of each order and cancellation" {
   expect broken_by(it => {
     it.dishes.put("gone", fish())
     it.tickets.put(6, Ticket { dish: "gone", news: :new })
-  }).contains("stays canceled")
+  }).contains("a dish stays")
 }
 
 test "the kitchen hears nothing twice, and nothing that's false" {
@@ -124,13 +124,13 @@ test "the kitchen hears nothing twice, and nothing that's false" {
 
 test "what has happened to a dish isn't undone, even by the owner" {
   expect broken_by(it => it.dishes.put("waiting", cooked(fish()))) == ""
-  expect broken_by(it => it.dishes.put("cooked", fish()), owner_role).contains("stays cooked")
+  expect broken_by(it => it.dishes.put("cooked", fish()), owner_role).contains("a dish stays")
   for reopened in [cooked(fish()), canceled(cooked(fish())), settled(stays_on_bill: false)] {
-    expect broken_by(it => it.dishes.put("upheld", reopened), owner_role).contains("upheld stays")
+    expect broken_by(it => it.dishes.put("upheld", reopened), owner_role).contains("a dish stays")
   }
 
   for repriced in [fish(price: 101), fish(service: 1)] {
-    expect broken_by(it => it.dishes.put("waiting", repriced), owner_role).contains("ordered with")
+    expect broken_by(it => it.dishes.put("waiting", repriced), owner_role).contains("a dish stays")
   }
 }
 
@@ -204,7 +204,7 @@ test "a credit's receipt names the review that it spends" {
     it.reviews.put(4, Review { ..review(is_decided: false), subject: "credit" })
   })
 
-  expect if from_review == 1 { broken == "" } else { broken.contains("its own review") }
+  expect if from_review == 1 { broken == "" } else { broken.contains("a credit spends") }
 }
 
 fn broken_by_ruling(decision: Decision, dish: Dish) -> Text {

@@ -172,7 +172,6 @@ pub State is saved_state.Stored {
     rules.check_kitchen(before, after, edit tx)
     rules.check_money(before, after, edit tx)
     rules.check_owner(before, after, edit tx)
-    audit.check_receipts(before, after, edit tx)
-    audit.check_reviews(before, after, edit tx)
+    audit.check(before, after, edit tx)
   }
 }
