@@ -86,6 +86,7 @@ pub fn view(state: State, main: Str) -> TabView {
   }
 
   claim every bill in result.bills { is_right(state, bill) }
+  claim result.discount_percent == (state.tabs.row(main)?.discount?.percent else 0)
 
   others = tabs.joined(state, main).filter(id => id != main)
   bills = tabs.diners_on(state, main).map(diner => bill_of(state, diner))

@@ -20,14 +20,17 @@ pub spec fn whole_tab(state: State, main: Str, column: Column) -> Int {
   state.dishes.entries().sum(entry => on_tab(state, entry.1, main, column))
 }
 
+spec fn only_if(is_counted: Bool, amount: Int) -> Int {
+  if is_counted { amount } else { 0 }
+}
+
 spec fn on_tab(state: State, dish: Dish, main: Str, column: Column) -> Int {
-  dish.shares.sum(share => {
-    if tabs.tab_of(state, share.diner) == main {
-      share_amount(state, dish, share, column)
-    } else {
-      0
-    }
-  })
+  dish.shares.sum(
+    share => only_if(
+      tabs.tab_of(state, share.diner) == main,
+      share_amount(state, dish, share, column),
+    )
+  )
 }
 
 spec fn share_amount(state: State, dish: Dish, share: Share, column: Column) -> Int {
@@ -47,11 +50,7 @@ spec fn share_amount(state: State, dish: Dish, share: Share, column: Column) -> 
 }
 
 spec fn on_bill(state: State, dish: Dish, diner: Str, column: Column) -> Int {
-  dish.shares.sum(share => if share.diner == diner {
-    share_amount(state, dish, share, column)
-  } else {
-    0
-  })
+  dish.shares.sum(share => only_if(share.diner == diner, share_amount(state, dish, share, column)))
 }
 
 // Adding up by bill and then by dish is the same as by dish and then by bill.
@@ -95,16 +94,8 @@ proof fn dish_by_bill(state: State, dish: Dish, main: Str, bills: [Bill], column
     == bills.sum(bill => on_bill(state, dish, bill.diner, column))
 
   prove every share in dish.shares {
-    bills.sum(bill => if share.diner == bill.diner {
-      share_amount(state, dish, share, column)
-    } else {
-      0
-    })
-      == if tabs.tab_of(state, share.diner) == main {
-        share_amount(state, dish, share, column)
-      } else {
-        0
-      }
+    bills.sum(bill => only_if(share.diner == bill.diner, share_amount(state, dish, share, column)))
+      == only_if(tabs.tab_of(state, share.diner) == main, share_amount(state, dish, share, column))
   } by {
     sum_of_repeats(
       bills,
@@ -116,17 +107,12 @@ proof fn dish_by_bill(state: State, dish: Dish, main: Str, bills: [Bill], column
   sum_by_rows_or_columns(
     bills,
     dish.shares,
-    (bill, share) => if share.diner == bill.diner {
-      share_amount(state, dish, share, column)
-    } else {
-      0
-    },
+    (bill, share) => only_if(share.diner == bill.diner, share_amount(state, dish, share, column)),
     bill => on_bill(state, dish, bill.diner, column),
-    share => if tabs.tab_of(state, share.diner) == main {
-      share_amount(state, dish, share, column)
-    } else {
-      0
-    },
+    share => only_if(
+      tabs.tab_of(state, share.diner) == main,
+      share_amount(state, dish, share, column),
+    ),
   )
 }
 
@@ -139,33 +125,31 @@ proof fn bill_by_dish(state: State, bill: Bill, column: Column) {
   prove bill.sums.amount(column) == bill.lines.sum(line => line.sums.amount(column))
 
   prove every line in bill.lines {
-    line.sums.amount(column) == dishes.sum(entry => if line.dish == entry.0 {
-      on_bill(state, entry.1, bill.diner, column)
-    } else {
-      0
-    })
+    line.sums.amount(column) == dishes.sum(
+      entry => only_if(line.dish == entry.0, on_bill(state, entry.1, bill.diner, column))
+    )
   } by {
     line_by_dish(state, bill.diner, line, column)
   }
 
   prove every entry in dishes {
-    on_bill(state, entry.1, bill.diner, column) == bill.lines.sum(line => if line.dish == entry.0 {
-      on_bill(state, entry.1, bill.diner, column)
-    } else {
-      0
-    })
+    on_bill(state, entry.1, bill.diner, column) == bill.lines.sum(
+      line => only_if(line.dish == entry.0, on_bill(state, entry.1, bill.diner, column))
+    )
   } by {
+    // A dish has one line if the diner shares it, and otherwise adds nothing to their bill.
+    sum_of_repeats(
+      bill.lines,
+      line => line.dish == entry.0,
+      on_bill(state, entry.1, bill.diner, column),
+    )
     prove entry.1.is_billed_to(bill.diner) or on_bill(state, entry.1, bill.diner, column) == 0
   }
 
   sum_by_rows_or_columns(
     bill.lines,
     dishes,
-    (line, entry) => if line.dish == entry.0 {
-      on_bill(state, entry.1, bill.diner, column)
-    } else {
-      0
-    },
+    (line, entry) => only_if(line.dish == entry.0, on_bill(state, entry.1, bill.diner, column)),
     line => line.sums.amount(column),
     entry => on_bill(state, entry.1, bill.diner, column),
   )
@@ -174,30 +158,29 @@ proof fn bill_by_dish(state: State, bill: Bill, column: Column) {
 proof fn line_by_dish(state: State, diner: Str, line: Line, column: Column) {
   require is_line_of(state, diner, line)
   claim line.sums.amount(column) == state.dishes.entries()
-    .sum(entry => if line.dish == entry.0 { on_bill(state, entry.1, diner, column) } else { 0 })
+    .sum(entry => only_if(line.dish == entry.0, on_bill(state, entry.1, diner, column)))
 
   spec dishes = state.dishes.entries()
   if dishes.find_where(entry => entry.0 == line.dish) is some(at) {
     spec dish = dishes[at].1
-    sum_of_one(dishes, at, entry => if line.dish == entry.0 {
-      on_bill(state, entry.1, diner, column)
-    } else {
-      0
-    })
+    sum_of_one(
+      dishes,
+      at,
+      entry => only_if(line.dish == entry.0, on_bill(state, entry.1, diner, column)),
+    )
 
     if dish.shares.find_where(share => share.diner == diner) is some(position) {
-      sum_of_one(dish.shares, position, share => if share.diner == diner {
-        share_amount(state, dish, share, column)
-      } else {
-        0
-      })
+      sum_of_one(
+        dish.shares,
+        position,
+        share => only_if(share.diner == diner, share_amount(state, dish, share, column)),
+      )
     }
   }
 }
 
 proof fn sum_of_repeats<T: Exact>(items: [T], is_counted: fn(T) -> Bool, amount: Int) {
-  claim items.sum(item => if is_counted(item) { amount } else { 0 })
-    == items.count(is_counted) * amount
+  claim items.sum(item => only_if(is_counted(item), amount)) == items.count(is_counted) * amount
 }
 
 proof fn sum_of_one<T: Exact>(items: [T], at: Int, amount: fn(T) -> Int) {
