@@ -14,6 +14,8 @@
 5. The kitchen hears of a dish once when it's new, once if it's canceled, and never otherwise.
 6. Nobody is charged twice, and no money goes missing: each satang taken is on a dish or with the owner.
 7. Only the owner takes cooked food off a bill, or decides about money that was paid twice.
+8. A receipt's lines are just what was put on its diners' shares.
+9. A dish that's cooked, canceled or upheld stays so, and a ruling changes nothing else in its review.
 
 ## Other rules
 - Of two moves of a diner, two divisions of a dish or two discounts on a tab, the one made last wins, and a tie goes to the one that arrives last. A time in the future counts as the time of arrival.

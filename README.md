@@ -78,15 +78,30 @@ A 4xx saves none of the batch. It's 400 for a malformed change, 409 `id_reused` 
 
 ## What's proved, and what isn't
 
-**Proved,** for every input:
-- A tab's sums are exactly those of its bills, and a bill's those of its lines. Finding the right diners and lines is only tested.
-- Every satang of a dish's price is in exactly one share. If all its shares get the same discount, they add up to the food, discount and service charge of the whole plate.
-- A plate's discount and service charge are right to the nearest satang. Its price is cut into slices that are each within a satang of their exact part, and none costs less than nothing.
-- No share is paid more than it costs, and once it has money on it, its tab's discount no longer changes that cost.
-- No route changes or removes a receipt, a kitchen ticket or the record of a merged change.
-- A waiter's cancellation does nothing to a dish that was canceled before, and never takes a cooked one off the bill. Telling the kitchen and the owner isn't part of that proof.
-- A change that's refused edits nothing.
+The proofs take the store's word for how its tables and indexes work, and cover the calls that return. None covers reading a request, signing in or writing a reply.
 
-**Checked before every save,** and not proved: each satang taken is on a bill or with the owner, what's been paid for keeps its diner and price, a canceled dish stays canceled, the kitchen hears of an order or a cancellation once, and only the owner removes cooked food or decides a review.
+**Proved of every route,** and checked again before each save:
+- No receipt, kitchen ticket or record of a merged change is ever changed or removed. No tab, diner, dish or review is removed.
+- A dish keeps the name, price and service rate that it was ordered with. Once it's cooked, canceled or upheld by the owner, it stays so.
+- A share with money on it keeps its diner, its price and that money.
+- In total, the money that's taken equals what's put on bills and what goes to the owner.
+- Only the owner takes cooked food off a bill, settles a dispute or decides a review. A review is decided once, and nothing else in it ever changes.
 
-**Only tested:** that late edits reach the right diner and tab, which of two edits wins, which dishes a payment goes to, who may use each route, and that a batch survives crashes and retries. The tests include a plain model of an evening, simulated faults, and the largest tabs on the built server.
+**Proved of the code that does each job,** for every input:
+- **Bills.** A tab has one bill for each diner who's on it now, and a bill has one line for each dish that its diner shares and that isn't canceled. A line's amounts are that share's, and its total and balance follow from them. The bills add up exactly to the whole tab, which is also worked out straight from the dishes. That a route shows the tab that was asked for is only tested, as is the order of bills and lines.
+- **Shares.** A diner has one share of a dish at most, and every satang of its price is in exactly one share. Each is within a satang of the part that was asked for, and none costs less than nothing or is paid more than it costs. A plate's discount and service charge are right to the nearest satang, and if all its shares get the same discount, they add up to the whole plate's.
+- **Late orders.** An order is taken if its diners exist and have room. It's then on just their bills, on whichever tabs they're on now, and it changes no other dish and no receipt.
+- **Moves, joins and divisions.** One that's applied leaves its diners or its shares where it said, and a seating, move or join puts nobody else on another tab. A move or a division with an earlier time than the last one changes nothing. When these are refused is only tested.
+- **Cancellations.** The first takes an uncooked dish off the bill, and sends the owner any money that was paid for it. A cooked one stays, and the owner is asked. A second changes no dish and asks nothing. Telling the kitchen isn't part of that proof.
+- **Payments.** One is taken if the diners and dishes that it names exist, and goes only to those. Its receipt's lines are just what it put on each share, and with its excess they add up to its amount. That it pays the oldest dishes first, at the discount on the bill, and has an excess only when they're all paid, is only tested.
+- **Decisions.** One that suits an open review is taken, though a credit may be refused. `remove` cancels the dish and `charge` upholds it. A later decision changes nothing. Whom a credit reaches is only tested.
+- A tab is closed only if nothing is owed on it, and a change that's refused edits nothing.
+
+**Checked before every save,** and not proved:
+- Every receipt, including a credit's, adds up, pays only for its own diners, and has the amount and price of each share that it paid.
+- Each excess, and the money for each canceled dish, is held by a review about that receipt or dish. A credit spends just what its review held.
+- A disputed dish has one open review, and ends as the owner ruled.
+- The kitchen hears of an order or a cancellation once, and a ticket is true when it's written.
+- A joined tab points straight to its main tab.
+
+**Only tested,** beside what's named above: that a change which is sent again is merged once, which of two discounts wins, that a late change opens a closed tab, who may use each route, and that a batch survives crashes and retries. The tests include a plain model of an evening, which has late guests and offline batches and compares every outcome, line and receipt. There are also races between staff, simulated faults, and the largest tabs on the built server.
