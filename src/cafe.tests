@@ -43,8 +43,8 @@ pub fn discount(id: Str, tab: Str, percent: Int, minute: Int = 0) -> Text {
 }
 
 // `shares` is written as in "'ann':2,'bo':1".
-pub fn order(id: Str, price: Int, shares: Str) -> Text {
-  change(id, "order", "'name':'{id}','price':{price},'shares':\{{shares}}")
+pub fn order(id: Str, price: Int, shares: Str, minute: Int = 0) -> Text {
+  change(id, "order", "'name':'{id}','price':{price},'shares':\{{shares}}", minute)
 }
 
 pub fn divide(id: Str, dish: Str, shares: Str, minute: Int = 0) -> Text {
@@ -54,9 +54,9 @@ pub fn divide(id: Str, dish: Str, shares: Str, minute: Int = 0) -> Text {
 pub fn cancel(id: Str, dish: Str) -> Text { change(id, "cancel", "'dish':'{dish}'") }
 
 // `diners` and `dishes` are written as in "'ann','bo'".
-pub fn pay(id: Str, amount: Int, diners: Str, dishes: Str = "") -> Text {
+pub fn pay(id: Str, amount: Int, diners: Str, dishes: Str = "", minute: Int = 0) -> Text {
   only = if dishes == "" { "" } else { ",'dishes':[{dishes}]" }
-  change(id, "pay", "'amount':{amount},'method':'cash','diners':[{diners}]{only}")
+  change(id, "pay", "'amount':{amount},'method':'cash','diners':[{diners}]{only}", minute)
 }
 
 pub fn close(id: Str, tab: Str) -> Text { change(id, "close", "'tab':'{tab}'") }

@@ -64,6 +64,28 @@ test "a late order doesn't hide a double payment that names its dishes" {
   })
 }
 
+test "a dish that's ordered later doesn't hide a double payment that arrives late" {
+  with_dinner(owner => {
+    apply_all(owner, [cafe.pay("p1", 11_000, "'ann'", minute: 10)])
+    apply_all(owner, [order("crab", 50_000, "'ann':1", minute: 40)])
+    expect outcomes(owner, [cafe.pay("p2", 11_000, "'ann'", minute: 11)]) == ["sent_to_owner"]
+    expect each_bill(owner, "t1", "balance") == [55_000, 13_200]
+    expect open_reviews(owner) == ["double_payment p2"]
+  })
+}
+
+test "a late payment's receipt doesn't show a dish that was ordered after it was taken" {
+  cafe.with_guests(owner => {
+    apply_all(owner, [order("crab", 50_000, "'ann':1", minute: 40)])
+    apply_all(owner, [
+      order("fish", 10_000, "'ann':1"),
+      cafe.pay("p1", 11_000, "'ann'", minute: 10),
+    ])
+    expect owner.get("/receipts/p1").text_at("lines.0.dish") == "fish"
+    apply_all(owner, [divide("v1", "crab", "'ann':1,'bo':1", minute: 50)])
+  })
+}
+
 test "money for a canceled dish goes to the owner, whichever arrives first" {
   with_dinner(owner => {
     var sent: List<Text> = [cafe.pay("p1", 2_200, "'bo'", "'rice'"), cancel("c1", "rice")]
