@@ -24,7 +24,8 @@ pub type Dish {
   pub readonly note: Note?,
   pub readonly price: Satang,
   pub readonly service: Percent,  // This is the rate on the day, so a new one reprices nothing.
-  pub readonly number: Int,       // The order of arrival.
+  pub readonly number: Int,  // The order of arrival.
+  pub readonly ordered_at: Moment = Moment.epoch(),  // The default is for rows saved without one.
   pub readonly shares: List<Share>,
   pub readonly divided: Stamp? = none,
   pub readonly is_cooked: Bool = false,
@@ -62,6 +63,7 @@ pub spec fn Dish.follows(self, was: Dish) -> Bool {
   @name == was.name
     and @note == was.note
     and @number == was.number
+    and @ordered_at == was.ordered_at
     and @price == was.price
     and @service == was.service
     and (@is_cooked or not was.is_cooked)
@@ -78,9 +80,10 @@ pub spec fn Dish.follows(self, was: Dish) -> Bool {
     }
 }
 
-pub fn Dish.new(order: Order, service: Percent, number: Int) -> Dish {
+pub fn Dish.new(order: Order, service: Percent, stamp: Stamp) -> Dish {
   claim result.name == order.name and result.note == order.note and result.price == order.price
-  claim result.service == service and result.number == number
+  claim result.service == service
+  claim result.number == stamp.number and result.ordered_at == stamp.at
   claim result.standing is :billed and not result.is_cooked and result.divided is none
   claim is_shared_as(result.shares, order.price, order.shares)
 
@@ -89,7 +92,8 @@ pub fn Dish.new(order: Order, service: Percent, number: Int) -> Dish {
     note: order.note,
     price: order.price,
     service,
-    number,
+    number: stamp.number,
+    ordered_at: stamp.at,
     shares: share_out(order.price, order.shares),
   }
 }

@@ -1,6 +1,7 @@
 fn fish_for_two() -> Dish {
   shares = Map<changes.Id, money.Parts>.of_pairs([("ann", 1), ("bo", 1)])
-  Dish(Order { name: "fish", price: 20_000, shares }, service: 10, number: 0)
+  stamp = Stamp { at: Moment.epoch(), number: 0 }
+  Dish(Order { name: "fish", price: 20_000, shares }, service: 10, stamp: stamp)
 }
 
 test "a share takes no more than it owes" {

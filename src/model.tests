@@ -4,11 +4,13 @@ import json { Json }
 import server/scenarios { TestClient, kill, start }
 import ./cafe { apply_all }
 
+const last_minute = 3
+
 // Few tabs, guests and times, so that the steps often clash. Four guests are there at the start,
 // and two more may come.
 type Tab = Int where 0 <= it < 3
 type Guest = Int where 0 <= it < 6
-type Minute = Int where 0 <= it < 4
+type Minute = Int where 0 <= it <= last_minute
 type Wait = Int where 2 <= it <= 8  // How many changes are queued before the signal is back.
 type Percent = Int where 0 <= it <= 100
 type Price = Int where 0 <= it <= 5_000
@@ -23,11 +25,11 @@ type Step =
   | move(Guest, Tab, Minute)
   | join(Tab, Tab)
   | discount(Tab, Percent, Minute)
-  | order(Price, Parts)
+  | order(Price, Parts, Minute)
   | divide(u8, Parts, Minute)
   | cancel(u8)
   | cook(u8)
-  | pay(Parts, Price, Picks)
+  | pay(Parts, Price, Picks, Minute)
   | decide(u8, Guest?)
   | close(Tab)
   | lose_signal(Wait)
@@ -38,6 +40,7 @@ data Plate {
   id: Text,
   price: Int,
   parts: Parts,
+  ordered: Minute,
   divided: Int = -1,
   is_cooked: Bool = false,
   is_questioned: Bool = false,
@@ -151,8 +154,16 @@ fn Evening.view(self, tab: Int) -> View {
   }
 }
 
-// With no `named` plates, the money is for any. This and the edits below return their outcome.
-fn Evening.pay(edit self, id: Str, guests: [Int], amount: Int, named: [Text]) -> Text {
+// With no `named` plates, the money is for any that had been ordered by `minute`. This and the
+// edits below return their outcome.
+fn Evening.pay(
+  edit self,
+  id: Str,
+  guests: [Int],
+  amount: Int,
+  named: [Text],
+  minute: Minute,
+) -> Text {
   if not @are_seated(guests) { return "refused unknown_diner" }
   var left = amount, lines = List<ReceiptLine>()
   for is_disputed in [false, true] {
@@ -160,7 +171,8 @@ fn Evening.pay(edit self, id: Str, guests: [Int], amount: Int, named: [Text]) ->
       for guest in guests {
         plate = copy @plates[p]
         if plate.is_disputed != is_disputed or plate.is_gone { continue }
-        if not named.is_empty() and not named.has(plate.id) { continue }
+        is_meant = if named.is_empty() { plate.ordered <= minute } else { named.has(plate.id) }
+        if not is_meant { continue }
         owed = @sums(plate, guest).balance
         paid = min(left, owed)
         if paid == 0 { continue }
@@ -229,10 +241,10 @@ fn Evening.discount(edit self, tab: Tab, percent: Percent, minute: Minute) -> Te
   if is_stale { "superseded" } else { @reopen([@groups[tab]]) }
 }
 
-fn Evening.order(edit self, id: Str, price: Price, parts: Parts) -> Text {
+fn Evening.order(edit self, id: Str, price: Price, parts: Parts, minute: Minute) -> Text {
   if not @are_seated(guests_in(parts)) { return "refused unknown_diner" }
   @news.push(("new", @plates.size))
-  @plates.push(Plate { id, price, parts })
+  @plates.push(Plate { id, price, parts, ordered: minute })
   @reopen(guests_in(parts).map(guest => @group_of(guest)))
 }
 
@@ -296,21 +308,24 @@ fn Evening.edit_tabs(edit self, step: Step, id: Str) -> Sent? {
     :join(tab, into) => (cafe.join(id, "t{tab}", "t{into}"), @join(tab, into))
     :discount(tab, percent, minute) =>
       (cafe.discount(id, "t{tab}", percent, minute), @discount(tab, percent, minute))
-    :order(price, wanted) => {
+    :order(price, wanted, minute) => {
       parts = @present(wanted)
-      (cafe.order(id, price, shares(parts)), @order(id, price, parts))
+      (cafe.order(id, price, shares(parts), minute), @order(id, price, parts, minute))
     }
     :divide(pick, wanted, minute) => {
       (p, parts) = (@picked(pick), @present(wanted))
       (cafe.divide(id, @plates[p].id, shares(parts), minute), @divide(p, parts, minute))
     }
     :cancel(pick) => (cafe.cancel(id, @plates[@picked(pick)].id), @cancel(@picked(pick)))
-    :pay(who, amount, picks) => {
+    :pay(who, amount, picks, minute) => {
       guests = guests_in(@present(who))
       named = Set.of(picks.map(pick => @plates[@picked(pick)].id)).keys()
       diners = guests.map(guest => "'g{guest}'").join(",")
       dishes = named.map(dish => "'{dish}'").join(",")
-      (cafe.pay(id, amount + 1, diners, dishes), @pay(id, guests, amount + 1, named))
+      (
+        cafe.pay(id, amount + 1, diners, dishes, minute),
+        @pay(id, guests, amount + 1, named, minute),
+      )
     }
     :close(tab) => (cafe.close(id, "t{tab}"), @close(tab))
     :cook(_) | :decide(_, _) | :lose_signal(_) | :resend_all | :crash => return none
@@ -346,7 +361,7 @@ fn Evening.decide(edit self, owner: TestClient, q: Int, guest: Guest?) {
       and guest is some(to)
       and @are_seated([to])
       and @bill(to).sums.balance > 0 {
-    _ = @pay("credit.{q + 1}", [to], question.held, [])
+    _ = @pay("credit.{q + 1}", [to], question.held, [], last_minute)
     answer = "'credit','diners':['g{to}']"
   }
 
@@ -402,7 +417,7 @@ fn run_evening(owner: TestClient, steps: [Step]) {
   apply_all(owner, List.filled_by(3, tab => cafe.open_tab("t{tab}")))
   apply_all(owner, List.filled_by(4, guest => cafe.seat("g{guest}", "t{guest % 3}")))
   var evening = Evening {}, offline_for = 0
-  for number, step in [Step.order(1_000, [1, 1, 0, 1, 0, 0])] + steps {
+  for number, step in [Step.order(1_000, [1, 1, 0, 1, 0, 0], 0)] + steps {
     if step is :lose_signal(changes) {
       offline_for = changes
     } else if evening.edit_tabs(step, "c{number}") is some(sent) {
@@ -446,17 +461,17 @@ test "the server agrees with the model about a late guest who's served offline" 
   late: Parts = [0, 0, 0, 0, 1, 0]
   shared: Parts = [1, 0, 0, 0, 2, 0]
   steps: List<Step> = [
-    :order(500, late),
+    :order(500, late, 0),
     :discount(1, 15, 0),
     :lose_signal(8),
     :seat(1),
-    :order(3_333, shared),
-    :order(700, late),
+    :order(3_333, shared, 0),
+    :order(700, late, 0),
     :cancel(2),
-    :pay(late, 999, [1]),
+    :pay(late, 999, [1], 0),
     :move(4, 2, 1),
-    :order(900, late),
-    :pay(late, 4_000, [1, 2]),
+    :order(900, late, 0),
+    :pay(late, 4_000, [1, 2], 0),
     :cook(2),
     :decide(0, 4),
     :resend_all,

@@ -18,7 +18,9 @@ pub fn order(edit state: State, id: Str, new: Order, service: Percent, stamp: St
       and (old state).dishes.count_by(it => it.diner, diner) < max_dishes_per_diner
   }
 
-  claim if succeeds { is_placed(state, id, new) }
+  claim if succeeds {
+    is_placed(state, id, new) and state.dishes.row(id)?.ordered_at == stamp.at
+  }
 
   // It moves nobody, and changes no other dish and no receipt.
   claim every diner: Text { tabs.tab_of(state, diner) == tabs.tab_of(old state, diner) }
@@ -29,7 +31,7 @@ pub fn order(edit state: State, id: Str, new: Order, service: Percent, stamp: St
   claim identical(state, State { ..old state, dishes: state.dishes, tabs: state.tabs })
 
   check_diners(state, new.shares, none)
-  state.dishes.insert(id, Dish(new, service, stamp.number))
+  state.dishes.insert(id, Dish(new, service, stamp))
   reopen_tabs(edit state, new.shares)
   :applied
 }

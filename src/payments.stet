@@ -19,7 +19,13 @@ fn show_receipt(_: Waiter, request: Request, id: Str) -> Receipt {
 
 // The waiter already has the money, so a payment isn't refused for being too much. What's left over
 // goes to the owner.
-pub fn pay(edit state: State, id: Str, payment: Pay, received: Signature) -> Outcome {
+pub fn pay(
+  edit state: State,
+  id: Str,
+  payment: Pay,
+  taken_at: Moment,
+  received: Signature,
+) -> Outcome {
   // A payment is taken if what it names exists, however large or late it is.
   claim succeeds
     == ((every diner in payment.diners { (old state).diners.has(diner) })
@@ -35,6 +41,13 @@ pub fn pay(edit state: State, id: Str, payment: Pay, received: Signature) -> Out
       and receipt.lines.sum(line => line.paid) + receipt.excess == payment.amount
       and (result is :sent_to_owner) == (receipt.excess > 0)
       and every line in receipt.lines { is_meant_for(payment, line) }
+  }
+
+  // Nobody is taken to have paid for a dish that hadn't been ordered yet, unless they named it.
+  claim if succeeds and payment.dishes is none and state.receipts.row(id) is some(receipt) {
+    every line in receipt.lines {
+      (old state).dishes.row(line.dish) is some(dish) and dish.ordered_at <= taken_at
+    }
   }
 
   if not payment.diners.all(diner => state.diners.has(diner)) { fail Refusal.unknown_diner }

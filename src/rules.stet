@@ -65,6 +65,7 @@ fn is_same_order(was: Dish, now: Dish) -> Bool {
   now.name == was.name
     and now.note == was.note
     and now.number == was.number
+    and now.ordered_at == was.ordered_at
     and now.price == was.price
     and now.service == was.service
 }

@@ -9,7 +9,7 @@ fn signed() -> Signature { Signature { by: "nok", at: Moment.epoch() } }
 
 fn fish(diner: Id = "ann", price: money.Satang = 100, service: money.Percent = 0) -> Dish {
   shares = Map<Id, Parts>.of_pairs([(diner, 1)])
-  Dish(Order { name: "fish", price, shares }, service, number: 0)
+  Dish(Order { name: "fish", price, shares }, service, Stamp { at: Moment.epoch(), number: 0 })
 }
 
 fn paid(take dish: Dish, discount: money.Percent = 0) -> Dish {

@@ -117,7 +117,7 @@ fn apply(edit state: State, change: Change, delivery: Delivery, stamp: Stamp) ->
     :order(order) => orders.order(edit state, change.id, order, delivery.service, stamp)
     :divide(divide) => orders.divide(edit state, divide, stamp)
     :cancel(cancel) => orders.cancel(edit state, cancel.dish, delivery.sent)
-    :pay(payment) => payments.pay(edit state, change.id, payment, delivery.sent)
+    :pay(payment) => payments.pay(edit state, change.id, payment, stamp.at, delivery.sent)
     :close(close) => tabs.close(edit state, close.tab)
   }
 }
