@@ -3,7 +3,7 @@
 ## Open questions about the spec
 - **Does a discount reach what's already paid?** Here it doesn't. The first satang paid on a share of a dish fixes that share's price, so a later discount applies to the other shares alone.
 - **Whose discount does a joined tab get?** Here, the one that was set last on any of its tabs.
-- **What is a double payment?** Here, any money beyond what its diners still owe for the dishes that it names. Two partial payments that both fit the bill are both taken as real.
+- **What is a double payment?** Here, any money beyond what its diners still owe for the dishes that it names, or if it names none, for those ordered by the time it was taken. Two partial payments that both fit the bill are both taken as real.
 - **Is there a menu, or VAT?** The spec has neither. An order carries the name and price that the guest was quoted, with any tax included, and any waiter may give any discount.
 
 ## Rules that must always hold

@@ -61,7 +61,7 @@ A device queues its changes, and sends them in order until it gets a reply. Each
 | `order` | `name`, `price`, `shares`, and perhaps a `note`. It's one plate, so two beers are two orders |
 | `divide` | `dish`, `shares` |
 | `cancel` | `dish` |
-| `pay` | `diners`, `amount`, `method` (`cash`, `card` or `transfer`), and perhaps `dishes`. Send those if you can, or a double payment may be taken as paying for a later order |
+| `pay` | `diners`, `amount`, `method` (`cash`, `card` or `transfer`), and perhaps `dishes`. Without those, it's for the dishes that had been ordered by its `at`. Send them if you can, or a double payment may be taken as paying for another dish |
 | `close` | `tab` |
 
 The reply has an `outcome` for each: `applied`, `unchanged` (someone had done it already), `superseded` (a later edit stands), `sent_to_owner` or `refused`. A change that was merged before isn't merged again, and gets its first outcome with `is_repeat`. A refused one does nothing and may be sent again. Its `reason` is `unknown_tab`, `unknown_diner`, `unknown_dish`, `dish_canceled`, `already_paid`, `unpaid`, `tab_full` or `bill_full`.
@@ -82,7 +82,7 @@ The proofs take the store's word for how its tables and indexes work, and cover 
 
 **Proved of every route,** and checked again before each save:
 - No receipt, kitchen ticket or record of a merged change is ever changed or removed. No tab, diner, dish or review is removed.
-- A dish keeps the name, price and service rate that it was ordered with. Once it's cooked, canceled or upheld by the owner, it stays so.
+- A dish keeps the name, price, service rate and time that it was ordered with. Once it's cooked, canceled or upheld by the owner, it stays so.
 - A share with money on it keeps its diner, its price and that money.
 - In total, the money that's taken equals what's put on bills and what goes to the owner.
 - Only the owner takes cooked food off a bill, settles a dispute or decides a review. A review is decided once, and nothing else in it ever changes.
@@ -93,7 +93,7 @@ The proofs take the store's word for how its tables and indexes work, and cover 
 - **Late orders.** An order is taken if its diners exist and have room. It's then on just their bills, on whichever tabs they're on now, and it changes no other dish and no receipt.
 - **Moves, joins and divisions.** One that's applied leaves its diners or its shares where it said, and a seating, move or join puts nobody else on another tab. A move or a division with an earlier time than the last one changes nothing. When these are refused is only tested.
 - **Cancellations.** The first takes an uncooked dish off the bill, and sends the owner any money that was paid for it. A cooked one stays, and the owner is asked. A second changes no dish and asks nothing. Telling the kitchen isn't part of that proof.
-- **Payments.** One is taken if the diners and dishes that it names exist, and goes only to those. Its receipt's lines are just what it put on each share, and with its excess they add up to its amount. That it pays the oldest dishes first, at the discount on the bill, and has an excess only when they're all paid, is only tested.
+- **Payments.** One is taken if the diners and dishes that it names exist, and goes only to those. If it names no dishes, it never goes to one that was ordered after it was taken. Its receipt's lines are just what it put on each share, and with its excess they add up to its amount. That it pays the oldest dishes first, at the discount on the bill, and has an excess only when they're all paid, is only tested.
 - **Decisions.** One that suits an open review is taken, though a credit may be refused. `remove` cancels the dish and `charge` upholds it. A later decision changes nothing. Whom a credit reaches is only tested.
 - A tab is closed only if nothing is owed on it, and a change that's refused edits nothing.
 

@@ -49,7 +49,7 @@ pub type Diners = Set<Id> where 1 <= it.size <= 100
 pub type Dishes = Set<Id> where it.size >= 1
 pub type Amount = Satang where it > 0
 
-// With `dishes`, the money is for those alone. Without, it's for whatever the diners owe.
+// With `dishes`, the money is for those alone. Without, it's for all that had been ordered by then.
 pub data Pay { diners: Diners, amount: Amount, method: Method, dishes: Dishes? = none }
 
 pub type Outcome =

@@ -56,7 +56,9 @@ pub fn pay(
   }
 
   diners = payment.diners.map(diner => Text(diner))
-  dishes = payment.dishes?.map(dish => Text(dish)) else dishes_of(state, diners)
+  dishes = payment.dishes?.map(dish => Text(dish))
+    else dishes_of(state, diners).filter(dish => state.dish(dish).ordered_at <= taken_at)
+
   (lines, excess) = spend(edit state, payment.amount, diners, dishes)
   Pay { amount, method, .. } = payment
   issue(edit state, id, Receipt { diners, amount, method, received, lines, excess })

@@ -1,5 +1,5 @@
 import tasks
-import server/scenarios { TestClient }
+import server/scenarios { TestClient, wait }
 import ./cafe { apply_all, cancel, discount, divide, each_bill, open_reviews, order, outcomes }
 
 with scenarios
@@ -83,6 +83,26 @@ test "a late payment's receipt doesn't show a dish that was ordered after it was
     ])
     expect owner.get("/receipts/p1").text_at("lines.0.dish") == "fish"
     apply_all(owner, [divide("v1", "crab", "'ann':1,'bo':1", minute: 50)])
+  })
+}
+
+test "a slow clock's payment reaches the dishes that it names, or the owner credits it" {
+  cafe.with_guests(owner => {
+    apply_all(owner, [order("fish", 10_000, "'ann':1,'bo':1", minute: 40)])
+    sent = [cafe.pay("p1", 5_500, "'ann'", "'fish'"), cafe.pay("p2", 5_500, "'bo'")]
+    expect outcomes(owner, sent) == ["applied", "sent_to_owner"]
+
+    credit = cafe.quoted("\{'decision':'credit','diners':['bo']}")
+    expect owner.post("/reviews/1", credit).status() == 200
+    expect each_bill(owner, "t1", "balance") == [0, 0]
+  })
+}
+
+test "an order that's dated far in the future can be paid for once it has arrived" {
+  cafe.with_guests(owner => {
+    apply_all(owner, [order("fish", 10_000, "'ann':1").replace("2027", "2570")])
+    wait(2h)
+    apply_all(owner, [cafe.pay("p1", 11_000, "'ann'").replace("T08", "T10")])
   })
 }
 
