@@ -28,14 +28,16 @@ pub fn change(id: Str, kind: Str, fields: Str, minute: Int = 0) -> Text {
 
 pub fn open_tab(id: Str) -> Text { change(id, "open_tab", "'table':'table {id}'") }
 
-pub fn seat(id: Str, tab: Str) -> Text { change(id, "seat", "'tab':'{tab}','name':'{id}'") }
+pub fn seat(id: Str, tab: Str, minute: Int = 0) -> Text {
+  change(id, "seat", "'tab':'{tab}','name':'{id}'", minute)
+}
 
 pub fn move(id: Str, diner: Str, tab: Str, minute: Int = 0) -> Text {
   change(id, "move", "'diner':'{diner}','tab':'{tab}'", minute)
 }
 
-pub fn join(id: Str, tab: Str, into: Str) -> Text {
-  change(id, "join", "'tab':'{tab}','into':'{into}'")
+pub fn join(id: Str, tab: Str, into: Str, minute: Int = 0) -> Text {
+  change(id, "join", "'tab':'{tab}','into':'{into}'", minute)
 }
 
 pub fn discount(id: Str, tab: Str, percent: Int, minute: Int = 0) -> Text {
@@ -59,7 +61,9 @@ pub fn pay(id: Str, amount: Int, diners: Str, dishes: Str = "", minute: Int = 0)
   change(id, "pay", "'amount':{amount},'method':'cash','diners':[{diners}]{only}", minute)
 }
 
-pub fn close(id: Str, tab: Str) -> Text { change(id, "close", "'tab':'{tab}'") }
+pub fn close(id: Str, tab: Str, minute: Int = 0) -> Text {
+  change(id, "close", "'tab':'{tab}'", minute)
+}
 
 pub fn send(waiter: TestClient, changes: [Text]) -> Reply {
   waiter.post("/sync", "\{\"changes\":[{changes.join(",")}]}")

@@ -124,6 +124,17 @@ test "a tab closes only when it's paid, and a late order opens it again" {
   })
 }
 
+test "a close that arrives late doesn't hide guests who have come since" {
+  since = each(cafe.seat("di", "t1", minute: 30), cafe.join("j1", "t1", "t2", minute: 30))
+  with_guests(owner => {
+    apply_all(owner, [since])
+    listed = open_tabs(owner)
+    expect outcomes(owner, [cafe.close("c1", "t1", minute: 10)]) == ["superseded"]
+    expect open_tabs(owner) == listed
+    apply_all(owner, [cafe.close("c2", "t1", minute: 30)])
+  })
+}
+
 test "joined tabs are listed once, and a diner leads to their tab" {
   with_guests(owner => {
     apply_all(owner, [cafe.close("c1", "t2"), cafe.join("j1", "t1", "t2")])
