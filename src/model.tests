@@ -21,9 +21,9 @@ type Parts = [Part; 6] where it.any(part => part > 0)
 type Picks = List<u8> where it.size <= 3
 
 type Step =
-  | seat(Tab)
+  | seat(Tab, Minute)
   | move(Guest, Tab, Minute)
-  | join(Tab, Tab)
+  | join(Tab, Tab, Minute)
   | discount(Tab, Percent, Minute)
   | order(Price, Parts, Minute)
   | divide(u8, Parts, Minute)
@@ -31,7 +31,7 @@ type Step =
   | cook(u8)
   | pay(Parts, Price, Picks, Minute)
   | decide(u8, Guest?)
-  | close(Tab)
+  | close(Tab, Minute)
   | lose_signal(Wait)
   | resend_all
   | crash
@@ -66,6 +66,7 @@ data Evening {
   groups: [Int; 3] = [0, 1, 2],
   first_tabs: List<Tab> = [0, 1, 2, 0],  // One for each guest who has been seated.
   is_open: [Bool; 3] = [true; 3],
+  openings: List<(Int, Minute)> = [],  // Each edit that opens a tab, whether or not it was closed.
   moves: List<(Guest, Tab, Minute)> = [],
   discounts: List<(Tab, Percent, Minute)> = [],
   plates: List<Plate> = [],
@@ -207,45 +208,49 @@ fn Evening.remove(edit self, p: Int) -> Text {
   if held == 0 { "applied" } else { @ask("paid_then_canceled", @plates[p].id, held) }
 }
 
-fn Evening.reopen(edit self, groups: [Int]) -> Text {
-  for group in groups { @is_open[group] = true }
+fn Evening.reopen(edit self, groups: [Int], minute: Minute) -> Text {
+  for group in groups {
+    @is_open[group] = true
+    @openings.push((group, minute))
+  }
+
   "applied"
 }
 
 fn Evening.are_seated(self, guests: [Int]) -> Bool { guests.all(guest => guest < @first_tabs.size) }
 
-fn Evening.seat(edit self, tab: Tab) -> Text {
+fn Evening.seat(edit self, tab: Tab, minute: Minute) -> Text {
   @first_tabs.push(tab)
-  @reopen([@groups[tab]])
+  @reopen([@groups[tab]], minute)
 }
 
 fn Evening.move(edit self, guest: Guest, tab: Tab, minute: Minute) -> Text {
   if not @are_seated([guest]) { return "refused unknown_diner" }
   is_stale = @moves.any(move => move.0 == guest and move.2 > minute)
   @moves.push((guest, tab, minute))
-  if is_stale { "superseded" } else { @reopen([@groups[tab]]) }
+  if is_stale { "superseded" } else { @reopen([@groups[tab]], minute) }
 }
 
-fn Evening.join(edit self, tab: Tab, into: Tab) -> Text {
+fn Evening.join(edit self, tab: Tab, into: Tab, minute: Minute) -> Text {
   (from, to) = (@groups[tab], @groups[into])
   for edit group in @groups {
     if group == from { group = to }
   }
 
-  if from == to { "unchanged" } else { @reopen([to]) }
+  if from == to { "unchanged" } else { @reopen([to], minute) }
 }
 
 fn Evening.discount(edit self, tab: Tab, percent: Percent, minute: Minute) -> Text {
   is_stale = @discounts.any(other => @groups[other.0] == @groups[tab] and other.2 > minute)
   @discounts.push((tab, percent, minute))
-  if is_stale { "superseded" } else { @reopen([@groups[tab]]) }
+  if is_stale { "superseded" } else { @reopen([@groups[tab]], minute) }
 }
 
 fn Evening.order(edit self, id: Str, price: Price, parts: Parts, minute: Minute) -> Text {
   if not @are_seated(guests_in(parts)) { return "refused unknown_diner" }
   @news.push(("new", @plates.size))
   @plates.push(Plate { id, price, parts, ordered: minute })
-  @reopen(guests_in(parts).map(guest => @group_of(guest)))
+  @reopen(guests_in(parts).map(guest => @group_of(guest)), minute)
 }
 
 fn Evening.divide(edit self, p: Int, parts: Parts, minute: Minute) -> Text {
@@ -256,7 +261,7 @@ fn Evening.divide(edit self, p: Int, parts: Parts, minute: Minute) -> Text {
   if not @are_seated(guests_in(parts)) { return "refused unknown_diner" }
   @plates[p].parts = parts
   @plates[p].divided = minute
-  @reopen(guests_in(parts).map(guest => @group_of(guest)))
+  @reopen(guests_in(parts).map(guest => @group_of(guest)), minute)
 }
 
 fn Evening.cancel(edit self, p: Int) -> Text {
@@ -271,9 +276,12 @@ fn Evening.cancel(edit self, p: Int) -> Text {
   @ask("cooked_then_canceled", @plates[p].id)
 }
 
-fn Evening.close(edit self, tab: Tab) -> Text {
+fn Evening.close(edit self, tab: Tab, minute: Minute) -> Text {
   if @view(tab).sums.balance > 0 { return "refused unpaid" }
-  if replace(edit @is_open[@groups[tab]], false) { "applied" } else { "unchanged" }
+  if not @is_open[@groups[tab]] { return "unchanged" }
+  is_stale = @openings.any(other => @groups[other.0] == @groups[tab] and other.1 > minute)
+  @is_open[@groups[tab]] = is_stale
+  if is_stale { "superseded" } else { "applied" }
 }
 
 fn guests_in(parts: Parts) -> List<Int> {
@@ -299,13 +307,14 @@ data Sent { change: Text, outcome: Text }
 // Takes a waiter's step in the model.
 fn Evening.edit_tabs(edit self, step: Step, id: Str) -> Sent? {
   (change, outcome) = match step {
-    :seat(tab) => {
+    :seat(tab, minute) => {
       if @first_tabs.size == 6 { return none }
-      (cafe.seat("g{@first_tabs.size}", "t{tab}"), @seat(tab))
+      (cafe.seat("g{@first_tabs.size}", "t{tab}", minute), @seat(tab, minute))
     }
     :move(guest, tab, minute) =>
       (cafe.move(id, "g{guest}", "t{tab}", minute), @move(guest, tab, minute))
-    :join(tab, into) => (cafe.join(id, "t{tab}", "t{into}"), @join(tab, into))
+    :join(tab, into, minute) =>
+      (cafe.join(id, "t{tab}", "t{into}", minute), @join(tab, into, minute))
     :discount(tab, percent, minute) =>
       (cafe.discount(id, "t{tab}", percent, minute), @discount(tab, percent, minute))
     :order(price, wanted, minute) => {
@@ -327,7 +336,7 @@ fn Evening.edit_tabs(edit self, step: Step, id: Str) -> Sent? {
         @pay(id, guests, amount + 1, named, minute),
       )
     }
-    :close(tab) => (cafe.close(id, "t{tab}"), @close(tab))
+    :close(tab, minute) => (cafe.close(id, "t{tab}", minute), @close(tab, minute))
     :cook(_) | :decide(_, _) | :lose_signal(_) | :resend_all | :crash => return none
   }
 
@@ -464,7 +473,7 @@ test "the server agrees with the model about a late guest who's served offline" 
     :order(500, late, 0),
     :discount(1, 15, 0),
     :lose_signal(8),
-    :seat(1),
+    :seat(1, 0),
     :order(3_333, shared, 0),
     :order(700, late, 0),
     :cancel(2),

@@ -135,6 +135,28 @@ test "a close that arrives late doesn't hide guests who have come since" {
   })
 }
 
+// The model's tabs are seldom paid up, so this tries each kind of edit on one that owes nothing.
+test "an edit that's made after a close leaves its tab open, in whatever order they arrive" {
+  later = each(
+    cafe.seat("later", "t1", minute: 30),
+    cafe.move("later", "cy", "t1", minute: 30),
+    cafe.join("later", "t3", "t1", minute: 30),
+    discount("later", "t1", 10, minute: 30),
+    order("later", 0, "'ann':1", minute: 30),
+    cafe.divide("later", "water", "'ann':1", minute: 30),
+  )
+
+  var sent: List<Text> = [cafe.close("c1", "t1", minute: 20), later]
+  if each(false, true) { sent.reverse() }
+  earlier = each(cafe.seat("di", "t1", minute: 10), cafe.join("j1", "t1", "t2", minute: 10))
+  sent.insert(each(0..3), earlier)
+  with_guests(owner => {
+    apply_all(owner, [open_tab("t3"), order("water", 0, "'cy':1")])
+    expect not outcomes(owner, sent).has("refused")
+    expect open_tabs(owner).has(owner.get("/tabs/t1").text_at("id"))
+  })
+}
+
 test "joined tabs are listed once, and a diner leads to their tab" {
   with_guests(owner => {
     apply_all(owner, [cafe.close("c1", "t2"), cafe.join("j1", "t1", "t2")])
