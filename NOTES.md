@@ -29,7 +29,7 @@
 - When a dish that was paid for is removed, its receipt stands and its money goes to the owner.
 - A decision is final. A credit gets a receipt of its own, and whatever is left of it becomes a new review.
 - Joined tabs keep their own tables and ids, and can't be parted. To undo a join, move the diners to a new tab.
-- A tab closes only when nothing is owed. A later seating, move, join, discount, order or division opens it again.
+- A tab closes only when nothing is owed. A seating, move, join, discount, order or division opens it again if it arrives after the close, and supersedes the close if it was made after it.
 - A joined tab has at most 100 tables and 100 diners, and a diner at most 200 dishes. A name has up to 100 characters, a note 200, and a price or a payment is at most 10 million baht.
 - Any waiter may send any change, so a colleague can log in on a device and send its queue. Whoever sends a change is the one recorded.
 - Nothing is ever removed from the history.

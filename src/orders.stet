@@ -32,7 +32,7 @@ pub fn order(edit state: State, id: Str, new: Order, service: Percent, stamp: St
 
   check_diners(state, new.shares, none)
   state.dishes.insert(id, Dish(new, service, stamp))
-  reopen_tabs(edit state, new.shares)
+  reopen_tabs(edit state, new.shares, stamp)
   :applied
 }
 
@@ -80,7 +80,7 @@ pub fn divide(edit state: State, wanted: Divide, stamp: Stamp) -> Outcome {
   check_diners(state, wanted.shares, dish)
   dish.divide(wanted.shares, stamp)
   state.dishes.put(wanted.dish, dish)
-  reopen_tabs(edit state, wanted.shares)
+  reopen_tabs(edit state, wanted.shares, stamp)
   :applied
 }
 
@@ -149,6 +149,8 @@ fn check_diners(state: State, shares: Shares, existing: Dish?) {
   }
 }
 
-fn reopen_tabs(edit state: State, shares: Shares) {
-  for diner, _ in shares { tabs.reopen(edit state, tabs.main_tab_of(state, diner)) }
+fn reopen_tabs(edit state: State, shares: Shares, stamp: Stamp) {
+  for diner, _ in shares {
+    tabs.reopen(edit state, tabs.main_tab_of(state, diner), stamp)
+  }
 }

@@ -16,7 +16,14 @@ pub const owner_role = 2
 // A tab that's joined to another keeps its id and its diners, but is billed on its `main` tab. That
 // one is never joined itself, so there's no chain to follow. Only a main tab has a discount, or
 // can be open.
-pub data Tab { table: Name, main: Text, discount: Discount? = none, is_open: Bool = true }
+pub data Tab {
+  table: Name,
+  main: Text,
+  discount: Discount? = none,
+  is_open: Bool = true,
+  last_edit: Stamp? = none,  // The latest of the changes that open a tab, or keep it open.
+}
+
 pub data Discount { percent: Percent, set: Stamp }
 pub data TabIndexes { main: store.Index<Text>, open: store.Index<Text> }
 

@@ -112,12 +112,12 @@ fn apply(edit state: State, change: Change, delivery: Delivery, stamp: Stamp) ->
     :open_tab(open) => tabs.open(edit state, change.id, open)
     :seat(seat) => tabs.seat(edit state, change.id, seat, stamp)
     :move(move) => tabs.move(edit state, move, stamp)
-    :join(join) => tabs.join(edit state, join)
+    :join(join) => tabs.join(edit state, join, stamp)
     :discount(discount) => tabs.set_discount(edit state, discount, stamp)
     :order(order) => orders.order(edit state, change.id, order, delivery.service, stamp)
     :divide(divide) => orders.divide(edit state, divide, stamp)
     :cancel(cancel) => orders.cancel(edit state, cancel.dish, delivery.sent)
     :pay(payment) => payments.pay(edit state, change.id, payment, stamp.at, delivery.sent)
-    :close(close) => tabs.close(edit state, close.tab)
+    :close(close) => tabs.close(edit state, close.tab, stamp)
   }
 }

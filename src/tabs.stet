@@ -92,7 +92,7 @@ pub fn seat(edit state: State, id: Str, new: Seat, stamp: Stamp) -> Outcome {
   main = main_tab(state, new.tab)
   if head_count(state, main) >= max_diners { fail Refusal.tab_full }
   state.diners.insert(id, Diner { name: new.name, tab: new.tab, number: stamp.number })
-  reopen(edit state, main)
+  reopen(edit state, main, stamp)
   :applied
 }
 
@@ -115,11 +115,11 @@ pub fn move(edit state: State, wanted: Move, stamp: Stamp) -> Outcome {
   is_newcomer = main != main_tab_of(state, wanted.diner)
   if is_newcomer and head_count(state, main) >= max_diners { fail Refusal.tab_full }
   state.diners.put(wanted.diner, Diner { ..diner, tab: wanted.tab, moved: stamp })
-  reopen(edit state, main)
+  reopen(edit state, main, stamp)
   :applied
 }
 
-pub fn join(edit state: State, wanted: Join) -> Outcome {
+pub fn join(edit state: State, wanted: Join, stamp: Stamp) -> Outcome {
   // Everyone on the one tab is now on the other, and nobody else has moved.
   claim if succeeds {
     every diner: Text {
@@ -149,8 +149,8 @@ pub fn join(edit state: State, wanted: Join) -> Outcome {
     state.tabs.put(id, Tab { ..state.tab(id), main, discount: none, is_open: false })
   }
 
-  reopen(edit state, main)
-
+  if state.tab(source).last_edit is some(edited) { reopen(edit state, main, edited) }
+  reopen(edit state, main, stamp)
   :applied
 }
 
@@ -162,26 +162,33 @@ pub fn set_discount(edit state: State, wanted: SetDiscount, stamp: Stamp) -> Out
 fn offer_discount(edit state: State, main: Str, discount: Discount) -> Outcome {
   tab = state.tab(main)
   if not discount.set.overrules(tab.discount?.set) { return :superseded }
-  state.tabs.put(main, Tab { ..tab, discount, is_open: true })
+  state.tabs.put(main, Tab { ..tab, discount })
+  reopen(edit state, main, discount.set)
   :applied
 }
 
 // Closing only takes a tab off the waiters' list. Late changes still reach it.
-pub fn close(edit state: State, id: Str) -> Outcome {
+pub fn close(edit state: State, id: Str, stamp: Stamp) -> Outcome {
   claim if succeeds and result is :applied {
-    (old state).tabs.row(id) is some(tab) and bills.whole_tab(old state, tab.main, :balance) <= 0
+    (old state).tabs.row(id) is some(tab)
+      and bills.whole_tab(old state, tab.main, :balance) <= 0
+      and state.tabs.differs_only_at((old state).tabs, tab.main)
+  } else {
+    identical(state, old state)
   }
 
   main = main_tab(state, id)
   tab = state.tab(main)
   if not tab.is_open { return :unchanged }
   if bills.view(state, main).sums.balance > 0 { fail Refusal.unpaid }
+  if not stamp.overrules(tab.last_edit) { return :superseded }
   state.tabs.put(main, Tab { ..tab, is_open: false })
   :applied
 }
 
 // Every change that could add to a tab's balance has to open it, or the debt would be out of sight.
-pub fn reopen(edit state: State, main: Str) {
+pub fn reopen(edit state: State, main: Str, stamp: Stamp) {
   tab = state.tab(main)
-  if not tab.is_open { state.tabs.put(main, Tab { ..tab, is_open: true }) }
+  last_edit = if stamp.overrules(tab.last_edit) { some(stamp) } else { tab.last_edit }
+  state.tabs.put(main, Tab { ..tab, is_open: true, last_edit })
 }
