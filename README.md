@@ -83,9 +83,9 @@ The proofs take the store's word for how its tables and indexes work, and cover 
 **Proved of every route,** and checked again before each save:
 - No receipt, kitchen ticket or record of a merged change is ever changed or removed. No tab, diner, dish or review is removed.
 - A dish keeps the name, price, service rate and time that it was ordered with. Once it's cooked, canceled or upheld by the owner, it stays so.
-- A share with money on it keeps its diner, its price and that money.
+- Once a payment has reached the server, each share that it paid keeps its diner, its price and that money. Until then, a new discount or division still applies to those shares.
 - In total, the money that's taken equals what's put on bills and what goes to the owner.
-- Only the owner takes cooked food off a bill, settles a dispute or decides a review. A review is decided once, and nothing else in it ever changes.
+- Only the owner takes cooked food off a bill, settles a dispute or decides a review. A review is decided once, and nothing else in it ever changes. A waiter can still discount cooked food, even by 100%.
 
 **Proved of the code that does each job,** for every input:
 - **Bills.** A tab has one bill for each diner who's on it now, and a bill has one line for each dish that its diner shares and that isn't canceled. A line's amounts are that share's, and its total and balance follow from them. The bills add up exactly to the whole tab, which is also worked out straight from the dishes. That a route shows the tab that was asked for is only tested, as is the order of bills and lines.
@@ -93,9 +93,9 @@ The proofs take the store's word for how its tables and indexes work, and cover 
 - **Late orders.** An order is taken if its diners exist and have room. It's then on just their bills, on whichever tabs they're on now, and it changes no other dish and no receipt.
 - **Moves, joins and divisions.** One that's applied leaves its diners or its shares where it said, and a seating, move or join puts nobody else on another tab. A move or a division with an earlier time than the last one changes nothing. When these are refused is only tested.
 - **Cancellations.** The first takes an uncooked dish off the bill, and sends the owner any money that was paid for it. A cooked one stays, and the owner is asked. A second changes no dish and asks nothing. Telling the kitchen isn't part of that proof.
-- **Payments.** One is taken if the diners and dishes that it names exist, and goes only to those. If it names no dishes, it never goes to one that was ordered after it was taken. Its receipt's lines are just what it put on each share, and with its excess they add up to its amount. That it pays the oldest dishes first, at the discount on the bill, and has an excess only when they're all paid, is only tested.
+- **Payments.** One is taken if the diners and dishes that it names exist, and goes only to those. If it names no dishes, it never goes to one that was ordered after it was taken. Its receipt's lines are just what it put on each share, and with its excess they add up to its amount. That it pays the oldest dishes first, at the discount on the bill, and has an excess only when all that it could go to are paid, is only tested.
 - **Decisions.** One that suits an open review is taken, though a credit may be refused. `remove` cancels the dish and `charge` upholds it. A later decision changes nothing. Whom a credit reaches is only tested.
-- A tab is closed only if nothing is owed on it, and a change that's refused edits nothing.
+- A `close` is applied only if nothing is owed on its tab, and changes no other tab. A change that's refused edits nothing.
 
 **Checked before every save,** and not proved:
 - Every receipt, including a credit's, adds up, pays only for its own diners, and has the amount and price of each share that it paid.
@@ -104,4 +104,4 @@ The proofs take the store's word for how its tables and indexes work, and cover 
 - The kitchen hears of an order or a cancellation once, and a ticket is true when it's written.
 - A joined tab points straight to its main tab.
 
-**Only tested,** beside what's named above: that a change which is sent again is merged once, which of two discounts wins, that a late change opens a closed tab, who may use each route, and that a batch survives crashes and retries. The tests include a plain model of an evening, which has late guests and offline batches and compares every outcome, line and receipt. There are also races between staff, simulated faults, and the largest tabs on the built server.
+**Only tested,** beside what's named above: that each change in a batch is given to the right job with its own time, that one which is sent again is merged once, which of two discounts wins, that a late change opens a closed tab, that a later edit supersedes a close, who may use each route, and that a batch survives crashes and retries. The tests include a plain model of an evening, which has late guests and offline batches and compares every outcome, line and receipt. There are also races between staff, simulated faults, and the largest tabs on the built server.
