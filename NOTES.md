@@ -2,13 +2,7 @@
 
 ## Open questions about the spec
 - **Which discount does a late payment get?** Here, the one on its diner's tab when it reaches the server. So if Ann pays in full at 50% off to a waiter who's offline, and is then moved to a tab with no discount, she's shown as owing the other half, and the owner isn't told. If her discount rises instead, the difference goes to the owner as a double payment. A payment could carry the discount that was quoted, as an order carries its price, but every device would have to send it. Going by its time instead would let a slow clock fix a wrong price for good.
-- **Does a discount reach what's already paid?** Here it doesn't. The first satang to reach a share of a dish fixes that share's price, even against a discount that was given earlier and arrives late. So a 1-baht deposit costs a guest the discount on that share. The other way is to reprice what's only partly paid, and its receipt would then show an old price.
-- **Should a division that arrives late apply to a dish that's partly paid?** Here it's refused. If Ann has paid half of a fish, and an offline waiter had split it with Bo and taken his half, Bo's money goes to the owner, who has to credit it to Ann.
-- **Whose discount does a joined tab get?** Here, the one that was set last on any of its tabs.
-- **What is a double payment?** Here, any money beyond what its diners still owe for the dishes that it names, or if it names none, for those ordered by the time it was taken. Two partial payments that both fit the bill are both taken as real. So is a second payment that names no dishes, if an earlier order has arrived late or a dish has since been divided to its diner. Making `dishes` required would close that second gap.
-- **Is there a menu, or VAT?** The spec has neither. An order carries the name and price that the guest was quoted, with any tax included.
 - **May any waiter give any discount?** Here, yes. So a waiter can make cooked food free with 100% off and close its tab, and the owner isn't told. Discounts above some limit could go to the owner.
-- **Can the owner be replaced?** Here, starting with a new `OWNER_NAME` adds a second owner. The first keeps every right, and can't be listed or dismissed.
 
 ## Rules that must always hold
 1. Split bills add up exactly to the whole tab.
@@ -23,17 +17,21 @@
 
 ## Other rules
 - Of two moves of a diner, two divisions of a dish or two discounts on a tab, the one made last wins, and a tie goes to the one that arrives last. A time in the future counts as the time of arrival.
+- There's no menu or VAT. An order carries the name and price that the guest was quoted, with any tax included.
 - The discount comes off before the service charge. Each is rounded once for each plate, with a half rounded up.
 - A dish keeps the service rate that was in force when it reached the server.
-- A share follows its diner, and gets the discount of the tab they're on until money is paid on it.
+- A share follows its diner, and gets the discount of the tab they're on until money is paid on it. The first satang fixes its price, even against a discount that was given earlier and arrives late.
 - A payment goes to its dishes in the order that they reached the server, and last to any whose cancellation is with the owner. It's never refused for being too much, but all of it is if it names a dish whose order was refused.
-- A dish can't be divided again once any of it is paid for.
+- A double payment is any money beyond what its diners still owe for the dishes that it names. `dishes` is optional, and without it those are the ones ordered by the time it was taken. Two payments that both fit the bill are both taken as real, even if the second only fits because of a late order or a division.
+- A dish can't be divided again once any of it is paid for, even by a division that was made earlier and arrives late.
 - A cooked dish stays on the bill until the owner decides. The kitchen gets no ticket if it's then removed.
 - The kitchen never hears of a dish that's ordered and canceled in one batch. A ticket shows the tables where its diners sit now.
 - When a dish that was paid for is removed, its receipt stands and its money goes to the owner.
 - A decision is final. A credit gets a receipt of its own, and whatever is left of it becomes a new review.
 - Joined tabs keep their own tables and ids, and can't be parted. To undo a join, move the diners to a new tab.
+- A joined tab gets the discount that was set last on any of its tabs.
 - A tab closes only when nothing is owed. A seating, move, join, discount, order or division opens it again if it arrives after the close, and supersedes the close if it was made after it.
 - A joined tab has at most 100 tables and 100 diners, and a diner at most 200 dishes. A name has up to 100 characters, a note 200, and a price or a payment is at most 10 million baht.
 - Any waiter may send any change, so a colleague can log in on a device and send its queue. Whoever sends a change is the one recorded.
+- A new `OWNER_NAME` adds an owner and removes none.
 - Nothing is ever removed from the history.

@@ -9,6 +9,8 @@ An HTTP service that merges waiters' offline changes to one café's tabs. It fol
 
 `OWNER_NAME` and `OWNER_PASSWORD` make the owner's account on the first start. The other settings are `SERVICE_PERCENT` (10), `HOST` (127.0.0.1), `PORT` (8080), `DATA` (the folder data/), and `HOSTS`, the names that a deployed server answers to.
 
+**A new `OWNER_NAME` adds an owner and removes none.** The earlier owner keeps every right, and can't be listed or dismissed.
+
 All money is in satang, so 10000 is 100 baht. Here Ann and Bo share a fish, and Ann pays for her two thirds:
 
 ```sh
