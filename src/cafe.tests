@@ -61,6 +61,15 @@ pub fn pay(id: Str, amount: Int, diners: Str, dishes: Str = "", minute: Int = 0)
   change(id, "pay", "'amount':{amount},'method':'cash','diners':[{diners}]{only}", minute)
 }
 
+pub fn pay_quoting(id: Str, amount: Int, diners: Str, percent: Int, minute: Int = 0) -> Text {
+  with_quote(pay(id, amount, diners, "", minute), "{percent}")
+}
+
+// Gives a payment this JSON as its `discount_percent`.
+pub fn with_quote(payment: Str, quote: Str) -> Text {
+  "{payment.trim_suffix("}")},\"discount_percent\":{quote}}"
+}
+
 pub fn close(id: Str, tab: Str, minute: Int = 0) -> Text {
   change(id, "close", "'tab':'{tab}'", minute)
 }

@@ -1,6 +1,8 @@
 import tasks
 import server/scenarios { TestClient, wait }
-import ./cafe { apply_all, cancel, discount, divide, each_bill, open_reviews, order, outcomes }
+import ./cafe {
+  apply_all, cancel, discount, divide, each_bill, open_reviews, order, outcomes, pay_quoting,
+}
 
 with scenarios
 
@@ -134,5 +136,23 @@ test "a payment needs an amount, and diners and dishes that exist" {
     expect cafe.send(owner, [cafe.pay("p1", 0, "'ann'")]).status() == 400
     expect cafe.send(owner, [cafe.pay("p1", 1, "")]).status() == 400
     expect owner.get("/receipts/p1").status() == 404
+  })
+}
+
+test "a guest who paid in full at half price owes nothing, though a later move arrives first" {
+  cafe.with_guests(owner => {
+    apply_all(owner, [order("fish", 100_000, "'ann':1"), discount("d1", "t1", 50)])
+    var sent: List<Text> = [
+      cafe.move("m1", "ann", "t2", minute: 10),
+      pay_quoting("p1", 55_000, "'ann'", 50),
+    ]
+    if each(false, true) { sent.reverse() }
+    apply_all(owner, sent)
+
+    tab = owner.get("/tabs/t2")
+    expect tab.json_at("bills.0.lines.0.sums")
+      == `{"food":100000,"discount":50000,"service":5000,"total":55000,"paid":55000,"balance":0}`
+    expect tab.int_at("discount_percent") == 0
+    expect owner.get("/receipts/p1").int_at("excess") == 0
   })
 }
