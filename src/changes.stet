@@ -50,7 +50,16 @@ pub type Dishes = Set<Id> where it.size >= 1
 pub type Amount = Satang where it > 0
 
 // With `dishes`, the money is for those alone. Without, it's for all that had been ordered by then.
-pub data Pay { diners: Diners, amount: Amount, method: Method, dishes: Dishes? = none }
+pub data Pay {
+  diners: Diners,
+  amount: Amount,
+  method: Method,
+  dishes: Dishes? = none,
+  discount_percent: Percent?? = none,  // It may be left out, but a null is a quote that was lost.
+} where discount_percent is not some(none), "discount_percent can't be null"
+
+// The discount that the diners were quoted, if the device says.
+pub fn Pay.quote(self) -> Percent? { try @discount_percent }
 
 pub type Outcome =
   | applied

@@ -29,7 +29,7 @@ type Step =
   | divide(u8, Parts, Minute)
   | cancel(u8)
   | cook(u8)
-  | pay(Parts, Price, Picks, Minute)
+  | pay(Parts, Price, Picks, Percent?, Minute)
   | decide(u8, Guest?)
   | close(Tab, Minute)
   | lose_signal(Wait)
@@ -90,8 +90,9 @@ fn Evening.discount_for(self, guest: Int) -> Int {
   given.sorted_by(discount => discount.2).last()?.1 else 0
 }
 
-fn Evening.charge(self, plate: Plate, guest: Int) -> Charge {
-  off = if plate.paid[guest] > 0 { plate.paid_at_discount[guest] } else { @discount_for(guest) }
+fn Evening.charge(self, plate: Plate, guest: Int, quote: Percent?) -> Charge {
+  offered = quote else @discount_for(guest)
+  off = if plate.paid[guest] > 0 { plate.paid_at_discount[guest] } else { offered }
   (others, all) = (charge_of_first(plate, guest, off), charge_of_first(plate, guest + 1, off))
   Charge {
     food: all.food - others.food,
@@ -107,8 +108,8 @@ fn charge_of_first(plate: Plate, guests: Int, off: Int) -> Charge {
   Charge { food, discount, service: (food - discount + 5) / 10 }
 }
 
-fn Evening.sums(self, plate: Plate, guest: Int) -> Sums {
-  Charge { food, discount, service } = @charge(plate, guest)
+fn Evening.sums(self, plate: Plate, guest: Int, quote: Percent? = none) -> Sums {
+  Charge { food, discount, service } = @charge(plate, guest, quote)
   (total, paid) = (food - discount + service, plate.paid[guest])
   Sums { food, discount, service, total, paid, balance: total - paid }
 }
@@ -163,6 +164,7 @@ fn Evening.pay(
   guests: [Int],
   amount: Int,
   named: [Text],
+  quote: Percent?,
   minute: Minute,
 ) -> Text {
   if not @are_seated(guests) { return "refused unknown_diner" }
@@ -174,14 +176,17 @@ fn Evening.pay(
         if plate.is_disputed != is_disputed or plate.is_gone { continue }
         is_meant = if named.is_empty() { plate.ordered <= minute } else { named.has(plate.id) }
         if not is_meant { continue }
-        owed = @sums(plate, guest).balance
+        owed = @sums(plate, guest, quote).balance
         paid = min(left, owed)
         if paid == 0 { continue }
 
-        if plate.paid[guest] == 0 { @plates[p].paid_at_discount[guest] = @discount_for(guest) }
+        if plate.paid[guest] == 0 {
+          @plates[p].paid_at_discount[guest] = quote else @discount_for(guest)
+        }
+
         @plates[p].paid[guest] += paid
         left -= paid
-        charge = @charge(plate, guest)
+        charge = @charge(plate, guest, quote)
         lines.push(ReceiptLine {
           diner: "g{guest}",
           dish: plate.id,
@@ -191,6 +196,10 @@ fn Evening.pay(
         })
       }
     }
+  }
+
+  for guest in guests {
+    if @bill(guest).sums.balance > 0 { @is_open[@group_of(guest)] = true }
   }
 
   @receipts[id] = Receipt { diners: guests.map(guest => "g{guest}"), amount, lines, excess: left }
@@ -326,15 +335,14 @@ fn Evening.edit_tabs(edit self, step: Step, id: Str) -> Sent? {
       (cafe.divide(id, @plates[p].id, shares(parts), minute), @divide(p, parts, minute))
     }
     :cancel(pick) => (cafe.cancel(id, @plates[@picked(pick)].id), @cancel(@picked(pick)))
-    :pay(who, amount, picks, minute) => {
+    :pay(who, amount, picks, quote, minute) => {
       guests = guests_in(@present(who))
       named = Set.of(picks.map(pick => @plates[@picked(pick)].id)).keys()
       diners = guests.map(guest => "'g{guest}'").join(",")
       dishes = named.map(dish => "'{dish}'").join(",")
-      (
-        cafe.pay(id, amount + 1, diners, dishes, minute),
-        @pay(id, guests, amount + 1, named, minute),
-      )
+      var payment = cafe.pay(id, amount + 1, diners, dishes, minute)
+      if quote is some(percent) { payment = cafe.with_quote(payment, "{percent}") }
+      (payment, @pay(id, guests, amount + 1, named, quote, minute))
     }
     :close(tab, minute) => (cafe.close(id, "t{tab}", minute), @close(tab, minute))
     :cook(_) | :decide(_, _) | :lose_signal(_) | :resend_all | :crash => return none
@@ -370,7 +378,7 @@ fn Evening.decide(edit self, owner: TestClient, q: Int, guest: Guest?) {
       and guest is some(to)
       and @are_seated([to])
       and @bill(to).sums.balance > 0 {
-    _ = @pay("credit.{q + 1}", [to], question.held, [], last_minute)
+    _ = @pay("credit.{q + 1}", [to], question.held, [], none, last_minute)
     answer = "'credit','diners':['g{to}']"
   }
 
@@ -477,10 +485,10 @@ test "the server agrees with the model about a late guest who's served offline" 
     :order(3_333, shared, 0),
     :order(700, late, 0),
     :cancel(2),
-    :pay(late, 999, [1], 0),
+    :pay(late, 999, [1], none, 0),
     :move(4, 2, 1),
     :order(900, late, 0),
-    :pay(late, 4_000, [1, 2], 0),
+    :pay(late, 4_000, [1, 2], none, 0),
     :cook(2),
     :decide(0, 4),
     :resend_all,

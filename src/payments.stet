@@ -6,6 +6,7 @@ import server/verbs { Verbs }
 import ./accounts { Waiter }
 import ./changes { Diners, Outcome, Pay, Refusal }
 import ./dish { Dish }
+import ./money { Percent }
 import ./reviews
 import ./rules
 import ./state { database, Receipt, ReceiptLine, Signature, State }
@@ -49,6 +50,8 @@ pub fn pay(
       (old state).dishes.row(line.dish) is some(dish) and dish.ordered_at <= taken_at
     }
   }
+
+  claim has_priced_at(state, old state, payment.quote())
 
   if not payment.diners.all(diner => state.diners.has(diner)) { fail Refusal.unknown_diner }
   if payment.dishes is some(named) and not named.all(dish => state.dishes.has(dish)) {
@@ -112,6 +115,26 @@ spec fn has_only_payments(state: State, was: State) -> Bool {
 
 spec fn is_payment(dish: Dish, was: Dish) -> Bool {
   dish.follows(was) and dish.standing == was.standing and dish.is_cooked == was.is_cooked
+}
+
+// Whether each share that has had its first money is fixed at the quote, or if there's none, at the
+// discount on its diner's tab.
+spec fn has_priced_at(state: State, was: State, quote: Percent?) -> Bool {
+  every id: Text {
+    if was.dishes.row(id) is some(earlier) and state.dishes.row(id) is some(dish) {
+      is_priced_at(dish, earlier, was, quote)
+    }
+  }
+}
+
+spec fn is_priced_at(dish: Dish, earlier: Dish, was: State, quote: Percent?) -> Bool {
+  dish.shares.size == earlier.shares.size and every i, share in dish.shares {
+    share.diner == earlier.shares[i].diner
+      and share.slice == earlier.shares[i].slice
+      and if earlier.shares[i].paid is none and share.paid is some(paid) {
+        paid.discount == (quote else tabs.discount_for(was, share.diner))
+      }
+  }
 }
 
 // Whether each diner's share of each dish has gone up by just what these lines say.

@@ -156,3 +156,48 @@ test "a guest who paid in full at half price owes nothing, though a later move a
     expect owner.get("/receipts/p1").int_at("excess") == 0
   })
 }
+
+type Tab = Int where 1 <= it <= 3
+type Minute = Int where 0 <= it <= 4
+type Price = Int where 100 <= it <= 1_000_000
+type Edit = discount(Tab, Percent) | move_ann(Tab) | move_bo(Tab) | join(Tab, Tab)
+
+// At 100% there's nothing to pay, and a payment can't be 0.
+type PayableQuote = Int where 0 <= it < 100
+
+fn Edit.change(self, id: Str, minute: Minute) -> Text {
+  match self {
+    :discount(tab, percent) => discount(id, "t{tab}", percent, minute)
+    :move_ann(tab) => cafe.move(id, "ann", "t{tab}", minute)
+    :move_bo(tab) => cafe.move(id, "bo", "t{tab}", minute)
+    :join(tab, into) => cafe.join(id, "t{tab}", "t{into}", minute)
+  }
+}
+
+test "guests who pay what they were quoted owe nothing, whatever arrives before or after" (
+  quote: PayableQuote,
+  prices: [Price; 2],
+  edits: [(Edit, Minute); 8],
+  place: u8,
+) {
+  cafe.with_guests(owner => {
+    apply_all(owner, [cafe.open_tab("t3"), discount("d1", "t1", quote)])
+    apply_all(owner, [
+      order("fish", prices[0], "'ann':2,'bo':1"),
+      order("rice", prices[1], "'bo':1"),
+    ])
+    total = each_bill(owner, "t1", "total").sum()
+
+    var sent = List.filled_by(edits.size, i => edits[i].0.change("e{i}", edits[i].1))
+    sent.insert(
+      Int(place) % (edits.size + 1),
+      pay_quoting("p1", total, "'ann','bo'", quote, minute: 2),
+    )
+    _ = outcomes(owner, sent)
+
+    expect owner.get("/receipts/p1").int_at("excess") == 0
+    for tab in ["t1", "t2", "t3"] {
+      expect each_bill(owner, tab, "balance").all(owed => owed == 0)
+    }
+  })
+}
