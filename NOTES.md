@@ -1,7 +1,7 @@
 # Notes
 
 ## Open questions about the spec
-- **Which discount does a late payment get?** Here, the one on its diner's tab when it reaches the server. So if Ann pays in full at 50% off to a waiter who's offline, and is then moved to a tab with no discount, she's shown as owing the other half, and the owner isn't told. If her discount rises instead, the difference goes to the owner as a double payment. A payment could carry the discount that was quoted, as an order carries its price, but every device would have to send it. Going by its time instead would let a slow clock fix a wrong price for good.
+- **Should a quote of 100 keep a share free?** Here it can't. Such a share takes no money, so it still follows its tab, and a payment can't be 0. So a guest who was promised 100% off owes the whole price after a move to a plain tab. Keeping that promise would take a payment of 0 that fixes a price.
 - **May any waiter give any discount?** Here, yes. So a waiter can make cooked food free with 100% off and close its tab, and the owner isn't told. Discounts above some limit could go to the owner.
 
 ## Rules that must always hold
@@ -14,6 +14,7 @@
 7. Only the owner takes cooked food off a bill, or decides about money that was paid twice.
 8. A receipt's lines are just what was put on its diners' shares.
 9. A dish that's cooked, canceled or upheld stays so, and a ruling changes nothing else in its review.
+10. A guest who pays in full at a quoted discount owes nothing more on the shares that the payment priced, whichever discounts, moves and joins arrive before or after it.
 
 ## Other rules
 - Of two moves of a diner, two divisions of a dish or two discounts on a tab, the one made last wins, and a tie goes to the one that arrives last. A time in the future counts as the time of arrival.
@@ -30,7 +31,7 @@
 - A decision is final. A credit gets a receipt of its own, and whatever is left of it becomes a new review.
 - Joined tabs keep their own tables and ids, and can't be parted. To undo a join, move the diners to a new tab.
 - A joined tab gets the discount that was set last on any of its tabs.
-- A tab closes only when nothing is owed. A seating, move, join, discount, order or division opens it again if it arrives after the close, and supersedes the close if it was made after it.
+- A tab closes only when nothing is owed. A seating, move, join, discount, order or division opens it again if it arrives after the close, and supersedes the close if it was made after it. A payment opens it only if its quote leaves something owed, and supersedes no close.
 - A joined tab has at most 100 tables and 100 diners, and a diner at most 200 dishes. A name has up to 100 characters, a note 200, and a price or a payment is at most 10 million baht.
 - Any waiter may send any change, so a colleague can log in on a device and send its queue. Whoever sends a change is the one recorded.
 - A new `OWNER_NAME` adds an owner and removes none.

@@ -63,12 +63,19 @@ A device queues its changes, and sends them in order until it gets a reply. Each
 | `order` | `name`, `price`, `shares`, and perhaps a `note`. It's one plate, so two beers are two orders |
 | `divide` | `dish`, `shares` |
 | `cancel` | `dish` |
-| `pay` | `diners`, `amount`, `method` (`cash`, `card` or `transfer`), and perhaps `dishes`. Without those, it's for the dishes that had been ordered by its `at`. Send them if you can, or a double payment may be taken as paying for another dish |
+| `pay` | `diners`, `amount`, `method` (`cash`, `card` or `transfer`), and perhaps `dishes` and `discount_percent`. Without `dishes`, it's for the dishes that had been ordered by its `at`. Send them if you can, or a double payment may be taken as paying for another dish |
 | `close` | `tab` |
 
 The reply has an `outcome` for each: `applied`, `unchanged` (someone had done it already), `superseded` (a later edit stands), `sent_to_owner` or `refused`. A change that was merged before isn't merged again, and gets its first outcome with `is_repeat`. A refused one does nothing and may be sent again. Its `reason` is `unknown_tab`, `unknown_diner`, `unknown_dish`, `dish_canceled`, `already_paid`, `unpaid`, `tab_full` or `bill_full`.
 
 A 4xx saves none of the batch. It's 400 for a malformed change, 409 `id_reused` for an id that another change has, and 413 or 422 for too much work at once, in which case send fewer.
+
+### Quoted discounts
+
+A payment's `discount_percent` is the discount that its diners were quoted, a whole number from 0 to 100. Anything else is malformed, even `null`. Each share with no money on it yet is priced at the quote, whether its tab's discount is higher or lower, and keeps that price if the payment puts money on it. A share that already has money on it keeps its old price. One that gets none, as at a quote of 100, still follows its tab, whose discount doesn't change.
+
+- **Always send the quote, even if it's 0.** A payment without one, like the owner's credit, gets the discount on its diner's tab when it reaches the server. If a move, join or discount arrives first, a guest who paid in full may be shown as owing, or as having paid too much.
+- **Send one payment for each quoted discount.** A quote covers all of its payment's diners and dishes.
 
 ### Decisions
 

@@ -62,7 +62,13 @@ pub fn pay(
   dishes = payment.dishes?.map(dish => Text(dish))
     else dishes_of(state, diners).filter(dish => state.dish(dish).ordered_at <= taken_at)
 
-  (lines, excess) = spend(edit state, payment.amount, diners, dishes)
+  (lines, excess) = spend(edit state, payment.amount, diners, dishes, payment.quote())
+
+  // A low quote can leave a debt on a share that was free when its tab was closed.
+  for line in lines {
+    if line.still_owed > 0 { tabs.show_debt_of(edit state, line.diner) }
+  }
+
   Pay { amount, method, .. } = payment
   issue(edit state, id, Receipt { diners, amount, method, received, lines, excess })
   if excess == 0 { :applied } else { :sent_to_owner }
@@ -81,7 +87,7 @@ pub fn credit(edit state: State, review: Int, amount: Size, wanted: Diners, rece
   }
 
   dishes = dishes_of(state, diners)
-  (lines, excess) = spend(edit state, amount, diners, dishes)
+  (lines, excess) = spend(edit state, amount, diners, dishes, quote: none)
   if lines.is_empty() {
     fail error.conflict("They owe nothing.", code: "nothing_owed")
   }
@@ -163,6 +169,7 @@ fn spend(
   amount: Size,
   diners: [Text],
   dishes: [Text],
+  quote: Percent?,
 ) -> (List<ReceiptLine>, Size) {
   claim result.0.sum(line => line.paid) + result.1 == amount
   claim identical(state, State { ..old state, dishes: state.dishes })
@@ -173,7 +180,8 @@ fn spend(
   claim is_recorded(state, old state, result.0)
   claim every line in result.0 { diners.has(line.diner) and dishes.has(line.dish) }
 
-  discounts = Map.of(diners, id => (id, tabs.discount_on(state, tabs.main_tab_of(state, id))))
+  discounts =
+    Map.of(diners, id => (id, quote else tabs.discount_on(state, tabs.main_tab_of(state, id))))
   queue = dishes.map(id => {
     dish = state.dish(id)
     (dish.standing is :disputed, dish.number, id)

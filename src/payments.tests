@@ -1,5 +1,5 @@
 import tasks
-import server/scenarios { TestClient, wait }
+import server/scenarios { TestClient, kill, start, wait }
 import ./cafe {
   apply_all, cancel, discount, divide, each_bill, open_reviews, order, outcomes, pay_quoting,
 }
@@ -154,6 +154,118 @@ test "a guest who paid in full at half price owes nothing, though a later move a
       == `{"food":100000,"discount":50000,"service":5000,"total":55000,"paid":55000,"balance":0}`
     expect tab.int_at("discount_percent") == 0
     expect owner.get("/receipts/p1").int_at("excess") == 0
+  })
+}
+
+// Runs a scene in which Ann has a fish for 100,000. It's given the owner and a waiter.
+fn with_fish(scene: fn(TestClient, TestClient)) {
+  cafe.with_guests(owner => {
+    nok = cafe.hire(owner, "nok", "waiter")
+    apply_all(nok, [order("fish", 100_000, "'ann':1")])
+    scene(owner, nok)
+  })
+}
+
+test "a quote is honored before its discount has arrived" {
+  with_fish((owner, nok) => {
+    apply_all(nok, [pay_quoting("p1", 99_000, "'ann'", 10, minute: 50)])
+    expect each_bill(nok, "t1", "balance") == [0, 0]
+    apply_all(nok, [discount("d1", "t1", 10)])
+    expect each_bill(nok, "t1", "balance") == [0, 0]
+    apply_all(nok, [cafe.close("c1", "t1", minute: 55)])
+    expect open_reviews(owner).is_empty()
+  })
+}
+
+test "a later discount that arrives first makes no excess of a payment that quotes 0" {
+  with_fish((owner, nok) => {
+    apply_all(nok, [discount("d1", "t1", 20, minute: 10), pay_quoting("p1", 110_000, "'ann'", 0)])
+    expect each_bill(nok, "t1", "paid") == [110_000, 0]
+    expect open_reviews(owner).is_empty()
+  })
+}
+
+test "a payment with no quote gets the discount in force when it arrives" {
+  with_fish((owner, nok) => {
+    sent = [discount("d1", "t1", 20, minute: 10), cafe.pay("p1", 110_000, "'ann'")]
+    expect outcomes(nok, sent) == ["applied", "sent_to_owner"]
+    expect each_bill(nok, "t1", "paid") == [88_000, 0]
+    expect owner.get("/reviews").int_at("reviews.0.held") == 22_000
+  })
+}
+
+test "a quote prices only the shares that get their first money from its payment" {
+  with_fish((_, nok) => {
+    apply_all(nok, [order("rice", 20_000, "'ann':1"), pay_quoting("p1", 50_000, "'ann'", 10)])
+    (tab, receipt) = (nok.get("/tabs/t1"), nok.get("/receipts/p1").body)
+    expect tab.int_at("bills.0.lines.0.sums.total") == 99_000
+    expect tab.int_at("bills.0.lines.0.sums.balance") == 49_000
+    expect tab.int_at("bills.0.lines.1.sums.total") == 22_000
+
+    apply_all(nok, [pay_quoting("p2", 66_600, "'ann'", 20)])
+    second = nok.get("/receipts/p2")
+    expect second.int_at("lines.0.paid") == 49_000 and second.int_at("lines.1.paid") == 17_600
+    expect each_bill(nok, "t1", "total") == [116_600, 0]
+    expect each_bill(nok, "t1", "balance") == [0, 0]
+    expect nok.get("/receipts/p1").body == receipt
+  })
+}
+
+test "a share that's free at the quote gets no money, and still follows its tab" {
+  with_fish((owner, nok) => {
+    expect outcomes(nok, [pay_quoting("p1", 1, "'ann'", 100)]) == ["sent_to_owner"]
+    expect each_bill(nok, "t1", "balance") == [110_000, 0]
+    expect open_reviews(owner) == ["double_payment p1"]
+  })
+}
+
+test "a late quote opens a closed tab only if it leaves a debt, and supersedes no close" {
+  owed = each(0, 60_000)
+  with_fish((owner, nok) => {
+    apply_all(owner, [discount("d1", "t1", 100), cafe.close("c1", "t1", minute: 10)])
+    apply_all(nok, [pay_quoting("p1", 110_000 - owed, "'ann'", 0, minute: 30)])
+    expect each_bill(nok, "t1", "balance") == [owed, 0]
+    expect nok.get("/tabs/t1").json_at("is_open") == "{owed > 0}"
+    if owed > 0 {
+      apply_all(nok, [
+        cafe.pay("p2", owed, "'ann'", minute: 40),
+        cafe.close("c2", "t1", minute: 20),
+      ])
+    }
+  })
+}
+
+test "a quote that isn't a whole number from 0 to 100 fails its batch" {
+  with_fish((_, nok) => {
+    for quote in ["101", "-1", "12.5", `"10"`, "true", "null"] {
+      sent = [cafe.pay("p1", 1, "'ann'"), cafe.with_quote(cafe.pay("p2", 1, "'ann'"), quote)]
+      expect cafe.send(nok, sent).status() == 400
+    }
+
+    expect nok.get("/receipts/p1").status() == 404
+  })
+}
+
+test "a payment is a repeat only if its quote is the same" {
+  versions = [
+    cafe.pay("p1", 1, "'ann'"),
+    pay_quoting("p1", 1, "'ann'", 0),
+    pay_quoting("p1", 1, "'ann'", 10),
+  ]
+
+  first = versions[each(0..3)]
+  with_fish((_, nok) => {
+    apply_all(nok, [first])
+    kill()
+    start([])
+    for version in versions {
+      reply = cafe.send(nok, [version])
+      if version == first {
+        expect reply.json_at("results.0.is_repeat") == "true"
+      } else {
+        expect reply.status() == 409 and reply.text_at("error") == "id_reused"
+      }
+    }
   })
 }
 

@@ -192,3 +192,11 @@ pub fn reopen(edit state: State, main: Str, stamp: Stamp) {
   last_edit = if stamp.overrules(tab.last_edit) { some(stamp) } else { tab.last_edit }
   state.tabs.put(main, Tab { ..tab, is_open: true, last_edit })
 }
+
+// Opens the tab of a diner who owes something. Unlike `reopen`, this supersedes no close, so one
+// that arrives once the debt is paid still applies.
+pub fn show_debt_of(edit state: State, diner: Str) {
+  main = main_tab_of(state, diner)
+  tab = state.tab(main)
+  if not tab.is_open { state.tabs.put(main, Tab { ..tab, is_open: true }) }
+}
