@@ -92,3 +92,14 @@ test "a credit needs diners who owe something" {
     expect open_reviews(owner) == ["double_payment p2"]
   })
 }
+
+test "the owner is told when a waiter makes cooked food free, and closes its tab" {
+  gift = each(cafe.discount("gift", "t1", 100), cafe.join("gift", "t1", "t2"))
+  cafe.with_guests(owner => {
+    nok = hire(owner, "nok", "waiter")
+    apply_all(owner, [cafe.discount("d1", "t2", 100), order("lobster", 200_000, "'ann':1")])
+    cook(owner, "lobster")
+    expect outcomes(nok, [gift, cafe.close("c1", "t1")]) == ["sent_to_owner", "applied"]
+    expect open_reviews(owner) == ["large_discount gift"]
+  })
+}
