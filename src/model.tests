@@ -5,6 +5,7 @@ import server/scenarios { TestClient, kill, start }
 import ./cafe { apply_all }
 
 const last_minute = 3
+const waiters_limit = 20
 
 // Few tabs, guests and times, so that the steps often clash. Four guests are there at the start,
 // and two more may come.
@@ -33,6 +34,7 @@ type Step =
   | decide(u8, Guest?)
   | close(Tab, Minute)
   | lose_signal(Wait)
+  | swap_sender
   | resend_all
   | crash
 
@@ -59,8 +61,11 @@ data Bill { diner: Text, lines: List<Line>, receipts: List<Text>, sums: Sums }
 data View is Json { id: Text, is_open: Bool, bills: List<Bill>, sums: Sums }
 data ReceiptLine { diner: Text, dish: Text, charge: Charge, paid: Int, still_owed: Int }
 data Receipt is Json { diners: List<Text>, amount: Int, lines: List<ReceiptLine>, excess: Int }
-data Question { matter: Text, subject: Text, held: Int = 0 }
+data Question { matter: Text, subject: Text, held: Int = 0, percent: Int? = none }
 data Questions is Json { reviews: List<Question> }
+
+// Who got a large discount, and its tab if it was given to one.
+data Gift { guests: List<Int>, tab: Tab? }
 
 data Evening {
   groups: [Int; 3] = [0, 1, 2],
@@ -76,6 +81,8 @@ data Evening {
   merged: List<Sent> = [],
   receipts: Map<Text, Receipt> = Map(),
   questions: List<Question?> = [],  // One that has been answered is none.
+  gifts: Map<Text, Gift> = Map(),
+  is_owner_sending: Bool = false,
 }
 
 fn Evening.group_of(self, guest: Int) -> Int {
@@ -88,6 +95,21 @@ fn Evening.group_of(self, guest: Int) -> Int {
 fn Evening.discount_for(self, guest: Int) -> Int {
   given = @discounts.filter(discount => @groups[discount.0] == @group_of(guest))
   given.sorted_by(discount => discount.2).last()?.1 else 0
+}
+
+fn Evening.guests(self) -> List<Int> { List.filled_by(@first_tabs.size, guest => guest) }
+
+fn Evening.guests_at(self, tab: Int) -> List<Int> {
+  @guests().filter(guest => @group_of(guest) == @groups[tab])
+}
+
+fn Evening.each_discount(self) -> List<Int> { @guests().map(guest => @discount_for(guest)) }
+
+// Each guest whose discount is higher than it was, with that discount.
+fn Evening.better_off(self, before: [Int]) -> List<(Int, Int)> {
+  @guests()
+    .map(guest => (guest, @discount_for(guest)))
+    .filter(((guest, now)) => now > before[guest])
 }
 
 fn Evening.charge(self, plate: Plate, guest: Int, quote: Percent?) -> Charge {
@@ -145,9 +167,7 @@ fn Evening.bill(self, guest: Int) -> Bill {
 
 fn Evening.view(self, tab: Int) -> View {
   group = @groups[tab]
-  guests =
-    List.filled_by(@first_tabs.size, guest => guest).filter(guest => @group_of(guest) == group)
-  bills = guests.map(guest => @bill(guest))
+  bills = @guests_at(tab).map(guest => @bill(guest))
   View {
     id: "t{group}",
     is_open: @is_open[group],
@@ -168,7 +188,7 @@ fn Evening.pay(
   minute: Minute,
 ) -> Text {
   if not @are_seated(guests) { return "refused unknown_diner" }
-  var left = amount, lines = List<ReceiptLine>()
+  var left = amount, lines = List<ReceiptLine>(), favored = List<(Int, Int)>()
   for is_disputed in [false, true] {
     for p in 0..@plates.size {
       for guest in guests {
@@ -182,6 +202,7 @@ fn Evening.pay(
 
         if plate.paid[guest] == 0 {
           @plates[p].paid_at_discount[guest] = quote else @discount_for(guest)
+          if quote is some(off) and off > @discount_for(guest) { favored.push((guest, off)) }
         }
 
         @plates[p].paid[guest] += paid
@@ -203,7 +224,24 @@ fn Evening.pay(
   }
 
   @receipts[id] = Receipt { diners: guests.map(guest => "g{guest}"), amount, lines, excess: left }
-  if left == 0 { "applied" } else { @ask("double_payment", id, left) }
+  if left > 0 { _ = @ask("double_payment", id, left) }
+  outcome = @report_large(id, favored)
+  if left > 0 { "sent_to_owner" } else { outcome }
+}
+
+// `favored` has each guest who got a better discount from the change, with that discount.
+fn Evening.report_large(edit self, id: Str, favored: [(Int, Int)]) -> Text {
+  large = favored.filter(it => it.1 > waiters_limit)
+  highest = large.map(it => it.1).max() else return "applied"
+  guests = @guests().filter(guest => large.any(it => it.0 == guest))
+  @report(id, highest, Gift { guests, tab: none })
+}
+
+fn Evening.report(edit self, id: Str, percent: Int, gift: Gift) -> Text {
+  if @is_owner_sending { return "applied" }
+  @gifts[id] = gift
+  @questions.push(Question { matter: "large_discount", subject: id, percent })
+  "sent_to_owner"
 }
 
 fn Evening.ask(edit self, matter: Str, subject: Str, held: Int = 0) -> Text {
@@ -233,26 +271,35 @@ fn Evening.seat(edit self, tab: Tab, minute: Minute) -> Text {
   @reopen([@groups[tab]], minute)
 }
 
-fn Evening.move(edit self, guest: Guest, tab: Tab, minute: Minute) -> Text {
+fn Evening.move(edit self, id: Str, guest: Guest, tab: Tab, minute: Minute) -> Text {
   if not @are_seated([guest]) { return "refused unknown_diner" }
   is_stale = @moves.any(move => move.0 == guest and move.2 > minute)
+  before = @each_discount()
   @moves.push((guest, tab, minute))
-  if is_stale { "superseded" } else { @reopen([@groups[tab]], minute) }
+  if is_stale { return "superseded" }
+  _ = @reopen([@groups[tab]], minute)
+  @report_large(id, @better_off(before))
 }
 
-fn Evening.join(edit self, tab: Tab, into: Tab, minute: Minute) -> Text {
+fn Evening.join(edit self, id: Str, tab: Tab, into: Tab, minute: Minute) -> Text {
   (from, to) = (@groups[tab], @groups[into])
+  before = @each_discount()
   for edit group in @groups {
     if group == from { group = to }
   }
 
-  if from == to { "unchanged" } else { @reopen([to], minute) }
+  if from == to { return "unchanged" }
+  _ = @reopen([to], minute)
+  @report_large(id, @better_off(before))
 }
 
-fn Evening.discount(edit self, tab: Tab, percent: Percent, minute: Minute) -> Text {
+fn Evening.discount(edit self, id: Str, tab: Tab, percent: Percent, minute: Minute) -> Text {
   is_stale = @discounts.any(other => @groups[other.0] == @groups[tab] and other.2 > minute)
   @discounts.push((tab, percent, minute))
-  if is_stale { "superseded" } else { @reopen([@groups[tab]], minute) }
+  if is_stale { return "superseded" }
+  _ = @reopen([@groups[tab]], minute)
+  if percent <= waiters_limit { return "applied" }
+  @report(id, percent, Gift { guests: @guests_at(tab), tab })
 }
 
 fn Evening.order(edit self, id: Str, price: Price, parts: Parts, minute: Minute) -> Text {
@@ -262,7 +309,7 @@ fn Evening.order(edit self, id: Str, price: Price, parts: Parts, minute: Minute)
   @reopen(guests_in(parts).map(guest => @group_of(guest)), minute)
 }
 
-fn Evening.divide(edit self, p: Int, parts: Parts, minute: Minute) -> Text {
+fn Evening.divide(edit self, id: Str, p: Int, parts: Parts, minute: Minute) -> Text {
   plate = @plates[p]
   if plate.is_gone { return "refused dish_canceled" }
   if minute < plate.divided { return "superseded" }
@@ -270,7 +317,10 @@ fn Evening.divide(edit self, p: Int, parts: Parts, minute: Minute) -> Text {
   if not @are_seated(guests_in(parts)) { return "refused unknown_diner" }
   @plates[p].parts = parts
   @plates[p].divided = minute
-  @reopen(guests_in(parts).map(guest => @group_of(guest)), minute)
+  _ = @reopen(guests_in(parts).map(guest => @group_of(guest)), minute)
+  before = guests_in(plate.parts).map(guest => @discount_for(guest))
+  now = guests_in(parts).map(guest => (guest, @discount_for(guest)))
+  @report_large(id, now.filter(it => before.any(other => it.1 > other)))
 }
 
 fn Evening.cancel(edit self, p: Int) -> Text {
@@ -321,18 +371,18 @@ fn Evening.edit_tabs(edit self, step: Step, id: Str) -> Sent? {
       (cafe.seat("g{@first_tabs.size}", "t{tab}", minute), @seat(tab, minute))
     }
     :move(guest, tab, minute) =>
-      (cafe.move(id, "g{guest}", "t{tab}", minute), @move(guest, tab, minute))
+      (cafe.move(id, "g{guest}", "t{tab}", minute), @move(id, guest, tab, minute))
     :join(tab, into, minute) =>
-      (cafe.join(id, "t{tab}", "t{into}", minute), @join(tab, into, minute))
+      (cafe.join(id, "t{tab}", "t{into}", minute), @join(id, tab, into, minute))
     :discount(tab, percent, minute) =>
-      (cafe.discount(id, "t{tab}", percent, minute), @discount(tab, percent, minute))
+      (cafe.discount(id, "t{tab}", percent, minute), @discount(id, tab, percent, minute))
     :order(price, wanted, minute) => {
       parts = @present(wanted)
       (cafe.order(id, price, shares(parts), minute), @order(id, price, parts, minute))
     }
     :divide(pick, wanted, minute) => {
       (p, parts) = (@picked(pick), @present(wanted))
-      (cafe.divide(id, @plates[p].id, shares(parts), minute), @divide(p, parts, minute))
+      (cafe.divide(id, @plates[p].id, shares(parts), minute), @divide(id, p, parts, minute))
     }
     :cancel(pick) => (cafe.cancel(id, @plates[@picked(pick)].id), @cancel(@picked(pick)))
     :pay(who, amount, picks, quote, minute) => {
@@ -345,7 +395,7 @@ fn Evening.edit_tabs(edit self, step: Step, id: Str) -> Sent? {
       (payment, @pay(id, guests, amount + 1, named, quote, minute))
     }
     :close(tab, minute) => (cafe.close(id, "t{tab}", minute), @close(tab, minute))
-    :cook(_) | :decide(_, _) | :lose_signal(_) | :resend_all | :crash => return none
+    :cook(_) | :decide(_, _) | :lose_signal(_) | :swap_sender | :resend_all | :crash => return none
   }
 
   Sent { change, outcome }
@@ -397,15 +447,26 @@ fn Evening.compare(self, owner: TestClient) {
   }
 
   expect cafe.tickets(owner) == @tickets
-  expect json.decode<Questions>(owner.get("/reviews").body).reviews
-    == @questions.filter_map(it => it)
+  (reply, open) = (owner.get("/reviews"), @questions.filter_map(it => it))
+  expect json.decode<Questions>(reply.body).reviews == open
+  for i, question in open {
+    if question.matter != "large_discount" { continue }
+    gift = @gifts.get(question.subject) else panic("each was noted with its question")
+    var groups = gift.guests.map(guest => @group_of(guest))
+    if gift.tab is some(tab) { groups = [@groups[tab]] }
+    expect reply.json_at("reviews.{i}.diners") == json.encode(gift.guests.map(guest => "g{guest}"))
+    expect reply.json_at("reviews.{i}.tabs") == json.encode(Set.of(groups).map(group => "t{group}"))
+  }
 }
 
 data Result { outcome: Text, reason: Text? = none, is_repeat: Bool }
 data Results is Json { results: List<Result> }
 
-fn sync(owner: TestClient, batch: [Sent], is_repeat: Bool = false) {
-  results = json.decode<Results>(cafe.send(owner, batch.map(sent => sent.change)).body).results
+data Staff { owner: TestClient, waiter: TestClient }
+
+fn Evening.sync(self, staff: Staff, batch: [Sent], is_repeat: Bool = false) {
+  sender = if @is_owner_sending { staff.owner } else { staff.waiter }
+  results = json.decode<Results>(cafe.send(sender, batch.map(sent => sent.change)).body).results
   outcomes = results.map(result => if result.reason is some(why) {
     "{result.outcome} {why}"
   } else {
@@ -417,22 +478,23 @@ fn sync(owner: TestClient, batch: [Sent], is_repeat: Bool = false) {
 }
 
 // Sends what's queued as one batch. The kitchen isn't told of a plate that came and went in it.
-fn Evening.upload(edit self, owner: TestClient) {
+fn Evening.upload(edit self, staff: Staff) {
   if @queued.is_empty() { return }
   batch = replace(edit @queued, [])
-  sync(owner, batch)
+  @sync(staff, batch)
   @merged.append(batch.filter(sent => not sent.outcome.starts_with("refused")))
   for (news, p) in replace(edit @news, []) {
     if not @plates[p].is_gone { @plates[p].is_announced = true }
     if @plates[p].is_announced { @tickets.push("{news} {@plates[p].id}") }
   }
 
-  @compare(owner)
+  @compare(staff.owner)
 }
 
 fn run_evening(owner: TestClient, steps: [Step]) {
   apply_all(owner, List.filled_by(3, tab => cafe.open_tab("t{tab}")))
   apply_all(owner, List.filled_by(4, guest => cafe.seat("g{guest}", "t{guest % 3}")))
+  staff = Staff { owner, waiter: cafe.hire(owner, "nok", "waiter") }
   var evening = Evening {}, offline_for = 0
   for number, step in [Step.order(1_000, [1, 1, 0, 1, 0, 0], 0)] + steps {
     if step is :lose_signal(changes) {
@@ -440,25 +502,26 @@ fn run_evening(owner: TestClient, steps: [Step]) {
     } else if evening.edit_tabs(step, "c{number}") is some(sent) {
       evening.queued.push(sent)
       offline_for -= 1
-      if offline_for <= 0 { evening.upload(owner) }
+      if offline_for <= 0 { evening.upload(staff) }
     } else {
-      evening.upload(owner)  // The model has applied what's queued, so the server has to catch up.
-      evening.interrupt(owner, step)
+      evening.upload(staff)  // The model has applied what's queued, so the server has to catch up.
+      evening.interrupt(staff, step)
       evening.compare(owner)
     }
   }
 
-  evening.upload(owner)
+  evening.upload(staff)
 }
 
 // Takes a step that isn't a waiter's new change.
-fn Evening.interrupt(edit self, owner: TestClient, step: Step) {
+fn Evening.interrupt(edit self, staff: Staff, step: Step) {
   match step {
-    :cook(pick) => @cook(owner, @picked(pick))
+    :cook(pick) => @cook(staff.owner, @picked(pick))
     :decide(pick, guest) => if not @questions.is_empty() {
-      @decide(owner, Int(pick) % @questions.size, guest)
+      @decide(staff.owner, Int(pick) % @questions.size, guest)
     }
-    :resend_all => sync(owner, @merged.reversed(), is_repeat: true)
+    :swap_sender => @is_owner_sending = not @is_owner_sending
+    :resend_all => @sync(staff, @merged.reversed(), is_repeat: true)
     :crash => {
       kill()
       start([])
