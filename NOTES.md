@@ -2,7 +2,6 @@
 
 ## Open questions about the spec
 - **Should a quote of 100 keep a share free?** Here it can't. Such a share takes no money, so it still follows its tab, and a payment can't be 0. So a guest who was promised 100% off owes the whole price after a move to a plain tab. Keeping that promise would take a payment of 0 that fixes a price.
-- **May any waiter give any discount?** Here, yes. So a waiter can make cooked food free with 100% off and close its tab, and the owner isn't told. Discounts above some limit could go to the owner.
 
 ## Rules that must always hold
 1. Split bills add up exactly to the whole tab.
@@ -15,6 +14,7 @@
 8. A receipt's lines are just what was put on its diners' shares.
 9. A dish that's cooked, canceled or upheld stays so, and a ruling changes nothing else in its review.
 10. A guest who pays in full at a quoted discount owes nothing more on the shares that the payment priced, whichever discounts, moves and joins arrive before or after it.
+11. The owner hears exactly once of each change by which a waiter gives a large discount, however often it's sent. README.md lists those changes.
 
 ## Other rules
 - Of two moves of a diner, two divisions of a dish or two discounts on a tab, the one made last wins, and a tie goes to the one that arrives last. A time in the future counts as the time of arrival.
@@ -33,6 +33,6 @@
 - A joined tab gets the discount that was set last on any of its tabs.
 - A tab closes only when nothing is owed. A seating, move, join, discount, order or division opens it again if it arrives after the close, and supersedes the close if it was made after it. A payment opens it only if its quote leaves something owed, and supersedes no close.
 - A joined tab has at most 100 tables and 100 diners, and a diner at most 200 dishes. A name has up to 100 characters, a note 200, and a price or a payment is at most 10 million baht.
-- Any waiter may send any change, so a colleague can log in on a device and send its queue. Whoever sends a change is the one recorded.
+- Any waiter may send any change, so a colleague can log in on a device and send its queue. Whoever first sends a change is the one recorded, so a waiter's queue raises no `large_discount` if the owner sends it.
 - A new `OWNER_NAME` adds an owner and removes none.
 - Nothing is ever removed from the history.

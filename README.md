@@ -1,13 +1,13 @@
 # Beach Café Shared Tabs
 
-An HTTP service that merges waiters' offline changes to one café's tabs. It follows each dish through moves, joined tables, split bills and partial payments, tells the kitchen what's new or canceled, and sends double payments and cancellations of cooked food to the owner.
+An HTTP service that merges waiters' offline changes to one café's tabs. It follows each dish through moves, joined tables, split bills and partial payments, tells the kitchen what's new or canceled, and sends double payments, large discounts and cancellations of cooked food to the owner.
 
 ## Running it
 
     stet build
     OWNER_NAME=owner OWNER_PASSWORD='a long password' tmp/main
 
-`OWNER_NAME` and `OWNER_PASSWORD` make the owner's account on the first start. The other settings are `SERVICE_PERCENT` (10), `HOST` (127.0.0.1), `PORT` (8080), `DATA` (the folder data/), and `HOSTS`, the names that a deployed server answers to.
+`OWNER_NAME` and `OWNER_PASSWORD` make the owner's account on the first start. The other settings are `SERVICE_PERCENT` (10), `WAITER_DISCOUNT_PERCENT` (20), `HOST` (127.0.0.1), `PORT` (8080), `DATA` (the folder data/), and `HOSTS`, the names that a deployed server answers to.
 
 **A new `OWNER_NAME` adds an owner and removes none.** The earlier owner keeps every right, and can't be listed or dismissed.
 
@@ -77,12 +77,25 @@ A payment's `discount_percent` is the discount that its diners were quoted, a wh
 - **Always send the quote, even if it's 0.** A payment without one, like the owner's credit, gets the discount on its diner's tab when it reaches the server. If a move, join or discount arrives first, a guest who paid in full may be shown as owing, or as having paid too much.
 - **Send one payment for each quoted discount.** A quote covers all of its payment's diners and dishes.
 
+### Large discounts
+
+A discount is large if it's above `WAITER_DISCOUNT_PERCENT`, which is 0 to 100. A change that a waiter sends raises one `large_discount` review when it takes effect and is:
+- a `discount` that's large
+- a `move` or `join` that leaves some diner on a tab whose discount is large, and higher than their tab had just before
+- a `divide` that gives a share to a diner whose tab's discount is large, and higher than that of at least one diner who shared the dish just before
+- a `pay` that fixes some share's price at a quote that's large, and higher than the discount on that share's tab. If it also has an excess, its `double_payment` review comes first
+
+The change still takes effect, and its outcome is `sent_to_owner`. The review's `subject` is the change's id, and `held` is 0. It shows the highest `percent`, the `diners` who met the rule, and the `tabs` where they are now. For a `discount`, those are all who were then on the tab, and that tab as it's now joined.
+
+**Seatings and orders on a tab that's already discounted raise no review.** Nor is any change that the owner sends reported as a large discount.
+
 ### Decisions
 
 | `matter` | `decision` |
 |-|-|
 | `cooked_then_canceled` | `remove` it from the bill, or `charge` for it |
 | `canceled_then_cooked` | `acknowledge` the waste |
+| `large_discount` | `acknowledge` it, which changes no bill |
 | `double_payment`, `paid_then_canceled` | `refund` the money that's `held`, `keep` it as a tip, or `credit` it to some `diners` |
 
 ## What's proved, and what isn't
@@ -94,7 +107,7 @@ The proofs take the store's word for how its tables and indexes work, and cover 
 - A dish keeps the name, price, service rate and time that it was ordered with. Once it's cooked, canceled or upheld by the owner, it stays so.
 - Once a payment has reached the server, each share that it paid keeps its diner, its price and that money. Until then, a new discount or division still applies to those shares.
 - In total, the money that's taken equals what's put on bills and what goes to the owner.
-- Only the owner takes cooked food off a bill, settles a dispute or decides a review. A review is decided once, and nothing else in it ever changes. A waiter can still discount cooked food, even by 100%.
+- Only the owner takes cooked food off a bill, settles a dispute or decides a review. A review is decided once, and nothing else in it ever changes. A waiter can still discount cooked food, even by 100%, which is reported as above.
 
 **Proved of the code that does each job,** for every input:
 - **Bills.** A tab has one bill for each diner who's on it now, and a bill has one line for each dish that its diner shares and that isn't canceled. A line's amounts are that share's, and its total and balance follow from them. The bills add up exactly to the whole tab, which is also worked out straight from the dishes. That a route shows the tab that was asked for is only tested, as is the order of bills and lines.

@@ -122,7 +122,7 @@ fn lines_of(state: State, diner: Str) -> List<Line> {
   claim every line in result { is_line_of(state, diner, line) }
   claim has_each_dish_once(state, diner, result)
 
-  tab_discount = tabs.discount_on(state, tabs.main_tab_of(state, diner))
+  tab_discount = tabs.discount_of(state, diner)
   ids = state.dishes.all_with_key(it => it.diner, diner).keys()
   prove every id: Text {
     if state.dishes.row(id) is some(dish) and dish.is_billed_to(diner) { ids.has(id) }

@@ -134,3 +134,12 @@ pub fn with_guests(scene: fn(TestClient)) {
     scene(owner)
   })
 }
+
+// Runs a scene in which Ann has a fish for 100,000. It's given the owner and a waiter.
+pub fn with_fish(scene: fn(TestClient, TestClient)) {
+  with_guests(owner => {
+    nok = hire(owner, "nok", "waiter")
+    apply_all(nok, [order("fish", 100_000, "'ann':1")])
+    scene(owner, nok)
+  })
+}

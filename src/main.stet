@@ -35,7 +35,11 @@ pub fn main() {
   system.private_file_modes()  // so that this machine's other users can't read what it saves
   host = settings.host("HOST") else "127.0.0.1"
   port = settings.port("PORT") else 8080
-  service = sync.ServiceCharge { percent: settings.int("SERVICE_PERCENT", 0, 100) else 10 }
+  policy = sync.Policy {
+    service: settings.int("SERVICE_PERCENT", 0, 100) else 10,
+    waiter_discount: settings.int("WAITER_DISCOUNT_PERCENT", 0, 100) else 20,
+  }
+
   http_config = http.Config {
     max_body: 65_536,
     staff_role: owner_role,
@@ -44,7 +48,7 @@ pub fn main() {
 
   // Check the settings first, since opening the data may upgrade it, and that can't be undone.
   http_config.validate(host)
-  with saved_state.Store = database.open(), settings.Given = settings.give(service) {
+  with saved_state.Store = database.open(), settings.Given = settings.give(policy) {
     members.add_admin_from_env("OWNER_NAME", "OWNER_PASSWORD", database, owner_role)
     cores.each(config.core_count(port), _ => {
       http.serve(

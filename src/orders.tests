@@ -99,7 +99,10 @@ test "an order that races its diner's move and a join lands where they end up" {
     ]
     results = simulate(only: [], () => tasks.map_index(3, i => outcomes(waiters[i], [sent[i]])[0]))
 
-    expect results == ["applied", "applied", "applied"]
+    // The join gives Cy the large discount, and Ann too unless her move comes after it.
+    joined = owner.get("/reviews").json_at("reviews.0.diners")
+    moved = if joined == `["ann","cy"]` { "applied" } else { "sent_to_owner" }
+    expect results == ["applied", moved, "sent_to_owner"]
     expect each_bill(owner, "t1", "total") == [0]
     expect each_bill(owner, "t3", "total") == [5_500, 0]
   })

@@ -180,8 +180,7 @@ fn spend(
   claim is_recorded(state, old state, result.0)
   claim every line in result.0 { diners.has(line.diner) and dishes.has(line.dish) }
 
-  discounts =
-    Map.of(diners, id => (id, quote else tabs.discount_on(state, tabs.main_tab_of(state, id))))
+  discounts = Map.of(diners, id => (id, quote else tabs.discount_of(state, id)))
   queue = dishes.map(id => {
     dish = state.dish(id)
     (dish.standing is :disputed, dish.number, id)

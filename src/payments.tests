@@ -2,6 +2,7 @@ import tasks
 import server/scenarios { TestClient, kill, start, wait }
 import ./cafe {
   apply_all, cancel, discount, divide, each_bill, open_reviews, order, outcomes, pay_quoting,
+  with_fish,
 }
 
 with scenarios
@@ -154,15 +155,6 @@ test "a guest who paid in full at half price owes nothing, though a later move a
       == `{"food":100000,"discount":50000,"service":5000,"total":55000,"paid":55000,"balance":0}`
     expect tab.int_at("discount_percent") == 0
     expect owner.get("/receipts/p1").int_at("excess") == 0
-  })
-}
-
-// Runs a scene in which Ann has a fish for 100,000. It's given the owner and a waiter.
-fn with_fish(scene: fn(TestClient, TestClient)) {
-  cafe.with_guests(owner => {
-    nok = cafe.hire(owner, "nok", "waiter")
-    apply_all(nok, [order("fish", 100_000, "'ann':1")])
-    scene(owner, nok)
   })
 }
 

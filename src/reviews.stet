@@ -9,7 +9,8 @@ import ./orders
 import ./payments
 import ./rules
 import ./state {
-  database, owner_role, Decision, Matter, Review, ReviewStatus, Ruling, Signature, State,
+  database, owner_role, Decision, LargeDiscount, Matter, Review, ReviewStatus, Ruling, Signature,
+  State,
 }
 import ./tabs
 
@@ -20,8 +21,16 @@ pub fn add_routes(edit router: http.Router<Text>) {
   router.with(http.Options { cpu: 2s }, group => group.write("POST /reviews/:id", post_decision))
 }
 
-pub fn raise(edit state: State, matter: Matter, subject: Str, raised: Signature, held: Size = 0) {
-  state.reviews.insert(state.reviews.size() + 1, Review { matter, subject, held, raised })
+pub fn raise(
+  edit state: State,
+  matter: Matter,
+  subject: Str,
+  raised: Signature,
+  held: Size = 0,
+  large_discount: LargeDiscount? = none,
+) {
+  review = Review { matter, subject, held, raised, large_discount }
+  state.reviews.insert(state.reviews.size() + 1, review)
 }
 
 // Whether the owner has one more review than in `was`, which is open and says this.
@@ -40,10 +49,10 @@ pub spec fn has_raised(state: State, was: State, matter: Matter, subject: Str, h
 pub data Answer is Json { decision: Decision, diners: Diners? = none }
 
 table suits(matter: Matter, decision: Decision) -> Bool {
-  :cooked_then_canceled                  | :remove or :charge          => true
-  :canceled_then_cooked                  | :acknowledge                => true
-  :paid_then_canceled or :double_payment | :refund or :credit or :keep => true
-  _                                      | _                           => false
+  :cooked_then_canceled                    | :remove or :charge          => true
+  :canceled_then_cooked or :large_discount | :acknowledge                => true
+  :paid_then_canceled or :double_payment   | :refund or :credit or :keep => true
+  _                                        | _                           => false
 }
 
 // A decision is final. The same one may be sent again, as after a lost reply, and does nothing.
@@ -123,6 +132,7 @@ data ReviewView is Json {
   subject: Text,
   dish_name: Text?,
   held: Int,
+  percent: Int?,
   diners: List<Text>,
   tabs: List<Text>,
   raised: Signature,
@@ -140,19 +150,26 @@ fn list(_: Owner, request: Request, wanted: Wanted) -> Reviews {
 }
 
 fn view(state: State, id: Int, review: Review) -> ReviewView {
-  Review { matter, subject, held, raised, ruling } = review
-  dish = if matter is :double_payment { none } else { some(state.dish(subject)) }
+  Review { matter, subject, held, raised, ruling, large_discount } = review
+  dish = if matter is :double_payment | :large_discount { none } else { some(state.dish(subject)) }
   diners = dish?.shares.map(share => share.diner)
+    else large_discount?.diners
     else state.receipts.get(subject)?.diners
     else panic("receipts are never removed")
 
-  on_tabs = Set.of(diners.map(diner => tabs.main_tab_of(state, diner))).keys()
+  on_tabs: List<Text> = if large_discount?.tab is some(tab) {
+    [state.tab(tab).main]
+  } else {
+    Set.of(diners.map(diner => tabs.main_tab_of(state, diner))).keys()
+  }
+
   ReviewView {
     id,
     matter,
     subject,
     dish_name: dish?.name,
     held,
+    percent: large_discount?.percent,
     diners,
     tabs: on_tabs,
     raised,

@@ -98,17 +98,27 @@ pub ReceiptIndexes is store.Indexes<Text, Receipt> {
   }
 }
 
-pub type Matter = cooked_then_canceled | canceled_then_cooked | paid_then_canceled | double_payment
+pub type Matter =
+  | cooked_then_canceled
+  | canceled_then_cooked
+  | paid_then_canceled
+  | double_payment
+  | large_discount
 
-// Something for the owner to decide. `subject` is the id of a double payment's receipt, or else of
-// a dish. `held` is money that was taken, and is on no bill.
+// Something for the owner to decide. `subject` is the id of a double payment's receipt, of the
+// change that gave a large discount, or else of a dish. `held` is money that was taken, and is on
+// no bill.
 pub data Review {
   matter: Matter,
   subject: Text,
   held: Size,
   raised: Signature,
   ruling: Ruling? = none,
-}
+  large_discount: LargeDiscount? = none,
+} where (matter is :large_discount) == (large_discount is not none)
+
+// Who got a large discount. It has a `tab` if it was set on one.
+pub data LargeDiscount { percent: Percent, diners: List<Text>, tab: Text? = none }
 
 pub data Ruling { decision: Decision, diners: Diners?, signed: Signature }
 pub data ReviewIndexes { status: store.Index<Text> }

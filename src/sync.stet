@@ -8,11 +8,13 @@ import ./accounts { Waiter }
 import ./changes { Change, Outcome, Refusal, Stamp }
 import ./dish { Dish, Standing }
 import ./kitchen
+import ./large_discounts
 import ./money { Percent }
 import ./orders
 import ./payments
+import ./reviews
 import ./rules
-import ./state { database, Merged, Signature, State }
+import ./state { database, owner_role, Merged, Signature, State }
 import ./tabs
 
 pub fn add_routes(edit router: http.Router<Text>) {
@@ -28,15 +30,21 @@ data Batch is Json { changes: Changes }
 data Result { id: Text, outcome: Outcome, reason: Refusal? = none, is_repeat: Bool = false }
 data Results is Json { results: List<Result> }
 
-pub data ServiceCharge { percent: Percent }
+// The owner is told when a waiter gives a discount that's above `waiter_discount`.
+pub data Policy { service: Percent, waiter_discount: Percent }
 
 // The circumstances in which a batch arrives.
-data Delivery { sent: Signature, service: Percent }
+data Delivery { sent: Signature, is_from_owner: Bool, policy: Policy }
 
 fn sync(waiter: Waiter, request: Request, batch: Batch) -> Response {
-  service = settings.Given<ServiceCharge>.get().percent
+  policy = settings.Given<Policy>.get()
   database.write(request, waiter.caller, (state, tx) => {
-    delivery = Delivery { sent: accounts.signature(tx), service }
+    delivery = Delivery {
+      sent: accounts.signature(tx),
+      is_from_owner: tx.role >= owner_role,
+      policy,
+    }
+
     http.json_of(200, Results { results: merge(edit state, batch.changes, delivery) })
   })
 }
@@ -59,7 +67,7 @@ fn merge(edit state: State, batch: [Change], delivery: Delivery) -> List<Result>
     }
 
     stamp = Stamp(change.at, delivery.sent.at, state.merged.size())
-    outcome = apply(edit state, change, delivery, stamp) catch reason {
+    outcome = apply_and_report(edit state, change, delivery, stamp) catch reason {
       results.push(Result { id: change.id, outcome: :refused, reason })
       continue
     }
@@ -98,6 +106,19 @@ spec fn is_waiters_edit(dish: Dish, was: Dish) -> Bool {
       or (was.standing is :billed and dish.standing == once_canceled))
 }
 
+// A large discount still takes effect, since the guest has been promised it.
+fn apply_and_report(edit state: State, change: Change, delivery: Delivery, stamp: Stamp) -> Outcome
+    fails Refusal {
+  before = copy state  // This is cheap, since the copy shares the tables' rows.
+  outcome = apply(edit state, change, delivery, stamp)
+  if delivery.is_from_owner or outcome is :unchanged | :superseded { return outcome }
+
+  given = large_discounts.given_by(change, before, state, delivery.policy.waiter_discount)
+    else return outcome
+  reviews.raise(edit state, :large_discount, change.id, delivery.sent, large_discount: given)
+  :sent_to_owner
+}
+
 fn apply(edit state: State, change: Change, delivery: Delivery, stamp: Stamp) -> Outcome
     fails Refusal {
   // The rest of the batch is saved, so a change that's refused mustn't be half done.
@@ -114,7 +135,7 @@ fn apply(edit state: State, change: Change, delivery: Delivery, stamp: Stamp) ->
     :move(move) => tabs.move(edit state, move, stamp)
     :join(join) => tabs.join(edit state, join, stamp)
     :discount(discount) => tabs.set_discount(edit state, discount, stamp)
-    :order(order) => orders.order(edit state, change.id, order, delivery.service, stamp)
+    :order(order) => orders.order(edit state, change.id, order, delivery.policy.service, stamp)
     :divide(divide) => orders.divide(edit state, divide, stamp)
     :cancel(cancel) => orders.cancel(edit state, cancel.dish, delivery.sent)
     :pay(payment) => payments.pay(edit state, change.id, payment, stamp.at, delivery.sent)

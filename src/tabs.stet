@@ -76,6 +76,12 @@ fn seated_at(state: State, tab: Str) -> List<Text> {
 
 pub fn discount_on(state: State, main: Str) -> Percent { state.tab(main).discount?.percent else 0 }
 
+pub fn discount_of(state: State, diner: Str) -> Percent {
+  claim result == discount_for(state, diner)
+
+  discount_on(state, main_tab_of(state, diner))
+}
+
 fn head_count(state: State, main: Str) -> Int {
   joined(state, main).sum(tab => state.diners.count_by(it => it.tab, tab))
 }
