@@ -109,11 +109,11 @@ spec fn is_waiters_edit(dish: Dish, was: Dish) -> Bool {
 // A large discount still takes effect, since the guest has been promised it.
 fn apply_and_report(edit state: State, change: Change, delivery: Delivery, stamp: Stamp) -> Outcome
     fails Refusal {
-  before = copy state  // This is cheap, since the copy shares the tables' rows.
+  before = large_discounts.baselines(state, change.action.value)
   outcome = apply(edit state, change, delivery, stamp)
   if delivery.is_from_owner or outcome is :unchanged | :superseded { return outcome }
 
-  given = large_discounts.given_by(change, before, state, delivery.policy.waiter_discount)
+  given = large_discounts.given_by(state, change, before, delivery.policy.waiter_discount)
     else return outcome
   reviews.raise(edit state, :large_discount, change.id, delivery.sent, large_discount: given)
   :sent_to_owner

@@ -100,6 +100,31 @@ try:
     assert call("/tabs/apart")["sums"]["balance"] == 0
     assert [review["subject"] for review in call("/reviews")["reviews"]] == ["shared-again", "apart-again"]
 
+    # A waiter gives the largest tabs large discounts in every way, a full batch at a time.
+    call("/staff", {"name": "nok", "password": "another long one", "job": "waiter"})
+    owner, token = token, call("/login", {"name": "nok", "password": "another long one"})["token"]
+    plain, lucky = seat_party("plain"), seat_party("lucky")
+    sync([change(f"gift-{i}", "discount", tab="lucky", percent=50) for i in range(BATCH)], "sent_to_owner")
+    plates = [order(f"given-{i}", plain) for i in range(DISHES)]
+    sync(plates)
+    shares = dict.fromkeys(lucky, 1)
+    divisions = [change(f"cut-{i}", "divide", dish=it["id"], shares=shares) for i, it in enumerate(plates)]
+    sync(divisions, "sent_to_owner")
+    sync([order(f"quoted-{i}", [plain[i % DINERS]]) for i in range(DINERS * DISHES)])
+    for tab, diners, dishes in [("plain", plain, DINERS * DISHES), ("lucky", lucky, DISHES)]:
+        fields = dict(diners=diners, amount=dishes * PRICE * 11 // 100, method="card", discount_percent=90)
+        sync([change(f"{tab}-paid", "pay", **fields)], "sent_to_owner")
+        assert call(f"/tabs/{tab}")["sums"]["balance"] == 0
+
+    sync([change(f"annex-{i}", "open_tab", table="1") for i in range(21, 101)])
+    sync([change(f"off-{i}", "discount", tab=f"annex-{i}", percent=i) for i in range(21, 101)], "sent_to_owner")
+    joins = [change(f"join-{i}", "join", tab="plain", into=f"annex-{i}") for i in range(21, 100)]
+    moves = [change(f"move-{i}", "move", diner=diner, tab="annex-100") for i, diner in enumerate(plain)]
+    sync(joins + moves, "sent_to_owner")
+
+    token = owner
+    assert [review["diners"] for review in call("/reviews")["reviews"][2:]] == [lucky] * 98
+
     server.terminate()
     assert server.wait(30) == 0, "the server didn't stop cleanly"
 finally:
