@@ -52,6 +52,7 @@ pub fn pay(
   }
 
   claim has_priced_at(state, old state, payment.quote())
+  claim tabs.has_only_opened(state, old state)
 
   if not payment.diners.all(diner => state.diners.has(diner)) { fail Refusal.unknown_diner }
   if payment.dishes is some(named) and not named.all(dish => state.dishes.has(dish)) {
@@ -63,15 +64,20 @@ pub fn pay(
     else dishes_of(state, diners).filter(dish => state.dish(dish).ordered_at <= taken_at)
 
   (lines, excess) = spend(edit state, payment.amount, diners, dishes, payment.quote())
-
-  // A low quote can leave a debt on a share that was free when its tab was closed.
-  for line in lines {
-    if line.still_owed > 0 { tabs.show_debt_of(edit state, line.diner) }
-  }
-
+  show_debts(edit state, lines)
   Pay { amount, method, .. } = payment
   issue(edit state, id, Receipt { diners, amount, method, received, lines, excess })
   if excess == 0 { :applied } else { :sent_to_owner }
+}
+
+// A low quote can leave a debt on a share that was free when its tab was closed.
+fn show_debts(edit state: State, lines: [ReceiptLine]) {
+  claim identical(state, State { ..old state, tabs: state.tabs })
+  claim tabs.has_only_opened(state, old state)
+
+  for line in lines {
+    if line.still_owed > 0 { tabs.show_debt_of(edit state, line.diner) }
+  }
 }
 
 spec fn is_meant_for(payment: Pay, line: ReceiptLine) -> Bool {
@@ -162,6 +168,14 @@ spec fn shown_for(lines: [ReceiptLine], dish: Str, diner: Str) -> Int {
   lines.sum(line => if line.dish == dish and line.diner == diner { line.paid } else { 0 })
 }
 
+// The discount that each diner gets on the shares that have no money on them yet.
+fn discounts_for(state: State, diners: [Text], quote: Percent?) -> Map<Text, Percent> {
+  claim every diner: Text { result.has(diner) == diners.has(diner) }
+  claim every diner, percent in result { percent == (quote else tabs.discount_for(state, diner)) }
+
+  Map.of(diners, id => (id, quote else tabs.discount_of(state, id)))
+}
+
 // Spends `amount` on the diners' shares of these dishes, and returns the receipt's lines and what's
 // left. The oldest dishes go first, and last of all any that the owner may yet remove.
 fn spend(
@@ -174,13 +188,14 @@ fn spend(
   claim result.0.sum(line => line.paid) + result.1 == amount
   claim identical(state, State { ..old state, dishes: state.dishes })
   claim has_only_payments(state, old state)
+  claim has_priced_at(state, old state, quote)
   claim state.dishes.sum_change((old state).dishes, rules.money_on_bills) == amount - result.1
 
   // The lines say just what was put on each share, and only these diners' dishes get any.
   claim is_recorded(state, old state, result.0)
   claim every line in result.0 { diners.has(line.diner) and dishes.has(line.dish) }
 
-  discounts = Map.of(diners, id => (id, quote else tabs.discount_of(state, id)))
+  discounts = discounts_for(state, diners, quote)
   queue = dishes.map(id => {
     dish = state.dish(id)
     (dish.standing is :disputed, dish.number, id)
@@ -188,7 +203,9 @@ fn spend(
 
   var lines = List<ReceiptLine>(), left: Size = amount
   for (_, _, id) in queue.sorted() {
+    invariant lines.sum(line => line.paid) + left == amount
     invariant has_only_payments(state, old state)
+    invariant has_priced_at(state, old state, quote)
     invariant state.dishes.sum_change((old state).dishes, rules.money_on_bills) == amount - left
     invariant is_recorded(state, old state, lines)
     invariant every line in lines { diners.has(line.diner) and dishes.has(line.dish) }
@@ -199,7 +216,9 @@ fn spend(
 
     left_before = left
     for position in 0..dish.shares.size {
+      invariant lines.sum(line => line.paid) + left == amount
       invariant is_payment(dish, state.dish(id))
+      invariant is_priced_at(dish, (old state).dish(id), old state, quote)
       invariant dish.amount_paid() == state.dish(id).amount_paid() + left_before - left
       invariant every line in lines { diners.has(line.diner) and dishes.has(line.dish) }
       invariant left <= left_before and (left < left_before or identical(dish, state.dish(id)))

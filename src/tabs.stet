@@ -206,3 +206,12 @@ pub fn show_debt_of(edit state: State, diner: Str) {
   tab = state.tab(main)
   if not tab.is_open { state.tabs.put(main, Tab { ..tab, is_open: true }) }
 }
+
+// Whether every tab is as it was, except that some may have been opened.
+pub spec fn has_only_opened(state: State, was: State) -> Bool {
+  every id: Text {
+    now = state.tabs.row(id)
+    now == was.tabs.row(id)
+      or (was.tabs.row(id) is some(tab) and now == Tab { ..tab, is_open: true })
+  }
+}
