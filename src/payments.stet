@@ -5,8 +5,8 @@ import server/http { Request }
 import server/verbs { Verbs }
 import ./accounts { Waiter }
 import ./changes { Diners, Outcome, Pay, Refusal }
-import ./dish { Dish }
-import ./money { Percent }
+import ./dish { Dish, Share }
+import ./money { Percent, Rates }
 import ./reviews
 import ./rules
 import ./state { database, Receipt, ReceiptLine, Signature, State }
@@ -54,20 +54,47 @@ pub fn pay(
   claim has_priced_at(state, old state, payment.quote())
   claim tabs.has_only_opened(state, old state)
 
+  // Whoever pays all that they were quoted owes nothing more, whatever discount they get later.
+  claim if succeeds and payment.quote() is some(quote) {
+    payers = payment.diners.map(diner => Text(diner))
+    meant = dishes_meant(old state, payment, payers, taken_at)
+    payment.amount < due_for(old state, meant, payers, quote) or has_settled(state, old state)
+  }
+
   if not payment.diners.all(diner => state.diners.has(diner)) { fail Refusal.unknown_diner }
   if payment.dishes is some(named) and not named.all(dish => state.dishes.has(dish)) {
     fail Refusal.unknown_dish
   }
 
   diners = payment.diners.map(diner => Text(diner))
-  dishes = payment.dishes?.map(dish => Text(dish))
-    else dishes_of(state, diners).filter(dish => state.dish(dish).ordered_at <= taken_at)
-
+  dishes = dishes_meant(state, payment, diners, taken_at)
   (lines, excess) = spend(edit state, payment.amount, diners, dishes, payment.quote())
   show_debts(edit state, lines)
   Pay { amount, method, .. } = payment
   issue(edit state, id, Receipt { diners, amount, method, received, lines, excess })
   if excess == 0 { :applied } else { :sent_to_owner }
+}
+
+fn dishes_meant(state: State, payment: Pay, diners: [Text], taken_at: Moment) -> List<Text> {
+  claim every id: Text { result.count_of(id) <= 1 }
+  claim every id in result {
+    if payment.dishes is some(named) {
+      any dish in named { dish == id }
+    } else {
+      state.dishes.row(id) is some(dish) and dish.ordered_at <= taken_at
+    }
+  }
+
+  if payment.dishes is some(named) { return named.map(dish => Text(dish)) }
+  billed = dishes_of(state, diners)
+  var ordered = List<Text>()
+  for done, id in billed {
+    invariant every dish: Text { ordered.count_of(dish) <= billed[..done].count_of(dish) }
+
+    if state.dish(id).ordered_at <= taken_at { ordered.push(id) }
+  }
+
+  ordered
 }
 
 // A low quote can leave a debt on a share that was free when its tab was closed.
@@ -111,6 +138,8 @@ fn issue(edit state: State, id: Str, receipt: Receipt) {
 }
 
 fn dishes_of(state: State, diners: [Text]) -> List<Text> {
+  claim every id: Text { result.count_of(id) <= 1 }
+
   Set.of(diners.flat_map(diner => state.dishes.all_with_key(it => it.diner, diner).keys())).keys()
 }
 
@@ -146,6 +175,45 @@ spec fn is_priced_at(dish: Dish, earlier: Dish, was: State, quote: Percent?) -> 
       and if earlier.shares[i].paid is none and share.paid is some(paid) {
         paid.discount == (quote else tabs.discount_for(was, share.diner))
       }
+  }
+}
+
+// What these diners owe for these dishes at a quoted discount. No tab comes into it.
+spec fn due_for(state: State, dishes: [Text], diners: [Text], quote: Percent) -> Int {
+  dishes.sum(id => due_on(state.dishes.row(id), diners, quote))
+}
+
+spec fn due_on(row: Dish?, diners: [Text], quote: Percent) -> Int {
+  claim result >= 0
+
+  dish = row else return 0
+  if dish.standing is :canceled { return 0 }
+  dish.shares.sum(share => if diners.has(share.diner) {
+    balance(share, dish.service, quote)
+  } else {
+    0
+  })
+}
+
+spec fn balance(share: Share, service: Percent, discount: Percent) -> Int {
+  cost = share.slice.charge(Rates { discount: share.paid?.discount else discount, service })
+  cost.food - cost.discount + cost.service - (share.paid?.amount else 0)
+}
+
+// Whether each share that has had any money since `was` is paid in full, at the price that it
+// keeps.
+spec fn has_settled(state: State, was: State) -> Bool {
+  every id: Text {
+    if was.dishes.row(id) is some(earlier) and state.dishes.row(id) is some(dish) {
+      is_settled(dish, earlier)
+    }
+  }
+}
+
+spec fn is_settled(dish: Dish, earlier: Dish) -> Bool {
+  dish.shares.size == earlier.shares.size and every i, share in dish.shares {
+    share == earlier.shares[i]
+      or (share.paid is some(paid) and balance(share, dish.service, paid.discount) == 0)
   }
 }
 
@@ -189,6 +257,10 @@ fn spend(
   claim identical(state, State { ..old state, dishes: state.dishes })
   claim has_only_payments(state, old state)
   claim has_priced_at(state, old state, quote)
+  claim if quote is some(percent) and amount >= due_for(old state, dishes, diners, percent) {
+    has_settled(state, old state)
+  }
+
   claim state.dishes.sum_change((old state).dishes, rules.money_on_bills) == amount - result.1
 
   // The lines say just what was put on each share, and only these diners' dishes get any.
@@ -201,20 +273,37 @@ fn spend(
     (dish.standing is :disputed, dish.number, id)
   })
 
+  spec percent = quote else 0
+  spec is_in_full = quote is not none and amount >= due_for(state, dishes, diners, percent)
+  sorted = queue.sorted()
+  prove sorted.sum(it => due_on(state.dishes.row(it.2), diners, percent))
+    == due_for(state, dishes, diners, percent)
   var lines = List<ReceiptLine>(), left: Size = amount
-  for (_, _, id) in queue.sorted() {
+  for done, (_, _, id) in sorted {
     invariant lines.sum(line => line.paid) + left == amount
     invariant has_only_payments(state, old state)
     invariant has_priced_at(state, old state, quote)
     invariant state.dishes.sum_change((old state).dishes, rules.money_on_bills) == amount - left
     invariant is_recorded(state, old state, lines)
     invariant every line in lines { diners.has(line.diner) and dishes.has(line.dish) }
+    invariant if is_in_full { has_settled(state, old state) }
+    invariant if is_in_full {
+      left >= sorted[done..].sum(it => due_on((old state).dishes.row(it.2), diners, percent))
+    }
+
+    invariant if is_in_full {
+      every other: Text {
+        due_on(state.dishes.row(other), diners, percent)
+          <= due_on((old state).dishes.row(other), diners, percent)
+      }
+    }
 
     if left == 0 { break }
     var dish = state.dish(id)
     if dish.standing is :canceled { continue }
 
     left_before = left
+    prove if is_in_full { left >= due_on(state.dishes.row(id), diners, percent) }
     for position in 0..dish.shares.size {
       invariant lines.sum(line => line.paid) + left == amount
       invariant is_payment(dish, state.dish(id))
@@ -222,6 +311,12 @@ fn spend(
       invariant dish.amount_paid() == state.dish(id).amount_paid() + left_before - left
       invariant every line in lines { diners.has(line.diner) and dishes.has(line.dish) }
       invariant left <= left_before and (left < left_before or identical(dish, state.dish(id)))
+      invariant if is_in_full { is_settled(dish, (old state).dish(id)) }
+      invariant if is_in_full {
+        due_on(dish, diners, percent)
+          == due_on(state.dishes.row(id), diners, percent) - left_before + left
+      }
+
       invariant every other: Text {
         every diner: Text {
           paid_by(if other == id { some(dish) } else { state.dishes.row(other) }, diner)
@@ -230,6 +325,10 @@ fn spend(
       }
 
       discount = discounts.get(dish.shares[position].diner) else continue
+      prove if is_in_full {
+        balance(dish.shares[position], dish.service, percent) <= due_on(dish, diners, percent)
+      }
+
       paid = dish.pay(position, left, discount)
       if paid == 0 { continue }
 
