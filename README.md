@@ -117,6 +117,7 @@ The proofs take the store's word for how its tables and indexes work, and cover 
 - **Cancellations.** The first takes an uncooked dish off the bill, and sends the owner any money that was paid for it. A cooked one stays, and the owner is asked. A second changes no dish and asks nothing. Telling the kitchen isn't part of that proof.
 - **Payments.** One is taken if the diners and dishes that it names exist, and goes only to those. If it names no dishes, it never goes to one that was ordered after it was taken. Its receipt's lines are just what it put on each share, and with its excess they add up to its amount. That it pays the oldest dishes first, and has an excess only when all that it could go to are paid, is only tested.
 - **Quotes.** Each share that gets its first money from a payment is fixed at that payment's quote, or without one, at its tab's discount. If the amount covers all that its diners owe for its dishes at the quote, every share that it puts money on is paid in full, and so stays paid whatever arrives later. A payment changes nothing on a tab, except to open it. When it does that is only tested.
+- **Large discounts.** If any change from a waiter raises a seated diner's discount above the limit, an open review of that change names them. For each kind of change, the review names just the diners who meet its rule, and if there are any, the outcome is `sent_to_owner`. A change from the owner names nobody. Which prices a payment fixed is read from its receipt, and that reading is only tested. So are a review's `percent` and `tabs`, a discount on an empty tab, that no other review is raised with no diners, and that the right limit and sender are used.
 - **Decisions.** One that suits an open review is taken, though a credit may be refused. `remove` cancels the dish and `charge` upholds it. A later decision changes nothing. Whom a credit reaches is only tested.
 - A `close` is applied only if nothing is owed on its tab, and changes no other tab. A change that's refused edits nothing.
 

@@ -2,7 +2,7 @@
 import ./changes { Action, Change, SetDiscount }
 import ./money { Percent }
 import ./state { LargeDiscount, Receipt, ReceiptLine, State }
-import ./tabs { discount_of }
+import ./tabs { discount_for, discount_of, is_on, tab_of }
 
 // A diner gains by a change if it leaves their tab's discount higher than this.
 pub data Baseline { diner: Text, percent: Percent }
@@ -10,6 +10,12 @@ pub data Baseline { diner: Text, percent: Percent }
 // Who could gain by a move, a join or a division. This is asked before the change is applied, so
 // what it names may not exist.
 pub fn baselines(state: State, action: Action) -> List<Baseline> {
+  claim every diner: Text {
+    every now: Int {
+      gains(result, diner, now) == would_gain(state, action, diner, now)
+    }
+  }
+
   match action {
     :move(move) => {
       if not state.diners.has(move.diner) { return [] }
@@ -28,6 +34,12 @@ pub fn baselines(state: State, action: Action) -> List<Baseline> {
 }
 
 fn baselines_on(state: State, tab: Str) -> List<Baseline> {
+  claim every diner: Text {
+    every now: Int {
+      gains(result, diner, now) == (is_on(state, diner, tab) and now > discount_for(state, diner))
+    }
+  }
+
   main = state.tabs.get(tab)?.main else return []
   percent = tabs.discount_on(state, main)
   tabs.diners_on(state, main).map(diner => Baseline { diner, percent })
@@ -50,24 +62,137 @@ pub fn given_by(
 
 // This counts even on an empty tab, since seating someone there later raises nothing.
 fn by_discount(state: State, discount: SetDiscount, limit: Percent) -> LargeDiscount? {
+  claim result?.percent == if discount.percent > limit { some(discount.percent) } else { none }
+  claim every diner: Text {
+    names(result, diner) == (discount.percent > limit and is_on(state, diner, discount.tab))
+  }
+
   SetDiscount { tab, percent } = discount
   if percent <= limit { return none }
   LargeDiscount { percent, diners: tabs.diners_on(state, state.tab(tab).main), tab }
 }
 
 fn by_better_tab(state: State, before: [Baseline], limit: Percent) -> LargeDiscount? {
-  gains = before.filter(it => discount_of(state, it.diner) > max(limit, it.percent))
-  percent = try gains.map(it => discount_of(state, it.diner)).max()
-  LargeDiscount { percent, diners: gains.map(it => it.diner) }
+  claim every diner: Text {
+    now = discount_for(state, diner)
+    names(result, diner) == (now > limit and gains(before, diner, now))
+  }
+
+  var given = LargeDiscount { percent: 0, diners: [] }
+  for done, baseline in before {
+    invariant every diner: Text {
+      now = discount_for(state, diner)
+      given.diners.has(diner) == (now > limit and gains(before[..done], diner, now))
+    }
+
+    percent = discount_of(state, baseline.diner)
+    if percent <= max(limit, baseline.percent) { continue }
+    given.diners.push(baseline.diner)
+    given.percent = max(given.percent, percent)
+  }
+
+  if given.diners.is_empty() { none } else { given }
 }
 
 fn by_quote(state: State, id: Str, quote: Percent, limit: Percent) -> LargeDiscount? {
+  claim every diner: Text {
+    names(result, diner)
+      == (quote > max(limit, discount_for(state, diner)) and has_priced_for(state, id, diner))
+  }
+
   if quote <= limit { return none }
   receipt = state.receipts.get(id) else panic("each payment has a receipt")
-  priced = Set.of(receipt.lines.filter(is_first_money).map(line => line.diner))
-  diners = receipt.diners.filter(diner => priced.has(diner) and quote > discount_of(state, diner))
+  priced = priced_by(receipt)
+  var diners = List<Text>()
+  for done, diner in receipt.diners {
+    invariant every other: Text {
+      diners.has(other)
+        == (receipt.diners[..done].has(other)
+          and priced.has(other)
+          and quote > discount_for(state, other))
+    }
+
+    if priced.has(diner) and quote > discount_of(state, diner) { diners.push(diner) }
+  }
+
   if diners.is_empty() { none } else { LargeDiscount { percent: quote, diners } }
 }
 
-// Whether the line's share had no money on it before, so that this payment fixed its price.
-fn is_first_money(line: ReceiptLine) -> Bool { line.paid + line.still_owed == line.charge.total() }
+// The diners who have a share that got its first money, and so its price, from this payment.
+fn priced_by(receipt: Receipt) -> Set<Text> {
+  claim every diner: Text { result.has(diner) == has_first_money(receipt.lines, diner) }
+
+  var diners = Set<Text>()
+  for done, line in receipt.lines {
+    invariant every diner: Text {
+      diners.has(diner) == has_first_money(receipt.lines[..done], diner)
+    }
+
+    if line.paid + line.still_owed == line.charge.total() { diners.add(line.diner) }
+  }
+
+  diners
+}
+
+// Whether a change that took `was` to `state` gave this diner a discount above `limit`.
+pub spec fn favors(state: State, was: State, change: Change, limit: Percent, diner: Text) -> Bool {
+  now = discount_for(state, diner)
+  match change.action.value {
+    :discount(discount) => discount.percent > limit and is_on(state, diner, discount.tab)
+    :move(_) | :join(_) => has_risen(state, was, limit, diner)
+    :divide(_) => now > limit and would_gain(was, change.action.value, diner, now)
+    :pay(payment) => payment.quote() is some(quote)
+      and quote > max(limit, now)
+      and has_priced_for(state, change.id, diner)
+    :open_tab(_) | :seat(_) | :order(_) | :cancel(_) | :close(_) => false
+  }
+}
+
+pub spec fn has_risen(state: State, was: State, limit: Percent, diner: Text) -> Bool {
+  tab_of(was, diner) is not none
+    and discount_for(state, diner) > max(limit, discount_for(was, diner))
+}
+
+// These are the only ways for a diner's discount to rise.
+pub spec fn explains_rise(state: State, was: State, action: Action, diner: Text) -> Bool {
+  now = discount_for(state, diner)
+  match action {
+    :discount(discount) => is_on(state, diner, discount.tab) and now == discount.percent
+    :move(_) | :join(_) => would_gain(was, action, diner, now)
+    else => false
+  }
+}
+
+spec fn has_priced_for(state: State, payment: Str, diner: Text) -> Bool {
+  state.receipts.row(payment) is some(receipt)
+    and receipt.diners.has(diner)
+    and has_first_money(receipt.lines, diner)
+}
+
+spec fn has_first_money(lines: [ReceiptLine], diner: Text) -> Bool {
+  any line in lines {
+    total = line.charge.food - line.charge.discount + line.charge.service
+    line.diner == diner and line.paid + line.still_owed == total
+  }
+}
+
+spec fn names(given: LargeDiscount?, diner: Text) -> Bool {
+  given is some(it) and it.diners.has(diner)
+}
+
+spec fn gains(before: [Baseline], diner: Text, now: Int) -> Bool {
+  any it in before { it.diner == diner and now > it.percent }
+}
+
+// Whether this move, join or division is a gain for a diner whom it leaves with the discount `now`.
+spec fn would_gain(state: State, action: Action, diner: Text, now: Int) -> Bool {
+  is_higher = now > discount_for(state, diner)
+  match action {
+    :move(move) => is_higher and diner == move.diner and state.diners.row(diner) is not none
+    :join(join) => is_higher and (is_on(state, diner, join.tab) or is_on(state, diner, join.into))
+    :divide(divide) => (any id, _ in divide.shares { id == diner })
+      and state.dishes.row(divide.dish) is some(dish)
+      and any share in dish.shares { now > discount_for(state, share.diner) }
+    else => false
+  }
+}

@@ -45,6 +45,18 @@ pub spec fn has_raised(state: State, was: State, matter: Matter, subject: Str, h
     and review.ruling is none
 }
 
+// Whether the latest review is new since `was`, and says that this change gave this diner a large
+// discount.
+pub spec fn reports(state: State, was: State, change: Str, diner: Text) -> Bool {
+  state.reviews.size() > was.reviews.size()
+    and state.reviews.row(state.reviews.size()) is some(review)
+    and review.subject == change
+    and review.held == 0
+    and review.ruling is none
+    and review.large_discount is some(given)
+    and given.diners.has(diner)
+}
+
 // `diners` says who gets a credit.
 pub data Answer is Json { decision: Decision, diners: Diners? = none }
 

@@ -109,6 +109,28 @@ spec fn is_waiters_edit(dish: Dish, was: Dish) -> Bool {
 // A large discount still takes effect, since the guest has been promised it.
 fn apply_and_report(edit state: State, change: Change, delivery: Delivery, stamp: Stamp) -> Outcome
     fails Refusal {
+  spec limit = delivery.policy.waiter_discount
+  claim if fails { identical(state, old state) }
+
+  // Whatever kind of change a waiter sends, no guest's discount rises above the limit unseen.
+  claim if succeeds and not delivery.is_from_owner {
+    every diner: Text {
+      if large_discounts.has_risen(state, old state, limit, diner) {
+        reviews.reports(state, old state, change.id, diner)
+      }
+    }
+  }
+
+  // The owner hears of just the diners who meet the rule for this kind of change.
+  claim if succeeds {
+    is_judged = not delivery.is_from_owner and result is not (:unchanged | :superseded)
+    every diner: Text {
+      is_favored = is_judged and large_discounts.favors(state, old state, change, limit, diner)
+      reviews.reports(state, old state, change.id, diner) == is_favored
+        and if is_favored { result is :sent_to_owner }
+    }
+  }
+
   before = large_discounts.baselines(state, change.action.value)
   outcome = apply(edit state, change, delivery, stamp)
   if delivery.is_from_owner or outcome is :unchanged | :superseded { return outcome }
@@ -125,6 +147,17 @@ fn apply(edit state: State, change: Change, delivery: Delivery, stamp: Stamp) ->
   claim if fails { identical(state, old state) }
   claim has_only_waiters_edits(state, old state)
   claim rules.keeps_money(state, old state)
+  claim state.reviews.size() >= (old state).reviews.size()
+  claim every diner: Text { not reviews.reports(state, old state, change.id, diner) }
+  claim if succeeds {
+    every diner: Text {
+      if large_discounts.has_risen(state, old state, 0, diner) {
+        result is :applied
+          and large_discounts.explains_rise(state, old state, change.action.value, diner)
+      }
+    }
+  }
+
   claim if succeeds and change.action.value is :order(order) {
     orders.is_placed(state, change.id, order)
   }

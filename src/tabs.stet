@@ -21,6 +21,11 @@ pub spec fn tab_of(state: State, diner: Str) -> Text? {
   state.tabs.row(seated.tab)?.main
 }
 
+// Whether a diner is billed together with this tab, which may have been joined to another.
+pub spec fn is_on(state: State, diner: Str, tab: Str) -> Bool {
+  state.tabs.row(tab) is some(named) and tab_of(state, diner) == named.main
+}
+
 // Whether everyone else is on the tab that they were on, and no dish has changed.
 spec fn moves_only(state: State, was: State, diner: Str) -> Bool {
   identical(state.dishes, was.dishes)
@@ -30,6 +35,10 @@ spec fn moves_only(state: State, was: State, diner: Str) -> Bool {
 // The discount on the tab that a diner is billed on now.
 pub spec fn discount_for(state: State, diner: Str) -> Percent {
   main = tab_of(state, diner) else return 0
+  percent_on(state, main)
+}
+
+spec fn percent_on(state: State, main: Str) -> Percent {
   state.tabs.row(main)?.discount?.percent else 0
 }
 
@@ -133,6 +142,11 @@ pub fn join(edit state: State, wanted: Join, stamp: Stamp) -> Outcome {
       is_joining = was == (old state).tabs.row(wanted.tab)?.main
       tab_of(state, diner) == if is_joining { (old state).tabs.row(wanted.into)?.main } else { was }
     }
+  }
+
+  claim every id: Text {
+    id == (old state).tabs.row(wanted.into)?.main
+      or percent_on(state, id) <= percent_on(old state, id)
   }
 
   claim identical(state, State { ..old state, tabs: state.tabs })
