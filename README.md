@@ -126,6 +126,7 @@ The proofs take the store's word for how its tables and indexes work, and cover 
 - Each excess, and the money for each canceled dish, is held by a review about that receipt or dish. A credit spends just what its review held.
 - A disputed dish has one open review, and ends as the owner ruled.
 - The kitchen hears of an order or a cancellation once, and a ticket is true when it's written.
+- No change has two `large_discount` reviews.
 - A joined tab points straight to its main tab.
 
 **Only tested,** beside what's named above: that each change in a batch is given to the right job with its own time, that one which is sent again is merged once, which of two discounts wins, that a late change opens a closed tab, that a later edit supersedes a close, who may use each route, and that a batch survives crashes and retries. The tests include a plain model of an evening, which has late guests and offline batches and compares every outcome, line and receipt. There are also races between staff, simulated faults, and the largest tabs on the built server.

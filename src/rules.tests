@@ -257,3 +257,18 @@ test "a ruling leaves the rest of its review alone" {
 
   expect broken_by(it => it.reviews.put(1, altered), owner_role).contains("rest of its review")
 }
+
+test "a change has one large discount at most, and may have a double payment too" {
+  given = state.LargeDiscount { percent: 50, diners: ["ann"] }
+  report = Review {
+    ..review(is_decided: false),
+    matter: :large_discount,
+    held: 0,
+    large_discount: given,
+  }
+
+  var reviews = evening().reviews
+  expect not reviews.has_conflict(4, report)
+  reviews.put(4, report)
+  expect reviews.has_conflict(5, report)
+}

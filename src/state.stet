@@ -121,7 +121,7 @@ pub data Review {
 pub data LargeDiscount { percent: Percent, diners: List<Text>, tab: Text? = none }
 
 pub data Ruling { decision: Decision, diners: Diners?, signed: Signature }
-pub data ReviewIndexes { status: store.Index<Text> }
+pub data ReviewIndexes { status: store.Index<Text>, reported: store.Index<Text> }
 
 pub type Decision = remove | charge | acknowledge | refund | credit | keep
 
@@ -131,6 +131,9 @@ pub ReviewIndexes is store.Indexes<Int, Review> {
   fn add_keys(edit self, _id: Int, review: Review) {
     status: ReviewStatus = if review.ruling is none { :open } else { :decided }
     @status.add(status.name)
+
+    // The key is unique, so the owner can't be told of the same large discount twice.
+    if review.matter is :large_discount { @reported.add_unique(review.subject) }
   }
 }
 
