@@ -123,11 +123,7 @@ fn priced_by(receipt: Receipt) -> Set<Text> {
   claim every diner: Text { result.has(diner) == has_first_money(receipt.lines, diner) }
 
   var diners = Set<Text>()
-  for done, line in receipt.lines {
-    invariant every diner: Text {
-      diners.has(diner) == has_first_money(receipt.lines[..done], diner)
-    }
-
+  for line in receipt.lines {
     if line.paid + line.still_owed == line.charge.total() { diners.add(line.diner) }
   }
 

@@ -75,6 +75,7 @@ pub fn pay(
   if excess == 0 { :applied } else { :sent_to_owner }
 }
 
+// The dishes that a payment names, or else those that its diners had ordered by its time.
 fn dishes_meant(state: State, payment: Pay, diners: [Text], taken_at: Moment) -> List<Text> {
   claim every id: Text { result.count_of(id) <= 1 }
   claim every id in result {
@@ -273,11 +274,13 @@ fn spend(
     (dish.standing is :disputed, dish.number, id)
   })
 
+  // A payment in full always has enough left for the dishes that are still to come.
   spec percent = quote else 0
   spec is_in_full = quote is not none and amount >= due_for(state, dishes, diners, percent)
   sorted = queue.sorted()
   prove sorted.sum(it => due_on(state.dishes.row(it.2), diners, percent))
     == due_for(state, dishes, diners, percent)
+
   var lines = List<ReceiptLine>(), left: Size = amount
   for done, (_, _, id) in sorted {
     invariant lines.sum(line => line.paid) + left == amount

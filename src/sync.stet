@@ -147,6 +147,8 @@ fn apply(edit state: State, change: Change, delivery: Delivery, stamp: Stamp) ->
   claim if fails { identical(state, old state) }
   claim has_only_waiters_edits(state, old state)
   claim rules.keeps_money(state, old state)
+
+  // No job reports a large discount itself, or raises a discount in a way that isn't looked for.
   claim state.reviews.size() >= (old state).reviews.size()
   claim every diner: Text { not reviews.reports(state, old state, change.id, diner) }
   claim if succeeds {

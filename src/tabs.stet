@@ -144,6 +144,7 @@ pub fn join(edit state: State, wanted: Join, stamp: Stamp) -> Outcome {
     }
   }
 
+  // Only the tab that's joined into can get a higher discount.
   claim every id: Text {
     id == (old state).tabs.row(wanted.into)?.main
       or percent_on(state, id) <= percent_on(old state, id)
