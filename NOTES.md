@@ -1,7 +1,7 @@
 # Notes
 
 ## Open questions about the spec
-- **Should a quote of 100 keep a share free?** Here it can't. Such a share takes no money, so it still follows its tab, and a payment can't be 0. So a guest who was promised 100% off owes the whole price after a move to a plain tab. Keeping that promise would take a payment of 0 that fixes a price.
+- **Should a quote of 100 keep a share free?** Here it can't. Such a share takes no money, so it still follows its tab, and a payment can't be 0. So a guest who was promised 100% off owes the whole price after a move to a plain tab. The same goes for a share of under a baht that rounds to nothing at its quote. Keeping that promise would take a payment of 0 that fixes a price.
 
 ## Rules that must always hold
 1. Split bills add up exactly to the whole tab.

@@ -278,6 +278,24 @@ fn Edit.change(self, id: Str, minute: Minute) -> Text {
   }
 }
 
+// One of the sums of each of Ann's lines and then Bo's, wherever they are now.
+fn each_share(waiter: TestClient, sum: Str) -> List<Int> {
+  ["ann", "bo"].flat_map(diner => {
+    tab = waiter.get("/diners/{diner}/tab")
+    bill = if tab.text_at("bills.0.diner") == diner { "bills.0" } else { "bills.1" }
+    List.filled_by(tab.int_at("{bill}.lines.size"), i => tab.int_at("{bill}.lines.{i}.sums.{sum}"))
+  })
+}
+
+test "a share that rounds to nothing at the quote gets no money, and still follows its tab" {
+  cafe.with_guests(owner => {
+    apply_all(owner, [order("fish", 100, "'ann':2,'bo':1"), order("rice", 100, "'bo':1")])
+    apply_all(owner, [pay_quoting("p1", 2, "'ann','bo'", 99)])
+    expect each_share(owner, "paid") == [1, 0, 1]
+    expect each_share(owner, "balance") == [0, 37, 0]
+  })
+}
+
 test "guests who pay what they were quoted owe nothing, whatever arrives before or after" (
   quote: PayableQuote,
   prices: [Price; 2],
@@ -290,7 +308,8 @@ test "guests who pay what they were quoted owe nothing, whatever arrives before 
       order("fish", prices[0], "'ann':2,'bo':1"),
       order("rice", prices[1], "'bo':1"),
     ])
-    total = each_bill(owner, "t1", "total").sum()
+    quoted = each_share(owner, "total")
+    total = quoted.sum()
 
     var sent = List.filled_by(edits.size, i => edits[i].0.change("e{i}", edits[i].1))
     sent.insert(
@@ -300,8 +319,11 @@ test "guests who pay what they were quoted owe nothing, whatever arrives before 
     _ = outcomes(owner, sent)
 
     expect owner.get("/receipts/p1").int_at("excess") == 0
-    for tab in ["t1", "t2", "t3"] {
-      expect each_bill(owner, tab, "balance").all(owed => owed == 0)
+    expect each_share(owner, "paid") == quoted
+    for i, owed in each_share(owner, "balance") {
+      if quoted[i] > 0 { expect owed == 0 }  // A share that got no money still follows its tab.
     }
+
+    for tab in ["t1", "t2", "t3"] { _ = each_bill(owner, tab, "balance") }  // The bills add up.
   })
 }
