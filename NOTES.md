@@ -1,7 +1,7 @@
 # Notes
 
 ## Open questions about the spec
-- **Should a quote of 100 keep a share free?** Here it can't. Such a share takes no money, so it still follows its tab, and a payment can't be 0. So a guest who was promised 100% off owes the whole price after a move to a plain tab. The same goes for a share of under a baht that rounds to nothing at its quote. Keeping that promise would take a payment of 0 that fixes a price.
+- **Should a written-off share wait its turn if its cancellation is with the owner?** Here it doesn't. The ticket says that money reaches written-off shares oldest first, so among those a disputed dish isn't put last, as it is among the others. If it's then removed, that money goes to the owner.
 
 ## Rules that must always hold
 1. Split bills add up exactly to the whole tab.
@@ -15,6 +15,9 @@
 9. A dish that's cooked, canceled or upheld stays so, and a ruling changes nothing else in its review.
 10. A guest who pays in full at a quoted discount owes nothing more on the shares that the payment priced, whichever discounts, moves and joins arrive before or after it.
 11. The owner hears exactly once of each change by which a waiter gives a large discount, however often it's sent. README.md lists those changes.
+12. Only the owner can write off a debt, and a share that's written off stays so. Rules 1 and 3 hold for write-offs too.
+13. Each payment is in exactly one period, and a cash-up's report never changes.
+14. Every report balances. Its `owed` less `held` equals the last cash-up's (or 0), plus `total`, `refunded` and `tips`, less `written_off` and `taken`.
 
 ## Other rules
 - Of two moves of a diner, two divisions of a dish or two discounts on a tab, the one made last wins, and a tie goes to the one that arrives last. A time in the future counts as the time of arrival.
@@ -22,17 +25,25 @@
 - The discount comes off before the service charge. Each is rounded once for each plate, with a half rounded up.
 - A dish keeps the service rate that was in force when it reached the server.
 - A share follows its diner, and gets the discount of the tab they're on until money is paid on it. The first satang fixes its price, even against a discount that was given earlier and arrives late.
-- A payment goes to its dishes in the order that they reached the server, and last to any whose cancellation is with the owner. It's never refused for being too much, but all of it is if it names a dish whose order was refused.
-- A double payment is any money beyond what its diners still owe for the dishes that it names. `dishes` is optional, and without it those are the ones ordered by the time it was taken. Two payments that both fit the bill are both taken as real, even if the second only fits because of a late order or a division.
-- A dish can't be divided again once any of it is paid for, even by a division that was made earlier and arrives late.
+- A share that gets no money still follows its tab, as at a quote of 100, or if it rounds to nothing at its quote. So a guest who was promised 100% off owes the whole price after a move to a plain tab.
+- A payment or a credit goes to its dishes in the order that they reached the server, then to any whose cancellation is with the owner, and last to written-off shares, oldest first. A payment is never refused for being too much, but all of it is if it names a dish whose order was refused.
+- A double payment is any money beyond what's unpaid of its diners' shares of the dishes that it names, written off or not. `dishes` is optional, and without it those are the ones ordered by the time it was taken. Two payments that both fit the bill are both taken as real, even if the second only fits because of a late order or a division.
+- A dish can't be divided again once any of it is paid for or written off, even by a division that was made earlier and arrives late. The reason is `written_off` only if nothing else refuses or supersedes it.
+- A write-off covers the shares on which something is owed when it arrives, even a disputed one. A share that's free then, or is ordered later, is owed as usual.
+- A written-off share follows its diner and is priced like any other, so what's written off may come to differ from the write-off's `amount`, which never changes.
 - A cooked dish stays on the bill until the owner decides. The kitchen gets no ticket if it's then removed.
 - The kitchen never hears of a dish that's ordered and canceled in one batch. A ticket shows the tables where its diners sit now.
 - When a dish that was paid for is removed, its receipt stands and its money goes to the owner.
 - A decision is final. A credit gets a receipt of its own, and whatever is left of it becomes a new review.
 - Joined tabs keep their own tables and ids, and can't be parted. To undo a join, move the diners to a new tab.
 - A joined tab gets the discount that was set last on any of its tabs.
-- A tab closes only when nothing is owed. A seating, move, join, discount, order or division opens it again if it arrives after the close, and supersedes the close if it was made after it. A payment opens it only if its quote leaves something owed, and supersedes no close.
+- A tab closes only when nothing is owed. A seating, move, join, discount, order or division opens it again if it arrives after the close, and supersedes the close if it was made after it. A payment opens it only if its quote leaves something owed, and supersedes no close. A write-off neither opens nor closes a tab, and money on a written-off share opens none.
 - A joined tab has at most 100 tables and 100 diners, and a diner at most 200 dishes. A name has up to 100 characters, a note 200, and a price or a payment is at most 10 million baht.
 - Any waiter may send any change, so a colleague can log in on a device and send its queue. Whoever first sends a change is the one recorded, so a waiter's queue raises no `large_discount` if the owner sends it.
+- A period is all that reached the server since the last cash-up, whenever it was made. A payment counts for whoever first sent it, under their name at the time.
+- A payment is `late` if its `at` is before the last cash-up's. One that's made at that very moment isn't.
+- Takings are sorted by the bytes of `by` and of `method`, so `card` comes before `cash`.
+- Payments that were stored before there were cash-ups kept only their batch's time of arrival. Those of one batch are listed by when they were made, and then by id.
+- Changes, write-offs and cash-ups each have their own ids. A write-off that's refused isn't remembered, and one with the same diners in another order is a repeat.
 - A new `OWNER_NAME` adds an owner and removes none.
 - Nothing is ever removed from the history.
