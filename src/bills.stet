@@ -24,6 +24,7 @@ pub data Sums is Json {
   service: Int,
   total: Int,
   paid: Int,
+  written_off: Int,
   balance: Int,
 }
 
@@ -154,12 +155,16 @@ fn line_for(id: Str, dish: Dish, diner: Str, tab_discount: Percent) -> Line {
   claim result.dish == id and shows_share(result, dish, diner, tab_discount)
 
   share = dish.shares[dish.position_of(diner) else panic("the index lists a dish's diners")]
+  Dish { name, standing, is_cooked, .. } = dish
+  Line { dish: id, name, standing, is_cooked, sums: sums_of(dish, share, tab_discount) }
+}
+
+fn sums_of(dish: Dish, share: Share, tab_discount: Percent) -> Sums {
   charge = dish.charge(share, tab_discount)
   Charge { food, discount, service } = charge
   (total, paid) = (charge.total(), share.amount_paid())
-  sums = Sums { food, discount, service, total, paid, balance: total - paid }
-  Dish { name, standing, is_cooked, .. } = dish
-  Line { dish: id, name, standing, is_cooked, sums }
+  written_off = if share.is_written_off { total - paid } else { 0 }
+  Sums { food, discount, service, total, paid, written_off, balance: total - paid - written_off }
 }
 
 // Whether a bill is the sum of its diner's shares, with a line for each and for nothing else.
@@ -199,7 +204,8 @@ spec fn are_sums_of(sums: Sums, share: Share, service: Percent, tab_discount: Pe
     and sums.service == charge.service
     and sums.total == sums.food - sums.discount + sums.service
     and sums.paid == (share.paid?.amount else 0)
-    and sums.balance == sums.total - sums.paid
+    and sums.written_off == (if share.is_written_off { sums.total - sums.paid } else { 0 })
+    and sums.balance == (if share.is_written_off { 0 } else { sums.total - sums.paid })
 }
 
 spec fn is_sum_of(whole: Sums, parts: [Sums]) -> Bool {
@@ -208,6 +214,7 @@ spec fn is_sum_of(whole: Sums, parts: [Sums]) -> Bool {
     and whole.service == parts.sum(part => part.service)
     and whole.total == parts.sum(part => part.total)
     and whole.paid == parts.sum(part => part.paid)
+    and whole.written_off == parts.sum(part => part.written_off)
     and whole.balance == parts.sum(part => part.balance)
 }
 
@@ -218,6 +225,7 @@ fn add_up(parts: [Sums]) -> Sums {
     service: parts.sum(part => part.service),
     total: parts.sum(part => part.total),
     paid: parts.sum(part => part.paid),
+    written_off: parts.sum(part => part.written_off),
     balance: parts.sum(part => part.balance),
   }
 }

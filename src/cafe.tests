@@ -125,6 +125,11 @@ pub fn decide(owner: TestClient, review: Int, decision: Str) -> Reply {
   owner.post("/reviews/{review}", quoted("\{'decision':'{decision}'}"))
 }
 
+// `diners` is written as in "'ann','bo'".
+pub fn write_off(owner: TestClient, id: Str, diners: Str, reason: Str = "walked out") -> Reply {
+  owner.post("/write_offs", quoted("\{'id':'{id}','diners':[{diners}],'reason':'{reason}'}"))
+}
+
 // Runs a scene in which Ann and Bo sit at t1, and Cy at t2. It's given the owner.
 pub fn with_guests(scene: fn(TestClient)) {
   with_server(() => {

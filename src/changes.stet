@@ -75,6 +75,7 @@ pub type Refusal =
   | unknown_dish
   | dish_canceled
   | already_paid
+  | written_off
   | unpaid
   | tab_full
   | bill_full

@@ -6,7 +6,9 @@ import ./money { Charge, Percent, Rates, Satang, Slice }
 
 // The first payment on a share fixes its discount, so nothing reprices what a receipt shows.
 pub data Paid { amount: Int, discount: Percent } where amount > 0
-pub data Share { diner: Text, slice: Slice, paid: Paid? = none }
+
+// A share that's written off is priced and paid like any other, but what's unpaid isn't owed.
+pub data Share { diner: Text, slice: Slice, paid: Paid? = none, is_written_off: Bool = false }
 
 pub fn Share.amount_paid(self) -> Int { @paid?.amount else 0 }
 
@@ -106,6 +108,7 @@ pub spec fn is_shared_as(shares: [Share], price: Int, wanted: Shares) -> Bool {
   shares.size == asked.size and every i, share in shares {
     share.diner == asked[i].key
       and share.paid is none
+      and not share.is_written_off
       and -whole < (share.slice.end - share.slice.start) * whole - price * asked[i].value < whole
   }
 }
@@ -119,7 +122,7 @@ fn share_out(price: Satang, wanted: Shares) -> List<Share> {
 }
 
 pub fn Dish.divide(edit self, wanted: Shares, stamp: Stamp) {
-  require not @has_payment()
+  require not @has_payment(), not @has_write_off()
   claim is_shared_as(@shares, @price, wanted) and @divided == stamp
   claim identical(self, Dish { ..old self, shares: @shares, divided: @divided })
 
@@ -180,11 +183,13 @@ pub fn Dish.charge(self, share: Share, tab_discount: Percent) -> Charge {
   share.slice.charge(Rates { discount: share.discount(tab_discount), service: @service })
 }
 
-pub fn Dish.owed(self, share: Share, tab_discount: Percent) -> Int {
+pub fn Dish.unpaid(self, share: Share, tab_discount: Percent) -> Int {
   @charge(share, tab_discount).total() - share.amount_paid()
 }
 
 pub fn Dish.has_payment(self) -> Bool { @shares.any(share => share.paid is not none) }
+
+pub fn Dish.has_write_off(self) -> Bool { @shares.any(share => share.is_written_off) }
 
 pub fn Dish.amount_paid(self) -> Int {
   claim never panics
@@ -200,10 +205,10 @@ pub fn Dish.amount_paid(self) -> Int {
   total
 }
 
-// Puts as much of `offered` on one share as it still owes, and returns how much that was.
+// Puts as much of `offered` on one share as is unpaid, and returns how much that was.
 pub fn Dish.pay(edit self, position: Size, offered: Size, tab_discount: Percent) -> Size {
   require position < @shares.size, @standing is not :canceled
-  claim result == min(offered, (old self).owed((old @shares)[position], tab_discount))
+  claim result == min(offered, (old self).unpaid((old @shares)[position], tab_discount))
   claim @amount_paid() == (old self).amount_paid() + result
   claim @shares.size == (old @shares).size and identical(self, Dish { ..old self, shares: @shares })
   claim every i, share in @shares { i == position or share == (old @shares)[i] }
@@ -216,13 +221,23 @@ pub fn Dish.pay(edit self, position: Size, offered: Size, tab_discount: Percent)
   }
 
   share = @shares[position]
-  taken = min(offered, @owed(share, tab_discount))
+  taken = min(offered, @unpaid(share, tab_discount))
   if taken > 0 {
     paid = Paid { amount: share.amount_paid() + taken, discount: share.discount(tab_discount) }
     @shares[position].paid = paid
   }
 
   taken
+}
+
+// Writes off one share if anything is owed on it, and returns how much that was.
+pub fn Dish.write_off(edit self, position: Size, tab_discount: Percent) -> Int {
+  require position < @shares.size, @standing is not :canceled
+
+  if @shares[position].is_written_off { return 0 }
+  owed = @unpaid(@shares[position], tab_discount)
+  if owed > 0 { @shares[position].is_written_off = true }
+  owed
 }
 
 // If a plate's shares get the same discount, they add up to what it would cost one diner alone.

@@ -9,7 +9,7 @@ test "a share takes no more than it owes" {
   expect fish.pay(0, 4_000, tab_discount: 0) == 4_000
   expect fish.pay(0, 9_000, tab_discount: 0) == 7_000
   expect fish.pay(0, 9_000, tab_discount: 0) == 0
-  expect fish.shares.map(share => fish.owed(share, 0)) == [0, 11_000]
+  expect fish.shares.map(share => fish.unpaid(share, 0)) == [0, 11_000]
 }
 
 test "a payment fixes the discount of its own share alone" {

@@ -16,6 +16,7 @@ import ./payments
 import ./reviews
 import ./state { database, owner_role }
 import ./sync
+import ./write_offs
 
 fn add_routes(edit router: http.Router<Text>) {
   accounts.add_routes(edit router)
@@ -24,6 +25,7 @@ fn add_routes(edit router: http.Router<Text>) {
   kitchen.add_routes(edit router)
   payments.add_routes(edit router)
   reviews.add_routes(edit router)
+  write_offs.add_routes(edit router)
   router.health("/healthz", () => true)
 }
 

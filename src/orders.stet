@@ -78,6 +78,8 @@ pub fn divide(edit state: State, wanted: Divide, stamp: Stamp) -> Outcome {
   if dish.has_payment() { fail Refusal.already_paid }
 
   check_diners(state, wanted.shares, dish)
+  if dish.has_write_off() { fail Refusal.written_off }
+
   dish.divide(wanted.shares, stamp)
   state.dishes.put(wanted.dish, dish)
   reopen_tabs(edit state, wanted.shares, stamp)

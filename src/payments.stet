@@ -138,7 +138,7 @@ fn issue(edit state: State, id: Str, receipt: Receipt) {
   }
 }
 
-fn dishes_of(state: State, diners: [Text]) -> List<Text> {
+pub fn dishes_of(state: State, diners: [Text]) -> List<Text> {
   claim every id: Text { result.count_of(id) <= 1 }
 
   Set.of(diners.flat_map(diner => state.dishes.all_with_key(it => it.diner, diner).keys())).keys()
@@ -343,7 +343,7 @@ fn spend(
         name: dish.name,
         charge: dish.charge(share, discount),
         paid,
-        still_owed: dish.owed(share, discount),
+        still_owed: dish.unpaid(share, discount),
       })
     }
 

@@ -151,8 +151,10 @@ test "a guest who paid in full at half price owes nothing, though a later move a
     apply_all(owner, sent)
 
     tab = owner.get("/tabs/t2")
-    expect tab.json_at("bills.0.lines.0.sums")
-      == `{"food":100000,"discount":50000,"service":5000,"total":55000,"paid":55000,"balance":0}`
+    expect tab.json_at("bills.0.lines.0.sums") == cafe.quoted(
+      "\{'food':100000,'discount':50000,'service':5000,'total':55000,'paid':55000,"
+        + "'written_off':0,'balance':0}"
+    )
     expect tab.int_at("discount_percent") == 0
     expect owner.get("/receipts/p1").int_at("excess") == 0
   })

@@ -4,7 +4,7 @@ import json { Json }
 import server/saved_state { Tx }
 import server/store
 import ./audit
-import ./changes { Change, Diners, Method, Name, Outcome, Stamp }
+import ./changes { Change, Diners, Id, Method, Name, Outcome, Stamp }
 import ./dish { Dish }
 import ./money { Charge, Percent }
 import ./rules
@@ -137,6 +137,16 @@ pub ReviewIndexes is store.Indexes<Int, Review> {
   }
 }
 
+pub type Reason = Text where 1 <= it.char_count() <= 200
+
+// `amount` is what the diners owed at the time. Their shares say what's written off now.
+pub data WriteOff is Json { id: Id, diners: Diners, reason: Reason, amount: Int }
+pub data WriteOffIndexes { id: store.Index<Text> }
+
+pub WriteOffIndexes is store.Indexes<Int, WriteOff> {
+  fn add_keys(edit self, _number: Int, write_off: WriteOff) { @id.add_unique(write_off.id) }
+}
+
 // A change that has been merged. It's kept for good, since a device may send it again at any time.
 pub data Merged { change: Change, sent: Signature, outcome: Outcome }
 
@@ -148,6 +158,7 @@ pub type State {
   pub receipts: store.Table<Text, Receipt, store.InMemory, ReceiptIndexes> = store.Table(),
   pub tickets: store.Table<Int, Ticket, store.InMemory, TicketIndexes> = store.Table(),
   pub reviews: store.Table<Int, Review, store.InMemory, ReviewIndexes> = store.Table(),
+  pub write_offs: store.Table<Int, WriteOff, store.InMemory, WriteOffIndexes> = store.Table(),
 }
 
 pub State is store.Tables
@@ -173,7 +184,8 @@ pub State is saved_state.Stored {
   // This runs after every change, whichever route made it. If a rule is broken, nothing is saved.
   fn rules(before: State, after: State, edit tx: Tx) {
     // A new table won't compile until it's listed here.
-    State { merged, tabs: _, diners: _, dishes: _, receipts, tickets, reviews: _ } = after
+    State { merged, tabs: _, diners: _, dishes: _, receipts, tickets, reviews: _, write_offs: _ } =
+      after
 
     merged_stay = merged.all_old_rows(before.merged, _ => false)
     kept_merged = tx.keeps_rule("a merged change is never forgotten", merged_stay)

@@ -2,7 +2,7 @@
 // its split bills add up to that. None of this runs.
 part of bills
 
-pub type Column = food | discount | service | total | paid | balance
+pub type Column = food | discount | service | total | paid | written_off | balance
 
 spec fn Sums.amount(self, column: Column) -> Int {
   match column {
@@ -11,6 +11,7 @@ spec fn Sums.amount(self, column: Column) -> Int {
     :service => @service
     :total => @total
     :paid => @paid
+    :written_off => @written_off
     :balance => @balance
   }
 }
@@ -45,7 +46,8 @@ spec fn share_amount(state: State, dish: Dish, share: Share, column: Column) -> 
     :service => service
     :total => food - discount + service
     :paid => paid
-    :balance => food - discount + service - paid
+    :written_off => only_if(share.is_written_off, food - discount + service - paid)
+    :balance => only_if(not share.is_written_off, food - discount + service - paid)
   }
 }
 
