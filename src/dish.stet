@@ -191,6 +191,10 @@ pub fn Dish.has_payment(self) -> Bool { @shares.any(share => share.paid is not n
 
 pub fn Dish.has_write_off(self) -> Bool { @shares.any(share => share.is_written_off) }
 
+pub fn Dish.is_written_off_for(self, diner: Str) -> Bool {
+  @shares.any(share => share.diner == diner and share.is_written_off)
+}
+
 pub fn Dish.amount_paid(self) -> Int {
   claim never panics
   claim result == @shares.sum(share => share.amount_paid()) and result >= 0

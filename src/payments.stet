@@ -98,13 +98,16 @@ fn dishes_meant(state: State, payment: Pay, diners: [Text], taken_at: Moment) ->
   ordered
 }
 
-// A low quote can leave a debt on a share that was free when its tab was closed.
+// A low quote can leave a debt on a share that was free when its tab was closed. What's unpaid of a
+// written-off share is no debt.
 fn show_debts(edit state: State, lines: [ReceiptLine]) {
   claim identical(state, State { ..old state, tabs: state.tabs })
   claim tabs.has_only_opened(state, old state)
 
   for line in lines {
-    if line.still_owed > 0 { tabs.show_debt_of(edit state, line.diner) }
+    if line.still_owed > 0 and not state.dish(line.dish).is_written_off_for(line.diner) {
+      tabs.show_debt_of(edit state, line.diner)
+    }
   }
 }
 
@@ -246,7 +249,7 @@ fn discounts_for(state: State, diners: [Text], quote: Percent?) -> Map<Text, Per
 }
 
 // Spends `amount` on the diners' shares of these dishes, and returns the receipt's lines and what's
-// left. The oldest dishes go first, and last of all any that the owner may yet remove.
+// left. Written-off shares get only what the others don't need.
 fn spend(
   edit state: State,
   amount: Size,
@@ -268,10 +271,42 @@ fn spend(
   claim is_recorded(state, old state, result.0)
   claim every line in result.0 { diners.has(line.diner) and dishes.has(line.dish) }
 
+  (lines, left) = spend_on(edit state, amount, diners, dishes, quote, is_written_off: false)
+  if left == 0 { return (lines, 0) }
+
+  written_off = dishes.filter(id => state.dish(id).has_write_off())
+  (more, excess) = spend_on(edit state, left, diners, written_off, quote, is_written_off: true)
+  (lines + more, excess)
+}
+
+// Does that for just the shares that are written off, or just the others. The oldest dishes go
+// first, except that a debt comes last if the owner may yet remove its dish.
+fn spend_on(
+  edit state: State,
+  amount: Size,
+  diners: [Text],
+  dishes: [Text],
+  quote: Percent?,
+  is_written_off: Bool,
+) -> (List<ReceiptLine>, Size) {
+  claim result.0.sum(line => line.paid) + result.1 == amount
+  claim identical(state, State { ..old state, dishes: state.dishes })
+  claim has_only_payments(state, old state)
+  claim has_priced_at(state, old state, quote)
+  claim if quote is some(percent) and amount >= due_for(old state, dishes, diners, percent) {
+    has_settled(state, old state)
+  }
+
+  claim state.dishes.sum_change((old state).dishes, rules.money_on_bills) == amount - result.1
+
+  // The lines say just what was put on each share, and only these diners' dishes get any.
+  claim is_recorded(state, old state, result.0)
+  claim every line in result.0 { diners.has(line.diner) and dishes.has(line.dish) }
+
   discounts = discounts_for(state, diners, quote)
   queue = dishes.map(id => {
     dish = state.dish(id)
-    (dish.standing is :disputed, dish.number, id)
+    (dish.standing is :disputed and not is_written_off, dish.number, id)
   })
 
   // A payment in full always has enough left for the dishes that are still to come.
@@ -327,6 +362,7 @@ fn spend(
         }
       }
 
+      if dish.shares[position].is_written_off != is_written_off { continue }
       discount = discounts.get(dish.shares[position].diner) else continue
       prove if is_in_full {
         balance(dish.shares[position], dish.service, percent) <= due_on(dish, diners, percent)

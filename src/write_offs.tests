@@ -1,3 +1,4 @@
+import tasks
 import server/scenarios { TestClient, kill, start }
 import ./cafe { apply_all, close, divide, each_bill, order, outcomes, pay, refusal }
 
@@ -110,5 +111,83 @@ test "a share that's free at the time isn't written off" {
     expect cafe.write_off(owner, "w1", "'ann'").int_at("amount") == 23_000
     apply_all(nok, [cafe.move("m1", "ann", "t2")])
     expect each_bill(nok, "t2", "balance") == [11_000, 0]
+  })
+}
+
+// A receipt's lines, each as in "ann fish 9000 14000", which ends with what's still owed.
+fn lines_of(waiter: TestClient, id: Str) -> List<Text> {
+  reply = waiter.get("/receipts/{id}")
+  List.filled_by(reply.int_at("lines.size"), i => {
+    (diner, dish) = (reply.text_at("lines.{i}.diner"), reply.text_at("lines.{i}.dish"))
+    "{diner} {dish} {reply.int_at("lines.{i}.paid")} {reply.int_at("lines.{i}.still_owed")}"
+  })
+}
+
+test "a guest who comes back pays what's owed and then what was written off, and opens no tab" {
+  with_walk_out((owner, nok) => {
+    expect cafe.write_off(owner, "w1", "'ann'").status() == 200
+    apply_all(nok, [order("beer", 10_000, "'ann':1", 1), pay("p2", 20_000, "'ann'", minute: 2)])
+    expect lines_of(nok, "p2") == ["ann beer 11000 0", "ann fish 9000 14000"]
+    expect each_bill(nok, "t1", "written_off") == [14_000, 0]
+
+    apply_all(nok, [close("c1", "t1", 3), pay("p3", 4_000, "'ann'", minute: 4)])
+    expect nok.get("/tabs/t1").json_at("is_open") == "false"
+    expect outcomes(nok, [pay("p4", 11_000, "'ann'", minute: 5)]) == ["sent_to_owner"]
+    expect cafe.open_reviews(owner) == ["double_payment p4"]
+    expect owner.get("/reviews").int_at("reviews.0.held") == 1_000
+    expect each_bill(nok, "t1", "written_off") == [0, 0]
+  })
+}
+
+test "money reaches written-off shares last, even after a disputed dish, and oldest first" {
+  is_credit = each(false, true)
+  with_walk_out((owner, nok) => {
+    apply_all(nok, [order("crab", 20_000, "'ann':1,'bo':1")])
+    expect cafe.write_off(owner, "w1", "'ann'").int_at("amount") == 34_000
+    apply_all(nok, [order("soup", 1_000, "'ann':1"), order("rice", 2_000, "'bo':1")])
+    for dish in ["fish", "soup"] {
+      cafe.cook(owner, dish)
+      expect outcomes(nok, [cafe.cancel("no-{dish}", dish)]) == ["sent_to_owner"]
+    }
+
+    _ = cafe.send(nok, [pay("p2", 40_000, if is_credit { "'cy'" } else { "'ann','bo'" })])
+    if is_credit {
+      credit = cafe.quoted("\{'decision':'credit','diners':['ann','bo']}")
+      expect owner.post("/reviews/3", credit).status() == 200
+    }
+
+    expect lines_of(nok, if is_credit { "credit.3" } else { "p2" }) == [
+      "bo crab 11000 0",
+      "bo rice 2200 0",
+      "ann soup 1100 0",
+      "ann fish 23000 0",
+      "ann crab 2700 8300",
+    ]
+  })
+}
+
+test "a late payment prices a written-off share at its quote" {
+  cafe.with_fish((owner, nok) => {
+    expect cafe.write_off(owner, "w1", "'ann'").int_at("amount") == 110_000
+    expect outcomes(nok, [cafe.pay_quoting("p1", 55_000, "'ann'", 50)]) == ["sent_to_owner"]
+    expect each_bill(nok, "t1", "total") == [55_000, 0]
+    expect each_bill(nok, "t1", "paid") == [55_000, 0]
+    expect each_bill(nok, "t1", "written_off") == [0, 0]
+    expect nok.get("/receipts/p1").int_at("excess") == 0
+    expect cafe.open_reviews(owner) == ["large_discount p1"]
+  })
+}
+
+test "a write-off and a payment that arrive together leave the same bill in either order" {
+  with_walk_out((owner, nok) => {
+    replies = simulate(only: [], () => tasks.map_index(3, i => if i == 0 {
+      cafe.send(nok, [pay("p2", 3_000, "'ann'")])
+    } else {
+      cafe.write_off(owner, "w{i}", "'ann'")
+    }))
+
+    expect replies.map(reply => reply.status()).sorted() == [200, 200, 409]
+    expect each_bill(nok, "t1", "paid") == [13_000, 0]
+    expect each_bill(nok, "t1", "written_off") == [20_000, 0]
   })
 }
