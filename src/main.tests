@@ -88,7 +88,7 @@ fn set_up_shift(name: Str) -> Customer {
   expect owner.post("/reviews/{dispute + 1}", credit).status() == 200
 
   make_other_decisions(owner, name, tab, guest)
-  expect cafe.write_off(owner, "{name}-loss", "'{guest}'").status() == 200
+  expect cafe.write_off(owner, "{name}-loss", "'{guest}','{name}-friend'").status() == 200
 
   spare = hire(owner, "{name}-spare", "cook")
   form = "\{'old_password':'{name}-spare password','password':'a new secret'}"

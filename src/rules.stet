@@ -51,11 +51,11 @@ pub fn check_dishes(before: State, after: State, edit tx: Tx) {
     now = new_dish else return false
     stays_cooked = now.is_cooked or not was.is_cooked
     stays_decided = now.standing == was.standing or was.standing is not (:canceled | :upheld)
-    stays_cooked and stays_decided and is_same_order(was, now)
+    stays_cooked and stays_decided and is_same_order(was, now) and keeps_write_offs(was, now)
   })
 
   kept_nothing_undone = tx.keeps_rule(
-    "a dish stays as it was ordered, and stays cooked, canceled or upheld",
+    "a dish stays as it was ordered, and stays cooked, canceled, upheld or written off",
     nothing_undone,
   )
   proved require kept_nothing_undone
@@ -68,6 +68,16 @@ fn is_same_order(was: Dish, now: Dish) -> Bool {
     and now.ordered_at == was.ordered_at
     and now.price == was.price
     and now.service == was.service
+}
+
+fn keeps_write_offs(was: Dish, now: Dish) -> Bool {
+  every position, share in was.shares {
+    not share.is_written_off
+      or (now.shares.get(position) is some(same)
+        and same.diner == share.diner
+        and same.slice == share.slice
+        and same.is_written_off)
+  }
 }
 
 pub fn check_money(before: State, after: State, edit tx: Tx) {
@@ -125,15 +135,18 @@ pub fn check_owner(before: State, after: State, edit tx: Tx) {
   State { dishes, reviews, .. } = after
   is_owner = tx.role >= owner_role
 
-  cooked_stays = is_owner or dishes.all_changes(before.dishes, (_, old_dish, new_dish) => {
+  debts_stay = is_owner or dishes.all_changes(before.dishes, (_, old_dish, new_dish) => {
     (was, now) = (old_dish?.standing, new_dish?.standing)
     removes_cooked = old_dish?.is_cooked == true and now == :canceled
-    now == was or not (removes_cooked or was == :disputed or now == :upheld)
+    if now != was and (removes_cooked or was == :disputed or now == :upheld) { return false }
+    writes_off_nothing(old_dish, new_dish else return true)
   })
 
-  kept_cooked_stays =
-    tx.keeps_rule("only the owner takes cooked food off a bill, or settles a dispute", cooked_stays)
-  proved require kept_cooked_stays
+  kept_debts_stay = tx.keeps_rule(
+    "only the owner takes cooked food off a bill, settles a dispute or writes off a debt",
+    debts_stay,
+  )
+  proved require kept_debts_stay
 
   owner_decides = reviews.all_changes(before.reviews, (_, old_review, new_review) => {
     old_review?.ruling is none and (is_owner or (old_review is none and new_review?.ruling is none))
@@ -151,4 +164,11 @@ pub fn check_owner(before: State, after: State, edit tx: Tx) {
 
   kept_rest_stays = tx.keeps_rule("a ruling leaves the rest of its review alone", rest_stays)
   proved require kept_rest_stays
+}
+
+fn writes_off_nothing(old_dish: Dish?, now: Dish) -> Bool {
+  every position, share in now.shares {
+    not share.is_written_off
+      or (old_dish is some(was) and was.shares.get(position)?.is_written_off == true)
+  }
 }

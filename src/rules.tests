@@ -30,6 +30,12 @@ fn cooked(take dish: Dish) -> Dish {
   changed
 }
 
+fn written_off(take dish: Dish) -> Dish {
+  var changed = dish
+  _ = changed.write_off(0, tab_discount: 0)
+  changed
+}
+
 fn settled(stays_on_bill: Bool) -> Dish {
   var dish = canceled(cooked(fish()))
   dish.settle(stays_on_bill)
@@ -61,6 +67,10 @@ fn dispute(dish: Str, decision: Decision? = none) -> Review {
   Review { matter: :cooked_then_canceled, subject: dish, held: 0, raised: signed(), ruling }
 }
 
+fn write_off(amount: Int) -> state.WriteOff {
+  state.WriteOff { id: "w1", diners: Set<Id>.of(["ann"]), reason: "walked out", amount }
+}
+
 fn evening() -> State {
   var state = State {}
   action = format.Flat<changes.Action>(:open_tab(OpenTab { table: "1" }))
@@ -76,10 +86,13 @@ fn evening() -> State {
   state.dishes.put("upheld", settled(stays_on_bill: true))
   state.dishes.put("paid", paid(fish()))
   state.dishes.put("gone", canceled(fish()))
+  state.dishes.put("lost", written_off(fish()))
   for i, dish in ["waiting", "cooked", "disputed", "upheld", "paid"] {
     state.tickets.put(i + 1, Ticket { dish, news: :new })
   }
 
+  state.tickets.put(0, Ticket { dish: "lost", news: :new })
+  state.write_offs.put(1, write_off(100))
   state.receipts.put("p1", receipt(20))
   state.reviews.put(1, review(is_decided: false))
   state.reviews.put(2, review(is_decided: true))
@@ -271,4 +284,23 @@ test "a change has one large discount at most, and may have a double payment too
   expect not reviews.has_conflict(4, report)
   reviews.put(4, report)
   expect reviews.has_conflict(5, report)
+}
+
+test "only the owner writes off a debt" {
+  expect broken_by(it => it.dishes.put("waiting", written_off(fish())), owner_role) == ""
+  expect broken_by(it => it.dishes.put("waiting", written_off(fish()))).contains("writes off")
+  expect broken_by(it => it.dishes.put("lost", cooked(written_off(fish())))) == ""
+  expect broken_by(it => {
+    it.dishes.put("new", written_off(fish()))
+    it.tickets.put(6, Ticket { dish: "new", news: :new })
+  }).contains("writes off")
+}
+
+test "a write-off isn't undone or passed to another diner, even by the owner" {
+  for undone in [fish(), written_off(fish("bo"))] {
+    expect broken_by(it => it.dishes.put("lost", undone), owner_role).contains("a dish stays")
+  }
+
+  expect broken_by(it => it.write_offs.put(1, write_off(99)), owner_role).contains("never changes")
+  expect evening().write_offs.has_conflict(2, write_off(99))
 }

@@ -184,7 +184,7 @@ pub State is saved_state.Stored {
   // This runs after every change, whichever route made it. If a rule is broken, nothing is saved.
   fn rules(before: State, after: State, edit tx: Tx) {
     // A new table won't compile until it's listed here.
-    State { merged, tabs: _, diners: _, dishes: _, receipts, tickets, reviews: _, write_offs: _ } =
+    State { merged, tabs: _, diners: _, dishes: _, receipts, tickets, reviews: _, write_offs } =
       after
 
     merged_stay = merged.all_old_rows(before.merged, _ => false)
@@ -198,6 +198,10 @@ pub State is saved_state.Stored {
     tickets_stay = tickets.all_old_rows(before.tickets, _ => false)
     kept_tickets = tx.keeps_rule("a ticket never changes", tickets_stay)
     proved require kept_tickets
+
+    write_offs_stay = write_offs.all_old_rows(before.write_offs, _ => false)
+    kept_write_offs = tx.keeps_rule("a write-off never changes", write_offs_stay)
+    proved require kept_write_offs
 
     rules.check_history(before, after, edit tx)
     rules.check_dishes(before, after, edit tx)
