@@ -33,6 +33,7 @@ type Step =
   | pay(Parts, Price, Picks, Percent?, Minute)
   | decide(u8, Guest?)
   | close(Tab, Minute)
+  | write_off(Guest, Guest)
   | lose_signal(Wait)
   | swap_sender
   | resend_all
@@ -51,11 +52,22 @@ data Plate {
   is_announced: Bool = false,
   paid: [Int; 6] = [0; 6],
   paid_at_discount: [Int; 6] = [0; 6],
+  is_written_off: [Bool; 6] = [false; 6],
 }
 
 // These are the parts of the server's replies that are compared.
 data Charge { food: Int, discount: Int, service: Int }
-data Sums { food: Int, discount: Int, service: Int, total: Int, paid: Int, balance: Int }
+
+data Sums {
+  food: Int,
+  discount: Int,
+  service: Int,
+  total: Int,
+  paid: Int,
+  written_off: Int,
+  balance: Int,
+}
+
 data Line { dish: Text, standing: Text, is_cooked: Bool, sums: Sums }
 data Bill { diner: Text, lines: List<Line>, receipts: List<Text>, sums: Sums }
 data View is Json { id: Text, is_open: Bool, bills: List<Bill>, sums: Sums }
@@ -63,6 +75,7 @@ data ReceiptLine { diner: Text, dish: Text, charge: Charge, paid: Int, still_owe
 data Receipt is Json { diners: List<Text>, amount: Int, lines: List<ReceiptLine>, excess: Int }
 data Question { matter: Text, subject: Text, held: Int = 0, percent: Int? = none }
 data Questions is Json { reviews: List<Question> }
+data WriteOff is Json { id: Text, diners: List<Text>, reason: Text, amount: Int }
 
 // Who got a large discount, and its tab if it was given to one.
 data Gift { guests: List<Int>, tab: Tab? }
@@ -133,7 +146,12 @@ fn charge_of_first(plate: Plate, guests: Int, off: Int) -> Charge {
 fn Evening.sums(self, plate: Plate, guest: Int, quote: Percent? = none) -> Sums {
   Charge { food, discount, service } = @charge(plate, guest, quote)
   (total, paid) = (food - discount + service, plate.paid[guest])
-  Sums { food, discount, service, total, paid, balance: total - paid }
+  sums = Sums { food, discount, service, total, paid, written_off: 0, balance: total - paid }
+  if plate.is_written_off[guest] {
+    Sums { ..sums, written_off: total - paid, balance: 0 }
+  } else {
+    sums
+  }
 }
 
 fn add_up(all: [Sums]) -> Sums {
@@ -143,6 +161,7 @@ fn add_up(all: [Sums]) -> Sums {
     service: all.sum(it => it.service),
     total: all.sum(it => it.total),
     paid: all.sum(it => it.paid),
+    written_off: all.sum(it => it.written_off),
     balance: all.sum(it => it.balance),
   }
 }
@@ -176,6 +195,18 @@ fn Evening.view(self, tab: Int) -> View {
   }
 }
 
+type Turn = owed | disputed | written_off
+
+fn turn_of(plate: Plate, guest: Int) -> Turn {
+  if plate.is_written_off[guest] {
+    :written_off
+  } else if plate.is_disputed {
+    :disputed
+  } else {
+    :owed
+  }
+}
+
 // With no `named` plates, the money is for any that had been ordered by `minute`. This and the
 // edits below return their outcome.
 fn Evening.pay(
@@ -189,14 +220,14 @@ fn Evening.pay(
 ) -> Text {
   if not @are_seated(guests) { return "refused unknown_diner" }
   var left = amount, lines = List<ReceiptLine>(), favored = List<(Int, Int)>()
-  for is_disputed in [false, true] {
+  for turn in Turn.all {
     for p in 0..@plates.size {
       for guest in guests {
         plate = copy @plates[p]
-        if plate.is_disputed != is_disputed or plate.is_gone { continue }
+        if turn_of(plate, guest) != turn or plate.is_gone { continue }
         is_meant = if named.is_empty() { plate.ordered <= minute } else { named.has(plate.id) }
         if not is_meant { continue }
-        owed = @sums(plate, guest, quote).balance
+        owed = @sums(plate, guest, quote).total - plate.paid[guest]
         paid = min(left, owed)
         if paid == 0 { continue }
 
@@ -315,6 +346,7 @@ fn Evening.divide(edit self, id: Str, p: Int, parts: Parts, minute: Minute) -> T
   if minute < plate.divided { return "superseded" }
   if plate.paid.sum() > 0 { return "refused already_paid" }
   if not @are_seated(guests_in(parts)) { return "refused unknown_diner" }
+  if plate.is_written_off.has(true) { return "refused written_off" }
   @plates[p].parts = parts
   @plates[p].divided = minute
   _ = @reopen(guests_in(parts).map(guest => @group_of(guest)), minute)
@@ -395,7 +427,8 @@ fn Evening.edit_tabs(edit self, step: Step, id: Str) -> Sent? {
       (payment, @pay(id, guests, amount + 1, named, quote, minute))
     }
     :close(tab, minute) => (cafe.close(id, "t{tab}", minute), @close(tab, minute))
-    :cook(_) | :decide(_, _) | :lose_signal(_) | :swap_sender | :resend_all | :crash => return none
+    :cook(_) | :decide(_, _) | :write_off(_, _) => return none
+    :lose_signal(_) | :swap_sender | :resend_all | :crash => return none
   }
 
   Sent { change, outcome }
@@ -415,7 +448,7 @@ fn Evening.cook(edit self, owner: TestClient, p: Int) {
   cafe.cook(owner, @plates[p].id)
 }
 
-// With a guest, the owner removes a disputed plate, or credits money to them if they owe any.
+// With a guest, the owner removes a disputed plate, or credits money to them if any is unpaid.
 fn Evening.decide(edit self, owner: TestClient, q: Int, guest: Guest?) {
   question = @questions[q].take() else return
   var answer = if question.held > 0 { "'refund'" } else { "'acknowledge'" }
@@ -427,12 +460,35 @@ fn Evening.decide(edit self, owner: TestClient, q: Int, guest: Guest?) {
   } else if question.held > 0
       and guest is some(to)
       and @are_seated([to])
-      and @bill(to).sums.balance > 0 {
+      and @bill(to).sums.total > @bill(to).sums.paid {
     _ = @pay("credit.{q + 1}", [to], question.held, [], none, last_minute)
     answer = "'credit','diners':['g{to}']"
   }
 
   expect owner.post("/reviews/{q + 1}", cafe.quoted("\{'decision':{answer}}")).status() == 200
+}
+
+fn Evening.write_off(edit self, owner: TestClient, id: Str, guests: [Int]) {
+  reply = cafe.write_off(owner, id, guests.map(guest => "'g{guest}'").join(","), "left")
+  if not @are_seated(guests) {
+    expect reply.text_at("error") == "unknown_diner"
+    return
+  }
+
+  amount = guests.sum(guest => @bill(guest).sums.balance)
+  if amount == 0 {
+    expect reply.text_at("error") == "nothing_owed"
+    return
+  }
+
+  for p in 0..@plates.size {
+    for guest in guests {
+      if @sums(@plates[p], guest).balance > 0 { @plates[p].is_written_off[guest] = true }
+    }
+  }
+
+  done = WriteOff { id, diners: guests.map(guest => "g{guest}"), reason: "left", amount }
+  expect json.decode<WriteOff>(reply.body) == done
 }
 
 fn Evening.compare(self, owner: TestClient) {
@@ -505,7 +561,7 @@ fn run_evening(owner: TestClient, steps: [Step]) {
       if offline_for <= 0 { evening.upload(staff) }
     } else {
       evening.upload(staff)  // The model has applied what's queued, so the server has to catch up.
-      evening.interrupt(staff, step)
+      evening.interrupt(staff, step, "c{number}")
       evening.compare(owner)
     }
   }
@@ -514,12 +570,13 @@ fn run_evening(owner: TestClient, steps: [Step]) {
 }
 
 // Takes a step that isn't a waiter's new change.
-fn Evening.interrupt(edit self, staff: Staff, step: Step) {
+fn Evening.interrupt(edit self, staff: Staff, step: Step, id: Str) {
   match step {
     :cook(pick) => @cook(staff.owner, @picked(pick))
     :decide(pick, guest) => if not @questions.is_empty() {
       @decide(staff.owner, Int(pick) % @questions.size, guest)
     }
+    :write_off(one, other) => @write_off(staff.owner, id, Set<Int>.of([one, other]).keys())
     :swap_sender => @is_owner_sending = not @is_owner_sending
     :resend_all => @sync(staff, @merged.reversed(), is_repeat: true)
     :crash => {
