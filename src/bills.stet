@@ -167,6 +167,22 @@ fn sums_of(dish: Dish, share: Share, tab_discount: Percent) -> Sums {
   Sums { food, discount, service, total, paid, written_off, balance: total - paid - written_off }
 }
 
+// The sums of all the bills that the café has ever had, as they are now.
+pub fn all_bills(state: State) -> Sums {
+  var sums = add_up([])
+  for row in state.dishes.all() {
+    dish = row.value()
+    if dish.standing is :canceled { continue }
+    for share in dish.shares {
+      // Nearly every share has its price fixed, which saves looking for its tab.
+      discount = share.paid?.discount else tabs.discount_of(state, share.diner)
+      sums = add_up([sums, sums_of(dish, share, discount)])
+    }
+  }
+
+  sums
+}
+
 // Whether a bill is the sum of its diner's shares, with a line for each and for nothing else.
 spec fn is_right(state: State, bill: Bill) -> Bool {
   is_sum_of(bill.sums, bill.lines.map(line => line.sums))

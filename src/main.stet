@@ -11,6 +11,7 @@ import server/members
 import server/saved_state
 import ./accounts
 import ./bills
+import ./cashups
 import ./kitchen
 import ./payments
 import ./reviews
@@ -26,6 +27,7 @@ fn add_routes(edit router: http.Router<Text>) {
   payments.add_routes(edit router)
   reviews.add_routes(edit router)
   write_offs.add_routes(edit router)
+  cashups.add_routes(edit router)
   router.health("/healthz", () => true)
 }
 

@@ -100,6 +100,7 @@ fn set_up_shift(name: Str) -> Customer {
       (waiter, "/staff/*"),
       (waiter, "/reviews/*"),
       (waiter, "/write_offs"),
+      (waiter, "/takings"),
       (cook, "/* except /kitchen /dishes/:id/cooked /login /logout /password /healthz"),
     ],
   }

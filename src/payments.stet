@@ -134,11 +134,12 @@ pub fn credit(edit state: State, review: Int, amount: Size, wanted: Diners, rece
   issue(edit state, "credit.{review}", receipt)
 }
 
-fn issue(edit state: State, id: Str, receipt: Receipt) {
-  state.receipts.insert(id, receipt)
+fn issue(edit state: State, id: Str, take receipt: Receipt) {
   if receipt.excess > 0 {
     reviews.raise(edit state, :double_payment, id, receipt.received, held: receipt.excess)
   }
+
+  state.receipts.insert(id, Receipt { ..receipt, number: state.receipts.size() + 1 })
 }
 
 pub fn dishes_of(state: State, diners: [Text]) -> List<Text> {

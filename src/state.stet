@@ -71,7 +71,7 @@ pub data Signature { by: Text, at: Moment }
 
 // `excess` is the part of `amount` that nobody owed. If the owner credited money that a review
 // held, there's that review's id in place of a `method`.
-pub data Receipt is Json {
+pub data Receipt {
   diners: List<Text>,
   amount: Size,
   method: Method? = none,
@@ -79,7 +79,11 @@ pub data Receipt is Json {
   received: Signature,
   lines: List<ReceiptLine>,
   excess: Size,
+  number: Int = 0,  // The order of arrival. The default is for rows saved without one.
 } where (method is none) != (from_review is none)
+
+pub Receipt is Json { skip number }
+pub Receipt is store.Row
 
 pub data ReceiptLine {
   diner: Text,
@@ -145,6 +149,39 @@ pub data WriteOffIndexes { id: store.Index<Text> }
 
 pub WriteOffIndexes is store.Indexes<Int, WriteOff> {
   fn add_keys(edit self, _number: Int, write_off: WriteOff) { @id.add_unique(write_off.id) }
+}
+
+pub data Sales {
+  food: Int = 0,
+  discount: Int = 0,
+  service: Int = 0,
+  total: Int = 0,
+  written_off: Int = 0,
+}
+
+// The figures for the café's whole history, up to one moment.
+pub data Totals {
+  sales: Sales = Sales {},
+  refunded: Int = 0,
+  tips: Int = 0,
+  owed: Int = 0,
+  held: Int = 0,
+}
+
+// What one sender took by one method.
+pub data Takings { by: Text, method: Method, amount: Int, receipts: List<Text> }
+
+// What happened in one period, and what's `owed` and `held` at its end.
+pub data Report is Json {
+  number: Int,
+  takings: List<Takings>,
+  taken: Int,
+  sales: Sales,
+  refunded: Int,
+  tips: Int,
+  write_offs: List<WriteOff>,
+  owed: Int,
+  held: Int,
 }
 
 // A change that has been merged. It's kept for good, since a device may send it again at any time.
