@@ -130,6 +130,10 @@ pub fn write_off(owner: TestClient, id: Str, diners: Str, reason: Str = "walked 
   owner.post("/write_offs", quoted("\{'id':'{id}','diners':[{diners}],'reason':'{reason}'}"))
 }
 
+pub fn cash_up(owner: TestClient, id: Str) -> Reply {
+  owner.post("/cashups", quoted("\{'id':'{id}'}"))
+}
+
 // Runs a scene in which Ann and Bo sit at t1, and Cy at t2. It's given the owner.
 pub fn with_guests(scene: fn(TestClient)) {
   with_server(() => {

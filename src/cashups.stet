@@ -1,30 +1,95 @@
-// Reports what was sold, and what each waiter should hand in.
-import server/http { Request }
+// Reports what was sold and what each waiter should hand in, and ends a period with a cash-up.
+import error
+import format
+import json { Json }
+import server/http { Request, Response }
 import server/verbs { Verbs }
 import ./accounts { Owner }
 import ./bills { Sums }
-import ./changes { Method }
-import ./state { database, Receipt, Report, Sales, State, Takings, Totals }
+import ./changes { Id, Method }
+import ./state { database, Cashup, Receipt, Report, Sales, Signature, State, Takings, Totals }
 
 pub fn add_routes(edit router: http.Router<Text>) {
-  // A report reads every dish that the café has ever sold, so it gets all the time that it may.
-  router.with(http.Options { cpu: 60s }, group => group.read("GET /takings", show_takings))
+  router.read("GET /cashups", list)
+  router.read("GET /cashups/:id", show_cashup)
+
+  // These read every dish that the café has ever sold, so they get all the time that a route may.
+  router.with(http.Options { cpu: 60s }, group => {
+    group.read("GET /takings", show_takings)
+    group.write("POST /cashups", post_cashup)
+  })
+}
+
+data CashupView is Json { id: Text, closed: Signature, report: format.Flat<Report> }
+
+fn view(take cashup: Cashup) -> CashupView {
+  CashupView { id: cashup.id, closed: cashup.closed, report: format.Flat(cashup.report) }
+}
+
+const page_size = 100
+
+data Wanted is http.Query { from: Text = "" }
+data Summary { id: Text, number: Int, closed: Signature, taken: Int }
+data Summaries is Json { cashups: List<Summary>, next: Text? }
+
+fn list(_: Owner, request: Request, wanted: Wanted) -> Summaries {
+  database.read(request, state => {
+    page = state.cashups.all().reversed().page(wanted.from, page_size, (number, cashup) => {
+      Summary { id: cashup.id, number, closed: cashup.closed, taken: cashup.report.taken }
+    })
+
+    Summaries { cashups: page.items, next: page.next }
+  })
+}
+
+fn show_cashup(_: Owner, request: Request, id: Str) -> CashupView {
+  database.read(request, state => view(error.found(state.cashups.find(it => it.id, id)).1))
 }
 
 fn show_takings(_: Owner, request: Request) -> Report {
   database.read(request, state => report(state, totals(state)))
 }
 
+data NewCashup is Json { id: Id }
+
+fn post_cashup(owner: Owner, request: Request, new: NewCashup) -> Response {
+  database.write(request, owner, (state, tx) => {
+    http.json_of(200, view(end_period(edit state, new.id, accounts.signature(tx))))
+  })
+}
+
+// The same one may be sent again, as after a lost reply, and does nothing.
+fn end_period(edit state: State, id: Id, closed: Signature) -> Cashup {
+  if state.cashups.find(it => it.id, id) is some((_, earlier)) { return earlier }
+
+  now = totals(state)
+  cashup = Cashup { id, closed, report: report(state, now), totals: now }
+  state.cashups.insert(state.open_period(), cashup)
+  cashup
+}
+
+// The open period's report.
 fn report(state: State, now: Totals) -> Report {
-  payments = payments_so_far(state)
+  number = state.open_period()
+  last = state.cashups.get(number - 1)
+  was = last?.totals else Totals {}
+  payments = payments_in(state, number)
+  late = payments.filter(payment => last is some(cashup) and payment.made < cashup.closed.at)
   Report {
-    number: 1,
+    number,
     takings: takings_of(payments),
     taken: payments.sum(payment => payment.amount),
-    sales: now.sales,
-    refunded: now.refunded,
-    tips: now.tips,
-    write_offs: state.write_offs.all().values(),
+    late: late.map(payment => payment.id),
+    sales: Sales {
+      food: now.sales.food - was.sales.food,
+      discount: now.sales.discount - was.sales.discount,
+      service: now.sales.service - was.sales.service,
+      total: now.sales.total - was.sales.total,
+      written_off: now.sales.written_off - was.sales.written_off,
+    },
+    refunded: now.refunded - was.refunded,
+    tips: now.tips - was.tips,
+    write_offs: state.write_offs.all().after(was.write_off_count).values(),
     owed: now.owed,
     held: now.held,
   }
@@ -44,7 +109,7 @@ fn totals(state: State) -> Totals {
   }
 
   sales = Sales { food, discount, service, total, written_off }
-  Totals { sales, refunded, tips, owed: balance, held }
+  Totals { sales, refunded, tips, write_off_count: state.write_offs.size(), owed: balance, held }
 }
 
 data Payment {
@@ -59,18 +124,14 @@ data Payment {
 
 // They're in order of arrival. Those that were saved without a number come first, and have only
 // their times to go by.
-fn payments_so_far(state: State) -> List<Payment> {
-  var payments = List<Payment>()
-  for row in state.receipts.all() {
-    if payment_of(state, row.key(), row.value()) is some(payment) { payments.push(payment) }
-  }
-
+fn payments_in(state: State, period: Int) -> List<Payment> {
+  rows = state.receipts.all_with_key(it => it.period, period)
+  payments = rows.map(row => payment_of(state, row.key(), row.value()))
   payments.sorted_by(payment => (payment.number, payment.arrived, payment.made))
 }
 
-// A credit's receipt is no payment.
-fn payment_of(state: State, id: Str, receipt: Receipt) -> Payment? {
-  method = try receipt.method
+fn payment_of(state: State, id: Str, receipt: Receipt) -> Payment {
+  method = receipt.method else panic("the index leaves out credits")
   Receipt { amount, number, received, .. } = receipt
   at = state.merged.get(id)?.change.at else panic("a payment has its change's id")
   made = min(at, received.at)  // A time in the future counts as the time of arrival.

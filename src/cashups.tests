@@ -1,6 +1,6 @@
 import format
-import server/scenarios { Reply, TestClient }
-import ./cafe { apply_all, hire, order, outcomes, pay, quoted }
+import server/scenarios { Reply, TestClient, kill, start, wait }
+import ./cafe { apply_all, cash_up, hire, order, outcomes, pay, quoted }
 import ./changes { Action, Change, Id, Pay }
 import ./state { Merged, Signature }
 
@@ -56,6 +56,7 @@ test "the takings say what each waiter should hand in" {
     expect owner.get("/takings").body == quoted(
       "\{'number':1,'takings':[\{'by':'lek','method':'card','amount':19800,'receipts':['p2']},"
         + "\{'by':'nok','method':'cash','amount':109000,'receipts':['p1','p3']}],'taken':128800,"
+        + "'late':[],"
         + "'sales':\{'food':150000,'discount':12000,'service':13800,'total':151800,'written_off':0},"
         + "'refunded':0,'tips':0,'write_offs':[],'owed':23000,'held':0}"
     )
@@ -129,4 +130,127 @@ test "payments that were saved without a number come first, by their times" {
   }
 
   expect report(state, Totals {}).takings[0].receipts == ["d", "c", "e", "b", "a"]
+}
+
+test "a cash-up gives the takings so far, and the next period starts empty" {
+  with_waiters((owner, nok, lek) => {
+    serve_dinner(nok, lek)
+    so_far = owner.get("/takings").body
+    first = cash_up(owner, "mon")
+    closed = first.json_at("closed")
+    expect first.status() == 200 and first.text_at("closed.by") == "owner"
+    expect first.body == quoted("\{'id':'mon','closed':{closed},{so_far.trim_prefix("\{")}")
+
+    second = cash_up(owner, "tue")
+    expect second.int_at("number") == 2 and rows_of(second).is_empty()
+    expect figures_of(second) == "owed 23000"
+    expect owner.get("/takings").int_at("number") == 3
+
+    listed = owner.get("/cashups")
+    expect listed.int_at("cashups.size") == 2 and listed.text_at("cashups.0.id") == "tue"
+    expect listed.json_at("cashups.1")
+      == quoted("\{'id':'mon','number':1,'closed':{closed},'taken':128800}")
+    expect owner.get("/cashups/mon").body == first.body
+    expect owner.get("/cashups/wed").status() == 404
+    expect cash_up(owner, "a b").status() == 400
+    for reply in [cash_up(nok, "wed"), nok.get("/cashups"), nok.get("/cashups/mon")] {
+      expect reply.status() == 403
+    }
+  })
+}
+
+test "a late payment counts in the period that it reaches, and changes no earlier report" {
+  cafe.with_fish((owner, nok) => {
+    first = cash_up(owner, "mon")
+    expect figures_of(first) == "food 100000, service 10000, total 110000, owed 110000"
+
+    payment = cafe.pay_quoting("p1", 99_000, "'ann'", 10)
+    apply_all(nok, [payment])
+    second = cash_up(owner, "tue")
+    expect figures_of(second) == "taken 99000, discount 10000, service -1000, total -11000"
+    expect second.json_at("late") == `["p1"]`
+
+    kill()
+    start([])
+    apply_all(nok, [payment])
+    expect cash_up(owner, "mon").body == first.body
+    expect owner.get("/cashups").int_at("cashups.size") == 2
+    expect figures_of(owner.get("/takings")) == ""
+  })
+}
+
+test "a payment is late only if it was made before the last cash-up" {
+  cafe.with_fish((owner, nok) => {
+    apply_all(nok, [pay("p1", 1, "'ann'")])
+    first = cash_up(owner, "mon")
+    expect first.json_at("late") == "[]"
+
+    wait(1h)
+    times = [
+      ("z", "2027-03-01T08:59:00Z"),
+      ("tie", first.text_at("closed.at")),
+      ("after", "2027-03-01T09:30:00Z"),
+      ("future", "2099-01-01T00:00:00Z"),
+      ("a", "2027-03-01T08:10:00Z"),
+    ]
+
+    apply_all(nok, times.map(((id, at)) => pay(id, 1, "'ann'").replace("2027-03-01T08:00:00Z", at)))
+    report = owner.get("/takings")
+    expect report.json_at("late") == `["z","a"]`
+    expect rows_of(report) == ["nok cash 5 z tie after future a"]
+  })
+}
+
+test "a write-off is in one report, and money that comes back is taken off a later one" {
+  with_waiters((owner, nok, _) => {
+    apply_all(nok, [order("fish", 30_000, "'ann':1"), pay("p1", 10_000, "'ann'")])
+    written_off = cafe.write_off(owner, "w1", "'ann'").body
+    apply_all(nok, [order("beer", 10_000, "'ann':1")])
+    expect cafe.write_off(owner, "w1", "'ann'").body == written_off
+
+    first = cash_up(owner, "mon")
+    expect figures_of(first)
+      == "taken 10000, food 40000, service 4000, total 44000, written_off 23000, owed 11000"
+    expect first.json_at("write_offs") == "[{written_off}]"
+
+    _ = cafe.send(nok, [20_000, 4_000, 11_000].map(amount => pay("p{amount}", amount, "'ann'")))
+    second = cash_up(owner, "tue")
+    expect figures_of(second) == "taken 35000, written_off -23000, held 1000"
+    expect second.json_at("write_offs") == "[]"
+  })
+}
+
+test "a write-off is listed as it was first replied, even once its dish is canceled" {
+  with_waiters((owner, nok, _) => {
+    apply_all(nok, [order("crab", 60_000, "'ann':1,'bo':1"), cafe.discount("d1", "t2", 20)])
+    expect cafe.write_off(owner, "w1", "'ann'").int_at("amount") == 33_000
+    apply_all(nok, [cafe.move("m1", "ann", "t2"), cafe.cancel("c1", "crab")])
+    report = cash_up(owner, "mon")
+    expect figures_of(report) == ""
+    expect report.int_at("write_offs.0.amount") == 33_000
+  })
+}
+
+test "a refund or a tip counts in the period in which it's decided" {
+  with_waiters((owner, nok, lek) => {
+    overpay(nok, lek)
+    expect figures_of(cash_up(owner, "mon"))
+      == "taken 115000, food 70000, service 7000, total 77000, owed 22000, held 60000"
+
+    keep_credit_and_refund(owner)
+    second = cash_up(owner, "tue")
+    expect rows_of(second).is_empty() and figures_of(second) == "refunded 33000, tips 5000"
+    expect figures_of(cash_up(owner, "wed")) == ""
+  })
+}
+
+test "cash-ups are listed in pages, newest first" {
+  cafe.with_guests(owner => {
+    for night in 1..=101 { expect cash_up(owner, "n{night}").int_at("number") == night }
+    page = owner.get("/cashups")
+    expect page.int_at("cashups.size") == 100 and page.text_at("cashups.99.id") == "n2"
+    rest = owner.get("/cashups?from={page.text_at("next")}")
+    expect rest.int_at("cashups.size") == 1 and rest.text_at("cashups.0.id") == "n1"
+    expect not rest.contains("next")
+  })
 }

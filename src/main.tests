@@ -89,6 +89,8 @@ fn set_up_shift(name: Str) -> Customer {
 
   make_other_decisions(owner, name, tab, guest)
   expect cafe.write_off(owner, "{name}-loss", "'{guest}','{name}-friend'").status() == 200
+  expect cafe.cash_up(owner, "{name}-night").status() == 200
+  expect owner.get("/cashups/{name}-night").status() == 200
 
   spare = hire(owner, "{name}-spare", "cook")
   form = "\{'old_password':'{name}-spare password','password':'a new secret'}"
@@ -101,6 +103,7 @@ fn set_up_shift(name: Str) -> Customer {
       (waiter, "/reviews/*"),
       (waiter, "/write_offs"),
       (waiter, "/takings"),
+      (waiter, "/cashups/*"),
       (cook, "/* except /kitchen /dishes/:id/cooked /login /logout /password /healthz"),
     ],
   }

@@ -139,7 +139,8 @@ fn issue(edit state: State, id: Str, take receipt: Receipt) {
     reviews.raise(edit state, :double_payment, id, receipt.received, held: receipt.excess)
   }
 
-  state.receipts.insert(id, Receipt { ..receipt, number: state.receipts.size() + 1 })
+  (number, period) = (state.receipts.size() + 1, state.open_period())
+  state.receipts.insert(id, Receipt { ..receipt, number, period })
 }
 
 pub fn dishes_of(state: State, diners: [Text]) -> List<Text> {

@@ -79,10 +79,17 @@ pub data Receipt {
   received: Signature,
   lines: List<ReceiptLine>,
   excess: Size,
-  number: Int = 0,  // The order of arrival. The default is for rows saved without one.
+
+  // These defaults are for the rows that were saved before there were cash-ups.
+  number: Int = 0,  // The order of arrival.
+  period: Int = 1,  // The number of the cash-up that counts it.
 } where (method is none) != (from_review is none)
 
-pub Receipt is Json { skip number }
+pub Receipt is Json {
+  skip number
+  skip period
+}
+
 pub Receipt is store.Row
 
 pub data ReceiptLine {
@@ -94,11 +101,12 @@ pub data ReceiptLine {
   still_owed: Int,
 }
 
-pub data ReceiptIndexes { diner: store.Index<Text> }
+pub data ReceiptIndexes { diner: store.Index<Text>, period: store.Index<Int> }
 
 pub ReceiptIndexes is store.Indexes<Text, Receipt> {
   fn add_keys(edit self, _id: Text, receipt: Receipt) {
     for diner in receipt.diners { @diner.add(diner) }
+    if receipt.method is not none { @period.add(receipt.period) }  // A credit is no payment.
   }
 }
 
@@ -164,6 +172,7 @@ pub data Totals {
   sales: Sales = Sales {},
   refunded: Int = 0,
   tips: Int = 0,
+  write_off_count: Int = 0,
   owed: Int = 0,
   held: Int = 0,
 }
@@ -176,12 +185,21 @@ pub data Report is Json {
   number: Int,
   takings: List<Takings>,
   taken: Int,
+  late: List<Text>,
   sales: Sales,
   refunded: Int,
   tips: Int,
   write_offs: List<WriteOff>,
   owed: Int,
   held: Int,
+}
+
+// The end of a period. The next report is worked out from its `totals`.
+pub data Cashup { id: Id, closed: Signature, report: Report, totals: Totals }
+pub data CashupIndexes { id: store.Index<Text> }
+
+pub CashupIndexes is store.Indexes<Int, Cashup> {
+  fn add_keys(edit self, _number: Int, cashup: Cashup) { @id.add_unique(cashup.id) }
 }
 
 // A change that has been merged. It's kept for good, since a device may send it again at any time.
@@ -196,6 +214,7 @@ pub type State {
   pub tickets: store.Table<Int, Ticket, store.InMemory, TicketIndexes> = store.Table(),
   pub reviews: store.Table<Int, Review, store.InMemory, ReviewIndexes> = store.Table(),
   pub write_offs: store.Table<Int, WriteOff, store.InMemory, WriteOffIndexes> = store.Table(),
+  pub cashups: store.Table<Int, Cashup, store.InMemory, CashupIndexes> = store.Table(),
 }
 
 pub State is store.Tables
@@ -213,6 +232,9 @@ pub fn State.has_ticket(self, dish: Str, news: News) -> Bool {
   @tickets.count_by(it => it.about, (dish, news.name)) > 0
 }
 
+// The number of the next cash-up. Periods don't go by the clock, which may be set back.
+pub fn State.open_period(self) -> Int { @cashups.size() + 1 }
+
 pub const database = saved_state.Database<State>.new()
 
 pub State is saved_state.Stored {
@@ -221,8 +243,17 @@ pub State is saved_state.Stored {
   // This runs after every change, whichever route made it. If a rule is broken, nothing is saved.
   fn rules(before: State, after: State, edit tx: Tx) {
     // A new table won't compile until it's listed here.
-    State { merged, tabs: _, diners: _, dishes: _, receipts, tickets, reviews: _, write_offs } =
-      after
+    State {
+      merged,
+      tabs: _,
+      diners: _,
+      dishes: _,
+      receipts,
+      tickets,
+      reviews: _,
+      write_offs,
+      cashups: _,
+    } = after
 
     merged_stay = merged.all_old_rows(before.merged, _ => false)
     kept_merged = tx.keeps_rule("a merged change is never forgotten", merged_stay)
