@@ -5,7 +5,7 @@ import server/saved_state { Tx }
 import server/store
 import ./dish { Dish }
 import ./money { Charge, Rates }
-import ./state { Matter, Receipt, Review, State }
+import ./state { Matter, Receipt, Report, Review, State }
 
 pub fn check(before: State, after: State, edit tx: Tx) {
   all_add_up = after.receipts.all_changes(before.receipts, (_, _, receipt) => {
@@ -33,6 +33,45 @@ pub fn check(before: State, after: State, edit tx: Tx) {
   })
 
   tx.guard_rule("a dispute ends as the owner ruled", carried_out)
+}
+
+pub fn check_reports(before: State, after: State, edit tx: Tx) {
+  all_balance = after.cashups.all_changes(before.cashups, (number, _, cashup) => {
+    last = after.cashups.get(number - 1)?.report
+    balances(cashup?.report else return false, (last?.owed else 0) - (last?.held else 0))
+  })
+
+  tx.guard_rule("a report balances", all_balance)
+
+  all_listed = after.cashups.all_changes(before.cashups, (_, _, cashup) => {
+    lists_its_payments(after, cashup?.report else return false)
+  })
+
+  tx.guard_rule("a report lists each payment of its period once, and no others", all_listed)
+}
+
+// `opening` is the last cash-up's `owed` less its `held`.
+fn balances(report: Report, opening: Int) -> Bool {
+  Report { sales, refunded, tips, taken, owed, held, .. } = report
+  owed - held == opening + sales.total + refunded + tips - sales.written_off - taken
+}
+
+fn lists_its_payments(state: State, report: Report) -> Bool {
+  var listed = List<Text>()
+  for row in report.takings {
+    var amount = 0
+    for id in row.receipts {
+      receipt = state.receipts.get(id) else return false
+      if receipt.received.by != row.by or receipt.method != row.method { return false }
+      amount += receipt.amount
+      listed.push(id)
+    }
+
+    if amount != row.amount { return false }
+  }
+
+  listed.sorted() == state.receipts.all_with_key(it => it.period, report.number).keys()
+    and report.taken == report.takings.sum(row => row.amount)
 }
 
 fn adds_up(receipt: Receipt) -> Bool {

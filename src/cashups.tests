@@ -1,4 +1,5 @@
 import format
+import tasks
 import server/scenarios { Reply, TestClient, kill, start, wait }
 import ./cafe { apply_all, cash_up, hire, order, outcomes, pay, quoted }
 import ./changes { Action, Change, Id, Pay }
@@ -252,5 +253,37 @@ test "cash-ups are listed in pages, newest first" {
     rest = owner.get("/cashups?from={page.text_at("next")}")
     expect rest.int_at("cashups.size") == 1 and rest.text_at("cashups.0.id") == "n1"
     expect not rest.contains("next")
+  })
+}
+
+// The owner cashes up twice, while each waiter sends two payments.
+fn work_late(staff: [TestClient], who: Int) -> List<Reply> {
+  List.filled_by(2, i => if who == 0 {
+    cash_up(staff[0], "n{i}")
+  } else {
+    cafe.send(staff[who], [pay("p{who}{i}", 100, "'ann'")])
+  })
+}
+
+// This runs many times, with the requests in other orders, and with crashes and disk faults.
+test "whatever races or fails, each payment is in one report, and no report changes" {
+  set_time_limit(5m)
+  with_waiters((owner, nok, lek) => {
+    staff = [owner, nok, lek]
+    apply_all(nok, [order("fish", 100_000, "'ann':1")])
+    replies = simulate(() => tasks.map_index(3, who => work_late(staff, who)))
+
+    retries = List.filled_by(3, who => work_late(staff, who))
+    for i, reply in replies[0] {
+      if reply.end is :status(200) { expect retries[0][i].body == reply.body }
+    }
+
+    reports = retries[0] + [cash_up(owner, "last")]
+    rows = reports.flat_map(report => rows_of(report))
+    listed =
+      rows.flat_map(row => row.words().filter(word => word.starts_with("p")).map(id => Text(id)))
+    expect listed.sorted() == ["p10", "p11", "p20", "p21"]
+    expect reports.sum(report => report.int_at("taken")) == 400
+    expect owner.get("/cashups").int_at("cashups.size") == 3
   })
 }

@@ -172,3 +172,21 @@ fn writes_off_nothing(old_dish: Dish?, now: Dish) -> Bool {
       or (old_dish is some(was) and was.shares.get(position)?.is_written_off == true)
   }
 }
+
+// A receipt never changes, so with these a period has all of its payments by the time it's
+// reported.
+pub fn check_periods(before: State, after: State, edit tx: Tx) {
+  are_open = after.receipts.all_changes(before.receipts, (_, _, receipt) => {
+    receipt?.period == after.open_period()
+  })
+
+  kept_are_open = tx.keeps_rule("a new receipt is in the period that's still open", are_open)
+  proved require kept_are_open
+
+  are_in_turn = after.cashups.all_changes(before.cashups, (number, _, cashup) => {
+    number == before.open_period() and cashup?.report.number == number
+  })
+
+  kept_are_in_turn = tx.keeps_rule("a cash-up ends the period that was open", are_in_turn)
+  proved require kept_are_in_turn
+}

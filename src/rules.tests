@@ -3,7 +3,10 @@
 import format
 import ./changes { Change, Id, OpenTab, Order, Stamp }
 import ./money { Parts }
-import ./state { Decision, Merged, Receipt, ReceiptLine, Review, Ruling, Signature, Tab, Ticket }
+import ./state {
+  Cashup, Decision, Merged, Receipt, ReceiptLine, Report, Review, Ruling, Sales, Signature, Tab,
+  Takings, Ticket, Totals,
+}
 
 fn signed() -> Signature { Signature { by: "nok", at: Moment.epoch() } }
 
@@ -102,7 +105,10 @@ fn evening() -> State {
 
 // Returns the first rule that this edit breaks, or "".
 fn broken_by(make_edit: fn(edit State), role: Int = state.waiter_role) -> Text {
-  before = evening()
+  broken_after(evening(), make_edit, role)
+}
+
+fn broken_after(before: State, make_edit: fn(edit State), role: Int = owner_role) -> Text {
   var after = copy before, tx = saved_state.fake_tx("someone", Moment.epoch(), role)
   make_edit(edit after)
   saved_state.run_rules(before, after, edit tx)
@@ -303,4 +309,68 @@ test "a write-off isn't undone or passed to another diner, even by the owner" {
 
   expect broken_by(it => it.write_offs.put(1, write_off(99)), owner_role).contains("never changes")
   expect evening().write_offs.has_conflict(2, write_off(99))
+}
+
+fn takings() -> Takings {
+  Takings { by: "nok", method: :cash, amount: 20, receipts: ["p1"] }
+}
+
+// A report of `evening()` that the rules allow.
+fn report() -> Report {
+  Report {
+    number: 1,
+    takings: [takings()],
+    taken: 20,
+    late: [],
+    sales: Sales { total: 500, written_off: 100 },
+    refunded: 1,
+    tips: 4,
+    write_offs: [],
+    owed: 390,
+    held: 5,
+  }
+}
+
+fn cash_up(edit state: State, number: Int, take report: Report) {
+  state.cashups.put(number, Cashup { id: "mon", closed: signed(), report, totals: Totals {} })
+}
+
+test "a report has to balance, and to list just its period's payments" {
+  expect broken_by(it => cash_up(edit it, 1, report())) == ""
+  expect broken_by(it => cash_up(edit it, 1, Report { ..report(), held: 6 })).contains("balances")
+
+  for wrong in [
+    Report { ..report(), takings: [], taken: 0, owed: 410 },
+    Report { ..report(), takings: [takings(), takings()], taken: 40, owed: 370 },
+    Report { ..report(), taken: 21, owed: 389 },
+    Report { ..report(), takings: [Takings { ..takings(), amount: 21 }], taken: 21, owed: 389 },
+    Report { ..report(), takings: [Takings { ..takings(), by: "lek" }] },
+    Report { ..report(), takings: [Takings { ..takings(), method: :card }] },
+    Report { ..report(), takings: [Takings { ..takings(), receipts: ["p1", "p9"] }] },
+  ] {
+    expect broken_by(it => cash_up(edit it, 1, wrong)).contains("lists each payment")
+  }
+}
+
+test "a period that has ended stays as it was reported" {
+  var ended = evening()
+  cash_up(edit ended, 1, report())
+  expect broken_after(ended, it => it.cashups.remove(1)).contains("never changes")
+  expect broken_after(ended, it => cash_up(edit it, 1, Report { ..report(), late: ["p1"] }))
+    .contains("never changes")
+
+  period = each(1, 2, 3)
+  paid_late = broken_after(ended, it => {
+    it.receipts.put("p2", Receipt { ..receipt(10, [line()]), period })
+    it.dishes.put("waiting", paid(fish()))
+  })
+
+  expect if period == 2 { paid_late == "" } else { paid_late.contains("still open") }
+
+  quiet = Report { ..report(), number: 2, takings: [], taken: 0, owed: 795 }
+  again = Report { ..report(), number: 2, owed: 775 }
+  expect broken_after(ended, it => cash_up(edit it, 2, quiet)) == ""
+  expect broken_after(ended, it => cash_up(edit it, 2, again)).contains("lists each payment")
+  expect broken_after(ended, it => cash_up(edit it, 3, Report { ..quiet, number: 3 }))
+    .contains("period that was open")
 }

@@ -252,7 +252,7 @@ pub State is saved_state.Stored {
       tickets,
       reviews: _,
       write_offs,
-      cashups: _,
+      cashups,
     } = after
 
     merged_stay = merged.all_old_rows(before.merged, _ => false)
@@ -271,11 +271,17 @@ pub State is saved_state.Stored {
     kept_write_offs = tx.keeps_rule("a write-off never changes", write_offs_stay)
     proved require kept_write_offs
 
+    cashups_stay = cashups.all_old_rows(before.cashups, _ => false)
+    kept_cashups = tx.keeps_rule("a cash-up never changes", cashups_stay)
+    proved require kept_cashups
+
     rules.check_history(before, after, edit tx)
     rules.check_dishes(before, after, edit tx)
     rules.check_kitchen(before, after, edit tx)
     rules.check_money(before, after, edit tx)
     rules.check_owner(before, after, edit tx)
+    rules.check_periods(before, after, edit tx)
     audit.check(before, after, edit tx)
+    audit.check_reports(before, after, edit tx)
   }
 }
