@@ -34,6 +34,7 @@ type Step =
   | decide(u8, Guest?)
   | close(Tab, Minute)
   | write_off(Guest, Guest)
+  | cash_up
   | lose_signal(Wait)
   | swap_sender
   | resend_all
@@ -76,6 +77,31 @@ data Receipt is Json { diners: List<Text>, amount: Int, lines: List<ReceiptLine>
 data Question { matter: Text, subject: Text, held: Int = 0, percent: Int? = none }
 data Questions is Json { reviews: List<Question> }
 data WriteOff is Json { id: Text, diners: List<Text>, reason: Text, amount: Int }
+data Row { by: Text, method: Text, amount: Int, receipts: List<Text> }
+data Sales { food: Int, discount: Int, service: Int, total: Int, written_off: Int }
+
+data Report is Json {
+  number: Int,
+  takings: List<Row>,
+  taken: Int,
+  late: List<Text>,
+  sales: Sales,
+  refunded: Int,
+  tips: Int,
+  write_offs: List<WriteOff>,
+  owed: Int,
+  held: Int,
+}
+
+data Payment { id: Text, by: Text, amount: Int }
+
+// What has reached the server since the last cash-up.
+data Period {
+  payments: List<Payment> = [],
+  refunded: Int = 0,
+  tips: Int = 0,
+  write_offs: List<WriteOff> = [],
+}
 
 // Who got a large discount, and its tab if it was given to one.
 data Gift { guests: List<Int>, tab: Tab? }
@@ -96,6 +122,9 @@ data Evening {
   questions: List<Question?> = [],  // One that has been answered is none.
   gifts: Map<Text, Gift> = Map(),
   is_owner_sending: Bool = false,
+  period: Period = Period {},
+  cashed_up: List<Sums> = [],  // Everyone's bills, as they were at the last cash-up.
+  reports: Map<Text, Report> = Map(),
 }
 
 fn Evening.group_of(self, guest: Int) -> Int {
@@ -192,6 +221,38 @@ fn Evening.view(self, tab: Int) -> View {
     is_open: @is_open[group],
     sums: add_up(bills.map(bill => bill.sums)),
     bills,
+  }
+}
+
+fn Evening.all_bills(self) -> List<Sums> { @guests().map(guest => @bill(guest).sums) }
+
+fn Evening.report_so_far(self) -> Report {
+  Period { payments, refunded, tips, write_offs } = @period
+  (now, last) = (add_up(@all_bills()), add_up(@cashed_up))
+  rows = ["nok", "owner"].map(by => {
+    own = payments.filter(it => it.by == by)
+    Row { by, method: "cash", amount: own.sum(it => it.amount), receipts: own.map(it => it.id) }
+  })
+
+  Report {
+    number: @reports.size + 1,
+    takings: rows.filter(row => not row.receipts.is_empty()),
+    taken: rows.sum(row => row.amount),
+
+    // Every change is made before the server starts.
+    late: if @reports.is_empty() { [] } else { payments.map(it => it.id) },
+    sales: Sales {
+      food: now.food - last.food,
+      discount: now.discount - last.discount,
+      service: now.service - last.service,
+      total: now.total - last.total,
+      written_off: now.written_off - last.written_off,
+    },
+    refunded,
+    tips,
+    write_offs,
+    owed: now.balance,
+    held: @questions.sum(question => question?.held else 0),
   }
 }
 
@@ -424,10 +485,15 @@ fn Evening.edit_tabs(edit self, step: Step, id: Str) -> Sent? {
       dishes = named.map(dish => "'{dish}'").join(",")
       var payment = cafe.pay(id, amount + 1, diners, dishes, minute)
       if quote is some(percent) { payment = cafe.with_quote(payment, "{percent}") }
+      by = if @is_owner_sending { "owner" } else { "nok" }
+      if @are_seated(guests) {
+        @period.payments.push(Payment { id, by, amount: amount + 1 })
+      }
+
       (payment, @pay(id, guests, amount + 1, named, quote, minute))
     }
     :close(tab, minute) => (cafe.close(id, "t{tab}", minute), @close(tab, minute))
-    :cook(_) | :decide(_, _) | :write_off(_, _) => return none
+    :cook(_) | :decide(_, _) | :write_off(_, _) | :cash_up => return none
     :lose_signal(_) | :swap_sender | :resend_all | :crash => return none
   }
 
@@ -449,9 +515,10 @@ fn Evening.cook(edit self, owner: TestClient, p: Int) {
 }
 
 // With a guest, the owner removes a disputed plate, or credits money to them if any is unpaid.
+// Other money is kept if there's a guest, and refunded if not.
 fn Evening.decide(edit self, owner: TestClient, q: Int, guest: Guest?) {
   question = @questions[q].take() else return
-  var answer = if question.held > 0 { "'refund'" } else { "'acknowledge'" }
+  var answer = "'acknowledge'"
   if question.matter == "cooked_then_canceled" {
     p = @plates.find_where(plate => plate.id == question.subject) else panic("plates stay")
     @plates[p].is_disputed = false
@@ -463,6 +530,9 @@ fn Evening.decide(edit self, owner: TestClient, q: Int, guest: Guest?) {
       and @bill(to).sums.total > @bill(to).sums.paid {
     _ = @pay("credit.{q + 1}", [to], question.held, [], none, last_minute)
     answer = "'credit','diners':['g{to}']"
+  } else if question.held > 0 {
+    if guest is none { @period.refunded += question.held } else { @period.tips += question.held }
+    answer = if guest is none { "'refund'" } else { "'keep'" }
   }
 
   expect owner.post("/reviews/{q + 1}", cafe.quoted("\{'decision':{answer}}")).status() == 200
@@ -489,6 +559,15 @@ fn Evening.write_off(edit self, owner: TestClient, id: Str, guests: [Int]) {
 
   done = WriteOff { id, diners: guests.map(guest => "g{guest}"), reason: "left", amount }
   expect json.decode<WriteOff>(reply.body) == done
+  @period.write_offs.push(done)
+}
+
+fn Evening.cash_up(edit self, owner: TestClient, id: Str) {
+  report = @report_so_far()
+  expect json.decode<Report>(cafe.cash_up(owner, id).body) == report
+  @reports[id] = report
+  @cashed_up = @all_bills()
+  @period = Period {}
 }
 
 fn Evening.compare(self, owner: TestClient) {
@@ -500,6 +579,11 @@ fn Evening.compare(self, owner: TestClient) {
 
   for id, receipt in @receipts {
     expect json.decode<Receipt>(owner.get("/receipts/{id}").body) == receipt
+  }
+
+  expect json.decode<Report>(owner.get("/takings").body) == @report_so_far()
+  for id, report in @reports {
+    expect json.decode<Report>(owner.get("/cashups/{id}").body) == report
   }
 
   expect cafe.tickets(owner) == @tickets
@@ -577,6 +661,7 @@ fn Evening.interrupt(edit self, staff: Staff, step: Step, id: Str) {
       @decide(staff.owner, Int(pick) % @questions.size, guest)
     }
     :write_off(one, other) => @write_off(staff.owner, id, Set<Int>.of([one, other]).keys())
+    :cash_up => @cash_up(staff.owner, id)
     :swap_sender => @is_owner_sending = not @is_owner_sending
     :resend_all => @sync(staff, @merged.reversed(), is_repeat: true)
     :crash => {
