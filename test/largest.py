@@ -125,6 +125,16 @@ try:
     token = owner
     assert [review["diners"] for review in call("/reviews")["reviews"][2:]] == [lucky] * 98
 
+    # The largest parties walk out, and then come back and pay.
+    for tab, dishes in [("left-together", DISHES), ("left-apart", DINERS * DISHES)]:
+        diners, total = seat_party(tab), dishes * PRICE * 11 // 10
+        sync([order(f"{tab}-{i}-", diners if dishes == DISHES else [diners[i % DINERS]]) for i in range(dishes)])
+        assert call("/write_offs", dict(id=tab, diners=diners, reason="ห" * 200))["amount"] == total
+        sync([change(f"{tab}-closed", "close", tab=tab)])
+        assert call("/cashups", {"id": tab})["sales"]["written_off"] == total
+        sync([change(f"{tab}-paid", "pay", diners=diners, amount=total, method="cash")])
+        assert call("/cashups", {"id": f"{tab}-paid"})["sales"]["written_off"] == -total
+
     server.terminate()
     assert server.wait(30) == 0, "the server didn't stop cleanly"
 finally:
