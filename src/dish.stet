@@ -60,7 +60,8 @@ pub type Dish {
 
 pub Dish is store.Row
 
-// Whether this could be `was` at a later time. What was ordered, cooked, decided or paid stays so.
+// Whether this could be `was` at a later time. What was ordered, cooked, decided, paid or written
+// off stays so.
 pub spec fn Dish.follows(self, was: Dish) -> Bool {
   @name == was.name
     and @note == was.note
@@ -80,6 +81,21 @@ pub spec fn Dish.follows(self, was: Dish) -> Bool {
           and now.amount >= paid.amount
       }
     }
+    and every i, share in was.shares {
+      if share.is_written_off {
+        i < @shares.size
+          and @shares[i].diner == share.diner
+          and @shares[i].slice == share.slice
+          and @shares[i].is_written_off
+      }
+    }
+}
+
+// Whether nothing has been written off since `was`.
+pub spec fn Dish.has_no_new_write_off(self, was: Dish) -> Bool {
+  every i, share in @shares {
+    if share.is_written_off { i < was.shares.size and was.shares[i].is_written_off }
+  }
 }
 
 pub fn Dish.new(order: Order, service: Percent, stamp: Stamp) -> Dish {
@@ -216,6 +232,7 @@ pub fn Dish.pay(edit self, position: Size, offered: Size, tab_discount: Percent)
   claim @amount_paid() == (old self).amount_paid() + result
   claim @shares.size == (old @shares).size and identical(self, Dish { ..old self, shares: @shares })
   claim every i, share in @shares { i == position or share == (old @shares)[i] }
+  claim @shares[position] == Share { ..(old @shares)[position], paid: @shares[position].paid }
 
   // From now on, the share costs what it did when it was paid, whatever its tab's discount.
   claim every later: Percent {

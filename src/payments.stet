@@ -149,7 +149,7 @@ pub fn dishes_of(state: State, diners: [Text]) -> List<Text> {
   Set.of(diners.flat_map(diner => state.dishes.all_with_key(it => it.diner, diner).keys())).keys()
 }
 
-// Whether no dish has come or gone, and none has been cooked, canceled or repriced.
+// Whether no dish has come or gone, and none has been cooked, canceled, repriced or written off.
 spec fn has_only_payments(state: State, was: State) -> Bool {
   every id: Text {
     if was.dishes.row(id) is some(earlier) {
@@ -161,7 +161,10 @@ spec fn has_only_payments(state: State, was: State) -> Bool {
 }
 
 spec fn is_payment(dish: Dish, was: Dish) -> Bool {
-  dish.follows(was) and dish.standing == was.standing and dish.is_cooked == was.is_cooked
+  dish.follows(was)
+    and dish.has_no_new_write_off(was)
+    and dish.standing == was.standing
+    and dish.is_cooked == was.is_cooked
 }
 
 // Whether each share that has had its first money is fixed at the quote, or if there's none, at the
@@ -194,7 +197,7 @@ spec fn due_on(row: Dish?, diners: [Text], quote: Percent) -> Int {
 
   dish = row else return 0
   if dish.standing is :canceled { return 0 }
-  dish.shares.sum(share => if diners.has(share.diner) {
+  dish.shares.sum(share => if diners.has(share.diner) and not share.is_written_off {
     balance(share, dish.service, quote)
   } else {
     0
@@ -206,8 +209,8 @@ spec fn balance(share: Share, service: Percent, discount: Percent) -> Int {
   cost.food - cost.discount + cost.service - (share.paid?.amount else 0)
 }
 
-// Whether each share that has had any money since `was` is paid in full, at the price that it
-// keeps.
+// Whether each share that has had any money since `was` is written off, or is paid in full at the
+// price that it keeps.
 spec fn has_settled(state: State, was: State) -> Bool {
   every id: Text {
     if was.dishes.row(id) is some(earlier) and state.dishes.row(id) is some(dish) {
@@ -219,6 +222,7 @@ spec fn has_settled(state: State, was: State) -> Bool {
 spec fn is_settled(dish: Dish, earlier: Dish) -> Bool {
   dish.shares.size == earlier.shares.size and every i, share in dish.shares {
     share == earlier.shares[i]
+      or share.is_written_off
       or (share.paid is some(paid) and balance(share, dish.service, paid.discount) == 0)
   }
 }
@@ -276,7 +280,7 @@ fn spend(
   (lines, left) = spend_on(edit state, amount, diners, dishes, quote, is_written_off: false)
   if left == 0 { return (lines, 0) }
 
-  written_off = dishes.filter(id => state.dish(id).has_write_off())
+  written_off = dishes.filter(id => state.dishes.get(id)?.has_write_off() == true)
   (more, excess) = spend_on(edit state, left, diners, written_off, quote, is_written_off: true)
   (lines + more, excess)
 }
@@ -295,6 +299,7 @@ fn spend_on(
   claim identical(state, State { ..old state, dishes: state.dishes })
   claim has_only_payments(state, old state)
   claim has_priced_at(state, old state, quote)
+  claim if is_written_off { has_settled(state, old state) }
   claim if quote is some(percent) and amount >= due_for(old state, dishes, diners, percent) {
     has_settled(state, old state)
   }
@@ -313,7 +318,8 @@ fn spend_on(
 
   // A payment in full always has enough left for the dishes that are still to come.
   spec percent = quote else 0
-  spec is_in_full = quote is not none and amount >= due_for(state, dishes, diners, percent)
+  spec is_in_full =
+    not is_written_off and quote is not none and amount >= due_for(state, dishes, diners, percent)
   sorted = queue.sorted()
   prove sorted.sum(it => due_on(state.dishes.row(it.2), diners, percent))
     == due_for(state, dishes, diners, percent)
@@ -326,7 +332,7 @@ fn spend_on(
     invariant state.dishes.sum_change((old state).dishes, rules.money_on_bills) == amount - left
     invariant is_recorded(state, old state, lines)
     invariant every line in lines { diners.has(line.diner) and dishes.has(line.dish) }
-    invariant if is_in_full { has_settled(state, old state) }
+    invariant if is_in_full or is_written_off { has_settled(state, old state) }
     invariant if is_in_full {
       left >= sorted[done..].sum(it => due_on((old state).dishes.row(it.2), diners, percent))
     }
@@ -351,7 +357,7 @@ fn spend_on(
       invariant dish.amount_paid() == state.dish(id).amount_paid() + left_before - left
       invariant every line in lines { diners.has(line.diner) and dishes.has(line.dish) }
       invariant left <= left_before and (left < left_before or identical(dish, state.dish(id)))
-      invariant if is_in_full { is_settled(dish, (old state).dish(id)) }
+      invariant if is_in_full or is_written_off { is_settled(dish, (old state).dish(id)) }
       invariant if is_in_full {
         due_on(dish, diners, percent)
           == due_on(state.dishes.row(id), diners, percent) - left_before + left

@@ -93,7 +93,9 @@ spec fn has_only_waiters_edits(state: State, was: State) -> Bool {
     if was.dishes.row(id) is some(earlier) {
       state.dishes.row(id) is some(dish) and is_waiters_edit(dish, earlier)
     } else {
-      state.dishes.row(id)?.is_cooked != true
+      if state.dishes.row(id) is some(dish) {
+        not dish.is_cooked and every share in dish.shares { not share.is_written_off }
+      }
     }
   }
 }
@@ -101,6 +103,7 @@ spec fn has_only_waiters_edits(state: State, was: State) -> Bool {
 spec fn is_waiters_edit(dish: Dish, was: Dish) -> Bool {
   once_canceled: Standing = if was.is_cooked { :disputed } else { :canceled }
   dish.follows(was)
+    and dish.has_no_new_write_off(was)
     and dish.is_cooked == was.is_cooked
     and (dish.standing == was.standing
       or (was.standing is :billed and dish.standing == once_canceled))
