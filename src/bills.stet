@@ -91,6 +91,10 @@ pub fn view(state: State, main: Str) -> TabView {
 
   others = tabs.joined(state, main).filter(id => id != main)
   bills = tabs.diners_on(state, main).map(diner => bill_of(state, diner))
+  prove every diner: Text {
+    bills.count(bill => bill.diner == diner) == tabs.diners_on(state, main).count_of(diner)
+  }
+
   prove every column: Column {
     bills.sum(bill => bill.sums.amount(column)) == whole_tab(state, main, column)
   } by {
@@ -169,18 +173,63 @@ fn sums_of(dish: Dish, share: Share, tab_discount: Percent) -> Sums {
 
 // The sums of all the bills that the café has ever had, as they are now.
 pub fn all_bills(state: State) -> Sums {
+  claim every column: Column { result.amount(column) == whole_cafe(state, column) }
+
   var sums = add_up([])
+  spec var left = state.dishes.contents()
   for row in state.dishes.all() {
-    dish = row.value()
-    if dish.standing is :canceled { continue }
-    for share in dish.shares {
-      // Nearly every share has its price fixed, which saves looking for its tab.
-      discount = share.paid?.discount else tabs.discount_of(state, share.diner)
-      sums = add_up([sums, sums_of(dish, share, discount)])
+    invariant every id: Text { identical(left.get(id), _rest.rows_left().get(id)) }
+    invariant every column: Column {
+      sums.amount(column) + on_dishes(state, left, column) == whole_cafe(state, column)
     }
+
+    dish = row.value()
+    spec key = row.key()
+    prove identical(left.get(key), some(dish))
+    prove every column: Column {
+      on_dishes(state, left, column)
+        == on_dishes(state, left.without(key), column) + on_dish(state, dish, column)
+    }
+
+    spec left = left.without(key)
+    sums = sums.plus(all_shares(state, dish))
   }
 
   sums
+}
+
+fn all_shares(state: State, dish: Dish) -> Sums {
+  claim every column: Column { result.amount(column) == on_dish(state, dish, column) }
+
+  if dish.standing is :canceled { return add_up([]) }
+  var sums = add_up([])
+  for done, share in dish.shares {
+    invariant every column: Column {
+      sums.amount(column) == dish.shares[..done].sum(it => share_amount(state, dish, it, column))
+    }
+
+    sums = sums.plus(sums_now(state, dish, share))
+  }
+
+  sums
+}
+
+fn sums_now(state: State, dish: Dish, share: Share) -> Sums {
+  require dish.standing is not :canceled
+  claim every column: Column {
+    result.amount(column) == share_amount(state, dish, share, column)
+  }
+
+  // Nearly every share has its price fixed, which saves looking for its tab.
+  sums_of(dish, share, share.paid?.discount else tabs.discount_of(state, share.diner))
+}
+
+fn Sums.plus(self, other: Sums) -> Sums {
+  claim every column: Column {
+    result.amount(column) == @amount(column) + other.amount(column)
+  }
+
+  add_up([self, other])
 }
 
 // Whether a bill is the sum of its diner's shares, with a line for each and for nothing else.

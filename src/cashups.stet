@@ -70,6 +70,14 @@ fn end_period(edit state: State, id: Id, closed: Signature) -> Cashup {
 
 // The open period's report.
 fn report(state: State, now: Totals) -> Report {
+  claim result.number == state.open_period() and result.owed == now.owed and result.held == now.held
+
+  // Each of the period's payments is listed once, and nothing else is.
+  claim every id: Text {
+    result.takings.sum(row => row.receipts.count_of(id))
+      == Int(is_payment_in(state, result.number, id))
+  }
+
   number = state.open_period()
   last = state.cashups.get(number - 1)
   was = last?.totals else Totals {}
@@ -96,6 +104,13 @@ fn report(state: State, now: Totals) -> Report {
 }
 
 fn totals(state: State) -> Totals {
+  claim result.sales.food == bills.whole_cafe(state, :food)
+  claim result.sales.discount == bills.whole_cafe(state, :discount)
+  claim result.sales.service == bills.whole_cafe(state, :service)
+  claim result.sales.total == bills.whole_cafe(state, :total)
+  claim result.sales.written_off == bills.whole_cafe(state, :written_off)
+  claim result.owed == bills.whole_cafe(state, :balance)
+
   Sums { food, discount, service, total, written_off, balance, .. } = bills.all_bills(state)
   var refunded = 0, tips = 0, held = 0
   for row in state.reviews.all() {
@@ -125,12 +140,30 @@ data Payment {
 // They're in order of arrival. Those that were saved without a number come first, and have only
 // their times to go by.
 fn payments_in(state: State, period: Int) -> List<Payment> {
-  rows = state.receipts.all_with_key(it => it.period, period)
-  payments = rows.map(row => payment_of(state, row.key(), row.value()))
+  claim every id: Text {
+    result.count(payment => payment.id == id) == Int(is_payment_in(state, period, id))
+  }
+
+  ids = state.receipts.all_with_key(it => it.period, period).keys()
+  prove every id: Text { ids.count_of(id) == Int(is_payment_in(state, period, id)) }
+  payments = ids.map(id => payment_of(state, id))
+  prove every id: Text {
+    payments.count(payment => payment.id == id) == ids.count_of(id)
+  }
+
   payments.sorted_by(payment => (payment.number, payment.arrived, payment.made))
 }
 
-fn payment_of(state: State, id: Str, receipt: Receipt) -> Payment {
+spec fn is_payment_in(state: State, period: Int, id: Str) -> Bool {
+  state.receipts.row(id) is some(receipt)
+    and receipt.from_review is none
+    and receipt.period == period
+}
+
+fn payment_of(state: State, id: Str) -> Payment {
+  claim result.id == id
+
+  receipt = state.receipts.get(id) else panic("receipts are never removed")
   method = receipt.method else panic("the index leaves out credits")
   Receipt { amount, number, received, .. } = receipt
   at = state.merged.get(id)?.change.at else panic("a payment has its change's id")
@@ -139,6 +172,10 @@ fn payment_of(state: State, id: Str, receipt: Receipt) -> Payment {
 }
 
 fn takings_of(payments: [Payment]) -> List<Takings> {
+  claim every id: Text {
+    result.sum(row => row.receipts.count_of(id)) == payments.count(payment => payment.id == id)
+  }
+
   groups = payments.group_by(payment => (payment.by, payment.method))
   rows = groups.map(((by, method), group) => Takings {
     by,
@@ -146,6 +183,26 @@ fn takings_of(payments: [Payment]) -> List<Takings> {
     amount: group.sum(payment => payment.amount),
     receipts: group.map(payment => payment.id),
   })
+
+  prove every id: Text {
+    rows.sum(row => row.receipts.count_of(id)) == payments.count(payment => payment.id == id)
+  } by {
+    sum_by_groups(
+      payments,
+      payment => (payment.by, payment.method),
+      groups,
+      payment => Int(payment.id == id),
+    )
+    prove every entry in groups.entry_list() {
+      entry.value.map(payment => payment.id).count_of(id)
+        == entry.value.sum(payment => Int(payment.id == id))
+    }
+
+    prove payments.sum(payment => Int(payment.id == id))
+      == payments.count(payment => payment.id == id)
+    prove rows.sum(row => row.receipts.count_of(id))
+      == groups.entry_list().sum(entry => entry.value.sum(payment => Int(payment.id == id)))
+  }
 
   rows.sorted_by(row => (row.by[..], row.method.name))
 }

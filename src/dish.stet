@@ -254,6 +254,13 @@ pub fn Dish.pay(edit self, position: Size, offered: Size, tab_discount: Percent)
 // Writes off one share if anything is owed on it, and returns how much that was.
 pub fn Dish.write_off(edit self, position: Size, tab_discount: Percent) -> Int {
   require position < @shares.size, @standing is not :canceled
+  claim @shares.size == (old @shares).size and identical(self, Dish { ..old self, shares: @shares })
+  claim every i, share in @shares { i == position or share == (old @shares)[i] }
+
+  spec was = (old @shares)[position]
+  claim result == if was.is_written_off { 0 } else { (old self).unpaid(was, tab_discount) }
+  claim result >= 0
+  claim @shares[position] == Share { ..was, is_written_off: was.is_written_off or result > 0 }
 
   if @shares[position].is_written_off { return 0 }
   owed = @unpaid(@shares[position], tab_discount)

@@ -145,8 +145,20 @@ fn issue(edit state: State, id: Str, take receipt: Receipt) {
 
 pub fn dishes_of(state: State, diners: [Text]) -> List<Text> {
   claim every id: Text { result.count_of(id) <= 1 }
+  claim every id: Text {
+    result.has(id)
+      == (state.dishes.row(id) is some(dish) and any diner in diners { dish.is_billed_to(diner) })
+  }
 
-  Set.of(diners.flat_map(diner => state.dishes.all_with_key(it => it.diner, diner).keys())).keys()
+  Set.of(diners.flat_map(diner => dishes_billed_to(state, diner))).keys()
+}
+
+fn dishes_billed_to(state: State, diner: Str) -> List<Text> {
+  claim every id: Text {
+    result.has(id) == (state.dishes.row(id) is some(dish) and dish.is_billed_to(diner))
+  }
+
+  state.dishes.all_with_key(it => it.diner, diner).keys()
 }
 
 // Whether no dish has come or gone, and none has been cooked, canceled, repriced or written off.
@@ -247,7 +259,7 @@ spec fn shown_for(lines: [ReceiptLine], dish: Str, diner: Str) -> Int {
 }
 
 // The discount that each diner gets on the shares that have no money on them yet.
-fn discounts_for(state: State, diners: [Text], quote: Percent?) -> Map<Text, Percent> {
+pub fn discounts_for(state: State, diners: [Text], quote: Percent?) -> Map<Text, Percent> {
   claim every diner: Text { result.has(diner) == diners.has(diner) }
   claim every diner, percent in result { percent == (quote else tabs.discount_for(state, diner)) }
 

@@ -105,6 +105,11 @@ pub data ReceiptIndexes { diner: store.Index<Text>, period: store.Index<Int> }
 
 pub ReceiptIndexes is store.Indexes<Text, Receipt> {
   fn add_keys(edit self, _id: Text, receipt: Receipt) {
+    claim every period: Int {
+      @period.has(period)
+        == ((old @period).has(period) or (receipt.method is not none and receipt.period == period))
+    }
+
     for diner in receipt.diners { @diner.add(diner) }
     if receipt.method is not none { @period.add(receipt.period) }  // A credit is no payment.
   }

@@ -21,6 +21,19 @@ pub spec fn whole_tab(state: State, main: Str, column: Column) -> Int {
   state.dishes.entries().sum(entry => on_tab(state, entry.1, main, column))
 }
 
+// The same for every share in the café, whichever tab it's on.
+pub spec fn whole_cafe(state: State, column: Column) -> Int {
+  on_dishes(state, state.dishes.contents(), column)
+}
+
+spec fn on_dishes(state: State, dishes: SpecMap<Text, Dish>, column: Column) -> Int {
+  dishes.entry_list().sum(entry => on_dish(state, entry.value, column))
+}
+
+spec fn on_dish(state: State, dish: Dish, column: Column) -> Int {
+  dish.shares.sum(share => share_amount(state, dish, share, column))
+}
+
 spec fn only_if(is_counted: Bool, amount: Int) -> Int {
   if is_counted { amount } else { 0 }
 }
@@ -34,7 +47,7 @@ spec fn on_tab(state: State, dish: Dish, main: Str, column: Column) -> Int {
   )
 }
 
-spec fn share_amount(state: State, dish: Dish, share: Share, column: Column) -> Int {
+pub spec fn share_amount(state: State, dish: Dish, share: Share, column: Column) -> Int {
   if dish.standing is :canceled { return 0 }
   percent = share.paid?.discount else tabs.discount_for(state, share.diner)
   Charge { food, discount, service } =
