@@ -198,8 +198,6 @@ fn takings_of(payments: [Payment]) -> List<Takings> {
         == entry.value.sum(payment => Int(payment.id == id))
     }
 
-    prove payments.sum(payment => Int(payment.id == id))
-      == payments.count(payment => payment.id == id)
     prove rows.sum(row => row.receipts.count_of(id))
       == groups.entry_list().sum(entry => entry.value.sum(payment => Int(payment.id == id)))
   }
