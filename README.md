@@ -1,6 +1,6 @@
 # Beach Café Shared Tabs
 
-An HTTP service that merges waiters' offline changes to one café's tabs. It follows each dish through moves, joined tables, split bills and partial payments, tells the kitchen what's new or canceled, and sends double payments, large discounts and cancellations of cooked food to the owner.
+An HTTP service that merges waiters' offline changes to one café's tabs. It follows each dish through moves, joined tables, split bills and partial payments, tells the kitchen what's new or canceled, and sends double payments, large discounts and cancellations of cooked food to the owner, who can write off walk-outs and cash up the day.
 
 ## Running it
 
@@ -31,9 +31,30 @@ api /receipts/p1
 api /kitchen
 ```
 
+At closing, Bo has walked out. The owner writes off his share, closes the tab and cashes up:
+
+```sh
+api /write_offs --json '{"id":"bo-left","diners":["bo"],"reason":"Walked out"}'  # The amount is 11000.
+api /sync --json '{"changes":[{"id":"c7","at":"2027-01-07T23:00:00+07:00","type":"close","tab":"t7"}]}'
+api /takings      # The report so far. It ends nothing.
+api /cashups --json '{"id":"2027-01-07"}'
+api /cashups/2027-01-07
+```
+
+```json
+{"id":"2027-01-07", "closed":{"by":"owner","at":"2027-01-07T16:05:00Z"}, "number":1,
+ "takings":[{"by":"owner","method":"cash","amount":22000,"receipts":["p1"]}], "taken":22000, "late":[],
+ "sales":{"food":30000,"discount":0,"service":3000,"total":33000,"written_off":11000},
+ "refunded":0, "tips":0,
+ "write_offs":[{"id":"bo-left","diners":["bo"],"reason":"Walked out","amount":11000}],
+ "owed":0, "held":0}
+```
+
+Each row of `takings` is what one person should hand in. **A payment counts for whoever first sent it,** which here is the owner. So have each waiter send their own queue before you cash up. If a colleague logs in on their device and sends it, its payments count as the colleague's.
+
 ## Routes
 
-A waiter may do all that a cook may, and the owner all that a waiter may. If a list of tabs or reviews has a `next`, it goes on at `?from=NEXT`.
+A waiter may do all that a cook may, and the owner all that a waiter may. If a list of tabs, reviews or cash-ups has a `next`, it goes on at `?from=NEXT`.
 
 | Who | Route | What it does |
 |-|-|-|
@@ -47,6 +68,10 @@ A waiter may do all that a cook may, and the owner all that a waiter may. If a l
 | waiter | `GET /receipts/:id` | A receipt |
 | owner | `GET /reviews` | What the owner has to decide, or with `?status=decided`, has decided |
 | owner | `POST /reviews/:id` | Takes a `decision`, as below |
+| owner | `POST /write_offs` | Takes an `id`, `diners` and a `reason`, and writes off what they owe |
+| owner | `POST /cashups` | Takes an `id`, ends the period and gives its report |
+| owner | `GET /takings` | The report so far, without `id` or `closed` |
+| owner | `GET /cashups`, `GET /cashups/:id` | Lists the cash-ups, newest first, or gives one's report again |
 | owner | `GET /staff`, `POST /staff`, `DELETE /staff/:id` | Lists, hires and dismisses. A `job` is `waiter` or `cook` |
 
 ### Changes
@@ -66,7 +91,7 @@ A device queues its changes, and sends them in order until it gets a reply. Each
 | `pay` | `diners`, `amount`, `method` (`cash`, `card` or `transfer`), and perhaps `dishes` and `discount_percent`. Without `dishes`, it's for the dishes that had been ordered by its `at`. Send them if you can, or a double payment may be taken as paying for another dish |
 | `close` | `tab` |
 
-The reply has an `outcome` for each: `applied`, `unchanged` (someone had done it already), `superseded` (a later edit stands), `sent_to_owner` or `refused`. A change that was merged before isn't merged again, and gets its first outcome with `is_repeat`. A refused one does nothing and may be sent again. Its `reason` is `unknown_tab`, `unknown_diner`, `unknown_dish`, `dish_canceled`, `already_paid`, `unpaid`, `tab_full` or `bill_full`.
+The reply has an `outcome` for each: `applied`, `unchanged` (someone had done it already), `superseded` (a later edit stands), `sent_to_owner` or `refused`. A change that was merged before isn't merged again, and gets its first outcome with `is_repeat`. A refused one does nothing and may be sent again. Its `reason` is `unknown_tab`, `unknown_diner`, `unknown_dish`, `dish_canceled`, `already_paid`, `written_off`, `unpaid`, `tab_full` or `bill_full`.
 
 A 4xx saves none of the batch. It's 400 for a malformed change, 409 `id_reused` for an id that another change has, and 413 or 422 for too much work at once, in which case send fewer.
 
@@ -98,27 +123,57 @@ The change still takes effect, and its outcome is `sent_to_owner`. The review's 
 | `large_discount` | `acknowledge` it, which changes no bill |
 | `double_payment`, `paid_then_canceled` | `refund` the money that's `held`, `keep` it as a tip, or `credit` it to some `diners` |
 
+### Write-offs
+
+A write-off covers each of its diners' shares on which something is owed now, and replies with its fields and that `amount`. Its `id` is formed like a change's, and its `reason` has 1 to 200 characters. Sent again, it does nothing and gives its first reply. It gets 409 `unknown_diner`, `nothing_owed`, or `id_reused` if a different write-off has that id.
+
+- In every `sums`, a written-off share's `total` less `paid` is `written_off`, and its `balance` is 0, so its tab can close. Other shares and later orders are owed as usual.
+- The share follows its diner, and is priced like any other. Its dish can be canceled, but not divided.
+- Payments and credits still reach it, after all the other shares that they could go to. That money isn't an excess, and opens no tab. On a receipt, `still_owed` is what's unpaid of the share.
+
+### Cash-ups
+
+A period is all that reached the server since the last cash-up, whenever it was made, and the first includes all the data that was already stored. Open tabs and reviews don't prevent a cash-up. Its `id` is formed like a change's, and sent again, it does nothing and gives its first reply.
+
+| Field | What it is |
+|-|-|
+| `id`, `number`, `closed` | The cash-ups are numbered from 1. `closed` has `by` and `at` |
+| `takings`, `taken` | A row for each sender and `method`, with its `amount` and its `receipts` in order of arrival, and the rows' sum. An excess counts, and a credit doesn't |
+| `late` | Those payments that were made before the last cash-up. They explain last night's extra cash |
+| `sales` | How much `food`, `discount`, `service`, `total` and `written_off` have changed on all bills since the last cash-up. A late change to yesterday's dish counts today, so a figure may be negative |
+| `refunded`, `tips` | What was held by the reviews that were decided as `refund` and as `keep` in the period |
+| `write_offs` | The period's, each as it was first replied |
+| `owed`, `held` | What's owed on all bills, and held by all open reviews, at the period's end |
+
+Every report balances: its `owed` less `held` equals the last cash-up's (or 0), plus `total`, `refunded` and `tips`, less `written_off` and `taken`.
+
+A report reads every dish that the café has ever sold, and other writes wait for a cash-up. With 300,000 dishes, that takes about 0.2 s.
+
 ## What's proved, and what isn't
 
 The proofs take the store's word for how its tables and indexes work, and cover the calls that return. None covers reading a request, signing in or writing a reply.
 
 **Proved of every route,** and checked again before each save:
-- No receipt, kitchen ticket or record of a merged change is ever changed or removed. No tab, diner, dish or review is removed.
+- No receipt, kitchen ticket, write-off, cash-up or record of a merged change is ever changed or removed. No tab, diner, dish or review is removed.
 - A dish keeps the name, price, service rate and time that it was ordered with. Once it's cooked, canceled or upheld by the owner, it stays so.
 - Once a payment has reached the server, each share that it paid keeps its diner, its price and that money. Until then, a new discount or division still applies to those shares.
 - In total, the money that's taken equals what's put on bills and what goes to the owner.
-- Only the owner takes cooked food off a bill, settles a dispute or decides a review. A review is decided once, and nothing else in it ever changes. A waiter can still discount cooked food, even by 100%, which is reported as above.
+- A share that's written off stays so, and keeps its diner and its part of the dish.
+- A new receipt is in the period that's still open, and each cash-up ends just that period.
+- Only the owner takes cooked food off a bill, settles a dispute, writes off a debt or decides a review. A review is decided once, and nothing else in it ever changes. A waiter can still discount cooked food, even by 100%, which is reported as above.
 
 **Proved of the code that does each job,** for every input:
-- **Bills.** A tab has one bill for each diner who's on it now, and a bill has one line for each dish that its diner shares and that isn't canceled. A line's amounts are that share's, and its total and balance follow from them. The bills add up exactly to the whole tab, which is also worked out straight from the dishes. That a route shows the tab that was asked for is only tested, as is the order of bills and lines.
+- **Bills.** A tab has one bill for each diner who's on it now, and a bill has one line for each dish that its diner shares and that isn't canceled. A line's amounts are that share's, and its total, what's written off and its balance follow from them. The bills add up exactly to the whole tab, which is also worked out straight from the dishes. That a route shows the tab that was asked for is only tested, as is the order of bills and lines.
 - **Shares.** A diner has one share of a dish at most, and every satang of its price is in exactly one share. Each is within a satang of the part that was asked for, and none costs less than nothing or is paid more than it costs. A plate's discount and service charge are right to the nearest satang, and if all its shares get the same discount, they add up to the whole plate's.
 - **Late orders.** An order is taken if its diners exist and have room. It's then on just their bills, on whichever tabs they're on now, and it changes no other dish and no receipt.
 - **Moves, joins and divisions.** One that's applied leaves its diners or its shares where it said, and a seating, move or join puts nobody else on another tab. A move or a division with an earlier time than the last one changes nothing. When these are refused is only tested.
 - **Cancellations.** The first takes an uncooked dish off the bill, and sends the owner any money that was paid for it. A cooked one stays, and the owner is asked. A second changes no dish and asks nothing. Telling the kitchen isn't part of that proof.
-- **Payments.** One is taken if the diners and dishes that it names exist, and goes only to those. If it names no dishes, it never goes to one that was ordered after it was taken. Its receipt's lines are just what it put on each share, and with its excess they add up to its amount. That it pays the oldest dishes first, and has an excess only when all that it could go to are paid, is only tested.
-- **Quotes.** Each share that gets its first money from a payment is fixed at that payment's quote, or without one, at its tab's discount. If the amount covers all that its diners owe for its dishes at the quote, every share that it puts money on is paid in full, and so stays paid whatever arrives later. A payment changes nothing on a tab, except to open it. When it does that is only tested.
+- **Payments.** One is taken if the diners and dishes that it names exist, and goes only to those. If it names no dishes, it never goes to one that was ordered after it was taken. Its receipt's lines are just what it put on each share, and with its excess they add up to its amount. That it pays the oldest dishes first and written-off shares last, and has an excess only when all that it could go to are paid, is only tested.
+- **Quotes.** Each share that gets its first money from a payment is fixed at that payment's quote, or without one, at its tab's discount. If the amount covers all that its diners owe for its dishes at the quote, every share that it puts money on and that isn't written off is paid in full, and so stays paid whatever arrives later. A payment changes nothing on a tab, except to open it. When it does that is only tested.
 - **Large discounts.** If any change from a waiter raises a seated diner's discount above the limit, an open review of that change names them. For each kind of change, the review names just the diners who meet its rule, and if there are any, the outcome is `sent_to_owner`. A change from the owner names nobody. Which prices a payment fixed is read from its receipt, and that reading is only tested. So are a review's `percent` and `tabs`, a discount on an empty tab, that no other review is raised with no diners, and that the right limit and sender are used.
 - **Decisions.** One that suits an open review is taken, though a credit may be refused. `remove` cancels the dish and `charge` upholds it. A later decision changes nothing. Whom a credit reaches is only tested.
+- **Write-offs.** A new one that's taken writes off just those of its diners' shares that have a balance, and its `amount` is the sum of those balances. It changes no other share, and no receipt, tab or review. One whose id is in use changes nothing. When one is refused, and what a repeat replies, are only tested.
+- **Reports.** The takings list each payment of the period once, and nothing else. `owed`, and the running totals that `sales` is worked out from, are the sums of every share in the café as it's billed now. The subtraction of the last cash-up's totals is only tested. So are `late`, `refunded`, `tips`, `held`, `write_offs` and the order of each list.
 - A `close` is applied only if nothing is owed on its tab, and changes no other tab. A change that's refused edits nothing.
 
 **Checked before every save,** and not proved:
@@ -127,6 +182,7 @@ The proofs take the store's word for how its tables and indexes work, and cover 
 - A disputed dish has one open review, and ends as the owner ruled.
 - The kitchen hears of an order or a cancellation once, and a ticket is true when it's written.
 - No change has two `large_discount` reviews.
+- A cash-up's report balances. Each of its payments is in the row of its own sender and method, and the rows and `taken` add up. `GET /takings` uses the same code, but saves nothing and so isn't checked.
 - A joined tab points straight to its main tab.
 
-**Only tested,** beside what's named above: that each change in a batch is given to the right job with its own time, that one which is sent again is merged once, which of two discounts wins, that a late change opens a closed tab, that a later edit supersedes a close, who may use each route, and that a batch survives crashes and retries. The tests include a plain model of an evening, which has late guests and offline batches and compares every outcome, line and receipt. There are also races between staff, simulated faults, and the largest tabs on the built server.
+**Only tested,** beside what's named above: that each change in a batch is given to the right job with its own time, that one which is sent again is merged once, which of two discounts wins, that a late change opens a closed tab, that a later edit supersedes a close, who may use each route, and that a batch survives crashes and retries. The tests include a plain model of an evening, which has late guests and offline batches and compares every outcome, line, receipt and report. There are also races between staff, simulated faults, and, on the built server, the largest tabs and a history of 300,000 dishes.
