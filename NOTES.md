@@ -1,7 +1,7 @@
 # Notes
 
 ## Open questions about the spec
-- **Should a written-off share wait its turn if its cancellation is with the owner?** Here it doesn't. The ticket says that money reaches written-off shares oldest first, so among those a disputed dish isn't put last, as it is among the others. If it's then removed, that money goes to the owner.
+- **Should correcting a payment that's already cashed up move its money in some report?** Here it doesn't. The ticket says that the takings then count it under the right method, but each payment is in one period and a cash-up's report never changes (rule 13). So the correction is taken, and is listed in the open period's `corrections`, with the `by`, `amount`, `was` and `method` that explain the earlier shortfall. No row changes in either report.
 
 ## Rules that must always hold
 1. Split bills add up exactly to the whole tab.
@@ -18,6 +18,8 @@
 12. Only the owner can write off a debt, and a share that's written off stays so. Rules 1 and 3 hold for write-offs too.
 13. Each payment is in exactly one period, and a cash-up's report never changes.
 14. Every report balances. Its `owed` less `held` equals the last cash-up's (or 0), plus `total`, `refunded` and `tips`, less `written_off` and `taken`.
+15. Only the owner can correct a payment.
+16. A correction changes no bill or review, and not how much anyone took in all.
 
 ## Other rules
 - Of two moves of a diner, two divisions of a dish or two discounts on a tab, the one made last wins, and a tie goes to the one that arrives last. A time in the future counts as the time of arrival.
@@ -26,7 +28,7 @@
 - A dish keeps the service rate that was in force when it reached the server.
 - A share follows its diner, and gets the discount of the tab they're on until money is paid on it. The first satang fixes its price, even against a discount that was given earlier and arrives late.
 - A share that gets no money still follows its tab, as at a quote of 100, or if it rounds to nothing at its quote. So a guest who was promised 100% off owes the whole price after a move to a plain tab.
-- A payment or a credit goes to its dishes in the order that they reached the server, then to any whose cancellation is with the owner, and last to written-off shares, oldest first. A payment is never refused for being too much, but all of it is if it names a dish whose order was refused.
+- A payment or a credit goes to its dishes in the order that they reached the server, then to any whose cancellation is with the owner, and last to written-off shares, oldest first, even if one's cancellation is with the owner. A payment is never refused for being too much, but all of it is if it names a dish whose order was refused.
 - A double payment is any money beyond what's unpaid of its diners' shares of the dishes that it names, written off or not. `dishes` is optional, and without it those are the ones ordered by the time it was taken. Two payments that both fit the bill are both taken as real, even if the second only fits because of a late order or a division.
 - A dish can't be divided again once any of it is paid for or written off, even by a division that was made earlier and arrives late. The reason is `written_off` only if nothing else refuses or supersedes it.
 - A write-off covers the shares on which something is owed when it arrives, even a disputed one. A share that's free then, or is ordered later, is owed as usual.
@@ -44,6 +46,9 @@
 - A payment is `late` if its `at` is before the last cash-up's. One that's made at that very moment isn't.
 - Takings are sorted by the bytes of `by` and of `method`, so `card` comes before `cash`.
 - Payments that were stored before there were cash-ups kept only their batch's time of arrival. Those of one batch are listed by when they were made, and then by id.
-- Changes, write-offs and cash-ups each have their own ids. A write-off that's refused isn't remembered, and one with the same diners in another order is a repeat.
+- The takings count a payment under the method of its last correction. Its receipt keeps the method that was sent (rule 3), and so must a device that sends it again.
+- A cash-up that was made before there were corrections has no `corrections` field, since its report never changes (rule 13).
+- A correction's `payment` may be any text, so one that couldn't be an id gets `unknown_payment` and not 400. A used `id` is looked at first, so `id_reused` comes before the other two refusals.
+- Changes, write-offs, corrections and cash-ups each have their own ids. A write-off or a correction that's refused isn't remembered, and a write-off with the same diners in another order is a repeat.
 - A new `OWNER_NAME` adds an owner and removes none.
 - Nothing is ever removed from the history.
