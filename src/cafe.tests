@@ -130,6 +130,10 @@ pub fn write_off(owner: TestClient, id: Str, diners: Str, reason: Str = "walked 
   owner.post("/write_offs", quoted("\{'id':'{id}','diners':[{diners}],'reason':'{reason}'}"))
 }
 
+pub fn correct(owner: TestClient, id: Str, payment: Str, method: Str) -> Reply {
+  owner.post("/corrections", quoted("\{'id':'{id}','payment':'{payment}','method':'{method}'}"))
+}
+
 pub fn cash_up(owner: TestClient, id: Str) -> Reply {
   owner.post("/cashups", quoted("\{'id':'{id}'}"))
 }

@@ -98,6 +98,7 @@ fn report(state: State, now: Totals) -> Report {
     refunded: now.refunded - was.refunded,
     tips: now.tips - was.tips,
     write_offs: state.write_offs.all().after(was.write_off_count).values(),
+    corrections: state.corrections.all().after(was.correction_count).values(),
     owed: now.owed,
     held: now.held,
   }
@@ -124,7 +125,8 @@ fn totals(state: State) -> Totals {
   }
 
   sales = Sales { food, discount, service, total, written_off }
-  Totals { sales, refunded, tips, write_off_count: state.write_offs.size(), owed: balance, held }
+  (write_off_count, correction_count) = (state.write_offs.size(), state.corrections.size())
+  Totals { sales, refunded, tips, write_off_count, correction_count, owed: balance, held }
 }
 
 data Payment {

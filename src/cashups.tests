@@ -59,7 +59,7 @@ test "the takings say what each waiter should hand in" {
         + "\{'by':'nok','method':'cash','amount':109000,'receipts':['p1','p3']}],'taken':128800,"
         + "'late':[],"
         + "'sales':\{'food':150000,'discount':12000,'service':13800,'total':151800,'written_off':0},"
-        + "'refunded':0,'tips':0,'write_offs':[],'owed':23000,'held':0}"
+        + "'refunded':0,'tips':0,'write_offs':[],'corrections':[],'owed':23000,'held':0}"
     )
 
     expect nok.get("/takings").status() == 403

@@ -12,6 +12,7 @@ import server/saved_state
 import ./accounts
 import ./bills
 import ./cashups
+import ./corrections
 import ./kitchen
 import ./payments
 import ./reviews
@@ -27,6 +28,7 @@ fn add_routes(edit router: http.Router<Text>) {
   payments.add_routes(edit router)
   reviews.add_routes(edit router)
   write_offs.add_routes(edit router)
+  corrections.add_routes(edit router)
   cashups.add_routes(edit router)
   router.health("/healthz", () => true)
 }

@@ -89,6 +89,10 @@ fn set_up_shift(name: Str) -> Customer {
 
   make_other_decisions(owner, name, tab, guest)
   expect cafe.write_off(owner, "{name}-loss", "'{guest}','{name}-friend'").status() == 200
+  for method in ["card", "cash", "transfer"] {
+    expect cafe.correct(owner, "{name}-{method}", "{name}-5", method).status() == 200
+  }
+
   expect cafe.cash_up(owner, "{name}-night").status() == 200
   expect owner.get("/cashups/{name}-night").status() == 200
 
@@ -102,6 +106,7 @@ fn set_up_shift(name: Str) -> Customer {
       (waiter, "/staff/*"),
       (waiter, "/reviews/*"),
       (waiter, "/write_offs"),
+      (waiter, "/corrections"),
       (waiter, "/takings"),
       (waiter, "/cashups/*"),
       (cook, "/* except /kitchen /dishes/:id/cooked /login /logout /password /healthz"),

@@ -326,6 +326,7 @@ fn report() -> Report {
     refunded: 1,
     tips: 4,
     write_offs: [],
+    corrections: [],
     owed: 390,
     held: 5,
   }

@@ -164,6 +164,25 @@ pub WriteOffIndexes is store.Indexes<Int, WriteOff> {
   fn add_keys(edit self, _number: Int, write_off: WriteOff) { @id.add_unique(write_off.id) }
 }
 
+// `by` and `amount` are the payment's, and `was` is the method that it counted under until then.
+pub data Correction is Json {
+  id: Id,
+  payment: Text,
+  method: Method,
+  by: Text,
+  amount: Int,
+  was: Method,
+}
+
+pub data CorrectionIndexes { id: store.Index<Text>, payment: store.Index<Text> }
+
+pub CorrectionIndexes is store.Indexes<Int, Correction> {
+  fn add_keys(edit self, _number: Int, correction: Correction) {
+    @id.add_unique(correction.id)
+    @payment.add(correction.payment)
+  }
+}
+
 pub data Sales {
   food: Int = 0,
   discount: Int = 0,
@@ -178,6 +197,7 @@ pub data Totals {
   refunded: Int = 0,
   tips: Int = 0,
   write_off_count: Int = 0,
+  correction_count: Int = 0,
   owed: Int = 0,
   held: Int = 0,
 }
@@ -195,6 +215,9 @@ pub data Report is Json {
   refunded: Int,
   tips: Int,
   write_offs: List<WriteOff>,
+
+  // A report never changes, so one that was saved before there were corrections has no such field.
+  corrections: List<Correction>? = none,
   owed: Int,
   held: Int,
 }
@@ -219,6 +242,7 @@ pub type State {
   pub tickets: store.Table<Int, Ticket, store.InMemory, TicketIndexes> = store.Table(),
   pub reviews: store.Table<Int, Review, store.InMemory, ReviewIndexes> = store.Table(),
   pub write_offs: store.Table<Int, WriteOff, store.InMemory, WriteOffIndexes> = store.Table(),
+  pub corrections: store.Table<Int, Correction, store.InMemory, CorrectionIndexes> = store.Table(),
   pub cashups: store.Table<Int, Cashup, store.InMemory, CashupIndexes> = store.Table(),
 }
 
@@ -235,6 +259,12 @@ pub fn State.dish(self, id: Str) -> Dish { @dishes.get(id) else panic("dishes ar
 
 pub fn State.has_ticket(self, dish: Str, news: News) -> Bool {
   @tickets.count_by(it => it.about, (dish, news.name)) > 0
+}
+
+// The method in this payment's last correction, if it has had any.
+pub fn State.corrected_method(self, payment: Str) -> Method? {
+  latest = @corrections.all_with_key(it => it.payment, payment).reversed().limit(1).values()
+  latest.first()?.method
 }
 
 // The number of the next cash-up. Periods don't go by the clock, which may be set back.
@@ -257,6 +287,7 @@ pub State is saved_state.Stored {
       tickets,
       reviews: _,
       write_offs,
+      corrections,
       cashups,
     } = after
 
@@ -275,6 +306,10 @@ pub State is saved_state.Stored {
     write_offs_stay = write_offs.all_old_rows(before.write_offs, _ => false)
     kept_write_offs = tx.keeps_rule("a write-off never changes", write_offs_stay)
     proved require kept_write_offs
+
+    corrections_stay = corrections.all_old_rows(before.corrections, _ => false)
+    kept_corrections = tx.keeps_rule("a correction never changes", corrections_stay)
+    proved require kept_corrections
 
     cashups_stay = cashups.all_old_rows(before.cashups, _ => false)
     kept_cashups = tx.keeps_rule("a cash-up never changes", cashups_stay)

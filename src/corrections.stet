@@ -1,0 +1,48 @@
+// Lets the owner correct how a payment was made. A receipt never changes, so each correction is a
+// row of its own.
+import error
+import json { Json }
+import server/http { Request, Response }
+import server/verbs { Verbs }
+import ./accounts { Owner }
+import ./changes { Id, Method }
+import ./state { database, Correction, State }
+
+pub fn add_routes(edit router: http.Router<Text>) {
+  router.write("POST /corrections", post_correction)
+}
+
+// `payment` isn't an Id, since a credit's id isn't one, and that has to get `unknown_payment`.
+data Wanted is Json { id: Id, payment: Text, method: Method }
+
+fn post_correction(owner: Owner, request: Request, wanted: Wanted) -> Response {
+  database.write(
+    request,
+    owner,
+    (state, _) => http.json_of(200, correct_method(edit state, wanted)),
+  )
+}
+
+// The same one may be sent again, as after a lost reply, and does nothing.
+fn correct_method(edit state: State, wanted: Wanted) -> Correction {
+  Wanted { id, payment, method } = wanted
+  if state.corrections.find(it => it.id, id) is some((_, earlier)) {
+    if earlier.payment == payment and earlier.method == method { return earlier }
+    fail error.conflict("Another correction has that id.", code: "id_reused")
+  }
+
+  receipt = state.receipts.get(payment) else fail unknown_payment()
+  sent_as = receipt.method else fail unknown_payment()  // It's a credit.
+  was = state.corrected_method(payment) else sent_as
+  if was == method {
+    fail error.conflict("It already counts under that method.", code: "same_method")
+  }
+
+  done = Correction { id, payment, method, by: receipt.received.by, amount: receipt.amount, was }
+  state.corrections.insert(state.corrections.size() + 1, done)
+  done
+}
+
+fn unknown_payment() -> error.Error {
+  error.conflict("There's no such payment.", code: "unknown_payment")
+}

@@ -1,0 +1,101 @@
+import server/scenarios { TestClient, kill, start }
+import ./cafe { apply_all, cash_up, correct, order, outcomes, pay, quoted }
+
+with scenarios
+
+// Runs a scene in which Ann has paid for her fish with p1, as cash. It's given the owner and Nok.
+fn with_payment(scene: fn(TestClient, TestClient)) {
+  cafe.with_fish((owner, nok) => {
+    apply_all(nok, [pay("p1", 110_000, "'ann'")])
+    scene(owner, nok)
+  })
+}
+
+// Sends a correction that should get 409, and returns the reason.
+fn refusal(owner: TestClient, id: Str, payment: Str, method: Str) -> Text {
+  reply = correct(owner, id, payment, method)
+  expect reply.status() == 409
+  reply.text_at("error")
+}
+
+test "a correction says what it changed, and is in one report" {
+  with_payment((owner, nok) => {
+    apply_all(nok, [order("rice", 20_000, "'bo':1"), pay("p2", 22_000, "'bo'")])
+    apply_all(nok, [cafe.close("c1", "t1")])
+    untouched = ["/tabs/t1", "/tabs", "/receipts/p1", "/reviews", "/kitchen"]
+    before = untouched.map(path => owner.get(path).body)
+
+    reply = correct(owner, "k1", "p1", "card")
+    expect reply.status() == 200
+    expect reply.body == quoted(
+      "\{'id':'k1','payment':'p1','method':'card','by':'nok','amount':110000,'was':'cash'}"
+    )
+
+    expect untouched.map(path => owner.get(path).body) == before
+    expect owner.get("/tabs/t1").json_at("is_open") == "false"
+    for report in [owner.get("/takings"), cash_up(owner, "mon")] {
+      expect report.int_at("taken") == 132_000
+      expect report.json_at("corrections") == "[{reply.body}]"
+    }
+
+    expect correct(owner, "k1", "p1", "card").body == reply.body
+    next = cash_up(owner, "tue")
+    expect next.json_at("takings") == "[]" and next.json_at("corrections") == "[]"
+  })
+}
+
+test "the last correction stands, and one that's sent again does nothing" {
+  with_payment((owner, _) => {
+    first = correct(owner, "k1", "p1", "card")
+    second = correct(owner, "k2", "p1", "transfer")
+    expect second.text_at("was") == "card"
+    expect correct(owner, "k1", "p1", "card").body == first.body
+    expect refusal(owner, "k1", "p1", "cash") == "id_reused"
+    expect refusal(owner, "k1", "nothing", "card") == "id_reused"
+    expect refusal(owner, "k3", "p1", "transfer") == "same_method"
+    third = correct(owner, "k3", "p1", "cash")
+    expect third.text_at("was") == "transfer"
+
+    kill()
+    start([])
+    expect owner.get("/takings").json_at("corrections")
+      == "[{first.body},{second.body},{third.body}]"
+  })
+}
+
+test "a payment's excess is corrected with it, and a credit can't be corrected" {
+  cafe.with_guests(owner => {
+    lek = cafe.hire(owner, "lek", "waiter")
+    apply_all(lek, [order("crab", 50_000, "'ann':1"), order("rice", 20_000, "'bo':1")])
+    expect outcomes(lek, [pay("p1", 60_000, "'ann'")]) == ["sent_to_owner"]
+    reply = correct(owner, "k1", "p1", "transfer")
+    expect reply.text_at("by") == "lek" and reply.int_at("amount") == 60_000
+    reviews = owner.get("/reviews")
+    expect reviews.int_at("reviews.size") == 1 and reviews.int_at("reviews.0.held") == 5_000
+
+    expect owner.post("/reviews/1", quoted("\{'decision':'credit','diners':['bo']}")).status()
+      == 200
+    expect owner.get("/receipts/credit.1").int_at("amount") == 5_000
+    for other in ["credit.1", "crab", "nothing", "", "x".repeat(60_000)] {
+      expect refusal(owner, "k2", other, "card") == "unknown_payment"
+    }
+  })
+}
+
+test "only the owner corrects a payment, and only its method" {
+  with_payment((owner, nok) => {
+    expect correct(nok, "k1", "p1", "card").status() == 403
+    expect correct(owner, "k1", "p1", "cheque").status() == 400
+    expect correct(owner, "k 1", "p1", "card").status() == 400
+    for field in ["'amount':1", "'by':'lek'", "'diners':['bo']"] {
+      body = quoted("\{'id':'k1','payment':'p1','method':'card',{field}}")
+      expect owner.post("/corrections", body).status() == 400
+    }
+
+    expect refusal(owner, "k1", "p1", "cash") == "same_method"
+    expect owner.get("/takings").json_at("corrections") == "[]"
+
+    // A correction's id doesn't clash with a change's.
+    expect correct(owner, "p1", "p1", "card").status() == 200
+  })
+}
