@@ -3,6 +3,7 @@
 // grand total. They call none of the code that takes payments.
 import server/saved_state { Tx }
 import server/store
+import ./changes { Method }
 import ./dish { Dish }
 import ./money { Charge, Rates }
 import ./state { Matter, Receipt, Report, Review, State }
@@ -57,12 +58,18 @@ fn balances(report: Report, opening: Int) -> Bool {
 }
 
 fn lists_its_payments(state: State, report: Report) -> Bool {
+  // A payment can't be corrected before it arrives, so the report has all of its corrections.
+  corrections = report.corrections else return false
+  var corrected = Map<Text, Method>()
+  for correction in corrections { corrected[correction.payment] = correction.method }
+
   var listed = List<Text>()
   for row in report.takings {
     var amount = 0
     for id in row.receipts {
       receipt = state.receipts.get(id) else return false
-      if receipt.received.by != row.by or receipt.method != row.method { return false }
+      method = corrected.get(id) else receipt.method
+      if receipt.received.by != row.by or method != row.method { return false }
       amount += receipt.amount
       listed.push(id)
     }

@@ -61,6 +61,9 @@ pub fn pay(id: Str, amount: Int, diners: Str, dishes: Str = "", minute: Int = 0)
   change(id, "pay", "'amount':{amount},'method':'cash','diners':[{diners}]{only}", minute)
 }
 
+// Changes a cash payment's method.
+pub fn by(method: Str, payment: Str) -> Text { payment.replace("cash", method) }
+
 pub fn pay_quoting(id: Str, amount: Int, diners: Str, percent: Int, minute: Int = 0) -> Text {
   with_quote(pay(id, amount, diners, "", minute), "{percent}")
 }
@@ -136,6 +139,19 @@ pub fn correct(owner: TestClient, id: Str, payment: Str, method: Str) -> Reply {
 
 pub fn cash_up(owner: TestClient, id: Str) -> Reply {
   owner.post("/cashups", quoted("\{'id':'{id}'}"))
+}
+
+// A report's takings, each as in "nok cash 300 p1 p2".
+pub fn rows_of(report: Reply) -> List<Text> {
+  List.filled_by(report.int_at("takings.size"), i => {
+    row = "takings.{i}"
+    ids = List.filled_by(
+      report.int_at("{row}.receipts.size"),
+      at => report.text_at("{row}.receipts.{at}"),
+    )
+    (sender, method) = (report.text_at("{row}.by"), report.text_at("{row}.method"))
+    "{sender} {method} {report.int_at("{row}.amount")} {ids.join(" ")}"
+  })
 }
 
 // Runs a scene in which Ann and Bo sit at t1, and Cy at t2. It's given the owner.

@@ -166,7 +166,8 @@ fn payment_of(state: State, id: Str) -> Payment {
   claim result.id == id
 
   receipt = state.receipts.get(id) else panic("receipts are never removed")
-  method = receipt.method else panic("the index leaves out credits")
+  sent_as = receipt.method else panic("the index leaves out credits")
+  method = state.corrected_method(id) else sent_as
   Receipt { amount, number, received, .. } = receipt
   at = state.merged.get(id)?.change.at else panic("a payment has its change's id")
   made = min(at, received.at)  // A time in the future counts as the time of arrival.

@@ -1,7 +1,7 @@
 import format
 import tasks
 import server/scenarios { Reply, TestClient, kill, start, wait }
-import ./cafe { apply_all, cash_up, hire, order, outcomes, pay, quoted }
+import ./cafe { apply_all, by, cash_up, hire, order, outcomes, pay, quoted, rows_of }
 import ./changes { Action, Change, Id, Pay }
 import ./state { Merged, Signature }
 
@@ -11,21 +11,6 @@ with scenarios
 fn with_waiters(scene: fn(TestClient, TestClient, TestClient)) {
   cafe.with_guests(owner => {
     scene(owner, hire(owner, "nok", "waiter"), hire(owner, "lek", "waiter"))
-  })
-}
-
-fn by(method: Str, payment: Str) -> Text { payment.replace("cash", method) }
-
-// A report's takings, each as in "nok cash 300 p1 p2".
-fn rows_of(report: Reply) -> List<Text> {
-  List.filled_by(report.int_at("takings.size"), i => {
-    row = "takings.{i}"
-    ids = List.filled_by(
-      report.int_at("{row}.receipts.size"),
-      at => report.text_at("{row}.receipts.{at}"),
-    )
-    (sender, method) = (report.text_at("{row}.by"), report.text_at("{row}.method"))
-    "{sender} {method} {report.int_at("{row}.amount")} {ids.join(" ")}"
   })
 }
 

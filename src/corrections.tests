@@ -1,5 +1,5 @@
 import server/scenarios { TestClient, kill, start }
-import ./cafe { apply_all, cash_up, correct, order, outcomes, pay, quoted }
+import ./cafe { apply_all, cash_up, correct, order, outcomes, pay, quoted, rows_of }
 
 with scenarios
 
@@ -34,6 +34,7 @@ test "a correction says what it changed, and is in one report" {
     expect untouched.map(path => owner.get(path).body) == before
     expect owner.get("/tabs/t1").json_at("is_open") == "false"
     for report in [owner.get("/takings"), cash_up(owner, "mon")] {
+      expect rows_of(report) == ["nok card 110000 p1", "nok cash 22000 p2"]
       expect report.int_at("taken") == 132_000
       expect report.json_at("corrections") == "[{reply.body}]"
     }
@@ -50,6 +51,7 @@ test "the last correction stands, and one that's sent again does nothing" {
     second = correct(owner, "k2", "p1", "transfer")
     expect second.text_at("was") == "card"
     expect correct(owner, "k1", "p1", "card").body == first.body
+    expect rows_of(owner.get("/takings")) == ["nok transfer 110000 p1"]
     expect refusal(owner, "k1", "p1", "cash") == "id_reused"
     expect refusal(owner, "k1", "nothing", "card") == "id_reused"
     expect refusal(owner, "k3", "p1", "transfer") == "same_method"
@@ -58,6 +60,7 @@ test "the last correction stands, and one that's sent again does nothing" {
 
     kill()
     start([])
+    expect rows_of(owner.get("/takings")) == ["nok cash 110000 p1"]
     expect owner.get("/takings").json_at("corrections")
       == "[{first.body},{second.body},{third.body}]"
   })
@@ -70,6 +73,7 @@ test "a payment's excess is corrected with it, and a credit can't be corrected" 
     expect outcomes(lek, [pay("p1", 60_000, "'ann'")]) == ["sent_to_owner"]
     reply = correct(owner, "k1", "p1", "transfer")
     expect reply.text_at("by") == "lek" and reply.int_at("amount") == 60_000
+    expect rows_of(owner.get("/takings")) == ["lek transfer 60000 p1"]
     reviews = owner.get("/reviews")
     expect reviews.int_at("reviews.size") == 1 and reviews.int_at("reviews.0.held") == 5_000
 
@@ -97,5 +101,59 @@ test "only the owner corrects a payment, and only its method" {
 
     // A correction's id doesn't clash with a change's.
     expect correct(owner, "p1", "p1", "card").status() == 200
+  })
+}
+
+test "corrected payments keep their order of arrival, and an empty row goes" {
+  cafe.with_fish((owner, nok) => {
+    apply_all(nok, [
+      pay("p1", 10_000, "'ann'"),
+      cafe.by("card", pay("p2", 20_000, "'ann'")),
+      pay("p3", 30_000, "'ann'"),
+    ])
+
+    replies = [correct(owner, "z", "p3", "card").body, correct(owner, "a", "p1", "card").body]
+    report = owner.get("/takings")
+    expect rows_of(report) == ["nok card 60000 p1 p2 p3"]
+    expect report.json_at("corrections") == "[{replies.join(",")}]"
+    expect report.int_at("owed") == 50_000
+  })
+}
+
+test "a corrected payment that's sent again is a repeat, and stays corrected" {
+  with_payment((owner, nok) => {
+    expect correct(owner, "k1", "p1", "card").status() == 200
+    again = cafe.send(nok, [pay("p1", 110_000, "'ann'")])
+    expect again.text_at("results.0.outcome") == "applied"
+    expect again.json_at("results.0.is_repeat") == "true"
+    expect rows_of(owner.get("/takings")) == ["nok card 110000 p1"]
+  })
+}
+
+test "a late payment is still late once it's corrected" {
+  cafe.with_fish((owner, nok) => {
+    expect cash_up(owner, "mon").status() == 200
+    apply_all(nok, [pay("p1", 110_000, "'ann'")])
+    reply = correct(owner, "k1", "p1", "transfer")
+    report = cash_up(owner, "tue")
+    expect report.int_at("number") == 2 and rows_of(report) == ["nok transfer 110000 p1"]
+    expect report.json_at("late") == `["p1"]` and report.json_at("corrections") == "[{reply.body}]"
+    expect report.int_at("sales.total") == 0 and report.int_at("owed") == 0
+  })
+}
+
+test "correcting a payment that's been cashed up is listed now, and changes no row" {
+  with_payment((owner, nok) => {
+    expect correct(owner, "k1", "p1", "card").status() == 200
+    first = cash_up(owner, "mon")
+    apply_all(nok, [order("rice", 20_000, "'bo':1"), pay("p2", 22_000, "'bo'")])
+    expect refusal(owner, "k2", "p1", "card") == "same_method"
+    reply = correct(owner, "k2", "p1", "transfer")
+    expect reply.text_at("was") == "card" and reply.int_at("amount") == 110_000
+
+    expect owner.get("/cashups/mon").body == first.body and cash_up(owner, "mon").body == first.body
+    second = cash_up(owner, "tue")
+    expect rows_of(second) == ["nok cash 22000 p2"] and second.int_at("taken") == 22_000
+    expect second.json_at("corrections") == "[{reply.body}]"
   })
 }

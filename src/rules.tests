@@ -1,11 +1,11 @@
 // These tests break each rule on purpose. The routes never do, so nothing else would notice if a
 // rule were weakened.
 import format
-import ./changes { Change, Id, OpenTab, Order, Stamp }
+import ./changes { Change, Id, Method, OpenTab, Order, Stamp }
 import ./money { Parts }
 import ./state {
-  Cashup, Decision, Merged, Receipt, ReceiptLine, Report, Review, Ruling, Sales, Signature, Tab,
-  Takings, Ticket, Totals,
+  Cashup, Correction, Decision, Merged, Receipt, ReceiptLine, Report, Review, Ruling, Sales,
+  Signature, Tab, Takings, Ticket, Totals,
 }
 
 fn signed() -> Signature { Signature { by: "nok", at: Moment.epoch() } }
@@ -351,6 +351,18 @@ test "a report has to balance, and to list just its period's payments" {
   ] {
     expect broken_by(it => cash_up(edit it, 1, wrong)).contains("lists each payment")
   }
+}
+
+fn correction(id: Id, was: Method, method: Method) -> Correction {
+  Correction { id, payment: "p1", method, by: "nok", amount: 20, was }
+}
+
+test "a report has each payment under the method of its last correction" {
+  corrections = [correction("k1", :cash, :card), correction("k2", :card, :transfer)]
+  method = each(Method.all)
+  corrected = Report { ..report(), takings: [Takings { ..takings(), method }], corrections }
+  broken = broken_by(it => cash_up(edit it, 1, corrected))
+  expect if method is :transfer { broken == "" } else { broken.contains("lists each payment") }
 }
 
 test "a period that has ended stays as it was reported" {
