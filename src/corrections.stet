@@ -6,7 +6,7 @@ import server/http { Request, Response }
 import server/verbs { Verbs }
 import ./accounts { Owner }
 import ./changes { Id, Method }
-import ./state { database, Correction, State }
+import ./state { database, owner_role, Correction, State }
 
 pub fn add_routes(edit router: http.Router<Text>) {
   router.write("POST /corrections", post_correction)
@@ -16,11 +16,11 @@ pub fn add_routes(edit router: http.Router<Text>) {
 data Wanted is Json { id: Id, payment: Text, method: Method }
 
 fn post_correction(owner: Owner, request: Request, wanted: Wanted) -> Response {
-  database.write(
-    request,
-    owner,
-    (state, _) => http.json_of(200, correct_method(edit state, wanted)),
-  )
+  database.write(request, owner, (state, tx) => {
+    // The route has checked this already, but the rules' proofs only see what's inside the change.
+    if tx.role < owner_role { fail error.forbidden() }
+    http.json_of(200, correct_method(edit state, wanted))
+  })
 }
 
 // The same one may be sent again, as after a lost reply, and does nothing.

@@ -132,7 +132,7 @@ fn keeps_paid_shares(was: Dish, now: Dish) -> Bool {
 }
 
 pub fn check_owner(before: State, after: State, edit tx: Tx) {
-  State { dishes, reviews, .. } = after
+  State { dishes, reviews, corrections, .. } = after
   is_owner = tx.role >= owner_role
 
   debts_stay = is_owner or dishes.all_changes(before.dishes, (_, old_dish, new_dish) => {
@@ -164,6 +164,10 @@ pub fn check_owner(before: State, after: State, edit tx: Tx) {
 
   kept_rest_stays = tx.keeps_rule("a ruling leaves the rest of its review alone", rest_stays)
   proved require kept_rest_stays
+
+  owner_corrects = corrections.all_changes(before.corrections, (_, _, _) => is_owner)
+  kept_owner_corrects = tx.keeps_rule("only the owner corrects a payment", owner_corrects)
+  proved require kept_owner_corrects
 }
 
 fn writes_off_nothing(old_dish: Dish?, now: Dish) -> Bool {

@@ -357,6 +357,18 @@ fn correction(id: Id, was: Method, method: Method) -> Correction {
   Correction { id, payment: "p1", method, by: "nok", amount: 20, was }
 }
 
+test "only the owner corrects a payment, and a correction never changes" {
+  (first, other) = (correction("k1", :cash, :card), correction("k1", :cash, :transfer))
+  expect broken_by(it => it.corrections.put(1, first), owner_role) == ""
+  expect broken_by(it => it.corrections.put(1, first)).contains("owner corrects")
+
+  var corrected = evening()
+  corrected.corrections.put(1, first)
+  expect broken_after(corrected, it => it.corrections.put(1, other)).contains("never changes")
+  expect broken_after(corrected, it => it.corrections.remove(1)).contains("never changes")
+  expect corrected.corrections.has_conflict(2, other)
+}
+
 test "a report has each payment under the method of its last correction" {
   corrections = [correction("k1", :cash, :card), correction("k2", :card, :transfer)]
   method = each(Method.all)
