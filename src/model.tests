@@ -16,9 +16,10 @@ type Wait = Int where 2 <= it <= 8  // How many changes are queued before the si
 type Percent = Int where 0 <= it <= 100
 type Price = Int where 0 <= it <= 5_000
 type Part = Int where 0 <= it <= 3
+type Method = card | cash | transfer
 type Parts = [Part; 6] where it.any(part => part > 0)
 
-// A u8 picks one of the plates or questions that there are by then.
+// A u8 picks one of the plates, questions or receipts that there are by then.
 type Picks = List<u8> where it.size <= 3
 
 type Step =
@@ -34,6 +35,7 @@ type Step =
   | decide(u8, Guest?)
   | close(Tab, Minute)
   | write_off(Guest, Guest)
+  | correct(u8, Method)
   | cash_up
   | lose_signal(Wait)
   | swap_sender
@@ -77,7 +79,17 @@ data Receipt is Json { diners: List<Text>, amount: Int, lines: List<ReceiptLine>
 data Question { matter: Text, subject: Text, held: Int = 0, percent: Int? = none }
 data Questions is Json { reviews: List<Question> }
 data WriteOff is Json { id: Text, diners: List<Text>, reason: Text, amount: Int }
-data Row { by: Text, method: Text, amount: Int, receipts: List<Text> }
+
+data Correction is Json {
+  id: Text,
+  payment: Text,
+  method: Method,
+  by: Text,
+  amount: Int,
+  was: Method,
+}
+
+data Row { by: Text, method: Method, amount: Int, receipts: List<Text> }
 data Sales { food: Int, discount: Int, service: Int, total: Int, written_off: Int }
 
 data Report is Json {
@@ -89,18 +101,20 @@ data Report is Json {
   refunded: Int,
   tips: Int,
   write_offs: List<WriteOff>,
+  corrections: List<Correction>,
   owed: Int,
   held: Int,
 }
 
-data Payment { id: Text, by: Text, amount: Int }
+data Payment { id: Text, by: Text, amount: Int, method: Method = :cash }
 
 // What has reached the server since the last cash-up.
 data Period {
-  payments: List<Payment> = [],
+  payments: List<Text> = [],
   refunded: Int = 0,
   tips: Int = 0,
   write_offs: List<WriteOff> = [],
+  corrections: List<Correction> = [],
 }
 
 // Who got a large discount, and its tab if it was given to one.
@@ -119,6 +133,7 @@ data Evening {
   queued: List<Sent> = [],
   merged: List<Sent> = [],
   receipts: Map<Text, Receipt> = Map(),
+  payments: List<Payment> = [],     // Each has the method that it counts under now.
   questions: List<Question?> = [],  // One that has been answered is none.
   gifts: Map<Text, Gift> = Map(),
   is_owner_sending: Bool = false,
@@ -227,12 +242,13 @@ fn Evening.view(self, tab: Int) -> View {
 fn Evening.all_bills(self) -> List<Sums> { @guests().map(guest => @bill(guest).sums) }
 
 fn Evening.report_so_far(self) -> Report {
-  Period { payments, refunded, tips, write_offs } = @period
+  Period { refunded, tips, write_offs, corrections, .. } = @period
+  payments = @payments.filter(it => @period.payments.has(it.id))
   (now, last) = (add_up(@all_bills()), add_up(@cashed_up))
-  rows = ["nok", "owner"].map(by => {
-    own = payments.filter(it => it.by == by)
-    Row { by, method: "cash", amount: own.sum(it => it.amount), receipts: own.map(it => it.id) }
-  })
+  rows = ["nok", "owner"].flat_map(by => Method.all.map(method => {
+    own = payments.filter(it => it.by == by and it.method == method)
+    Row { by, method, amount: own.sum(it => it.amount), receipts: own.map(it => it.id) }
+  }))
 
   Report {
     number: @reports.size + 1,
@@ -251,6 +267,7 @@ fn Evening.report_so_far(self) -> Report {
     refunded,
     tips,
     write_offs,
+    corrections,
     owed: now.balance,
     held: @questions.sum(question => question?.held else 0),
   }
@@ -487,13 +504,14 @@ fn Evening.edit_tabs(edit self, step: Step, id: Str) -> Sent? {
       if quote is some(percent) { payment = cafe.with_quote(payment, "{percent}") }
       by = if @is_owner_sending { "owner" } else { "nok" }
       if @are_seated(guests) {
-        @period.payments.push(Payment { id, by, amount: amount + 1 })
+        @payments.push(Payment { id, by, amount: amount + 1 })
+        @period.payments.push(id)
       }
 
       (payment, @pay(id, guests, amount + 1, named, quote, minute))
     }
     :close(tab, minute) => (cafe.close(id, "t{tab}", minute), @close(tab, minute))
-    :cook(_) | :decide(_, _) | :write_off(_, _) | :cash_up => return none
+    :cook(_) | :decide(_, _) | :write_off(_, _) | :correct(_, _) | :cash_up => return none
     :lose_signal(_) | :swap_sender | :resend_all | :crash => return none
   }
 
@@ -560,6 +578,26 @@ fn Evening.write_off(edit self, owner: TestClient, id: Str, guests: [Int]) {
   done = WriteOff { id, diners: guests.map(guest => "g{guest}"), reason: "left", amount }
   expect json.decode<WriteOff>(reply.body) == done
   @period.write_offs.push(done)
+}
+
+// The receipt may be a credit's, or be of a payment that's been cashed up.
+fn Evening.correct(edit self, owner: TestClient, id: Str, payment: Str, method: Method) {
+  reply = cafe.correct(owner, id, payment, method.name)
+  p = @payments.find_where(it => it.id == payment) else {
+    expect reply.text_at("error") == "unknown_payment"
+    return
+  }
+
+  Payment { by, amount, method: was, .. } = @payments[p]
+  if was == method {
+    expect reply.text_at("error") == "same_method"
+    return
+  }
+
+  done = Correction { id, payment, method, by, amount, was }
+  expect json.decode<Correction>(reply.body) == done
+  @payments[p].method = method
+  @period.corrections.push(done)
 }
 
 fn Evening.cash_up(edit self, owner: TestClient, id: Str) {
@@ -661,6 +699,9 @@ fn Evening.interrupt(edit self, staff: Staff, step: Step, id: Str) {
       @decide(staff.owner, Int(pick) % @questions.size, guest)
     }
     :write_off(one, other) => @write_off(staff.owner, id, Set<Int>.of([one, other]).keys())
+    :correct(pick, method) => if not @receipts.is_empty() {
+      @correct(staff.owner, id, @receipts.keys()[Int(pick) % @receipts.size], method)
+    }
     :cash_up => @cash_up(staff.owner, id)
     :swap_sender => @is_owner_sending = not @is_owner_sending
     :resend_all => @sync(staff, @merged.reversed(), is_repeat: true)
@@ -697,6 +738,30 @@ test "the server agrees with the model about a late guest who's served offline" 
     :cook(2),
     :decide(0, 4),
     :resend_all,
+  ]
+
+  cafe.with_server(() => run_evening(cafe.log_in("owner"), steps))
+}
+
+// Nor do they always correct one payment on both sides of a cash-up.
+test "the server agrees with the model about corrections" with scenarios {
+  first: Parts = [1, 0, 0, 0, 0, 0]
+  steps: List<Step> = [
+    :pay(first, 99, [], none, 0),
+    :pay(first, 999, [], none, 0),
+    :decide(0, 1),
+    :correct(2, :card),
+    :correct(1, :card),
+    :correct(0, :card),
+    :cash_up,
+    :swap_sender,
+    :pay(first, 9, [], none, 0),
+    :correct(0, :card),
+    :correct(0, :cash),
+    :correct(4, :transfer),
+    :resend_all,
+    :crash,
+    :cash_up,
   ]
 
   cafe.with_server(() => run_evening(cafe.log_in("owner"), steps))
