@@ -1,4 +1,6 @@
-import server/scenarios { TestClient, kill, start }
+import json
+import tasks
+import server/scenarios { Reply, TestClient, kill, start }
 import ./cafe { apply_all, cash_up, correct, order, outcomes, pay, quoted, rows_of }
 
 with scenarios
@@ -155,5 +157,37 @@ test "correcting a payment that's been cashed up is listed now, and changes no r
     second = cash_up(owner, "tue")
     expect rows_of(second) == ["nok cash 22000 p2"] and second.int_at("taken") == 22_000
     expect second.json_at("corrections") == "[{reply.body}]"
+  })
+}
+
+// The owner sends two corrections of one payment, and a cash-up, from three devices.
+fn act(owner: TestClient, device: Int) -> Reply {
+  match device {
+    0 => correct(owner, "k1", "p1", "card")
+    1 => correct(owner, "k2", "p1", "transfer")
+    else => cash_up(owner, "mon")
+  }
+}
+
+// This runs many times, with the requests in other orders, and with crashes and disk faults.
+test "whatever races or fails, each correction is made once, and follows the one before it" {
+  set_time_limit(5m)
+  with_payment((owner, _) => {
+    replies = simulate(() => tasks.map_index(3, device => act(owner, device)))
+    for device, reply in replies {
+      retry = act(owner, device)
+      expect retry.status() == 200
+      if reply.end is :status(200) { expect retry.body == reply.body }
+    }
+
+    reports = [cash_up(owner, "mon"), cash_up(owner, "tue")]
+    made = reports.map(report => json.decode<List<Correction>>(report.json_at("corrections")))
+    all = made[0] + made[1]
+    expect all.map(it => Text(it.id)).sorted() == ["k1", "k2"]
+    expect all[0].was is :cash and all[1].was == all[0].method
+
+    at_cash_up = made[0].last()?.method else :cash
+    expect rows_of(reports[0]) == ["nok {at_cash_up.name} 110000 p1"]
+    expect rows_of(reports[1]).is_empty()
   })
 }

@@ -1,5 +1,6 @@
 #!/usr/bin/env python3
-"""Cashes up a café that has sold 300,000 dishes, and then again while two waiters take payments."""
+"""Cashes up a café that has sold 300,000 dishes and corrected all 15,000 of its payments, and then
+again while two waiters take payments."""
 import json
 import os
 import subprocess
@@ -51,6 +52,10 @@ def pay(id, tab, amount):
     return change(id, "pay", diners=[f"{tab}-guest"], amount=amount, method="cash")
 
 
+def correct(tab):
+    return call(owner, "/corrections", {"id": tab, "payment": f"{tab}-paid", "method": "card"})
+
+
 def report(path, body=None):
     began = time.monotonic()
     reply = call(owner, path, body)
@@ -81,9 +86,16 @@ try:
         history += serve(tab) + [pay(f"{tab}-paid", tab, BILL), change(f"{tab}-closed", "close", tab=tab)]
     sync(nok, history)
 
+    assert [row["method"] for row in report("/takings")["takings"]] == ["cash"]
+    with ThreadPoolExecutor(16) as pool:
+        corrections = list(pool.map(correct, tabs))
+
     for first in [report("/takings"), report("/cashups", {"id": "first"})]:
         assert first["sales"]["total"] == first["taken"] == 3_300_000_000
         assert receipts_in([first]) == [f"{tab}-paid" for tab in tabs]
+        assert [row["method"] for row in first["takings"]] == ["card"]
+        assert len(first["corrections"]) == TABS
+        assert {it["id"]: it for it in first["corrections"]} == dict(zip(tabs, corrections))
 
     sync(nok, serve("last"))
     ids = [f"p{i}" for i in range(200)]
