@@ -7,6 +7,7 @@ import server/verbs { Verbs }
 import ./accounts { Owner }
 import ./bills { Sums }
 import ./changes { Id, Method }
+import ./corrections
 import ./state { database, Cashup, Receipt, Report, Sales, Signature, State, Takings, Totals }
 
 pub fn add_routes(edit router: http.Router<Text>) {
@@ -78,6 +79,20 @@ fn report(state: State, now: Totals) -> Report {
       == Int(is_payment_in(state, result.number, id))
   }
 
+  // Each is in the row of its sender, and of the method that it counts under now.
+  claim every row in result.takings {
+    every id in row.receipts {
+      state.receipts.row(id)?.received.by == row.by
+        and corrections.counted_as(state, id) == row.method
+    }
+  }
+
+  // Whatever has been corrected, each sender's rows add up to their own receipts.
+  claim every sender: Text {
+    result.takings.sum(row => if row.by == sender { row.amount } else { 0 })
+      == taken_by(state, result.number, sender)
+  }
+
   number = state.open_period()
   last = state.cashups.get(number - 1)
   was = last?.totals else Totals {}
@@ -146,11 +161,25 @@ fn payments_in(state: State, period: Int) -> List<Payment> {
     result.count(payment => payment.id == id) == Int(is_payment_in(state, period, id))
   }
 
+  claim every payment in result { is_true_of(state, payment) }
+  claim every sender: Text {
+    result.sum(payment => payment.amount_for(sender)) == taken_by(state, period, sender)
+  }
+
   ids = state.receipts.all_with_key(it => it.period, period).keys()
   prove every id: Text { ids.count_of(id) == Int(is_payment_in(state, period, id)) }
   payments = ids.map(id => payment_of(state, id))
   prove every id: Text {
     payments.count(payment => payment.id == id) == ids.count_of(id)
+  }
+
+  prove every sender: Text {
+    payments.sum(payment => payment.amount_for(sender))
+      == ids.sum(id => amount_for(state, id, sender))
+  } by {
+    prove every i in 0..ids.size {
+      payments[i].amount_for(sender) == amount_for(state, ids[i], sender)
+    }
   }
 
   payments.sorted_by(payment => (payment.number, payment.arrived, payment.made))
@@ -162,8 +191,32 @@ spec fn is_payment_in(state: State, period: Int, id: Str) -> Bool {
     and receipt.period == period
 }
 
+// This looks at no correction.
+spec fn taken_by(state: State, period: Int, sender: Str) -> Int {
+  state.receipts
+    .all_with_key(it => it.period, period)
+    .keys()
+    .sum(id => amount_for(state, id, sender))
+}
+
+spec fn amount_for(state: State, id: Str, sender: Str) -> Int {
+  receipt = state.receipts.row(id) else return 0
+  if receipt.received.by == sender { receipt.amount } else { 0 }
+}
+
+spec fn Payment.amount_for(self, sender: Str) -> Int {
+  if @by == sender { @amount } else { 0 }
+}
+
+spec fn is_true_of(state: State, payment: Payment) -> Bool {
+  state.receipts.row(payment.id) is some(receipt)
+    and payment.by == receipt.received.by
+    and payment.amount == receipt.amount
+    and payment.method == corrections.counted_as(state, payment.id)
+}
+
 fn payment_of(state: State, id: Str) -> Payment {
-  claim result.id == id
+  claim result.id == id and is_true_of(state, result)
 
   receipt = state.receipts.get(id) else panic("receipts are never removed")
   sent_as = receipt.method else panic("the index leaves out credits")
@@ -177,6 +230,19 @@ fn payment_of(state: State, id: Str) -> Payment {
 fn takings_of(payments: [Payment]) -> List<Takings> {
   claim every id: Text {
     result.sum(row => row.receipts.count_of(id)) == payments.count(payment => payment.id == id)
+  }
+
+  claim every row in result {
+    every id in row.receipts {
+      any payment in payments {
+        payment.id == id and payment.by == row.by and payment.method == row.method
+      }
+    }
+  }
+
+  claim every sender: Text {
+    result.sum(row => if row.by == sender { row.amount } else { 0 })
+      == payments.sum(payment => payment.amount_for(sender))
   }
 
   groups = payments.group_by(payment => (payment.by, payment.method))
@@ -203,6 +269,25 @@ fn takings_of(payments: [Payment]) -> List<Takings> {
 
     prove rows.sum(row => row.receipts.count_of(id))
       == groups.entry_list().sum(entry => entry.value.sum(payment => Int(payment.id == id)))
+  }
+
+  prove every sender: Text {
+    rows.sum(row => if row.by == sender { row.amount } else { 0 })
+      == payments.sum(payment => payment.amount_for(sender))
+  } by {
+    sum_by_groups(
+      payments,
+      payment => (payment.by, payment.method),
+      groups,
+      payment => payment.amount_for(sender),
+    )
+    prove every entry in groups.entry_list() {
+      entry.value.sum(payment => payment.amount_for(sender))
+        == if entry.key.0 == sender { entry.value.sum(payment => payment.amount) } else { 0 }
+    }
+
+    prove rows.sum(row => if row.by == sender { row.amount } else { 0 })
+      == groups.entry_list().sum(entry => entry.value.sum(payment => payment.amount_for(sender)))
   }
 
   rows.sorted_by(row => (row.by[..], row.method.name))

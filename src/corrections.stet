@@ -25,6 +25,30 @@ fn post_correction(owner: Owner, request: Request, wanted: Wanted) -> Response {
 
 // The same one may be sent again, as after a lost reply, and does nothing.
 fn correct_method(edit state: State, wanted: Wanted) -> Correction {
+  // It changes no bill, receipt, review or cash-up.
+  claim identical(state, State { ..old state, corrections: state.corrections })
+
+  spec is_new = (old state).corrections.rows_with(it => it.id, wanted.id).size() == 0
+  claim if fails or not is_new { identical(state, old state) }
+
+  // A new one is taken just if it gives a payment another method.
+  claim if is_new {
+    was = counted_as(old state, wanted.payment)
+    succeeds == (was is not none and was != wanted.method)
+  }
+
+  // It's saved as it's replied, with the payment's own sender and amount.
+  claim if is_new and succeeds {
+    state.corrections.row(state.corrections.size()) == result
+      and result.id == wanted.id
+      and result.payment == wanted.payment
+      and result.method == wanted.method
+      and result.was == counted_as(old state, wanted.payment)
+      and (old state).receipts.row(wanted.payment) is some(receipt)
+      and result.by == receipt.received.by
+      and result.amount == receipt.amount
+  }
+
   Wanted { id, payment, method } = wanted
   if state.corrections.find(it => it.id, id) is some((_, earlier)) {
     if earlier.payment == payment and earlier.method == method { return earlier }
@@ -41,6 +65,12 @@ fn correct_method(edit state: State, wanted: Wanted) -> Correction {
   done = Correction { id, payment, method, by: receipt.received.by, amount: receipt.amount, was }
   state.corrections.insert(state.corrections.size() + 1, done)
   done
+}
+
+// The method that a payment counts under. It's none for anything that isn't a payment.
+pub spec fn counted_as(state: State, id: Str) -> Method? {
+  sent_as = try state.receipts.row(id)?.method
+  state.corrected_method(id) else sent_as
 }
 
 fn unknown_payment() -> error.Error {
