@@ -118,6 +118,16 @@ test "payments that were saved without a number come first, by their times" {
   expect report(state, Totals {}).takings[0].receipts == ["d", "c", "e", "b", "a"]
 }
 
+test "a report that was saved before there were corrections is replied as it was then" {
+  saved = quoted(
+    "\{'number':1,'takings':[],'taken':0,'late':[],"
+      + "'sales':\{'food':0,'discount':0,'service':0,'total':0,'written_off':0},"
+      + "'refunded':0,'tips':0,'write_offs':[],'owed':0,'held':0}"
+  )
+
+  expect json.encode(json.decode<Report>(saved)) == saved
+}
+
 test "a cash-up gives the takings so far, and the next period starts empty" {
   with_waiters((owner, nok, lek) => {
     serve_dinner(nok, lek)
