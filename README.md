@@ -1,6 +1,6 @@
 # Beach Café Shared Tabs
 
-An HTTP service that merges waiters' offline changes to one café's tabs. It follows each dish through moves, joined tables, split bills and partial payments, tells the kitchen what's new or canceled, and sends double payments, large discounts and cancellations of cooked food to the owner, who can write off walk-outs and cash up the day.
+An HTTP service that merges waiters' offline changes to one café's tabs. It follows each dish through moves, joined tables, split bills and partial payments, tells the kitchen what's new or canceled, and sends double payments, large discounts and cancellations of cooked food to the owner, who can write off walk-outs, correct how a payment was made and cash up the day.
 
 ## Running it
 
@@ -31,6 +31,16 @@ api /receipts/p1
 api /kitchen
 ```
 
+The card machine's slips show that Ann really paid by card, so the owner corrects that:
+
+```sh
+api /corrections --json '{"id":"k1","payment":"p1","method":"card"}'
+```
+
+```json
+{"id":"k1","payment":"p1","method":"card","by":"owner","amount":22000,"was":"cash"}
+```
+
 At closing, Bo has walked out. The owner writes off his share, closes the tab and cashes up:
 
 ```sh
@@ -43,10 +53,11 @@ api /cashups/2027-01-07
 
 ```json
 {"id":"2027-01-07", "closed":{"by":"owner","at":"2027-01-07T16:05:00Z"}, "number":1,
- "takings":[{"by":"owner","method":"cash","amount":22000,"receipts":["p1"]}], "taken":22000, "late":[],
+ "takings":[{"by":"owner","method":"card","amount":22000,"receipts":["p1"]}], "taken":22000, "late":[],
  "sales":{"food":30000,"discount":0,"service":3000,"total":33000,"written_off":11000},
  "refunded":0, "tips":0,
  "write_offs":[{"id":"bo-left","diners":["bo"],"reason":"Walked out","amount":11000}],
+ "corrections":[{"id":"k1","payment":"p1","method":"card","by":"owner","amount":22000,"was":"cash"}],
  "owed":0, "held":0}
 ```
 
@@ -69,6 +80,7 @@ A waiter may do all that a cook may, and the owner all that a waiter may. If a l
 | owner | `GET /reviews` | What the owner has to decide, or with `?status=decided`, has decided |
 | owner | `POST /reviews/:id` | Takes a `decision`, as below |
 | owner | `POST /write_offs` | Takes an `id`, `diners` and a `reason`, and writes off what they owe |
+| owner | `POST /corrections` | Takes an `id`, a `payment`'s id and the right `method` |
 | owner | `POST /cashups` | Takes an `id`, ends the period and gives its report |
 | owner | `GET /takings` | The report so far, without `id` or `closed` |
 | owner | `GET /cashups`, `GET /cashups/:id` | Lists the cash-ups, newest first, or gives one's report again |
@@ -131,6 +143,15 @@ A write-off covers each of its diners' shares on which something is owed now, an
 - The share follows its diner, and is priced like any other. Its dish can be canceled, but not divided.
 - Payments and credits still reach it, after all the other shares that they could go to. That money isn't an excess, and opens no tab. On a receipt, `still_owed` is what's unpaid of the share.
 
+### Corrections
+
+A correction replies with its fields, the payment's `by` and `amount`, and `was`, the method that it counted under until then. Its `id` is formed like a change's. Sent again, it does nothing and gives its first reply. It gets 409 `id_reused` if a different correction has that id, `unknown_payment` if no payment has that id (a credit isn't one), or `same_method`.
+
+- The payment's whole amount and its id move to the same sender's row for the right method. A row that's left empty goes.
+- A payment may be corrected again, even back to its first method, and the last correction stands.
+- Its receipt still shows the method that was sent. Its amount, diners and sender can't be corrected.
+- **Correct a payment before you cash up, if you can,** since a cash-up's report never changes. A later correction is taken, and is listed in the next report's `corrections`, but it changes no row of either report.
+
 ### Cash-ups
 
 A period is all that reached the server since the last cash-up, whenever it was made, and the first includes all the data that was already stored. Open tabs and reviews don't prevent a cash-up. Its `id` is formed like a change's, and sent again, it does nothing and gives its first reply.
@@ -143,6 +164,7 @@ A period is all that reached the server since the last cash-up, whenever it was 
 | `sales` | How much `food`, `discount`, `service`, `total` and `written_off` have changed on all bills since the last cash-up. A late change to yesterday's dish counts today, so a figure may be negative |
 | `refunded`, `tips` | What was held by the reviews that were decided as `refund` and as `keep` in the period |
 | `write_offs` | The period's, each as it was first replied |
+| `corrections` | Those made in the period, in order, each as it was first replied. A cash-up from before there were corrections has no such field |
 | `owed`, `held` | What's owed on all bills, and held by all open reviews, at the period's end |
 
 Every report balances: its `owed` less `held` equals the last cash-up's (or 0), plus `total`, `refunded` and `tips`, less `written_off` and `taken`.
@@ -154,13 +176,13 @@ A report reads every dish that the café has ever sold, and other writes wait fo
 The proofs take the store's word for how its tables and indexes work, and cover the calls that return. None covers reading a request, signing in or writing a reply.
 
 **Proved of every route,** and checked again before each save:
-- No receipt, kitchen ticket, write-off, cash-up or record of a merged change is ever changed or removed. No tab, diner, dish or review is removed.
+- No receipt, kitchen ticket, write-off, correction, cash-up or record of a merged change is ever changed or removed. No tab, diner, dish or review is removed.
 - A dish keeps the name, price, service rate and time that it was ordered with. Once it's cooked, canceled or upheld by the owner, it stays so.
 - Once a payment has reached the server, each share that it paid keeps its diner, its price and that money. Until then, a new discount or division still applies to those shares.
 - In total, the money that's taken equals what's put on bills and what goes to the owner.
 - A share that's written off stays so, and keeps its diner and its part of the dish.
 - A new receipt is in the period that's still open, and each cash-up ends just that period.
-- Only the owner takes cooked food off a bill, settles a dispute, writes off a debt or decides a review. A review is decided once, and nothing else in it ever changes. A waiter can still discount cooked food, even by 100%, which is reported as above.
+- Only the owner takes cooked food off a bill, settles a dispute, writes off a debt, corrects a payment or decides a review. A review is decided once, and nothing else in it ever changes. A waiter can still discount cooked food, even by 100%, which is reported as above.
 
 **Proved of the code that does each job,** for every input:
 - **Bills.** A tab has one bill for each diner who's on it now, and a bill has one line for each dish that its diner shares and that isn't canceled. A line's amounts are that share's, and its total, what's written off and its balance follow from them. The bills add up exactly to the whole tab, which is also worked out straight from the dishes. That a route shows the tab that was asked for is only tested, as is the order of bills and lines.
@@ -173,7 +195,8 @@ The proofs take the store's word for how its tables and indexes work, and cover 
 - **Large discounts.** If any change from a waiter raises a seated diner's discount above the limit, an open review of that change names them. For each kind of change, the review names just the diners who meet its rule, and if there are any, the outcome is `sent_to_owner`. A change from the owner names nobody. Which prices a payment fixed is read from its receipt, and that reading is only tested. So are a review's `percent` and `tabs`, a discount on an empty tab, that no other review is raised with no diners, and that the right limit and sender are used.
 - **Decisions.** One that suits an open review is taken, though a credit may be refused. `remove` cancels the dish and `charge` upholds it. A later decision changes nothing. Whom a credit reaches is only tested.
 - **Write-offs.** A new one that's taken writes off just those of its diners' shares that have a balance, and its `amount` is the sum of those balances. It changes no other share, and no receipt, tab or review. One whose id is in use changes nothing. When one is refused, and what a repeat replies, are only tested.
-- **Reports.** The takings list each payment of the period once, and nothing else. `owed`, and the running totals that `sales` is worked out from, are the sums of every share in the café as it's billed now. The subtraction of the last cash-up's totals is only tested. So are `late`, `refunded`, `tips`, `held`, `write_offs` and the order of each list.
+- **Corrections.** One changes no bill, receipt, review or cash-up. A new one is taken just if it gives a payment another method, and is saved with that payment's sender and amount and the method that it had. One that's refused, or whose id is in use, changes nothing. Which refusal is given, what a repeat replies, and that a new one is stored after all the others are only tested.
+- **Reports.** The takings list each payment of the period once, and nothing else. Each is in the row of its sender, and of the method in its last stored correction, or else on its receipt. Whatever has been corrected, each sender's rows add up to their own payments in the period. `owed`, and the running totals that `sales` is worked out from, are the sums of every share in the café as it's billed now. The subtraction of the last cash-up's totals is only tested. So are `late`, `refunded`, `tips`, `held`, `write_offs`, `corrections` and the order of each list.
 - A `close` is applied only if nothing is owed on its tab, and changes no other tab. A change that's refused edits nothing.
 
 **Checked before every save,** and not proved:
@@ -182,7 +205,7 @@ The proofs take the store's word for how its tables and indexes work, and cover 
 - A disputed dish has one open review, and ends as the owner ruled.
 - The kitchen hears of an order or a cancellation once, and a ticket is true when it's written.
 - No change has two `large_discount` reviews.
-- A cash-up's report balances. Each of its payments is in the row of its own sender and method, and the rows and `taken` add up. `GET /takings` uses the same code, but saves nothing and so isn't checked.
+- A cash-up's report balances. Each of its payments is in the row of its own sender and its method as last corrected, and the rows and `taken` add up. `GET /takings` uses the same code, but saves nothing and so isn't checked.
 - A joined tab points straight to its main tab.
 
-**Only tested,** beside what's named above: that each change in a batch is given to the right job with its own time, that one which is sent again is merged once, which of two discounts wins, that a late change opens a closed tab, that a later edit supersedes a close, who may use each route, and that a batch survives crashes and retries. The tests include a plain model of an evening, which has late guests and offline batches and compares every outcome, line, receipt and report. There are also races between staff, simulated faults, and, on the built server, the largest tabs and a history of 300,000 dishes.
+**Only tested,** beside what's named above: that each change in a batch is given to the right job with its own time, that one which is sent again is merged once, which of two discounts wins, that a late change opens a closed tab, that a later edit supersedes a close, who may use each route, and that a batch survives crashes and retries. The tests include a plain model of an evening, which has late guests and offline batches and compares every outcome, line, receipt and report. There are also races between staff, simulated faults, and, on the built server, the largest tabs and a history of 300,000 dishes and 15,000 corrections.
