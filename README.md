@@ -175,14 +175,16 @@ A report reads every dish that the café has ever sold, and other writes wait fo
 
 The proofs take the store's word for how its tables and indexes work, and cover the calls that return. None covers reading a request, signing in or writing a reply.
 
+Nor do they cover what each job is handed. It's only tested that a change goes to the right job with its own time, quote and sender, that a receipt records that sender, and that `SERVICE_PERCENT` and `WAITER_DISCOUNT_PERCENT` are the rates that are used.
+
 **Proved of every route,** and checked again before each save:
-- No receipt, kitchen ticket, write-off, correction, cash-up or record of a merged change is ever changed or removed. No tab, diner, dish or review is removed.
+- No receipt, kitchen ticket, write-off, correction, cash-up or record of a merged change is ever changed or removed. No tab, diner, dish or review is removed. The kitchen's feed still shows each ticket's tables, and whether it's cooked, as they are now.
 - A dish keeps the name, price, service rate and time that it was ordered with. Once it's cooked, canceled or upheld by the owner, it stays so.
-- Once a payment has reached the server, each share that it paid keeps its diner, its price and that money. Until then, a new discount or division still applies to those shares.
+- Once a payment has reached the server, each share that it paid keeps its diner, its price and that money, though the money goes to the owner if the dish is canceled. Until the payment arrives, a new discount or division still applies to those shares.
 - In total, the money that's taken equals what's put on bills and what goes to the owner.
 - A share that's written off stays so, and keeps its diner and its part of the dish.
 - A new receipt is in the period that's still open, and each cash-up ends just that period.
-- Only the owner takes cooked food off a bill, settles a dispute, writes off a debt, corrects a payment or decides a review. A review is decided once, and nothing else in it ever changes. A waiter can still discount cooked food, even by 100%, which is reported as above.
+- Only the owner takes cooked food off a bill, settles a dispute, writes off a debt, corrects a payment or decides a review. A review is decided once, and nothing else in it ever changes. A waiter can still discount cooked food, even by 100%. "Large discounts", above, says when that's reported.
 
 **Proved of the code that does each job,** for every input:
 - **Bills.** A tab has one bill for each diner who's on it now, and a bill has one line for each dish that its diner shares and that isn't canceled. A line's amounts are that share's, and its total, what's written off and its balance follow from them. The bills add up exactly to the whole tab, which is also worked out straight from the dishes. That a route shows the tab that was asked for is only tested, as is the order of bills and lines.
@@ -191,12 +193,13 @@ The proofs take the store's word for how its tables and indexes work, and cover 
 - **Moves, joins and divisions.** One that's applied leaves its diners or its shares where it said, and a seating, move or join puts nobody else on another tab. A move or a division with an earlier time than the last one changes nothing. When these are refused is only tested.
 - **Cancellations.** The first takes an uncooked dish off the bill, and sends the owner any money that was paid for it. A cooked one stays, and the owner is asked. A second changes no dish and asks nothing. Telling the kitchen isn't part of that proof.
 - **Payments.** One is taken if the diners and dishes that it names exist, and goes only to those. If it names no dishes, it never goes to one that was ordered after it was taken. Its receipt's lines are just what it put on each share, and with its excess they add up to its amount. That it pays the oldest dishes first and written-off shares last, and has an excess only when all that it could go to are paid, is only tested.
-- **Quotes.** Each share that gets its first money from a payment is fixed at that payment's quote, or without one, at its tab's discount. If the amount covers all that its diners owe for its dishes at the quote, every share that it puts money on and that isn't written off is paid in full, and so stays paid whatever arrives later. A payment changes nothing on a tab, except to open it. When it does that is only tested.
-- **Large discounts.** If any change from a waiter raises a seated diner's discount above the limit, an open review of that change names them. For each kind of change, the review names just the diners who meet its rule, and if there are any, the outcome is `sent_to_owner`. A change from the owner names nobody. Which prices a payment fixed is read from its receipt, and that reading is only tested. So are a review's `percent` and `tabs`, a discount on an empty tab, that no other review is raised with no diners, and that the right limit and sender are used.
-- **Decisions.** One that suits an open review is taken, though a credit may be refused. `remove` cancels the dish and `charge` upholds it. A later decision changes nothing. Whom a credit reaches is only tested.
+- **Quotes.** Each share that gets its first money from a payment is fixed at that payment's quote, or without one, at its tab's discount. If the amount covers all that its diners owe for its dishes at the quote, every share that it puts money on and that isn't written off is paid in full, and so stays paid whatever arrives later. A payment never changes a tab's discount or closes it. When it opens one is only tested.
+- **Large discounts.** If any change from a waiter raises a seated diner's discount above the limit, an open review of that change names them. For each kind of change, the review names just the diners who meet its rule, and if there are any, the outcome is `sent_to_owner`. A change from the owner names nobody. These are only tested: finding which prices a payment fixed, a review's `percent` and `tabs`, and when a review that names no diners is raised, as for a discount on an empty tab.
+- **Decisions.** One that suits an open review is taken, though a credit may be refused. `remove` cancels the dish and `charge` upholds it. A later decision changes nothing. Which decisions suit which review, and whom a credit reaches, are only tested.
 - **Write-offs.** A new one that's taken writes off just those of its diners' shares that have a balance, and its `amount` is the sum of those balances. It changes no other share, and no receipt, tab or review. One whose id is in use changes nothing. When one is refused, and what a repeat replies, are only tested.
 - **Corrections.** One changes no bill, receipt, review or cash-up. A new one is taken just if it gives a payment another method, and is saved with that payment's sender and amount and the method that it had. One that's refused, or whose id is in use, changes nothing. Which refusal is given, what a repeat replies, and that a new one is stored after all the others are only tested.
-- **Reports.** The takings list each payment of the period once, and nothing else. Each is in the row of its sender, and of the method in its last stored correction, or else on its receipt. Whatever has been corrected, each sender's rows add up to their own payments in the period. `owed`, and the running totals that `sales` is worked out from, are the sums of every share in the café as it's billed now. The subtraction of the last cash-up's totals is only tested. So are `late`, `refunded`, `tips`, `held`, `write_offs`, `corrections` and the order of each list.
+- **Takings.** They list the id of each payment of the period once, and nothing else. Each id is in the row of its sender and its method, as last corrected when the report was made. Whatever has been corrected, a sender's rows together add up to their own payments in the period. How much of that is in each row, such as their cash, isn't proved, and nor is `taken`. Both are checked before a cash-up is saved, and only tested for `GET /takings`.
+- **The rest of a report.** `owed`, and the running totals that `sales` is worked out from, are the sums of every share in the café as it's billed now. The subtraction of the last cash-up's totals is only tested. So are `late`, `refunded`, `tips`, `held`, `write_offs`, `corrections` and the order of each list.
 - A `close` is applied only if nothing is owed on its tab, and changes no other tab. A change that's refused edits nothing.
 
 **Checked before every save,** and not proved:
@@ -208,4 +211,4 @@ The proofs take the store's word for how its tables and indexes work, and cover 
 - A cash-up's report balances. Each of its payments is in the row of its own sender and its method as last corrected, and the rows and `taken` add up. `GET /takings` uses the same code, but saves nothing and so isn't checked.
 - A joined tab points straight to its main tab.
 
-**Only tested,** beside what's named above: that each change in a batch is given to the right job with its own time, that one which is sent again is merged once, which of two discounts wins, that a late change opens a closed tab, that a later edit supersedes a close, who may use each route, and that a batch survives crashes and retries. The tests include a plain model of an evening, which has late guests and offline batches and compares every outcome, line, receipt and report. There are also races between staff, simulated faults, and, on the built server, the largest tabs and a history of 300,000 dishes and 15,000 corrections.
+**Only tested,** beside what's named above: that a change which is sent again is merged once, that a `discount` takes effect and which of two wins, that a late change opens a closed tab, that a later edit supersedes a close, who may use each route, and that a batch survives crashes and retries. The tests include a plain model of an evening, which has late guests and offline batches and compares every outcome, line, receipt and report. There are also races between staff, simulated faults, and, on the built server, the largest tabs and a history of 300,000 dishes and 15,000 corrections.
