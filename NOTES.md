@@ -1,7 +1,7 @@
 # Notes
 
 ## Open questions about the spec
-- **Should correcting a payment that's already cashed up move its money in some report?** Here it doesn't. The ticket says that the takings then count it under the right method, but each payment is in one period and a cash-up's report never changes (rule 13). So the correction is taken, and is listed in the open period's `corrections`, with the `by`, `amount`, `was` and `method` that explain the earlier shortfall. No row changes in either report.
+None.
 
 ## Rules that must always hold
 1. Split bills add up exactly to the whole tab.
@@ -20,6 +20,8 @@
 14. Every report balances. Its `owed` less `held` equals the last cash-up's (or 0), plus `total`, `refunded` and `tips`, less `written_off` and `taken`.
 15. Only the owner can correct a payment.
 16. A correction changes no bill or review, and not how much anyone took in all.
+17. Each dish that a `cancel` takes straight off the bill is in exactly one report's `canceled`, unless that `cancel` was stored before reports had the field.
+18. Only the owner whom `OWNER_NAME` names at this start can list or dismiss another owner. Nobody can dismiss themselves, or hire an owner.
 
 ## Other rules
 - Of two moves of a diner, two divisions of a dish or two discounts on a tab, the one made last wins, and a tie goes to the one that arrives last. A time in the future counts as the time of arrival.
@@ -34,7 +36,7 @@
 - A write-off covers the shares on which something is owed when it arrives, even a disputed one. A share that's free then, or is ordered later, is owed as usual.
 - A written-off share follows its diner and is priced like any other, so what's written off may come to differ from the write-off's `amount`, which never changes.
 - A cooked dish stays on the bill until the owner decides. The kitchen gets no ticket if it's then removed.
-- The kitchen never hears of a dish that's ordered and canceled in one batch. A ticket shows the tables where its diners sit now.
+- The kitchen never hears of a dish that's ordered and canceled in one batch. A ticket shows the tables where its diners sit now, and whether all their tabs are closed now, even if its dish is canceled.
 - When a dish that was paid for is removed, its receipt stands and its money goes to the owner.
 - A decision is final. A credit gets a receipt of its own, and whatever is left of it becomes a new review.
 - Joined tabs keep their own tables and ids, and can't be parted. To undo a join, move the diners to a new tab.
@@ -47,8 +49,10 @@
 - Takings are sorted by the bytes of `by` and of `method`, so `card` comes before `cash`.
 - Payments that were stored before there were cash-ups kept only their batch's time of arrival. Those of one batch are listed by when they were made, and then by id.
 - The takings count a payment under the method of its last correction. Its receipt keeps the method that was sent (rule 3), and so must a device that sends it again.
-- A cash-up that was made before there were corrections has no `corrections` field, since its report never changes (rule 13).
+- Correcting a payment that's already cashed up is listed in the open period's `corrections`, and moves no row in any report.
+- A cash-up that was made before reports had `corrections` or `canceled` doesn't gain that field, since its report never changes (rule 13).
+- A canceled dish's `price` is the whole plate's, before any discount or service charge. It stays in `canceled` if a cook then marks it as cooked, though that raises a review too.
 - A correction's `payment` may be any text, so one that couldn't be an id gets `unknown_payment` and not 400. A used `id` is looked at first, so `id_reused` comes before the other two refusals.
 - Changes, write-offs, corrections and cash-ups each have their own ids. A write-off or a correction that's refused isn't remembered, and a write-off with the same diners in another order is a repeat.
-- A new `OWNER_NAME` adds an owner and removes none.
+- A new `OWNER_NAME` adds an owner and removes none. Like any name, it ignores case. If it's unset, or names a waiter, a cook or an owner who was dismissed, nobody becomes an owner, and nobody can list or dismiss one.
 - Nothing is ever removed from the history.
