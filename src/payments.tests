@@ -140,6 +140,62 @@ test "a payment needs an amount, and diners and dishes that exist" {
   })
 }
 
+test "a payment that names a refused dish is taken, and the owner holds what's left" {
+  cafe.with_guests(owner => {
+    nok = cafe.hire(owner, "nok", "waiter")
+    payment = cafe.pay("p1", 22_000, "'ann'", "'beer','rice'", minute: 2)
+    sent = [order("beer", 10_000, "'ann':1"), order("rice", 10_000, "'nobody':1", 1), payment]
+    expect outcomes(nok, sent) == ["applied", "refused", "sent_to_owner"]
+    expect each_bill(nok, "t1", "paid") == [11_000, 0]
+    expect open_reviews(owner) == ["double_payment p1"]
+    expect owner.get("/reviews").int_at("reviews.0.held") == 11_000
+
+    report = owner.get("/takings")
+    expect cafe.rows_of(report) == ["nok cash 22000 p1"]
+    expect ["taken", "owed", "held"].map(it => report.int_at(it)) == [22_000, 0, 11_000]
+
+    apply_all(nok, [order("rice", 10_000, "'ann':1", 1)])
+    expect cafe.send(nok, [payment]).json_at("results.0.is_repeat") == "true"
+    expect each_bill(nok, "t1", "balance") == [11_000, 0]
+
+    credit = cafe.quoted("\{'decision':'credit','diners':['ann']}")
+    expect owner.post("/reviews/1", credit).status() == 200
+    expect each_bill(nok, "t1", "balance") == [0, 0]
+  })
+}
+
+test "a payment passes over unknown dishes and diners, who get none of it when they arrive" {
+  cafe.with_guests(owner => {
+    nok = cafe.hire(owner, "nok", "waiter")
+    apply_all(nok, [order("rice", 20_000, "'bo':1")])
+    expect outcomes(nok, [cafe.pay("p1", 5_000, "'bo'", "'soup'", 1)]) == ["sent_to_owner"]
+    expect each_bill(nok, "t1", "balance") == [0, 22_000]
+
+    sent = [cafe.pay("p2", 33_000, "'bo','di'", minute: 2), pay_quoting("p3", 7_000, "'di'", 50, 3)]
+    expect outcomes(nok, sent) == ["sent_to_owner", "sent_to_owner"]
+    ids = ["p1", "p2", "p3"]
+    receipts = ids.map(id => nok.get("/receipts/{id}"))
+    expect receipts.map(it => it.int_at("excess")) == [5_000, 11_000, 7_000]
+    expect receipts.map(it => it.int_at("lines.size")) == [0, 1, 0]
+    expect receipts[1].json_at("diners") == `["bo","di"]`
+    expect open_reviews(owner) == ids.map(id => "double_payment {id}")
+
+    reviews = owner.get("/reviews")
+    expect reviews.json_at("reviews.1.diners") == `["bo","di"]`
+    expect reviews.json_at("reviews.1.tabs") == `["t1"]`
+    expect reviews.json_at("reviews.2.tabs") == "[]"
+
+    report = cafe.cash_up(owner, "mon")
+    expect ["taken", "sales.total", "owed", "held"].map(it => report.int_at(it))
+      == [45_000, 22_000, 0, 23_000]
+    expect cafe.decide(owner, 3, "refund").status() == 200
+
+    apply_all(nok, [cafe.seat("di", "t2", 4), order("beer", 10_000, "'di':1", 5)])
+    expect each_bill(nok, "t2", "balance") == [0, 11_000]
+    expect ids.map(id => nok.get("/receipts/{id}").body) == receipts.map(it => it.body)
+  })
+}
+
 test "a guest who paid in full at half price owes nothing, though a later move arrives first" {
   cafe.with_guests(owner => {
     apply_all(owner, [order("fish", 100_000, "'ann':1"), discount("d1", "t1", 50)])
