@@ -296,11 +296,11 @@ fn Evening.pay(
   quote: Percent?,
   minute: Minute,
 ) -> Text {
-  if not @are_seated(guests) { return "refused unknown_diner" }
+  seated = guests.filter(guest => @are_seated([guest]))
   var left = amount, lines = List<ReceiptLine>(), favored = List<(Int, Int)>()
   for turn in Turn.all {
     for p in 0..@plates.size {
-      for guest in guests {
+      for guest in seated {
         plate = copy @plates[p]
         if turn_of(plate, guest) != turn or plate.is_gone { continue }
         is_meant = if named.is_empty() { plate.ordered <= minute } else { named.has(plate.id) }
@@ -328,7 +328,7 @@ fn Evening.pay(
     }
   }
 
-  for guest in guests {
+  for guest in seated {
     if @bill(guest).sums.balance > 0 { @is_open[@group_of(guest)] = true }
   }
 
@@ -487,8 +487,8 @@ fn Evening.edit_tabs(edit self, step: Step, id: Str) -> Sent? {
     :discount(tab, percent, minute) =>
       (cafe.discount(id, "t{tab}", percent, minute), @discount(id, tab, percent, minute))
     :order(price, wanted, minute) => {
-      parts = @present(wanted)
-      (cafe.order(id, price, shares(parts), minute), @order(id, price, parts, minute))
+      (plate, parts) = ("d{@plates.size}", @present(wanted))
+      (cafe.order(plate, price, shares(parts), minute), @order(plate, price, parts, minute))
     }
     :divide(pick, wanted, minute) => {
       (p, parts) = (@picked(pick), @present(wanted))
@@ -496,18 +496,16 @@ fn Evening.edit_tabs(edit self, step: Step, id: Str) -> Sent? {
     }
     :cancel(pick) => (cafe.cancel(id, @plates[@picked(pick)].id), @cancel(@picked(pick)))
     :pay(who, amount, picks, quote, minute) => {
-      guests = guests_in(@present(who))
-      named = Set.of(picks.map(pick => @plates[@picked(pick)].id)).keys()
+      // It may name guests who haven't come, and the plate that will be ordered next.
+      guests = guests_in(who)
+      named = Set.of(picks.map(pick => "d{Int(pick) % (@plates.size + 1)}")).keys()
       diners = guests.map(guest => "'g{guest}'").join(",")
       dishes = named.map(dish => "'{dish}'").join(",")
       var payment = cafe.pay(id, amount + 1, diners, dishes, minute)
       if quote is some(percent) { payment = cafe.with_quote(payment, "{percent}") }
       by = if @is_owner_sending { "owner" } else { "nok" }
-      if @are_seated(guests) {
-        @payments.push(Payment { id, by, amount: amount + 1 })
-        @period.payments.push(id)
-      }
-
+      @payments.push(Payment { id, by, amount: amount + 1 })
+      @period.payments.push(id)
       (payment, @pay(id, guests, amount + 1, named, quote, minute))
     }
     :close(tab, minute) => (cafe.close(id, "t{tab}", minute), @close(tab, minute))

@@ -54,6 +54,13 @@ fn merge(edit state: State, batch: [Change], delivery: Delivery) -> List<Result>
   claim has_only_waiters_edits(state, old state)
   claim rules.keeps_money(state, old state)
 
+  // The waiter has the money, so each new payment in a batch that's saved has to be in the takings.
+  claim if succeeds {
+    every change in batch {
+      (old state).merged.row(change.id) is not none or is_counted(state, change, delivery.sent)
+    }
+  }
+
   var results = List<Result>()
   for position, change in batch {
     if state.merged.get(change.id) is some(earlier) {
@@ -84,6 +91,16 @@ fn merge(edit state: State, batch: [Change], delivery: Delivery) -> List<Result>
   }
 
   results
+}
+
+// Whether this change, if it's a payment, has a receipt for all of it in the period that's open.
+spec fn is_counted(state: State, change: Change, sent: Signature) -> Bool {
+  :pay(payment) = change.action.value else return true
+  state.receipts.row(change.id) is some(receipt)
+    and receipt.amount == payment.amount
+    and receipt.method == payment.method
+    and receipt.received == sent
+    and receipt.period == state.open_period()
 }
 
 // Whether all that has happened to the dishes is what a waiter may do. The rules about dishes are
@@ -163,6 +180,7 @@ fn apply(edit state: State, change: Change, delivery: Delivery, stamp: Stamp) ->
     }
   }
 
+  claim if change.action.value is :pay(_) { succeeds and is_counted(state, change, delivery.sent) }
   claim if succeeds and change.action.value is :order(order) {
     orders.is_placed(state, change.id, order)
   }
