@@ -9,7 +9,7 @@ None.
 3. A receipt never changes, and nor does the price of anything that it paid for.
 4. A dish is removed only once, however many waiters cancel it.
 5. The kitchen hears of a dish once when it's new, once if it's canceled, and never otherwise.
-6. Nobody is charged twice, and no money goes missing: each satang taken is on a dish or with the owner.
+6. Nobody is charged twice, and no money goes missing: every well-formed payment in a batch that's saved is in the takings, once, and each satang of it is on a dish or with the owner.
 7. Only the owner takes cooked food off a bill, or decides about money that was paid twice.
 8. A receipt's lines are just what was put on its diners' shares.
 9. A dish that's cooked, canceled or upheld stays so, and a ruling changes nothing else in its review.
@@ -30,7 +30,8 @@ None.
 - A dish keeps the service rate that was in force when it reached the server.
 - A share follows its diner, and gets the discount of the tab they're on until money is paid on it. The first satang fixes its price, even against a discount that was given earlier and arrives late.
 - A share that gets no money still follows its tab, as at a quote of 100, or if it rounds to nothing at its quote. So a guest who was promised 100% off owes the whole price after a move to a plain tab.
-- A payment or a credit goes to its dishes in the order that they reached the server, then to any whose cancellation is with the owner, and last to written-off shares, oldest first, even if one's cancellation is with the owner. A payment is never refused for being too much, but all of it is if it names a dish whose order was refused.
+- A payment or a credit goes to its dishes in the order that they reached the server, then to any whose cancellation is with the owner, and last to written-off shares, oldest first, even if one's cancellation is with the owner.
+- A payment is never refused. It passes over the dishes and diners that the server doesn't have, and an order or a seating that arrives later gets none of it unless the owner credits it. Its receipt and its review have its `diners` as they were sent. The review's `tabs` are those of the ones who are seated now, and a diner who's seated later has the receipt listed on their bill.
 - A double payment is any money beyond what's unpaid of its diners' shares of the dishes that it names, written off or not. `dishes` is optional, and without it those are the ones ordered by the time it was taken. Two payments that both fit the bill are both taken as real, even if the second only fits because of a late order or a division.
 - A dish can't be divided again once any of it is paid for or written off, even by a division that was made earlier and arrives late. The reason is `written_off` only if nothing else refuses or supersedes it.
 - A write-off covers the shares on which something is owed when it arrives, even a disputed one. A share that's free then, or is ordered later, is owed as usual.

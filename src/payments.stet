@@ -4,7 +4,7 @@ import error
 import server/http { Request }
 import server/verbs { Verbs }
 import ./accounts { Waiter }
-import ./changes { Diners, Outcome, Pay, Refusal }
+import ./changes { Diners, Outcome, Pay }
 import ./dish { Dish, Share }
 import ./money { Percent, Rates }
 import ./reviews
@@ -18,8 +18,8 @@ fn show_receipt(_: Waiter, request: Request, id: Str) -> Receipt {
   database.read(request, state => error.found(state.receipts.get(id)))
 }
 
-// The waiter already has the money, so a payment isn't refused for being too much. What's left over
-// goes to the owner.
+// The waiter already has the money, so a payment is never refused. Diners and dishes that the
+// server doesn't have are passed over, and what's left goes to the owner.
 pub fn pay(
   edit state: State,
   id: Str,
@@ -27,25 +27,17 @@ pub fn pay(
   taken_at: Moment,
   received: Signature,
 ) -> Outcome {
-  // A payment is taken if what it names exists, however large or late it is.
-  claim succeeds
-    == ((every diner in payment.diners { (old state).diners.has(diner) })
-      and (payment.dishes is none
-        or (payment.dishes is some(named)
-          and every dish in named { (old state).dishes.has(dish) })))
-
-  claim if succeeds {
-    state.receipts.row(id) is some(receipt)
-      and receipt.amount == payment.amount
-      and receipt.method == payment.method
-      and is_recorded(state, old state, receipt.lines)
-      and receipt.lines.sum(line => line.paid) + receipt.excess == payment.amount
-      and (result is :sent_to_owner) == (receipt.excess > 0)
-      and every line in receipt.lines { is_meant_for(payment, line) }
-  }
+  claim state.receipts.row(id) is some(receipt)
+    and receipt.amount == payment.amount
+    and receipt.method == payment.method
+    and receipt.diners == payment.diners.map(diner => Text(diner))
+    and is_recorded(state, old state, receipt.lines)
+    and receipt.lines.sum(line => line.paid) + receipt.excess == payment.amount
+    and (result is :sent_to_owner) == (receipt.excess > 0)
+    and every line in receipt.lines { is_meant_for(payment, line) }
 
   // Nobody is taken to have paid for a dish that hadn't been ordered yet, unless they named it.
-  claim if succeeds and payment.dishes is none and state.receipts.row(id) is some(receipt) {
+  claim if payment.dishes is none and state.receipts.row(id) is some(receipt) {
     every line in receipt.lines {
       (old state).dishes.row(line.dish) is some(dish) and dish.ordered_at <= taken_at
     }
@@ -55,27 +47,34 @@ pub fn pay(
   claim tabs.has_only_opened(state, old state)
 
   // Whoever pays all that they were quoted owes nothing more, whatever discount they get later.
-  claim if succeeds and payment.quote() is some(quote) {
-    payers = payment.diners.map(diner => Text(diner))
+  claim if payment.quote() is some(quote) {
+    payers = payers_of(old state, payment)
     meant = dishes_meant(old state, payment, payers, taken_at)
     payment.amount < due_for(old state, meant, payers, quote) or has_settled(state, old state)
   }
 
-  if not payment.diners.all(diner => state.diners.has(diner)) { fail Refusal.unknown_diner }
-  if payment.dishes is some(named) and not named.all(dish => state.dishes.has(dish)) {
-    fail Refusal.unknown_dish
-  }
-
-  diners = payment.diners.map(diner => Text(diner))
-  dishes = dishes_meant(state, payment, diners, taken_at)
-  (lines, excess) = spend(edit state, payment.amount, diners, dishes, payment.quote())
+  seated = payers_of(state, payment)
+  dishes = dishes_meant(state, payment, seated, taken_at)
+  (lines, excess) = spend(edit state, payment.amount, seated, dishes, payment.quote())
   show_debts(edit state, lines)
   Pay { amount, method, .. } = payment
+  diners = payment.diners.map(diner => Text(diner))
   issue(edit state, id, Receipt { diners, amount, method, received, lines, excess })
   if excess == 0 { :applied } else { :sent_to_owner }
 }
 
-// The dishes that a payment names, or else those that its diners had ordered by its time.
+// Those of a payment's diners whom the server has.
+fn payers_of(state: State, payment: Pay) -> List<Text> {
+  claim every id: Text {
+    result.has(id)
+      == (state.diners.row(id) is not none and any diner in payment.diners { diner == id })
+  }
+
+  payment.diners.map(diner => Text(diner)).filter(diner => state.diners.has(diner))
+}
+
+// The dishes that a payment names and the server has, or else those that its diners had ordered by
+// its time.
 fn dishes_meant(state: State, payment: Pay, diners: [Text], taken_at: Moment) -> List<Text> {
   claim every id: Text { result.count_of(id) <= 1 }
   claim every id in result {
@@ -86,7 +85,10 @@ fn dishes_meant(state: State, payment: Pay, diners: [Text], taken_at: Moment) ->
     }
   }
 
-  if payment.dishes is some(named) { return named.map(dish => Text(dish)) }
+  if payment.dishes is some(named) {
+    return named.map(dish => Text(dish)).filter(dish => state.dishes.has(dish))
+  }
+
   billed = dishes_of(state, diners)
   var ordered = List<Text>()
   for done, id in billed {

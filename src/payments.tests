@@ -130,10 +130,8 @@ test "a disputed dish is paid for last" {
   })
 }
 
-test "a payment needs an amount, and diners and dishes that exist" {
+test "a payment needs an amount and a diner" {
   with_dinner(owner => {
-    expect cafe.refusal(owner, cafe.pay("p1", 1, "'ann','nobody'")) == "unknown_diner"
-    expect cafe.refusal(owner, cafe.pay("p1", 1, "'ann'", "'soup'")) == "unknown_dish"
     expect cafe.send(owner, [cafe.pay("p1", 0, "'ann'")]).status() == 400
     expect cafe.send(owner, [cafe.pay("p1", 1, "")]).status() == 400
     expect owner.get("/receipts/p1").status() == 404

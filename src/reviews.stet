@@ -172,7 +172,8 @@ fn view(state: State, id: Int, review: Review) -> ReviewView {
   on_tabs: List<Text> = if large_discount?.tab is some(tab) {
     [state.tab(tab).main]
   } else {
-    Set.of(diners.map(diner => tabs.main_tab_of(state, diner))).keys()
+    seated = diners.filter(diner => state.diners.has(diner))  // A receipt may name others too.
+    Set.of(seated.map(diner => tabs.main_tab_of(state, diner))).keys()
   }
 
   ReviewView {
