@@ -114,6 +114,7 @@ fn report(state: State, now: Totals) -> Report {
     tips: now.tips - was.tips,
     write_offs: state.write_offs.all().after(was.write_off_count).values(),
     corrections: state.corrections.all().after(was.correction_count).values(),
+    canceled: state.canceled.all().after(was.canceled_count).values(),
     owed: now.owed,
     held: now.held,
   }
@@ -139,9 +140,16 @@ fn totals(state: State) -> Totals {
     }
   }
 
-  sales = Sales { food, discount, service, total, written_off }
-  (write_off_count, correction_count) = (state.write_offs.size(), state.corrections.size())
-  Totals { sales, refunded, tips, write_off_count, correction_count, owed: balance, held }
+  Totals {
+    sales: Sales { food, discount, service, total, written_off },
+    refunded,
+    tips,
+    write_off_count: state.write_offs.size(),
+    correction_count: state.corrections.size(),
+    canceled_count: state.canceled.size(),
+    owed: balance,
+    held,
+  }
 }
 
 data Payment {

@@ -44,7 +44,7 @@ test "the takings say what each waiter should hand in" {
         + "\{'by':'nok','method':'cash','amount':109000,'receipts':['p1','p3']}],'taken':128800,"
         + "'late':[],"
         + "'sales':\{'food':150000,'discount':12000,'service':13800,'total':151800,'written_off':0},"
-        + "'refunded':0,'tips':0,'write_offs':[],'corrections':[],'owed':23000,'held':0}"
+        + "'refunded':0,'tips':0,'write_offs':[],'corrections':[],'canceled':[],'owed':23000,'held':0}"
     )
 
     expect nok.get("/takings").status() == 403
@@ -118,11 +118,12 @@ test "payments that were saved without a number come first, by their times" {
   expect report(state, Totals {}).takings[0].receipts == ["d", "c", "e", "b", "a"]
 }
 
-test "a report that was saved before there were corrections is replied as it was then" {
+test "a report that was saved before it had all its fields is replied as it was then" {
+  corrections = each("", "'corrections':[],")
   saved = quoted(
     "\{'number':1,'takings':[],'taken':0,'late':[],"
       + "'sales':\{'food':0,'discount':0,'service':0,'total':0,'written_off':0},"
-      + "'refunded':0,'tips':0,'write_offs':[],'owed':0,'held':0}"
+      + "'refunded':0,'tips':0,'write_offs':[],{corrections}'owed':0,'held':0}"
   )
 
   expect json.encode(json.decode<Report>(saved)) == saved
@@ -240,6 +241,58 @@ test "a refund or a tip counts in the period in which it's decided" {
   })
 }
 
+// A report's canceled dishes, each as in "beer 10000 lek".
+fn canceled_in(report: Reply) -> List<Text> {
+  List.filled_by(report.int_at("canceled.size"), i => {
+    (dish, sender) = (report.text_at("canceled.{i}.dish"), report.text_at("canceled.{i}.by"))
+    "{dish} {report.int_at("canceled.{i}.price")} {sender}"
+  })
+}
+
+test "a report lists each dish that a cancel took straight off the bill, once" {
+  with_waiters((owner, nok, lek) => {
+    dinner = [
+      order("fish", 100_000, "'ann':1"),
+      order("beer", 10_000, "'ann':1"),
+      order("crab", 30_000, "'ann':1"),
+      order("rice", 20_000, "'ann':1"),
+      pay("p1", 22_000, "'ann'", "'rice'"),
+    ]
+
+    apply_all(nok, dinner)
+    cafe.cook(owner, "crab")
+    first = cafe.cancel("c1", "beer")
+    apply_all(lek, [first])
+    rest = ["beer", "fish", "crab", "rice"].map(dish => cafe.cancel("no-{dish}", dish))
+      + [order("water", 5_000, "'ann':1"), cafe.cancel("no-water", "water")]
+    _ = outcomes(nok, rest)
+    expect cafe.decide(owner, 1, "remove").status() == 200
+
+    listed: List<Text> = ["beer 10000 lek", "fish 100000 nok", "rice 20000 nok", "water 5000 nok"]
+    expect canceled_in(owner.get("/takings")) == listed
+    monday = cash_up(owner, "mon")
+    expect canceled_in(monday) == listed
+
+    kill()
+    start([])
+    _ = outcomes(nok, dinner + [first] + rest)
+    expect owner.get("/cashups/mon").body == monday.body
+    expect cash_up(owner, "tue").json_at("canceled") == "[]"
+  })
+}
+
+test "the owner's cancellation is listed too, at its full price, even if the dish is then cooked" {
+  cafe.with_guests(owner => {
+    salad = cafe.change("d1", "order", "'name':'ส้มตำ','price':8000,'shares':\{'ann':1,'cy':1}")
+    apply_all(owner, [salad, cafe.discount("half", "t1", 50)])
+    expect canceled_in(cash_up(owner, "mon")).is_empty()
+    apply_all(owner, [cafe.cancel("c1", "d1")])
+    cafe.cook(owner, "d1")
+    expect cash_up(owner, "tue").json_at("canceled")
+      == quoted("[\{'dish':'d1','name':'ส้มตำ','price':8000,'by':'owner'}]")
+  })
+}
+
 test "cash-ups are listed in pages, newest first" {
   cafe.with_guests(owner => {
     for night in 1..=101 { expect cash_up(owner, "n{night}").int_at("number") == night }
@@ -251,21 +304,22 @@ test "cash-ups are listed in pages, newest first" {
   })
 }
 
-// The owner cashes up twice, while each waiter sends two payments.
+// The owner cashes up twice, while each waiter sends two payments and cancels the same two teas.
 fn work_late(staff: [TestClient], who: Int) -> List<Reply> {
   List.filled_by(2, i => if who == 0 {
     cash_up(staff[0], "n{i}")
   } else {
-    cafe.send(staff[who], [pay("p{who}{i}", 100, "'ann'")])
+    cafe.send(staff[who], [pay("p{who}{i}", 100, "'ann'"), cafe.cancel("c{who}{i}", "tea{i}")])
   })
 }
 
 // This runs many times, with the requests in other orders, and with crashes and disk faults.
-test "whatever races or fails, each payment is in one report, and no report changes" {
+test "whatever races or fails, each payment and cancellation is in one report, and none changes" {
   set_time_limit(5m)
   with_waiters((owner, nok, lek) => {
     staff = [owner, nok, lek]
     apply_all(nok, [order("fish", 100_000, "'ann':1")])
+    apply_all(nok, List.filled_by(2, i => order("tea{i}", 3_000, "'bo':1")))
     replies = simulate(() => tasks.map_index(3, who => work_late(staff, who)))
 
     retries = List.filled_by(3, who => work_late(staff, who))
@@ -279,6 +333,8 @@ test "whatever races or fails, each payment is in one report, and no report chan
       rows.flat_map(row => row.words().filter(word => word.starts_with("p")).map(id => Text(id)))
     expect listed.sorted() == ["p10", "p11", "p20", "p21"]
     expect reports.sum(report => report.int_at("taken")) == 400
+    canceled = reports.flat_map(report => canceled_in(report))
+    expect canceled.map(it => Text(it.cut(' ').0)).sorted() == ["tea0", "tea1"]
     expect owner.get("/cashups").int_at("cashups.size") == 3
   })
 }

@@ -89,6 +89,7 @@ data Correction is Json {
   was: Method,
 }
 
+data Canceled { dish: Text, name: Text, price: Int, by: Text }
 data Row { by: Text, method: Method, amount: Int, receipts: List<Text> }
 data Sales { food: Int, discount: Int, service: Int, total: Int, written_off: Int }
 
@@ -102,6 +103,7 @@ data Report is Json {
   tips: Int,
   write_offs: List<WriteOff>,
   corrections: List<Correction>,
+  canceled: List<Canceled>,
   owed: Int,
   held: Int,
 }
@@ -115,6 +117,7 @@ data Period {
   tips: Int = 0,
   write_offs: List<WriteOff> = [],
   corrections: List<Correction> = [],
+  canceled: List<Canceled> = [],
 }
 
 // Who got a large discount, and its tab if it was given to one.
@@ -140,6 +143,10 @@ data Evening {
   period: Period = Period {},
   cashed_up: List<Sums> = [],  // Everyone's bills, as they were at the last cash-up.
   reports: Map<Text, Report> = Map(),
+}
+
+fn Evening.sender(self) -> Text {
+  if @is_owner_sending { "owner" } else { "nok" }
 }
 
 fn Evening.group_of(self, guest: Int) -> Int {
@@ -242,7 +249,7 @@ fn Evening.view(self, tab: Int) -> View {
 fn Evening.all_bills(self) -> List<Sums> { @guests().map(guest => @bill(guest).sums) }
 
 fn Evening.report_so_far(self) -> Report {
-  Period { refunded, tips, write_offs, corrections, .. } = @period
+  Period { refunded, tips, write_offs, corrections, canceled, .. } = @period
   payments = @payments.filter(it => @period.payments.has(it.id))
   (now, last) = (add_up(@all_bills()), add_up(@cashed_up))
   rows = ["nok", "owner"].flat_map(by => Method.all.map(method => {
@@ -268,6 +275,7 @@ fn Evening.report_so_far(self) -> Report {
     tips,
     write_offs,
     corrections,
+    canceled,
     owed: now.balance,
     held: @questions.sum(question => question?.held else 0),
   }
@@ -436,6 +444,8 @@ fn Evening.divide(edit self, id: Str, p: Int, parts: Parts, minute: Minute) -> T
 fn Evening.cancel(edit self, p: Int) -> Text {
   if @plates[p].is_gone or @plates[p].is_questioned { return "unchanged" }
   if not @plates[p].is_cooked {
+    Plate { id, price, .. } = @plates[p]
+    @period.canceled.push(Canceled { dish: id, name: id, price, by: @sender() })
     @news.push(("canceled", p))
     return @remove(p)
   }
@@ -503,8 +513,7 @@ fn Evening.edit_tabs(edit self, step: Step, id: Str) -> Sent? {
       dishes = named.map(dish => "'{dish}'").join(",")
       var payment = cafe.pay(id, amount + 1, diners, dishes, minute)
       if quote is some(percent) { payment = cafe.with_quote(payment, "{percent}") }
-      by = if @is_owner_sending { "owner" } else { "nok" }
-      @payments.push(Payment { id, by, amount: amount + 1 })
+      @payments.push(Payment { id, by: @sender(), amount: amount + 1 })
       @period.payments.push(id)
       (payment, @pay(id, guests, amount + 1, named, quote, minute))
     }

@@ -5,7 +5,7 @@ import ./changes { Divide, Id, Order, Outcome, Refusal, Shares, Stamp }
 import ./dish { Dish, is_shared_as }
 import ./money { Percent }
 import ./reviews { has_raised }
-import ./state { Signature, State }
+import ./state { CanceledDish, Signature, State }
 import ./tabs
 
 // With a tab's 100 diners, this keeps a payment for the whole tab within one change to the store.
@@ -111,11 +111,27 @@ pub fn cancel(edit state: State, id: Str, signature: Signature) -> Outcome {
     }
   }
 
+  // It's recorded for the owner's report just if it leaves the bill now.
+  claim if (old state).dishes.row(id) is some(was)
+      and was.standing is :billed
+      and not was.is_cooked {
+    number = (old state).canceled.size() + 1
+    state.canceled.differs_only_at((old state).canceled, number)
+      and state.canceled.row(number)
+        == CanceledDish { dish: id, name: was.name, price: was.price, by: signature.by }
+  } else {
+    identical(state.canceled, (old state).canceled)
+  }
+
   var dish = state.dishes.get(id) else fail Refusal.unknown_dish
   cancellation = dish.cancel()
   state.dishes.put(id, dish)
   match cancellation {
-    :removed => hand_over_money(edit state, id, signature)
+    :removed => {
+      record = CanceledDish { dish: id, name: dish.name, price: dish.price, by: signature.by }
+      state.canceled.insert(state.canceled.size() + 1, record)
+      hand_over_money(edit state, id, signature)
+    }
     :repeated => :unchanged
     :disputed => {
       reviews.raise(edit state, :cooked_then_canceled, id, signature)

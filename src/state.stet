@@ -183,6 +183,15 @@ pub CorrectionIndexes is store.Indexes<Int, Correction> {
   }
 }
 
+// A dish that a `cancel` took straight off the bill. `by` is who first sent that change.
+pub data CanceledDish is Json { dish: Text, name: Text, price: Int, by: Text }
+pub data CanceledIndexes { dish: store.Index<Text> }
+
+pub CanceledIndexes is store.Indexes<Int, CanceledDish> {
+  // The key is unique, so no dish can be listed twice.
+  fn add_keys(edit self, _number: Int, canceled: CanceledDish) { @dish.add_unique(canceled.dish) }
+}
+
 pub data Sales {
   food: Int = 0,
   discount: Int = 0,
@@ -198,6 +207,7 @@ pub data Totals {
   tips: Int = 0,
   write_off_count: Int = 0,
   correction_count: Int = 0,
+  canceled_count: Int = 0,
   owed: Int = 0,
   held: Int = 0,
 }
@@ -216,8 +226,9 @@ pub data Report is Json {
   tips: Int,
   write_offs: List<WriteOff>,
 
-  // A report never changes, so one that was saved before there were corrections has no such field.
+  // A report never changes, so one that was saved before these were added doesn't have them.
   corrections: List<Correction>? = none,
+  canceled: List<CanceledDish>? = none,
   owed: Int,
   held: Int,
 }
@@ -243,6 +254,7 @@ pub type State {
   pub reviews: store.Table<Int, Review, store.InMemory, ReviewIndexes> = store.Table(),
   pub write_offs: store.Table<Int, WriteOff, store.InMemory, WriteOffIndexes> = store.Table(),
   pub corrections: store.Table<Int, Correction, store.InMemory, CorrectionIndexes> = store.Table(),
+  pub canceled: store.Table<Int, CanceledDish, store.InMemory, CanceledIndexes> = store.Table(),
   pub cashups: store.Table<Int, Cashup, store.InMemory, CashupIndexes> = store.Table(),
 }
 
@@ -299,6 +311,7 @@ pub State is saved_state.Stored {
       reviews: _,
       write_offs,
       corrections,
+      canceled,
       cashups,
     } = after
 
@@ -321,6 +334,10 @@ pub State is saved_state.Stored {
     corrections_stay = corrections.all_old_rows(before.corrections, _ => false)
     kept_corrections = tx.keeps_rule("a correction never changes", corrections_stay)
     proved require kept_corrections
+
+    canceled_stay = canceled.all_old_rows(before.canceled, _ => false)
+    kept_canceled = tx.keeps_rule("the record of a cancellation never changes", canceled_stay)
+    proved require kept_canceled
 
     cashups_stay = cashups.all_old_rows(before.cashups, _ => false)
     kept_cashups = tx.keeps_rule("a cash-up never changes", cashups_stay)
