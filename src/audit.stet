@@ -6,7 +6,7 @@ import server/store
 import ./changes { Method }
 import ./dish { Dish }
 import ./money { Charge, Rates }
-import ./state { Matter, Receipt, Report, Review, State }
+import ./state { CanceledDish, Matter, Receipt, Report, Review, State }
 
 pub fn check(before: State, after: State, edit tx: Tx) {
   all_add_up = after.receipts.all_changes(before.receipts, (_, _, receipt) => {
@@ -19,10 +19,15 @@ pub fn check(before: State, after: State, edit tx: Tx) {
   each_entry(before.receipts, after.receipts, (id, row, sign) => books.add_receipt(id, row, sign))
   each_entry(before.dishes, after.dishes, (id, row, sign) => books.add_dish(id, row, sign))
   each_entry(before.reviews, after.reviews, (id, row, sign) => books.add_review(id, row, sign))
+  each_entry(before.canceled, after.canceled, (_, row, sign) => books.add_canceled(row, sign))
   tx.guard_rule("receipts show just what was put on each share", is_balanced(books.shares))
   tx.guard_rule("money that's on no bill is held by its own review", is_balanced(books.held))
   tx.guard_rule("a credit spends just what its own review held", is_balanced(books.credits))
   tx.guard_rule("a disputed dish has one open review", is_balanced(books.disputes))
+  tx.guard_rule(
+    "just the dishes that are canceled uncooked are recorded",
+    is_balanced(books.canceled),
+  )
 
   carried_out = after.reviews.all_changes(before.reviews, (_, _, new_review) => {
     review = new_review else return false
@@ -49,6 +54,14 @@ pub fn check_reports(before: State, after: State, edit tx: Tx) {
   })
 
   tx.guard_rule("a report lists each payment of its period once, and no others", all_listed)
+
+  none_missed = after.cashups.all_changes(before.cashups, (number, _, cashup) => {
+    reported = after.cashups.get(number - 1)?.totals.canceled_count else 0
+    count = after.canceled.size()
+    cashup?.report.canceled?.size == count - reported and cashup?.totals.canceled_count == count
+  })
+
+  tx.guard_rule("a report has as many canceled dishes as its period", none_missed)
 }
 
 // `opening` is the last cash-up's `owed` less its `held`.
@@ -96,6 +109,7 @@ data Books {
   held: Map<(Matter, Text), Int> = Map(),
   credits: Map<Int, Int> = Map(),
   disputes: Map<Text, Int> = Map(),
+  canceled: Map<Text, Int> = Map(),
 }
 
 fn Books.add_receipt(edit self, id: Str, receipt: Receipt, sign: Int) {
@@ -123,6 +137,8 @@ fn Books.add_dish(edit self, id: Str, dish: Dish, sign: Int) {
     :disputed => @disputes.get_or_insert(id, 0) += sign
     :billed | :upheld => {}
   }
+
+  if dish.standing is :canceled and not dish.is_cooked { @canceled.get_or_insert(id, 0) += sign }
 }
 
 fn Books.add_review(edit self, id: Int, review: Review, sign: Int) {
@@ -131,6 +147,13 @@ fn Books.add_review(edit self, id: Int, review: Review, sign: Int) {
   if review.matter is :cooked_then_canceled and review.ruling is none {
     @disputes.get_or_insert(review.subject, 0) -= sign
   }
+
+  // Its dish was uncooked when it was canceled, and so keeps its record.
+  if review.matter is :canceled_then_cooked { @canceled.get_or_insert(review.subject, 0) += sign }
+}
+
+fn Books.add_canceled(edit self, record: CanceledDish, sign: Int) {
+  @canceled.get_or_insert(record.dish, 0) -= sign
 }
 
 fn is_balanced<K: Key>(accounts: Map<K, Int>) -> Bool { accounts.all((_, balance) => balance == 0) }

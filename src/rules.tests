@@ -4,8 +4,8 @@ import format
 import ./changes { Change, Id, Method, OpenTab, Order, Stamp }
 import ./money { Parts }
 import ./state {
-  Cashup, Correction, Decision, Merged, Receipt, ReceiptLine, Report, Review, Ruling, Sales,
-  Signature, Tab, Takings, Ticket, Totals,
+  CanceledDish, Cashup, Correction, Decision, Merged, Receipt, ReceiptLine, Report, Review, Ruling,
+  Sales, Signature, Tab, Takings, Ticket, Totals,
 }
 
 fn signed() -> Signature { Signature { by: "nok", at: Moment.epoch() } }
@@ -73,6 +73,8 @@ fn dispute(dish: Str, decision: Decision? = none) -> Review {
 fn write_off(amount: Int) -> state.WriteOff {
   state.WriteOff { id: "w1", diners: Set<Id>.of(["ann"]), reason: "walked out", amount }
 }
+
+fn record(dish: Str) -> CanceledDish { CanceledDish { dish, name: "fish", price: 100, by: "nok" } }
 
 fn evening() -> State {
   var state = State {}
@@ -206,6 +208,7 @@ test "the owner is asked about the right receipt or dish" {
   removed = broken_by(it => {
     it.dishes.put("paid", canceled(paid(fish())))
     it.tickets.put(6, Ticket { dish: "paid", news: :canceled })
+    it.canceled.put(1, record("paid"))
     it.reviews.put(4, asked)
   })
 
@@ -327,6 +330,7 @@ fn report() -> Report {
     tips: 4,
     write_offs: [],
     corrections: [],
+    canceled: [],
     owed: 390,
     held: 5,
   }
@@ -375,6 +379,32 @@ test "a report has each payment under the method of its last correction" {
   corrected = Report { ..report(), takings: [Takings { ..takings(), method }], corrections }
   broken = broken_by(it => cash_up(edit it, 1, corrected))
   expect if method is :transfer { broken == "" } else { broken.contains("lists each payment") }
+}
+
+fn cancel_waiting(edit state: State, recorded: [Str]) {
+  state.dishes.put("waiting", canceled(fish()))
+  state.tickets.put(6, Ticket { dish: "waiting", news: :canceled })
+  for i, dish in recorded { state.canceled.put(i + 1, record(dish)) }
+}
+
+test "a dish that's canceled is recorded once, and is in its period's report" {
+  expect broken_by(it => cancel_waiting(edit it, ["waiting"])) == ""
+  expect broken_by(it => cancel_waiting(edit it, [])).contains("are recorded")
+  expect broken_by(it => cancel_waiting(edit it, ["waiting", "paid"])).contains("are recorded")
+
+  var later = evening()
+  cancel_waiting(edit later, ["waiting"])
+  expect later.canceled.has_conflict(2, record("waiting"))
+  expect broken_after(later, it => it.canceled.remove(1)).contains("never changes")
+
+  (listed, canceled_count) = (each(0..3), each(0..3))
+  broken = broken_after(later, it => {
+    listing = Report { ..report(), canceled: List.filled(listed, record("waiting")) }
+    totals = Totals { canceled_count }
+    it.cashups.put(1, Cashup { id: "mon", closed: signed(), report: listing, totals })
+  })
+
+  expect if listed == 1 and canceled_count == 1 { broken == "" } else { broken.contains("as many") }
 }
 
 test "a period that has ended stays as it was reported" {
