@@ -185,3 +185,96 @@ test "whatever fails, a large discount that two waiters send at once is reported
     expect reported(owner) == ["d1: 100% for ann,bo at t1"]
   })
 }
+
+// Pays what Cy's tab owes, and closes it.
+fn settle_up(nok: TestClient, minute: Int) {
+  owed = nok.get("/tabs/t2").int_at("sums.balance")
+  if owed > 0 {
+    apply_all(nok, [cafe.pay("p{minute}", owed, "'cy','fay'", minute: minute)])
+  }
+
+  apply_all(nok, [cafe.close("c{minute}", "t2", minute)])
+}
+
+test "a waiter who opens a closed tab is reported each time, if its discount is large" {
+  (percent, is_from_owner) = each((100, false), (100, true), (20, false))
+  is_large = percent > 20 and not is_from_owner
+  outcome = if is_large { "sent_to_owner" } else { "applied" }
+  with_fish((owner, nok) => {
+    sender = if is_from_owner { owner } else { nok }
+    apply_all(owner, [discount("d1", "t2", percent), cafe.close("c1", "t2"), cafe.open_tab("t3")])
+    expect outcomes(sender, [cafe.seat("fay", "t2", 1)]) == [outcome]
+    apply_all(nok, [order("bass", 100_000, "'fay':1", 2)])
+    if is_large { expect reported(owner) == ["fay: 100% for cy,fay at t2"] }
+
+    for i, sent in [
+      order("rice", 2_000, "'fay':1", 11),
+      cafe.move("m1", "cy", "t2", 21),
+      cafe.join("j1", "t2", "t3", 31),
+    ] {
+      settle_up(nok, minute: 10 + 10 * i)
+      expect outcomes(sender, [sent]) == [outcome]
+    }
+
+    expected = ["fay", "rice", "m1", "j1"].map(id => "{id}: 100% for cy,fay at t3")
+    expect reported(owner) == if is_large { expected } else { [] }
+  })
+}
+
+test "a move that opens a closed tab raises one review, for everyone there" {
+  with_fish((owner, nok) => {
+    apply_all(owner, [discount("d1", "t2", 50), cafe.close("c1", "t2")])
+    apply_all(nok, [cafe.seat("hal", "t1", 1)])
+    move = cafe.move("m1", "hal", "t2", 2)
+    send_large(nok, [move])
+    again = cafe.send(nok, [move])
+    expect again.text_at("results.0.outcome") == "sent_to_owner"
+    expect again.json_at("results.0.is_repeat") == "true"
+    expect reported(owner) == ["m1: 50% for cy,hal at t2"]
+  })
+}
+
+test "a division that opens two tabs also reports a diner who gains on an open one" {
+  with_fish((owner, nok) => {
+    apply_all(owner, [cafe.open_tab("t3"), cafe.seat("di", "t3"), cafe.seat("ed", "t3")])
+    apply_all(owner, [cafe.open_tab("t4"), cafe.seat("fay", "t4"), cafe.seat("gus", "t4")])
+    apply_all(owner, [discount("d2", "t2", 30), discount("d3", "t3", 40), discount("d4", "t4", 60)])
+    apply_all(owner, [cafe.close("c2", "t2"), cafe.close("c3", "t3")])
+    send_large(nok, [divide("v1", "fish", "'fay':1,'ed':1,'cy':1,'bo':1")])
+    expect reported(owner) == ["v1: 60% for cy,di,ed,fay at t2,t3,t4"]
+  })
+}
+
+test "a payment is reported if it opens a free tab, whatever its quote" {
+  owed = each(0, 1)
+  with_fish((owner, nok) => {
+    apply_all(owner, [discount("d1", "t1", 100), cafe.close("c1", "t1")])
+    _ = outcomes(nok, [pay_quoting("p1", 110_000 - owed, "'ann','nobody'", 0)])
+    expect reported(owner) == if owed > 0 { ["p1: 100% for ann,bo at t1"] } else { [] }
+  })
+}
+
+test "joining a closed tab goes by the joined tab's discount, even if nobody is on it" {
+  (closed, last) = (each("t3", "t4"), each(20, 50))
+  with_fish((owner, nok) => {
+    apply_all(owner, [cafe.open_tab("t3"), cafe.open_tab("t4")])
+    apply_all(owner, [discount("d1", "t3", 100), discount("d2", "t4", last)])
+    apply_all(owner, [cafe.close("c1", closed)])
+    _ = outcomes(nok, [cafe.join("j1", "t3", "t4")])
+    expect reported(owner) == if last > 20 { ["j1: 50% for  at t4"] } else { [] }
+  })
+}
+
+test "whatever fails, a closed tab that two waiters open at once is reported once" {
+  set_time_limit(5m)
+  sent = [cafe.seat("di", "t2"), cafe.seat("ed", "t2")]
+  with_fish((owner, nok) => {
+    apply_all(owner, [discount("d1", "t2", 100), cafe.close("c1", "t2")])
+    waiters = [nok, cafe.hire(owner, "dao", "waiter")]
+    _ = simulate(() => tasks.map_index(2, i => cafe.send(waiters[i], [sent[i]])))
+    results = outcomes(nok, sent)
+    expect results.sorted() == ["applied", "sent_to_owner"]
+    first = if results[0] == "sent_to_owner" { "di" } else { "ed" }
+    expect reported(owner) == ["{first}: 100% for cy,{first} at t2"]
+  })
+}
