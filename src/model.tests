@@ -6,6 +6,7 @@ import ./cafe { apply_all }
 
 const last_minute = 3
 const waiters_limit = 20
+const all_tabs: List<Tab> = [0, 1, 2]
 
 // Few tabs, guests and times, so that the steps often clash. Four guests are there at the start,
 // and two more may come.
@@ -156,8 +157,10 @@ fn Evening.group_of(self, guest: Int) -> Int {
   ]
 }
 
-fn Evening.discount_for(self, guest: Int) -> Int {
-  given = @discounts.filter(discount => @groups[discount.0] == @group_of(guest))
+fn Evening.discount_for(self, guest: Int) -> Int { @discount_on(@group_of(guest)) }
+
+fn Evening.discount_on(self, group: Int) -> Int {
+  given = @discounts.filter(discount => @groups[discount.0] == group)
   given.sorted_by(discount => discount.2).last()?.1 else 0
 }
 
@@ -361,6 +364,27 @@ fn Evening.report(edit self, id: Str, percent: Int, gift: Gift) -> Text {
   "sent_to_owner"
 }
 
+// `were_open` says which tabs were in use before the change that has just been made. Returns
+// whether it's reported for bringing one back, in which case that's added to any review that it
+// has.
+fn Evening.report_opened(edit self, id: Str, were_open: [Bool]) -> Bool {
+  opened = all_tabs.filter(tab => {
+    not were_open[tab] and @is_open[@groups[tab]] and @discount_on(@groups[tab]) > waiters_limit
+  })
+
+  if opened.is_empty() or @is_owner_sending { return false }
+  earlier = @gifts.get(id) else Gift { guests: [], tab: none }
+  today = if @gifts.has(id) { @questions.pop() else none } else { none }
+  guests = @guests().filter(guest => {
+    earlier.guests.has(guest) or opened.any(tab => @guests_at(tab).has(guest))
+  })
+
+  percents = opened.map(tab => @discount_on(@groups[tab])) + [today?.percent else 0]
+  tab = if guests.is_empty() { some(opened[0]) } else { earlier.tab }
+  _ = @report(id, percents.max() else panic("a tab was opened"), Gift { guests, tab })
+  true
+}
+
 fn Evening.ask(edit self, matter: Str, subject: Str, held: Int = 0) -> Text {
   @questions.push(Question { matter, subject, held })
   "sent_to_owner"
@@ -485,6 +509,7 @@ data Sent { change: Text, outcome: Text }
 
 // Takes a waiter's step in the model.
 fn Evening.edit_tabs(edit self, step: Step, id: Str) -> Sent? {
+  were_open = @groups.map(group => @is_open[group])
   (change, outcome) = match step {
     :seat(tab, minute) => {
       if @first_tabs.size == 6 { return none }
@@ -522,7 +547,8 @@ fn Evening.edit_tabs(edit self, step: Step, id: Str) -> Sent? {
     :lose_signal(_) | :swap_sender | :resend_all | :crash => return none
   }
 
-  Sent { change, outcome }
+  is_reported = @report_opened(json.parse(change).at("id").text(), were_open)
+  Sent { change, outcome: if is_reported { "sent_to_owner" } else { outcome } }
 }
 
 fn Evening.cook(edit self, owner: TestClient, p: Int) {
@@ -723,6 +749,23 @@ fn Evening.interrupt(edit self, staff: Staff, step: Step, id: Str) {
 // An array makes every evening long enough for one step to build on another.
 test "the server agrees with a plain model" (steps: [Step; 40]) with scenarios {
   set_time_limit(5m)
+  cafe.with_server(() => run_evening(cafe.log_in("owner"), steps))
+}
+
+// Those evenings seldom close a tab. Here the debts are written off and tabs closed before each
+// step.
+test "the server agrees with the model about tabs that were closed" (
+  percents: [Percent; 3],
+  rounds: [([Bool; 3], Step); 10],
+) with scenarios {
+  set_time_limit(5m)
+  var steps = all_tabs.map(tab => Step.discount(tab, percents[tab], 0))
+  for (closes, step) in rounds {
+    steps += [:write_off(0, 1), :write_off(2, 3)]
+    steps += all_tabs.filter(tab => closes[tab]).map(tab => Step.close(tab, last_minute))
+    steps.push(step)
+  }
+
   cafe.with_server(() => run_evening(cafe.log_in("owner"), steps))
 }
 

@@ -45,16 +45,17 @@ pub spec fn has_raised(state: State, was: State, matter: Matter, subject: Str, h
     and review.ruling is none
 }
 
-// Whether the latest review is new since `was`, and says that this change gave this diner a large
-// discount.
+// The large discount in the latest review, if that's open, new since `was` and about this change.
+pub spec fn reported(state: State, was: State, change: Str) -> LargeDiscount? {
+  if state.reviews.size() <= was.reviews.size() { return none }
+  review = try state.reviews.row(state.reviews.size())
+  if review.subject != change or review.held != 0 or review.ruling is not none { return none }
+  review.large_discount
+}
+
+// Whether that review names this diner.
 pub spec fn reports(state: State, was: State, change: Str, diner: Text) -> Bool {
-  state.reviews.size() > was.reviews.size()
-    and state.reviews.row(state.reviews.size()) is some(review)
-    and review.subject == change
-    and review.held == 0
-    and review.ruling is none
-    and review.large_discount is some(given)
-    and given.diners.has(diner)
+  reported(state, was, change) is some(given) and given.diners.has(diner)
 }
 
 // `diners` says who gets a credit.

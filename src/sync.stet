@@ -141,6 +141,20 @@ fn apply_and_report(edit state: State, change: Change, delivery: Delivery, stamp
     }
   }
 
+  // Nor does a closed tab with a large discount come back into use unseen.
+  claim if succeeds and not delivery.is_from_owner {
+    every tab: Text {
+      if tabs.has_reopened(state, old state, tab) and tabs.discount_at(state, tab) > limit {
+        result is :sent_to_owner
+          and reviews.reported(state, old state, change.id) is some(review)
+          and review.percent >= tabs.discount_at(state, tab)
+          and every diner: Text {
+            review.diners.has(diner) or not tabs.is_on(state, diner, tab)
+          }
+      }
+    }
+  }
+
   // The owner hears of just the diners who meet the rule for this kind of change.
   claim if succeeds {
     is_judged = not delivery.is_from_owner and result is not (:unchanged | :superseded)

@@ -26,6 +26,21 @@ pub spec fn is_on(state: State, diner: Str, tab: Str) -> Bool {
   state.tabs.row(tab) is some(named) and tab_of(state, diner) == named.main
 }
 
+// Whether this was a main tab that was closed, and is now open or is joined to one that is.
+pub spec fn has_reopened(state: State, was: State, id: Str) -> Bool {
+  was.tabs.row(id) is some(closed)
+    and closed.main == id
+    and not closed.is_open
+    and state.tabs.row(id) is some(tab)
+    and state.tabs.row(tab.main)?.is_open == true
+}
+
+// The discount on this tab, or on the one that it's joined to.
+pub spec fn discount_at(state: State, id: Str) -> Percent {
+  tab = state.tabs.row(id) else return 0
+  percent_on(state, tab.main)
+}
+
 // Whether everyone else is on the tab that they were on, and no dish has changed.
 spec fn moves_only(state: State, was: State, diner: Str) -> Bool {
   identical(state.dishes, was.dishes)
