@@ -14,7 +14,7 @@ None.
 8. A receipt's lines are just what was put on its diners' shares.
 9. A dish that's cooked, canceled or upheld stays so, and a ruling changes nothing else in its review.
 10. A guest who pays in full at a quoted discount owes nothing more on the shares that the payment priced, whichever discounts, moves and joins arrive before or after it.
-11. The owner hears exactly once of each change by which a waiter gives a large discount, however often it's sent. README.md lists those changes.
+11. The owner hears exactly once of each change by which a waiter gives a large discount, or opens a closed tab that has one, however often it's sent. README.md lists those changes.
 12. Only the owner can write off a debt, and a share that's written off stays so. Rules 1 and 3 hold for write-offs too.
 13. Each payment is in exactly one period, and a cash-up's report never changes.
 14. Every report balances. Its `owed` less `held` equals the last cash-up's (or 0), plus `total`, `refunded` and `tips`, less `written_off` and `taken`.
@@ -43,6 +43,7 @@ None.
 - Joined tabs keep their own tables and ids, and can't be parted. To undo a join, move the diners to a new tab.
 - A joined tab gets the discount that was set last on any of its tabs.
 - A tab closes only when nothing is owed. A seating, move, join, discount, order or division opens it again if it arrives after the close, and supersedes the close if it was made after it. A payment opens it only if its quote leaves something owed, and supersedes no close. A write-off neither opens nor closes a tab, and money on a written-off share opens none.
+- A review of a closed tab that was opened lists its `diners` in the order that they were seated. Its `tabs` are where they are now, or if it names nobody, the tab that was opened.
 - A joined tab has at most 100 tables and 100 diners, and a diner at most 200 dishes. A name has up to 100 characters, a note 200, and a price or a payment is at most 10 million baht.
 - Any waiter may send any change, so a colleague can log in on a device and send its queue. Whoever first sends a change is the one recorded, so a waiter's queue raises no `large_discount` if the owner sends it.
 - A period is all that reached the server since the last cash-up, whenever it was made. A payment counts for whoever first sent it, under their name at the time.

@@ -1,5 +1,6 @@
-// Finds the changes that give someone a larger discount than a waiter may give unseen.
-import ./changes { Action, Change, SetDiscount }
+// Finds the changes that give someone a larger discount than a waiter may give unseen, or that
+// bring a closed tab with one back into use.
+import ./changes { Action, Change, Id, SetDiscount }
 import ./money { Percent }
 import ./state { LargeDiscount, Receipt, ReceiptLine, State }
 import ./tabs { discount_for, discount_of, is_on, tab_of }
@@ -45,6 +46,31 @@ fn baselines_on(state: State, tab: Str) -> List<Baseline> {
   tabs.diners_on(state, main).map(diner => Baseline { diner, percent })
 }
 
+// The closed main tabs that a change could open. This too is asked before it's applied.
+pub fn closed_tabs(state: State, action: Action) -> List<Text> {
+  claim every id: Text {
+    result.has(id) == (tabs.is_closed_main(state, id) and may_open(state, action, id))
+  }
+
+  named: List<Text> = match action {
+    :seat(seat) => [seat.tab]
+    :move(move) => [move.tab]
+    :join(join) => [join.tab, join.into]
+    :discount(discount) => [discount.tab]
+    :order(order) => seats_of(state, order.shares.keys())
+    :divide(divide) => seats_of(state, divide.shares.keys())
+    :pay(payment) => seats_of(state, payment.diners.keys())
+    :open_tab(_) | :cancel(_) | :close(_) => []
+  }
+
+  mains = named.filter_map(id => state.tabs.get(id)?.main)
+  mains.filter(id => state.tabs.get(id) is some(tab) and tab.main == id and not tab.is_open)
+}
+
+fn seats_of(state: State, diners: [Id]) -> List<Text> {
+  diners.filter_map(id => state.diners.get(id)?.tab)
+}
+
 // The discount above `limit`, if any, that was given by a change which has just taken effect.
 pub fn given_by(
   state: State,
@@ -60,7 +86,26 @@ pub fn given_by(
   }
 }
 
-// This counts even on an empty tab, since seating someone there later raises nothing.
+// Adds to `given` each of the `closed` tabs that's now in use with a discount above `limit`.
+pub fn with_reopened(
+  state: State,
+  closed: [Text],
+  limit: Percent,
+  given: LargeDiscount?,
+) -> LargeDiscount? {
+  mains = Set.of(closed.map(id => state.tab(id).main)).keys()
+  opened = mains.filter(main => state.tab(main).is_open and tabs.discount_on(state, main) > limit)
+  highest = opened.map(main => tabs.discount_on(state, main)).max() else return given
+
+  named = opened.flat_map(main => tabs.diners_on(state, main)) + (given?.diners else [])
+  diners = Set.of(named).keys().sorted_by(id => state.diner(id).number)
+
+  // With no diners, only the tab can show the owner where it was.
+  tab = if diners.is_empty() { some(opened[0]) } else { given?.tab }
+  LargeDiscount { percent: max(highest, given?.percent else 0), diners, tab }
+}
+
+// This counts even on an empty tab, since seating someone there while it's open raises nothing.
 fn by_discount(state: State, discount: SetDiscount, limit: Percent) -> LargeDiscount? {
   claim result?.percent == if discount.percent > limit { some(discount.percent) } else { none }
   claim every diner: Text {
@@ -128,6 +173,29 @@ fn priced_by(receipt: Receipt) -> Set<Text> {
   }
 
   diners
+}
+
+// Whether a change that took `was` to `state` opened the tab that this diner is now on, or joined a
+// closed one to it, and that has a discount above `limit`.
+pub spec fn is_on_reopened(state: State, was: State, limit: Percent, diner: Text) -> Bool {
+  discount_for(state, diner) > limit and any id: Text {
+    tabs.has_reopened(state, was, id) and is_on(state, diner, id)
+  }
+}
+
+// Whether this is a main tab that a change names, or that one of its diners is on. It opens no
+// other.
+pub spec fn may_open(state: State, action: Action, main: Text) -> Bool {
+  match action {
+    :seat(seat) => state.tabs.row(seat.tab)?.main == main
+    :move(move) => state.tabs.row(move.tab)?.main == main
+    :join(join) => state.tabs.row(join.tab)?.main == main or state.tabs.row(join.into)?.main == main
+    :discount(discount) => state.tabs.row(discount.tab)?.main == main
+    :order(order) => any diner, _ in order.shares { tab_of(state, diner) == main }
+    :divide(divide) => any diner, _ in divide.shares { tab_of(state, diner) == main }
+    :pay(payment) => any diner in payment.diners { tab_of(state, diner) == main }
+    :open_tab(_) | :cancel(_) | :close(_) => false
+  }
 }
 
 // Whether a change that took `was` to `state` gave this diner a discount above `limit`.

@@ -271,7 +271,8 @@ test "a late quote opens a closed tab only if it leaves a debt, and supersedes n
   owed = each(0, 60_000)
   with_fish((owner, nok) => {
     apply_all(owner, [discount("d1", "t1", 100), cafe.close("c1", "t1", minute: 10)])
-    apply_all(nok, [pay_quoting("p1", 110_000 - owed, "'ann'", 0, minute: 30)])
+    expect outcomes(nok, [pay_quoting("p1", 110_000 - owed, "'ann'", 0, minute: 30)])
+      == [if owed > 0 { "sent_to_owner" } else { "applied" }]
     expect each_bill(nok, "t1", "balance") == [owed, 0]
     expect nok.get("/tabs/t1").json_at("is_open") == "{owed > 0}"
     if owed > 0 {

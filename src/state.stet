@@ -134,7 +134,7 @@ pub data Review {
   large_discount: LargeDiscount? = none,
 } where (matter is :large_discount) == (large_discount is not none)
 
-// Who got a large discount. It has a `tab` if it was set on one.
+// Who got a large discount. It has a `tab` if it was set on one, or opened one that's empty.
 pub data LargeDiscount { percent: Percent, diners: List<Text>, tab: Text? = none }
 
 pub data Ruling { decision: Decision, diners: Diners?, signed: Signature }

@@ -155,22 +155,27 @@ fn apply_and_report(edit state: State, change: Change, delivery: Delivery, stamp
     }
   }
 
-  // The owner hears of just the diners who meet the rule for this kind of change.
+  // The owner hears of just the diners who meet the rule for this kind of change, or are on a tab
+  // that it opened.
   claim if succeeds {
     is_judged = not delivery.is_from_owner and result is not (:unchanged | :superseded)
     every diner: Text {
-      is_favored = is_judged and large_discounts.favors(state, old state, change, limit, diner)
+      is_favored = is_judged
+        and (large_discounts.favors(state, old state, change, limit, diner)
+          or large_discounts.is_on_reopened(state, old state, limit, diner))
       reviews.reports(state, old state, change.id, diner) == is_favored
         and if is_favored { result is :sent_to_owner }
     }
   }
 
   before = large_discounts.baselines(state, change.action.value)
+  closed = large_discounts.closed_tabs(state, change.action.value)
   outcome = apply(edit state, change, delivery, stamp)
   if delivery.is_from_owner or outcome is :unchanged | :superseded { return outcome }
 
-  given = large_discounts.given_by(state, change, before, delivery.policy.waiter_discount)
-    else return outcome
+  allowed = delivery.policy.waiter_discount
+  gained = large_discounts.given_by(state, change, before, allowed)
+  given = large_discounts.with_reopened(state, closed, allowed, gained) else return outcome
   reviews.raise(edit state, :large_discount, change.id, delivery.sent, large_discount: given)
   :sent_to_owner
 }

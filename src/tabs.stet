@@ -26,11 +26,13 @@ pub spec fn is_on(state: State, diner: Str, tab: Str) -> Bool {
   state.tabs.row(tab) is some(named) and tab_of(state, diner) == named.main
 }
 
+pub spec fn is_closed_main(state: State, id: Str) -> Bool {
+  state.tabs.row(id) is some(tab) and tab.main == id and not tab.is_open
+}
+
 // Whether this was a main tab that was closed, and is now open or is joined to one that is.
 pub spec fn has_reopened(state: State, was: State, id: Str) -> Bool {
-  was.tabs.row(id) is some(closed)
-    and closed.main == id
-    and not closed.is_open
+  is_closed_main(was, id)
     and state.tabs.row(id) is some(tab)
     and state.tabs.row(tab.main)?.is_open == true
 }
