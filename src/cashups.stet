@@ -230,8 +230,7 @@ fn payment_of(state: State, id: Str) -> Payment {
   sent_as = receipt.method else panic("the index leaves out credits")
   method = state.corrected_method(id) else sent_as
   Receipt { amount, number, received, .. } = receipt
-  at = state.merged.get(id)?.change.at else panic("a payment has its change's id")
-  made = min(at, received.at)  // A time in the future counts as the time of arrival.
+  made = state.time_of(id)
   Payment { id, by: received.by, method, amount, number, arrived: received.at, made }
 }
 

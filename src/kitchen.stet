@@ -1,6 +1,7 @@
 // The kitchen's feed of numbered tickets, and its word that a dish is cooked.
 import error
 import json { Json }
+import time { Timestamp }
 import server/http { Request, Response }
 import server/verbs { Verbs }
 import ./accounts { Cook }
@@ -39,6 +40,8 @@ data TicketView {
   note: Text?,
   tables: List<Text>,
   is_cooked: Bool,
+  ordered_at: Timestamp,  // Unlike a Moment, this is written without a fraction that's 0.
+  is_closed: Bool,
 }
 
 // `next` is what to send as `after` the next time.
@@ -58,18 +61,20 @@ fn list_tickets(_: Cook, request: Request, position: Position) -> Feed {
   })
 }
 
-// The tables are where the dish's diners sit now, and not where they ordered it.
+// The tables and tabs are where the dish's diners are now, and not where they ordered it.
 fn view(state: State, number: Int, ticket: Ticket) -> TicketView {
   dish = state.dish(ticket.dish)
-  tables = dish.shares.map(share => state.tab(state.diner(share.diner).tab).table)
+  seats = dish.shares.map(share => state.tab(state.diner(share.diner).tab))
   TicketView {
     number,
     news: ticket.news,
     dish: ticket.dish,
     name: dish.name,
     note: dish.note,
-    tables: Set.of(tables.map(table => Text(table))).keys(),
+    tables: Set.of(seats.map(tab => Text(tab.table))).keys(),
     is_cooked: dish.is_cooked,
+    ordered_at: Timestamp.of(state.time_of(ticket.dish)),  // Old dishes don't have their own.
+    is_closed: seats.all(tab => not state.tab(tab.main).is_open),
   }
 }
 

@@ -77,6 +77,8 @@ data Bill { diner: Text, lines: List<Line>, receipts: List<Text>, sums: Sums }
 data View is Json { id: Text, is_open: Bool, bills: List<Bill>, sums: Sums }
 data ReceiptLine { diner: Text, dish: Text, charge: Charge, paid: Int, still_owed: Int }
 data Receipt is Json { diners: List<Text>, amount: Int, lines: List<ReceiptLine>, excess: Int }
+data Ticket { dish: Text, ordered_at: Text, is_closed: Bool }
+data Feed is Json { tickets: List<Ticket> }
 data Question { matter: Text, subject: Text, held: Int = 0, percent: Int? = none }
 data Questions is Json { reviews: List<Question> }
 data WriteOff is Json { id: Text, diners: List<Text>, reason: Text, amount: Int }
@@ -658,6 +660,12 @@ fn Evening.compare(self, owner: TestClient) {
   }
 
   expect cafe.tickets(owner) == @tickets
+  for ticket in json.decode<Feed>(owner.get("/kitchen").body).tickets {
+    plate = @plates.first_where(it => it.id == ticket.dish) else panic("plates stay")
+    expect ticket.ordered_at == "2027-03-01T08:0{plate.ordered}:00Z"
+    expect ticket.is_closed == guests_in(plate.parts).all(guest => not @is_open[@group_of(guest)])
+  }
+
   (reply, open) = (owner.get("/reviews"), @questions.filter_map(it => it))
   expect json.decode<Questions>(reply.body).reviews == open
   for i, question in open {
