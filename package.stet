@@ -8,3 +8,5 @@ limits src/main.stet
   may edit ($DATA or data) including $MORE_DATA
   // A change that skipped its proof would leave the stored rules unproved.
   nobody may use saved_state.Tx.skip_proof
+  // This permission reaches even an owner's account.
+  only src/accounts may use members.allowed_by_app

@@ -1,4 +1,5 @@
-import server/scenarios { anonymous }
+import tasks
+import server/scenarios { TestClient, anonymous, kill, start }
 import ./cafe { open_tab, quoted, send, with_server }
 
 with scenarios
@@ -38,5 +39,89 @@ test "staff change their own passwords" {
     expect nok.post("/password", form).status() == 200
     expect anonymous().post("/login", "name=nok&password=nok+password", :form).status() == 401
     expect anonymous().post("/login", "name=nok&password=a+new+secret", :form).status() == 200
+  })
+}
+
+fn restart_as(name: Str) {
+  start(["OWNER_NAME={name}", "OWNER_PASSWORD={name} password"])
+}
+
+fn try_login(name: Str) -> scenarios.Reply {
+  anonymous().post("/login", "name={name}&password={name}+password", :form)
+}
+
+fn path_of(name: Str) -> Text { "/staff/{try_login(name).text_at("id")}" }
+
+// The staff whom an owner is shown, each as in "nok waiter".
+fn staff_for(owner: TestClient) -> List<Text> {
+  reply = owner.get("/staff")
+  List
+    .filled_by(reply.int_at("staff.size"), i => {
+      "{reply.text_at("staff.{i}.name")} {reply.text_at("staff.{i}.job")}"
+    })
+    .sorted()
+}
+
+test "the owner whom OWNER_NAME names can dismiss an earlier one" {
+  with_server(() => {
+    owner = cafe.log_in("owner")
+    monday = cafe.cash_up(owner, "mon").body
+    restart_as("second")
+    second = cafe.log_in("second")
+    expect staff_for(owner).is_empty() and staff_for(second) == ["owner owner"]
+    expect owner.delete(path_of("second")).status() == 403
+    expect second.delete(path_of("second")).status() == 403
+
+    form = quoted("\{'name':'dao','password':'dao password','job':'owner'}")
+    expect second.post("/staff", form).status() == 400
+    expect owner.get("/takings").status() == 200
+
+    earlier = path_of("owner")
+    expect second.delete(earlier).status() == 204
+    expect second.delete(earlier).status() == 404
+    expect owner.get("/takings").status() == 401 and try_login("owner").status() == 401
+
+    kill()
+    restart_as(each("second", "owner"))
+    expect owner.get("/takings").status() == 401 and try_login("owner").status() == 401
+    expect second.get("/cashups/mon").body == monday
+  })
+}
+
+test "nobody else can list or dismiss an owner, whatever OWNER_NAME is" {
+  owners: List<Text> = ["owner", "second", "third"]
+  (named, caller) =
+    (each("", "owner", "SECOND", "third", "nok"), each("owner", "second", "third", "nok"))
+  with_server(() => {
+    _ = cafe.hire(cafe.log_in("owner"), "nok", "waiter")
+    for name in ["second", "third"] { restart_as(name) }
+    restart_as(named)
+
+    client = cafe.log_in(caller)
+    removable =
+      owners.filter(name => caller != "nok" and caller == named.lower_ascii() and name != caller)
+    if caller == "nok" {
+      expect client.get("/staff").status() == 403
+    } else {
+      expect staff_for(client) == [Text("nok waiter")] + removable.map(name => "{name} owner")
+    }
+
+    for name in owners {
+      expect client.delete(path_of(name)).status() == if removable.has(name) { 204 } else { 403 }
+    }
+  })
+}
+
+test "when two owners dismiss each other at once, the one whom OWNER_NAME names stays" {
+  with_server(() => {
+    restart_as("second")
+    (owners, paths) = (
+      ["owner", "second"].map(name => cafe.log_in(name)),
+      ["second", "owner"].map(name => path_of(name)),
+    )
+    statuses =
+      simulate(only: [], () => tasks.map_index(2, i => owners[i].delete(paths[i]).status()))
+    expect statuses[0] is 401 | 403 and statuses[1] == 204
+    expect owners.map(it => it.get("/takings").status()) == [401, 200]
   })
 }
