@@ -76,6 +76,7 @@ try:
     sync([order(f"plate-{i}", diners) for i in range(DISHES)])
     assert len(call("/kitchen")["tickets"]) == 200
     pay_in_full("shared", diners, DISHES)
+    assert [ticket["is_closed"] for ticket in call("/kitchen")["tickets"]] == [True] * 200
 
     # Nobody shares any.
     diners = seat_party("apart")
@@ -134,6 +135,39 @@ try:
         assert call("/cashups", {"id": tab})["sales"]["written_off"] == total
         sync([change(f"{tab}-paid", "pay", diners=diners, amount=total, method="cash")])
         assert call("/cashups", {"id": f"{tab}-paid"})["sales"]["written_off"] == -total
+
+    # The largest party's dishes are all canceled.
+    diners = seat_party("changed")
+    plates = [order(f"unwanted-{i}-", [diners[i % DINERS]]) for i in range(DINERS * DISHES)]
+    sync(plates)
+    sync([change(f"undo-{i}", "cancel", dish=it["id"]) for i, it in enumerate(plates)])
+    for report in [call("/takings"), call("/cashups", {"id": "changed"})]:
+        assert [it["dish"] for it in report["canceled"]] == [it["id"] for it in plates]
+
+    # Payments name as many unknown diners and dishes as a batch has room for.
+    strangers = [f"stranger-{i}-".ljust(64, "x") for i in range(DINERS)]
+    unknown = [f"unknown-{i}-".ljust(64, "x") for i in range(60_000)]
+    fields = dict(diners=strangers, amount=1, method="cash")
+    sync([change("stray", "pay", dishes=unknown, **fields)], "sent_to_owner")
+    sync([change(f"stray-{i}", "pay", **fields) for i in range(BATCH)], "sent_to_owner")
+    assert call("/takings")["taken"] == BATCH + 1
+
+    # Each of a waiter's orders opens a hundred full tabs that are free, for a page of reviews.
+    free = [f"free-{i}-" for i in range(DINERS)]
+    parties = [seat_party(tab) for tab in free]
+    sync([change(f"{tab}-off", "discount", tab=tab, percent=100) for tab in free])
+    token = call("/login", {"name": "nok", "password": "another long one"})["token"]
+    for turn in range(100):
+        sync([change(f"{tab}-closed-{turn}", "close", tab=tab) for tab in free])
+        sync([order(f"round-{turn}-", [party[turn] for party in parties])], "sent_to_owner")
+
+    token = owner
+    page = call("/reviews")
+    reviews = page["reviews"]
+    while "next" in page:
+        page = call(f"/reviews?from={page['next']}")
+        reviews += page["reviews"]
+    assert [it["diners"] for it in reviews[-100:]] == [sum(parties, [])] * 100
 
     server.terminate()
     assert server.wait(30) == 0, "the server didn't stop cleanly"
