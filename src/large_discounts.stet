@@ -53,22 +53,34 @@ pub fn closed_tabs(state: State, action: Action) -> List<Text> {
   }
 
   named: List<Text> = match action {
-    :seat(seat) => [seat.tab]
-    :move(move) => [move.tab]
-    :join(join) => [join.tab, join.into]
-    :discount(discount) => [discount.tab]
-    :order(order) => seats_of(state, order.shares.keys())
-    :divide(divide) => seats_of(state, divide.shares.keys())
-    :pay(payment) => seats_of(state, payment.diners.keys())
+    :seat(seat) => mains_of(state, [seat.tab])
+    :move(move) => mains_of(state, [move.tab])
+    :join(join) => mains_of(state, [join.tab, join.into])
+    :discount(discount) => mains_of(state, [discount.tab])
+    :order(order) => tabs_of(state, order.shares.keys())
+    :divide(divide) => tabs_of(state, divide.shares.keys())
+    :pay(payment) => tabs_of(state, payment.diners.keys())
     :open_tab(_) | :cancel(_) | :close(_) => []
   }
 
-  mains = named.filter_map(id => state.tabs.get(id)?.main)
-  mains.filter(id => state.tabs.get(id) is some(tab) and tab.main == id and not tab.is_open)
+  named.filter(id => state.tabs.get(id) is some(tab) and tab.main == id and not tab.is_open)
 }
 
-fn seats_of(state: State, diners: [Id]) -> List<Text> {
-  diners.filter_map(id => state.diners.get(id)?.tab)
+// These two pass over the ids that the server doesn't have.
+fn mains_of(state: State, ids: [Id]) -> List<Text> {
+  claim every main: Text {
+    result.has(main) == any id in ids { state.tabs.row(id)?.main == main }
+  }
+
+  ids.filter_map(id => state.tabs.get(id)?.main)
+}
+
+fn tabs_of(state: State, diners: [Id]) -> List<Text> {
+  claim every main: Text {
+    result.has(main) == any id in diners { tab_of(state, id) == main }
+  }
+
+  diners.filter_map(id => state.tabs.get(try state.diners.get(id)?.tab)?.main)
 }
 
 // The discount above `limit`, if any, that was given by a change which has just taken effect.
@@ -93,16 +105,69 @@ pub fn with_reopened(
   limit: Percent,
   given: LargeDiscount?,
 ) -> LargeDiscount? {
-  mains = Set.of(closed.map(id => state.tab(id).main)).keys()
-  opened = mains.filter(main => state.tab(main).is_open and tabs.discount_on(state, main) > limit)
-  highest = opened.map(main => tabs.discount_on(state, main)).max() else return given
+  claim every diner: Text {
+    names(result, diner)
+      == (names(given, diner)
+        or any id in closed { is_open_above(state, id, limit) and is_on(state, diner, id) })
+  }
 
-  named = opened.flat_map(main => tabs.diners_on(state, main)) + (given?.diners else [])
-  diners = Set.of(named).keys().sorted_by(id => state.diner(id).number)
+  claim every id in closed {
+    if is_open_above(state, id, limit) {
+      result is some(all) and all.percent >= tabs.discount_at(state, id)
+    }
+  }
+
+  opened = open_above(state, closed, limit)
+  prove every id in closed {
+    if is_open_above(state, id, limit) { state.tabs.row(id) is some(tab) and opened.has(tab.main) }
+  }
+
+  if opened.is_empty() { return given }
+  highest = highest_discount(state, opened)
+  seated = diners_on_any(state, opened)
+  prove every diner: Text {
+    seated.has(diner)
+      == any id in closed { is_open_above(state, id, limit) and is_on(state, diner, id) }
+  }
+
+  diners = in_seating_order(state, seated + (given?.diners else []))
 
   // With no diners, only the tab can show the owner where it was.
   tab = if diners.is_empty() { some(opened[0]) } else { given?.tab }
   LargeDiscount { percent: max(highest, given?.percent else 0), diners, tab }
+}
+
+// The main tabs that these are billed on now, if they're open and have a discount above `limit`.
+fn open_above(state: State, ids: [Text], limit: Percent) -> List<Text> {
+  claim every main: Text {
+    result.has(main) == any id in ids {
+      is_open_above(state, id, limit) and state.tabs.row(id)?.main == main
+    }
+  }
+
+  mains = Set.of(ids.map(id => state.tab(id).main)).keys()
+  mains.filter(main => state.tab(main).is_open and tabs.discount_on(state, main) > limit)
+}
+
+fn highest_discount(state: State, mains: [Text]) -> Percent {
+  claim every main in mains { result >= (state.tabs.row(main)?.discount?.percent else 0) }
+
+  mains.map(main => tabs.discount_on(state, main)).max() else panic("there's at least one tab")
+}
+
+fn diners_on_any(state: State, mains: [Text]) -> List<Text> {
+  claim every diner: Text {
+    result.has(diner) == any main in mains { tab_of(state, diner) == main }
+  }
+
+  mains.flat_map(main => tabs.diners_on(state, main))
+}
+
+// Each is listed once.
+fn in_seating_order(state: State, diners: [Text]) -> List<Text> {
+  claim every diner: Text { result.has(diner) == diners.has(diner) }
+
+  Set.of(diners).keys().sorted_by(id => state.diner(id).number)
 }
 
 // This counts even on an empty tab, since seating someone there while it's open raises nothing.
@@ -225,6 +290,12 @@ pub spec fn explains_rise(state: State, was: State, action: Action, diner: Text)
     :move(_) | :join(_) => would_gain(was, action, diner, now)
     else => false
   }
+}
+
+spec fn is_open_above(state: State, id: Str, limit: Percent) -> Bool {
+  state.tabs.row(id) is some(tab)
+    and state.tabs.row(tab.main)?.is_open == true
+    and tabs.discount_at(state, id) > limit
 }
 
 spec fn has_priced_for(state: State, payment: Str, diner: Text) -> Bool {

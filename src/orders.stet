@@ -168,7 +168,22 @@ fn check_diners(state: State, shares: Shares, existing: Dish?) {
 }
 
 fn reopen_tabs(edit state: State, shares: Shares, stamp: Stamp) {
+  claim identical(state, State { ..old state, tabs: state.tabs })
+  claim has_only_reopened(state, old state, shares)
+
   for diner, _ in shares {
+    invariant has_only_reopened(state, old state, shares)
+
     tabs.reopen(edit state, tabs.main_tab_of(state, diner), stamp)
+  }
+}
+
+// Whether only these diners' tabs have changed, and none has been joined or discounted.
+spec fn has_only_reopened(state: State, was: State, shares: Shares) -> Bool {
+  every id: Text {
+    (now, earlier) = (state.tabs.row(id), was.tabs.row(id))
+    now?.main == earlier?.main
+      and now?.discount == earlier?.discount
+      and (now == earlier or any diner, _ in shares { tabs.tab_of(was, diner) == id })
   }
 }

@@ -45,6 +45,10 @@ pub fn pay(
 
   claim has_priced_at(state, old state, payment.quote())
   claim tabs.has_only_opened(state, old state)
+  claim every tab: Text {
+    state.tabs.row(tab) == (old state).tabs.row(tab)
+      or any diner in payment.diners { tabs.tab_of(old state, diner) == tab }
+  }
 
   // Whoever pays all that they were quoted owes nothing more, whatever discount they get later.
   claim if payment.quote() is some(quote) {
@@ -105,6 +109,10 @@ fn dishes_meant(state: State, payment: Pay, diners: [Text], taken_at: Moment) ->
 fn show_debts(edit state: State, lines: [ReceiptLine]) {
   claim identical(state, State { ..old state, tabs: state.tabs })
   claim tabs.has_only_opened(state, old state)
+  claim every tab: Text {
+    state.tabs.row(tab) == (old state).tabs.row(tab)
+      or any line in lines { tabs.tab_of(old state, line.diner) == tab }
+  }
 
   for line in lines {
     if line.still_owed > 0 and not state.dish(line.dish).is_written_off_for(line.diner) {

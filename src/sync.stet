@@ -63,6 +63,17 @@ fn merge(edit state: State, batch: [Change], delivery: Delivery) -> List<Result>
 
   var results = List<Result>()
   for position, change in batch {
+    invariant has_only_waiters_edits(state, old state) and rules.keeps_money(state, old state)
+    invariant every id: Text {
+      if (old state).merged.row(id) is none and state.merged.row(id) is some(new) {
+        is_counted(state, new.change, delivery.sent)
+      }
+    }
+
+    invariant every earlier in batch[..position] {
+      (old state).merged.row(earlier.id) is not none or is_counted(state, earlier, delivery.sent)
+    }
+
     if state.merged.get(change.id) is some(earlier) {
       // The whole batch fails, since its later changes would follow this id to someone else's tab.
       if earlier.change != change {
@@ -103,6 +114,13 @@ spec fn is_counted(state: State, change: Change, sent: Signature) -> Bool {
     and receipt.period == state.open_period()
 }
 
+// Whether every receipt is still there, and the same period is open.
+spec fn keeps_takings(state: State, was: State) -> Bool {
+  identical(state.cashups, was.cashups) and every id: Text {
+    was.receipts.row(id) is none or identical(state.receipts.row(id), was.receipts.row(id))
+  }
+}
+
 // Whether all that has happened to the dishes is what a waiter may do. The rules about dishes are
 // proved from this, which is much quicker than from the code.
 spec fn has_only_waiters_edits(state: State, was: State) -> Bool {
@@ -131,6 +149,10 @@ fn apply_and_report(edit state: State, change: Change, delivery: Delivery, stamp
     fails Refusal {
   spec limit = delivery.policy.waiter_discount
   claim if fails { identical(state, old state) }
+  claim has_only_waiters_edits(state, old state)
+  claim rules.keeps_money(state, old state)
+  claim keeps_takings(state, old state)
+  claim if change.action.value is :pay(_) { succeeds and is_counted(state, change, delivery.sent) }
 
   // Whatever kind of change a waiter sends, no guest's discount rises above the limit unseen.
   claim if succeeds and not delivery.is_from_owner {
@@ -186,6 +208,7 @@ fn apply(edit state: State, change: Change, delivery: Delivery, stamp: Stamp) ->
   claim if fails { identical(state, old state) }
   claim has_only_waiters_edits(state, old state)
   claim rules.keeps_money(state, old state)
+  claim keeps_takings(state, old state)
 
   // No job reports a large discount itself, or raises a discount in a way that isn't looked for.
   claim state.reviews.size() >= (old state).reviews.size()
@@ -195,6 +218,16 @@ fn apply(edit state: State, change: Change, delivery: Delivery, stamp: Stamp) ->
       if large_discounts.has_risen(state, old state, 0, diner) {
         result is :applied
           and large_discounts.explains_rise(state, old state, change.action.value, diner)
+      }
+    }
+  }
+
+  // Nor does one open a tab that isn't looked at.
+  claim if succeeds {
+    every tab: Text {
+      if tabs.has_reopened(state, old state, tab) {
+        result is not (:unchanged | :superseded)
+          and large_discounts.may_open(old state, change.action.value, tab)
       }
     }
   }
