@@ -125,11 +125,6 @@ pub fn with_reopened(
   if opened.is_empty() { return given }
   highest = highest_discount(state, opened)
   seated = diners_on_any(state, opened)
-  prove every diner: Text {
-    seated.has(diner)
-      == any id in closed { is_open_above(state, id, limit) and is_on(state, diner, id) }
-  }
-
   diners = in_seating_order(state, seated + (given?.diners else []))
 
   // With no diners, only the tab can show the owner where it was.

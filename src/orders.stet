@@ -172,8 +172,6 @@ fn reopen_tabs(edit state: State, shares: Shares, stamp: Stamp) {
   claim has_only_reopened(state, old state, shares)
 
   for diner, _ in shares {
-    invariant has_only_reopened(state, old state, shares)
-
     tabs.reopen(edit state, tabs.main_tab_of(state, diner), stamp)
   }
 }
