@@ -9,7 +9,7 @@ An HTTP service that merges waiters' offline changes to one café's tabs. It fol
 
 `OWNER_NAME` and `OWNER_PASSWORD` make the owner's account on the first start. The other settings are `SERVICE_PERCENT` (10), `WAITER_DISCOUNT_PERCENT` (20), `HOST` (127.0.0.1), `PORT` (8080), `DATA` (the folder data/), and `HOSTS`, the names that a deployed server answers to.
 
-**A new `OWNER_NAME` adds an owner and removes none.** The earlier owner keeps every right, and can't be listed or dismissed.
+**A new `OWNER_NAME` adds an owner and removes none.** The earlier owner keeps their other rights until they're dismissed. Only the owner whom `OWNER_NAME` names at this start sees the other owners in `GET /staff`, with the `job` `owner`, and can dismiss one. Nobody can dismiss themselves. Starting with a dismissed owner's name doesn't bring them back.
 
 All money is in satang, so 10000 is 100 baht. Here Ann and Bo share a fish, and Ann pays for her two thirds:
 
@@ -58,7 +58,7 @@ api /cashups/2027-01-07
  "refunded":0, "tips":0,
  "write_offs":[{"id":"bo-left","diners":["bo"],"reason":"Walked out","amount":11000}],
  "corrections":[{"id":"k1","payment":"p1","method":"card","by":"owner","amount":22000,"was":"cash"}],
- "owed":0, "held":0}
+ "canceled":[], "owed":0, "held":0}
 ```
 
 Each row of `takings` is what one person should hand in. **A payment counts for whoever first sent it,** which here is the owner. So have each waiter send their own queue before you cash up. If a colleague logs in on their device and sends it, its payments count as the colleague's.
@@ -84,7 +84,7 @@ A waiter may do all that a cook may, and the owner all that a waiter may. If a l
 | owner | `POST /cashups` | Takes an `id`, ends the period and gives its report |
 | owner | `GET /takings` | The report so far, without `id` or `closed` |
 | owner | `GET /cashups`, `GET /cashups/:id` | Lists the cash-ups, newest first, or gives one's report again |
-| owner | `GET /staff`, `POST /staff`, `DELETE /staff/:id` | Lists, hires and dismisses. A `job` is `waiter` or `cook` |
+| owner | `GET /staff`, `POST /staff`, `DELETE /staff/:id` | Lists, hires and dismisses. A new `job` is `waiter` or `cook` |
 
 ### Changes
 
@@ -105,7 +105,13 @@ A device queues its changes, and sends them in order until it gets a reply. Each
 
 The reply has an `outcome` for each: `applied`, `unchanged` (someone had done it already), `superseded` (a later edit stands), `sent_to_owner` or `refused`. A change that was merged before isn't merged again, and gets its first outcome with `is_repeat`. A refused one does nothing and may be sent again. Its `reason` is `unknown_tab`, `unknown_diner`, `unknown_dish`, `dish_canceled`, `already_paid`, `written_off`, `unpaid`, `tab_full` or `bill_full`.
 
+**A well-formed payment is never refused.** It passes over the dishes and diners that the server doesn't have, and what's left of it is an excess, which a `double_payment` review holds. An order or a seating that arrives later gets none of that unless the owner credits it.
+
 A 4xx saves none of the batch. It's 400 for a malformed change, 409 `id_reused` for an id that another change has, and 413 or 422 for too much work at once, in which case send fewer.
+
+### Tickets
+
+Each has its `number`, its `news`, the `dish` with its `name` and `note`, and `ordered_at`. A time in the future counts as the time that the order arrived. `tables`, `is_cooked` and `is_closed` are as they are now. `is_closed` is true if all of the dish's diners are on closed tabs, so **check it before you cook a late order.**
 
 ### Quoted discounts
 
@@ -121,10 +127,11 @@ A discount is large if it's above `WAITER_DISCOUNT_PERCENT`, which is 0 to 100. 
 - a `move` or `join` that leaves some diner on a tab whose discount is large, and higher than their tab had just before
 - a `divide` that gives a share to a diner whose tab's discount is large, and higher than that of at least one diner who shared the dish just before
 - a `pay` that fixes some share's price at a quote that's large, and higher than the discount on that share's tab. If it also has an excess, its `double_payment` review comes first
+- any change that opens a closed tab, or joins it to an open one, if that tab's discount is then large. The review names all who are then on the tab as it's joined, even if that's nobody, beside any whom the rules above name
 
-The change still takes effect, and its outcome is `sent_to_owner`. The review's `subject` is the change's id, and `held` is 0. It shows the highest `percent`, the `diners` who met the rule, and the `tabs` where they are now. For a `discount`, those are all who were then on the tab, and that tab as it's now joined.
+The change still takes effect, and its outcome is `sent_to_owner`. The review's `subject` is the change's id, and `held` is 0. It shows the highest `percent`, the `diners` who met the rule, and the `tabs` where they are now. For a `discount`, those are all who were then on the tab, and that tab as it's now joined. A review that names nobody also shows its own tab.
 
-**Seatings and orders on a tab that's already discounted raise no review.** Nor is any change that the owner sends reported as a large discount.
+**Seatings and orders on a discounted tab that's open raise no review.** Nor is any change that the owner sends reported as a large discount.
 
 ### Decisions
 
@@ -165,6 +172,7 @@ A period is all that reached the server since the last cash-up, whenever it was 
 | `refunded`, `tips` | What was held by the reviews that were decided as `refund` and as `keep` in the period |
 | `write_offs` | The period's, each as it was first replied |
 | `corrections` | Those made in the period, in order, each as it was first replied. A cash-up from before there were corrections has no such field |
+| `canceled` | Each dish that a `cancel` took straight off the bill in the period, in order of arrival, with its `dish`, `name` and `price`, and `by`, who first sent that `cancel`. One that was already cooked goes to the owner as a review instead. A cash-up from before there was such a field doesn't have it, and cancellations from then aren't listed |
 | `owed`, `held` | What's owed on all bills, and held by all open reviews, at the period's end |
 
 Every report balances: its `owed` less `held` equals the last cash-up's (or 0), plus `total`, `refunded` and `tips`, less `written_off` and `taken`.
@@ -175,10 +183,10 @@ A report reads every dish that the café has ever sold, and other writes wait fo
 
 The proofs take the store's word for how its tables and indexes work, and cover the calls that return. None covers reading a request, signing in or writing a reply.
 
-Nor do they cover what each job is handed. It's only tested that a change goes to the right job with its own time, quote and sender, that a receipt records that sender, and that `SERVICE_PERCENT` and `WAITER_DISCOUNT_PERCENT` are the rates that are used.
+Nor do they cover what each job is handed. It's only tested that a change goes to the right job with its own time, quote and sender, and that `SERVICE_PERCENT` and `WAITER_DISCOUNT_PERCENT` are the rates that are used.
 
 **Proved of every route,** and checked again before each save:
-- No receipt, kitchen ticket, write-off, correction, cash-up or record of a merged change is ever changed or removed. No tab, diner, dish or review is removed. The kitchen's feed still shows each ticket's tables, and whether it's cooked, as they are now.
+- No receipt, kitchen ticket, write-off, correction, cash-up, or record of a merged change or a canceled dish is ever changed or removed. No tab, diner, dish or review is removed. The kitchen's feed still shows each ticket's tables, and whether it's cooked or closed, as they are now.
 - A dish keeps the name, price, service rate and time that it was ordered with. Once it's cooked, canceled or upheld by the owner, it stays so.
 - Once a payment has reached the server, each share that it paid keeps its diner, its price and that money, though the money goes to the owner if the dish is canceled. Until the payment arrives, a new discount or division still applies to those shares.
 - In total, the money that's taken equals what's put on bills and what goes to the owner.
@@ -191,15 +199,15 @@ Nor do they cover what each job is handed. It's only tested that a change goes t
 - **Shares.** A diner has one share of a dish at most, and every satang of its price is in exactly one share. Each is within a satang of the part that was asked for, and none costs less than nothing or is paid more than it costs. A plate's discount and service charge are right to the nearest satang, and if all its shares get the same discount, they add up to the whole plate's.
 - **Late orders.** An order is taken if its diners exist and have room. It's then on just their bills, on whichever tabs they're on now, and it changes no other dish and no receipt.
 - **Moves, joins and divisions.** One that's applied leaves its diners or its shares where it said, and a seating, move or join puts nobody else on another tab. A move or a division with an earlier time than the last one changes nothing. When these are refused is only tested.
-- **Cancellations.** The first takes an uncooked dish off the bill, and sends the owner any money that was paid for it. A cooked one stays, and the owner is asked. A second changes no dish and asks nothing. Telling the kitchen isn't part of that proof.
-- **Payments.** One is taken if the diners and dishes that it names exist, and goes only to those. If it names no dishes, it never goes to one that was ordered after it was taken. Its receipt's lines are just what it put on each share, and with its excess they add up to its amount. That it pays the oldest dishes first and written-off shares last, and has an excess only when all that it could go to are paid, is only tested.
+- **Cancellations.** The first takes an uncooked dish off the bill, records it for the report with its name, price and sender, and sends the owner any money that was paid for it. A cooked one stays, isn't recorded, and the owner is asked. A second changes no dish, and records and asks nothing. Telling the kitchen isn't part of that proof.
+- **Payments.** Each new one in a batch that's saved gets a receipt in the open period, with its whole amount, its method and the batch's sender, whatever it names. The receipt's `diners` are as sent, and the money goes only to the diners and dishes that it names. If it names no dishes, it never goes to one that was ordered after it was taken. Its receipt's lines are just what it put on each share, and with its excess they add up to its amount. That it pays the oldest dishes first and written-off shares last, and has an excess only when all that it could go to are paid, is only tested.
 - **Quotes.** Each share that gets its first money from a payment is fixed at that payment's quote, or without one, at its tab's discount. If the amount covers all that its diners owe for its dishes at the quote, every share that it puts money on and that isn't written off is paid in full, and so stays paid whatever arrives later. A payment never changes a tab's discount or closes it. When it opens one is only tested.
-- **Large discounts.** If any change from a waiter raises a seated diner's discount above the limit, an open review of that change names them. For each kind of change, the review names just the diners who meet its rule, and if there are any, the outcome is `sent_to_owner`. A change from the owner names nobody. These are only tested: finding which prices a payment fixed, a review's `percent` and `tabs`, and when a review that names no diners is raised, as for a discount on an empty tab.
+- **Large discounts.** If any change from a waiter raises a seated diner's discount above the limit, an open review of that change names them. If one opens a closed tab, or joins it to an open one, and that tab's discount is then large, there's such a review too, even if the tab is empty. It names everyone there, and its `percent` is at least that discount. For each kind of change, the review names just the diners who meet its rule or are on such a tab, and if there are any, the outcome is `sent_to_owner`. A change from the owner names nobody. These are only tested: finding which prices a payment fixed, a review's exact `percent` and its `tabs`, and when else a review that names no diners is raised, as for a discount on an empty tab.
 - **Decisions.** One that suits an open review is taken, though a credit may be refused. `remove` cancels the dish and `charge` upholds it. A later decision changes nothing. Which decisions suit which review, and whom a credit reaches, are only tested.
 - **Write-offs.** A new one that's taken writes off just those of its diners' shares that have a balance, and its `amount` is the sum of those balances. It changes no other share, and no receipt, tab or review. One whose id is in use changes nothing. When one is refused, and what a repeat replies, are only tested.
 - **Corrections.** One changes no bill, receipt, review or cash-up. A new one is taken just if it gives a payment another method, and is saved with that payment's sender and amount and the method that it had. One that's refused, or whose id is in use, changes nothing. Which refusal is given, what a repeat replies, and that a new one is stored after all the others are only tested.
 - **Takings.** They list the id of each payment of the period once, and nothing else. Each id is in the row of its sender and its method, as last corrected when the report was made. Whatever has been corrected, a sender's rows together add up to their own payments in the period. How much of that is in each row, such as their cash, isn't proved, and nor is `taken`. Both are checked before a cash-up is saved, and only tested for `GET /takings`.
-- **The rest of a report.** `owed`, and the running totals that `sales` is worked out from, are the sums of every share in the café as it's billed now. The subtraction of the last cash-up's totals is only tested. So are `late`, `refunded`, `tips`, `held`, `write_offs`, `corrections` and the order of each list.
+- **The rest of a report.** `owed`, and the running totals that `sales` is worked out from, are the sums of every share in the café as it's billed now. The subtraction of the last cash-up's totals is only tested. So are `late`, `refunded`, `tips`, `held`, `write_offs`, `corrections`, which dishes are in `canceled`, and the order of each list.
 - A `close` is applied only if nothing is owed on its tab, and changes no other tab. A change that's refused edits nothing.
 
 **Checked before every save,** and not proved:
@@ -207,8 +215,9 @@ Nor do they cover what each job is handed. It's only tested that a change goes t
 - Each excess, and the money for each canceled dish, is held by a review about that receipt or dish. A credit spends just what its review held.
 - A disputed dish has one open review, and ends as the owner ruled.
 - The kitchen hears of an order or a cancellation once, and a ticket is true when it's written.
+- Each dish that's canceled uncooked is recorded once, and no other is. A cash-up lists as many as were recorded in its period.
 - No change has two `large_discount` reviews.
 - A cash-up's report balances. Each of its payments is in the row of its own sender and its method as last corrected, and the rows and `taken` add up. `GET /takings` uses the same code, but saves nothing and so isn't checked.
 - A joined tab points straight to its main tab.
 
-**Only tested,** beside what's named above: that a change which is sent again is merged once, that a `discount` takes effect and which of two wins, that a late change opens a closed tab, that a later edit supersedes a close, who may use each route, and that a batch survives crashes and retries. The tests include a plain model of an evening, which has late guests and offline batches and compares every outcome, line, receipt and report. There are also races between staff, simulated faults, and, on the built server, the largest tabs and a history of 300,000 dishes and 15,000 corrections.
+**Only tested,** beside what's named above: that a change which is sent again is merged once, that a `discount` takes effect and which of two wins, that a late change opens a closed tab, that a later edit supersedes a close, who may use each route, who may list and dismiss an owner, a ticket's `ordered_at` and `is_closed`, and that a batch survives crashes and retries. The tests include a plain model of an evening, which has late guests and offline batches and compares every outcome, line, receipt and report. There are also races between staff, simulated faults, and, on the built server, the largest tabs and a history of 300,000 dishes and 15,000 corrections.
