@@ -20,79 +20,98 @@ pub fn hire(owner: TestClient, name: Str, job: Str) -> TestClient {
 // Tests write JSON with ' in place of ".
 pub fn quoted(text: Str) -> Text { text.replace("'", "\"") }
 
-// Writes a change that was made at `minute` past eight, in the hour before the server starts.
-pub fn change(id: Str, kind: Str, fields: Str, minute: Int = 0) -> Text {
-  at = "2027-03-01T08:{minute.zero_pad(2)}:00Z"
-  quoted("\{'id':'{id}','at':'{at}','type':'{kind}',{fields}}")
+// A change that's waiting on a waiter's device. `fields` are the members of its JSON that go with
+// its `kind`.
+pub data Queued { id: Text, at: Text, kind: Text, fields: Text }
+
+// The same change, with this RFC 3339 time.
+pub fn Queued.made_at(self, at: Str) -> Queued { Queued { ..self, at } }
+
+// The same payment, with this JSON as its `discount_percent`.
+pub fn Queued.with_quote(self, quote: Str) -> Queued {
+  Queued { ..self, fields: "{@fields},'discount_percent':{quote}" }
 }
 
-pub fn open_tab(id: Str) -> Text { change(id, "open_tab", "'table':'table {id}'") }
+fn Queued.to_json(self) -> Text {
+  quoted("\{'id':'{@id}','at':'{@at}','type':'{@kind}',{@fields}}")
+}
 
-pub fn seat(id: Str, tab: Str, minute: Int = 0) -> Text {
+// The server starts at nine on 2027-03-01. The first of these is that morning on a device that's
+// set to the Buddhist year.
+pub const far_future = "2570-03-01T08:00:00Z"
+pub const ten_o_clock = "2027-03-01T10:00:00Z"
+
+// A change that was made at `minute` past eight, in the hour before the server starts.
+pub fn change(id: Str, kind: Str, fields: Str, minute: Int = 0) -> Queued {
+  Queued { id, at: "2027-03-01T08:{minute.zero_pad(2)}:00Z", kind, fields }
+}
+
+pub fn open_tab(id: Str) -> Queued { change(id, "open_tab", "'table':'table {id}'") }
+
+pub fn seat(id: Str, tab: Str, minute: Int = 0) -> Queued {
   change(id, "seat", "'tab':'{tab}','name':'{id}'", minute)
 }
 
-pub fn move(id: Str, diner: Str, tab: Str, minute: Int = 0) -> Text {
+pub fn move(id: Str, diner: Str, tab: Str, minute: Int = 0) -> Queued {
   change(id, "move", "'diner':'{diner}','tab':'{tab}'", minute)
 }
 
-pub fn join(id: Str, tab: Str, into: Str, minute: Int = 0) -> Text {
+pub fn join(id: Str, tab: Str, into: Str, minute: Int = 0) -> Queued {
   change(id, "join", "'tab':'{tab}','into':'{into}'", minute)
 }
 
-pub fn discount(id: Str, tab: Str, percent: Int, minute: Int = 0) -> Text {
+pub fn discount(id: Str, tab: Str, percent: Int, minute: Int = 0) -> Queued {
   change(id, "discount", "'tab':'{tab}','percent':{percent}", minute)
 }
 
 // `shares` is written as in "'ann':2,'bo':1".
-pub fn order(id: Str, price: Int, shares: Str, minute: Int = 0) -> Text {
+pub fn order(id: Str, price: Int, shares: Str, minute: Int = 0) -> Queued {
   change(id, "order", "'name':'{id}','price':{price},'shares':\{{shares}}", minute)
 }
 
-pub fn divide(id: Str, dish: Str, shares: Str, minute: Int = 0) -> Text {
+pub fn divide(id: Str, dish: Str, shares: Str, minute: Int = 0) -> Queued {
   change(id, "divide", "'dish':'{dish}','shares':\{{shares}}", minute)
 }
 
-pub fn cancel(id: Str, dish: Str) -> Text { change(id, "cancel", "'dish':'{dish}'") }
+pub fn cancel(id: Str, dish: Str) -> Queued { change(id, "cancel", "'dish':'{dish}'") }
 
 // `diners` and `dishes` are written as in "'ann','bo'".
-pub fn pay(id: Str, amount: Int, diners: Str, dishes: Str = "", minute: Int = 0) -> Text {
+pub fn pay(
+  id: Str,
+  amount: Int,
+  diners: Str,
+  dishes: Str = "",
+  minute: Int = 0,
+  method: Str = "cash",
+) -> Queued {
   only = if dishes == "" { "" } else { ",'dishes':[{dishes}]" }
-  change(id, "pay", "'amount':{amount},'method':'cash','diners':[{diners}]{only}", minute)
+  change(id, "pay", "'amount':{amount},'method':'{method}','diners':[{diners}]{only}", minute)
 }
 
-// Changes a cash payment's method.
-pub fn by(method: Str, payment: Str) -> Text { payment.replace("cash", method) }
-
-pub fn pay_quoting(id: Str, amount: Int, diners: Str, percent: Int, minute: Int = 0) -> Text {
-  with_quote(pay(id, amount, diners, "", minute), "{percent}")
+pub fn pay_quoting(id: Str, amount: Int, diners: Str, percent: Int, minute: Int = 0) -> Queued {
+  pay(id, amount, diners, minute: minute).with_quote("{percent}")
 }
 
-// Gives a payment this JSON as its `discount_percent`.
-pub fn with_quote(payment: Str, quote: Str) -> Text {
-  "{payment.trim_suffix("}")},\"discount_percent\":{quote}}"
-}
-
-pub fn close(id: Str, tab: Str, minute: Int = 0) -> Text {
+pub fn close(id: Str, tab: Str, minute: Int = 0) -> Queued {
   change(id, "close", "'tab':'{tab}'", minute)
 }
 
-pub fn send(waiter: TestClient, changes: [Text]) -> Reply {
-  waiter.post("/sync", "\{\"changes\":[{changes.join(",")}]}")
+pub fn send(waiter: TestClient, changes: [Queued]) -> Reply {
+  waiter.post("/sync", "\{\"changes\":[{changes.map(it => it.to_json()).join(",")}]}")
 }
 
 // Sends the changes, and returns the outcome of each.
-pub fn outcomes(waiter: TestClient, changes: [Text]) -> List<Text> {
+pub fn outcomes(waiter: TestClient, changes: [Queued]) -> List<Text> {
   reply = send(waiter, changes)
   List.filled_by(changes.size, i => reply.text_at("results.{i}.outcome"))
 }
 
-pub fn apply_all(waiter: TestClient, changes: [Text]) {
+pub fn apply_all(waiter: TestClient, changes: [Queued]) {
   expect outcomes(waiter, changes).all(outcome => outcome == "applied")
 }
 
 // Sends a change that should be refused, and returns the reason.
-pub fn refusal(waiter: TestClient, sent: Text) -> Text {
+pub fn refusal(waiter: TestClient, sent: Queued) -> Text {
   send(waiter, [sent]).text_at("results.0.reason")
 }
 

@@ -1,7 +1,7 @@
 import format
 import tasks
 import server/scenarios { Reply, TestClient, kill, start, wait }
-import ./cafe { apply_all, by, cash_up, hire, order, outcomes, pay, quoted, rows_of }
+import ./cafe { apply_all, cash_up, hire, order, outcomes, pay, quoted, rows_of }
 import ./changes { Action, Change, Id, Pay }
 import ./state { Merged, Signature }
 
@@ -32,7 +32,7 @@ fn serve_dinner(nok: TestClient, lek: TestClient) {
     order("crab", 30_000, "'cy':1"),
     pay("p1", 99_000, "'ann'"),
   ])
-  apply_all(lek, [by("card", pay("p2", 19_800, "'bo'"))])
+  apply_all(lek, [pay("p2", 19_800, "'bo'", method: "card")])
   apply_all(nok, [pay("p3", 10_000, "'cy'"), cafe.close("c1", "t1")])
 }
 
@@ -55,12 +55,12 @@ test "rows go by name, and a payment counts for whoever first sent it, in order 
   with_waiters((owner, nok, lek) => {
     apply_all(nok, [
       order("fish", 100_000, "'ann':1"),
-      by("transfer", pay("t", 1, "'ann'")),
+      pay("t", 1, "'ann'", method: "transfer"),
       pay("z", 2, "'ann'", minute: 9),
       pay("a", 4, "'ann'", minute: 1),
-      by("card", pay("c", 8, "'ann'")),
+      pay("c", 8, "'ann'", method: "card"),
     ])
-    apply_all(lek, [pay("a", 4, "'ann'", minute: 1), by("transfer", pay("l", 16, "'ann'"))])
+    apply_all(lek, [pay("a", 4, "'ann'", minute: 1), pay("l", 16, "'ann'", method: "transfer")])
     expect rows_of(owner.get("/takings"))
       == ["lek transfer 16 l", "nok card 8 c", "nok cash 6 z a", "nok transfer 1 t"]
   })
@@ -70,7 +70,7 @@ test "rows go by name, and a payment counts for whoever first sent it, in order 
 fn overpay(nok: TestClient, lek: TestClient) {
   apply_all(nok, [order("crab", 50_000, "'ann':1"), order("rice", 20_000, "'bo':1")])
   expect outcomes(nok, [pay("p1", 60_000, "'ann'")]) == ["sent_to_owner"]
-  expect outcomes(lek, [by("card", pay("p2", 55_000, "'ann'"))]) == ["sent_to_owner"]
+  expect outcomes(lek, [pay("p2", 55_000, "'ann'", method: "card")]) == ["sent_to_owner"]
 }
 
 fn keep_credit_and_refund(owner: TestClient) {
@@ -191,7 +191,7 @@ test "a payment is late only if it was made before the last cash-up" {
       ("a", "2027-03-01T08:10:00Z"),
     ]
 
-    apply_all(nok, times.map(((id, at)) => pay(id, 1, "'ann'").replace("2027-03-01T08:00:00Z", at)))
+    apply_all(nok, times.map(((id, at)) => pay(id, 1, "'ann'").made_at(at)))
     report = owner.get("/takings")
     expect report.json_at("late") == `["z","a"]`
     expect rows_of(report) == ["nok cash 5 z tie after future a"]

@@ -110,7 +110,7 @@ test "corrected payments keep their order of arrival, and an empty row goes" {
   cafe.with_fish((owner, nok) => {
     apply_all(nok, [
       pay("p1", 10_000, "'ann'"),
-      cafe.by("card", pay("p2", 20_000, "'ann'")),
+      pay("p2", 20_000, "'ann'", method: "card"),
       pay("p3", 30_000, "'ann'"),
     ])
 

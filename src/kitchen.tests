@@ -47,7 +47,7 @@ test "a ticket says when its dish was ordered, and whether all its diners' tabs 
     apply_all(nok, [
       cafe.open_tab("t3"),
       cafe.seat("ivy", "t3"),
-      order("crab", 50_000, "'ivy':1").replace("2027-03-01T08:00:00Z", "2027-01-07T19:05:00+07:00"),
+      order("crab", 50_000, "'ivy':1").made_at("2027-01-07T19:05:00+07:00"),
       cafe.pay("p1", 55_000, "'ivy'", minute: 1),
       cafe.close("c1", "t3", 2),
     ])
@@ -66,7 +66,7 @@ test "a ticket says when its dish was ordered, and whether all its diners' tabs 
 
 test "both of a dish's tickets have the time of its order, which is no later than its arrival" {
   with_guests(owner => {
-    future = order("fish", 10_000, "'ann':1").replace("2027", "2570")
+    future = order("fish", 10_000, "'ann':1").made_at(cafe.far_future)
     apply_all(owner, [future])
     apply_all(owner, [cafe.cancel("c1", "fish")])
     feed = owner.get("/kitchen")
@@ -77,8 +77,7 @@ test "both of a dish's tickets have the time of its order, which is no later tha
 
 test "an order from the first moment of the calendar doesn't break the feed" {
   with_guests(owner => {
-    ancient =
-      order("fish", 1, "'ann':1").replace("2027-03-01T08:00:00Z", "0000-01-01T00:00:00+07:00")
+    ancient = order("fish", 1, "'ann':1").made_at("0000-01-01T00:00:00+07:00")
     apply_all(owner, [ancient])
     expect owner.get("/kitchen").text_at("tickets.0.ordered_at") == "0000-01-01T00:00:00Z"
   })

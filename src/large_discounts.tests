@@ -26,7 +26,7 @@ data Entry {
   tabs: List<Text>,
 }
 
-fn send_large(waiter: TestClient, changes: [Text]) {
+fn send_large(waiter: TestClient, changes: [cafe.Queued]) {
   expect outcomes(waiter, changes).all(outcome => outcome == "sent_to_owner")
 }
 

@@ -507,7 +507,7 @@ fn Evening.present(self, parts: Parts) -> Parts {
 }
 
 // A change for the server, and what it should reply.
-data Sent { change: Text, outcome: Text }
+data Sent { change: cafe.Queued, outcome: Text }
 
 // Takes a waiter's step in the model.
 fn Evening.edit_tabs(edit self, step: Step, id: Str) -> Sent? {
@@ -539,7 +539,7 @@ fn Evening.edit_tabs(edit self, step: Step, id: Str) -> Sent? {
       diners = guests.map(guest => "'g{guest}'").join(",")
       dishes = named.map(dish => "'{dish}'").join(",")
       var payment = cafe.pay(id, amount + 1, diners, dishes, minute)
-      if quote is some(percent) { payment = cafe.with_quote(payment, "{percent}") }
+      if quote is some(percent) { payment = payment.with_quote("{percent}") }
       @payments.push(Payment { id, by: @sender(), amount: amount + 1 })
       @period.payments.push(id)
       (payment, @pay(id, guests, amount + 1, named, quote, minute))
@@ -549,7 +549,7 @@ fn Evening.edit_tabs(edit self, step: Step, id: Str) -> Sent? {
     :lose_signal(_) | :swap_sender | :resend_all | :crash => return none
   }
 
-  is_reported = @report_opened(json.parse(change).at("id").text(), were_open)
+  is_reported = @report_opened(change.id, were_open)
   Sent { change, outcome: if is_reported { "sent_to_owner" } else { outcome } }
 }
 

@@ -103,15 +103,15 @@ test "a slow clock's payment reaches the dishes that it names, or the owner cred
 
 test "an order that's dated far in the future can be paid for once it has arrived" {
   cafe.with_guests(owner => {
-    apply_all(owner, [order("fish", 10_000, "'ann':1").replace("2027", "2570")])
+    apply_all(owner, [order("fish", 10_000, "'ann':1").made_at(cafe.far_future)])
     wait(2h)
-    apply_all(owner, [cafe.pay("p1", 11_000, "'ann'").replace("T08", "T10")])
+    apply_all(owner, [cafe.pay("p1", 11_000, "'ann'").made_at(cafe.ten_o_clock)])
   })
 }
 
 test "money for a canceled dish goes to the owner, whichever arrives first" {
   with_dinner(owner => {
-    var sent: List<Text> = [cafe.pay("p1", 2_200, "'bo'", "'rice'"), cancel("c1", "rice")]
+    var sent: List<cafe.Queued> = [cafe.pay("p1", 2_200, "'bo'", "'rice'"), cancel("c1", "rice")]
     if each(false, true) { sent.reverse() }
     expect outcomes(owner, sent) == ["applied", "sent_to_owner"]
     expect each_bill(owner, "t1", "balance") == [11_000, 11_000]
@@ -197,7 +197,7 @@ test "a payment passes over unknown dishes and diners, who get none of it when t
 test "a guest who paid in full at half price owes nothing, though a later move arrives first" {
   cafe.with_guests(owner => {
     apply_all(owner, [order("fish", 100_000, "'ann':1"), discount("d1", "t1", 50)])
-    var sent: List<Text> = [
+    var sent: List<cafe.Queued> = [
       cafe.move("m1", "ann", "t2", minute: 10),
       pay_quoting("p1", 55_000, "'ann'", 50),
     ]
@@ -287,7 +287,7 @@ test "a late quote opens a closed tab only if it leaves a debt, and supersedes n
 test "a quote that isn't a whole number from 0 to 100 fails its batch" {
   with_fish((_, nok) => {
     for quote in ["101", "-1", "12.5", `"10"`, "true", "null"] {
-      sent = [cafe.pay("p1", 1, "'ann'"), cafe.with_quote(cafe.pay("p2", 1, "'ann'"), quote)]
+      sent = [cafe.pay("p1", 1, "'ann'"), cafe.pay("p2", 1, "'ann'").with_quote(quote)]
       expect cafe.send(nok, sent).status() == 400
     }
 
@@ -326,7 +326,7 @@ type Edit = discount(Tab, Percent) | move_ann(Tab) | move_bo(Tab) | join(Tab, Ta
 // At 100% there's nothing to pay, and a payment can't be 0.
 type PayableQuote = Int where 0 <= it < 100
 
-fn Edit.change(self, id: Str, minute: Minute) -> Text {
+fn Edit.change(self, id: Str, minute: Minute) -> cafe.Queued {
   match self {
     :discount(tab, percent) => discount(id, "t{tab}", percent, minute)
     :move_ann(tab) => cafe.move(id, "ann", "t{tab}", minute)

@@ -7,7 +7,7 @@ test "a change that's sent again is merged once, whoever sends it and however la
   with_server(() => {
     owner = log_in("owner")
     nok = hire(owner, "nok", "waiter")
-    precise = open_tab("t1").replace("08:00:00Z", "15:00:00.123456789+07:00")
+    precise = open_tab("t1").made_at("2027-03-01T15:00:00.123456789+07:00")
     first = send(nok, [precise, precise])
     expect first.json_at("results.0.is_repeat") == "false"
     expect first.json_at("results.1.is_repeat") == "true"

@@ -38,9 +38,9 @@ test "the move that was made last wins, and a tie goes to the one that arrives l
 
 test "a move that's dated far in the future doesn't overrule later ones" {
   with_guests(owner => {
-    apply_all(owner, [cafe.move("m1", "ann", "t2").replace("2027", "2570")])
+    apply_all(owner, [cafe.move("m1", "ann", "t2").made_at(cafe.far_future)])
     wait(2h)
-    apply_all(owner, [cafe.move("m2", "ann", "t1").replace("T08", "T10")])
+    apply_all(owner, [cafe.move("m2", "ann", "t1").made_at(cafe.ten_o_clock)])
     expect guests_at(owner, "t1") == ["ann", "bo"]
   })
 }
@@ -83,7 +83,7 @@ test "a discount comes off before the service charge, and the last one made wins
 }
 
 test "a joined tab has the later discount, in whatever order the changes arrive" {
-  var sent: List<Text> = [
+  var sent: List<cafe.Queued> = [
     discount("d1", "t1", 50, minute: 20),
     discount("d2", "t2", 10, minute: 10),
   ]
@@ -146,7 +146,7 @@ test "an edit that's made after a close leaves its tab open, in whatever order t
     cafe.divide("later", "water", "'ann':1", minute: 30),
   )
 
-  var sent: List<Text> = [cafe.close("c1", "t1", minute: 20), later]
+  var sent: List<cafe.Queued> = [cafe.close("c1", "t1", minute: 20), later]
   if each(false, true) { sent.reverse() }
   earlier = each(cafe.seat("di", "t1", minute: 10), cafe.join("j1", "t1", "t2", minute: 10))
   sent.insert(each(0..3), earlier)
