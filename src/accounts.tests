@@ -54,12 +54,8 @@ fn path_of(name: Str) -> Text { "/staff/{try_login(name).text_at("id")}" }
 
 // The staff whom an owner is shown, each as in "nok waiter".
 fn staff_for(owner: TestClient) -> List<Text> {
-  reply = owner.get("/staff")
-  List
-    .filled_by(reply.int_at("staff.size"), i => {
-      "{reply.text_at("staff.{i}.name")} {reply.text_at("staff.{i}.job")}"
-    })
-    .sorted()
+  staff = cafe.items(owner.get("/staff"), "staff")
+  staff.map(it => "{it.text_at("name")} {it.text_at("job")}").sorted()
 }
 
 test "the owner whom OWNER_NAME names can dismiss an earlier one" {

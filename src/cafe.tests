@@ -100,10 +100,18 @@ pub fn send(waiter: TestClient, changes: [Queued]) -> Reply {
   waiter.post("/sync", "\{\"changes\":[{changes.map(it => it.to_json()).join(",")}]}")
 }
 
+// The items of the list at `path`, each of which can be read as if it were the whole reply.
+pub fn items(reply: Reply, path: Str) -> List<Reply> {
+  List.filled_by(reply.int_at("{path}.size"), i => {
+    Reply { ..reply, body: reply.json_at("{path}.{i}") }
+  })
+}
+
 // Sends the changes, and returns the outcome of each.
 pub fn outcomes(waiter: TestClient, changes: [Queued]) -> List<Text> {
-  reply = send(waiter, changes)
-  List.filled_by(changes.size, i => reply.text_at("results.{i}.outcome"))
+  results = items(send(waiter, changes), "results")
+  expect results.size == changes.size
+  results.map(it => it.text_at("outcome"))
 }
 
 pub fn apply_all(waiter: TestClient, changes: [Queued]) {
@@ -118,17 +126,15 @@ pub fn refusal(waiter: TestClient, sent: Queued) -> Text {
 // One of the sums of each bill on a tab. They have to add up to the tab's own.
 pub fn each_bill(waiter: TestClient, tab: Str, sum: Str) -> List<Int> {
   reply = waiter.get("/tabs/{tab}")
-  amounts = List.filled_by(reply.int_at("bills.size"), i => reply.int_at("bills.{i}.sums.{sum}"))
+  amounts = items(reply, "bills").map(it => it.int_at("sums.{sum}"))
   expect amounts.sum() == reply.int_at("sums.{sum}")
   amounts
 }
 
 // The kitchen's tickets, each as in "new fish".
 pub fn tickets(cook: TestClient, after: Int = 0) -> List<Text> {
-  reply = cook.get("/kitchen?after={after}")
-  List.filled_by(reply.int_at("tickets.size"), i => {
-    "{reply.text_at("tickets.{i}.news")} {reply.text_at("tickets.{i}.dish")}"
-  })
+  feed = cook.get("/kitchen?after={after}")
+  items(feed, "tickets").map(it => "{it.text_at("news")} {it.text_at("dish")}")
 }
 
 pub fn cook(client: TestClient, dish: Str) {
@@ -138,9 +144,7 @@ pub fn cook(client: TestClient, dish: Str) {
 // What the owner has to decide, each as in "cooked_then_canceled fish".
 pub fn open_reviews(owner: TestClient) -> List<Text> {
   reply = owner.get("/reviews")
-  List.filled_by(reply.int_at("reviews.size"), i => {
-    "{reply.text_at("reviews.{i}.matter")} {reply.text_at("reviews.{i}.subject")}"
-  })
+  items(reply, "reviews").map(it => "{it.text_at("matter")} {it.text_at("subject")}")
 }
 
 pub fn decide(owner: TestClient, review: Int, decision: Str) -> Reply {
@@ -162,14 +166,9 @@ pub fn cash_up(owner: TestClient, id: Str) -> Reply {
 
 // A report's takings, each as in "nok cash 300 p1 p2".
 pub fn rows_of(report: Reply) -> List<Text> {
-  List.filled_by(report.int_at("takings.size"), i => {
-    row = "takings.{i}"
-    ids = List.filled_by(
-      report.int_at("{row}.receipts.size"),
-      at => report.text_at("{row}.receipts.{at}"),
-    )
-    (sender, method) = (report.text_at("{row}.by"), report.text_at("{row}.method"))
-    "{sender} {method} {report.int_at("{row}.amount")} {ids.join(" ")}"
+  items(report, "takings").map(row => {
+    ids = items(row, "receipts").map(id => id.text_at(""))
+    "{row.text_at("by")} {row.text_at("method")} {row.int_at("amount")} {ids.join(" ")}"
   })
 }
 

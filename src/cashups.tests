@@ -243,10 +243,8 @@ test "a refund or a tip counts in the period in which it's decided" {
 
 // A report's canceled dishes, each as in "beer 10000 lek".
 fn canceled_in(report: Reply) -> List<Text> {
-  List.filled_by(report.int_at("canceled.size"), i => {
-    (dish, sender) = (report.text_at("canceled.{i}.dish"), report.text_at("canceled.{i}.by"))
-    "{dish} {report.int_at("canceled.{i}.price")} {sender}"
-  })
+  canceled = cafe.items(report, "canceled")
+  canceled.map(it => "{it.text_at("dish")} {it.int_at("price")} {it.text_at("by")}")
 }
 
 test "a report lists each dish that a cancel took straight off the bill, once" {

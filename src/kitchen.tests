@@ -37,8 +37,7 @@ test "a ticket has the note, and the tables where its diners sit now" {
 
 // Each ticket's `is_closed`.
 fn closed(cook: TestClient) -> List<Bool> {
-  feed = cook.get("/kitchen")
-  List.filled_by(feed.int_at("tickets.size"), i => feed.json_at("tickets.{i}.is_closed") == "true")
+  cafe.items(cook.get("/kitchen"), "tickets").map(it => it.json_at("is_closed") == "true")
 }
 
 test "a ticket says when its dish was ordered, and whether all its diners' tabs are closed now" {

@@ -27,7 +27,7 @@ test "whatever fails, an acknowledged batch is kept, and a retry doesn't merge i
 
     for i, reply in replies {
       retry = upload(waiters[i], i)
-      repeats = List.filled_by(3, at => retry.json_at("results.{at}.is_repeat") == "true")
+      repeats = cafe.items(retry, "results").map(it => it.json_at("is_repeat") == "true")
       expect repeats == [true, true, true] or repeats == [false, false, false]
       if reply.end is :status(200) { expect repeats[0] }
     }

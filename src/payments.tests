@@ -340,7 +340,7 @@ fn each_share(waiter: TestClient, sum: Str) -> List<Int> {
   ["ann", "bo"].flat_map(diner => {
     tab = waiter.get("/diners/{diner}/tab")
     bill = if tab.text_at("bills.0.diner") == diner { "bills.0" } else { "bills.1" }
-    List.filled_by(tab.int_at("{bill}.lines.size"), i => tab.int_at("{bill}.lines.{i}.sums.{sum}"))
+    cafe.items(tab, "{bill}.lines").map(it => it.int_at("sums.{sum}"))
   })
 }
 

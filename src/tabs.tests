@@ -4,8 +4,7 @@ import ./cafe { apply_all, discount, each_bill, open_tab, order, outcomes, refus
 with scenarios
 
 fn guests_at(waiter: TestClient, tab: Str) -> List<Text> {
-  reply = waiter.get("/tabs/{tab}")
-  List.filled_by(reply.int_at("bills.size"), i => reply.text_at("bills.{i}.diner"))
+  cafe.items(waiter.get("/tabs/{tab}"), "bills").map(it => it.text_at("diner"))
 }
 
 test "a late change follows its tab through joins" {
@@ -106,8 +105,7 @@ test "a guest who moves takes their share to the new tab's discount" {
 }
 
 fn open_tabs(waiter: TestClient) -> List<Text> {
-  reply = waiter.get("/tabs")
-  List.filled_by(reply.int_at("tabs.size"), i => reply.text_at("tabs.{i}.id"))
+  cafe.items(waiter.get("/tabs"), "tabs").map(it => it.text_at("id"))
 }
 
 test "a tab closes only when it's paid, and a late order opens it again" {

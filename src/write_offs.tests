@@ -116,10 +116,8 @@ test "a share that's free at the time isn't written off" {
 
 // A receipt's lines, each as in "ann fish 9000 14000", which ends with what's still owed.
 fn lines_of(waiter: TestClient, id: Str) -> List<Text> {
-  reply = waiter.get("/receipts/{id}")
-  List.filled_by(reply.int_at("lines.size"), i => {
-    (diner, dish) = (reply.text_at("lines.{i}.diner"), reply.text_at("lines.{i}.dish"))
-    "{diner} {dish} {reply.int_at("lines.{i}.paid")} {reply.int_at("lines.{i}.still_owed")}"
+  cafe.items(waiter.get("/receipts/{id}"), "lines").map(it => {
+    "{it.text_at("diner")} {it.text_at("dish")} {it.int_at("paid")} {it.int_at("still_owed")}"
   })
 }
 
