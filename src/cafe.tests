@@ -151,7 +151,11 @@ pub fn decide(owner: TestClient, review: Int, decision: Str) -> Reply {
   owner.post("/reviews/{review}", quoted("\{'decision':'{decision}'}"))
 }
 
-// `diners` is written as in "'ann','bo'".
+// Here and in `write_off`, `diners` is written as in "'ann','bo'".
+pub fn credit(owner: TestClient, review: Int, diners: Str) -> Reply {
+  owner.post("/reviews/{review}", quoted("\{'decision':'credit','diners':[{diners}]}"))
+}
+
 pub fn write_off(owner: TestClient, id: Str, diners: Str, reason: Str = "walked out") -> Reply {
   owner.post("/write_offs", quoted("\{'id':'{id}','diners':[{diners}],'reason':'{reason}'}"))
 }

@@ -75,7 +75,7 @@ fn overpay(nok: TestClient, lek: TestClient) {
 
 fn keep_credit_and_refund(owner: TestClient) {
   expect cafe.decide(owner, 1, "keep").status() == 200
-  expect owner.post("/reviews/2", quoted("\{'decision':'credit','diners':['bo']}")).status() == 200
+  expect cafe.credit(owner, 2, "'bo'").status() == 200
   expect cafe.decide(owner, 3, "refund").status() == 200
 }
 

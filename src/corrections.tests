@@ -79,8 +79,7 @@ test "a payment's excess is corrected with it, and a credit can't be corrected" 
     reviews = owner.get("/reviews")
     expect reviews.int_at("reviews.size") == 1 and reviews.int_at("reviews.0.held") == 5_000
 
-    expect owner.post("/reviews/1", quoted("\{'decision':'credit','diners':['bo']}")).status()
-      == 200
+    expect cafe.credit(owner, 1, "'bo'").status() == 200
     expect owner.get("/receipts/credit.1").int_at("amount") == 5_000
     for other in ["credit.1", "crab", "nothing", "", "x".repeat(60_000)] {
       expect refusal(owner, "k2", other, "card") == "unknown_payment"

@@ -40,10 +40,12 @@ test "whatever fails, an acknowledged batch is kept, and a retry doesn't merge i
   })
 }
 
-fn decide_latest(owner: TestClient, answer: Str) {
-  open = owner.get("/reviews")
-  latest = open.int_at("reviews.{open.int_at("reviews.size") - 1}.id")
-  expect owner.post("/reviews/{latest}", cafe.quoted("\{'decision':{answer}}")).status() == 200
+fn latest_review(owner: TestClient) -> Int {
+  cafe.items(owner.get("/reviews"), "reviews").last()?.int_at("id") else panic("one is open")
+}
+
+fn decide_latest(owner: TestClient, decision: Str) {
+  expect cafe.decide(owner, latest_review(owner), decision).status() == 200
 }
 
 // With these, the access test has seen each kind of decision work, and tries it as every role.
@@ -56,13 +58,16 @@ fn make_other_decisions(owner: TestClient, name: Str, tab: Str, guest: Str) {
   ])
   cafe.cook(owner, kept)
   _ = send(owner, [cafe.cancel("{name}-7", kept), cafe.cancel("{name}-8", wasted)])
-  decide_latest(owner, "'charge'")
+  decide_latest(owner, "charge")
   cafe.cook(owner, wasted)
-  decide_latest(owner, "'acknowledge'")
-  for i, answer in ["'refund'", "'keep'", "'credit','diners':['{guest}','{friend}']"] {
+  decide_latest(owner, "acknowledge")
+  for i, decision in ["refund", "keep"] {
     _ = send(owner, [pay("{name}-extra{i}", 1, "'{friend}'")])
-    decide_latest(owner, answer)
+    decide_latest(owner, decision)
   }
+
+  _ = send(owner, [pay("{name}-extra2", 1, "'{friend}'")])
+  expect cafe.credit(owner, latest_review(owner), "'{guest}','{friend}'").status() == 200
 }
 
 // All the staff share one café, so a "customer" here is just a shift with its own guests.
@@ -84,8 +89,7 @@ fn set_up_shift(name: Str) -> Customer {
   dispute = open.int_at("reviews.{open.int_at("reviews.size") - 2}.id")
   expect cafe.decide(owner, dispute, "remove").status() == 200
   apply_all(waiter, [order("{name}-6", 5, "'{guest}':1")])
-  credit = cafe.quoted("\{'decision':'credit','diners':['{guest}']}")
-  expect owner.post("/reviews/{dispute + 1}", credit).status() == 200
+  expect cafe.credit(owner, dispute + 1, "'{guest}'").status() == 200
 
   make_other_decisions(owner, name, tab, guest)
   expect cafe.write_off(owner, "{name}-loss", "'{guest}','{name}-friend'").status() == 200

@@ -571,24 +571,25 @@ fn Evening.cook(edit self, owner: TestClient, p: Int) {
 // Other money is kept if there's a guest, and refunded if not.
 fn Evening.decide(edit self, owner: TestClient, q: Int, guest: Guest?) {
   question = @questions[q].take() else return
-  var answer = "'acknowledge'"
-  if question.matter == "cooked_then_canceled" {
+  reply = if question.matter == "cooked_then_canceled" {
     p = @plates.find_where(plate => plate.id == question.subject) else panic("plates stay")
     @plates[p].is_disputed = false
     if guest is not none { _ = @remove(p) }
-    answer = if guest is none { "'charge'" } else { "'remove'" }
+    cafe.decide(owner, q + 1, if guest is none { "charge" } else { "remove" })
   } else if question.held > 0
       and guest is some(to)
       and @are_seated([to])
       and @bill(to).sums.total > @bill(to).sums.paid {
     _ = @pay("credit.{q + 1}", [to], question.held, [], none, last_minute)
-    answer = "'credit','diners':['g{to}']"
+    cafe.credit(owner, q + 1, "'g{to}'")
   } else if question.held > 0 {
     if guest is none { @period.refunded += question.held } else { @period.tips += question.held }
-    answer = if guest is none { "'refund'" } else { "'keep'" }
+    cafe.decide(owner, q + 1, if guest is none { "refund" } else { "keep" })
+  } else {
+    cafe.decide(owner, q + 1, "acknowledge")
   }
 
-  expect owner.post("/reviews/{q + 1}", cafe.quoted("\{'decision':{answer}}")).status() == 200
+  expect reply.status() == 200
 }
 
 fn Evening.write_off(edit self, owner: TestClient, id: Str, guests: [Int]) {

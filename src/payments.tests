@@ -95,8 +95,7 @@ test "a slow clock's payment reaches the dishes that it names, or the owner cred
     sent = [cafe.pay("p1", 5_500, "'ann'", "'fish'"), cafe.pay("p2", 5_500, "'bo'")]
     expect outcomes(owner, sent) == ["applied", "sent_to_owner"]
 
-    credit = cafe.quoted("\{'decision':'credit','diners':['bo']}")
-    expect owner.post("/reviews/1", credit).status() == 200
+    expect cafe.credit(owner, 1, "'bo'").status() == 200
     expect each_bill(owner, "t1", "balance") == [0, 0]
   })
 }
@@ -156,8 +155,7 @@ test "a payment that names a refused dish is taken, and the owner holds what's l
     expect cafe.send(nok, [payment]).json_at("results.0.is_repeat") == "true"
     expect each_bill(nok, "t1", "balance") == [11_000, 0]
 
-    credit = cafe.quoted("\{'decision':'credit','diners':['ann']}")
-    expect owner.post("/reviews/1", credit).status() == 200
+    expect cafe.credit(owner, 1, "'ann'").status() == 200
     expect each_bill(nok, "t1", "balance") == [0, 0]
   })
 }

@@ -1,7 +1,7 @@
 import tasks
 import server/scenarios { TestClient }
 import ./cafe {
-  apply_all, cancel, cook, each_bill, hire, open_reviews, order, outcomes, pay, tickets,
+  apply_all, cancel, cook, credit, each_bill, hire, open_reviews, order, outcomes, pay, tickets,
 }
 
 with scenarios
@@ -57,16 +57,12 @@ fn with_double_payment(scene: fn(TestClient)) {
   })
 }
 
-fn credit(owner: TestClient, diner: Str) -> scenarios.Reply {
-  owner.post("/reviews/1", cafe.quoted("\{'decision':'credit','diners':['{diner}']}"))
-}
-
 test "a double payment is refunded or kept, and its receipt stands" {
   with_double_payment(owner => {
     receipt = owner.get("/receipts/p2").body
     expect cafe.decide(owner, 1, "remove").text_at("error") == "wrong_decision"
     expect cafe.decide(owner, 1, each("refund", "keep")).int_at("held") == 11_000
-    expect credit(owner, "bo").text_at("error") == "already_decided"
+    expect credit(owner, 1, "'bo'").text_at("error") == "already_decided"
     expect each_bill(owner, "t1", "balance") == [0, 2_200]
     expect owner.get("/receipts/p2").body == receipt
   })
@@ -74,9 +70,9 @@ test "a double payment is refunded or kept, and its receipt stands" {
 
 test "a credit is given once, and what's left of it goes back to the owner" {
   with_double_payment(owner => {
-    statuses = simulate(only: [], () => tasks.map_index(2, _ => credit(owner, "bo").status()))
+    statuses = simulate(only: [], () => tasks.map_index(2, _ => credit(owner, 1, "'bo'").status()))
     expect statuses == [200, 200]
-    expect credit(owner, "cy").text_at("error") == "already_decided"
+    expect credit(owner, 1, "'cy'").text_at("error") == "already_decided"
     expect each_bill(owner, "t1", "paid") == [11_000, 2_200]
     expect owner.get("/receipts/credit.1").int_at("from_review") == 1
     expect open_reviews(owner) == ["double_payment credit.1"]
@@ -87,8 +83,8 @@ test "a credit is given once, and what's left of it goes back to the owner" {
 test "a credit needs diners who owe something" {
   with_double_payment(owner => {
     expect cafe.decide(owner, 1, "credit").status() == 400
-    expect credit(owner, "nobody").text_at("error") == "unknown_diner"
-    expect credit(owner, "ann").text_at("error") == "nothing_owed"
+    expect credit(owner, 1, "'nobody'").text_at("error") == "unknown_diner"
+    expect credit(owner, 1, "'ann'").text_at("error") == "nothing_owed"
     expect open_reviews(owner) == ["double_payment p2"]
   })
 }

@@ -149,10 +149,7 @@ test "money reaches written-off shares last, even after a disputed dish, and old
     }
 
     _ = cafe.send(nok, [pay("p2", 40_000, if is_credit { "'cy'" } else { "'ann','bo'" })])
-    if is_credit {
-      credit = cafe.quoted("\{'decision':'credit','diners':['ann','bo']}")
-      expect owner.post("/reviews/3", credit).status() == 200
-    }
+    if is_credit { expect cafe.credit(owner, 3, "'ann','bo'").status() == 200 }
 
     expect lines_of(nok, if is_credit { "credit.3" } else { "p2" }) == [
       "bo crab 11000 0",
