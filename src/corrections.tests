@@ -13,8 +13,8 @@ fn with_payment(scene: fn(TestClient, TestClient)) {
   })
 }
 
-// Sends a correction that should get 409, and returns the reason.
-fn refusal(owner: TestClient, id: Str, payment: Str, method: Str) -> Text {
+// Sends a correction that should get 409, and returns its error code.
+fn conflict_code(owner: TestClient, id: Str, payment: Str, method: Str) -> Text {
   reply = correct(owner, id, payment, method)
   expect reply.status() == 409
   reply.text_at("error")
@@ -54,9 +54,9 @@ test "the last correction stands, and one that's sent again does nothing" {
     expect second.text_at("was") == "card"
     expect correct(owner, "k1", "p1", "card").body == first.body
     expect rows_of(owner.get("/takings")) == ["nok transfer 110000 p1"]
-    expect refusal(owner, "k1", "p1", "cash") == "id_reused"
-    expect refusal(owner, "k1", "nothing", "card") == "id_reused"
-    expect refusal(owner, "k3", "p1", "transfer") == "same_method"
+    expect conflict_code(owner, "k1", "p1", "cash") == "id_reused"
+    expect conflict_code(owner, "k1", "nothing", "card") == "id_reused"
+    expect conflict_code(owner, "k3", "p1", "transfer") == "same_method"
     third = correct(owner, "k3", "p1", "cash")
     expect third.text_at("was") == "transfer"
 
@@ -82,7 +82,7 @@ test "a payment's excess is corrected with it, and a credit can't be corrected" 
     expect cafe.credit(owner, 1, "'bo'").status() == 200
     expect owner.get("/receipts/credit.1").int_at("amount") == 5_000
     for other in ["credit.1", "crab", "nothing", "", "x".repeat(60_000)] {
-      expect refusal(owner, "k2", other, "card") == "unknown_payment"
+      expect conflict_code(owner, "k2", other, "card") == "unknown_payment"
     }
   })
 }
@@ -97,7 +97,7 @@ test "only the owner corrects a payment, and only its method" {
       expect owner.post("/corrections", body).status() == 400
     }
 
-    expect refusal(owner, "k1", "p1", "cash") == "same_method"
+    expect conflict_code(owner, "k1", "p1", "cash") == "same_method"
     expect owner.get("/takings").json_at("corrections") == "[]"
 
     // A correction's id doesn't clash with a change's.
@@ -148,7 +148,7 @@ test "correcting a payment that's been cashed up is listed now, and changes no r
     expect correct(owner, "k1", "p1", "card").status() == 200
     first = cash_up(owner, "mon")
     apply_all(nok, [order("rice", 20_000, "'bo':1"), pay("p2", 22_000, "'bo'")])
-    expect refusal(owner, "k2", "p1", "card") == "same_method"
+    expect conflict_code(owner, "k2", "p1", "card") == "same_method"
     reply = correct(owner, "k2", "p1", "transfer")
     expect reply.text_at("was") == "card" and reply.int_at("amount") == 110_000
 

@@ -367,21 +367,22 @@ fn Evening.report(edit self, id: Str, percent: Int, gift: Gift) -> Text {
 }
 
 // `were_open` says which tabs were in use before the change that has just been made. Returns
-// whether it's reported for bringing one back, in which case that's added to any review that it
-// has.
+// whether it's reported for bringing one back.
 fn Evening.report_opened(edit self, id: Str, were_open: [Bool]) -> Bool {
   opened = all_tabs.filter(tab => {
     not were_open[tab] and @is_open[@groups[tab]] and @discount_on(@groups[tab]) > waiters_limit
   })
 
   if opened.is_empty() or @is_owner_sending { return false }
+
+  // A change has one review of its large discounts, so any that it has just raised is replaced.
   earlier = @gifts.get(id) else Gift { guests: [], tab: none }
-  today = if @gifts.has(id) { @questions.pop() else none } else { none }
+  replaced = if @gifts.has(id) { @questions.pop() else none } else { none }
   guests = @guests().filter(guest => {
     earlier.guests.has(guest) or opened.any(tab => @guests_at(tab).has(guest))
   })
 
-  percents = opened.map(tab => @discount_on(@groups[tab])) + [today?.percent else 0]
+  percents = opened.map(tab => @discount_on(@groups[tab])) + [replaced?.percent else 0]
   tab = if guests.is_empty() { some(opened[0]) } else { earlier.tab }
   _ = @report(id, percents.max() else panic("a tab was opened"), Gift { guests, tab })
   true
