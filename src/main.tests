@@ -73,6 +73,9 @@ fn make_other_decisions(owner: TestClient, name: Str, tab: Str, guest: Str) {
 // All the staff share one café, so a "customer" here is just a shift with its own guests.
 fn set_up_shift(name: Str) -> Customer {
   owner = log_in("owner")
+
+  // The access test dismisses whoever was hired first, and goes on needing the waiter.
+  spare = hire(owner, "{name}-spare", "cook")
   (waiter, cook) = (hire(owner, "{name}-waiter", "waiter"), hire(owner, "{name}-cook", "cook"))
   (tab, other, guest, dish) = ("{name}-tab", "{name}-other", "{name}-guest", "{name}-dish")
   apply_all(waiter, [cafe.open_tab(tab), cafe.open_tab(other), cafe.seat(guest, tab)])
@@ -80,9 +83,6 @@ fn set_up_shift(name: Str) -> Customer {
   apply_all(waiter, [cafe.move("{name}-2", guest, other), cafe.join("{name}-3", other, tab)])
   cafe.cook(cook, dish)
   _ = send(waiter, [cafe.cancel("{name}-4", dish), pay("{name}-5", 3, "'{guest}'")])
-  for path in ["/tabs/{tab}", "/diners/{guest}/tab", "/receipts/{name}-5"] {
-    expect waiter.get(path).status() == 200
-  }
 
   // The shift's dispute comes just before its double payment.
   open = owner.get("/reviews")
@@ -100,7 +100,13 @@ fn set_up_shift(name: Str) -> Customer {
   expect cafe.cash_up(owner, "{name}-night").status() == 200
   expect owner.get("/cashups/{name}-night").status() == 200
 
-  spare = hire(owner, "{name}-spare", "cook")
+  // The access test repeats a request with the ids that it finds in earlier replies. If these came
+  // before the corrections, it would correct the receipt that the tab shows over and over, get
+  // `same_method`, and report POST /sync as not tested.
+  for path in ["/tabs/{tab}", "/diners/{guest}/tab", "/receipts/{name}-5"] {
+    expect waiter.get(path).status() == 200
+  }
+
   form = "\{'old_password':'{name}-spare password','password':'a new secret'}"
   expect spare.post("/password", cafe.quoted(form)).status() == 200
 

@@ -1,4 +1,4 @@
-import server/scenarios { day, kill, start, wait }
+import server/scenarios { anonymous, day, kill, start, wait }
 import ./cafe { change, hire, log_in, open_tab, outcomes, send, with_server }
 
 with scenarios
@@ -40,5 +40,30 @@ test "a malformed batch is refused" {
     expect send(owner, [change("t1", "sing", "'table':'1'")]).status() == 400
     expect send(owner, List.filled_by(201, i => open_tab("t{i}"))).status() == 400
     expect send(owner, List.filled_by(200, i => open_tab("t{i}"))).status() == 200
+  })
+}
+
+test "no kind of change is taken from a cook or a stranger" {
+  sent = each(
+    open_tab("new"),
+    cafe.seat("new", "t1"),
+    cafe.move("new", "ann", "t2"),
+    cafe.join("new", "t1", "t2"),
+    cafe.discount("new", "t1", 10),
+    cafe.order("new", 100, "'ann':1"),
+    cafe.divide("new", "fish", "'bo':1"),
+    cafe.cancel("new", "fish"),
+    cafe.pay("new", 100, "'ann'"),
+    cafe.close("new", "t2"),
+  )
+
+  cafe.with_fish((owner, nok) => {
+    expect send(hire(owner, "lek", "cook"), [sent]).status() == 403
+    expect send(anonymous(), [sent]).status() == 401
+
+    // Neither of those was merged, so it's new when a waiter sends it.
+    reply = send(nok, [sent])
+    expect reply.text_at("results.0.outcome") == "applied"
+    expect reply.json_at("results.0.is_repeat") == "false"
   })
 }
