@@ -1,45 +1,13 @@
 #!/usr/bin/env python3
 """Cashes up a café that has sold 300,000 dishes and corrected all 15,000 of its payments, and then
 again while two waiters take payments."""
-import json
-import os
-import subprocess
 import time
-import urllib.request
 from concurrent.futures import ThreadPoolExecutor
 
-URL = os.environ["URL"]
-TABS, DISHES, BATCH, PRICE = 15_000, 20, 200, 10_000
-BILL = DISHES * PRICE * 11 // 10
-PASSWORD = "a long password"
+from cafe import PRICE, Client, Server, change, total_for
 
-
-def call(token, path, body=None):
-    headers = {"Content-Type": "application/json"}
-    if token:
-        headers["Authorization"] = f"Bearer {token}"
-    data = None if body is None else json.dumps(body).encode()
-    with urllib.request.urlopen(urllib.request.Request(URL + path, data, headers)) as reply:
-        return json.load(reply)
-
-
-def log_in(name):
-    return call("", "/login", {"name": name, "password": PASSWORD})["token"]
-
-
-def hire(name):
-    call(owner, "/staff", {"name": name, "password": PASSWORD, "job": "waiter"})
-    return log_in(name)
-
-
-def change(id, type, **fields):
-    return dict(id=id, type=type, at="2027-01-08T12:00:00Z", **fields)
-
-
-def sync(waiter, changes):
-    for start in range(0, len(changes), BATCH):
-        results = call(waiter, "/sync", {"changes": changes[start : start + BATCH]})["results"]
-        assert all(result["outcome"] == "applied" for result in results), results
+TABS = [f"t{i}" for i in range(15_000)]
+DISHES = 20
 
 
 def serve(tab):
@@ -52,16 +20,10 @@ def pay(id, tab, amount):
     return change(id, "pay", diners=[f"{tab}-guest"], amount=amount, method="cash")
 
 
-def correct(tab):
-    return call(owner, "/corrections", {"id": tab, "payment": f"{tab}-paid", "method": "card"})
-
-
-def report(path, body=None):
+def report(owner, path, body=None):
     began = time.monotonic()
-    reply = call(owner, path, body)
-    took = time.monotonic() - began
-    print(f"{path}: {took:.2f} s")
-    assert took < 10
+    reply = owner.call(path, body)
+    assert time.monotonic() - began < 10
     return reply
 
 
@@ -69,47 +31,57 @@ def receipts_in(reports):
     return [id for report in reports for row in report["takings"] for id in row["receipts"]]
 
 
-def take_payments(waiter, ids):
-    for id in ids:
-        sync(waiter, [pay(id, "last", 100)])
-
-
-settings = dict(os.environ, OWNER_NAME="owner", OWNER_PASSWORD=PASSWORD)
-server = subprocess.Popen([os.environ["PROGRAM"]], env=settings, stdout=subprocess.PIPE)
-try:
-    assert server.stdout.readline(), "the server didn't start"
-    owner = log_in("owner")
-    nok, lek = hire("nok"), hire("lek")
-    tabs = [f"t{i}" for i in range(TABS)]
+def sell_to_every_tab(owner, waiter):
     history = []
-    for tab in tabs:
-        history += serve(tab) + [pay(f"{tab}-paid", tab, BILL), change(f"{tab}-closed", "close", tab=tab)]
-    sync(nok, history)
+    for tab in TABS:
+        history += serve(tab)
+        history += [pay(f"{tab}-paid", tab, total_for(DISHES)), change(f"{tab}-closed", "close", tab=tab)]
+    waiter.sync(history)
+    assert [row["method"] for row in report(owner, "/takings")["takings"]] == ["cash"]
 
-    assert [row["method"] for row in report("/takings")["takings"]] == ["cash"]
+
+def correct_every_payment_and_cash_up(owner):
+    def correct(tab):
+        return owner.call("/corrections", {"id": tab, "payment": f"{tab}-paid", "method": "card"})
+
     with ThreadPoolExecutor(16) as pool:
-        corrections = list(pool.map(correct, tabs))
+        corrections = list(pool.map(correct, TABS))
 
-    for first in [report("/takings"), report("/cashups", {"id": "first"})]:
-        assert first["sales"]["total"] == first["taken"] == 3_300_000_000
-        assert receipts_in([first]) == [f"{tab}-paid" for tab in tabs]
-        assert [row["method"] for row in first["takings"]] == ["card"]
-        assert len(first["corrections"]) == TABS
-        assert {it["id"]: it for it in first["corrections"]} == dict(zip(tabs, corrections))
+    so_far, cashup = report(owner, "/takings"), report(owner, "/cashups", {"id": "first"})
+    for reply in [so_far, cashup]:
+        assert reply["sales"]["total"] == reply["taken"] == 3_300_000_000
+        assert receipts_in([reply]) == [f"{tab}-paid" for tab in TABS]
+        assert [row["method"] for row in reply["takings"]] == ["card"]
+        assert len(reply["corrections"]) == len(TABS)
+        assert {it["id"]: it for it in reply["corrections"]} == dict(zip(TABS, corrections))
+    return cashup
 
-    sync(nok, serve("last"))
+
+def cash_up_while_payments_arrive(owner, nok, lek):
+    def take_payments(waiter, ids):
+        for id in ids:
+            waiter.sync([pay(id, "last", 100)])
+
+    nok.sync(serve("last"))
     ids = [f"p{i}" for i in range(200)]
     with ThreadPoolExecutor() as pool:
         shifts = [pool.submit(take_payments, nok, ids[:100]), pool.submit(take_payments, lek, ids[100:])]
-        reports = [report("/cashups", {"id": f"busy-{i}"}) for i in range(5)]
+        reports = [report(owner, "/cashups", {"id": f"busy-{i}"}) for i in range(5)]
         for shift in shifts:
             shift.result()
 
-    reports.append(report("/cashups", {"id": "last"}))
+    reports.append(report(owner, "/cashups", {"id": "last"}))
     assert sorted(receipts_in(reports)) == sorted(ids)
-    assert call(owner, "/cashups/first") == first
 
-    server.terminate()
-    assert server.wait(30) == 0, "the server didn't stop cleanly"
-finally:
-    server.kill()
+
+def main():
+    with Server():
+        owner = Client("owner")
+        nok, lek = owner.hire_waiter("nok"), owner.hire_waiter("lek")
+        sell_to_every_tab(owner, nok)
+        first = correct_every_payment_and_cash_up(owner)
+        cash_up_while_payments_arrive(owner, nok, lek)
+        assert owner.call("/cashups/first") == first
+
+
+main()
