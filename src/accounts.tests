@@ -121,3 +121,16 @@ test "when two owners dismiss each other at once, the one whom OWNER_NAME names 
     expect owners.map(it => it.get("/takings").status()) == [401, 200]
   })
 }
+
+test "logging out ends just that session, a name ignores case, and anyone may check the health" {
+  with_server(() => {
+    owner = cafe.log_in("owner")
+    (first, second) = (cafe.hire(owner, "nok", "waiter"), cafe.log_in("nok"))
+    expect first.post("/logout", "").status() == 204
+    expect first.get("/tabs").status() == 401 and second.get("/tabs").status() == 200
+
+    again = owner.post("/staff", quoted("\{'name':'NOK','password':'a long one','job':'cook'}"))
+    expect again.status() == 409 and again.text_at("error") == "taken"
+    expect anonymous().get("/healthz").status() == 200
+  })
+}

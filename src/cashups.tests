@@ -66,6 +66,39 @@ test "rows go by name, and a payment counts for whoever first sent it, in order 
   })
 }
 
+// Runs a scene in which Nok takes a deposit for Ann's fish, the owner gives her tab a discount, and
+// another Nok takes some more. It's given the owner.
+fn with_two_noks(scene: fn(TestClient)) {
+  cafe.with_fish((owner, nok) => {
+    apply_all(nok, [cafe.pay_quoting("p1", 10_000, "'ann'", 0, minute: 1)])
+    apply_all(owner, [cafe.discount("d1", "t1", 50, minute: 2)])
+    expect owner.get("/tabs/t1").int_at("discount_percent") == 50
+    expect cafe.each_bill(owner, "t1", "balance") == [100_000, 0]
+
+    expect owner.delete("/staff/{owner.get("/staff").text_at("staff.0.id")}").status() == 204
+    apply_all(hire(owner, "nok", "waiter"), [pay("p2", 5_000, "'ann'", minute: 3)])
+    scene(owner)
+  })
+}
+
+test "a deposit fixes a price against a later discount, and two waiters of one name share a row" {
+  with_two_noks(owner => {
+    expect rows_of(owner.get("/takings")) == ["nok cash 15000 p1 p2"]
+  })
+}
+
+test "a write-off, a correction and a cash-up may each have a payment's id" {
+  with_two_noks(owner => {
+    expect cafe.write_off(owner, "p1", "'ann'").int_at("amount") == 95_000
+    expect cafe.correct(owner, "p1", "p1", "card").status() == 200
+    report = cash_up(owner, "p1")
+    expect report.status() == 200
+    expect rows_of(report) == ["nok card 10000 p1", "nok cash 5000 p2"]
+    expect figures_of(report)
+      == "taken 15000, food 100000, service 10000, total 110000, written_off 95000"
+  })
+}
+
 // Ann pays too much, and then pays again.
 fn overpay(nok: TestClient, lek: TestClient) {
   apply_all(nok, [order("crab", 50_000, "'ann':1"), order("rice", 20_000, "'bo':1")])

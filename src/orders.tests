@@ -57,6 +57,28 @@ test "an order needs a price and diners who exist" {
   })
 }
 
+// An order for Ann, whose name and note have so many Thai letters.
+fn thai_order(id: Str, name: Size, note: Size, price: Int) -> cafe.Queued {
+  texts = "'name':'{"ก".repeat(name)}','note':'{"ข".repeat(note)}'"
+  cafe.change(id, "order", "{texts},'price':{price},'shares':\{'ann':1}")
+}
+
+test "the longest and dearest order is taken, and one that's past a limit fails its whole batch" {
+  with_guests(owner => {
+    apply_all(owner, [thai_order("feast", 100, 200, 1_000_000_000)])
+    expect each_bill(owner, "t1", "balance") == [1_100_000_000, 0]
+
+    for (name, note, price) in [(101, 1, 1), (1, 201, 1), (1, 1, 1_000_000_001)] {
+      sent = [cafe.order("good", 100, "'ann':1"), thai_order("bad", name, note, price)]
+      expect send(owner, sent).status() == 400
+      expect each_bill(owner, "t1", "balance") == [1_100_000_000, 0]
+    }
+
+    ahead = owner.get("/kitchen?after=2")
+    expect ahead.status() == 409 and ahead.text_at("error") == "ahead_of_feed"
+  })
+}
+
 test "a diner has at most 200 dishes" {
   with_guests(owner => {
     for round in 0..2 {

@@ -41,6 +41,27 @@ test "a decision is final, even if another waiter cancels the dish later" {
   })
 }
 
+test "a dispute names its dish and where its diners are now, and the ruling is signed" {
+  cafe.with_guests(owner => {
+    nok = hire(owner, "nok", "waiter")
+    fields = "'name':'Crab','price':30000,'shares':\{'ann':1,'bo':1}"
+    apply_all(nok, [cafe.change("d1", "order", fields, 1)])
+    cook(owner, "d1")
+    expect outcomes(nok, [cafe.change("c1", "cancel", "'dish':'d1'", 2)]) == ["sent_to_owner"]
+    apply_all(nok, [cafe.move("m1", "bo", "t2", 3)])
+
+    [review] = cafe.items(owner.get("/reviews"), "reviews") else panic("there's one review")
+    expect review.text_at("dish_name") == "Crab" and review.int_at("held") == 0
+    expect review.json_at("diners") == `["ann","bo"]` and review.json_at("tabs") == `["t1","t2"]`
+    expect cafe.decide(owner, 1, "charge").text_at("ruling.signed.by") == "owner"
+
+    tab = owner.get("/tabs/t2")
+    expect tab.text_at("bills.0.diner") == "bo"
+    expect tab.text_at("bills.0.lines.0.standing") == "upheld"
+    expect tab.int_at("bills.0.lines.0.sums.balance") == 16_500
+  })
+}
+
 test "a decision has to suit its review" {
   with_dispute((owner, _) => {
     expect cafe.decide(owner, 1, "acknowledge").text_at("error") == "wrong_decision"

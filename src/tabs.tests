@@ -178,3 +178,38 @@ test "no late change leaves a debt on a closed tab" {
     expect open_tabs(owner).has("t1")
   })
 }
+
+test "the open tabs are listed in pages, in the order of their ids" {
+  ids = List.filled_by(201, i => "t{(i + 1).zero_pad(3)}")
+  cafe.with_server(() => {
+    owner = cafe.log_in("owner")
+    for batch in ids.reversed().chunks(200) { apply_all(owner, batch.map(id => open_tab(id))) }
+    expect open_tabs(owner) == ids[..200]
+
+    rest = owner.get("/tabs?from={owner.get("/tabs").text_at("next")}")
+    expect cafe.items(rest, "tabs").map(it => it.text_at("id")) == ["t201"]
+    expect not rest.contains("next")
+  })
+}
+
+test "joined tabs keep their own tables, on the bills and on the kitchen's tickets" {
+  cafe.with_server(() => {
+    owner = cafe.log_in("owner")
+    apply_all(owner, [
+      cafe.change("A", "open_tab", "'table':'7'"),
+      cafe.change("B", "open_tab", "'table':'8'", 1),
+      cafe.seat("ann", "A", 2),
+      cafe.seat("bo", "B", 3),
+      order("fish", 30_000, "'ann':2,'bo':1", 4),
+      cafe.join("j1", "A", "B", 5),
+    ])
+
+    tab = owner.get("/tabs/A")
+    expect tab.text_at("id") == "B" and tab.text_at("table") == "8"
+    expect tab.json_at("joined") == `[{"id":"A","table":"7"}]`
+    expect guests_at(owner, "A") == ["ann", "bo"]
+    expect cafe.items(tab, "bills").map(it => it.text_at("table")) == ["7", "8"]
+    expect each_bill(owner, "A", "total") == [22_000, 11_000]
+    expect owner.get("/kitchen").json_at("tickets.0.tables") == `["7","8"]`
+  })
+}
