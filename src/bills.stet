@@ -10,6 +10,7 @@ import ./dish { Dish, Share, Standing }
 import ./money { Charge, Percent, Rates }
 import ./state { database, State }
 import ./tabs
+import ./tab_specs
 
 pub fn add_routes(edit router: http.Router<Text>) {
   router.read("GET /tabs", list_open_tabs)
@@ -72,7 +73,7 @@ fn show_tab(_: Waiter, request: Request, id: Str) -> TabView {
 fn show_tab_of_diner(_: Waiter, request: Request, id: Str) -> TabView {
   database.read(request, state => {
     if not state.diners.has(id) { fail error.not_found() }
-    view(state, tabs.main_tab_of(state, id))
+    view(state, tabs.main_of_diner(state, id))
   })
 }
 
@@ -83,7 +84,8 @@ pub fn view(state: State, main: Str) -> TabView {
 
   // There's one right bill for each diner who's on the tab now, and for nobody else.
   claim every diner: Text {
-    result.bills.count(bill => bill.diner == diner) == Int(tabs.tab_of(state, diner) == main)
+    result.bills.count(bill => bill.diner == diner)
+      == Int(tab_specs.main_of_diner(state, diner) == main)
   }
 
   claim every bill in result.bills { is_right(state, bill) }
@@ -106,7 +108,7 @@ pub fn view(state: State, main: Str) -> TabView {
     table: state.tab(main).table,
     is_open: state.tab(main).is_open,
     joined: others.map(id => TabName { id, table: state.tab(id).table }),
-    discount_percent: tabs.discount_on(state, main),
+    discount_percent: tabs.discount_of_main(state, main),
     sums: add_up(bills.map(bill => bill.sums)),
     bills,
   }
@@ -127,7 +129,7 @@ fn lines_of(state: State, diner: Str) -> List<Line> {
   claim every line in result { is_line_of(state, diner, line) }
   claim has_each_dish_once(state, diner, result)
 
-  tab_discount = tabs.discount_of(state, diner)
+  tab_discount = tabs.discount_of_diner(state, diner)
   ids = state.dishes.all_with_key(it => it.diner, diner).keys()
   prove every id: Text {
     if state.dishes.row(id) is some(dish) and dish.is_billed_to(diner) { ids.has(id) }
@@ -221,7 +223,7 @@ fn sums_now(state: State, dish: Dish, share: Share) -> Sums {
   }
 
   // Nearly every share has its price fixed, which saves looking for its tab.
-  sums_of(dish, share, share.paid?.discount else tabs.discount_of(state, share.diner))
+  sums_of(dish, share, share.paid?.discount else tabs.discount_of_diner(state, share.diner))
 }
 
 fn Sums.plus(self, other: Sums) -> Sums {
@@ -250,7 +252,7 @@ spec fn has_each_dish_once(state: State, diner: Str, lines: [Line]) -> Bool {
 spec fn is_line_of(state: State, diner: Str, line: Line) -> Bool {
   state.dishes.row(line.dish) is some(dish)
     and dish.is_billed_to(diner)
-    and shows_share(line, dish, diner, tabs.discount_for(state, diner))
+    and shows_share(line, dish, diner, tab_specs.discount_of_diner(state, diner))
 }
 
 spec fn shows_share(line: Line, dish: Dish, diner: Str, tab_discount: Percent) -> Bool {

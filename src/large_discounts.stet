@@ -3,7 +3,8 @@
 import ./changes { Action, Change, Id, SetDiscount }
 import ./money { Percent }
 import ./state { LargeDiscount, Receipt, ReceiptLine, State }
-import ./tabs { discount_for, discount_of, is_on, tab_of }
+import ./tabs
+import ./tab_specs
 
 // A diner gains by a change if it leaves their tab's discount higher than this.
 pub data Baseline { diner: Text, percent: Percent }
@@ -20,12 +21,12 @@ pub fn baselines(state: State, action: Action) -> List<Baseline> {
   match action {
     :move(move) => {
       if not state.diners.has(move.diner) { return [] }
-      [Baseline { diner: move.diner, percent: discount_of(state, move.diner) }]
+      [Baseline { diner: move.diner, percent: tabs.discount_of_diner(state, move.diner) }]
     }
     :join(join) => baselines_on(state, join.tab) + baselines_on(state, join.into)
     :divide(divide) => {
       dish = state.dishes.get(divide.dish) else return []
-      lowest = dish.shares.map(share => discount_of(state, share.diner)).min()
+      lowest = dish.shares.map(share => tabs.discount_of_diner(state, share.diner)).min()
         else panic("a dish has a share")
 
       divide.shares.keys().map(diner => Baseline { diner, percent: lowest })
@@ -37,50 +38,34 @@ pub fn baselines(state: State, action: Action) -> List<Baseline> {
 fn baselines_on(state: State, tab: Str) -> List<Baseline> {
   claim every diner: Text {
     every now: Int {
-      gains(result, diner, now) == (is_on(state, diner, tab) and now > discount_for(state, diner))
+      gains(result, diner, now)
+        == (tab_specs.is_on(state, diner, tab) and now > tab_specs.discount_of_diner(state, diner))
     }
   }
 
   main = state.tabs.get(tab)?.main else return []
-  percent = tabs.discount_on(state, main)
+  percent = tabs.discount_of_main(state, main)
   tabs.diners_on(state, main).map(diner => Baseline { diner, percent })
 }
 
 // The closed main tabs that a change could open. This too is asked before it's applied.
 pub fn closed_tabs(state: State, action: Action) -> List<Text> {
   claim every id: Text {
-    result.has(id) == (tabs.is_closed_main(state, id) and may_open(state, action, id))
+    result.has(id) == (tab_specs.is_closed_main(state, id) and may_open(state, action, id))
   }
 
   named: List<Text> = match action {
-    :seat(seat) => mains_of(state, [seat.tab])
-    :move(move) => mains_of(state, [move.tab])
-    :join(join) => mains_of(state, [join.tab, join.into])
-    :discount(discount) => mains_of(state, [discount.tab])
-    :order(order) => tabs_of(state, order.shares.keys())
-    :divide(divide) => tabs_of(state, divide.shares.keys())
-    :pay(payment) => tabs_of(state, payment.diners.keys())
+    :seat(seat) => tabs.mains_of_known_tabs(state, [seat.tab])
+    :move(move) => tabs.mains_of_known_tabs(state, [move.tab])
+    :join(join) => tabs.mains_of_known_tabs(state, [join.tab, join.into])
+    :discount(discount) => tabs.mains_of_known_tabs(state, [discount.tab])
+    :order(order) => tabs.mains_of_known_diners(state, order.shares.keys())
+    :divide(divide) => tabs.mains_of_known_diners(state, divide.shares.keys())
+    :pay(payment) => tabs.mains_of_known_diners(state, payment.diners.keys())
     :open_tab(_) | :cancel(_) | :close(_) => []
   }
 
   named.filter(id => state.tabs.get(id) is some(tab) and tab.main == id and not tab.is_open)
-}
-
-// These two pass over the ids that the server doesn't have.
-fn mains_of(state: State, ids: [Id]) -> List<Text> {
-  claim every main: Text {
-    result.has(main) == any id in ids { state.tabs.row(id)?.main == main }
-  }
-
-  ids.filter_map(id => state.tabs.get(id)?.main)
-}
-
-fn tabs_of(state: State, diners: [Id]) -> List<Text> {
-  claim every main: Text {
-    result.has(main) == any id in diners { tab_of(state, id) == main }
-  }
-
-  diners.filter_map(id => state.tabs.get(try state.diners.get(id)?.tab)?.main)
 }
 
 // The discount above `limit`, if any, that was given by a change which has just taken effect.
@@ -107,13 +92,14 @@ pub fn with_reopened(
 ) -> LargeDiscount? {
   claim every diner: Text {
     names(result, diner)
-      == (names(given, diner)
-        or any id in closed { is_open_above(state, id, limit) and is_on(state, diner, id) })
+      == (names(given, diner) or any id in closed {
+        is_open_above(state, id, limit) and tab_specs.is_on(state, diner, id)
+      })
   }
 
   claim every id in closed {
     if is_open_above(state, id, limit) {
-      result is some(all) and all.percent >= tabs.discount_at(state, id)
+      result is some(all) and all.percent >= tab_specs.discount_of_tab(state, id)
     }
   }
 
@@ -141,18 +127,18 @@ fn open_above(state: State, ids: [Text], limit: Percent) -> List<Text> {
   }
 
   mains = Set.of(ids.map(id => state.tab(id).main)).keys()
-  mains.filter(main => state.tab(main).is_open and tabs.discount_on(state, main) > limit)
+  mains.filter(main => state.tab(main).is_open and tabs.discount_of_main(state, main) > limit)
 }
 
 fn highest_discount(state: State, mains: [Text]) -> Percent {
   claim every main in mains { result >= (state.tabs.row(main)?.discount?.percent else 0) }
 
-  mains.map(main => tabs.discount_on(state, main)).max() else panic("there's at least one tab")
+  mains.map(main => tabs.discount_of_main(state, main)).max() else panic("there's at least one tab")
 }
 
 fn diners_on_any(state: State, mains: [Text]) -> List<Text> {
   claim every diner: Text {
-    result.has(diner) == any main in mains { tab_of(state, diner) == main }
+    result.has(diner) == any main in mains { tab_specs.main_of_diner(state, diner) == main }
   }
 
   mains.flat_map(main => tabs.diners_on(state, main))
@@ -169,7 +155,8 @@ fn in_seating_order(state: State, diners: [Text]) -> List<Text> {
 fn by_discount(state: State, discount: SetDiscount, limit: Percent) -> LargeDiscount? {
   claim result?.percent == if discount.percent > limit { some(discount.percent) } else { none }
   claim every diner: Text {
-    names(result, diner) == (discount.percent > limit and is_on(state, diner, discount.tab))
+    names(result, diner)
+      == (discount.percent > limit and tab_specs.is_on(state, diner, discount.tab))
   }
 
   SetDiscount { tab, percent } = discount
@@ -179,18 +166,18 @@ fn by_discount(state: State, discount: SetDiscount, limit: Percent) -> LargeDisc
 
 fn by_better_tab(state: State, before: [Baseline], limit: Percent) -> LargeDiscount? {
   claim every diner: Text {
-    now = discount_for(state, diner)
+    now = tab_specs.discount_of_diner(state, diner)
     names(result, diner) == (now > limit and gains(before, diner, now))
   }
 
   var given = LargeDiscount { percent: 0, diners: [] }
   for done, baseline in before {
     invariant every diner: Text {
-      now = discount_for(state, diner)
+      now = tab_specs.discount_of_diner(state, diner)
       given.diners.has(diner) == (now > limit and gains(before[..done], diner, now))
     }
 
-    percent = discount_of(state, baseline.diner)
+    percent = tabs.discount_of_diner(state, baseline.diner)
     if percent <= max(limit, baseline.percent) { continue }
     given.diners.push(baseline.diner)
     given.percent = max(given.percent, percent)
@@ -202,7 +189,8 @@ fn by_better_tab(state: State, before: [Baseline], limit: Percent) -> LargeDisco
 fn by_quote(state: State, id: Str, quote: Percent, limit: Percent) -> LargeDiscount? {
   claim every diner: Text {
     names(result, diner)
-      == (quote > max(limit, discount_for(state, diner)) and has_priced_for(state, id, diner))
+      == (quote > max(limit, tab_specs.discount_of_diner(state, diner))
+        and has_priced_for(state, id, diner))
   }
 
   if quote <= limit { return none }
@@ -214,10 +202,10 @@ fn by_quote(state: State, id: Str, quote: Percent, limit: Percent) -> LargeDisco
       diners.has(other)
         == (receipt.diners[..done].has(other)
           and priced.has(other)
-          and quote > discount_for(state, other))
+          and quote > tab_specs.discount_of_diner(state, other))
     }
 
-    if priced.has(diner) and quote > discount_of(state, diner) { diners.push(diner) }
+    if priced.has(diner) and quote > tabs.discount_of_diner(state, diner) { diners.push(diner) }
   }
 
   if diners.is_empty() { none } else { LargeDiscount { percent: quote, diners } }
@@ -238,8 +226,8 @@ fn priced_by(receipt: Receipt) -> Set<Text> {
 // Whether a change that took `was` to `state` opened the tab that this diner is now on, or joined a
 // closed one to it, and that has a discount above `limit`.
 pub spec fn is_on_reopened(state: State, was: State, limit: Percent, diner: Text) -> Bool {
-  discount_for(state, diner) > limit and any id: Text {
-    tabs.has_reopened(state, was, id) and is_on(state, diner, id)
+  tab_specs.discount_of_diner(state, diner) > limit and any id: Text {
+    tab_specs.has_reopened(state, was, id) and tab_specs.is_on(state, diner, id)
   }
 }
 
@@ -251,18 +239,20 @@ pub spec fn may_open(state: State, action: Action, main: Text) -> Bool {
     :move(move) => state.tabs.row(move.tab)?.main == main
     :join(join) => state.tabs.row(join.tab)?.main == main or state.tabs.row(join.into)?.main == main
     :discount(discount) => state.tabs.row(discount.tab)?.main == main
-    :order(order) => any diner, _ in order.shares { tab_of(state, diner) == main }
-    :divide(divide) => any diner, _ in divide.shares { tab_of(state, diner) == main }
-    :pay(payment) => any diner in payment.diners { tab_of(state, diner) == main }
+    :order(order) => any diner, _ in order.shares { tab_specs.main_of_diner(state, diner) == main }
+    :divide(divide) => any diner, _ in divide.shares {
+      tab_specs.main_of_diner(state, diner) == main
+    }
+    :pay(payment) => any diner in payment.diners { tab_specs.main_of_diner(state, diner) == main }
     :open_tab(_) | :cancel(_) | :close(_) => false
   }
 }
 
 // Whether a change that took `was` to `state` gave this diner a discount above `limit`.
 pub spec fn favors(state: State, was: State, change: Change, limit: Percent, diner: Text) -> Bool {
-  now = discount_for(state, diner)
+  now = tab_specs.discount_of_diner(state, diner)
   match change.action.value {
-    :discount(discount) => discount.percent > limit and is_on(state, diner, discount.tab)
+    :discount(discount) => discount.percent > limit and tab_specs.is_on(state, diner, discount.tab)
     :move(_) | :join(_) => has_risen(state, was, limit, diner)
     :divide(_) => now > limit and would_gain(was, change.action.value, diner, now)
     :pay(payment) => payment.quote() is some(quote)
@@ -273,15 +263,16 @@ pub spec fn favors(state: State, was: State, change: Change, limit: Percent, din
 }
 
 pub spec fn has_risen(state: State, was: State, limit: Percent, diner: Text) -> Bool {
-  tab_of(was, diner) is not none
-    and discount_for(state, diner) > max(limit, discount_for(was, diner))
+  tab_specs.main_of_diner(was, diner) is not none
+    and tab_specs.discount_of_diner(state, diner)
+      > max(limit, tab_specs.discount_of_diner(was, diner))
 }
 
 // These are the only ways for a diner's discount to rise.
 pub spec fn explains_rise(state: State, was: State, action: Action, diner: Text) -> Bool {
-  now = discount_for(state, diner)
+  now = tab_specs.discount_of_diner(state, diner)
   match action {
-    :discount(discount) => is_on(state, diner, discount.tab) and now == discount.percent
+    :discount(discount) => tab_specs.is_on(state, diner, discount.tab) and now == discount.percent
     :move(_) | :join(_) => would_gain(was, action, diner, now)
     else => false
   }
@@ -290,7 +281,7 @@ pub spec fn explains_rise(state: State, was: State, action: Action, diner: Text)
 spec fn is_open_above(state: State, id: Str, limit: Percent) -> Bool {
   state.tabs.row(id) is some(tab)
     and state.tabs.row(tab.main)?.is_open == true
-    and tabs.discount_at(state, id) > limit
+    and tab_specs.discount_of_tab(state, id) > limit
 }
 
 spec fn has_priced_for(state: State, payment: Str, diner: Text) -> Bool {
@@ -316,13 +307,14 @@ spec fn gains(before: [Baseline], diner: Text, now: Int) -> Bool {
 
 // Whether this move, join or division is a gain for a diner whom it leaves with the discount `now`.
 spec fn would_gain(state: State, action: Action, diner: Text, now: Int) -> Bool {
-  is_higher = now > discount_for(state, diner)
+  is_higher = now > tab_specs.discount_of_diner(state, diner)
   match action {
     :move(move) => is_higher and diner == move.diner and state.diners.row(diner) is not none
-    :join(join) => is_higher and (is_on(state, diner, join.tab) or is_on(state, diner, join.into))
+    :join(join) => is_higher
+      and (tab_specs.is_on(state, diner, join.tab) or tab_specs.is_on(state, diner, join.into))
     :divide(divide) => (any id, _ in divide.shares { id == diner })
       and state.dishes.row(divide.dish) is some(dish)
-      and any share in dish.shares { now > discount_for(state, share.diner) }
+      and any share in dish.shares { now > tab_specs.discount_of_diner(state, share.diner) }
     else => false
   }
 }

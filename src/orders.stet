@@ -7,6 +7,7 @@ import ./money { Percent }
 import ./reviews { has_raised }
 import ./state { CanceledDish, Signature, State }
 import ./tabs
+import ./tab_specs
 
 // With a tab's 100 diners, this keeps a payment for the whole tab within one change to the store.
 const max_dishes_per_diner = 200
@@ -23,7 +24,10 @@ pub fn order(edit state: State, id: Str, new: Order, service: Percent, stamp: St
   }
 
   // It moves nobody, and changes no other dish and no receipt.
-  claim every diner: Text { tabs.tab_of(state, diner) == tabs.tab_of(old state, diner) }
+  claim every diner: Text {
+    tab_specs.main_of_diner(state, diner) == tab_specs.main_of_diner(old state, diner)
+  }
+
   claim every other: Text {
     other == id or identical(state.dishes.row(other), (old state).dishes.row(other))
   }
@@ -52,7 +56,8 @@ pub proof fn order_follows_its_diners(state: State, id: Str, new: Order, diner: 
   require is_placed(state, id, new)
 
   claim if bills.view(state, main) returns tab {
-    tab.bills.count(bill => bill.diner == diner) == Int(tabs.tab_of(state, diner) == main)
+    tab.bills.count(bill => bill.diner == diner)
+        == Int(tab_specs.main_of_diner(state, diner) == main)
       and every bill in tab.bills {
         bill.diner != diner
           or bill.lines.count(line => line.dish == id) == Int(new.shares.has(diner))
@@ -172,7 +177,7 @@ fn reopen_tabs(edit state: State, shares: Shares, stamp: Stamp) {
   claim has_only_reopened(state, old state, shares)
 
   for diner, _ in shares {
-    tabs.reopen(edit state, tabs.main_tab_of(state, diner), stamp)
+    tabs.reopen(edit state, tabs.main_of_diner(state, diner), stamp)
   }
 }
 
@@ -182,6 +187,6 @@ spec fn has_only_reopened(state: State, was: State, shares: Shares) -> Bool {
     (now, earlier) = (state.tabs.row(id), was.tabs.row(id))
     now?.main == earlier?.main
       and now?.discount == earlier?.discount
-      and (now == earlier or any diner, _ in shares { tabs.tab_of(was, diner) == id })
+      and (now == earlier or any diner, _ in shares { tab_specs.main_of_diner(was, diner) == id })
   }
 }

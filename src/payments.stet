@@ -11,6 +11,7 @@ import ./reviews
 import ./rules
 import ./state { database, Receipt, ReceiptLine, Signature, State }
 import ./tabs
+import ./tab_specs
 
 pub fn add_routes(edit router: http.Router<Text>) { router.read("GET /receipts/:id", show_receipt) }
 
@@ -44,10 +45,10 @@ pub fn pay(
   }
 
   claim has_priced_at(state, old state, payment.quote())
-  claim tabs.has_only_opened(state, old state)
+  claim tab_specs.has_only_opened(state, old state)
   claim every tab: Text {
     state.tabs.row(tab) == (old state).tabs.row(tab)
-      or any diner in payment.diners { tabs.tab_of(old state, diner) == tab }
+      or any diner in payment.diners { tab_specs.main_of_diner(old state, diner) == tab }
   }
 
   // Whoever pays all that they were quoted owes nothing more, whatever discount they get later.
@@ -108,10 +109,10 @@ fn dishes_meant(state: State, payment: Pay, diners: [Text], taken_at: Moment) ->
 // written-off share is no debt.
 fn show_debts(edit state: State, lines: [ReceiptLine]) {
   claim identical(state, State { ..old state, tabs: state.tabs })
-  claim tabs.has_only_opened(state, old state)
+  claim tab_specs.has_only_opened(state, old state)
   claim every tab: Text {
     state.tabs.row(tab) == (old state).tabs.row(tab)
-      or any line in lines { tabs.tab_of(old state, line.diner) == tab }
+      or any line in lines { tab_specs.main_of_diner(old state, line.diner) == tab }
   }
 
   for line in lines {
@@ -204,7 +205,7 @@ spec fn is_priced_at(dish: Dish, earlier: Dish, was: State, quote: Percent?) -> 
     share.diner == earlier.shares[i].diner
       and share.slice == earlier.shares[i].slice
       and if earlier.shares[i].paid is none and share.paid is some(paid) {
-        paid.discount == (quote else tabs.discount_for(was, share.diner))
+        paid.discount == (quote else tab_specs.discount_of_diner(was, share.diner))
       }
   }
 }
@@ -271,9 +272,11 @@ spec fn shown_for(lines: [ReceiptLine], dish: Str, diner: Str) -> Int {
 // The discount that each diner gets on the shares that have no money on them yet.
 pub fn discounts_for(state: State, diners: [Text], quote: Percent?) -> Map<Text, Percent> {
   claim every diner: Text { result.has(diner) == diners.has(diner) }
-  claim every diner, percent in result { percent == (quote else tabs.discount_for(state, diner)) }
+  claim every diner, percent in result {
+    percent == (quote else tab_specs.discount_of_diner(state, diner))
+  }
 
-  Map.of(diners, id => (id, quote else tabs.discount_of(state, id)))
+  Map.of(diners, id => (id, quote else tabs.discount_of_diner(state, id)))
 }
 
 // Spends `amount` on the diners' shares of these dishes, and returns the receipt's lines and what's

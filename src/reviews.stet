@@ -174,7 +174,7 @@ fn view(state: State, id: Int, review: Review) -> ReviewView {
     [state.tab(tab).main]
   } else {
     seated = diners.filter(diner => state.diners.has(diner))  // A receipt may name others too.
-    Set.of(seated.map(diner => tabs.main_tab_of(state, diner))).keys()
+    Set.of(seated.map(diner => tabs.main_of_diner(state, diner))).keys()
   }
 
   ReviewView {

@@ -16,6 +16,7 @@ import ./reviews
 import ./rules
 import ./state { database, owner_role, Merged, Signature, State }
 import ./tabs
+import ./tab_specs
 
 pub fn add_routes(edit router: http.Router<Text>) {
   // This has room for a full batch of the largest orders, and time to pay the largest tab.
@@ -166,12 +167,13 @@ fn apply_and_report(edit state: State, change: Change, delivery: Delivery, stamp
   // Nor does a closed tab with a large discount come back into use unseen.
   claim if succeeds and not delivery.is_from_owner {
     every tab: Text {
-      if tabs.has_reopened(state, old state, tab) and tabs.discount_at(state, tab) > limit {
+      if tab_specs.has_reopened(state, old state, tab)
+          and tab_specs.discount_of_tab(state, tab) > limit {
         result is :sent_to_owner
           and reviews.reported(state, old state, change.id) is some(review)
-          and review.percent >= tabs.discount_at(state, tab)
+          and review.percent >= tab_specs.discount_of_tab(state, tab)
           and every diner: Text {
-            review.diners.has(diner) or not tabs.is_on(state, diner, tab)
+            review.diners.has(diner) or not tab_specs.is_on(state, diner, tab)
           }
       }
     }
@@ -225,7 +227,7 @@ fn apply(edit state: State, change: Change, delivery: Delivery, stamp: Stamp) ->
   // Nor does one open a tab that isn't looked at.
   claim if succeeds {
     every tab: Text {
-      if tabs.has_reopened(state, old state, tab) {
+      if tab_specs.has_reopened(state, old state, tab) {
         result is not (:unchanged | :superseded)
           and large_discounts.may_open(old state, change.action.value, tab)
       }

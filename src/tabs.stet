@@ -1,62 +1,47 @@
 // Opens, joins and closes tabs, gives them discounts, and seats and moves their diners.
 import ./bills
-import ./changes { Join, Move, OpenTab, Outcome, Refusal, Seat, SetDiscount, Stamp }
+import ./changes { Id, Join, Move, OpenTab, Outcome, Refusal, Seat, SetDiscount, Stamp }
 import ./money { Percent }
 import ./state { Diner, Discount, State, Tab }
+import ./tab_specs
 
 // These quotas count all the tabs that are joined together, and keep their bill quick to work out.
 const max_diners = 100
 const max_tables = 100
 
-// The tab that `id` is billed on today, which is itself unless it has been joined to another.
-pub fn main_tab(state: State, id: Str) -> Text {
-  state.tabs.get(id)?.main else fail Refusal.unknown_tab
+// A tab that has been joined to another is billed on that one, its main tab. Any other is its own.
+// Each lookup's name ends with what it takes: any tab, only a main one, or a diner.
+pub fn main_of_tab(state: State, tab: Str) -> Text {
+  state.tabs.get(tab)?.main else fail Refusal.unknown_tab
 }
 
-pub fn main_tab_of(state: State, diner: Str) -> Text { state.tab(state.diner(diner).tab).main }
+pub fn main_of_diner(state: State, diner: Str) -> Text { state.tab(state.diner(diner).tab).main }
 
-// The main tab that a diner is billed on now, or none if there's no such diner.
-pub spec fn tab_of(state: State, diner: Str) -> Text? {
-  seated = state.diners.row(diner) else return none
-  state.tabs.row(seated.tab)?.main
+// These two pass over the ids that the server doesn't have.
+pub fn mains_of_known_tabs(state: State, ids: [Id]) -> List<Text> {
+  claim every main: Text {
+    result.has(main) == any id in ids { state.tabs.row(id)?.main == main }
+  }
+
+  ids.filter_map(id => state.tabs.get(id)?.main)
 }
 
-// Whether a diner is billed together with this tab, which may have been joined to another.
-pub spec fn is_on(state: State, diner: Str, tab: Str) -> Bool {
-  state.tabs.row(tab) is some(named) and tab_of(state, diner) == named.main
+pub fn mains_of_known_diners(state: State, diners: [Id]) -> List<Text> {
+  claim every main: Text {
+    result.has(main) == any id in diners { tab_specs.main_of_diner(state, id) == main }
+  }
+
+  diners.filter_map(id => state.tabs.get(try state.diners.get(id)?.tab)?.main)
 }
 
-pub spec fn is_closed_main(state: State, id: Str) -> Bool {
-  state.tabs.row(id) is some(tab) and tab.main == id and not tab.is_open
+pub fn discount_of_main(state: State, main: Str) -> Percent {
+  state.tab(main).discount?.percent else 0
 }
 
-// Whether this was a main tab that was closed, and is now open or is joined to one that is.
-pub spec fn has_reopened(state: State, was: State, id: Str) -> Bool {
-  is_closed_main(was, id)
-    and state.tabs.row(id) is some(tab)
-    and state.tabs.row(tab.main)?.is_open == true
-}
+pub fn discount_of_diner(state: State, diner: Str) -> Percent {
+  claim result == tab_specs.discount_of_diner(state, diner)
 
-// The discount on this tab, or on the one that it's joined to.
-pub spec fn discount_at(state: State, id: Str) -> Percent {
-  tab = state.tabs.row(id) else return 0
-  percent_on(state, tab.main)
-}
-
-// Whether everyone else is on the tab that they were on, and no dish has changed.
-spec fn moves_only(state: State, was: State, diner: Str) -> Bool {
-  identical(state.dishes, was.dishes)
-    and every other: Text { other == diner or tab_of(state, other) == tab_of(was, other) }
-}
-
-// The discount on the tab that a diner is billed on now.
-pub spec fn discount_for(state: State, diner: Str) -> Percent {
-  main = tab_of(state, diner) else return 0
-  percent_on(state, main)
-}
-
-spec fn percent_on(state: State, main: Str) -> Percent {
-  state.tabs.row(main)?.discount?.percent else 0
+  discount_of_main(state, main_of_diner(state, diner))
 }
 
 // A main tab, and all that are joined to it.
@@ -71,7 +56,10 @@ pub fn joined(state: State, main: Str) -> List<Text> {
 
 // Everyone who's billed on a main tab, in the order that they were seated.
 pub fn diners_on(state: State, main: Str) -> List<Text> {
-  claim every diner: Text { result.has(diner) == (tab_of(state, diner) == main) }
+  claim every diner: Text {
+    result.has(diner) == (tab_specs.main_of_diner(state, diner) == main)
+  }
+
   claim every diner: Text { result.count_of(diner) <= 1 }
 
   tables = joined(state, main)
@@ -100,14 +88,6 @@ fn seated_at(state: State, tab: Str) -> List<Text> {
   state.diners.all_with_key(it => it.tab, tab).keys()
 }
 
-pub fn discount_on(state: State, main: Str) -> Percent { state.tab(main).discount?.percent else 0 }
-
-pub fn discount_of(state: State, diner: Str) -> Percent {
-  claim result == discount_for(state, diner)
-
-  discount_on(state, main_tab_of(state, diner))
-}
-
 fn head_count(state: State, main: Str) -> Int {
   joined(state, main).sum(tab => state.diners.count_by(it => it.tab, tab))
 }
@@ -118,10 +98,13 @@ pub fn open(edit state: State, id: Str, new: OpenTab) -> Outcome {
 }
 
 pub fn seat(edit state: State, id: Str, new: Seat, stamp: Stamp) -> Outcome {
-  claim if succeeds { tab_of(state, id) == (old state).tabs.row(new.tab)?.main }
-  claim moves_only(state, old state, id)
+  claim if succeeds {
+    tab_specs.main_of_diner(state, id) == (old state).tabs.row(new.tab)?.main
+  }
 
-  main = main_tab(state, new.tab)
+  claim tab_specs.moves_only(state, old state, id)
+
+  main = main_of_tab(state, new.tab)
   if head_count(state, main) >= max_diners { fail Refusal.tab_full }
   state.diners.insert(id, Diner { name: new.name, tab: new.tab, number: stamp.number })
   reopen(edit state, main, stamp)
@@ -129,11 +112,11 @@ pub fn seat(edit state: State, id: Str, new: Seat, stamp: Stamp) -> Outcome {
 }
 
 pub fn move(edit state: State, wanted: Move, stamp: Stamp) -> Outcome {
-  claim moves_only(state, old state, wanted.diner)
+  claim tab_specs.moves_only(state, old state, wanted.diner)
   claim if succeeds {
     if stamp.overrules((old state).diners.row(wanted.diner)?.moved) {
       result is :applied
-        and tab_of(state, wanted.diner) == (old state).tabs.row(wanted.tab)?.main
+        and tab_specs.main_of_diner(state, wanted.diner) == (old state).tabs.row(wanted.tab)?.main
         and state.diners.row(wanted.diner)?.moved == stamp
     } else {
       result is :superseded and identical(state, old state)
@@ -141,10 +124,10 @@ pub fn move(edit state: State, wanted: Move, stamp: Stamp) -> Outcome {
   }
 
   diner = state.diners.get(wanted.diner) else fail Refusal.unknown_diner
-  main = main_tab(state, wanted.tab)
+  main = main_of_tab(state, wanted.tab)
   if not stamp.overrules(diner.moved) { return :superseded }
 
-  is_newcomer = main != main_tab_of(state, wanted.diner)
+  is_newcomer = main != main_of_diner(state, wanted.diner)
   if is_newcomer and head_count(state, main) >= max_diners { fail Refusal.tab_full }
   state.diners.put(wanted.diner, Diner { ..diner, tab: wanted.tab, moved: stamp })
   reopen(edit state, main, stamp)
@@ -155,21 +138,22 @@ pub fn join(edit state: State, wanted: Join, stamp: Stamp) -> Outcome {
   // Everyone on the one tab is now on the other, and nobody else has moved.
   claim if succeeds {
     every diner: Text {
-      was = tab_of(old state, diner)
+      was = tab_specs.main_of_diner(old state, diner)
       is_joining = was == (old state).tabs.row(wanted.tab)?.main
-      tab_of(state, diner) == if is_joining { (old state).tabs.row(wanted.into)?.main } else { was }
+      tab_specs.main_of_diner(state, diner)
+        == if is_joining { (old state).tabs.row(wanted.into)?.main } else { was }
     }
   }
 
   // Only the tab that's joined into can get a higher discount.
   claim every id: Text {
     id == (old state).tabs.row(wanted.into)?.main
-      or percent_on(state, id) <= percent_on(old state, id)
+      or tab_specs.discount_of_main(state, id) <= tab_specs.discount_of_main(old state, id)
   }
 
   claim identical(state, State { ..old state, tabs: state.tabs })
 
-  (source, main) = (main_tab(state, wanted.tab), main_tab(state, wanted.into))
+  (source, main) = (main_of_tab(state, wanted.tab), main_of_tab(state, wanted.into))
   if source == main { return :unchanged }
 
   joining = joined(state, source)
@@ -193,7 +177,7 @@ pub fn join(edit state: State, wanted: Join, stamp: Stamp) -> Outcome {
 }
 
 pub fn set_discount(edit state: State, wanted: SetDiscount, stamp: Stamp) -> Outcome {
-  main = main_tab(state, wanted.tab)
+  main = main_of_tab(state, wanted.tab)
   offer_discount(edit state, main, Discount { percent: wanted.percent, set: stamp })
 }
 
@@ -215,7 +199,7 @@ pub fn close(edit state: State, id: Str, stamp: Stamp) -> Outcome {
     identical(state, old state)
   }
 
-  main = main_tab(state, id)
+  main = main_of_tab(state, id)
   tab = state.tab(main)
   if not tab.is_open { return :unchanged }
   if bills.view(state, main).sums.balance > 0 { fail Refusal.unpaid }
@@ -234,16 +218,7 @@ pub fn reopen(edit state: State, main: Str, stamp: Stamp) {
 // Opens the tab of a diner who owes something. Unlike `reopen`, this supersedes no close, so one
 // that arrives once the debt is paid still applies.
 pub fn show_debt_of(edit state: State, diner: Str) {
-  main = main_tab_of(state, diner)
+  main = main_of_diner(state, diner)
   tab = state.tab(main)
   if not tab.is_open { state.tabs.put(main, Tab { ..tab, is_open: true }) }
-}
-
-// Whether every tab is as it was, except that some may have been opened.
-pub spec fn has_only_opened(state: State, was: State) -> Bool {
-  every id: Text {
-    now = state.tabs.row(id)
-    now == was.tabs.row(id)
-      or (was.tabs.row(id) is some(tab) and now == Tab { ..tab, is_open: true })
-  }
 }

@@ -2,6 +2,8 @@
 // its split bills add up to that. None of this runs.
 part of bills
 
+import ./tab_specs
+
 pub type Column = food | discount | service | total | paid | written_off | balance
 
 spec fn Sums.amount(self, column: Column) -> Int {
@@ -41,7 +43,7 @@ spec fn only_if(is_counted: Bool, amount: Int) -> Int {
 spec fn on_tab(state: State, dish: Dish, main: Str, column: Column) -> Int {
   dish.shares.sum(
     share => only_if(
-      tabs.tab_of(state, share.diner) == main,
+      tab_specs.main_of_diner(state, share.diner) == main,
       share_amount(state, dish, share, column),
     )
   )
@@ -49,7 +51,7 @@ spec fn on_tab(state: State, dish: Dish, main: Str, column: Column) -> Int {
 
 pub spec fn share_amount(state: State, dish: Dish, share: Share, column: Column) -> Int {
   if dish.standing is :canceled { return 0 }
-  percent = share.paid?.discount else tabs.discount_for(state, share.diner)
+  percent = share.paid?.discount else tab_specs.discount_of_diner(state, share.diner)
   Charge { food, discount, service } =
     share.slice.charge(Rates { discount: percent, service: dish.service })
   paid = share.paid?.amount else 0
@@ -72,7 +74,7 @@ spec fn on_bill(state: State, dish: Dish, diner: Str, column: Column) -> Int {
 proof fn bills_add_up(state: State, main: Str, bills: [Bill], column: Column) {
   require every bill in bills { is_right(state, bill) }
   require every diner: Text {
-    bills.count(bill => bill.diner == diner) == Int(tabs.tab_of(state, diner) == main)
+    bills.count(bill => bill.diner == diner) == Int(tab_specs.main_of_diner(state, diner) == main)
   }
 
   claim bills.sum(bill => bill.sums.amount(column)) == whole_tab(state, main, column)
@@ -102,7 +104,7 @@ proof fn bills_add_up(state: State, main: Str, bills: [Bill], column: Column) {
 
 proof fn dish_by_bill(state: State, dish: Dish, main: Str, bills: [Bill], column: Column) {
   require every diner: Text {
-    bills.count(bill => bill.diner == diner) == Int(tabs.tab_of(state, diner) == main)
+    bills.count(bill => bill.diner == diner) == Int(tab_specs.main_of_diner(state, diner) == main)
   }
 
   claim on_tab(state, dish, main, column)
@@ -110,7 +112,10 @@ proof fn dish_by_bill(state: State, dish: Dish, main: Str, bills: [Bill], column
 
   prove every share in dish.shares {
     bills.sum(bill => only_if(share.diner == bill.diner, share_amount(state, dish, share, column)))
-      == only_if(tabs.tab_of(state, share.diner) == main, share_amount(state, dish, share, column))
+      == only_if(
+        tab_specs.main_of_diner(state, share.diner) == main,
+        share_amount(state, dish, share, column),
+      )
   } by {
     sum_of_repeats(
       bills,
@@ -125,7 +130,7 @@ proof fn dish_by_bill(state: State, dish: Dish, main: Str, bills: [Bill], column
     (bill, share) => only_if(share.diner == bill.diner, share_amount(state, dish, share, column)),
     bill => on_bill(state, dish, bill.diner, column),
     share => only_if(
-      tabs.tab_of(state, share.diner) == main,
+      tab_specs.main_of_diner(state, share.diner) == main,
       share_amount(state, dish, share, column),
     ),
   )
