@@ -227,8 +227,7 @@ fn payment_of(state: State, id: Str) -> Payment {
   claim result.id == id and is_true_of(state, result)
 
   receipt = state.receipts.get(id) else panic("receipts are never removed")
-  sent_as = receipt.method else panic("the index leaves out credits")
-  method = state.corrected_method(id) else sent_as
+  method = corrections.current_method(state, id, receipt) else panic("the index leaves out credits")
   Receipt { amount, number, received, .. } = receipt
   made = state.time_of(id)
   Payment { id, by: received.by, method, amount, number, arrived: received.at, made }

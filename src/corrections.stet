@@ -6,7 +6,7 @@ import server/http { Request, Response }
 import server/verbs { Verbs }
 import ./accounts { Owner }
 import ./changes { Id, Method }
-import ./state { database, owner_role, Correction, State }
+import ./state { database, owner_role, Correction, Receipt, State }
 
 pub fn add_routes(edit router: http.Router<Text>) {
   router.write("POST /corrections", post_correction)
@@ -56,8 +56,7 @@ fn correct_method(edit state: State, wanted: Wanted) -> Correction {
   }
 
   receipt = state.receipts.get(payment) else fail unknown_payment()
-  sent_as = receipt.method else fail unknown_payment()  // It's a credit.
-  was = state.corrected_method(payment) else sent_as
+  was = current_method(state, payment, receipt) else fail unknown_payment()  // It's a credit.
   if was == method {
     fail error.conflict("It already counts under that method.", code: "same_method")
   }
@@ -67,10 +66,35 @@ fn correct_method(edit state: State, wanted: Wanted) -> Correction {
   done
 }
 
-// The method that a payment counts under. It's none for anything that isn't a payment.
+// The method that the payment with this id and receipt counts under now. A credit has none.
+pub fn current_method(state: State, id: Str, receipt: Receipt) -> Method? {
+  sent_as = try receipt.method
+  corrected_method(state, id) else sent_as
+}
+
+// The method in this payment's last correction, if it has had any.
+fn corrected_method(state: State, payment: Str) -> Method? {
+  claim (result is none) == every number: Int { state.corrections.row(number)?.payment != payment }
+  claim every number: Int {
+    if is_last_correction(state, number, payment) {
+      result == state.corrections.row(number)?.method
+    }
+  }
+
+  last = try state.corrections.all_with_key(it => it.payment, payment).keys().max()
+  state.corrections.get(last)?.method
+}
+
+spec fn is_last_correction(state: State, number: Int, payment: Str) -> Bool {
+  state.corrections.row(number)?.payment == payment and every later: Int {
+    later <= number or state.corrections.row(later)?.payment != payment
+  }
+}
+
+// What claims hold `current_method` to. It's none for anything that isn't a payment.
 pub spec fn counted_as(state: State, id: Str) -> Method? {
   sent_as = try state.receipts.row(id)?.method
-  state.corrected_method(id) else sent_as
+  corrected_method(state, id) else sent_as
 }
 
 fn unknown_payment() -> error.Error {

@@ -279,23 +279,6 @@ pub fn State.has_ticket(self, dish: Str, news: News) -> Bool {
   @tickets.count_by(it => it.about, (dish, news.name)) > 0
 }
 
-// The method in this payment's last correction, if it has had any.
-pub fn State.corrected_method(self, payment: Str) -> Method? {
-  claim (result is none) == every number: Int { @corrections.row(number)?.payment != payment }
-  claim every number: Int {
-    if @is_last_correction(number, payment) { result == @corrections.row(number)?.method }
-  }
-
-  last = try @corrections.all_with_key(it => it.payment, payment).keys().max()
-  @corrections.get(last)?.method
-}
-
-spec fn State.is_last_correction(self, number: Int, payment: Str) -> Bool {
-  @corrections.row(number)?.payment == payment and every later: Int {
-    later <= number or @corrections.row(later)?.payment != payment
-  }
-}
-
 // The number of the next cash-up. Periods don't go by the clock, which may be set back.
 pub fn State.open_period(self) -> Int { @cashups.size() + 1 }
 
