@@ -80,16 +80,18 @@ pub type Refusal =
   | tab_full
   | bill_full
 
+// The time that a change counts as made. A device's clock may be fast, but no change was made after
+// it arrived. Without this, one that's dated next year would overrule every edit until then.
+pub fn time_made(dated: Moment, arrived: Moment) -> Moment { min(dated, arrived) }
+
 // A change's place in time. `number` is the order of arrival, which settles a tie.
 pub data Stamp { at: Moment, number: Int }
 pub Stamp is Ordered
 
-// A device's clock may be fast, but no change was made after it arrived. Without this, one that's
-// dated next year would overrule every edit until then.
 pub fn Stamp.new(made: Moment, arrived: Moment, number: Int) -> Stamp {
   claim result.at <= arrived and (made > arrived or result.at == made) and result.number == number
 
-  Stamp { at: min(made, arrived), number }
+  Stamp { at: time_made(made, arrived), number }
 }
 
 // Of two edits of the same thing, the one that was made last wins, whichever arrives first.

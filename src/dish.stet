@@ -26,8 +26,11 @@ pub type Dish {
   pub readonly note: Note?,
   pub readonly price: Satang,
   pub readonly service: Percent,  // This is the rate on the day, so a new one reprices nothing.
-  pub readonly number: Int,  // The order of arrival.
-  pub readonly ordered_at: Moment = Moment.epoch(),  // The default is for rows saved without one.
+  pub readonly number: Int,       // The order of arrival.
+
+  // Payments go by this. The oldest dishes were saved without it, and the default lets any payment
+  // reach them, as it could then. Tickets go by `State.time_of`, which has even their real times.
+  pub readonly ordered_at: Moment = Moment.epoch(),
   pub readonly shares: List<Share>,
   pub readonly divided: Stamp? = none,
   pub readonly is_cooked: Bool = false,

@@ -73,7 +73,7 @@ fn view(state: State, number: Int, ticket: Ticket) -> TicketView {
     note: dish.note,
     tables: Set.of(seats.map(tab => Text(tab.table))).keys(),
     is_cooked: dish.is_cooked,
-    ordered_at: Timestamp.of(state.time_of(ticket.dish)),  // Old dishes don't have their own.
+    ordered_at: Timestamp.of(state.time_of(ticket.dish)),  // See `Dish.ordered_at`.
     is_closed: seats.all(tab => not state.tab(tab.main).is_open),
   }
 }

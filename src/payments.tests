@@ -1,9 +1,13 @@
+import format
 import tasks
 import server/scenarios { TestClient, kill, start, wait }
 import ./cafe {
   apply_all, cancel, discount, divide, each_bill, open_reviews, order, outcomes, pay_quoting,
   with_fish,
 }
+import ./changes { Action, Change, Id, Order, Stamp }
+import ./money { Parts }
+import ./state { Merged }
 
 with scenarios
 
@@ -106,6 +110,19 @@ test "an order that's dated far in the future can be paid for once it has arrive
     wait(2h)
     apply_all(owner, [cafe.pay("p1", 11_000, "'ann'").made_at(cafe.ten_o_clock)])
   })
+}
+
+test "a dish that was saved without its time is meant even by a payment from before its order" {
+  (taken_at, ordered_at) = (Moment.from_ms(1), Moment.from_ms(5))
+  fish = Order { name: "fish", price: 100, shares: Map<Id, Parts>.of_pairs([("ann", 1)]) }
+  change = Change { id: "fish", at: ordered_at, action: format.Flat<Action>(:order(fish)) }
+  sent = Signature { by: "nok", at: ordered_at }
+  var state = State {}
+  state.merged.put("fish", Merged { change, sent, outcome: :applied })
+  state.dishes.put("fish", Dish(fish, 10, Stamp { at: Moment.epoch(), number: 1 }))
+
+  payment = Pay { diners: Set<Id>.of(["ann"]), amount: 110, method: :cash }
+  expect dishes_meant(state, payment, ["ann"], taken_at) == ["fish"]
 }
 
 test "money for a canceled dish goes to the owner, whichever arrives first" {

@@ -269,10 +269,10 @@ pub fn State.diner(self, id: Str) -> Diner {
 
 pub fn State.dish(self, id: Str) -> Dish { @dishes.get(id) else panic("dishes are never removed") }
 
-// When a change was made. A time in the future counts as the time of arrival.
+// When a change that has been merged counts as made.
 pub fn State.time_of(self, change: Str) -> Moment {
   merged = @merged.get(change) else panic("a merged change is never forgotten")
-  min(merged.change.at, merged.sent.at)
+  changes.time_made(merged.change.at, merged.sent.at)
 }
 
 pub fn State.has_ticket(self, dish: Str, news: News) -> Bool {
