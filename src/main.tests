@@ -129,7 +129,7 @@ test "each route refuses the roles that it isn't for" {
   access_test.run(with_server, set_up_shift, [:shared("/*")])
 }
 
-// This fails if a request breaks a rule in state.stet, causes a panic or gets a 500.
+// This fails if a request breaks a rule in rules.stet, causes a panic or gets a 500.
 test "no sequence of requests breaks a rule" (seed: request_search.Seed) {
   set_time_limit(5m)
   request_search.run(with_server, seed, set_up_shift)

@@ -1,12 +1,51 @@
 // Rules that are checked on every change to the stored data, before it's saved. One that has a
 // `proved require` is also proved for every route.
 import server/saved_state { Tx }
+import server/store
+import ./audit
 import ./dish { Dish }
 import ./state { owner_role, Receipt, Review, State }
 
-pub fn check_history(before: State, after: State, edit tx: Tx) {
-  State { tabs, diners, dishes, reviews, .. } = after
+// The only rules that aren't reached from here are the unique keys of the tables' indexes, and the
+// claims on a Dish.
+pub fn check(before: State, after: State, edit tx: Tx) {
+  check_history(before, after, edit tx)  // Nothing is removed, rewritten or undone.
+  check_joins(before, after, edit tx)    // A joined tab points straight to its main tab.
+  check_kitchen(before, after, edit tx)  // The tickets tell of just what has happened.
+  check_money(before, after, edit tx)    // What's paid keeps its price, and none goes missing.
+  check_owner(before, after, edit tx)    // Some things only the owner may do.
+  check_periods(before, after, edit tx)  // Only the open period is added to or ended.
 
+  // Receipts, dishes and reviews agree with each other, and a cash-up balances and misses nothing.
+  audit.check(before, after, edit tx)
+  audit.check_reports(before, after, edit tx)
+}
+
+fn check_history(before: State, after: State, edit tx: Tx) {
+  // A new table won't compile until it's listed here.
+  State {
+    merged,
+    receipts,
+    tickets,
+    write_offs,
+    corrections,
+    canceled,
+    cashups,
+    tabs,
+    diners,
+    dishes,
+    reviews,
+  } = after
+
+  only_grows("a merged change is never forgotten", before.merged, merged, edit tx)
+  only_grows("a receipt never changes", before.receipts, receipts, edit tx)
+  only_grows("a ticket never changes", before.tickets, tickets, edit tx)
+  only_grows("a write-off never changes", before.write_offs, write_offs, edit tx)
+  only_grows("a correction never changes", before.corrections, corrections, edit tx)
+  only_grows("the record of a cancellation never changes", before.canceled, canceled, edit tx)
+  only_grows("a cash-up never changes", before.cashups, cashups, edit tx)
+
+  // The other tables' rows may be edited, but not removed, and no edit undoes an earlier one.
   rows_stay = tabs.all_changes(before.tabs, (_, _, tab) => tab is not none)
     and diners.all_changes(before.diners, (_, _, diner) => diner is not none)
     and dishes.all_changes(before.dishes, (_, _, dish) => dish is not none)
@@ -14,39 +53,8 @@ pub fn check_history(before: State, after: State, edit tx: Tx) {
   kept_rows_stay = tx.keeps_rule("nothing that a late request may name is removed", rows_stay)
   proved require kept_rows_stay
 
-  no_chains = tabs.all_changes(before.tabs, (id, _, _) => {
-    main = tabs.get(id)?.main else return false
-    tabs.get(main)?.main == main and (main == id or tabs.count_by(it => it.main, id) == 0)
-  })
-
-  tx.guard_rule("a joined tab points straight to its main tab", no_chains)
-}
-
-pub fn check_kitchen(before: State, after: State, edit tx: Tx) {
-  State { dishes, tickets, .. } = after
-
-  kitchen_knows = dishes.all_changes(before.dishes, (id, _, dish) => {
-    (heard_new, heard_canceled) = (after.has_ticket(id, :new), after.has_ticket(id, :canceled))
-    if dish?.standing != :canceled { return heard_new and not heard_canceled }
-    if dish?.is_cooked == true { heard_new } else { heard_new == heard_canceled }
-  })
-
-  tx.guard_rule("the kitchen is making just the dishes that are wanted", kitchen_knows)
-
-  // That rule only looks at the dishes that changed, so it would miss a stray ticket.
-  is_true = tickets.all_changes(before.tickets, (_, _, new_ticket) => {
-    ticket = new_ticket else return false
-    dish = dishes.get(ticket.dish) else return false
-    if dish.standing is not :canceled { return ticket.news is :new }
-    ticket.news is :canceled and after.has_ticket(ticket.dish, :new) and not dish.is_cooked
-  })
-
-  tx.guard_rule("a ticket is true when it's written", is_true)
-}
-
-pub fn check_dishes(before: State, after: State, edit tx: Tx) {
   // These share one pass, since each pass reads every dish that changed, and that may be 20,000.
-  nothing_undone = after.dishes.all_changes(before.dishes, (_, old_dish, new_dish) => {
+  nothing_undone = dishes.all_changes(before.dishes, (_, old_dish, new_dish) => {
     was = old_dish else return true
     now = new_dish else return false
     stays_cooked = now.is_cooked or not was.is_cooked
@@ -59,6 +67,26 @@ pub fn check_dishes(before: State, after: State, edit tx: Tx) {
     nothing_undone,
   )
   proved require kept_nothing_undone
+
+  rest_stays = reviews.all_changes(before.reviews, (_, old_review, new_review) => {
+    was = old_review else return true
+    now = new_review else return false
+    now == Review { ..was, ruling: now.ruling }
+  })
+
+  kept_rest_stays = tx.keeps_rule("a ruling leaves the rest of its review alone", rest_stays)
+  proved require kept_rest_stays
+}
+
+// The rule that a table's rows are never edited or removed.
+inline fn only_grows<K: store.SavedKey, V: Copy + Owned + Equal, By: store.Indexes<K, V>>(
+  rule: Literal,
+  before: store.Table<K, V, store.InMemory, By>,
+  after: store.Table<K, V, store.InMemory, By>,
+  edit tx: Tx,
+) {
+  kept = tx.keeps_rule(rule, after.all_old_rows(before, _ => false))
+  proved require kept
 }
 
 fn is_same_order(was: Dish, now: Dish) -> Bool {
@@ -80,7 +108,40 @@ fn keeps_write_offs(was: Dish, now: Dish) -> Bool {
   }
 }
 
-pub fn check_money(before: State, after: State, edit tx: Tx) {
+fn check_joins(before: State, after: State, edit tx: Tx) {
+  State { tabs, .. } = after
+
+  no_chains = tabs.all_changes(before.tabs, (id, _, _) => {
+    main = tabs.get(id)?.main else return false
+    tabs.get(main)?.main == main and (main == id or tabs.count_by(it => it.main, id) == 0)
+  })
+
+  tx.guard_rule("a joined tab points straight to its main tab", no_chains)
+}
+
+fn check_kitchen(before: State, after: State, edit tx: Tx) {
+  State { dishes, tickets, .. } = after
+
+  kitchen_knows = dishes.all_changes(before.dishes, (id, _, dish) => {
+    (heard_new, heard_canceled) = (after.has_ticket(id, :new), after.has_ticket(id, :canceled))
+    if dish?.standing != :canceled { return heard_new and not heard_canceled }
+    if dish?.is_cooked == true { heard_new } else { heard_new == heard_canceled }
+  })
+
+  tx.guard_rule("the kitchen is making just the dishes that are wanted", kitchen_knows)
+
+  // That rule only looks at the dishes that changed, so it would miss a stray ticket.
+  is_true = tickets.all_changes(before.tickets, (_, _, new_ticket) => {
+    ticket = new_ticket else return false
+    dish = dishes.get(ticket.dish) else return false
+    if dish.standing is not :canceled { return ticket.news is :new }
+    ticket.news is :canceled and after.has_ticket(ticket.dish, :new) and not dish.is_cooked
+  })
+
+  tx.guard_rule("a ticket is true when it's written", is_true)
+}
+
+fn check_money(before: State, after: State, edit tx: Tx) {
   State { dishes, receipts, reviews, .. } = after
 
   prices_stay = dishes.all_changes(before.dishes, (_, old_dish, new_dish) => {
@@ -131,22 +192,20 @@ fn keeps_paid_shares(was: Dish, now: Dish) -> Bool {
   }
 }
 
-pub fn check_owner(before: State, after: State, edit tx: Tx) {
+fn check_owner(before: State, after: State, edit tx: Tx) {
   State { dishes, reviews, corrections, .. } = after
   is_owner = tx.role >= owner_role
 
-  debts_stay = is_owner or dishes.all_changes(before.dishes, (_, old_dish, new_dish) => {
-    (was, now) = (old_dish?.standing, new_dish?.standing)
-    removes_cooked = old_dish?.is_cooked == true and now == :canceled
-    if now != was and (removes_cooked or was == :disputed or now == :upheld) { return false }
-    writes_off_nothing(old_dish, new_dish else return true)
+  // These share one pass too.
+  owner_edits = is_owner or dishes.all_changes(before.dishes, (_, was, now) => {
+    not (removes_cooked_food(was, now) or settles_dispute(was, now) or writes_off_debt(was, now))
   })
 
-  kept_debts_stay = tx.keeps_rule(
+  kept_owner_edits = tx.keeps_rule(
     "only the owner takes cooked food off a bill, settles a dispute or writes off a debt",
-    debts_stay,
+    owner_edits,
   )
-  proved require kept_debts_stay
+  proved require kept_owner_edits
 
   owner_decides = reviews.all_changes(before.reviews, (_, old_review, new_review) => {
     old_review?.ruling is none and (is_owner or (old_review is none and new_review?.ruling is none))
@@ -156,30 +215,30 @@ pub fn check_owner(before: State, after: State, edit tx: Tx) {
     tx.keeps_rule("only the owner decides a review, and only once", owner_decides)
   proved require kept_owner_decides
 
-  rest_stays = reviews.all_changes(before.reviews, (_, old_review, new_review) => {
-    was = old_review else return true
-    now = new_review else return false
-    now == Review { ..was, ruling: now.ruling }
-  })
-
-  kept_rest_stays = tx.keeps_rule("a ruling leaves the rest of its review alone", rest_stays)
-  proved require kept_rest_stays
-
   owner_corrects = corrections.all_changes(before.corrections, (_, _, _) => is_owner)
   kept_owner_corrects = tx.keeps_rule("only the owner corrects a payment", owner_corrects)
   proved require kept_owner_corrects
 }
 
-fn writes_off_nothing(old_dish: Dish?, now: Dish) -> Bool {
-  every position, share in now.shares {
-    not share.is_written_off
-      or (old_dish is some(was) and was.shares.get(position)?.is_written_off == true)
+fn removes_cooked_food(was: Dish?, now: Dish?) -> Bool {
+  was?.is_cooked == true and was?.standing != :canceled and now?.standing == :canceled
+}
+
+fn settles_dispute(was: Dish?, now: Dish?) -> Bool {
+  now?.standing != was?.standing and (was?.standing == :disputed or now?.standing == :upheld)
+}
+
+fn writes_off_debt(old_dish: Dish?, new_dish: Dish?) -> Bool {
+  now = new_dish else return false
+  any position, share in now.shares {
+    share.is_written_off
+      and not (old_dish is some(was) and was.shares.get(position)?.is_written_off == true)
   }
 }
 
 // A receipt never changes, so with these a period has all of its payments by the time it's
 // reported.
-pub fn check_periods(before: State, after: State, edit tx: Tx) {
+fn check_periods(before: State, after: State, edit tx: Tx) {
   are_open = after.receipts.all_changes(before.receipts, (_, _, receipt) => {
     receipt?.period == after.open_period()
   })

@@ -1,9 +1,7 @@
-// The stored data, and the rules that its history never changes. rules.stet and audit.stet have the
-// others.
+// The stored data. rules.stet has the rules that every change to it has to keep.
 import json { Json }
 import server/saved_state { Tx }
 import server/store
-import ./audit
 import ./changes { Change, Diners, Id, Method, Name, Outcome, Stamp }
 import ./dish { Dish }
 import ./money { Charge, Percent }
@@ -288,57 +286,5 @@ pub State is saved_state.Stored {
   keeps_members = true
 
   // This runs after every change, whichever route made it. If a rule is broken, nothing is saved.
-  fn rules(before: State, after: State, edit tx: Tx) {
-    // A new table won't compile until it's listed here.
-    State {
-      merged,
-      tabs: _,
-      diners: _,
-      dishes: _,
-      receipts,
-      tickets,
-      reviews: _,
-      write_offs,
-      corrections,
-      canceled,
-      cashups,
-    } = after
-
-    merged_stay = merged.all_old_rows(before.merged, _ => false)
-    kept_merged = tx.keeps_rule("a merged change is never forgotten", merged_stay)
-    proved require kept_merged
-
-    receipts_stay = receipts.all_old_rows(before.receipts, _ => false)
-    kept_receipts = tx.keeps_rule("a receipt never changes", receipts_stay)
-    proved require kept_receipts
-
-    tickets_stay = tickets.all_old_rows(before.tickets, _ => false)
-    kept_tickets = tx.keeps_rule("a ticket never changes", tickets_stay)
-    proved require kept_tickets
-
-    write_offs_stay = write_offs.all_old_rows(before.write_offs, _ => false)
-    kept_write_offs = tx.keeps_rule("a write-off never changes", write_offs_stay)
-    proved require kept_write_offs
-
-    corrections_stay = corrections.all_old_rows(before.corrections, _ => false)
-    kept_corrections = tx.keeps_rule("a correction never changes", corrections_stay)
-    proved require kept_corrections
-
-    canceled_stay = canceled.all_old_rows(before.canceled, _ => false)
-    kept_canceled = tx.keeps_rule("the record of a cancellation never changes", canceled_stay)
-    proved require kept_canceled
-
-    cashups_stay = cashups.all_old_rows(before.cashups, _ => false)
-    kept_cashups = tx.keeps_rule("a cash-up never changes", cashups_stay)
-    proved require kept_cashups
-
-    rules.check_history(before, after, edit tx)
-    rules.check_dishes(before, after, edit tx)
-    rules.check_kitchen(before, after, edit tx)
-    rules.check_money(before, after, edit tx)
-    rules.check_owner(before, after, edit tx)
-    rules.check_periods(before, after, edit tx)
-    audit.check(before, after, edit tx)
-    audit.check_reports(before, after, edit tx)
-  }
+  fn rules(before: State, after: State, edit tx: Tx) { rules.check(before, after, edit tx) }
 }
