@@ -5,6 +5,7 @@ import server/http { Request }
 import server/verbs { Verbs }
 import ./accounts { Waiter }
 import ./changes { Diners, Outcome, Pay }
+import ./debts
 import ./dish { Dish, Share }
 import ./money { Percent, Rates }
 import ./reviews
@@ -94,7 +95,7 @@ fn dishes_meant(state: State, payment: Pay, diners: [Text], taken_at: Moment) ->
     return named.map(dish => Text(dish)).filter(dish => state.dishes.has(dish))
   }
 
-  billed = dishes_of(state, diners)
+  billed = debts.dishes_of(state, diners)
   var ordered = List<Text>()
   for done, id in billed {
     invariant every dish: Text { ordered.count_of(dish) <= billed[..done].count_of(dish) }
@@ -129,16 +130,10 @@ spec fn is_meant_for(payment: Pay, line: ReceiptLine) -> Bool {
 
 // Puts the money that a review holds toward what these diners owe.
 pub fn credit(edit state: State, review: Int, amount: Size, wanted: Diners, received: Signature) {
-  diners = wanted.map(diner => Text(diner))
-  if not diners.all(diner => state.diners.has(diner)) {
-    fail error.conflict("There's no such diner.", code: "unknown_diner")
-  }
-
-  dishes = dishes_of(state, diners)
+  diners = debts.named_diners(state, wanted)
+  dishes = debts.dishes_of(state, diners)
   (lines, excess) = spend(edit state, amount, diners, dishes, quote: none)
-  if lines.is_empty() {
-    fail error.conflict("They owe nothing.", code: "nothing_owed")
-  }
+  if lines.is_empty() { fail debts.nothing_owed() }
 
   // No device's id can have a dot.
   receipt = Receipt { diners, amount, from_review: review, received, lines, excess }
@@ -152,24 +147,6 @@ fn issue(edit state: State, id: Str, take receipt: Receipt) {
 
   (number, period) = (state.receipts.size() + 1, state.open_period())
   state.receipts.insert(id, Receipt { ..receipt, number, period })
-}
-
-pub fn dishes_of(state: State, diners: [Text]) -> List<Text> {
-  claim every id: Text { result.count_of(id) <= 1 }
-  claim every id: Text {
-    result.has(id)
-      == (state.dishes.row(id) is some(dish) and any diner in diners { dish.is_billed_to(diner) })
-  }
-
-  Set.of(diners.flat_map(diner => dishes_billed_to(state, diner))).keys()
-}
-
-fn dishes_billed_to(state: State, diner: Str) -> List<Text> {
-  claim every id: Text {
-    result.has(id) == (state.dishes.row(id) is some(dish) and dish.is_billed_to(diner))
-  }
-
-  state.dishes.all_with_key(it => it.diner, diner).keys()
 }
 
 // Whether no dish has come or gone, and none has been cooked, canceled, repriced or written off.
@@ -269,16 +246,6 @@ spec fn shown_for(lines: [ReceiptLine], dish: Str, diner: Str) -> Int {
   lines.sum(line => if line.dish == dish and line.diner == diner { line.paid } else { 0 })
 }
 
-// The discount that each diner gets on the shares that have no money on them yet.
-pub fn discounts_for(state: State, diners: [Text], quote: Percent?) -> Map<Text, Percent> {
-  claim every diner: Text { result.has(diner) == diners.has(diner) }
-  claim every diner, percent in result {
-    percent == (quote else tab_specs.discount_of_diner(state, diner))
-  }
-
-  Map.of(diners, id => (id, quote else tabs.discount_of_diner(state, id)))
-}
-
 // Spends `amount` on the diners' shares of these dishes, and returns the receipt's lines and what's
 // left. Written-off shares get only what the others don't need.
 fn spend(
@@ -335,7 +302,7 @@ fn spend_on(
   claim is_recorded(state, old state, result.0)
   claim every line in result.0 { diners.has(line.diner) and dishes.has(line.dish) }
 
-  discounts = discounts_for(state, diners, quote)
+  discounts = debts.discounts_for(state, diners, quote)
   queue = dishes.map(id => {
     dish = state.dish(id)
     (dish.standing is :disputed and not is_written_off, dish.number, id)

@@ -6,8 +6,8 @@ import server/verbs { Verbs }
 import ./accounts { Owner }
 import ./bills
 import ./changes { Diners, Id }
+import ./debts
 import ./dish { Dish, Share }
-import ./payments
 import ./state { database, owner_role, Reason, State, WriteOff }
 
 pub fn add_routes(edit router: http.Router<Text>) {
@@ -33,8 +33,7 @@ fn write_off(edit state: State, wanted: Wanted) -> WriteOff {
   // A new one takes just what its diners owed off their bills, and says how much that was.
   claim if succeeds and (old state).write_offs.rows_with(it => it.id, wanted.id).size() == 0 {
     diners = wanted.diners.map(diner => Text(diner))
-    result.amount
-        == payments.dishes_of(old state, diners).sum(id => owed_for(old state, diners, id))
+    result.amount == debts.dishes_of(old state, diners).sum(id => owed_for(old state, diners, id))
       and every id: Text { is_done(old state, diners, id, state.dishes.row(id)) }
   }
 
@@ -48,14 +47,8 @@ fn write_off(edit state: State, wanted: Wanted) -> WriteOff {
     fail error.conflict("Another write-off has that id.", code: "id_reused")
   }
 
-  if not diners.all(diner => state.diners.has(diner)) {
-    fail error.conflict("There's no such diner.", code: "unknown_diner")
-  }
-
-  amount = write_off_shares(edit state, diners.map(diner => Text(diner)))
-  if amount == 0 {
-    fail error.conflict("They owe nothing.", code: "nothing_owed")
-  }
+  amount = write_off_shares(edit state, debts.named_diners(state, diners))
+  if amount == 0 { fail debts.nothing_owed() }
 
   done = WriteOff { id, diners, reason, amount }
   state.write_offs.insert(state.write_offs.size() + 1, done)
@@ -66,10 +59,10 @@ fn write_off(edit state: State, wanted: Wanted) -> WriteOff {
 fn write_off_shares(edit state: State, diners: [Text]) -> Int {
   claim identical(state, State { ..old state, dishes: state.dishes })
   claim every id: Text { is_done(old state, diners, id, state.dishes.row(id)) }
-  claim result == payments.dishes_of(old state, diners).sum(id => owed_for(old state, diners, id))
+  claim result == debts.dishes_of(old state, diners).sum(id => owed_for(old state, diners, id))
 
-  discounts = payments.discounts_for(state, diners, quote: none)
-  dishes = payments.dishes_of(state, diners)
+  discounts = debts.discounts_for(state, diners, quote: none)
+  dishes = debts.dishes_of(state, diners)
   var amount = 0
   for done, id in dishes {
     invariant amount == dishes[..done].sum(other => owed_for(old state, diners, other))
