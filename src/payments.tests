@@ -6,7 +6,8 @@ import ./cafe {
   with_fish,
 }
 import ./changes { Action, Change, Id, Order, Stamp }
-import ./money { Parts }
+import ./dish { Dish }
+import ./money { Parts, Percent }
 import ./state { Merged }
 
 with scenarios
