@@ -192,14 +192,20 @@ fn apply_and_report(edit state: State, change: Change, delivery: Delivery, stamp
     }
   }
 
-  before = large_discounts.baselines(state, change.action.value)
-  closed = large_discounts.closed_tabs(state, change.action.value)
+  if delivery.is_from_owner { return apply(edit state, change, delivery, stamp) }
+
+  watched = large_discounts.watch(state, change.action.value)
   outcome = apply(edit state, change, delivery, stamp)
-  if delivery.is_from_owner or outcome is :unchanged | :superseded { return outcome }
+  if outcome is :unchanged | :superseded { return outcome }
+
+  prove every tab: Text {
+    if tab_specs.has_reopened(state, old state, tab) {
+      any id in watched.tabs { state.tabs.row(id)?.main == state.tabs.row(tab)?.main }
+    }
+  }
 
   allowed = delivery.policy.waiter_discount
-  gained = large_discounts.given_by(state, change, before, allowed)
-  given = large_discounts.with_reopened(state, closed, allowed, gained) else return outcome
+  given = large_discounts.find(state, change, watched, allowed) else return outcome
   reviews.raise(edit state, :large_discount, change.id, delivery.sent, large_discount: given)
   :sent_to_owner
 }
@@ -235,6 +241,15 @@ fn apply(edit state: State, change: Change, delivery: Delivery, stamp: Stamp) ->
   }
 
   claim if change.action.value is :pay(_) { succeeds and is_counted(state, change, delivery.sent) }
+
+  // A discount that isn't superseded is left on its tab, which is open.
+  claim if succeeds and result is not :superseded and change.action.value is :discount(discount) {
+    state.tabs.row(discount.tab) is some(tab)
+      and tab.main == (old state).tabs.row(discount.tab)?.main
+      and state.tabs.row(tab.main)?.is_open == true
+      and tab_specs.discount_of_main(state, tab.main) == discount.percent
+  }
+
   claim if succeeds and change.action.value is :order(order) {
     orders.is_placed(state, change.id, order)
   }

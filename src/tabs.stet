@@ -62,6 +62,20 @@ pub fn diners_on(state: State, main: Str) -> List<Text> {
 
   claim every diner: Text { result.count_of(diner) <= 1 }
 
+  in_seating_order(state, unsorted_diners_on(state, main))
+}
+
+pub fn in_seating_order(state: State, diners: [Text]) -> List<Text> {
+  claim every diner: Text { result.count_of(diner) == diners.count_of(diner) }
+
+  diners.sorted_by(id => state.diner(id).number)
+}
+
+pub fn unsorted_diners_on(state: State, main: Str) -> List<Text> {
+  claim every diner: Text {
+    result.count_of(diner) == Int(tab_specs.main_of_diner(state, diner) == main)
+  }
+
   tables = joined(state, main)
   var diners = List<Text>()
   for done, tab in tables {
@@ -77,7 +91,7 @@ pub fn diners_on(state: State, main: Str) -> List<Text> {
     diners.append(seated_at(state, tab))
   }
 
-  diners.sorted_by(id => state.diner(id).number)
+  diners
 }
 
 fn seated_at(state: State, tab: Str) -> List<Text> {
