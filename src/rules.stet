@@ -1,27 +1,11 @@
 // Rules that are checked on every change to the stored data, before it's saved. One that has a
-// `proved require` is also proved for every route.
+// `proved require` is also proved for every route. `State.rules` lists them by subject.
 import server/saved_state { Tx }
 import server/store
-import ./audit
 import ./dish { Dish }
 import ./state { owner_role, Receipt, Review, State }
 
-// The only rules that aren't reached from here are the unique keys of the tables' indexes, and the
-// claims on a Dish.
-pub fn check(before: State, after: State, edit tx: Tx) {
-  check_history(before, after, edit tx)  // Nothing is removed, rewritten or undone.
-  check_joins(before, after, edit tx)    // A joined tab points straight to its main tab.
-  check_kitchen(before, after, edit tx)  // The tickets tell of just what has happened.
-  check_money(before, after, edit tx)    // What's paid keeps its price, and none goes missing.
-  check_owner(before, after, edit tx)    // Some things only the owner may do.
-  check_periods(before, after, edit tx)  // Only the open period is added to or ended.
-
-  // Receipts, dishes and reviews agree with each other, and a cash-up balances and misses nothing.
-  audit.check(before, after, edit tx)
-  audit.check_reports(before, after, edit tx)
-}
-
-fn check_history(before: State, after: State, edit tx: Tx) {
+pub fn check_history(before: State, after: State, edit tx: Tx) {
   // A new table won't compile until it's listed here.
   State {
     merged,
@@ -108,7 +92,7 @@ fn keeps_write_offs(was: Dish, now: Dish) -> Bool {
   }
 }
 
-fn check_joins(before: State, after: State, edit tx: Tx) {
+pub fn check_joins(before: State, after: State, edit tx: Tx) {
   State { tabs, .. } = after
 
   no_chains = tabs.all_changes(before.tabs, (id, _, _) => {
@@ -119,7 +103,7 @@ fn check_joins(before: State, after: State, edit tx: Tx) {
   tx.guard_rule("a joined tab points straight to its main tab", no_chains)
 }
 
-fn check_kitchen(before: State, after: State, edit tx: Tx) {
+pub fn check_kitchen(before: State, after: State, edit tx: Tx) {
   State { dishes, tickets, .. } = after
 
   kitchen_knows = dishes.all_changes(before.dishes, (id, _, dish) => {
@@ -141,7 +125,7 @@ fn check_kitchen(before: State, after: State, edit tx: Tx) {
   tx.guard_rule("a ticket is true when it's written", is_true)
 }
 
-fn check_money(before: State, after: State, edit tx: Tx) {
+pub fn check_money(before: State, after: State, edit tx: Tx) {
   State { dishes, receipts, reviews, .. } = after
 
   prices_stay = dishes.all_changes(before.dishes, (_, old_dish, new_dish) => {
@@ -192,7 +176,7 @@ fn keeps_paid_shares(was: Dish, now: Dish) -> Bool {
   }
 }
 
-fn check_owner(before: State, after: State, edit tx: Tx) {
+pub fn check_owner(before: State, after: State, edit tx: Tx) {
   State { dishes, reviews, corrections, .. } = after
   is_owner = tx.role >= owner_role
 
@@ -238,7 +222,7 @@ fn writes_off_debt(old_dish: Dish?, new_dish: Dish?) -> Bool {
 
 // A receipt never changes, so with these a period has all of its payments by the time it's
 // reported.
-fn check_periods(before: State, after: State, edit tx: Tx) {
+pub fn check_periods(before: State, after: State, edit tx: Tx) {
   are_open = after.receipts.all_changes(before.receipts, (_, _, receipt) => {
     receipt?.period == after.open_period()
   })

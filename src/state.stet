@@ -1,10 +1,11 @@
-// The stored tables, whose rows and indexes are in these parts. rules.stet has the rules that every
-// change to them has to keep.
+// The stored tables, whose rows and indexes are in these parts. rules.stet and audit.stet have the
+// rules that every change to them has to keep.
 part tab_rows, money_rows, review_rows, report_rows
 
 import json { Json }
 import server/saved_state { Tx }
 import server/store
+import ./audit
 import ./changes { Change, Diners, Id, Method, Name, Outcome, Stamp }
 import ./dish { Dish }
 import ./money { Charge, Percent }
@@ -64,5 +65,18 @@ pub State is saved_state.Stored {
   keeps_members = true
 
   // This runs after every change, whichever route made it. If a rule is broken, nothing is saved.
-  fn rules(before: State, after: State, edit tx: Tx) { rules.check(before, after, edit tx) }
+  // The only other rules on stored data are the indexes' unique keys, and those on a row's type.
+  fn rules(before: State, after: State, edit tx: Tx) {
+    rules.check_history(before, after, edit tx)  // Nothing is removed, rewritten or undone.
+    rules.check_joins(before, after, edit tx)    // A joined tab points straight to its main tab.
+    rules.check_kitchen(before, after, edit tx)  // The tickets tell of just what has happened.
+    rules.check_money(before, after, edit tx)    // What's paid keeps its price, and none is lost.
+    rules.check_owner(before, after, edit tx)    // Some things only the owner may do.
+    rules.check_periods(before, after, edit tx)  // Only the open period is added to or ended.
+    audit.check(before, after, edit tx)          // Receipts, dishes and reviews all agree.
+    audit.check_reports(before, after, edit tx)  // A cash-up balances, and leaves nothing out.
+
+    // Their `proved require` lines are passed on to the routes only if this function has one too.
+    proved require true
+  }
 }

@@ -192,11 +192,9 @@ fn apply_and_report(edit state: State, change: Change, delivery: Delivery, stamp
     }
   }
 
-  if delivery.is_from_owner { return apply(edit state, change, delivery, stamp) }
-
   watched = large_discounts.watch(state, change.action.value)
   outcome = apply(edit state, change, delivery, stamp)
-  if outcome is :unchanged | :superseded { return outcome }
+  if delivery.is_from_owner or outcome is :unchanged | :superseded { return outcome }
 
   prove every tab: Text {
     if tab_specs.has_reopened(state, old state, tab) {
