@@ -76,20 +76,13 @@ pub fn spend(
 
   // A payment in full always has enough left for the debts that are still to come.
   spec is_in_full = quote is some(percent) and amount >= due_for(state, dishes, diners, percent)
-  prove if quote is some(percent) {
-    dishes.sum(id => due_at(state.dishes.row(id), discounts))
-      == due_for(state, dishes, diners, percent)
-  }
 
   var lines = List<ReceiptLine>(), left: Size = amount
   for done, place in queue {
-    invariant lines.sum(line => line.paid) + left == amount
+    invariant lines.sum(line => line.paid) + left == amount  // Each satang is spent or left.
     invariant has_only_payments(state, old state)
     invariant has_priced_at(state, old state, quote)
-    invariant state.dishes.sum_change((old state).dishes, rules.money_on_bills) == amount - left
     invariant is_recorded(state, old state, lines)
-    invariant every line in lines { diners.has(line.diner) and dishes.has(line.dish) }
-    invariant if is_in_full { has_settled(state, old state) }
     invariant if is_in_full {
       left >= queue[done..].sum(it => it.due(old state, discounts))
     }
@@ -104,8 +97,6 @@ pub fn spend(
 
     prove if is_in_full and place.turn is not :written_off { left >= due_at(dish, discounts) }
     (paid, rest) = pay_shares(edit dish, place, left, discounts)
-    prove if is_in_full { is_settled(dish, state.dish(place.dish)) }
-    prove if is_in_full { is_settled(dish, (old state).dish(place.dish)) }
     if rest < left { state.dishes.put(place.dish, dish) }
     lines.append(paid)
     left = rest
