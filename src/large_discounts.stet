@@ -219,7 +219,8 @@ fn everyone(state: State, mains: [Text], gained: [DinerDiscount]) -> List<Text> 
 
   gainers = gained.map(it => it.diner)
   if mains.is_empty() { return gainers }
-  tabs.in_seating_order(state, Set.of(diners_on_any(state, mains) + gainers).keys())
+  elsewhere = gainers.filter(diner => not mains.has(tabs.main_of_diner(state, diner)))
+  tabs.in_seating_order(state, diners_on_any(state, mains) + elsewhere)
 }
 
 fn diners_on_any(state: State, mains: [Text]) -> List<Text> {
