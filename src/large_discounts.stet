@@ -28,6 +28,8 @@ pub fn watch(state: State, action: Action) -> Watch {
     }
   }
 
+  claim if action is :discount(_) { result.baselines.is_empty() }
+
   match action {
     // This counts even on an empty tab, since seating someone there while it's open raises nothing.
     :discount(discount) => Watch { tabs: [discount.tab] }
@@ -64,6 +66,15 @@ pub fn find(state: State, change: Change, watched: Watch, limit: Percent) -> Lar
     if is_open_above(state, id, limit) {
       result is some(found) and found.percent >= tab_specs.discount_of_tab(state, id)
     }
+  }
+
+  // A discount is reported at its own tab's percent, and only if that's large.
+  claim if change.action.value is :discount(discount)
+      and watched.baselines.is_empty()
+      and watched.tabs.has(discount.tab)
+      and every id in watched.tabs { id == discount.tab } {
+    now = tab_specs.discount_of_tab(state, discount.tab)
+    result?.percent == if is_open_above(state, discount.tab, limit) { some(now) } else { none }
   }
 
   action = change.action.value
@@ -145,6 +156,8 @@ fn gained_by_tab(state: State, baselines: [DinerDiscount], limit: Percent) -> Li
     lists(result, diner) == (now > limit and gains(baselines, diner, now))
   }
 
+  claim result.size <= baselines.size
+
   baselines.filter_map(baseline => {
     percent = tabs.discount_of_diner(state, baseline.diner)
     if percent <= max(limit, baseline.percent) { return none }
@@ -204,6 +217,10 @@ fn highest(state: State, mains: [Text], gained: [DinerDiscount]) -> Percent? {
   claim (result is none) == (mains.is_empty() and gained.is_empty())
   claim every main in mains {
     result is some(percent) and percent >= tab_specs.discount_of_main(state, main)
+  }
+
+  claim if gained.is_empty() and result is some(percent) {
+    any main in mains { percent == tab_specs.discount_of_main(state, main) }
   }
 
   (mains.map(main => tabs.discount_of_main(state, main)) + gained.map(it => it.percent)).max()

@@ -192,6 +192,14 @@ fn apply_and_report(edit state: State, change: Change, delivery: Delivery, stamp
     }
   }
 
+  // A waiter's discount that takes effect is reported at its percent if that's large, even on an
+  // empty tab.
+  claim if succeeds and not delivery.is_from_owner and result is not :superseded {
+    if change.action.value is :discount(discount) and discount.percent > limit {
+      reviews.reported(state, old state, change.id)?.percent == discount.percent
+    }
+  }
+
   watched = large_discounts.watch(state, change.action.value)
   outcome = apply(edit state, change, delivery, stamp)
   if delivery.is_from_owner or outcome is :unchanged | :superseded { return outcome }
