@@ -236,8 +236,9 @@ fn everyone(state: State, mains: [Text], gained: [DinerDiscount]) -> List<Text> 
 
   gainers = gained.map(it => it.diner)
   if mains.is_empty() { return gainers }
-  elsewhere = gainers.filter(diner => not mains.has(tabs.main_of_diner(state, diner)))
-  tabs.in_seating_order(state, diners_on_any(state, mains) + elsewhere)
+  var diners = diners_on_any(state, mains)
+  diners.append(gainers.filter(diner => not mains.has(tabs.main_of_diner(state, diner))))
+  tabs.in_seating_order(state, diners)
 }
 
 fn diners_on_any(state: State, mains: [Text]) -> List<Text> {

@@ -30,8 +30,9 @@ fn queue_of(state: State, dishes: [Text]) -> List<Place> {
       <= dishes.sum(id => due_at(state.dishes.row(id), discounts))
   }
 
-  queue = dishes.flat_map(id => places_of(state, id))
-  queue.sorted_by(place => (Int(place.turn), place.number))
+  var queue = dishes.flat_map(id => places_of(state, id))
+  queue.sort_by(place => (Int(place.turn), place.number))
+  queue
 }
 
 fn places_of(state: State, id: Str) -> List<Place> {

@@ -65,10 +65,12 @@ pub fn diners_on(state: State, main: Str) -> List<Text> {
   in_seating_order(state, unsorted_diners_on(state, main))
 }
 
-pub fn in_seating_order(state: State, diners: [Text]) -> List<Text> {
+pub fn in_seating_order(state: State, take diners: List<Text>) -> List<Text> {
   claim every diner: Text { result.count_of(diner) == diners.count_of(diner) }
 
-  diners.sorted_by(id => state.diner(id).number)
+  var sorted = diners
+  sorted.sort_by_int(id => state.diner(id).number)
+  sorted
 }
 
 pub fn unsorted_diners_on(state: State, main: Str) -> List<Text> {
