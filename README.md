@@ -1,17 +1,25 @@
 # Beach Café Shared Tabs
 
-An HTTP service that merges waiters' offline changes to one café's tabs. It follows each dish through moves, joined tables, split bills and partial payments, tells the kitchen what's new or canceled, and sends double payments, large discounts and cancellations of cooked food to the owner, who can write off walk-outs, correct how a payment was made and cash up the day.
+This is an HTTP service that keeps the tabs of one café, whose waiters often lose their signal. Each waiter's device queues its changes and sends them when it can. The service merges them in whatever order they arrive, and follows each dish through moves, joined tables, split bills and partial payments.
+
+It tells the kitchen what's new or canceled. It sends double payments, large discounts and cancellations of cooked food to the owner, who can also write off walk-outs, correct how a payment was made and cash up the day.
 
 ## Running it
+
+Build the server and start it. It prints a line when it's ready.
 
     stet build
     OWNER_NAME=owner OWNER_PASSWORD='a long password' tmp/main
 
 `OWNER_NAME` and `OWNER_PASSWORD` make the owner's account on the first start. The other settings are `SERVICE_PERCENT` (10), `WAITER_DISCOUNT_PERCENT` (20), `HOST` (127.0.0.1), `PORT` (8080), `DATA` (the folder data/), and `HOSTS`, the names that a deployed server answers to.
 
+**Back up the data before an upgrade,** by stopping the server and copying its data folder. Once a new release has written to the data, an earlier one may refuse it, and the backup is then your way back.
+
 **A new `OWNER_NAME` adds an owner and removes none.** The earlier owner keeps their other rights until they're dismissed. Only the owner whom `OWNER_NAME` names at this start sees the other owners in `GET /staff`, with the `job` `owner`, and can dismiss one. Nobody can dismiss themselves. Starting with a dismissed owner's name doesn't bring them back.
 
-All money is in satang, so 10000 is 100 baht. Here Ann and Bo share a fish, and Ann pays for her two thirds:
+## An evening
+
+Run these commands in a second terminal, against a server that has no data yet. All money is in satang, so 10000 is 100 baht. Here Ann and Bo share a fish, and Ann pays for her two thirds:
 
 ```sh
 TOKEN=$(curl -s 127.0.0.1:8080/login --json '{"name":"owner","password":"a long password"}' |
@@ -51,6 +59,8 @@ api /cashups --json '{"id":"2027-01-07"}'
 api /cashups/2027-01-07
 ```
 
+The last two commands give this report, with your own time in `closed`:
+
 ```json
 {"id":"2027-01-07", "closed":{"by":"owner","at":"2027-01-07T16:05:00Z"}, "number":1,
  "takings":[{"by":"owner","method":"card","amount":22000,"receipts":["p1"]}], "taken":22000, "late":[],
@@ -62,6 +72,14 @@ api /cashups/2027-01-07
 ```
 
 Each row of `takings` is what one person should hand in. **A payment counts for whoever first sent it,** which here is the owner. So have each waiter send their own queue before you cash up. If a colleague logs in on their device and sends it, its payments count as the colleague's.
+
+## Limits that may surprise you
+
+- **All history stays in memory, and writes get 507 once that's full.** That's at three quarters of `STET_MEMORY`, or of the machine's memory if that isn't set. With `STET_MEMORY=512M` it has come at about 150,000 dishes, though short ids and names go further. Only the log warns of it. Nothing is lost, but a restart doesn't cure it. Start the server with a higher `STET_MEMORY`, on a larger machine if need be, and have the devices send their queues again.
+- **A device's wrong clock can change a bill.** If it's fast, an old discount can replace your newer one, since a time in the future counts as the time of arrival. If it's slow, a payment without `dishes` can seem to come before its order, and then it all goes to you as a double payment while the guest still owes. So keep the devices' clocks right, and the server's too.
+- **A join can replace your discount with a smaller one.** If you give a tab 50%, and a waiter then gives another 5% and joins the two, everyone gets 5% and you aren't told.
+- **A deposit fixes a price against your later discount.** If a guest has put anything toward a dish, a discount that arrives afterwards shows on the tab, but takes nothing off their share of that dish.
+- **Two waiters who have the same name in one period share a row** of the takings. So cash up before you give a dismissed waiter's name to a new one.
 
 ## Routes
 
@@ -179,13 +197,30 @@ Every report balances: its `owed` less `held` equals the last cash-up's (or 0), 
 
 A report reads every dish that the café has ever sold, and other writes wait for a cash-up. With 300,000 dishes, that takes about 0.2 s.
 
-## What's proved, and what isn't
+## Running the tests
 
-The proofs take the store's word for how its tables and indexes work, and cover the calls that return. None covers reading a request, signing in or writing a reply.
+    stet test                       # This takes about a minute.
+    stet test --thorough --scripts  # This tries more faults, and runs test/ on the built server.
+    stet prove --thorough           # This proves the claims, and takes several minutes.
 
-Nor do they cover what each job is handed. It's only tested that a change goes to the right job with its own time, quote and sender, and that `SERVICE_PERCENT` and `WAITER_DISCOUNT_PERCENT` are the rates that are used.
+A change has to pass the last two. Each module's tests are beside it in src/, and their helpers are in src/cafe.tests. NOTES.md lists the rules that a change has to keep.
 
-**Proved of every route,** and checked again before each save:
+The tests include a plain model of an evening, which has late guests and offline batches and compares every outcome, line, receipt and report. There are also races between staff and simulated faults. The scripts in test/ run the largest tabs, and a history of 300,000 dishes and 15,000 corrections.
+
+## What's proved, and what's only tested
+
+SPEC.md makes three promises.
+
+1. **Split bills always add up exactly to the whole tab.** This is proved.
+2. **A late order follows its diner, and never changes a receipt already paid.** Both parts are proved.
+3. **Two waiters canceling the same dish remove it only once.** This is proved. That the kitchen is told once is checked before every save.
+
+A proof covers every input for which the call returns, and takes the store's word for how its tables and indexes work. The proofs stop at the edge of the service, so reading a request, signing in and writing a reply are only tested. The rest of this page has the details.
+
+### Proved of every route
+
+These are also checked again before each save.
+
 - No receipt, kitchen ticket, write-off, correction, cash-up, or record of a merged change or a canceled dish is ever changed or removed. No tab, diner, dish or review is removed. The kitchen's feed still shows each ticket's tables, and whether it's cooked or closed, as they are now.
 - A dish keeps the name, price, service rate and time that it was ordered with. Once it's cooked, canceled or upheld by the owner, it stays so.
 - Once a payment has reached the server, each share that it paid keeps its diner, its price and that money, though the money goes to the owner if the dish is canceled. Until the payment arrives, a new discount or division still applies to those shares.
@@ -194,30 +229,44 @@ Nor do they cover what each job is handed. It's only tested that a change goes t
 - A new receipt is in the period that's still open, and each cash-up ends just that period.
 - Only the owner takes cooked food off a bill, settles a dispute, writes off a debt, corrects a payment or decides a review. A review is decided once, and nothing else in it ever changes. A waiter can still discount cooked food, even by 100%. "Large discounts", above, says when that's reported.
 
-**Proved of the code that does each job,** for every input:
-- **Bills.** A tab has one bill for each diner who's on it now, and a bill has one line for each dish that its diner shares and that isn't canceled. A line's amounts are that share's, and its total, what's written off and its balance follow from them. The bills add up exactly to the whole tab, which is also worked out straight from the dishes. That a route shows the tab that was asked for is only tested, as is the order of bills and lines.
+### Proved of the code that does each job
+
+- **Bills.** A tab has one bill for each diner who's on it now, and a bill has one line for each dish that its diner shares and that isn't canceled. A line's amounts are that share's, and its total, what's written off and its balance follow from them. The bills add up exactly to the whole tab, which is also worked out straight from the dishes.
 - **Shares.** A diner has one share of a dish at most, and every satang of its price is in exactly one share. Each is within a satang of the part that was asked for, and none costs less than nothing or is paid more than it costs. A plate's discount and service charge are right to the nearest satang, and if all its shares get the same discount, they add up to the whole plate's.
 - **Late orders.** An order is taken if its diners exist and have room. It's then on just their bills, on whichever tabs they're on now, and it changes no other dish and no receipt.
-- **Moves, joins and divisions.** One that's applied leaves its diners or its shares where it said, and a seating, move or join puts nobody else on another tab. A move or a division with an earlier time than the last one changes nothing. When these are refused is only tested.
-- **Cancellations.** The first takes an uncooked dish off the bill, records it for the report with its name, price and sender, and sends the owner any money that was paid for it. A cooked one stays, isn't recorded, and the owner is asked. A second changes no dish, and records and asks nothing. Telling the kitchen isn't part of that proof.
-- **Payments.** Each new one in a batch that's saved gets a receipt in the open period, with its whole amount, its method and the batch's sender, whatever it names. The receipt's `diners` are as sent, and the money goes only to the diners and dishes that it names. If it names no dishes, it never goes to one that was ordered after it was taken. Its receipt's lines are just what it put on each share, and with its excess they add up to its amount. That it pays the oldest dishes first and written-off shares last, and has an excess only when all that it could go to are paid, is only tested.
-- **Quotes.** Each share that gets its first money from a payment is fixed at that payment's quote, or without one, at its tab's discount. If the amount covers all that its diners owe for its dishes at the quote, every share that it puts money on and that isn't written off is paid in full, and so stays paid whatever arrives later. A payment never changes a tab's discount or closes it. When it opens one is only tested.
-- **Large discounts.** If any change from a waiter raises a seated diner's discount above the limit, an open review of that change names them. If one opens a closed tab, or joins it to an open one, and that tab's discount is then large, there's such a review too, even if the tab is empty. It names everyone there, and its `percent` is at least that discount. For each kind of change, the review names just the diners who meet its rule or are on such a tab, and if there are any, the outcome is `sent_to_owner`. A change from the owner names nobody. These are only tested: finding which prices a payment fixed, a review's exact `percent` and its `tabs`, and when else a review that names no diners is raised, as for a discount on an empty tab.
-- **Decisions.** One that suits an open review is taken, though a credit may be refused. `remove` cancels the dish and `charge` upholds it. A later decision changes nothing. Which decisions suit which review, and whom a credit reaches, are only tested.
-- **Write-offs.** A new one that's taken writes off just those of its diners' shares that have a balance, and its `amount` is the sum of those balances. It changes no other share, and no receipt, tab or review. One whose id is in use changes nothing. When one is refused, and what a repeat replies, are only tested.
-- **Corrections.** One changes no bill, receipt, review or cash-up. A new one is taken just if it gives a payment another method, and is saved with that payment's sender and amount and the method that it had. One that's refused, or whose id is in use, changes nothing. Which refusal is given, what a repeat replies, and that a new one is stored after all the others are only tested.
-- **Takings.** They list the id of each payment of the period once, and nothing else. Each id is in the row of its sender and its method, as last corrected when the report was made. Whatever has been corrected, a sender's rows together add up to their own payments in the period. How much of that is in each row, such as their cash, isn't proved, and nor is `taken`. Both are checked before a cash-up is saved, and only tested for `GET /takings`.
-- **The rest of a report.** `owed`, and the running totals that `sales` is worked out from, are the sums of every share in the café as it's billed now. The subtraction of the last cash-up's totals is only tested. So are `late`, `refunded`, `tips`, `held`, `write_offs`, `corrections`, which dishes are in `canceled`, and the order of each list.
-- A `close` is applied only if nothing is owed on its tab, and changes no other tab. A change that's refused edits nothing.
+- **Moves, joins and divisions.** One that's applied leaves its diners or its shares where it said, and a seating, move or join puts nobody else on another tab. A move or a division with an earlier time than the last one changes nothing.
+- **Discounts and closes.** A discount that isn't refused or superseded leaves its tab open, with that percent. A close is applied only if nothing is owed on its tab, and changes no other tab.
+- **Refusals.** A change that's refused edits nothing.
+- **Cancellations.** The first takes an uncooked dish off the bill, records it for the report with its name, price and sender, and sends the owner any money that was paid for it. A cooked one stays, isn't recorded, and the owner is asked. A second changes no dish, and records and asks nothing.
+- **Payments.** Each new one in a batch that's saved gets a receipt in the open period, with its whole amount, its method and the batch's sender, whatever it names. The receipt's `diners` are as sent, and the money goes only to the diners and dishes that it names. If it names no dishes, it never goes to one that was ordered after it was taken, unless that dish is from the first release, which didn't save its time. Its receipt's lines are just what it put on each share, and with its excess they add up to its amount.
+- **Quotes.** Each share that gets its first money from a payment is fixed at that payment's quote, or without one, at its tab's discount. If the amount covers all that its diners owe for its dishes at the quote, every share that it puts money on and that isn't written off is paid in full, and so stays paid whatever arrives later. A payment never changes a tab's discount or closes it.
+- **Large discounts.** If any change from a waiter raises a seated diner's discount above the limit, an open review of that change names them. A waiter's large `discount` that takes effect has such a review at its own percent, even on an empty tab. If a waiter's change opens a closed tab, or joins it to an open one, and that tab's discount is then large, there's a review too, even if the tab is empty. It names everyone there, and its `percent` is at least that discount. For each kind of change, the review names just the diners who meet its rule or are on such a tab, and if there are any, the outcome is `sent_to_owner`. A change from the owner names nobody.
+- **Decisions.** One that suits an open review is taken, though a credit may be refused. `remove` cancels the dish and `charge` upholds it. A later decision changes nothing.
+- **Write-offs.** A new one that's taken writes off just those of its diners' shares that have a balance, and its `amount` is the sum of those balances. It changes no other share, and no receipt, tab or review. One whose id is in use changes nothing.
+- **Corrections.** One changes no bill, receipt, review or cash-up. A new one is taken just if it gives a payment another method, and is saved with that payment's sender and amount and the method that it had. One that's refused, or whose id is in use, changes nothing.
+- **Takings.** They list the id of each payment of the period once, and nothing else. Each id is in the row of its sender and its method, as last corrected when the report was made. Whatever has been corrected, a sender's rows together add up to their own payments in the period.
+- **The rest of a report.** `owed`, and the running totals that `sales` is worked out from, are the sums of every share in the café as it's billed now.
 
-**Checked before every save,** and not proved:
+### Checked before every save
+
+These aren't proved, but a request that would break one saves nothing.
+
 - Every receipt, including a credit's, adds up, pays only for its own diners, and has the amount and price of each share that it paid.
 - Each excess, and the money for each canceled dish, is held by a review about that receipt or dish. A credit spends just what its review held.
 - A disputed dish has one open review, and ends as the owner ruled.
 - The kitchen hears of an order or a cancellation once, and a ticket is true when it's written.
 - Each dish that's canceled uncooked is recorded once, and no other is. A cash-up lists as many as were recorded in its period.
 - No change has two `large_discount` reviews.
-- A cash-up's report balances. Each of its payments is in the row of its own sender and its method as last corrected, and the rows and `taken` add up. `GET /takings` uses the same code, but saves nothing and so isn't checked.
+- A cash-up's report balances. Each of its payments is in the row of its own sender and its method as last corrected, and each row's amount and `taken` add up. `GET /takings` uses the same code, but saves nothing and so isn't checked.
 - A joined tab points straight to its main tab.
 
-**Only tested,** beside what's named above: that a change which is sent again is merged once, that a `discount` takes effect and which of two wins, that a late change opens a closed tab, that a later edit supersedes a close, who may use each route, who may list and dismiss an owner, a ticket's `ordered_at` and `is_closed`, and that a batch survives crashes and retries. The tests include a plain model of an evening, which has late guests and offline batches and compares every outcome, line, receipt and report. There are also races between staff, simulated faults, and, on the built server, the largest tabs and a history of 300,000 dishes and 15,000 corrections.
+### Only tested
+
+- **Access.** Tests cover who may use each route, and who may list and dismiss an owner.
+- **Batches.** Tests cover that a change goes to the right job with its own time, quote and sender, and that the two rates in the settings are the ones that are used. They also cover that a change which is sent again is merged once, and that a batch survives crashes and retries.
+- **Tabs.** Tests cover that a route shows the tab that was asked for, the order of its bills and lines, and when a move, join or division is refused. They also cover which of two discounts wins, when a late change or a payment opens a closed tab, and that a later edit supersedes a close.
+- **Tickets.** Tests cover a ticket's `ordered_at` and `is_closed`.
+- **Payments.** Tests cover that a payment goes to the oldest dishes first and to written-off shares last, and has an excess only when all that it could go to are paid.
+- **Reviews.** Tests cover which decisions suit which review, and whom a credit reaches. For a large discount, they cover finding which prices a payment fixed, the review's `tabs`, its exact `percent` for the other kinds of change, and that none which names nobody is raised without cause.
+- **Write-offs and corrections.** Tests cover when a write-off is refused, which refusal a correction gets, what a repeat of either replies, and that a new correction is stored after all the others.
+- **Reports.** Tests cover the amounts in `GET /takings`, and the subtraction of the last cash-up's totals. They also cover `late`, `refunded`, `tips`, `held`, `write_offs`, `corrections`, which dishes are in `canceled`, and the order of each list.
