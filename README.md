@@ -75,7 +75,7 @@ Each row of `takings` is what one person should hand in. **A payment counts for 
 
 ## Limits that may surprise you
 
-- **All history stays in memory, and writes get 507 once that's full.** That's at three quarters of `STET_MEMORY`, or of the machine's memory if that isn't set. With `STET_MEMORY=512M` it has come at about 150,000 dishes, though short ids and names go further. Only the log warns of it. Nothing is lost, but a restart doesn't cure it. Start the server with a higher `STET_MEMORY`, on a larger machine if need be, and have the devices send their queues again.
+- **All history stays in memory, and writes get 507 once that's full.** That's at three quarters of `STET_MEMORY`, or of the machine's memory if that isn't set. In trials, each megabyte of that limit has held 300 to 1,000 dishes. Only the log warns of it. Nothing is lost, but a restart doesn't cure it. Start the server with a higher `STET_MEMORY`, on a larger machine if need be, and have the devices send their queues again.
 - **A device's wrong clock can change a bill.** If it's fast, an old discount can replace your newer one, since a time in the future counts as the time of arrival. If it's slow, a payment without `dishes` can seem to come before its order, and then it all goes to you as a double payment while the guest still owes. So keep the devices' clocks right, and the server's too.
 - **A join can replace your discount with a smaller one.** If you give a tab 50%, and a waiter then gives another 5% and joins the two, everyone gets 5% and you aren't told.
 - **A deposit fixes a price against your later discount.** If a guest has put anything toward a dish, a discount that arrives afterwards shows on the tab, but takes nothing off their share of that dish.
